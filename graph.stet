@@ -1,0 +1,122 @@
+// The variables and relations, and which relation computes which variable. The planner needs no
+// values or labels, so there are none here.
+//
+// A change is worked out on a Draft, which lies over the Graph and only reads it. So a change
+// that's refused has nothing to roll back: its Draft is dropped.
+
+import ./strength { Strength }
+
+// Handles are numbered in the order they're made, and no number is used twice.
+pub type Variable { number: Int }
+pub type Relation { number: Int }
+
+// A lower number means an older relation.
+Relation is Ordered
+
+// A relation, as the planner sees it.
+pub data Constraint {
+  name: Text,
+  strength: Strength,
+  // The first `method_count` variables each have a method. The others are only read.
+  variables: List<Variable>,
+  method_count: Size,
+} where 1 <= method_count <= variables.size
+
+// The variables that the relation is able to compute.
+pub fn Constraint.outputs(self) -> [Variable] { @variables[..@method_count] }
+
+// DeltaBlue's walkabout strength: the least that must be given up to take a variable over.
+// - free: nothing, once this many relations have switched to another method.
+// - held: this relation, which is the weakest one upstream that could give way.
+pub type Walkabout = free(Int) | held(Relation, Strength)
+
+// Where a variable's value comes from.
+pub data Source { writer: Relation? = none, walkabout: Walkabout = :free(0) }
+
+type Node { name: Text, relations: Set<Relation> = Set(), source: Source = Source {} }
+
+// A relation is enforced if it has an output. No two have the same one, and they form no cycle.
+type Edge { constraint: Constraint, output: Variable? = none }
+
+pub type Graph {
+  nodes: Map<Variable, Node> = Map(),
+  edges: Map<Relation, Edge> = Map(),
+  variables_made: Int = 0,
+  relations_made: Int = 0,
+}
+
+pub fn Graph.new() -> Graph { Graph {} }
+
+pub fn Graph.add_variable(edit self, name: Str) -> Variable {
+  variable = Variable { number: @variables_made }
+  @variables_made += 1
+  @nodes[variable] = Node { name }
+  variable
+}
+
+pub fn Graph.draft(self) -> Draft { Draft { graph: self, changes: Changes {} } }
+
+// Takes on the changes of a draft of this graph.
+pub fn Graph.commit(edit self, take changes: Changes) {
+  Changes { added, added_to, outputs, sources } = take changes
+  @relations_made += added.size
+  for (relation, constraint) in take added.into_list() { @edges[relation] = Edge { constraint } }
+  for variable, relations in added_to { @nodes[variable].relations.extend(relations) }
+  for relation, output in outputs { @edges[relation].output = output }
+  for variable, source in sources { @nodes[variable].source = source }
+}
+
+// How a draft differs from its graph.
+pub type Changes {
+  added: Map<Relation, Constraint> = Map(),
+  added_to: Map<Variable, List<Relation>> = Map(),
+  outputs: Map<Relation, Variable?> = Map(),
+  sources: Map<Variable, Source> = Map(),
+}
+
+// The graph as it would be after some changes.
+pub type Draft { graph: read Graph, changes: Changes }
+
+pub fn Draft.finish(take self) -> Changes { take @changes }
+
+// Adds a relation, which isn't enforced yet.
+pub fn Draft.add(edit self, take constraint: Constraint) -> Relation {
+  relation = Relation { number: @graph.relations_made + @changes.added.size }
+  for variable in constraint.variables {
+    @changes.added_to.get_or_insert(variable, []).push(relation)
+  }
+
+  @changes.added[relation] = constraint
+  @changes.outputs[relation] = none
+  relation
+}
+
+pub fn Draft.constraint(self, relation: Relation) -> read Constraint {
+  @changes.added.get(relation) else @graph.edges[relation].constraint
+}
+
+// Returns none if the relation isn't enforced.
+pub fn Draft.output(self, relation: Relation) -> Variable? {
+  if @changes.outputs.get(relation) is some(output) { return output }
+  @graph.edges[relation].output
+}
+
+pub fn Draft.set_output(edit self, relation: Relation, output: Variable?) {
+  @changes.outputs[relation] = output
+}
+
+pub fn Draft.source(self, variable: Variable) -> Source {
+  @changes.sources.get(variable) else @graph.nodes[variable].source
+}
+
+pub fn Draft.set_source(edit self, variable: Variable, source: Source) {
+  @changes.sources[variable] = source
+}
+
+// Visits each relation that has this variable, whether or not it's enforced.
+pub fn Draft.each_relation(self, variable: Variable, visit: fn(Relation)) {
+  for relation in @graph.nodes[variable].relations { visit(relation) }
+  if @changes.added_to.get(variable) is some(added) {
+    for relation in added { visit(relation) }
+  }
+}
