@@ -1,0 +1,162 @@
+// The DeltaBlue planner, which chooses the variable that each relation computes.
+//
+// Each variable has a walkabout strength, so whether a relation can be enforced is known from its
+// own variables. Enforcing it turns one path upstream around, and then renews the walkabout
+// strengths downstream. The rest of the graph isn't visited.
+
+import ./graph { Draft, Relation, Source, Variable, Walkabout }
+
+// Why the planner can't make a change.
+// - conflict: these are all required, and have too few variables to compute between them.
+// - cycle: each of these would read the output of the one before it, and the first that of the
+//   last.
+pub type Obstacle = conflict(List<Relation>) | cycle(List<Relation>)
+
+// Gives a relation another output, or with none, stops enforcing it.
+data Move { relation: Relation, output: Variable? }
+
+// Enforces a relation, unless it's a preference and that would cost one that's at least as strong.
+// If it fails, the plan in the draft is as it was.
+pub fn enforce(edit draft: Draft, relation: Relation) fails Obstacle {
+  strength = draft.constraint(relation).strength
+  output = easiest_output(draft, relation)
+  if draft.source(output).walkabout is :held(_, rival) and not strength.is_stronger_than(rival) {
+    if strength is :required { fail :conflict(rivals(draft, relation)) }
+    return
+  }
+
+  make_moves(edit draft, moves_to_take(draft, relation, output))
+}
+
+// Returns the enforced relations that have one of these variables, and all those downstream of
+// them. Each comes after the ones that compute its inputs.
+pub fn downstream(draft: Draft, variables: [Variable]) -> List<Relation> fails Obstacle {
+  // This is a depth-first search with a stack of its own, since a chain may be of any length.
+  var visits = List<Visit>(), path = List<Relation>(), order = List<Relation>()
+  var is_finished = Map<Relation, Bool>()
+  for variable in variables { push_visits(edit visits, draft, variable, none) }
+  while visits.pop() is some(visit) {
+    match visit {
+      :enter(relation, output) => match is_finished.get(relation) {
+        none => {
+          is_finished[relation] = false
+          path.push(relation)
+          visits.push(:leave)
+          push_visits(edit visits, draft, output, relation)
+        }
+        some(false) => {
+          start = path.find(relation) else panic("an unfinished relation is on the path")
+          fail :cycle(path.split_off(start))
+        }
+        some(true) => {}
+      }
+      :leave => {
+        relation = path.pop() else panic("a relation is entered before it's left")
+        is_finished[relation] = true
+        order.push(relation)
+      }
+    }
+  }
+
+  order.reverse()
+  order
+}
+
+type Visit = enter(Relation, Variable) | leave
+
+fn push_visits(edit visits: List<Visit>, draft: Draft, variable: Variable, writer: Relation?) {
+  draft.each_relation(variable, relation => {
+    if relation != writer and draft.output(relation) is some(output) {
+      visits.push(:enter(relation, output))
+    }
+  })
+}
+
+// Whether `a` is the cheaper one to give up. Of two free variables that's the nearer, and of two
+// equally strong relations it's the newer.
+fn is_easier(a: Walkabout, b: Walkabout) -> Bool {
+  match (a, b) {
+    (:free(near), :free(far)) => near < far
+    (:free(_), :held(_, _)) => true
+    (:held(_, _), :free(_)) => false
+    (:held(one, weak), :held(other, strong)) => {
+      strong.is_stronger_than(weak) or (strong == weak and one > other)
+    }
+  }
+}
+
+// Returns the output that's cheapest for a relation to take over. A tie goes to the first method.
+fn easiest_output(draft: Draft, relation: Relation) -> Variable {
+  easiest_other_output(draft, relation, none) else panic("a relation has a method")
+}
+
+fn easiest_other_output(draft: Draft, relation: Relation, current: Variable?) -> Variable? {
+  var best: (Variable, Walkabout)? = none
+  for variable in draft.constraint(relation).outputs() {
+    if variable == current { continue }
+    walkabout = draft.source(variable).walkabout
+    if best is some((_, least)) and not is_easier(walkabout, least) { continue }
+    best = (variable, walkabout)
+  }
+
+  (try best).0
+}
+
+// A relation can let go of its output by giving up, or by taking over another of its variables.
+fn walkabout_of(draft: Draft, relation: Relation, output: Variable) -> Walkabout {
+  giving_up = Walkabout.held(relation, draft.constraint(relation).strength)
+  other = easiest_other_output(draft, relation, output) else return giving_up
+  match draft.source(other).walkabout {
+    :free(distance) => :free(distance + 1)
+    upstream => if is_easier(upstream, giving_up) { upstream } else { giving_up }
+  }
+}
+
+// Follows the walkabout strengths upstream. Each relation on the way loses its output and takes the
+// next one's, until one takes a free variable or is the one to give up.
+fn moves_to_take(draft: Draft, relation: Relation, output: Variable) -> List<Move> {
+  var moves: List<Move> = [Move { relation, output }], taken = output
+  while draft.source(taken).writer is some(loser) {
+    if draft.source(taken).walkabout is :held(weakest, _) and weakest == loser {
+      moves.push(Move { relation: loser, output: none })
+      break
+    }
+
+    taken = easiest_other_output(draft, loser, taken) else panic("the walkabout came from upstream")
+    moves.push(Move { relation: loser, output: taken })
+  }
+
+  moves
+}
+
+// Makes the moves and renews the sources downstream, or fails and makes none if they form a cycle.
+fn make_moves(edit draft: Draft, moves: [Move]) fails Obstacle {
+  undo = moves.map(move => Move { ..move, output: draft.output(move.relation) })
+  touched = moves.filter_map(move => move.output) + undo.filter_map(move => move.output)
+  for move in moves { draft.set_output(move.relation, move.output) }
+  order = downstream(draft, touched) catch obstacle {
+    for move in undo { draft.set_output(move.relation, move.output) }
+    fail obstacle
+  }
+
+  for variable in touched { draft.set_source(variable, Source {}) }
+  for writer in order {
+    output = draft.output(writer) else panic("only enforced relations are downstream")
+    draft.set_source(output, Source { writer, walkabout: walkabout_of(draft, writer, output) })
+  }
+}
+
+// Returns a relation and all those that it could take a variable from, directly or by way of each
+// other, oldest first. Without any one of them, the rest would each have a variable to compute.
+fn rivals(draft: Draft, relation: Relation) -> List<Relation> {
+  var found = Set.of([relation]), unvisited: List<Relation> = [relation]
+  while unvisited.pop() is some(rival) {
+    for variable in draft.constraint(rival).outputs() {
+      if draft.source(variable).writer is some(writer) and found.add(writer) {
+        unvisited.push(writer)
+      }
+    }
+  }
+
+  found.keys().sorted()
+}

@@ -1,0 +1,70 @@
+import ./graph { Constraint, Graph }
+import ./strength { Strength }
+
+fn graph_of(count: Size) -> (Graph, List<Variable>) {
+  var graph = Graph.new()
+  variables = List.filled_by(count, i => graph.add_variable("v{i}"))
+  (graph, variables)
+}
+
+// Adds a relation that can compute any of its variables, which with just one is a stay.
+fn relate(edit draft: Draft, strength: Strength, variables: [Variable]) -> Relation {
+  relation = draft.add(Constraint { name: "", strength, variables, method_count: variables.size })
+  enforce(edit draft, relation)
+  relation
+}
+
+test "a stronger stay turns a chain around, and an equal one doesn't" {
+  (graph, v) = graph_of(3)
+  var draft = graph.draft()
+  head = relate(edit draft, :preferred(1), [v[0]])
+  first = relate(edit draft, :required, [v[0], v[1]])
+  second = relate(edit draft, :required, [v[1], v[2]])
+  equal = relate(edit draft, :preferred(1), [v[2]])
+  expect draft.output(equal) is none and downstream(draft, [v[0]]) == [head, first, second]
+
+  tail = relate(edit draft, :preferred(2), [v[2]])
+  expect draft.output(head) is none and downstream(draft, [v[2]]) == [tail, second, first]
+}
+
+test "the weakest relation upstream gives way, and of equals the newest" {
+  (graph, v) = graph_of(4)
+  var draft = graph.draft()
+  older = relate(edit draft, :preferred(1), [v[0]])
+  newer = relate(edit draft, :preferred(1), [v[1]])
+  stronger = relate(edit draft, :preferred(2), [v[2]])
+  sum = relate(edit draft, :required, v)
+  _ = relate(edit draft, :preferred(3), [v[3]])
+  expect draft.output(sum) == v[1] and draft.output(newer) is none
+  expect draft.output(older) == v[0] and draft.output(stronger) == v[2]
+}
+
+test "the nearest free variable is taken, and then the first that's listed" {
+  (graph, v) = graph_of(4)
+  var draft = graph.draft()
+  first = relate(edit draft, :required, [v[0], v[1]])
+  second = relate(edit draft, :required, [v[0], v[2], v[3]])
+  expect draft.output(first) == v[0] and draft.output(second) == v[2]
+}
+
+test "a conflict names the required relations that compete, and no bystander" {
+  (graph, v) = graph_of(3)
+  var draft = graph.draft()
+  pin = relate(edit draft, :required, [v[0]])
+  link = relate(edit draft, :required, [v[0], v[1]])
+  _ = relate(edit draft, :required, [v[1], v[2]])
+  other =
+    draft.add(Constraint { name: "", strength: :required, variables: [v[1]], method_count: 1 })
+  expect enforce(edit draft, other) fails Obstacle.conflict([pin, link, other])
+}
+
+test "a cycle names its relations, and leaves the plan as it was" {
+  (graph, v) = graph_of(3)
+  var draft = graph.draft()
+  link = relate(edit draft, :required, [v[0], v[1]])
+  _ = relate(edit draft, :required, [v[2], v[1]])
+  again =
+    draft.add(Constraint { name: "", strength: :required, variables: v[..2], method_count: 2 })
+  expect enforce(edit draft, again) fails Obstacle.cycle([again, link])
+  expect draft.output(link) == v[0] and draft.output(again) is none
+}
