@@ -13,9 +13,13 @@ pub type Relation { number: Int }
 // A lower number means an older relation.
 Relation is Ordered
 
+// A stay has one variable, and "computes" it by leaving it alone.
+pub type Kind = methods | stay
+
 // A relation, as the planner sees it.
 pub data Constraint {
   name: Text,
+  kind: Kind = :methods,
   strength: Strength,
   // The first `method_count` variables each have a method. The others are only read.
   variables: List<Variable>,
@@ -52,6 +56,14 @@ pub fn Graph.add_variable(edit self, name: Str) -> Variable {
   @variables_made += 1
   @nodes[variable] = Node { name }
   variable
+}
+
+// Returns none if the graph has no such variable.
+pub fn Graph.name_of(self, variable: Variable) -> Str? { (try @nodes.get(variable)).name }
+
+// Returns none if the graph has no such relation.
+pub fn Graph.constraint(self, relation: Relation) -> read Constraint? {
+  (try @edges.get(relation)).constraint
 }
 
 pub fn Graph.draft(self) -> Draft { Draft { graph: self, changes: Changes {} } }

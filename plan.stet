@@ -1,0 +1,95 @@
+// A list of methods to run, with each input already located, so that running it needs no lookups.
+
+import ./graph { Draft, Relation, Variable }
+import ./planner
+
+// Where an input is: at a position in the map of values, or among the results of this run.
+type Input = stored(Int) | fresh(Int)
+
+// A step's inputs begin where those of the step before it end.
+type Step<Label: Owned + Copy> { label: Label, inputs_end: Int }
+
+// A plan is good for as long as the relations, their outputs and the values' positions stay the
+// same.
+pub type Plan<Label: Owned + Copy> {
+  steps: List<Step<Label>> = [],
+  inputs: List<Input> = [],
+  // For each result, the position of the value that it replaces.
+  targets: List<Int> = [],
+  // For each variable that gets a result, the index of its last one.
+  latest: Map<Variable, Int> = Map(),
+}
+
+pub fn Plan.new() -> Plan<Label> { Plan {} }
+
+// Adds the methods that compute these variables or are downstream of them. `label_of` is given a
+// relation and the index of one of its methods.
+pub fn Plan.add_downstream<Label: Owned + Copy, Value>(
+  edit self,
+  draft: Draft,
+  values: Map<Variable, Value>,
+  variables: [Variable],
+  label_of: fn(Relation, Int) -> Label,
+) {
+  order = planner.downstream(draft, variables) catch _ { panic("the planner lets no cycle in") }
+  for relation in order {
+    constraint = draft.constraint(relation)
+    if constraint.kind is not :methods { continue }
+    output = draft.output(relation) else panic("only enforced relations are downstream")
+    method = constraint.outputs().find(output) else panic("an output has a method")
+    for variable in constraint.variables {
+      if variable != output { @inputs.push(@locate(values, variable)) }
+    }
+
+    @steps.push(Step { label: label_of(relation, method), inputs_end: @inputs.size })
+    @add_target(values, output)
+  }
+}
+
+fn Plan.locate<Label: Owned + Copy, Value>(
+  self,
+  values: Map<Variable, Value>,
+  variable: Variable,
+) -> Input {
+  if @latest.get(variable) is some(index) {
+    :fresh(index)
+  } else {
+    :stored(position(values, variable))
+  }
+}
+
+fn Plan.add_target<Label: Owned + Copy, Value>(
+  edit self,
+  values: Map<Variable, Value>,
+  variable: Variable,
+) {
+  @latest[variable] = @targets.size
+  @targets.push(position(values, variable))
+}
+
+fn position<Value>(values: Map<Variable, Value>, variable: Variable) -> Int {
+  values.position(variable) else panic("each variable in the graph has a value")
+}
+
+// Runs the methods. Nothing is stored until the last one has succeeded.
+pub fn Plan.run<Label: Owned + Copy, Value: Owned + Copy, E>(
+  self,
+  edit values: Map<Variable, Value>,
+  evaluate: fn(Label, [Value]) -> Value fails E,
+) fails E {
+  var results = List<Value>(), arguments = List<Value>(), inputs_start = 0
+  for step in @steps {
+    arguments.clear()
+    for input in @inputs[inputs_start..step.inputs_end] {
+      match input {
+        :stored(at) => arguments.push(values.value_at(at))
+        :fresh(index) => arguments.push(results[index])
+      }
+    }
+
+    results.push(evaluate(step.label, arguments))
+    inputs_start = step.inputs_end
+  }
+
+  for index, value in take results { values.value_at(@targets[index]) = value }
+}

@@ -1,0 +1,52 @@
+// Why a call was refused.
+
+import ./graph { Draft, Graph, Relation }
+import ./planner { Obstacle }
+
+// A relation that has a part in something. It has no handle if it's the one that was refused.
+pub data Involved { name: Text, relation: Relation? }
+
+// - conflict: these required relations can't all be enforced, but could without any one of them.
+// - cycle: each of these would read what the one before it computes, and the first the last's.
+// - no_methods: the relation has no way to be enforced.
+// - repeated_variable: the variable with this name was listed twice.
+// - unknown_…: the handle is for something that the system doesn't have, or no longer has.
+pub type Refusal =
+  | conflict(List<Involved>)
+  | cycle(List<Involved>)
+  | no_methods
+  | repeated_variable(Text)
+  | unknown_variable
+  | unknown_relation
+
+Refusal is Shown {
+  fn text(self) -> Text {
+    match self {
+      :conflict(involved) => "these required relations conflict: {names(involved)}"
+      :cycle(involved) => "these relations would form a cycle: {names(involved)}"
+      :no_methods => "a relation needs at least one method"
+      :repeated_variable(name) => "the variable '{name}' is listed twice"
+      :unknown_variable => "there is no such variable"
+      :unknown_relation => "there is no such relation"
+    }
+  }
+}
+
+fn names(involved: [Involved]) -> Text { involved.map(each => "'{each.name}'").join(", ") }
+
+// Puts the planner's reason in the caller's terms.
+pub fn explain(obstacle: Obstacle, graph: Graph, draft: Draft) -> Refusal {
+  match obstacle {
+    :conflict(relations) => :conflict(relations.map(relation => describe(relation, graph, draft)))
+    :cycle(relations) => :cycle(relations.map(relation => describe(relation, graph, draft)))
+  }
+}
+
+pub fn describe(relation: Relation, graph: Graph, draft: Draft) -> Involved {
+  // The number of a relation that's only in the draft will go to the next one that's accepted.
+  has_handle = graph.constraint(relation) is not none
+  Involved {
+    name: draft.constraint(relation).name,
+    relation: if has_handle { relation } else { none },
+  }
+}

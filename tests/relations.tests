@@ -1,0 +1,81 @@
+import deltablue { Refusal, medium, strong, weak }
+import ./arithmetic { DivisionByZero, evaluate, named, offset, sheet_of, sum, values_of }
+
+test "a new relation changes the variable that's held most weakly" {
+  var (sheet, v) = sheet_of([10, 3, 4])
+  sheet.add_stay(v[0], strong)
+  sheet.add_stay(v[1], medium)
+  loser = sheet.add_stay(v[2], weak)
+  total = sum(edit sheet, "total", v[0], v[1], v[2])
+  expect values_of(sheet, v) == [10, 3, 7] and not sheet.is_enforced(loser)
+  expect sheet.determined_by(v[2]) == named("total", total)
+}
+
+test "one strong preference outweighs any number of weak ones" {
+  var (sheet, v) = sheet_of([0, 0])
+  offset(edit sheet, "next", v[1], v[0], 1)
+  for _ in 0..5 { sheet.add_stay(v[0], weak) }
+  sheet.add_relation("nine", strong, [(v[1], :constant(9))], evaluate)
+  outranked = sheet.add_relation("two", medium, [(v[0], :constant(2))], evaluate)
+  expect values_of(sheet, v) == [8, 9] and not sheet.is_enforced(outranked)
+}
+
+test "a relation never changes a variable that it only reads" {
+  var (sheet, v) = sheet_of([0, 12, 4])
+  sheet.add_stay(v[0], strong)
+  sheet.add_relation("ratio", :required, [(v[0], :divide)], evaluate, reads: v[1..])
+  expect values_of(sheet, v) == [3, 12, 4] and sheet.determined_by(v[1]) is none
+}
+
+test "a conflict is refused by name" {
+  var (sheet, v) = sheet_of([1, 5])
+  first = sheet.add_stay(v[0], :required)
+  second = sheet.add_stay(v[1], :required)
+  before = copy sheet
+  expect offset(edit sheet, "next", v[1], v[0], 1) fails Refusal.conflict([
+    named("stay on a", first),
+    named("stay on b", second),
+    named("next"),
+  ])
+  expect sheet == before
+}
+
+test "a cycle is refused by name, in the order that values would flow" {
+  var (sheet, v) = sheet_of([0, 0, 0])
+  ab = offset(edit sheet, "ab", v[1], v[0], 1)
+  bc = offset(edit sheet, "bc", v[2], v[1], 1)
+  before = copy sheet
+  expect offset(edit sheet, "ca", v[0], v[2], 1) fails Refusal.cycle([
+    named("ca"),
+    named("ab", ab),
+    named("bc", bc),
+  ])
+  expect sheet == before
+}
+
+test "a method that fails downstream undoes the whole change" {
+  var (sheet, v) = sheet_of([0, 12, 4])
+  sheet.add_relation("ratio", :required, [(v[0], :divide)], evaluate, reads: v[1..])
+  before = copy sheet
+  expect sheet.add_relation("zero", weak, [(v[2], :constant(0))], evaluate) fails DivisionByZero {}
+  expect sheet == before
+}
+
+test "a malformed relation is refused" {
+  var (sheet, v) = sheet_of([0])
+  expect sheet.add_relation("none", weak, [], evaluate, reads: v) fails Refusal.no_methods
+  expect offset(edit sheet, "self", v[0], v[0], 1) fails Refusal.repeated_variable("a")
+  expect sheet.add_relation(
+    "self",
+    weak,
+    [(v[0], :plus(1))],
+    evaluate,
+    reads: v,
+  ) fails Refusal.repeated_variable("a")
+}
+
+test "a refusal's message has the names" {
+  involved = [named("top"), named("stay on y")]
+  expect "{Refusal.conflict(involved)}" == "these required relations conflict: 'top', 'stay on y'"
+  expect "{Refusal.cycle(involved)}" == "these relations would form a cycle: 'top', 'stay on y'"
+}
