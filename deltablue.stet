@@ -42,6 +42,18 @@ pub fn System.add_variable(edit self, name: Str, take value: Value) -> Variable 
   variable
 }
 
+// Removes a variable that no relation has, and returns its value.
+pub fn System.remove_variable(edit self, variable: Variable) -> ignorable Value fails Refusal {
+  @check_variables([variable])
+  users = @graph.relations_of(variable)
+  if not users.is_empty() {
+    fail :in_use(users.map(user => refusal.describe(user, @graph, @graph.draft())))
+  }
+
+  @graph.remove_variable(variable)
+  @values.swap_remove(variable) else panic("each variable in the graph has a value")
+}
+
 pub fn System.value(self, variable: Variable) -> read Value fails Refusal {
   @values.get(variable) else fail :unknown_variable
 }
@@ -95,9 +107,30 @@ pub fn System.add_stay(edit self, variable: Variable, strength: Strength) -> ign
   stay
 }
 
+// Removes a relation or a stay, and makes the strongest preference that it was holding back hold.
+// It's refused if that would lead into a cycle.
+pub fn System.remove_relation<Value: Owned + Copy, Label: Owned + Copy, E>(
+  edit self,
+  relation: Relation,
+  evaluate: fn(Label, [Value]) -> Value fails E,
+) fails Refusal | E {
+  @check_relation(relation)
+
+  var draft = @graph.draft(), plan = Plan<Label>.new()
+  revived = planner.remove(edit draft, [relation]) catch obstacle {
+    fail refusal.explain(obstacle, @graph, draft)
+  }
+
+  @plan_revival(edit plan, draft, revived)
+  changes = draft.finish()
+  plan.run(edit @values, evaluate)
+  @graph.commit(changes)
+  @labels.swap_remove(relation)
+}
+
 // A required relation always is. A preference that isn't may hold all the same, by chance.
 pub fn System.is_enforced(self, relation: Relation) -> Bool fails Refusal {
-  if @graph.constraint(relation) is none { fail :unknown_relation }
+  @check_relation(relation)
   @graph.draft().output(relation) is not none
 }
 
@@ -120,8 +153,21 @@ fn System.check_variables(self, variables: [Variable]) fails Refusal {
   }
 }
 
+fn System.check_relation(self, relation: Relation) fails Refusal {
+  if @graph.constraint(relation) is none { fail :unknown_relation }
+}
+
 fn System.enforce(self, edit draft: Draft, relation: Relation) fails Refusal {
   planner.enforce(edit draft, relation) catch obstacle {
     fail refusal.explain(obstacle, @graph, draft)
   }
+}
+
+// Plans for relations that are enforced again. A stay holds as it is, so nothing runs for it.
+fn System.plan_revival(self, edit plan: Plan<Label>, draft: Draft, revived: [Relation]) {
+  changed = revived.filter_map(relation => {
+    if draft.constraint(relation).kind is :methods { draft.output(relation) } else { none }
+  })
+
+  plan.add_downstream(draft, @values, changed, (relation, method) => @labels[relation][method])
 }

@@ -58,6 +58,17 @@ pub fn Graph.add_variable(edit self, name: Str) -> Variable {
   variable
 }
 
+pub fn Graph.remove_variable(edit self, variable: Variable) {
+  require @nodes.get(variable) is some(node) and node.relations.is_empty()
+
+  @nodes.swap_remove(variable)
+}
+
+// Returns the relations that have this variable, oldest first.
+pub fn Graph.relations_of(self, variable: Variable) -> List<Relation> {
+  @nodes[variable].relations.keys().sorted()
+}
+
 // Returns none if the graph has no such variable.
 pub fn Graph.name_of(self, variable: Variable) -> Str? { (try @nodes.get(variable)).name }
 
@@ -70,18 +81,23 @@ pub fn Graph.draft(self) -> Draft { Draft { graph: self, changes: Changes {} } }
 
 // Takes on the changes of a draft of this graph.
 pub fn Graph.commit(edit self, take changes: Changes) {
-  Changes { added, added_to, outputs, sources } = take changes
+  Changes { added, added_to, removed, outputs, sources } = take changes
   @relations_made += added.size
   for (relation, constraint) in take added.into_list() { @edges[relation] = Edge { constraint } }
   for variable, relations in added_to { @nodes[variable].relations.extend(relations) }
   for relation, output in outputs { @edges[relation].output = output }
   for variable, source in sources { @nodes[variable].source = source }
+  for relation in removed {
+    edge = @edges.swap_remove(relation) else panic("a draft removes only what its graph has")
+    for variable in edge.constraint.variables { @nodes[variable].relations.swap_remove(relation) }
+  }
 }
 
 // How a draft differs from its graph.
 pub type Changes {
   added: Map<Relation, Constraint> = Map(),
   added_to: Map<Variable, List<Relation>> = Map(),
+  removed: Set<Relation> = Set(),
   outputs: Map<Relation, Variable?> = Map(),
   sources: Map<Variable, Source> = Map(),
 }
@@ -101,6 +117,13 @@ pub fn Draft.add(edit self, take constraint: Constraint) -> Relation {
   @changes.added[relation] = constraint
   @changes.outputs[relation] = none
   relation
+}
+
+// Removes one of the graph's relations. The planner has to stop enforcing it first.
+pub fn Draft.remove(edit self, relation: Relation) {
+  require @output(relation) is none
+
+  @changes.removed.add(relation)
 }
 
 pub fn Draft.constraint(self, relation: Relation) -> read Constraint {
@@ -127,7 +150,10 @@ pub fn Draft.set_source(edit self, variable: Variable, source: Source) {
 
 // Visits each relation that has this variable, whether or not it's enforced.
 pub fn Draft.each_relation(self, variable: Variable, visit: fn(Relation)) {
-  for relation in @graph.nodes[variable].relations { visit(relation) }
+  for relation in @graph.nodes[variable].relations {
+    if not @changes.removed.has(relation) { visit(relation) }
+  }
+
   if @changes.added_to.get(variable) is some(added) {
     for relation in added { visit(relation) }
   }

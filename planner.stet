@@ -28,6 +28,47 @@ pub fn enforce(edit draft: Draft, relation: Relation) fails Obstacle {
   make_moves(edit draft, moves_to_take(draft, relation, output))
 }
 
+// Removes relations, and enforces the strongest waiting preferences that now have room. Returns
+// those.
+pub fn remove(edit draft: Draft, relations: [Relation]) -> List<Relation> fails Obstacle {
+  vacated = relations.filter_map(relation => draft.output(relation))
+  make_moves(edit draft, relations.map(relation => Move { relation, output: none }))
+  for relation in relations { draft.remove(relation) }
+
+  var waiting = waiting_downstream(draft, vacated), revived = List<Relation>()
+  waiting.sort()
+  waiting.sort_with(
+    (a, b) => draft.constraint(a).strength.is_stronger_than(draft.constraint(b).strength)
+  )
+  for relation in waiting {
+    if has_room(draft, relation) {
+      enforce(edit draft, relation)
+      revived.push(relation)
+    }
+  }
+
+  revived
+}
+
+// Whether a relation could be enforced without giving up another.
+fn has_room(draft: Draft, relation: Relation) -> Bool {
+  draft.source(easiest_output(draft, relation)).walkabout is :free(_)
+}
+
+// Returns the relations that aren't enforced, on these variables and those downstream of them. No
+// other variable's walkabout strength has changed, so no other relation can have gained room.
+fn waiting_downstream(draft: Draft, variables: [Variable]) -> List<Relation> fails Obstacle {
+  var waiting = Set<Relation>()
+  computed = downstream(draft, variables).filter_map(relation => draft.output(relation))
+  for variable in variables + computed {
+    draft.each_relation(variable, relation => {
+      if draft.output(relation) is none { waiting.add(relation) }
+    })
+  }
+
+  waiting.into_list()
+}
+
 // Returns the enforced relations that have one of these variables, and all those downstream of
 // them. Each comes after the ones that compute its inputs.
 pub fn downstream(draft: Draft, variables: [Variable]) -> List<Relation> fails Obstacle {

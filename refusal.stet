@@ -8,12 +8,14 @@ pub data Involved { name: Text, relation: Relation? }
 
 // - conflict: these required relations can't all be enforced, but could without any one of them.
 // - cycle: each of these would read what the one before it computes, and the first the last's.
+// - in_use: the variable can't be removed while these relations have it.
 // - no_methods: the relation has no way to be enforced.
 // - repeated_variable: the variable with this name was listed twice.
 // - unknown_…: the handle is for something that the system doesn't have, or no longer has.
 pub type Refusal =
   | conflict(List<Involved>)
   | cycle(List<Involved>)
+  | in_use(List<Involved>)
   | no_methods
   | repeated_variable(Text)
   | unknown_variable
@@ -24,6 +26,7 @@ Refusal is Shown {
     match self {
       :conflict(involved) => "these required relations conflict: {names(involved)}"
       :cycle(involved) => "these relations would form a cycle: {names(involved)}"
+      :in_use(involved) => "the variable is used by these relations: {names(involved)}"
       :no_methods => "a relation needs at least one method"
       :repeated_variable(name) => "the variable '{name}' is listed twice"
       :unknown_variable => "there is no such variable"
