@@ -88,7 +88,7 @@ pub fn System.add_relation<Value: Owned + Copy, Label: Owned + Copy, E>(
   }
 
   changes = draft.finish()
-  plan.run(edit @values, evaluate)
+  plan.run(edit @values, [], evaluate)
   @graph.commit(changes)
   @labels[added] = methods.map(method => method.1)
   added
@@ -123,9 +123,31 @@ pub fn System.remove_relation<Value: Owned + Copy, Label: Owned + Copy, E>(
 
   @plan_revival(edit plan, draft, revived)
   changes = draft.finish()
-  plan.run(edit @values, evaluate)
+  plan.run(edit @values, [], evaluate)
   @graph.commit(changes)
   @labels.swap_remove(relation)
+}
+
+// Edits some variables once, at the given strength, and recomputes what's downstream of them.
+//
+// A variable that's outranked doesn't get its value, and the result is then false. With :required,
+// that's refused as a conflict. The edit ends with the call, so a preference that it outranked
+// holds again afterward. A stay then keeps the new value, but a relation such as "x is 5" undoes
+// it.
+pub fn System.set<Value: Owned + Copy, Label: Owned + Copy, E>(
+  edit self,
+  assignments: [(Variable, Value)],
+  strength: Strength,
+  evaluate: fn(Label, [Value]) -> Value fails E,
+) -> Bool fails Refusal | E {
+  var draft = @graph.draft()
+  inputs = @add_inputs(edit draft, assignments.map(assignment => assignment.0), strength)
+  var plan = @plan_inputs(draft, inputs)
+
+  // The draft is never committed, so ending the edit needs no planning and can't be refused.
+  @plan_revival(edit plan, @graph.draft(), draft.displaced())
+  plan.run(edit @values, assignments.map(assignment => assignment.1), evaluate)
+  plan.taken_count() == assignments.size
 }
 
 // A required relation always is. A preference that isn't may hold all the same, by chance.
@@ -161,6 +183,29 @@ fn System.enforce(self, edit draft: Draft, relation: Relation) fails Refusal {
   planner.enforce(edit draft, relation) catch obstacle {
     fail refusal.explain(obstacle, @graph, draft)
   }
+}
+
+fn System.add_inputs(
+  self,
+  edit draft: Draft,
+  variables: [Variable],
+  strength: Strength,
+) -> List<Relation> fails Refusal {
+  @check_variables(variables)
+  var inputs = List<Relation>()
+  for variable in variables {
+    name = "edit of {@name_of(variable)}"
+    input =
+      draft.add(Constraint { name, kind: :input, strength, variables: [variable], method_count: 1 })
+    @enforce(edit draft, input)
+    inputs.push(input)
+  }
+
+  inputs
+}
+
+fn System.plan_inputs(self, draft: Draft, inputs: [Relation]) -> Plan<Label> {
+  Plan.for_inputs(draft, @values, inputs, (relation, method) => @labels[relation][method])
 }
 
 // Plans for relations that are enforced again. A stay holds as it is, so nothing runs for it.

@@ -13,8 +13,9 @@ pub type Relation { number: Int }
 // A lower number means an older relation.
 Relation is Ordered
 
-// A stay has one variable, and "computes" it by leaving it alone.
-pub type Kind = methods | stay
+// A stay has one variable, and "computes" it by leaving it alone. To the planner an input is the
+// same, but the caller is editing its variable and may supply a value.
+pub type Kind = methods | stay | input
 
 // A relation, as the planner sees it.
 pub data Constraint {
@@ -138,6 +139,14 @@ pub fn Draft.output(self, relation: Relation) -> Variable? {
 
 pub fn Draft.set_output(edit self, relation: Relation, output: Variable?) {
   @changes.outputs[relation] = output
+}
+
+// Returns the relations that the graph enforces and the draft doesn't.
+pub fn Draft.displaced(self) -> List<Relation> {
+  @changes.outputs.filter_map((relation, output) => {
+    was_enforced = @graph.edges.get(relation) is some(edge) and edge.output is not none
+    if was_enforced and output is none { relation } else { none }
+  })
 }
 
 pub fn Draft.source(self, variable: Variable) -> Source {

@@ -3,17 +3,20 @@
 import ./graph { Draft, Relation, Variable }
 import ./planner
 
-// Where an input is: at a position in the map of values, or among the results of this run.
-type Input = stored(Int) | fresh(Int)
+// Where a method finds an input: at a position in the map of values, or among the results of this
+// run.
+type Operand = stored(Int) | fresh(Int)
 
-// A step's inputs begin where those of the step before it end.
-type Step<Label: Owned + Copy> { label: Label, inputs_end: Int }
+// A step's operands begin where those of the step before it end.
+type Step<Label: Owned + Copy> { label: Label, operands_end: Int }
 
 // A plan is good for as long as the relations, their outputs and the values' positions stay the
 // same.
 pub type Plan<Label: Owned + Copy> {
+  // The first results are the caller's values with these indexes, and the steps give the rest.
+  taken: List<Int> = [],
   steps: List<Step<Label>> = [],
-  inputs: List<Input> = [],
+  operands: List<Operand> = [],
   // For each result, the position of the value that it replaces.
   targets: List<Int> = [],
   // For each variable that gets a result, the index of its last one.
@@ -21,6 +24,30 @@ pub type Plan<Label: Owned + Copy> {
 }
 
 pub fn Plan.new() -> Plan<Label> { Plan {} }
+
+// Plans for a run that's given a value for each of these inputs, and takes those that are enforced.
+pub fn Plan.for_inputs<Label: Owned + Copy, Value>(
+  draft: Draft,
+  values: Map<Variable, Value>,
+  inputs: [Relation],
+  label_of: fn(Relation, Int) -> Label,
+) -> Plan<Label> {
+  var plan = Plan<Label> {}
+  for index, input in inputs {
+    variable = draft.output(input) else continue
+    plan.taken.push(index)
+    plan.add_target(values, variable)
+  }
+
+  plan.add_downstream(draft, values, plan.variables(), label_of)
+  plan
+}
+
+// How many of the caller's values a run takes.
+pub fn Plan.taken_count(self) -> Size { @taken.size }
+
+// The variables that a run writes, in the order that it first computes them.
+pub fn Plan.variables(self) -> List<Variable> { @latest.keys() }
 
 // Adds the methods that compute these variables or are downstream of them. `label_of` is given a
 // relation and the index of one of its methods.
@@ -38,10 +65,10 @@ pub fn Plan.add_downstream<Label: Owned + Copy, Value>(
     output = draft.output(relation) else panic("only enforced relations are downstream")
     method = constraint.outputs().find(output) else panic("an output has a method")
     for variable in constraint.variables {
-      if variable != output { @inputs.push(@locate(values, variable)) }
+      if variable != output { @operands.push(@locate(values, variable)) }
     }
 
-    @steps.push(Step { label: label_of(relation, method), inputs_end: @inputs.size })
+    @steps.push(Step { label: label_of(relation, method), operands_end: @operands.size })
     @add_target(values, output)
   }
 }
@@ -50,7 +77,7 @@ fn Plan.locate<Label: Owned + Copy, Value>(
   self,
   values: Map<Variable, Value>,
   variable: Variable,
-) -> Input {
+) -> Operand {
   if @latest.get(variable) is some(index) {
     :fresh(index)
   } else {
@@ -75,20 +102,21 @@ fn position<Value>(values: Map<Variable, Value>, variable: Variable) -> Int {
 pub fn Plan.run<Label: Owned + Copy, Value: Owned + Copy, E>(
   self,
   edit values: Map<Variable, Value>,
+  given: [Value],
   evaluate: fn(Label, [Value]) -> Value fails E,
 ) fails E {
-  var results = List<Value>(), arguments = List<Value>(), inputs_start = 0
+  var results = @taken.map(index => given[index]), arguments = List<Value>(), operands_start = 0
   for step in @steps {
     arguments.clear()
-    for input in @inputs[inputs_start..step.inputs_end] {
-      match input {
+    for operand in @operands[operands_start..step.operands_end] {
+      match operand {
         :stored(at) => arguments.push(values.value_at(at))
         :fresh(index) => arguments.push(results[index])
       }
     }
 
     results.push(evaluate(step.label, arguments))
-    inputs_start = step.inputs_end
+    operands_start = step.operands_end
   }
 
   for index, value in take results { values.value_at(@targets[index]) = value }
