@@ -16,6 +16,7 @@ import ./strength
 // A handle belongs to the system that made it, and to later copies of that system.
 pub type Variable = graph.Variable
 pub type Relation = graph.Relation
+pub type Edit { number: Int }
 
 pub type Strength = strength.Strength
 pub type Refusal = refusal.Refusal
@@ -31,6 +32,16 @@ pub type System<Value: Owned + Copy, Label: Owned + Copy> {
   values: Map<Variable, Value> = Map(),
   // The labels of each relation that has methods, in the order of its variables.
   labels: Map<Relation, List<Label>> = Map(),
+  edits: Map<Edit, OpenEdit<Label>> = Map(),
+  edits_made: Int = 0,
+}
+
+// The plan is kept here and not by the caller, so that it can't be run on another copy of the
+// system.
+type OpenEdit<Label: Owned + Copy> {
+  inputs: List<Relation>,
+  plan: Plan<Label>,
+  planned_at_version: Int,
 }
 
 pub fn System.new() -> System<Value, Label> { System { graph: Graph.new() } }
@@ -115,16 +126,7 @@ pub fn System.remove_relation<Value: Owned + Copy, Label: Owned + Copy, E>(
   evaluate: fn(Label, [Value]) -> Value fails E,
 ) fails Refusal | E {
   @check_relation(relation)
-
-  var draft = @graph.draft(), plan = Plan<Label>.new()
-  revived = planner.remove(edit draft, [relation]) catch obstacle {
-    fail refusal.explain(obstacle, @graph, draft)
-  }
-
-  @plan_revival(edit plan, draft, revived)
-  changes = draft.finish()
-  plan.run(edit @values, [], evaluate)
-  @graph.commit(changes)
+  @remove_all([relation], evaluate)
   @labels.swap_remove(relation)
 }
 
@@ -148,6 +150,63 @@ pub fn System.set<Value: Owned + Copy, Label: Owned + Copy, E>(
   @plan_revival(edit plan, @graph.draft(), draft.displaced())
   plan.run(edit @values, assignments.map(assignment => assignment.1), evaluate)
   plan.taken_count() == assignments.size
+}
+
+// Begins an edit that will get many values, such as a drag, and makes a plan for it. Until it ends,
+// it holds its variables as a stay of this strength would.
+pub fn System.begin_edit(edit self, variables: [Variable], strength: Strength) -> Edit
+    fails Refusal {
+  var draft = @graph.draft()
+  inputs = @add_inputs(edit draft, variables, strength)
+  plan = @plan_inputs(draft, inputs)
+  changes = draft.finish()
+  @graph.commit(changes)
+
+  handle = Edit { number: @edits_made }
+  @edits_made += 1
+  @edits[handle] = OpenEdit { inputs, plan, planned_at_version: @graph.version }
+  handle
+}
+
+// Gives each of an edit's variables a value, and runs only the methods downstream of them. It
+// reuses the edit's plan, or makes a new one if the system's relations have changed since.
+//
+// A variable that's outranked doesn't get its value, and the result is then false.
+pub fn System.update<Value: Owned + Copy, Label: Owned + Copy, E>(
+  edit self,
+  handle: Edit,
+  values: [Value],
+  evaluate: fn(Label, [Value]) -> Value fails E,
+) -> Bool fails Refusal | E {
+  open = @edits.get(handle) else fail Refusal.unknown_edit
+  if values.size != open.inputs.size { fail Refusal.wrong_value_count }
+  if open.planned_at_version == @graph.version {
+    open.plan.run(edit @values, values, evaluate)
+  } else {
+    plan = @plan_inputs(@graph.draft(), open.inputs)
+    plan.run(edit @values, values, evaluate)
+    @edits[handle] = OpenEdit { inputs: open.inputs, plan, planned_at_version: @graph.version }
+  }
+
+  @edits[handle].plan.taken_count() == values.size
+}
+
+// Returns the variables that an update would write, each after those that it's computed from.
+pub fn System.affected_by(self, handle: Edit) -> List<Variable> fails Refusal {
+  open = @edits.get(handle) else fail :unknown_edit
+  if open.planned_at_version == @graph.version { return open.plan.variables() }
+  @plan_inputs(@graph.draft(), open.inputs).variables()
+}
+
+// Ends an edit, and makes the preferences that it was holding back hold again.
+pub fn System.end_edit<Value: Owned + Copy, Label: Owned + Copy, E>(
+  edit self,
+  handle: Edit,
+  evaluate: fn(Label, [Value]) -> Value fails E,
+) fails Refusal | E {
+  open = @edits.get(handle) else fail Refusal.unknown_edit
+  @remove_all(open.inputs, evaluate)
+  @edits.swap_remove(handle)
 }
 
 // A required relation always is. A preference that isn't may hold all the same, by chance.
@@ -183,6 +242,22 @@ fn System.enforce(self, edit draft: Draft, relation: Relation) fails Refusal {
   planner.enforce(edit draft, relation) catch obstacle {
     fail refusal.explain(obstacle, @graph, draft)
   }
+}
+
+fn System.remove_all<Value: Owned + Copy, Label: Owned + Copy, E>(
+  edit self,
+  relations: [Relation],
+  evaluate: fn(Label, [Value]) -> Value fails E,
+) fails Refusal | E {
+  var draft = @graph.draft(), plan = Plan<Label>.new()
+  revived = planner.remove(edit draft, relations) catch obstacle {
+    fail refusal.explain(obstacle, @graph, draft)
+  }
+
+  @plan_revival(edit plan, draft, revived)
+  changes = draft.finish()
+  plan.run(edit @values, [], evaluate)
+  @graph.commit(changes)
 }
 
 fn System.add_inputs(

@@ -48,6 +48,8 @@ pub type Graph {
   edges: Map<Relation, Edge> = Map(),
   variables_made: Int = 0,
   relations_made: Int = 0,
+  // This goes up with each change that could put a plan out of date.
+  pub readonly version: Int = 0,
 }
 
 pub fn Graph.new() -> Graph { Graph {} }
@@ -63,6 +65,7 @@ pub fn Graph.remove_variable(edit self, variable: Variable) {
   require @nodes.get(variable) is some(node) and node.relations.is_empty()
 
   @nodes.swap_remove(variable)
+  @version += 1  // Another variable's value moves into the gap.
 }
 
 // Returns the relations that have this variable, oldest first.
@@ -83,6 +86,7 @@ pub fn Graph.draft(self) -> Draft { Draft { graph: self, changes: Changes {} } }
 // Takes on the changes of a draft of this graph.
 pub fn Graph.commit(edit self, take changes: Changes) {
   Changes { added, added_to, removed, outputs, sources } = take changes
+  @version += 1
   @relations_made += added.size
   for (relation, constraint) in take added.into_list() { @edges[relation] = Edge { constraint } }
   for variable, relations in added_to { @nodes[variable].relations.extend(relations) }

@@ -3,7 +3,8 @@
 import ./graph { Draft, Graph, Relation }
 import ./planner { Obstacle }
 
-// A relation that has a part in something. It has no handle if it's the one that was refused.
+// A relation that has a part in something. It has no handle if it's the one that was refused, or if
+// it stands for an edit.
 pub data Involved { name: Text, relation: Relation? }
 
 // - conflict: these required relations can't all be enforced, but could without any one of them.
@@ -11,6 +12,7 @@ pub data Involved { name: Text, relation: Relation? }
 // - in_use: the variable can't be removed while these relations have it.
 // - no_methods: the relation has no way to be enforced.
 // - repeated_variable: the variable with this name was listed twice.
+// - wrong_value_count: an update needs one value for each of the edit's variables.
 // - unknown_…: the handle is for something that the system doesn't have, or no longer has.
 pub type Refusal =
   | conflict(List<Involved>)
@@ -18,8 +20,10 @@ pub type Refusal =
   | in_use(List<Involved>)
   | no_methods
   | repeated_variable(Text)
+  | wrong_value_count
   | unknown_variable
   | unknown_relation
+  | unknown_edit
 
 Refusal is Shown {
   fn text(self) -> Text {
@@ -29,8 +33,10 @@ Refusal is Shown {
       :in_use(involved) => "the variable is used by these relations: {names(involved)}"
       :no_methods => "a relation needs at least one method"
       :repeated_variable(name) => "the variable '{name}' is listed twice"
+      :wrong_value_count => "an update needs one value for each variable that's being edited"
       :unknown_variable => "there is no such variable"
       :unknown_relation => "there is no such relation"
+      :unknown_edit => "there is no such edit"
     }
   }
 }
@@ -47,7 +53,7 @@ pub fn explain(obstacle: Obstacle, graph: Graph, draft: Draft) -> Refusal {
 
 pub fn describe(relation: Relation, graph: Graph, draft: Draft) -> Involved {
   // The number of a relation that's only in the draft will go to the next one that's accepted.
-  has_handle = graph.constraint(relation) is not none
+  has_handle = graph.constraint(relation) is some(constraint) and constraint.kind is not :input
   Involved {
     name: draft.constraint(relation).name,
     relation: if has_handle { relation } else { none },
