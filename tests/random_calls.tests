@@ -1,0 +1,264 @@
+// Makes random calls on a small system, and has the model judge it after each one.
+
+import deltablue { Edit, Involved, Refusal, Relation, Strength, System, Variable }
+import random
+import ./model { Rule, modulus, required_level }
+
+const variable_count = 6
+
+// The method of a rule that computes its variable at this index.
+data Solve { name: Text, total: Int, index: Int }
+data Broken {}
+
+fn solve(method: Solve, inputs: [Int]) -> Int {
+  var rest = 0
+  for i, input in inputs {
+    rest += input * if i < method.index { i + 1 } else { i + 2 }
+  }
+
+  for x in 0..modulus {
+    if (rest + (method.index + 1) * x) % modulus == method.total { return x }
+  }
+
+  panic("the modulus is prime")
+}
+
+// Records which rules run, and fails on one of them if it's told to.
+type Evaluator { fails_after: Int?, ran: List<Text> = [] }
+
+fn Evaluator.run(edit self, method: Solve, inputs: [Int]) -> Int {
+  if @fails_after == @ran.size { fail Broken {} }
+  @ran.push(method.name)
+  solve(method, inputs)
+}
+
+type Call =
+  | add(Rule)
+  | remove(Relation)
+  | set(List<Rule>, List<Int>)
+  | begin(List<Rule>)
+  | update(Edit, List<Int>)
+  | end(Edit)
+
+type World {
+  system: System<Int, Solve>,
+  variables: List<Variable>,
+  relations: Map<Relation, Rule> = Map(),
+  edits: Map<Edit, List<Rule>> = Map(),
+}
+
+fn World.new() -> World {
+  var system = System<Int, Solve>.new()
+  variables = List.filled_by(variable_count, i => system.add_variable("{i}", i))
+  World { system, variables }
+}
+
+fn World.values(self) -> List<Int> { @variables.map(variable => @system.value(variable)) }
+
+fn World.rules(self) -> List<Rule> {
+  @relations.values() + @edits.values().flat_map(rules => rules)
+}
+
+// The rule that determines each variable. Of the edits of one variable, only the strongest can.
+fn World.writers(self) -> List<Rule?> {
+  @variables.map(variable => {
+    writer = try @system.determined_by(variable)
+    if writer.relation is some(relation) { return @relations[relation] }
+    @rules().filter(rule => rule.name == writer.name).max_by(rule => rule.level)
+  })
+}
+
+fn World.enforced(self) -> List<Rule> { @writers().filter_map(writer => writer) }
+
+fn without(rules: [Rule], gone: [Rule]) -> List<Rule> {
+  var left = copy rules
+  for rule in gone {
+    if left.find(rule) is some(at) { _ = left.remove(at) }
+  }
+
+  left
+}
+
+fn strength_of(level: Int) -> Strength {
+  if level == required_level { :required } else { :preferred(level) }
+}
+
+fn hold(prefix: Str, variable: Int, level: Int) -> Rule {
+  Rule { name: "{prefix} {variable}", level, variables: [variable], method_count: 1, total: none }
+}
+
+fn World.choose_call(self, edit rng: random.Rng, name: Str) -> Call {
+  var shuffled = List.filled_by(variable_count, i => i)
+  rng.shuffle(edit shuffled)
+  variables = shuffled[..1 + rng.below(3)]
+  level = Int(rng.below(required_level + 1))
+  values = List.filled_by(variable_count, _ => Int(rng.below(modulus)))
+  inputs = variables.map(variable => hold("edit of", variable, level))
+  open = rng.choice(@edits.keys())
+  match rng.below(12) {
+    0 | 1 | 2 if rng.choice(@relations.keys()) is some(relation) => :remove(relation)
+    3 => :set(inputs, values[..inputs.size])
+    4 if @edits.size < 2 => :begin(inputs)
+    5 | 6 if open is some(handle) => :update(handle, values[..@edits[handle].size])
+    7 if open is some(handle) => :end(handle)
+    8 | 9 => :add(hold("stay on", variables[0], level))
+    else => {
+      method_count = if rng.below(3) == 0 { 1 + rng.below(variables.size) } else { variables.size }
+      :add(Rule { name, level, variables, method_count, total: values[0] })
+    }
+  }
+}
+
+// The rules that a call would add, if only while it lasts.
+fn Call.new_rules(self) -> List<Rule> {
+  match self {
+    :add(rule) => [rule]
+    :set(inputs, _) | :begin(inputs) => inputs
+    :remove(_) | :update(_, _) | :end(_) => []
+  }
+}
+
+fn World.make(edit self, call: Call, edit evaluator: Evaluator) {
+  match call {
+    :add(rule) => {
+      variables = rule.variables.map(i => @variables[i])
+      relation = if rule.total is some(total) {
+        methods = List.filled_by(
+          rule.method_count,
+          index => (variables[index], Solve { name: rule.name, total, index }),
+        )
+        @system.add_relation(
+          rule.name,
+          strength_of(rule.level),
+          methods,
+          (m, xs) => evaluator.run(m, xs),
+          variables[rule.method_count..],
+        )
+      } else {
+        @system.add_stay(variables[0], strength_of(rule.level))
+      }
+
+      @relations[relation] = rule
+    }
+    :remove(relation) => {
+      @system.remove_relation(relation, (m, xs) => evaluator.run(m, xs))
+      @relations.swap_remove(relation)
+    }
+    :set(inputs, values) => {
+      assignments =
+        List.filled_by(inputs.size, i => (@variables[inputs[i].variables[0]], values[i]))
+      _ = @system.set(assignments, strength_of(inputs[0].level), (m, xs) => evaluator.run(m, xs))
+    }
+    :begin(inputs) => {
+      variables = inputs.map(input => @variables[input.variables[0]])
+      handle = @system.begin_edit(variables, strength_of(inputs[0].level))
+      @edits[handle] = inputs
+    }
+    :update(handle, values) => {
+      if @system.update(handle, values, (m, xs) => evaluator.run(m, xs)) {
+        expect @edits[handle].map(input => @values()[input.variables[0]]) == values
+      }
+    }
+    :end(handle) => {
+      @system.end_edit(handle, (m, xs) => evaluator.run(m, xs))
+      @edits.swap_remove(handle)
+    }
+  }
+}
+
+fn World.check_state(self) {
+  enforced = @enforced()
+  left_out = without(@rules(), enforced)
+  var outputs = List<Int>()
+  for variable, writer in @writers() {
+    rule = writer else continue
+    expect rule.variables[..rule.method_count].has(variable)
+    outputs.push(variable)
+  }
+
+  expect enforced.size + left_out.size == @rules().size and model.is_acyclic(enforced, outputs)
+  expect enforced.all(rule => model.holds(rule, @values()))
+  expect left_out.all(rule => rule.level < required_level)
+  expect model.favours_the_stronger(enforced, left_out)
+  for relation, _ in @relations {
+    expect @system.is_enforced(relation)
+      == @variables.any(variable => @system.determined_by(variable)?.relation == relation)
+  }
+}
+
+// A variable that a stay holds keeps its value, unless a stronger `set` came by.
+fn World.check_stays(self, before: World, call: Call) {
+  for variable, writer in @writers() {
+    rule = writer else continue
+    is_outranked = call is :set(inputs, _) and inputs[0].level > rule.level
+    if rule.name.starts_with("stay") and not is_outranked {
+      expect @values()[variable] == before.values()[variable]
+    }
+  }
+}
+
+// An update runs each rule that reads a variable it writes, once, and touches nothing else.
+fn World.check_update(self, before: World, handle: Edit, ran: [Text]) {
+  affected = @system.affected_by(handle).filter_map(variable => @variables.find(variable))
+  var expected = List<Text>()
+  for variable, writer in @writers() {
+    if writer is some(rule)
+        and rule.variables.any(other => other != variable and affected.has(other)) {
+      expect affected.has(variable)
+      expected.push(rule.name)
+    } else if affected.has(variable) {
+      expect writer is some(rule) and @edits[handle].has(rule)
+    } else {
+      expect @values()[variable] == before.values()[variable]
+    }
+  }
+
+  expect ran.sorted() == expected.sorted()
+}
+
+fn World.check_refusal(self, call: Call, refusal: Refusal) {
+  match refusal {
+    :conflict(involved) => expect model.is_minimal_conflict(@rules_named(involved, call))
+    :cycle(involved) => expect model.is_ring(@rules_named(involved, call))
+    else => panic("these calls are well formed, but: {refusal}")
+  }
+}
+
+fn World.rules_named(self, involved: [Involved], call: Call) -> List<Rule> {
+  involved.map(each => {
+    if each.relation is some(relation) {
+      expect @relations[relation].name == each.name
+      return @relations[relation]
+    }
+
+    unnumbered = call.new_rules() + @edits.values().flat_map(rules => rules)
+    unnumbered.filter(rule => rule.name == each.name).max_by(rule => rule.level)
+      else panic("no rule is named {each.name}")
+  })
+}
+
+fn World.step(edit self, call: Call, fails_after: Int?) {
+  before = copy self
+  var evaluator = Evaluator { fails_after }
+  @make(call, edit evaluator) catch failure {
+    expect @system == before.system
+    match failure {
+      Refusal(refusal) => @check_refusal(call, refusal)
+      Broken(_) => expect fails_after == evaluator.ran.size
+    }
+
+    return
+  }
+
+  @check_state()
+  @check_stays(before, call)
+  if call is :update(handle, _) { @check_update(before, handle, evaluator.ran) }
+}
+
+test "random calls keep every rule" (seed: u64) {
+  var rng = random.new(seed), world = World.new()
+  for n in 0..150 {
+    call = world.choose_call(edit rng, "rule {n}")
+    world.step(call, if rng.below(8) == 0 { Int(rng.below(3)) } else { none })
+  }
+}
