@@ -35,8 +35,16 @@ pub fn Constraint.outputs(self) -> [Variable] { @variables[..@method_count] }
 // - held: this relation, which is the weakest one upstream that could give way.
 pub type Walkabout = free(Int) | held(Relation, Strength)
 
+// The strength of what must be given up, or none if nothing must.
+pub fn Walkabout.strength(self) -> Strength? {
+  if self is :held(_, strength) { strength } else { none }
+}
+
 // Where a variable's value comes from.
 pub data Source { writer: Relation? = none, walkabout: Walkabout = :free(0) }
+
+// Gives a relation another output, or with none, stops enforcing it.
+pub data Move { relation: Relation, output: Variable? }
 
 type Node { name: Text, relations: Set<Relation> = Set(), source: Source = Source {} }
 

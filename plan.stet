@@ -58,8 +58,7 @@ pub fn Plan.add_downstream<Label: Owned + Copy, Value>(
   variables: [Variable],
   label_of: fn(Relation, Int) -> Label,
 ) {
-  order = planner.downstream(draft, variables) catch _ { panic("the planner lets no cycle in") }
-  for relation in order {
+  for relation in planner.downstream(draft, variables) {
     constraint = draft.constraint(relation)
     if constraint.kind is not :methods { continue }
     output = draft.output(relation) else panic("only enforced relations are downstream")

@@ -4,35 +4,40 @@
 // own variables. Enforcing it turns one path upstream around, and then renews the walkabout
 // strengths downstream. The rest of the graph isn't visited.
 
-import ./graph { Draft, Relation, Source, Variable, Walkabout }
+import ./graph { Draft, Move, Relation, Source, Variable, Walkabout }
+import ./untangle
 
 // Why the planner can't make a change.
 // - conflict: these are all required, and have too few variables to compute between them.
-// - cycle: each of these would read the output of the one before it, and the first that of the
-//   last.
+// - cycle: enforcing the first of these leads to a cycle, which has the others in it, and may have
+// the first too.
 pub type Obstacle = conflict(List<Relation>) | cycle(List<Relation>)
-
-// Gives a relation another output, or with none, stops enforcing it.
-data Move { relation: Relation, output: Variable? }
 
 // Enforces a relation, unless it's a preference and that would cost one that's at least as strong.
 // If it fails, the plan in the draft is as it was.
 pub fn enforce(edit draft: Draft, relation: Relation) fails Obstacle {
   strength = draft.constraint(relation).strength
   output = easiest_output(draft, relation)
-  if draft.source(output).walkabout is :held(_, rival) and not strength.is_stronger_than(rival) {
+  price = draft.source(output).walkabout.strength()
+  if price is some(rival) and not strength.is_stronger_than(rival) {
     if strength is :required { fail :conflict(rivals(draft, relation)) }
     return
   }
 
-  make_moves(edit draft, moves_to_take(draft, relation, output))
+  make_moves(edit draft, moves_to_take(draft, relation, output)) catch Cycle { relations } {
+    moves = untangle.find_moves(draft, relation, price)
+      else fail :cycle([relation] + relations.filter(other => other != relation))
+
+    make_moves(edit draft, moves) catch _ { panic("untangled moves form no cycle") }
+  }
 }
 
 // Removes relations, and enforces the strongest waiting preferences that now have room. Returns
 // those.
 pub fn remove(edit draft: Draft, relations: [Relation]) -> List<Relation> fails Obstacle {
   vacated = relations.filter_map(relation => draft.output(relation))
-  make_moves(edit draft, relations.map(relation => Move { relation, output: none }))
+  moves = relations.map(relation => Move { relation, output: none })
+  make_moves(edit draft, moves) catch _ { panic("giving up a relation forms no cycle") }
   for relation in relations { draft.remove(relation) }
 
   var waiting = waiting_downstream(draft, vacated), revived = List<Relation>()
@@ -40,10 +45,21 @@ pub fn remove(edit draft: Draft, relations: [Relation]) -> List<Relation> fails 
   waiting.sort_with(
     (a, b) => draft.constraint(a).strength.is_stronger_than(draft.constraint(b).strength)
   )
-  for relation in waiting {
-    if has_room(draft, relation) {
-      enforce(edit draft, relation)
+  for equals in waiting.chunks_by(relation => draft.constraint(relation).strength) {
+    var blocked = List<(Relation, Obstacle)>()
+    for relation in equals {
+      if not has_room(draft, relation) { continue }
+      enforce(edit draft, relation) catch obstacle {
+        blocked.push((relation, obstacle))
+        continue
+      }
+
       revived.push(relation)
+    }
+
+    // One that leads to a cycle can go on waiting only if its equals have taken its room.
+    for (relation, obstacle) in blocked {
+      if has_room(draft, relation) { fail obstacle }
     }
   }
 
@@ -57,7 +73,7 @@ fn has_room(draft: Draft, relation: Relation) -> Bool {
 
 // Returns the relations that aren't enforced, on these variables and those downstream of them. No
 // other variable's walkabout strength has changed, so no other relation can have gained room.
-fn waiting_downstream(draft: Draft, variables: [Variable]) -> List<Relation> fails Obstacle {
+fn waiting_downstream(draft: Draft, variables: [Variable]) -> List<Relation> {
   var waiting = Set<Relation>()
   computed = downstream(draft, variables).filter_map(relation => draft.output(relation))
   for variable in variables + computed {
@@ -71,7 +87,13 @@ fn waiting_downstream(draft: Draft, variables: [Variable]) -> List<Relation> fai
 
 // Returns the enforced relations that have one of these variables, and all those downstream of
 // them. Each comes after the ones that compute its inputs.
-pub fn downstream(draft: Draft, variables: [Variable]) -> List<Relation> fails Obstacle {
+pub fn downstream(draft: Draft, variables: [Variable]) -> List<Relation> {
+  sort_downstream(draft, variables) catch _ { panic("moves that form a cycle are undone") }
+}
+
+data Cycle { relations: List<Relation> }
+
+fn sort_downstream(draft: Draft, variables: [Variable]) -> List<Relation> fails Cycle {
   // This is a depth-first search with a stack of its own, since a chain may be of any length.
   var visits = List<Visit>(), path = List<Relation>(), order = List<Relation>()
   var is_finished = Map<Relation, Bool>()
@@ -87,7 +109,7 @@ pub fn downstream(draft: Draft, variables: [Variable]) -> List<Relation> fails O
         }
         some(false) => {
           start = path.find(relation) else panic("an unfinished relation is on the path")
-          fail :cycle(path.split_off(start))
+          fail Cycle { relations: path.split_off(start) }
         }
         some(true) => {}
       }
@@ -171,13 +193,13 @@ fn moves_to_take(draft: Draft, relation: Relation, output: Variable) -> List<Mov
 }
 
 // Makes the moves and renews the sources downstream, or fails and makes none if they form a cycle.
-fn make_moves(edit draft: Draft, moves: [Move]) fails Obstacle {
+fn make_moves(edit draft: Draft, moves: [Move]) fails Cycle {
   undo = moves.map(move => Move { ..move, output: draft.output(move.relation) })
   touched = moves.filter_map(move => move.output) + undo.filter_map(move => move.output)
   for move in moves { draft.set_output(move.relation, move.output) }
-  order = downstream(draft, touched) catch obstacle {
+  order = sort_downstream(draft, touched) catch cycle {
     for move in undo { draft.set_output(move.relation, move.output) }
-    fail obstacle
+    fail cycle
   }
 
   for variable in touched { draft.set_source(variable, Source {}) }

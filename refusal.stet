@@ -8,7 +8,8 @@ import ./planner { Obstacle }
 pub data Involved { name: Text, relation: Relation? }
 
 // - conflict: these required relations can't all be enforced, but could without any one of them.
-// - cycle: each of these would read what the one before it computes, and the first the last's.
+// - cycle: enforcing the first of these would have relations computed from each other. The rest are
+// those relations, and the first may be one too.
 // - in_use: the variable can't be removed while these relations have it.
 // - no_methods: the relation has no way to be enforced.
 // - repeated_variable: the variable with this name was listed twice.

@@ -61,8 +61,18 @@ pub fn is_minimal_conflict(rules: [Rule]) -> Bool {
   not can_all_compute(rules)
 }
 
+// Whether the rules after the first form a ring, with the first somewhere among them or not at all.
+pub fn has_ring(rules: [Rule]) -> Bool {
+  rest = rules[1..]
+  for at in 0..rest.size {
+    if is_ring(rest[..at] + [rules[0]] + rest[at..]) { return true }
+  }
+
+  is_ring(rest)
+}
+
 // Whether each of these rules can compute a variable that the next one reads, all the way round.
-pub fn is_ring(rules: [Rule]) -> Bool {
+fn is_ring(rules: [Rule]) -> Bool {
   for i, rule in rules {
     next = rules[(i + 1) % rules.size]
     if not rule.variables[..rule.method_count].any(output => next.variables.has(output)) {

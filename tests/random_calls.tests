@@ -219,8 +219,39 @@ fn World.check_update(self, before: World, handle: Edit, ran: [Text]) {
 fn World.check_refusal(self, call: Call, refusal: Refusal) {
   match refusal {
     :conflict(involved) => expect model.is_minimal_conflict(@rules_named(involved, call))
-    :cycle(involved) => expect model.is_ring(@rules_named(involved, call))
+    :cycle(involved) => {
+      rules = @rules_named(involved, call)
+      expect model.has_ring(rules)
+      @check_cycle_is_unavoidable(call)
+    }
     else => panic("these calls are well formed, but: {refusal}")
+  }
+}
+
+// When one rule comes or goes, at most one other need go or come. No such choice may both favour
+// the stronger and be free of cycles.
+fn World.check_cycle_is_unavoidable(self, call: Call) {
+  gone = match call {
+    :remove(relation) => [@relations[relation]]
+    :end(handle) => @edits[handle]
+    :add(_) | :set(_, _) | :begin(_) | :update(_, _) => List<Rule>()
+  }
+
+  if gone.size + call.new_rules().size != 1 { return }
+  rules = without(@rules(), gone) + call.new_rules()
+  kept = without(@enforced(), gone) + call.new_rules()
+  choices = [kept]
+    + if gone.is_empty() {
+      kept.map(rule => without(kept, [rule]))
+    } else {
+      without(rules, kept).map(rule => kept + [rule])
+    }
+
+  for choice in choices {
+    left_out = without(rules, choice)
+    is_best = left_out.all(rule => rule.level < required_level)
+      and model.favours_the_stronger(choice, left_out)
+    expect not (is_best and model.can_all_compute_without_cycle(choice))
   }
 }
 

@@ -40,7 +40,7 @@ test "a conflict is refused by name" {
   expect sheet == before
 }
 
-test "a cycle is refused by name, in the order that values would flow" {
+test "a cycle is refused by name" {
   var (sheet, v) = sheet_of([0, 0, 0])
   ab = offset(edit sheet, "ab", v[1], v[0], 1)
   bc = offset(edit sheet, "bc", v[2], v[1], 1)

@@ -1,0 +1,54 @@
+import deltablue { Refusal, Variable, medium, strong, weak }
+import ./arithmetic { Sheet, evaluate, named, offset, sheet_of, sum, values_of }
+
+// The variables are a box's left, width and right, and the sum of its edges.
+fn box() -> (Sheet, List<Variable>) {
+  var (sheet, v) = sheet_of([10, 4, 0, 0])
+  sum(edit sheet, "right", v[2], v[0], v[1])
+  sum(edit sheet, "edges", v[3], v[0], v[2])
+  (sheet, v)
+}
+
+test "a free variable is found though the nearest one leads to a cycle" {
+  var (sheet, v) = box()
+  expect sheet.set([(v[3], 20)], strong, evaluate) and values_of(sheet, v) == [6, 8, 14, 20]
+}
+
+test "of two equal stays, the one that avoids a cycle gives way" {
+  var (sheet, v) = box()
+  sheet.add_stay(v[1], weak)
+  sheet.add_stay(v[0], weak)
+  expect sheet.set([(v[3], 30)], strong, evaluate) and values_of(sheet, v) == [10, 10, 20, 30]
+}
+
+test "a stronger stay isn't given up to avoid a cycle" {
+  var (sheet, v) = box()
+  sheet.add_stay(v[1], medium)
+  sheet.add_stay(v[0], weak)
+  expect sheet.set([(v[3], 30)], strong, evaluate) fails Refusal.cycle(_)
+  expect values_of(sheet, v) == [10, 4, 14, 24]
+}
+
+test "a removal passes over a preference that leads to a cycle, if an equal one takes its place" {
+  var (sheet, v) = sheet_of([0, 0])
+  offset(edit sheet, "next", v[1], v[0], 1)
+  pin = sheet.add_stay(v[0], strong)
+  offset(edit sheet, "back", v[0], v[1], 1, weak)
+  stay = sheet.add_stay(v[1], weak)
+  sheet.remove_relation(pin, evaluate)
+  expect sheet.is_enforced(stay)
+}
+
+test "a refused removal first names the preference that leads into the cycle" {
+  var (sheet, v) = box()
+  sheet.add_stay(v[1], strong)
+  pin = sheet.add_stay(v[0], strong)
+  waiting = sheet.add_stay(v[3], weak)
+  sheet.remove_relation(pin, evaluate) catch Refusal.cycle(involved) {
+    expect involved[0] == named("stay on d", waiting)
+    expect involved[1..].map(each => each.name).sorted() == ["edges", "right"]
+    sheet.remove_relation(waiting, evaluate)
+  }
+
+  expect sheet.remove_relation(pin, evaluate) succeeds
+}
