@@ -40,6 +40,8 @@ pub type System<Value: Owned + Copy, Label: Owned + Copy> {
 // system.
 type OpenEdit<Label: Owned + Copy> {
   inputs: List<Relation>,
+  // These get their places back when the edit ends, so that it can end the way that it began.
+  displaced: Set<Relation>,
   plan: Plan<Label>,
   planned_at_version: Int,
 }
@@ -89,7 +91,7 @@ pub fn System.add_relation<Value: Owned + Copy, Label: Owned + Copy, E>(
 
   var draft = @graph.draft(), plan = Plan<Label>.new()
   added = draft.add(Constraint { name, strength, variables, method_count: methods.size })
-  @enforce(edit draft, added)
+  @enforce(edit draft, [added])
 
   // A relation that has only turned around still holds, unless one of its inputs changes.
   if draft.output(added) is some(output) {
@@ -112,7 +114,7 @@ pub fn System.add_stay(edit self, variable: Variable, strength: Strength) -> ign
   var draft = @graph.draft()
   stay =
     draft.add(Constraint { name, kind: :stay, strength, variables: [variable], method_count: 1 })
-  @enforce(edit draft, stay)
+  @enforce(edit draft, [stay])
   changes = draft.finish()
   @graph.commit(changes)
   stay
@@ -126,7 +128,7 @@ pub fn System.remove_relation<Value: Owned + Copy, Label: Owned + Copy, E>(
   evaluate: fn(Label, [Value]) -> Value fails E,
 ) fails Refusal | E {
   @check_relation(relation)
-  @remove_all([relation], evaluate)
+  @remove_all([relation], Set(), evaluate)
   @labels.swap_remove(relation)
 }
 
@@ -159,12 +161,13 @@ pub fn System.begin_edit(edit self, variables: [Variable], strength: Strength) -
   var draft = @graph.draft()
   inputs = @add_inputs(edit draft, variables, strength)
   plan = @plan_inputs(draft, inputs)
+  displaced = Set.of(draft.displaced())
   changes = draft.finish()
   @graph.commit(changes)
 
   handle = Edit { number: @edits_made }
   @edits_made += 1
-  @edits[handle] = OpenEdit { inputs, plan, planned_at_version: @graph.version }
+  @edits[handle] = OpenEdit { inputs, displaced, plan, planned_at_version: @graph.version }
   handle
 }
 
@@ -185,7 +188,8 @@ pub fn System.update<Value: Owned + Copy, Label: Owned + Copy, E>(
   } else {
     plan = @plan_inputs(@graph.draft(), open.inputs)
     plan.run(edit @values, values, evaluate)
-    @edits[handle] = OpenEdit { inputs: open.inputs, plan, planned_at_version: @graph.version }
+    @edits[handle].plan = plan
+    @edits[handle].planned_at_version = @graph.version
   }
 
   @edits[handle].plan.taken_count() == values.size
@@ -205,7 +209,7 @@ pub fn System.end_edit<Value: Owned + Copy, Label: Owned + Copy, E>(
   evaluate: fn(Label, [Value]) -> Value fails E,
 ) fails Refusal | E {
   open = @edits.get(handle) else fail Refusal.unknown_edit
-  @remove_all(open.inputs, evaluate)
+  @remove_all(open.inputs, open.displaced, evaluate)
   @edits.swap_remove(handle)
 }
 
@@ -238,8 +242,8 @@ fn System.check_relation(self, relation: Relation) fails Refusal {
   if @graph.constraint(relation) is none { fail :unknown_relation }
 }
 
-fn System.enforce(self, edit draft: Draft, relation: Relation) fails Refusal {
-  planner.enforce(edit draft, relation) catch obstacle {
+fn System.enforce(self, edit draft: Draft, relations: [Relation]) fails Refusal {
+  planner.enforce_all(edit draft, relations) catch obstacle {
     fail refusal.explain(obstacle, @graph, draft)
   }
 }
@@ -247,10 +251,11 @@ fn System.enforce(self, edit draft: Draft, relation: Relation) fails Refusal {
 fn System.remove_all<Value: Owned + Copy, Label: Owned + Copy, E>(
   edit self,
   relations: [Relation],
+  favoured: Set<Relation>,
   evaluate: fn(Label, [Value]) -> Value fails E,
 ) fails Refusal | E {
   var draft = @graph.draft(), plan = Plan<Label>.new()
-  revived = planner.remove(edit draft, relations) catch obstacle {
+  revived = planner.remove(edit draft, relations, favoured) catch obstacle {
     fail refusal.explain(obstacle, @graph, draft)
   }
 
@@ -267,15 +272,12 @@ fn System.add_inputs(
   strength: Strength,
 ) -> List<Relation> fails Refusal {
   @check_variables(variables)
-  var inputs = List<Relation>()
-  for variable in variables {
+  inputs = variables.map(variable => {
     name = "edit of {@name_of(variable)}"
-    input =
-      draft.add(Constraint { name, kind: :input, strength, variables: [variable], method_count: 1 })
-    @enforce(edit draft, input)
-    inputs.push(input)
-  }
+    draft.add(Constraint { name, kind: :input, strength, variables: [variable], method_count: 1 })
+  })
 
+  @enforce(edit draft, inputs)
   inputs
 }
 

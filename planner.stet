@@ -32,16 +32,33 @@ pub fn enforce(edit draft: Draft, relation: Relation) fails Obstacle {
   }
 }
 
-// Removes relations, and enforces the strongest waiting preferences that now have room. Returns
-// those.
-pub fn remove(edit draft: Draft, relations: [Relation]) -> List<Relation> fails Obstacle {
+// Enforces relations in order, but puts off one that leads to a cycle, since a later one may move
+// what's in its way.
+pub fn enforce_all(edit draft: Draft, relations: [Relation]) fails Obstacle {
+  var pending = copy relations
+  loop {
+    blocked = pending.filter_map(relation => {
+      enforce(edit draft, relation) catch Obstacle.cycle(cycle) { return (relation, cycle) }
+      none
+    })
+
+    (_, cycle) = blocked.first() else return
+    if blocked.size == pending.size { fail :cycle(cycle) }
+    pending = blocked.map(each => each.0)
+  }
+}
+
+// Removes relations, and enforces the strongest waiting preferences that now have room. Of equals,
+// the favoured ones go first, and then the oldest. Returns those that it enforced.
+pub fn remove(edit draft: Draft, relations: [Relation], favoured: Set<Relation>) -> List<Relation>
+    fails Obstacle {
   vacated = relations.filter_map(relation => draft.output(relation))
   moves = relations.map(relation => Move { relation, output: none })
   make_moves(edit draft, moves) catch _ { panic("giving up a relation forms no cycle") }
   for relation in relations { draft.remove(relation) }
 
   var waiting = waiting_downstream(draft, vacated), revived = List<Relation>()
-  waiting.sort()
+  waiting.sort_by(relation => (not favoured.has(relation), relation))
   waiting.sort_with(
     (a, b) => draft.constraint(a).strength.is_stronger_than(draft.constraint(b).strength)
   )

@@ -52,3 +52,27 @@ test "a refused removal first names the preference that leads into the cycle" {
 
   expect sheet.remove_relation(pin, evaluate) succeeds
 }
+
+test "variables that are edited together can be listed in either order" {
+  var (sheet, v) = box()
+  sheet.add_stay(v[1], medium)
+  sheet.add_stay(v[0], weak)
+  assignments = each([(v[3], 30), (v[2], 18)], [(v[2], 18), (v[3], 30)])
+  expect sheet.set(assignments, strong, evaluate) and values_of(sheet, v) == [12, 6, 18, 30]
+}
+
+test "an edit hands back to the stay that it displaced, and not to an older equal" {
+  var (sheet, v) = sheet_of([0, 0, 0, 0])
+  sum(edit sheet, "total", v[0], v[1], v[2])
+  older = sheet.add_stay(v[1], weak)
+  newer = sheet.add_stay(v[2], weak)
+
+  // The older stay gives way, since the newer one would leave a cycle, which is then taken apart.
+  link = sheet.add_relation("link", :required, [(v[3], :plus(0))], evaluate, reads: [v[2]])
+  sheet.add_relation("back", :required, [(v[0], :plus(0))], evaluate, reads: [v[3]])
+  sheet.remove_relation(link, evaluate)
+  expect sheet.is_enforced(newer) and not sheet.is_enforced(older)
+
+  sheet.end_edit(sheet.begin_edit([v[2]], strong), evaluate)
+  expect sheet.is_enforced(newer) and not sheet.is_enforced(older)
+}

@@ -216,6 +216,14 @@ fn World.check_update(self, before: World, handle: Edit, ran: [Text]) {
   expect ran.sorted() == expected.sorted()
 }
 
+// An edit that's ended with no change in between is never refused, and hands everything back.
+fn World.check_edit_can_end(self, before: World) {
+  var after = copy self, evaluator = Evaluator { fails_after: none }
+  after.make(:end(@edits.key_at(@edits.size - 1)), edit evaluator)
+  after.check_state()
+  expect without(before.enforced(), after.enforced()) == []
+}
+
 fn World.check_refusal(self, call: Call, refusal: Refusal) {
   match refusal {
     :conflict(involved) => expect model.is_minimal_conflict(@rules_named(involved, call))
@@ -283,6 +291,7 @@ fn World.step(edit self, call: Call, fails_after: Int?) {
 
   @check_state()
   @check_stays(before, call)
+  if call is :begin(_) { @check_edit_can_end(before) }
   if call is :update(handle, _) { @check_update(before, handle, evaluator.ran) }
 }
 
