@@ -35,6 +35,10 @@ pub type System<Value: Owned + Copy, Label: Owned + Copy> {
   edits: Map<Edit, OpenEdit<Label>> = Map(),
   edits_made: Int = 0,
 }
+  // A call that fails changes nothing.
+  claim every pub method {
+    if fails { identical(self, old self) }
+  }
 
 // The plan is kept here and not by the caller, so that it can't be run on another copy of the
 // system.
@@ -110,6 +114,8 @@ pub fn System.add_relation<Value: Owned + Copy, Label: Owned + Copy, E>(
 // Adds a relation that says a variable should keep whatever value it has. It changes no values.
 pub fn System.add_stay(edit self, variable: Variable, strength: Strength) -> ignorable Relation
     fails Refusal {
+  claim identical(@values, old @values)
+
   name = "stay on {@name_of(variable)}"
   var draft = @graph.draft()
   stay =
@@ -144,6 +150,8 @@ pub fn System.set<Value: Owned + Copy, Label: Owned + Copy, E>(
   strength: Strength,
   evaluate: fn(Label, [Value]) -> Value fails E,
 ) -> Bool fails Refusal | E {
+  claim identical(self, System { ..old self, values: @values })
+
   var draft = @graph.draft()
   inputs = @add_inputs(edit draft, assignments.map(assignment => assignment.0), strength)
   var plan = @plan_inputs(draft, inputs)
@@ -158,6 +166,8 @@ pub fn System.set<Value: Owned + Copy, Label: Owned + Copy, E>(
 // it holds its variables as a stay of this strength would.
 pub fn System.begin_edit(edit self, variables: [Variable], strength: Strength) -> Edit
     fails Refusal {
+  claim identical(@values, old @values)
+
   var draft = @graph.draft()
   inputs = @add_inputs(edit draft, variables, strength)
   plan = @plan_inputs(draft, inputs)

@@ -104,6 +104,8 @@ pub fn Plan.run<Label: Owned + Copy, Value: Owned + Copy, E>(
   given: [Value],
   evaluate: fn(Label, [Value]) -> Value fails E,
 ) fails E {
+  claim if fails { identical(values, old values) }
+
   var results = @taken.map(index => given[index]), arguments = List<Value>(), operands_start = 0
   for step in @steps {
     arguments.clear()
