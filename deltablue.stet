@@ -40,6 +40,19 @@ pub type System<Value: Owned + Copy, Label: Owned + Copy> {
     if fails { identical(self, old self) }
   }
 
+  claim every variable, _ in @values { @graph.has_made(variable) }
+
+  // A variable that has been removed never comes back.
+  claim every pub method {
+    every variable: Variable {
+      if (old self).has_removed(variable) { @has_removed(variable) }
+    }
+  }
+
+pub spec fn System.has_removed(self, variable: Variable) -> Bool {
+  @graph.has_made(variable) and not @values.has(variable)
+}
+
 // The plan is kept here and not by the caller, so that it can't be run on another copy of the
 // system.
 type OpenEdit<Label: Owned + Copy> {
@@ -61,6 +74,8 @@ pub fn System.add_variable(edit self, name: Str, take value: Value) -> Variable 
 
 // Removes a variable that no relation has, and returns its value.
 pub fn System.remove_variable(edit self, variable: Variable) -> ignorable Value fails Refusal {
+  claim if succeeds { @has_removed(variable) }
+
   @check_variables([variable])
   users = @graph.relations_of(variable)
   if not users.is_empty() {
@@ -72,6 +87,8 @@ pub fn System.remove_variable(edit self, variable: Variable) -> ignorable Value 
 }
 
 pub fn System.value(self, variable: Variable) -> read Value fails Refusal {
+  claim if @has_removed(variable) { fails }
+
   @values.get(variable) else fail :unknown_variable
 }
 

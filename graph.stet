@@ -62,6 +62,9 @@ pub type Graph {
 
 pub fn Graph.new() -> Graph { Graph {} }
 
+// Whether the graph has given out this handle, and so never will again.
+pub spec fn Graph.has_made(self, variable: Variable) -> Bool { variable.number < @variables_made }
+
 pub fn Graph.add_variable(edit self, name: Str) -> Variable {
   variable = Variable { number: @variables_made }
   @variables_made += 1

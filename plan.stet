@@ -105,6 +105,7 @@ pub fn Plan.run<Label: Owned + Copy, Value: Owned + Copy, E>(
   evaluate: fn(Label, [Value]) -> Value fails E,
 ) fails E {
   claim if fails { identical(values, old values) }
+  claim every variable: Variable { values.has(variable) == (old values).has(variable) }
 
   var results = @taken.map(index => given[index]), arguments = List<Value>(), operands_start = 0
   for step in @steps {
