@@ -11,3 +11,18 @@
 4. A refusal is real, and names the relations that cause it: required ones that can't all be enforced, or ones that would be computed from each other.
 5. An edit runs only the methods downstream of it, each once, and never by a plan that's out of date.
 6. A handle to something that I removed never reaches anything else.
+
+## Other rules
+- A new preference or edit never displaces one of the same strength.
+- Of equally strong preferences, the newest gives way first and the oldest comes back first, unless that would make a cycle. When an edit ends, those that it displaced come back before their equals.
+- If nothing need give way, a new relation changes the free variable that's nearest, and of those, the one whose method is listed first. If that would make a cycle, it may change any other.
+- Of variables that are edited together and compete, the one that's listed first wins, unless it would make a cycle.
+- A preference that's outranked is accepted and waits. One that isn't outranked and would close a cycle is refused, as a required relation would be.
+- When one relation comes or goes, a cycle is reported only if it can't be avoided by other methods, or by another choice of the one equally strong preference that gives way or comes back. A stronger one is never given up to avoid it. An edit of several variables is planned a variable at a time, so it may be refused though some plan exists.
+- A cycle's list begins with the relation that the planner was trying to enforce. If a removal was refused, that's a waiting preference, which can always be removed, or a waiting edit.
+- A refused relation and an edit are named without a handle. A stay is named "stay on x", and an edit "edit of x".
+- `set` ends its edit before it returns, so a preference that it outranked holds again. A stay keeps the new value, but a relation such as "x is 5" undoes it, though `set` returns true.
+- `set` is never refused for ending its edit, and nor is `end_edit` refused if no relation or other edit has come or gone since `begin_edit`.
+- An edit that's outranked doesn't remember the values that it was given. Once it's enforced again, it holds what its variable has until the next update.
+- A relation that only changes direction isn't run again, so a method that rounds doesn't disturb a value that was just set.
+- A relation has at least one method, and lists each variable once, so it has at most one method for each.
