@@ -155,8 +155,15 @@ fn World.make(edit self, call: Call, edit evaluator: Evaluator) {
       @edits[handle] = inputs
     }
     :update(handle, values) => {
-      if @system.update(handle, values, (m, xs) => evaluator.run(m, xs)) {
-        expect @edits[handle].map(input => @values()[input.variables[0]]) == values
+      is_taken = @system.update(handle, values, (m, xs) => evaluator.run(m, xs))
+      inputs = @edits[handle]
+      if is_taken {
+        expect inputs.map(input => @values()[input.variables[0]]) == values
+      }
+
+      // Another edit of a variable at the same strength would look just like this one.
+      if without(@rules(), inputs).all(rule => not inputs.has(rule)) {
+        expect is_taken == without(inputs, @enforced()).is_empty()
       }
     }
     :end(handle) => {
@@ -222,6 +229,18 @@ fn World.check_edit_can_end(self, before: World) {
   after.make(:end(@edits.key_at(@edits.size - 1)), edit evaluator)
   after.check_state()
   expect without(before.enforced(), after.enforced()) == []
+}
+
+// A `set` gives the values that an edit with one update would, unless it outranks a relation with
+// methods, which then has the last word.
+fn World.check_set(self, before: World, inputs: [Rule], values: [Int]) {
+  var editing = copy before, evaluator = Evaluator { fails_after: none }
+  editing.make(:begin(inputs), edit evaluator)
+  editing.make(:update(editing.edits.key_at(editing.edits.size - 1), values), edit evaluator)
+  expect @writers() == before.writers()
+  if without(before.enforced(), editing.enforced()).all(rule => rule.total is none) {
+    expect @values() == editing.values()
+  }
 }
 
 fn World.check_refusal(self, call: Call, refusal: Refusal) {
@@ -291,6 +310,7 @@ fn World.step(edit self, call: Call, fails_after: Int?) {
 
   @check_state()
   @check_stays(before, call)
+  if call is :set(inputs, values) { @check_set(before, inputs, values) }
   if call is :begin(_) { @check_edit_can_end(before) }
   if call is :update(handle, _) { @check_update(before, handle, evaluator.ran) }
 }
