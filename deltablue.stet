@@ -13,10 +13,13 @@ import ./planner
 import ./refusal
 import ./strength
 
-// A handle belongs to the system that made it, and to later copies of that system.
+// A handle belongs to the system that made it, and to later copies of that system. Handles can be
+// compared, and can be the keys of a Map or a Set.
 pub type Variable = graph.Variable
 pub type Relation = graph.Relation
 pub type Edit { number: Int }
+
+Edit is Equal
 
 pub type Strength = strength.Strength
 pub type Refusal = refusal.Refusal

@@ -10,6 +10,8 @@ import ./strength { Strength }
 pub type Variable { number: Int }
 pub type Relation { number: Int }
 
+Variable is Equal
+
 // A lower number means an older relation.
 Relation is Ordered
 
