@@ -39,12 +39,19 @@ type Call =
   | begin(List<Rule>)
   | update(Edit, List<Int>)
   | end(Edit)
+  | add_variable(Int, Int)
+  | remove_variable(Int)
 
+// A rule names its variables by their slots in `variables`. A removed variable stays in its slot
+// until a new one takes that, so that calls go on trying to use it.
 type World {
   system: System<Int, Solve>,
   variables: List<Variable>,
   relations: Map<Relation, Rule> = Map(),
   edits: Map<Edit, List<Rule>> = Map(),
+  removed_variables: List<Variable> = [],
+  removed_relations: List<Relation> = [],
+  ended_edits: List<Edit> = [],
 }
 
 fn World.new() -> World {
@@ -53,7 +60,11 @@ fn World.new() -> World {
   World { system, variables }
 }
 
-fn World.values(self) -> List<Int> { @variables.map(variable => @system.value(variable)) }
+fn World.is_vacant(self, slot: Int) -> Bool { @removed_variables.has(@variables[slot]) }
+
+fn World.values(self) -> List<Int> {
+  List.filled_by(variable_count, i => if @is_vacant(i) { -1 } else { @system.value(@variables[i]) })
+}
 
 fn World.rules(self) -> List<Rule> {
   @relations.values() + @edits.values().flat_map(rules => rules)
@@ -62,6 +73,7 @@ fn World.rules(self) -> List<Rule> {
 // The rule that determines each variable. Of the edits of one variable, only the strongest can.
 fn World.writers(self) -> List<Rule?> {
   @variables.map(variable => {
+    if @removed_variables.has(variable) { return none }
     writer = try @system.determined_by(variable)
     if writer.relation is some(relation) { return @relations[relation] }
     @rules().filter(rule => rule.name == writer.name).max_by(rule => rule.level)
@@ -95,13 +107,23 @@ fn World.choose_call(self, edit rng: random.Rng, name: Str) -> Call {
   values = List.filled_by(variable_count, _ => Int(rng.below(modulus)))
   inputs = variables.map(variable => hold("edit of", variable, level))
   open = rng.choice(@edits.keys())
-  match rng.below(12) {
+  slot = variables[0]
+  vacant = shuffled.first_where(each => @is_vacant(each))
+  unused = shuffled.first_where(each => not @rules().any(rule => rule.variables.has(each)))
+  match rng.below(15) {
     0 | 1 | 2 if rng.choice(@relations.keys()) is some(relation) => :remove(relation)
     3 => :set(inputs, values[..inputs.size])
     4 if @edits.size < 2 => :begin(inputs)
     5 | 6 if open is some(handle) => :update(handle, values[..@edits[handle].size])
     7 if open is some(handle) => :end(handle)
-    8 | 9 => :add(hold("stay on", variables[0], level))
+    8 | 9 => :add(hold("stay on", slot, level))
+    12 | 13 if vacant is some(each) => :add_variable(each, values[0])
+    12 => :remove_variable(unused else slot)
+    13 if rng.choice(@removed_relations) is some(relation) => :remove(relation)
+    14 if rng.choice(@ended_edits) is some(handle) => match rng.below(2) {
+      0 => :update(handle, values[..inputs.size])
+      else => :end(handle)
+    }
     else => {
       method_count = if rng.below(3) == 0 { 1 + rng.below(variables.size) } else { variables.size }
       :add(Rule { name, level, variables, method_count, total: values[0] })
@@ -114,7 +136,20 @@ fn Call.new_rules(self) -> List<Rule> {
   match self {
     :add(rule) => [rule]
     :set(inputs, _) | :begin(inputs) => inputs
-    :remove(_) | :update(_, _) | :end(_) => []
+    :remove(_) | :update(_, _) | :end(_) | :add_variable(_, _) | :remove_variable(_) => []
+  }
+}
+
+// The refusal that a call has to get if it uses a handle to something that's gone.
+fn World.stale_handle_in(self, call: Call) -> Refusal? {
+  match call {
+    :remove(relation) if not @relations.has(relation) => :unknown_relation
+    :update(handle, _) | :end(handle) if not @edits.has(handle) => :unknown_edit
+    :remove_variable(slot) if @is_vacant(slot) => :unknown_variable
+    else => {
+      slots = call.new_rules().flat_map(rule => rule.variables)
+      if slots.any(slot => @is_vacant(slot)) { :unknown_variable } else { none }
+    }
   }
 }
 
@@ -143,6 +178,7 @@ fn World.make(edit self, call: Call, edit evaluator: Evaluator) {
     :remove(relation) => {
       @system.remove_relation(relation, (m, xs) => evaluator.run(m, xs))
       @relations.swap_remove(relation)
+      @removed_relations.push(relation)
     }
     :set(inputs, values) => {
       assignments =
@@ -169,6 +205,17 @@ fn World.make(edit self, call: Call, edit evaluator: Evaluator) {
     :end(handle) => {
       @system.end_edit(handle, (m, xs) => evaluator.run(m, xs))
       @edits.swap_remove(handle)
+      @ended_edits.push(handle)
+    }
+    :add_variable(slot, value) => {
+      @variables[slot] = @system.add_variable("{slot}", value)
+      expect @values()[slot] == value
+    }
+    :remove_variable(slot) => {
+      value = @values()[slot]
+      removed = @system.remove_variable(@variables[slot])
+      expect removed == value and not @rules().any(rule => rule.variables.has(slot))
+      @removed_variables.push(@variables[slot])
     }
   }
 }
@@ -187,10 +234,34 @@ fn World.check_state(self) {
   expect enforced.all(rule => model.holds(rule, @values()))
   expect left_out.all(rule => rule.level < required_level)
   expect model.favours_the_stronger(enforced, left_out)
+  present = @variables.filter(variable => not @removed_variables.has(variable))
   for relation, _ in @relations {
     expect @system.is_enforced(relation)
-      == @variables.any(variable => @system.determined_by(variable)?.relation == relation)
+      == present.any(variable => @system.determined_by(variable)?.relation == relation)
   }
+}
+
+// No handle to something that's gone reaches anything, whatever has been added since.
+fn World.check_stale_handles(self) {
+  for variable in @removed_variables {
+    expect @system.value(variable) fails Refusal.unknown_variable
+    expect @system.determined_by(variable) fails Refusal.unknown_variable
+  }
+
+  for relation in @removed_relations {
+    expect @system.is_enforced(relation) fails Refusal.unknown_relation
+  }
+
+  for handle in @ended_edits {
+    expect @system.affected_by(handle) fails Refusal.unknown_edit
+  }
+}
+
+// A variable comes or goes without disturbing the others.
+fn World.check_other_slots(self, before: World, slot: Int) {
+  var expected = before.values()
+  expected[slot] = @values()[slot]
+  expect @values() == expected and @writers() == before.writers()
 }
 
 // A variable that a stay holds keeps its value, unless a stronger `set` came by.
@@ -244,7 +315,18 @@ fn World.check_set(self, before: World, inputs: [Rule], values: [Int]) {
 }
 
 fn World.check_refusal(self, call: Call, refusal: Refusal) {
+  if @stale_handle_in(call) is some(expected) {
+    expect refusal == expected
+    return
+  }
+
   match refusal {
+    :in_use(involved) => {
+      :remove_variable(slot) = call else panic("only a variable can be in use")
+      users = @rules().filter(rule => rule.variables.has(slot)).map(rule => rule.name)
+      named = @rules_named(involved, call).map(rule => rule.name)
+      expect not users.is_empty() and named.sorted() == users.sorted()
+    }
     :conflict(involved) => expect model.is_minimal_conflict(@rules_named(involved, call))
     :cycle(involved) => {
       rules = @rules_named(involved, call)
@@ -261,7 +343,7 @@ fn World.check_cycle_is_unavoidable(self, call: Call) {
   gone = match call {
     :remove(relation) => [@relations[relation]]
     :end(handle) => @edits[handle]
-    :add(_) | :set(_, _) | :begin(_) | :update(_, _) => List<Rule>()
+    else => List<Rule>()
   }
 
   if gone.size + call.new_rules().size != 1 { return }
@@ -308,8 +390,11 @@ fn World.step(edit self, call: Call, fails_after: Int?) {
     return
   }
 
+  expect before.stale_handle_in(call) is none
   @check_state()
+  @check_stale_handles()
   @check_stays(before, call)
+  if call is :add_variable(slot, _) | :remove_variable(slot) { @check_other_slots(before, slot) }
   if call is :set(inputs, values) { @check_set(before, inputs, values) }
   if call is :begin(_) { @check_edit_can_end(before) }
   if call is :update(handle, _) { @check_update(before, handle, evaluator.ran) }
@@ -317,7 +402,7 @@ fn World.step(edit self, call: Call, fails_after: Int?) {
 
 test "random calls keep every rule" (seed: u64) {
   var rng = random.new(seed), world = World.new()
-  for n in 0..150 {
+  for n in 0..200 {
     call = world.choose_call(edit rng, "rule {n}")
     world.step(call, if rng.below(8) == 0 { Int(rng.below(3)) } else { none })
   }
