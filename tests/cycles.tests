@@ -21,6 +21,15 @@ test "of two equal stays, the one that avoids a cycle gives way" {
   expect sheet.set([(v[3], 30)], strong, evaluate) and values_of(sheet, v) == [10, 10, 20, 30]
 }
 
+test "of the equal stays that avoid a cycle, the newest gives way" {
+  var (sheet, v) = box()
+  parts = [sheet.add_variable("content", 3), sheet.add_variable("margin", 1)]
+  sum(edit sheet, "width", v[1], parts[0], parts[1])
+  for variable in [parts[0], parts[1], v[0]] { sheet.add_stay(variable, weak) }
+  expect sheet.set([(v[3], 30)], strong, evaluate) and values_of(sheet, v) == [10, 10, 20, 30]
+  expect values_of(sheet, parts) == [3, 7]
+}
+
 test "a stronger stay isn't given up to avoid a cycle" {
   var (sheet, v) = box()
   sheet.add_stay(v[1], medium)

@@ -275,6 +275,30 @@ fn World.check_stays(self, before: World, call: Call) {
   }
 }
 
+// A new rule displaces only weaker ones. Of equals, the newest gives way and the oldest comes back,
+// unless no plan without a cycle would allow that.
+fn World.check_ties(self, before: World, call: Call) {
+  for relation, rule in before.relations {
+    if not @relations.has(relation) { continue }
+    was_enforced = before.system.is_enforced(relation)
+    if @system.is_enforced(relation) == was_enforced { continue }
+    if was_enforced {
+      expect call.new_rules().any(added => added.level > rule.level)
+    }
+
+    if call is not (:add(_) | :remove(_)) { continue }
+    for other, equal in before.relations {
+      if not @relations.has(other) or equal.level != rule.level { continue }
+      if before.system.is_enforced(other) != was_enforced { continue }
+      if was_enforced and other > relation {
+        expect not model.can_all_compute_without_cycle(without(@enforced(), [equal]) + [rule])
+      } else if not was_enforced and other < relation {
+        expect not model.can_all_compute_without_cycle(without(@enforced(), [rule]) + [equal])
+      }
+    }
+  }
+}
+
 // An update runs each rule that reads a variable it writes, once, and touches nothing else.
 fn World.check_update(self, before: World, handle: Edit, ran: [Text]) {
   affected = @system.affected_by(handle).filter_map(variable => @variables.find(variable))
@@ -394,6 +418,7 @@ fn World.step(edit self, call: Call, fails_after: Int?) {
   @check_state()
   @check_stale_handles()
   @check_stays(before, call)
+  @check_ties(before, call)
   if call is :add_variable(slot, _) | :remove_variable(slot) { @check_other_slots(before, slot) }
   if call is :set(inputs, values) { @check_set(before, inputs, values) }
   if call is :begin(_) { @check_edit_can_end(before) }
