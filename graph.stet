@@ -4,6 +4,8 @@
 // A change is worked out on a Draft, which lies over the Graph and only reads it. So a change
 // that's refused has nothing to roll back: its Draft is dropped.
 
+part view
+
 import ./strength { Strength }
 
 // Handles are numbered in the order they're made, and no number is used twice.
@@ -61,6 +63,9 @@ pub type Graph {
   // This goes up with each change that could put a plan out of date.
   pub readonly version: Int = 0,
 }
+  claim every variable, _ in @nodes { variable.number < @variables_made }
+  claim every relation, _ in @edges { relation.number < @relations_made }
+  claim are_linked(@nodes, @edges)
 
 pub fn Graph.new() -> Graph { Graph {} }
 
@@ -98,17 +103,143 @@ pub fn Graph.draft(self) -> Draft { Draft { graph: self, changes: Changes {} } }
 
 // Takes on the changes of a draft of this graph.
 pub fn Graph.commit(edit self, take changes: Changes) {
+  proved require changes.fit(self)
+  claim @draft().shows_same_as((old self).under(changes))
+  claim every variable: Variable { @nodes.has(variable) == (old @nodes).has(variable) }
+
   Changes { added, added_to, removed, outputs, sources } = take changes
   @version += 1
   @relations_made += added.size
-  for (relation, constraint) in take added.into_list() { @edges[relation] = Edge { constraint } }
-  for variable, relations in added_to { @nodes[variable].relations.extend(relations) }
-  for relation, output in outputs { @edges[relation].output = output }
-  for variable, source in sources { @nodes[variable].source = source }
-  for relation in removed {
-    edge = @edges.swap_remove(relation) else panic("a draft removes only what its graph has")
-    for variable in edge.constraint.variables { @nodes[variable].relations.swap_remove(relation) }
+  add_edges(edit @edges, added)
+  list_relations(edit @nodes, added_to)
+  set_outputs(edit @edges, outputs)
+  set_sources(edit @nodes, sources)
+  remove_edges(edit @nodes, edit @edges, removed)
+}
+
+fn add_edges(edit edges: Map<Relation, Edge>, take added: Map<Relation, Constraint>) {
+  claim every relation: Relation {
+    edges.get(relation)
+      == if added.get(relation) is some(constraint) {
+        Edge { constraint }
+      } else {
+        (old edges).get(relation)
+      }
   }
+
+  spec given = added
+  var entries = added.into_list()
+  spec all = entries
+  prove every i in 0..all.size { given.get(all[i].0) == all[i].1 }
+  prove every relation, _ in given { given.position(relation) is some(i) and all[i].0 == relation }
+  for done, (relation, constraint) in take entries {
+    invariant every each: Relation {
+      edges.get(each)
+        == if given.position(each) is some(i) and i < done {
+          Edge { constraint: given[each] }
+        } else {
+          (old edges).get(each)
+        }
+    }
+
+    edges[relation] = Edge { constraint }
+  }
+}
+
+fn list_relations(edit nodes: Map<Variable, Node>, added_to: Map<Variable, List<Relation>>) {
+  claim have_same_sources(nodes, old nodes)
+  claim every variable: Variable {
+    every relation: Relation {
+      lists(nodes, variable, relation)
+        == (lists(old nodes, variable, relation) or is_added_to(added_to, variable, relation))
+    }
+  }
+
+  for variable, relations in added_to {
+    invariant every each: Variable {
+      every relation: Relation {
+        lists(nodes, each, relation)
+          == (lists(old nodes, each, relation)
+            or (not _rest.has(each) and is_added_to(added_to, each, relation)))
+      }
+    }
+
+    nodes[variable].relations.extend(relations)
+  }
+}
+
+fn set_outputs(edit edges: Map<Relation, Edge>, outputs: Map<Relation, Variable?>) {
+  claim every relation: Relation {
+    edges.get(relation)?.constraint == (old edges).get(relation)?.constraint
+  }
+
+  claim every relation, edge in edges {
+    if outputs.get(relation) is some(output) {
+      edge.output == output
+    } else {
+      (old edges).get(relation) == edge
+    }
+  }
+
+  for relation, output in outputs {
+    invariant every each: Relation {
+      edges.get(each)?.constraint == (old edges).get(each)?.constraint
+    }
+
+    invariant every each, edge in edges {
+      edge.output
+        == if outputs.has(each) and not _rest.has(each) {
+          outputs[each]
+        } else {
+          (old edges)[each].output
+        }
+    }
+
+    edges[relation].output = output
+  }
+}
+
+fn set_sources(edit nodes: Map<Variable, Node>, sources: Map<Variable, Source>) {
+  claim every variable: Variable {
+    identical(nodes.get(variable)?.relations, (old nodes).get(variable)?.relations)
+  }
+
+  claim every variable: Variable {
+    nodes.get(variable)?.source == (sources.get(variable) else (old nodes).get(variable)?.source)
+  }
+
+  for variable, source in sources { nodes[variable].source = source }
+}
+
+fn remove_edges(
+  edit nodes: Map<Variable, Node>,
+  edit edges: Map<Relation, Edge>,
+  removed: Set<Relation>,
+) {
+  claim have_same_sources(nodes, old nodes)
+  claim if are_linked(old nodes, old edges) { are_linked(nodes, edges) }
+  claim every relation: Relation {
+    edges.get(relation) == if removed.has(relation) { none } else { (old edges).get(relation) }
+  }
+
+  for relation in removed {
+    invariant if are_linked(old nodes, old edges) { are_linked(nodes, edges) }
+
+    edge = edges.swap_remove(relation) else panic("a draft removes only what its graph has")
+    unlist(edit nodes, edge.constraint.variables, relation)
+  }
+}
+
+fn unlist(edit nodes: Map<Variable, Node>, variables: [Variable], relation: Relation) {
+  claim have_same_sources(nodes, old nodes)
+  claim every variable: Variable {
+    every each: Relation {
+      lists(nodes, variable, each)
+        == (lists(old nodes, variable, each) and not (each == relation and variables.has(variable)))
+    }
+  }
+
+  for variable in variables { nodes[variable].relations.swap_remove(relation) }
 }
 
 // How a draft differs from its graph.
@@ -122,19 +253,33 @@ pub type Changes {
 
 // The graph as it would be after some changes.
 pub type Draft { graph: read Graph, changes: Changes }
+  claim @changes.fit(@graph)
 
 pub fn Draft.finish(take self) -> Changes { take @changes }
 
 // Adds a relation, which isn't enforced yet.
 pub fn Draft.add(edit self, take constraint: Constraint) -> Relation {
   relation = Relation { number: @graph.relations_made + @changes.added.size }
-  for variable in constraint.variables {
-    @changes.added_to.get_or_insert(variable, []).push(relation)
-  }
-
+  list_added(edit @changes.added_to, constraint.variables, relation)
   @changes.added[relation] = constraint
   @changes.outputs[relation] = none
   relation
+}
+
+fn list_added(
+  edit added_to: Map<Variable, List<Relation>>,
+  variables: [Variable],
+  relation: Relation,
+) {
+  claim every variable: Variable {
+    every each: Relation {
+      is_added_to(added_to, variable, each)
+        == (is_added_to(old added_to, variable, each)
+          or (each == relation and variables.has(variable)))
+    }
+  }
+
+  for variable in variables { added_to.get_or_insert(variable, []).push(relation) }
 }
 
 // Removes one of the graph's relations. The planner has to stop enforcing it first.

@@ -1,0 +1,98 @@
+// The words in which claims describe a draft. Unlike its methods, they have an answer for any
+// handle. None of this is compiled.
+
+part of graph
+
+// Returns none if the draft doesn't have the relation.
+pub spec fn Draft.constraint_of(self, relation: Relation) -> Constraint? {
+  if @changes.removed.has(relation) { return none }
+  if @changes.added.get(relation) is some(constraint) { return constraint }
+  if @graph.edges.get(relation) is some(edge) { edge.constraint } else { none }
+}
+
+pub spec fn Draft.output_of(self, relation: Relation) -> Variable? {
+  if not @has(relation) { return none }
+  if @changes.outputs.get(relation) is some(output) { return output }
+  if @graph.edges.get(relation) is some(edge) { edge.output } else { none }
+}
+
+pub spec fn Draft.source_of(self, variable: Variable) -> Source {
+  if @changes.sources.get(variable) is some(source) { return source }
+  if @graph.nodes.get(variable) is some(node) { node.source } else { Source {} }
+}
+
+pub spec fn Draft.has(self, relation: Relation) -> Bool { @constraint_of(relation) is not none }
+
+pub spec fn Draft.enforces(self, relation: Relation) -> Bool { @output_of(relation) is not none }
+
+pub spec fn Draft.involves(self, relation: Relation, variable: Variable) -> Bool {
+  @constraint_of(relation) is some(constraint) and constraint.variables.has(variable)
+}
+
+pub spec fn Draft.has_variable(self, variable: Variable) -> Bool { @graph.nodes.has(variable) }
+
+pub spec fn Draft.is_over(self, graph: Graph) -> Bool { identical(@graph, graph) }
+
+// Whether two drafts differ at most in their outputs and sources.
+pub spec fn Draft.has_relations_of(self, other: Draft) -> Bool {
+  identical(@graph, other.graph)
+    and identical(@changes.added, other.changes.added)
+    and identical(@changes.removed, other.changes.removed)
+}
+
+// Whether two drafts say the same of every relation and variable, even over different graphs.
+pub spec fn Draft.shows_same_as(self, other: Draft) -> Bool {
+  (every relation: Relation { @constraint_of(relation) == other.constraint_of(relation) })
+    and (every relation: Relation { @output_of(relation) == other.output_of(relation) })
+    and (every variable: Variable { @source_of(variable) == other.source_of(variable) })
+}
+
+// The graph as these changes would leave it.
+pub spec fn Graph.under(self, changes: Changes) -> Draft {
+  require changes.fit(self)
+
+  Draft { graph: self, changes }
+}
+
+// Whether these could be the changes of a draft of this graph.
+pub spec fn Changes.fit(self, graph: Graph) -> Bool {
+  (every relation, _ in @added {
+    graph.relations_made <= relation.number < graph.relations_made + @added.size
+      and @outputs.has(relation)
+  })
+    and (every relation: Relation {
+      every variable: Variable {
+        (@added.get(relation) is some(constraint) and constraint.variables.has(variable))
+          == is_added_to(@added_to, variable, relation)
+      }
+    })
+}
+
+spec fn has_variable(edges: Map<Relation, Edge>, relation: Relation, variable: Variable) -> Bool {
+  edges.get(relation) is some(edge) and edge.constraint.variables.has(variable)
+}
+
+spec fn lists(nodes: Map<Variable, Node>, variable: Variable, relation: Relation) -> Bool {
+  nodes.get(variable) is some(node) and node.relations.has(relation)
+}
+
+spec fn is_added_to(
+  added_to: Map<Variable, List<Relation>>,
+  variable: Variable,
+  relation: Relation,
+) -> Bool {
+  added_to.get(variable) is some(relations) and relations.has(relation)
+}
+
+// Whether each variable lists just the relations that have it.
+spec fn are_linked(nodes: Map<Variable, Node>, edges: Map<Relation, Edge>) -> Bool {
+  every relation: Relation {
+    every variable: Variable {
+      has_variable(edges, relation, variable) == lists(nodes, variable, relation)
+    }
+  }
+}
+
+spec fn have_same_sources(a: Map<Variable, Node>, b: Map<Variable, Node>) -> Bool {
+  every variable: Variable { a.get(variable)?.source == b.get(variable)?.source }
+}
