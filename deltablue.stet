@@ -43,17 +43,45 @@ pub type System<Value: Owned + Copy, Label: Owned + Copy> {
     if fails { identical(self, old self) }
   }
 
-  claim every variable, _ in @values { @graph.has_made(variable) }
+  // A value, a relation's labels and an edit are kept until they're removed, and no longer.
+  claim every variable: Variable {
+    @values.has(variable) == @graph.draft().has_variable(variable)
+  }
+  claim every relation: Relation {
+    @labels.has(relation) == (@graph.draft().kind_of(relation) == :methods)
+  }
+  claim every handle, open in @edits {
+    handle.number < @edits_made
+      and every input in open.inputs { @graph.has_numbered(input) and not @labels.has(input) }
+  }
 
-  // A variable that has been removed never comes back.
+  // A variable, a relation or an edit that has been removed never comes back.
   claim every pub method {
     every variable: Variable {
       if (old self).has_removed(variable) { @has_removed(variable) }
     }
   }
+  claim every pub method {
+    every relation: Relation {
+      if (old self).has_removed_relation(relation) { @has_removed_relation(relation) }
+    }
+  }
+  claim every pub method {
+    every handle: Edit {
+      if (old self).has_ended(handle) { @has_ended(handle) }
+    }
+  }
 
 pub spec fn System.has_removed(self, variable: Variable) -> Bool {
   @graph.has_made(variable) and not @values.has(variable)
+}
+
+pub spec fn System.has_removed_relation(self, relation: Relation) -> Bool {
+  @graph.has_numbered(relation) and not @graph.draft().has(relation)
+}
+
+pub spec fn System.has_ended(self, handle: Edit) -> Bool {
+  handle.number < @edits_made and not @edits.has(handle)
 }
 
 // The plan is kept here and not by the caller, so that it can't be run on another copy of the
@@ -70,6 +98,8 @@ pub fn System.new() -> System<Value, Label> { System { graph: Graph.new() } }
 
 // The name is only for messages, and needn't be unique.
 pub fn System.add_variable(edit self, name: Str, take value: Value) -> Variable {
+  claim not (old @graph).has_made(result)
+
   variable = @graph.add_variable(name)
   @values[variable] = value
   variable
@@ -77,6 +107,7 @@ pub fn System.add_variable(edit self, name: Str, take value: Value) -> Variable 
 
 // Removes a variable that no relation has, and returns its value.
 pub fn System.remove_variable(edit self, variable: Variable) -> ignorable Value fails Refusal {
+  claim if (old self).has_removed(variable) { fails }
   claim if succeeds { @has_removed(variable) }
 
   @check_variables([variable])
@@ -109,6 +140,10 @@ pub fn System.add_relation<Value: Owned + Copy, Label: Owned + Copy, E>(
   evaluate: fn(Label, [Value]) -> Value fails E,
   reads: [Variable] = [],
 ) -> ignorable Relation fails Refusal | E {
+  claim if succeeds { not (old @graph).has_numbered(result) }
+  claim if methods.any(method => (old self).has_removed(method.0)) { fails }
+  claim if reads.any(variable => (old self).has_removed(variable)) { fails }
+
   if methods.is_empty() { fail Refusal.no_methods }
   variables = methods.map(method => method.0) + reads
   @check_variables(variables)
@@ -134,6 +169,8 @@ pub fn System.add_relation<Value: Owned + Copy, Label: Owned + Copy, E>(
 // Adds a relation that says a variable should keep whatever value it has. It changes no values.
 pub fn System.add_stay(edit self, variable: Variable, strength: Strength) -> ignorable Relation
     fails Refusal {
+  claim if succeeds { not (old @graph).has_numbered(result) }
+  claim if (old self).has_removed(variable) { fails }
   claim identical(@values, old @values)
 
   name = "stay on {@name_of(variable)}"
@@ -153,9 +190,11 @@ pub fn System.remove_relation<Value: Owned + Copy, Label: Owned + Copy, E>(
   relation: Relation,
   evaluate: fn(Label, [Value]) -> Value fails E,
 ) fails Refusal | E {
+  claim if succeeds { @has_removed_relation(relation) }
+  claim if (old self).has_removed_relation(relation) { fails }
+
   @check_relation(relation)
   @remove_all([relation], Set(), evaluate)
-  @labels.swap_remove(relation)
 }
 
 // Edits some variables once, at the given strength, and recomputes what's downstream of them.
@@ -170,6 +209,7 @@ pub fn System.set<Value: Owned + Copy, Label: Owned + Copy, E>(
   strength: Strength,
   evaluate: fn(Label, [Value]) -> Value fails E,
 ) -> Bool fails Refusal | E {
+  claim if assignments.any(assignment => (old self).has_removed(assignment.0)) { fails }
   claim identical(self, System { ..old self, values: @values })
 
   var draft = @graph.draft()
@@ -186,6 +226,8 @@ pub fn System.set<Value: Owned + Copy, Label: Owned + Copy, E>(
 // it holds its variables as a stay of this strength would.
 pub fn System.begin_edit(edit self, variables: [Variable], strength: Strength) -> Edit
     fails Refusal {
+  claim if succeeds { result.number >= old @edits_made }
+  claim if variables.any(variable => (old self).has_removed(variable)) { fails }
   claim identical(@values, old @values)
 
   var draft = @graph.draft()
@@ -211,6 +253,8 @@ pub fn System.update<Value: Owned + Copy, Label: Owned + Copy, E>(
   values: [Value],
   evaluate: fn(Label, [Value]) -> Value fails E,
 ) -> Bool fails Refusal | E {
+  claim if (old self).has_ended(handle) { fails }
+
   open = @edits.get(handle) else fail Refusal.unknown_edit
   if values.size != open.inputs.size { fail Refusal.wrong_value_count }
   if open.planned_at_version == @graph.version {
@@ -227,6 +271,8 @@ pub fn System.update<Value: Owned + Copy, Label: Owned + Copy, E>(
 
 // Returns the variables that an update would write, each after those that it's computed from.
 pub fn System.affected_by(self, handle: Edit) -> List<Variable> fails Refusal {
+  claim if @has_ended(handle) { fails }
+
   open = @edits.get(handle) else fail :unknown_edit
   if open.planned_at_version == @graph.version { return open.plan.variables() }
   @plan_inputs(@graph.draft(), open.inputs).variables()
@@ -238,6 +284,9 @@ pub fn System.end_edit<Value: Owned + Copy, Label: Owned + Copy, E>(
   handle: Edit,
   evaluate: fn(Label, [Value]) -> Value fails E,
 ) fails Refusal | E {
+  claim if succeeds { @has_ended(handle) }
+  claim if (old self).has_ended(handle) { fails }
+
   open = @edits.get(handle) else fail Refusal.unknown_edit
   @remove_all(open.inputs, open.displaced, evaluate)
   @edits.swap_remove(handle)
@@ -245,12 +294,16 @@ pub fn System.end_edit<Value: Owned + Copy, Label: Owned + Copy, E>(
 
 // A required relation always is. A preference that isn't may hold all the same, by chance.
 pub fn System.is_enforced(self, relation: Relation) -> Bool fails Refusal {
+  claim if @has_removed_relation(relation) { fails }
+
   @check_relation(relation)
   @graph.draft().output(relation) is not none
 }
 
 // Returns the relation that now decides a variable's value, or none if the variable is free.
 pub fn System.determined_by(self, variable: Variable) -> Involved? fails Refusal {
+  claim if @has_removed(variable) { fails }
+
   @check_variables([variable])
   draft = @graph.draft()
   refusal.describe(try draft.source(variable).writer, @graph, draft)
@@ -261,6 +314,10 @@ fn System.name_of(self, variable: Variable) -> Str fails Refusal {
 }
 
 fn System.check_variables(self, variables: [Variable]) fails Refusal {
+  claim if succeeds {
+    every variable in variables { @values.has(variable) }
+  }
+
   var seen = Set<Variable>()
   for variable in variables {
     name = @name_of(variable)
@@ -284,6 +341,18 @@ fn System.remove_all<Value: Owned + Copy, Label: Owned + Copy, E>(
   favoured: Set<Relation>,
   evaluate: fn(Label, [Value]) -> Value fails E,
 ) fails Refusal | E {
+  claim if fails { identical(self, old self) }
+  claim identical(@edits, old @edits) and @edits_made == old @edits_made
+  claim if succeeds {
+    every relation: Relation {
+      @graph.draft().constraint_of(relation)
+        == if relations.has(relation) { none } else { (old @graph).draft().constraint_of(relation) }
+    }
+  }
+
+  claim @graph.follows(old @graph)
+  claim every variable: Variable { @values.has(variable) == (old @values).has(variable) }
+
   var draft = @graph.draft(), plan = Plan<Label>.new()
   revived = planner.remove(edit draft, relations, favoured) catch obstacle {
     fail refusal.explain(obstacle, @graph, draft)
@@ -293,6 +362,18 @@ fn System.remove_all<Value: Owned + Copy, Label: Owned + Copy, E>(
   changes = draft.finish()
   plan.run(edit @values, [], evaluate)
   @graph.commit(changes)
+  forget(edit @labels, relations)
+}
+
+fn forget<Label: Owned + Copy>(edit labels: Map<Relation, List<Label>>, relations: [Relation]) {
+  claim every relation: Relation {
+    identical(
+      labels.get(relation),
+      if relations.has(relation) { none } else { (old labels).get(relation) },
+    )
+  }
+
+  for relation in relations { labels.swap_remove(relation) }
 }
 
 fn System.add_inputs(
@@ -301,6 +382,24 @@ fn System.add_inputs(
   variables: [Variable],
   strength: Strength,
 ) -> List<Relation> fails Refusal {
+  proved require draft.is_over(@graph)
+  claim draft.is_over(@graph)
+  claim if succeeds {
+    every variable in variables { @values.has(variable) }
+  }
+
+  claim if succeeds {
+    every input in result {
+      draft.kind_of(input) == :input and not @graph.has_numbered(input)
+    }
+  }
+
+  claim if succeeds {
+    every relation: Relation {
+      result.has(relation) or draft.constraint_of(relation) == (old draft).constraint_of(relation)
+    }
+  }
+
   @check_variables(variables)
   inputs = variables.map(variable => {
     name = "edit of {@name_of(variable)}"

@@ -72,7 +72,13 @@ pub fn Graph.new() -> Graph { Graph {} }
 // Whether the graph has given out this handle, and so never will again.
 pub spec fn Graph.has_made(self, variable: Variable) -> Bool { variable.number < @variables_made }
 
+pub spec fn Graph.has_numbered(self, relation: Relation) -> Bool {
+  relation.number < @relations_made
+}
+
 pub fn Graph.add_variable(edit self, name: Str) -> Variable {
+  claim @draft().shows_same_as((old self).draft())
+
   variable = Variable { number: @variables_made }
   @variables_made += 1
   @nodes[variable] = Node { name }
@@ -106,6 +112,12 @@ pub fn Graph.commit(edit self, take changes: Changes) {
   proved require changes.fit(self)
   claim @draft().shows_same_as((old self).under(changes))
   claim every variable: Variable { @nodes.has(variable) == (old @nodes).has(variable) }
+  claim @version > old @version and @follows(old self)
+  claim every relation: Relation {
+    if @draft().has(relation) and not (old self).draft().has(relation) {
+      not (old self).has_numbered(relation)
+    }
+  }
 
   Changes { added, added_to, removed, outputs, sources } = take changes
   @version += 1
@@ -259,6 +271,15 @@ pub fn Draft.finish(take self) -> Changes { take @changes }
 
 // Adds a relation, which isn't enforced yet.
 pub fn Draft.add(edit self, take constraint: Constraint) -> Relation {
+  claim @is_over(old @graph) and not @graph.has_numbered(result) and not (old self).has(result)
+  claim @constraint_of(result) == constraint
+  claim every other: Relation {
+    other == result or @constraint_of(other) == (old self).constraint_of(other)
+  }
+
+  claim every each: Relation { @output_of(each) == (old self).output_of(each) }
+  claim every variable: Variable { @source_of(variable) == (old self).source_of(variable) }
+
   relation = Relation { number: @graph.relations_made + @changes.added.size }
   list_added(edit @changes.added_to, constraint.variables, relation)
   @changes.added[relation] = constraint
@@ -284,7 +305,10 @@ fn list_added(
 
 // Removes one of the graph's relations. The planner has to stop enforcing it first.
 pub fn Draft.remove(edit self, relation: Relation) {
-  require @output(relation) is none
+  require @graph.edges.has(relation) and @output(relation) is none
+  claim @is_without(old self, [relation])
+  claim every each: Relation { @output_of(each) == (old self).output_of(each) }
+  claim every variable: Variable { @source_of(variable) == (old self).source_of(variable) }
 
   @changes.removed.add(relation)
 }

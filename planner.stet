@@ -16,6 +16,8 @@ pub type Obstacle = conflict(List<Relation>) | cycle(List<Relation>)
 // Enforces a relation, unless it's a preference and that would cost one that's at least as strong.
 // If it fails, the plan in the draft is as it was.
 pub fn enforce(edit draft: Draft, relation: Relation) fails Obstacle {
+  claim draft.has_relations_of(old draft)
+
   strength = draft.constraint(relation).strength
   output = easiest_output(draft, relation)
   price = draft.source(output).walkabout.strength()
@@ -35,6 +37,8 @@ pub fn enforce(edit draft: Draft, relation: Relation) fails Obstacle {
 // Enforces relations in order, but puts off one that leads to a cycle, since a later one may move
 // what's in its way.
 pub fn enforce_all(edit draft: Draft, relations: [Relation]) fails Obstacle {
+  claim draft.has_relations_of(old draft)
+
   var pending = copy relations
   loop {
     blocked = pending.filter_map(relation => {
@@ -52,6 +56,8 @@ pub fn enforce_all(edit draft: Draft, relations: [Relation]) fails Obstacle {
 // the favoured ones go first, and then the oldest. Returns those that it enforced.
 pub fn remove(edit draft: Draft, relations: [Relation], favoured: Set<Relation>) -> List<Relation>
     fails Obstacle {
+  claim draft.is_without(old draft, relations)
+
   vacated = relations.filter_map(relation => draft.output(relation))
   moves = relations.map(relation => Move { relation, output: none })
   make_moves(edit draft, moves) catch _ { panic("giving up a relation forms no cycle") }
@@ -211,6 +217,8 @@ fn moves_to_take(draft: Draft, relation: Relation, output: Variable) -> List<Mov
 
 // Makes the moves and renews the sources downstream, or fails and makes none if they form a cycle.
 fn make_moves(edit draft: Draft, moves: [Move]) fails Cycle {
+  claim draft.has_relations_of(old draft)
+
   undo = moves.map(move => Move { ..move, output: draft.output(move.relation) })
   touched = moves.filter_map(move => move.output) + undo.filter_map(move => move.output)
   for move in moves { draft.set_output(move.relation, move.output) }

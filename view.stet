@@ -29,6 +29,8 @@ pub spec fn Draft.involves(self, relation: Relation, variable: Variable) -> Bool
   @constraint_of(relation) is some(constraint) and constraint.variables.has(variable)
 }
 
+pub spec fn Draft.kind_of(self, relation: Relation) -> Kind? { @constraint_of(relation)?.kind }
+
 pub spec fn Draft.has_variable(self, variable: Variable) -> Bool { @graph.nodes.has(variable) }
 
 pub spec fn Draft.is_over(self, graph: Graph) -> Bool { identical(@graph, graph) }
@@ -40,11 +42,24 @@ pub spec fn Draft.has_relations_of(self, other: Draft) -> Bool {
     and identical(@changes.removed, other.changes.removed)
 }
 
+// Whether this draft has the other's relations, less these.
+pub spec fn Draft.is_without(self, other: Draft, gone: [Relation]) -> Bool {
+  @is_over(other.graph) and every relation: Relation {
+    @constraint_of(relation)
+      == if gone.has(relation) { none } else { other.constraint_of(relation) }
+  }
+}
+
 // Whether two drafts say the same of every relation and variable, even over different graphs.
 pub spec fn Draft.shows_same_as(self, other: Draft) -> Bool {
   (every relation: Relation { @constraint_of(relation) == other.constraint_of(relation) })
     and (every relation: Relation { @output_of(relation) == other.output_of(relation) })
     and (every variable: Variable { @source_of(variable) == other.source_of(variable) })
+}
+
+// Whether this graph has given out all the handles that an earlier one had.
+pub spec fn Graph.follows(self, earlier: Graph) -> Bool {
+  @variables_made >= earlier.variables_made and @relations_made >= earlier.relations_made
 }
 
 // The graph as these changes would leave it.
@@ -60,6 +75,7 @@ pub spec fn Changes.fit(self, graph: Graph) -> Bool {
     graph.relations_made <= relation.number < graph.relations_made + @added.size
       and @outputs.has(relation)
   })
+    and (every relation in @removed { graph.edges.has(relation) })
     and (every relation: Relation {
       every variable: Variable {
         (@added.get(relation) is some(constraint) and constraint.variables.has(variable))
