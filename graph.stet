@@ -314,11 +314,15 @@ pub fn Draft.remove(edit self, relation: Relation) {
 }
 
 pub fn Draft.constraint(self, relation: Relation) -> read Constraint {
+  claim if @constraint_of(relation) is some(constraint) { result == constraint }
+
   @changes.added.get(relation) else @graph.edges[relation].constraint
 }
 
 // Returns none if the relation isn't enforced.
 pub fn Draft.output(self, relation: Relation) -> Variable? {
+  claim if @has(relation) { result == @output_of(relation) }
+
   if @changes.outputs.get(relation) is some(output) { return output }
   @graph.edges[relation].output
 }
@@ -336,6 +340,8 @@ pub fn Draft.displaced(self) -> List<Relation> {
 }
 
 pub fn Draft.source(self, variable: Variable) -> Source {
+  claim result == @source_of(variable)
+
   @changes.sources.get(variable) else @graph.nodes[variable].source
 }
 
@@ -343,13 +349,49 @@ pub fn Draft.set_source(edit self, variable: Variable, source: Source) {
   @changes.sources[variable] = source
 }
 
-// Visits each relation that has this variable, whether or not it's enforced.
-pub fn Draft.each_relation(self, variable: Variable, visit: fn(Relation)) {
-  for relation in @graph.nodes[variable].relations {
-    if not @changes.removed.has(relation) { visit(relation) }
+// Calls `pick` on each relation that has this variable, whether or not it's enforced, and adds what
+// it returns to `found`.
+pub fn Draft.gather<T: Plain + Equal>(
+  self,
+  variable: Variable,
+  edit found: List<T>,
+  pick: fn(Relation) -> T?,
+) {
+  spec start = old found.size
+  claim (old found).is_prefix_of(found)
+  claim every at in start..found.size {
+    any relation: Relation {
+      @involves(relation, variable) and pick(relation) == found[at]
+    }
+  }
+
+  claim every relation: Relation {
+    if @involves(relation, variable) and pick(relation) is some(item) {
+      has_from(found, start, item)
+    }
+  }
+
+  kept = @graph.nodes[variable].relations
+  for relation in kept {
+    invariant (old found).is_prefix_of(found)
+    invariant every each in kept {
+      if not _rest.has(each) and not @changes.removed.has(each) and pick(each) is some(item) {
+        has_from(found, start, item)
+      }
+    }
+
+    if not @changes.removed.has(relation) and pick(relation) is some(item) { found.push(item) }
   }
 
   if @changes.added_to.get(variable) is some(added) {
-    for relation in added { visit(relation) }
+    spec first = found
+    for done, relation in added {
+      invariant first.is_prefix_of(found)
+      invariant every i in 0..done {
+        if pick(added[i]) is some(item) { has_from(found, start, item) }
+      }
+
+      if pick(relation) is some(item) { found.push(item) }
+    }
   }
 }

@@ -19,6 +19,6 @@ test "a draft shows its changes, and the graph gets them only when they're commi
 
 fn relations_of(draft: Draft, variable: Variable) -> List<Relation> {
   var found = List<Relation>()
-  draft.each_relation(variable, relation => found.push(relation))
+  draft.gather(variable, edit found, relation => relation)
   found
 }

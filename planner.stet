@@ -4,6 +4,9 @@
 // own variables. Enforcing it turns one path upstream around, and then renews the walkabout
 // strengths downstream. The rest of the graph isn't visited.
 
+part proofs/search
+
+import ./flow { feeds, has_no_extras, is_complete, is_in_order, touches }
 import ./graph { Draft, Move, Relation, Source, Variable, Walkabout }
 import ./untangle
 
@@ -97,64 +100,134 @@ fn has_room(draft: Draft, relation: Relation) -> Bool {
 // Returns the relations that aren't enforced, on these variables and those downstream of them. No
 // other variable's walkabout strength has changed, so no other relation can have gained room.
 fn waiting_downstream(draft: Draft, variables: [Variable]) -> List<Relation> {
-  var waiting = Set<Relation>()
+  var waiting = List<Relation>()
   computed = downstream(draft, variables).filter_map(relation => draft.output(relation))
   for variable in variables + computed {
-    draft.each_relation(variable, relation => {
-      if draft.output(relation) is none { waiting.add(relation) }
+    draft.gather(variable, edit waiting, relation => if draft.output(relation) is none {
+      relation
+    } else {
+      none
     })
   }
 
-  waiting.into_list()
+  Set.of(waiting).into_list()
 }
 
 // Returns the enforced relations that have one of these variables, and all those downstream of
 // them. Each comes after the ones that compute its inputs.
 pub fn downstream(draft: Draft, variables: [Variable]) -> List<Relation> {
+  claim is_complete(draft, variables, result) and has_no_extras(draft, variables, result)
+  claim is_in_order(draft, result)
+
   sort_downstream(draft, variables) catch _ { panic("moves that form a cycle are undone") }
 }
 
 data Cycle { relations: List<Relation> }
 
 fn sort_downstream(draft: Draft, variables: [Variable]) -> List<Relation> fails Cycle {
+  claim if succeeds { is_complete(draft, variables, result) }
+  claim if succeeds { has_no_extras(draft, variables, result) }
+  claim if succeeds { is_in_order(draft, result) }
+
   // This is a depth-first search with a stack of its own, since a chain may be of any length.
-  var visits = List<Visit>(), path = List<Relation>(), order = List<Relation>()
+  var visits = first_visits(draft, variables), order = List<Relation>()
   var is_finished = Map<Relation, Bool>()
-  for variable in variables { push_visits(edit visits, draft, variable, none) }
-  while visits.pop() is some(visit) {
+  while visits.last() is some(visit) {
+    invariant is_stack(draft, visits, is_finished)
+    invariant nothing_is_missed(draft, variables, visits, is_finished)
+    invariant each_has_a_reason(draft, variables, visits, is_finished)
+    invariant is_postorder(draft, order, is_finished)
+
+    spec before = visits
+    spec marks = is_finished
+    spec done = order
+    _ = visits.pop()
     match visit {
       :enter(relation, output) => match is_finished.get(relation) {
         none => {
           is_finished[relation] = false
-          path.push(relation)
-          visits.push(:leave)
+          visits.push(:leave(relation))
+          spec left = visits
           push_visits(edit visits, draft, output, relation)
+          proof entering(
+            draft, variables, before, marks, left, visits, is_finished, order, relation, output,
+          )
         }
-        some(false) => {
-          start = path.find(relation) else panic("an unfinished relation is on the path")
-          fail Cycle { relations: path.split_off(start) }
+        some(false) => fail cycle_from(relation, visits)
+        some(true) => {
+          proof skipping(draft, variables, before, marks, visits, relation, output)
         }
-        some(true) => {}
       }
-      :leave => {
-        relation = path.pop() else panic("a relation is entered before it's left")
+      :leave(relation) => {
         is_finished[relation] = true
         order.push(relation)
+        proof leaving(draft, variables, before, marks, done, visits, is_finished, order, relation)
       }
     }
   }
 
+  spec backward = order
   order.reverse()
+  proof finishing(draft, variables, is_finished, backward, order)
   order
 }
 
-type Visit = enter(Relation, Variable) | leave
+// The relations that are waiting to be left are the path that the search has taken.
+type Visit = enter(Relation, Variable) | leave(Relation)
+
+fn cycle_from(relation: Relation, visits: [Visit]) -> Cycle {
+  start = visits.find(:leave(relation)) else panic("an unfinished relation is on the path")
+  Cycle {
+    relations: visits[start..].filter_map(visit => if visit is :leave(each) { each } else { none }),
+  }
+}
+
+fn first_visits(draft: Draft, variables: [Variable]) -> List<Visit> {
+  claim every visit in result {
+    is_entry(draft, visit) and touches(draft, visit.relation(), variables)
+  }
+
+  claim every relation: Relation {
+    if touches(draft, relation, variables) { is_on(result, 0, relation) }
+  }
+
+  var visits = List<Visit>()
+  for at, variable in variables {
+    invariant every visit in visits {
+      is_entry(draft, visit) and touches(draft, visit.relation(), variables)
+    }
+
+    invariant every i in 0..at {
+      every relation: Relation {
+        if draft.enforces(relation) and draft.involves(relation, variables[i]) {
+          is_on(visits, 0, relation)
+        }
+      }
+    }
+
+    push_visits(edit visits, draft, variable, none)
+  }
+
+  visits
+}
 
 fn push_visits(edit visits: List<Visit>, draft: Draft, variable: Variable, writer: Relation?) {
-  draft.each_relation(variable, relation => {
-    if relation != writer and draft.output(relation) is some(output) {
-      visits.push(:enter(relation, output))
+  spec start = old visits.size
+  claim (old visits).is_prefix_of(visits)
+  claim every i in start..visits.size {
+    is_entry(draft, visits[i])
+      and visits[i].relation() != writer
+      and draft.involves(visits[i].relation(), variable)
+  }
+
+  claim every relation: Relation {
+    if relation != writer and draft.enforces(relation) and draft.involves(relation, variable) {
+      is_on(visits, start, relation)
     }
+  }
+
+  draft.gather(variable, edit visits, relation => {
+    if relation == writer { none } else { Visit.enter(relation, try draft.output(relation)) }
   })
 }
 

@@ -112,3 +112,7 @@ spec fn are_linked(nodes: Map<Variable, Node>, edges: Map<Relation, Edge>) -> Bo
 spec fn have_same_sources(a: Map<Variable, Node>, b: Map<Variable, Node>) -> Bool {
   every variable: Variable { a.get(variable)?.source == b.get(variable)?.source }
 }
+
+pub spec fn has_from<T: Exact>(items: [T], start: Int, item: T) -> Bool {
+  any at in 0..items.size { at >= start and items[at] == item }
+}
