@@ -6,7 +6,7 @@
 
 part view
 
-import ./strength { Strength }
+import ./strength { Strength, rank_of }
 
 // Handles are numbered in the order they're made, and no number is used twice.
 pub type Variable { number: Int }
@@ -277,8 +277,7 @@ pub fn Draft.add(edit self, take constraint: Constraint) -> Relation {
     other == result or @constraint_of(other) == (old self).constraint_of(other)
   }
 
-  claim every each: Relation { @output_of(each) == (old self).output_of(each) }
-  claim every variable: Variable { @source_of(variable) == (old self).source_of(variable) }
+  claim @has_outputs_of(old self) and @has_sources_of(old self)
 
   relation = Relation { number: @graph.relations_made + @changes.added.size }
   list_added(edit @changes.added_to, constraint.variables, relation)
@@ -307,8 +306,7 @@ fn list_added(
 pub fn Draft.remove(edit self, relation: Relation) {
   require @graph.edges.has(relation) and @output(relation) is none
   claim @is_without(old self, [relation])
-  claim every each: Relation { @output_of(each) == (old self).output_of(each) }
-  claim every variable: Variable { @source_of(variable) == (old self).source_of(variable) }
+  claim @has_outputs_of(old self) and @has_sources_of(old self)
 
   @changes.removed.add(relation)
 }
@@ -328,6 +326,12 @@ pub fn Draft.output(self, relation: Relation) -> Variable? {
 }
 
 pub fn Draft.set_output(edit self, relation: Relation, output: Variable?) {
+  claim @has_relations_of(old self) and @has_sources_of(old self)
+  claim every each: Relation {
+    @output_of(each)
+      == if each == relation and @has(each) { output } else { (old self).output_of(each) }
+  }
+
   @changes.outputs[relation] = output
 }
 
@@ -346,6 +350,11 @@ pub fn Draft.source(self, variable: Variable) -> Source {
 }
 
 pub fn Draft.set_source(edit self, variable: Variable, source: Source) {
+  claim @has_relations_of(old self) and @has_outputs_of(old self)
+  claim every each: Variable {
+    @source_of(each) == if each == variable { source } else { (old self).source_of(each) }
+  }
+
   @changes.sources[variable] = source
 }
 

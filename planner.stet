@@ -4,10 +4,15 @@
 // own variables. Enforcing it turns one path upstream around, and then renews the walkabout
 // strengths downstream. The rest of the graph isn't visited.
 
-part proofs/search
+part proofs/moves, proofs/search
 
 import ./flow { feeds, has_no_extras, is_complete, is_in_order, touches }
 import ./graph { Draft, Move, Relation, Source, Variable, Walkabout }
+import ./soundness {
+  are_made, are_possible, is_current, is_exchange, is_matched, is_moved, is_recorded, is_sound,
+  is_walkabout, price_of,
+}
+import ./strength { rank_of }
 import ./untangle
 
 // Why the planner can't make a change.
@@ -234,6 +239,8 @@ fn push_visits(edit visits: List<Visit>, draft: Draft, variable: Variable, write
 // Whether `a` is the cheaper one to give up. Of two free variables that's the nearer, and of two
 // equally strong relations it's the newer.
 fn is_easier(a: Walkabout, b: Walkabout) -> Bool {
+  claim if result { a.price() <= b.price() } else { a.price() >= b.price() }
+
   match (a, b) {
     (:free(near), :free(far)) => near < far
     (:free(_), :held(_, _)) => true
@@ -246,12 +253,36 @@ fn is_easier(a: Walkabout, b: Walkabout) -> Bool {
 
 // Returns the output that's cheapest for a relation to take over. A tie goes to the first method.
 fn easiest_output(draft: Draft, relation: Relation) -> Variable {
+  claim if draft.has(relation) { draft.can_compute(relation, result) }
+  claim every other: Variable {
+    if draft.can_compute(relation, other) { price_of(draft, result) <= price_of(draft, other) }
+  }
+
   easiest_other_output(draft, relation, none) else panic("a relation has a method")
 }
 
 fn easiest_other_output(draft: Draft, relation: Relation, current: Variable?) -> Variable? {
+  claim if draft.has(relation) and result is some(output) {
+    output != current and draft.can_compute(relation, output)
+  }
+
+  claim every other: Variable {
+    if other != current and draft.can_compute(relation, other) {
+      result is some(output) and price_of(draft, output) <= price_of(draft, other)
+    }
+  }
+
   var best: (Variable, Walkabout)? = none
-  for variable in draft.constraint(relation).outputs() {
+  outputs = draft.constraint(relation).outputs()
+  for done, variable in outputs {
+    invariant if best is some((output, least)) {
+      output != current and outputs.has(output) and least.price() == price_of(draft, output)
+    }
+
+    invariant every other in outputs[..done] {
+      other == current or (best is some((_, least)) and least.price() <= price_of(draft, other))
+    }
+
     if variable == current { continue }
     walkabout = draft.source(variable).walkabout
     if best is some((_, least)) and not is_easier(walkabout, least) { continue }
@@ -263,6 +294,8 @@ fn easiest_other_output(draft: Draft, relation: Relation, current: Variable?) ->
 
 // A relation can let go of its output by giving up, or by taking over another of its variables.
 fn walkabout_of(draft: Draft, relation: Relation, output: Variable) -> Walkabout {
+  claim if draft.has(relation) { is_walkabout(draft, relation, output, result) }
+
   giving_up = Walkabout.held(relation, draft.constraint(relation).strength)
   other = easiest_other_output(draft, relation, output) else return giving_up
   match draft.source(other).walkabout {
@@ -291,19 +324,78 @@ fn moves_to_take(draft: Draft, relation: Relation, output: Variable) -> List<Mov
 // Makes the moves and renews the sources downstream, or fails and makes none if they form a cycle.
 fn make_moves(edit draft: Draft, moves: [Move]) fails Cycle {
   claim draft.has_relations_of(old draft)
+  claim if is_sound(old draft) and are_possible(old draft, moves) {
+    is_sound(draft)
+      and if succeeds { are_made(old draft, draft, moves) } else { draft.shows_same_as(old draft) }
+  }
 
+  spec start = draft
   undo = moves.map(move => Move { ..move, output: draft.output(move.relation) })
-  touched = moves.filter_map(move => move.output) + undo.filter_map(move => move.output)
-  for move in moves { draft.set_output(move.relation, move.output) }
+  touched = outputs_in(moves) + outputs_in(undo)
+  set_outputs(edit draft, moves)
+  spec moved = draft
   order = sort_downstream(draft, touched) catch cycle {
-    for move in undo { draft.set_output(move.relation, move.output) }
+    set_outputs(edit draft, undo)
+    proof if is_sound(start) and are_possible(start, moves) {
+      undoing(start, moved, draft, moves, undo)
+    }
+
     fail cycle
   }
 
-  for variable in touched { draft.set_source(variable, Source {}) }
-  for writer in order {
+  proof if is_sound(start) and are_possible(start, moves) {
+    moving(start, draft, moves, undo, touched)
+  }
+
+  renew_sources(edit draft, touched, order)
+}
+
+fn outputs_in(moves: [Move]) -> List<Variable> {
+  claim every move in moves {
+    if move.output is some(output) { result.has(output) }
+  }
+
+  moves.filter_map(move => move.output)
+}
+
+fn set_outputs(edit draft: Draft, moves: [Move]) {
+  claim draft.has_relations_of(old draft) and draft.has_sources_of(old draft)
+  claim are_set(old draft, draft, moves)
+
+  for done, move in moves {
+    invariant draft.has_relations_of(old draft) and draft.has_sources_of(old draft)
+    invariant are_set(old draft, draft, moves[..done])
+
+    draft.set_output(move.relation, move.output)
+  }
+}
+
+// Works out the sources of these variables afresh, and of those that `order` computes from them.
+fn renew_sources(edit draft: Draft, touched: [Variable], order: [Relation]) {
+  spec is_ready = is_sound_but_for(old draft, touched)
+    and is_complete(old draft, touched, order)
+    and is_in_order(old draft, order)
+  claim draft.has_relations_of(old draft) and draft.has_outputs_of(old draft)
+  claim if is_ready { is_sound(draft) }
+
+  for done, variable in touched {
+    invariant draft.has_relations_of(old draft) and draft.has_outputs_of(old draft)
+    invariant are_cleared(old draft, draft, touched[..done])
+
+    draft.set_source(variable, Source {})
+  }
+
+  proof if is_ready { clearing(old draft, draft, touched, order) }
+  for done, writer in order {
+    invariant draft.has_relations_of(old draft) and draft.has_outputs_of(old draft)
+    invariant if is_ready { is_renewed(draft, order, done) }
+
+    spec before = draft
     output = draft.output(writer) else panic("only enforced relations are downstream")
     draft.set_source(output, Source { writer, walkabout: walkabout_of(draft, writer, output) })
+    proof if is_ready {
+      renewing(old draft, before, draft, touched, order, done, output)
+    }
   }
 }
 

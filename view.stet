@@ -5,18 +5,24 @@ part of graph
 
 // Returns none if the draft doesn't have the relation.
 pub spec fn Draft.constraint_of(self, relation: Relation) -> Constraint? {
+  opaque
   if @changes.removed.has(relation) { return none }
   if @changes.added.get(relation) is some(constraint) { return constraint }
   if @graph.edges.get(relation) is some(edge) { edge.constraint } else { none }
 }
 
 pub spec fn Draft.output_of(self, relation: Relation) -> Variable? {
+  opaque
+
+  claim result is none or @has(relation)
+
   if not @has(relation) { return none }
   if @changes.outputs.get(relation) is some(output) { return output }
   if @graph.edges.get(relation) is some(edge) { edge.output } else { none }
 }
 
 pub spec fn Draft.source_of(self, variable: Variable) -> Source {
+  opaque
   if @changes.sources.get(variable) is some(source) { return source }
   if @graph.nodes.get(variable) is some(node) { node.source } else { Source {} }
 }
@@ -29,6 +35,21 @@ pub spec fn Draft.involves(self, relation: Relation, variable: Variable) -> Bool
   @constraint_of(relation) is some(constraint) and constraint.variables.has(variable)
 }
 
+pub spec fn Draft.can_compute(self, relation: Relation, variable: Variable) -> Bool {
+  claim if result { @involves(relation, variable) }
+
+  @constraint_of(relation) is some(constraint)
+    and constraint.variables[..constraint.method_count].has(variable)
+}
+
+pub spec fn Draft.rank(self, relation: Relation) -> Int {
+  rank_of(@constraint_of(relation)?.strength)
+}
+
+pub spec fn Walkabout.price(self) -> Int {
+  if self is :held(_, strength) { rank_of(strength) } else { rank_of(none) }
+}
+
 pub spec fn Draft.kind_of(self, relation: Relation) -> Kind? { @constraint_of(relation)?.kind }
 
 pub spec fn Draft.has_variable(self, variable: Variable) -> Bool { @graph.nodes.has(variable) }
@@ -37,9 +58,16 @@ pub spec fn Draft.is_over(self, graph: Graph) -> Bool { identical(@graph, graph)
 
 // Whether two drafts differ at most in their outputs and sources.
 pub spec fn Draft.has_relations_of(self, other: Draft) -> Bool {
-  identical(@graph, other.graph)
-    and identical(@changes.added, other.changes.added)
-    and identical(@changes.removed, other.changes.removed)
+  @is_over(other.graph)
+    and every relation: Relation { @constraint_of(relation) == other.constraint_of(relation) }
+}
+
+pub spec fn Draft.has_outputs_of(self, other: Draft) -> Bool {
+  every relation: Relation { @output_of(relation) == other.output_of(relation) }
+}
+
+pub spec fn Draft.has_sources_of(self, other: Draft) -> Bool {
+  every variable: Variable { @source_of(variable) == other.source_of(variable) }
 }
 
 // Whether this draft has the other's relations, less these.
@@ -53,8 +81,8 @@ pub spec fn Draft.is_without(self, other: Draft, gone: [Relation]) -> Bool {
 // Whether two drafts say the same of every relation and variable, even over different graphs.
 pub spec fn Draft.shows_same_as(self, other: Draft) -> Bool {
   (every relation: Relation { @constraint_of(relation) == other.constraint_of(relation) })
-    and (every relation: Relation { @output_of(relation) == other.output_of(relation) })
-    and (every variable: Variable { @source_of(variable) == other.source_of(variable) })
+    and @has_outputs_of(other)
+    and @has_sources_of(other)
 }
 
 // Whether this graph has given out all the handles that an earlier one had.
