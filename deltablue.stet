@@ -11,6 +11,7 @@ import ./graph { Constraint, Draft, Graph }
 import ./plan { Plan }
 import ./planner
 import ./refusal
+import ./soundness { are_waiting, enforces_no_others, is_settled, is_settled_but_for }
 import ./strength
 
 // A handle belongs to the system that made it, and to later copies of that system. Handles can be
@@ -42,6 +43,9 @@ pub type System<Value: Owned + Copy, Label: Owned + Copy> {
   claim every pub method {
     if fails { identical(self, old self) }
   }
+
+  // Every required relation is enforced, by a method of its own, and no two compute one variable.
+  claim is_settled(@graph.draft())
 
   // A value, a relation's labels and an edit are kept until they're removed, and no longer.
   claim every variable: Variable {
@@ -94,13 +98,17 @@ type OpenEdit<Label: Owned + Copy> {
   planned_at_version: Int,
 }
 
-pub fn System.new() -> System<Value, Label> { System { graph: Graph.new() } }
+pub fn System.new() -> System<Value, Label> {
+  proof soundness.starts_settled(Graph.new().draft())
+  System { graph: Graph.new() }
+}
 
 // The name is only for messages, and needn't be unique.
 pub fn System.add_variable(edit self, name: Str, take value: Value) -> Variable {
   claim not (old @graph).has_made(result)
 
   variable = @graph.add_variable(name)
+  proof soundness.shown_settled((old @graph).draft(), @graph.draft())
   @values[variable] = value
   variable
 }
@@ -117,6 +125,8 @@ pub fn System.remove_variable(edit self, variable: Variable) -> ignorable Value 
   }
 
   @graph.remove_variable(variable)
+  proof soundness.sound_at((old @graph).draft(), variable)
+  proof soundness.shown_settled((old @graph).draft(), @graph.draft())
   @values.swap_remove(variable) else panic("each variable in the graph has a value")
 }
 
@@ -150,6 +160,7 @@ pub fn System.add_relation<Value: Owned + Copy, Label: Owned + Copy, E>(
 
   var draft = @graph.draft(), plan = Plan<Label>.new()
   added = draft.add(Constraint { name, strength, variables, method_count: methods.size })
+  proof soundness.stays_settled(@graph.draft(), draft, [added])
   @enforce(edit draft, [added])
 
   // A relation that has only turned around still holds, unless one of its inputs changes.
@@ -159,9 +170,11 @@ pub fn System.add_relation<Value: Owned + Copy, Label: Owned + Copy, E>(
     })
   }
 
+  spec planned = draft
   changes = draft.finish()
   plan.run(edit @values, [], evaluate)
   @graph.commit(changes)
+  proof soundness.shown_settled(planned, @graph.draft())
   @labels[added] = methods.map(method => method.1)
   added
 }
@@ -177,9 +190,12 @@ pub fn System.add_stay(edit self, variable: Variable, strength: Strength) -> ign
   var draft = @graph.draft()
   stay =
     draft.add(Constraint { name, kind: :stay, strength, variables: [variable], method_count: 1 })
+  proof soundness.stays_settled(@graph.draft(), draft, [stay])
   @enforce(edit draft, [stay])
+  spec planned = draft
   changes = draft.finish()
   @graph.commit(changes)
+  proof soundness.shown_settled(planned, @graph.draft())
   stay
 }
 
@@ -234,8 +250,10 @@ pub fn System.begin_edit(edit self, variables: [Variable], strength: Strength) -
   inputs = @add_inputs(edit draft, variables, strength)
   plan = @plan_inputs(draft, inputs)
   displaced = Set.of(draft.displaced())
+  spec planned = draft
   changes = draft.finish()
   @graph.commit(changes)
+  proof soundness.shown_settled(planned, @graph.draft())
 
   handle = Edit { number: @edits_made }
   @edits_made += 1
@@ -330,6 +348,12 @@ fn System.check_relation(self, relation: Relation) fails Refusal {
 }
 
 fn System.enforce(self, edit draft: Draft, relations: [Relation]) fails Refusal {
+  proved require is_settled_but_for(draft, relations), are_waiting(draft, relations)
+  claim draft.has_relations_of(old draft)
+  claim if succeeds {
+    is_settled(draft) and enforces_no_others(old draft, draft, relations)
+  }
+
   planner.enforce_all(edit draft, relations) catch obstacle {
     fail refusal.explain(obstacle, @graph, draft)
   }
@@ -359,9 +383,11 @@ fn System.remove_all<Value: Owned + Copy, Label: Owned + Copy, E>(
   }
 
   @plan_revival(edit plan, draft, revived)
+  spec planned = draft
   changes = draft.finish()
   plan.run(edit @values, [], evaluate)
   @graph.commit(changes)
+  proof soundness.shown_settled(planned, @graph.draft())
   forget(edit @labels, relations)
 }
 
@@ -382,8 +408,9 @@ fn System.add_inputs(
   variables: [Variable],
   strength: Strength,
 ) -> List<Relation> fails Refusal {
-  proved require draft.is_over(@graph)
+  proved require draft.is_over(@graph), is_settled(draft)
   claim draft.is_over(@graph)
+  claim if succeeds { is_settled(draft) }
   claim if succeeds {
     every variable in variables { @values.has(variable) }
   }
@@ -401,13 +428,49 @@ fn System.add_inputs(
   }
 
   @check_variables(variables)
-  inputs = variables.map(variable => {
-    name = "edit of {@name_of(variable)}"
-    draft.add(Constraint { name, kind: :input, strength, variables: [variable], method_count: 1 })
-  })
-
+  inputs = draft_inputs(edit draft, @graph, variables, strength)
+  proof soundness.stays_settled(old draft, draft, inputs)
   @enforce(edit draft, inputs)
   inputs
+}
+
+fn draft_inputs(
+  edit draft: Draft,
+  graph: Graph,
+  variables: [Variable],
+  strength: Strength,
+) -> List<Relation> {
+  proved require draft.is_over(graph)
+  claim are_new_inputs(old draft, draft, graph, result)
+
+  var inputs = List<Relation>()
+  for variable in variables {
+    invariant are_new_inputs(old draft, draft, graph, inputs)
+
+    name = "edit of {graph.name_of(variable) else panic("the variables have been checked")}"
+    inputs.push(draft.add(Constraint {
+      name,
+      kind: :input,
+      strength,
+      variables: [variable],
+      method_count: 1,
+    }))
+  }
+
+  inputs
+}
+
+spec fn are_new_inputs(before: Draft, after: Draft, graph: Graph, inputs: [Relation]) -> Bool {
+  after.is_over(graph)
+    and after.has_outputs_of(before)
+    and after.has_sources_of(before)
+    and are_waiting(after, inputs)
+    and (every input in inputs {
+      after.kind_of(input) == :input and not before.has(input) and not graph.has_numbered(input)
+    })
+    and every relation: Relation {
+      inputs.has(relation) or after.constraint_of(relation) == before.constraint_of(relation)
+    }
 }
 
 fn System.plan_inputs(self, draft: Draft, inputs: [Relation]) -> Plan<Label> {

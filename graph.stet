@@ -87,6 +87,12 @@ pub fn Graph.add_variable(edit self, name: Str) -> Variable {
 
 pub fn Graph.remove_variable(edit self, variable: Variable) {
   require @nodes.get(variable) is some(node) and node.relations.is_empty()
+  claim @draft().has_constraints_of((old self).draft())
+    and @draft().has_outputs_of((old self).draft())
+  claim every each: Variable {
+    @draft().source_of(each)
+      == if each == variable { Source {} } else { (old self).draft().source_of(each) }
+  }
 
   @nodes.swap_remove(variable)
   @version += 1  // Another variable's value moves into the gap.

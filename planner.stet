@@ -4,15 +4,16 @@
 // own variables. Enforcing it turns one path upstream around, and then renews the walkabout
 // strengths downstream. The rest of the graph isn't visited.
 
-part proofs/moves, proofs/search
+part proofs/moves, proofs/path, proofs/search, proofs/turns
 
 import ./flow { feeds, has_no_extras, is_complete, is_in_order, touches }
 import ./graph { Draft, Move, Relation, Source, Variable, Walkabout }
 import ./soundness {
-  are_made, are_possible, is_current, is_exchange, is_matched, is_moved, is_recorded, is_sound,
-  is_walkabout, price_of,
+  are_waiting, enforces_no_others, is_settled, is_settled_but_for, costs_at_least, is_won, are_made,
+  are_possible, is_current, is_exchange, is_matched, is_moved, is_recorded, is_sound, is_walkabout,
+  price_of,
 }
-import ./strength { rank_of }
+import ./strength { Strength, rank_of }
 import ./untangle
 
 // Why the planner can't make a change.
@@ -24,7 +25,17 @@ pub type Obstacle = conflict(List<Relation>) | cycle(List<Relation>)
 // Enforces a relation, unless it's a preference and that would cost one that's at least as strong.
 // If it fails, the plan in the draft is as it was.
 pub fn enforce(edit draft: Draft, relation: Relation) fails Obstacle {
-  claim draft.has_relations_of(old draft)
+  proved require is_sound(draft), draft.has(relation), not draft.enforces(relation)
+  claim is_sound(draft) and draft.has_relations_of(old draft)
+  claim if draft.enforces(relation) {
+    succeeds and is_won(old draft, draft, relation)
+  } else {
+    draft.shows_same_as(old draft)
+  }
+
+  claim if succeeds and not draft.enforces(relation) {
+    not draft.is_required(relation) and costs_at_least(draft, relation, draft.rank(relation))
+  }
 
   strength = draft.constraint(relation).strength
   output = easiest_output(draft, relation)
@@ -34,29 +45,60 @@ pub fn enforce(edit draft: Draft, relation: Relation) fails Obstacle {
     return
   }
 
-  make_moves(edit draft, moves_to_take(draft, relation, output)) catch Cycle { relations } {
+  spec start = draft
+  path = moves_to_take(draft, relation, output)
+  make_moves(edit draft, path) catch Cycle { relations } {
+    spec undone = draft
     moves = untangle.find_moves(draft, relation, price)
       else fail :cycle([relation] + relations.filter(other => other != relation))
 
     make_moves(edit draft, moves) catch _ { panic("untangled moves form no cycle") }
+    proof winning(undone, draft, moves, relation, rank_of(price))
+    return
   }
+
+  proof winning(start, draft, path, relation, rank_of(price))
 }
 
 // Enforces relations in order, but puts off one that leads to a cycle, since a later one may move
 // what's in its way.
 pub fn enforce_all(edit draft: Draft, relations: [Relation]) fails Obstacle {
+  proved require is_settled_but_for(draft, relations), are_waiting(draft, relations)
   claim draft.has_relations_of(old draft)
+  claim if succeeds {
+    is_settled(draft) and enforces_no_others(old draft, draft, relations)
+  }
 
   var pending = copy relations
   loop {
-    blocked = pending.filter_map(relation => {
-      enforce(edit draft, relation) catch Obstacle.cycle(cycle) { return (relation, cycle) }
-      none
-    })
+    invariant draft.has_relations_of(old draft) and enforces_no_others(old draft, draft, relations)
+    invariant is_settled_but_for(draft, pending) and are_waiting(draft, pending)
+    invariant every relation in pending { relations.has(relation) }
 
-    (_, cycle) = blocked.first() else return
+    var blocked = List<Relation>(), first_cycle: List<Relation>? = none
+    for done, relation in pending {
+      invariant draft.has_relations_of(old draft)
+        and enforces_no_others(old draft, draft, relations)
+      invariant is_settled_but_for(draft, blocked + pending[done..])
+        and are_waiting(draft, blocked + pending[done..])
+      invariant every each in blocked { relations.has(each) }
+      invariant blocked.is_empty() or first_cycle is not none
+
+      spec (before, earlier) = (draft, blocked)
+      proof next_in_line(draft, blocked, pending, done)
+      enforce(edit draft, relation) catch Obstacle.cycle(cycle) {
+        blocked.push(relation)
+        if first_cycle is none { first_cycle = cycle }
+        proof putting_off(before, draft, earlier, pending, done)
+        continue
+      }
+
+      proof settling(before, draft, blocked, pending, done)
+    }
+
+    cycle = first_cycle else return
     if blocked.size == pending.size { fail :cycle(cycle) }
-    pending = blocked.map(each => each.0)
+    pending = blocked
   }
 }
 
@@ -64,47 +106,105 @@ pub fn enforce_all(edit draft: Draft, relations: [Relation]) fails Obstacle {
 // the favoured ones go first, and then the oldest. Returns those that it enforced.
 pub fn remove(edit draft: Draft, relations: [Relation], favoured: Set<Relation>) -> List<Relation>
     fails Obstacle {
+  proved require is_settled(draft)
   claim draft.is_without(old draft, relations)
+  claim if succeeds {
+    is_settled(draft) and enforces_no_others(old draft, draft, result)
+  }
 
   vacated = relations.filter_map(relation => draft.output(relation))
-  moves = relations.map(relation => Move { relation, output: none })
-  make_moves(edit draft, moves) catch _ { panic("giving up a relation forms no cycle") }
-  for relation in relations { draft.remove(relation) }
+  take_out(edit draft, relations)
 
-  var waiting = waiting_downstream(draft, vacated), revived = List<Relation>()
-  waiting.sort_by(relation => (not favoured.has(relation), relation))
-  waiting.sort_with(
-    (a, b) => draft.constraint(a).strength.is_stronger_than(draft.constraint(b).strength)
-  )
-  for equals in waiting.chunks_by(relation => draft.constraint(relation).strength) {
-    var blocked = List<(Relation, Obstacle)>()
-    for relation in equals {
-      if not has_room(draft, relation) { continue }
-      enforce(edit draft, relation) catch obstacle {
-        blocked.push((relation, obstacle))
-        continue
-      }
+  spec emptied = draft
+  waiting = in_turn(draft, waiting_downstream(draft, vacated), favoured)
+  var revived = List<Relation>()
+  for equals in waiting.chunks_by(each => each.strength) {
+    invariant is_revival(emptied, draft, revived)
 
-      revived.push(relation)
-    }
-
-    // One that leads to a cycle can go on waiting only if its equals have taken its room.
-    for (relation, obstacle) in blocked {
-      if has_room(draft, relation) { fail obstacle }
-    }
+    revive(edit draft, equals, edit revived)
   }
 
   revived
 }
 
+data Waiting { relation: Relation, strength: Strength }
+
+// Puts the strongest first. Of equals, the favoured ones go first, and then the oldest.
+fn in_turn(draft: Draft, relations: [Relation], favoured: Set<Relation>) -> List<Waiting> {
+  claim every each in result { relations.has(each.relation) }
+
+  var waiting = List<Waiting>()
+  for relation in relations {
+    waiting.push(Waiting { relation, strength: draft.constraint(relation).strength })
+  }
+
+  waiting.sort_by(each => (not favoured.has(each.relation), each.relation))
+  waiting.sort_with((a, b) => a.strength.is_stronger_than(b.strength))
+  waiting
+}
+
+fn take_out(edit draft: Draft, relations: [Relation]) {
+  proved require is_sound(draft)
+  claim is_sound(draft) and draft.is_without(old draft, relations)
+  claim every relation: Relation {
+    relations.has(relation) or draft.output_of(relation) == (old draft).output_of(relation)
+  }
+
+  moves = relations.map(relation => Move { relation, output: none })
+  prove every relation: Relation { is_moved(moves, relation) == relations.has(relation) }
+  make_moves(edit draft, moves) catch _ { panic("giving up a relation forms no cycle") }
+  spec moved = draft
+  for done, relation in relations {
+    invariant draft.is_without(moved, relations[..done])
+      and draft.has_outputs_of(moved)
+      and draft.has_sources_of(moved)
+
+    draft.remove(relation)
+  }
+
+  proof soundness.stays_sound(moved, draft)
+}
+
+// Enforces those of some equally strong preferences that have room, and adds them to `revived`.
+fn revive(edit draft: Draft, equals: [Waiting], edit revived: List<Relation>) fails Obstacle {
+  proved require is_sound(draft), every each in equals { draft.has(each.relation) }
+  claim draft.has_relations_of(old draft)
+  claim (old revived).is_prefix_of(revived)
+  claim is_revival(old draft, draft, revived)
+
+  var blocked = List<(Relation, Obstacle)>()
+  for Waiting { relation, .. } in equals {
+    invariant (old revived).is_prefix_of(revived) and is_revival(old draft, draft, revived)
+
+    if draft.output(relation) is not none or not has_room(draft, relation) { continue }
+    enforce(edit draft, relation) catch obstacle {
+      blocked.push((relation, obstacle))
+      continue
+    }
+
+    revived.push(relation)
+  }
+
+  // One that leads to a cycle can go on waiting only if its equals have taken its room.
+  for (relation, obstacle) in blocked {
+    if has_room(draft, relation) { fail obstacle }
+  }
+}
+
 // Whether a relation could be enforced without giving up another.
 fn has_room(draft: Draft, relation: Relation) -> Bool {
+  claim if draft.has(relation) {
+    result == not costs_at_least(draft, relation, rank_of(none) + 1)
+  }
+
   draft.source(easiest_output(draft, relation)).walkabout is :free(_)
 }
 
 // Returns the relations that aren't enforced, on these variables and those downstream of them. No
 // other variable's walkabout strength has changed, so no other relation can have gained room.
 fn waiting_downstream(draft: Draft, variables: [Variable]) -> List<Relation> {
+  claim every relation in result { draft.has(relation) and not draft.enforces(relation) }
+
   var waiting = List<Relation>()
   computed = downstream(draft, variables).filter_map(relation => draft.output(relation))
   for variable in variables + computed {
@@ -307,27 +407,47 @@ fn walkabout_of(draft: Draft, relation: Relation, output: Variable) -> Walkabout
 // Follows the walkabout strengths upstream. Each relation on the way loses its output and takes the
 // next one's, until one takes a free variable or is the one to give up.
 fn moves_to_take(draft: Draft, relation: Relation, output: Variable) -> List<Move> {
-  var moves: List<Move> = [Move { relation, output }], taken = output
-  while draft.source(taken).writer is some(loser) {
-    if draft.source(taken).walkabout is :held(weakest, _) and weakest == loser {
-      moves.push(Move { relation: loser, output: none })
-      break
-    }
+  proved require is_sound(draft), draft.can_compute(relation, output), not draft.enforces(relation)
+  claim are_possible(draft, result)
+    and is_exchange(draft, result, relation, price_of(draft, output))
 
-    taken = easiest_other_output(draft, loser, taken) else panic("the walkabout came from upstream")
-    moves.push(Move { relation: loser, output: taken })
+  var last = Move { relation, output }
+  var moves: List<Move> = [last]
+  while last.output is some(taken) and draft.source(taken).writer is some(loser) {
+    invariant moves.first() == Move { relation, output } and moves.last() == last
+    invariant is_path(draft, moves, price_of(draft, output))
+
+    spec before = moves
+    last = give_way(draft, loser, taken)
+    moves.push(last)
+    proof extending(draft, before, last, price_of(draft, output))
   }
 
+  proof arriving(draft, moves, price_of(draft, output))
   moves
+}
+
+// What a relation does when its output is taken.
+fn give_way(draft: Draft, loser: Relation, taken: Variable) -> Move {
+  claim result.relation == loser
+  claim if is_sound(draft) and draft.source_of(taken).writer == loser {
+    costs(draft, result, price_of(draft, taken))
+  }
+
+  proof if is_sound(draft) { soundness.sound_at(draft, taken) }
+  if draft.source(taken).walkabout == :held(loser, draft.constraint(loser).strength) {
+    return Move { relation: loser, output: none }
+  }
+
+  other = easiest_other_output(draft, loser, taken) else panic("the walkabout came from upstream")
+  Move { relation: loser, output: other }
 }
 
 // Makes the moves and renews the sources downstream, or fails and makes none if they form a cycle.
 fn make_moves(edit draft: Draft, moves: [Move]) fails Cycle {
-  claim draft.has_relations_of(old draft)
-  claim if is_sound(old draft) and are_possible(old draft, moves) {
-    is_sound(draft)
-      and if succeeds { are_made(old draft, draft, moves) } else { draft.shows_same_as(old draft) }
-  }
+  proved require is_sound(draft), are_possible(draft, moves)
+  claim is_sound(draft) and draft.has_relations_of(old draft)
+  claim if succeeds { are_made(old draft, draft, moves) } else { draft.shows_same_as(old draft) }
 
   spec start = draft
   undo = moves.map(move => Move { ..move, output: draft.output(move.relation) })
@@ -336,16 +456,12 @@ fn make_moves(edit draft: Draft, moves: [Move]) fails Cycle {
   spec moved = draft
   order = sort_downstream(draft, touched) catch cycle {
     set_outputs(edit draft, undo)
-    proof if is_sound(start) and are_possible(start, moves) {
-      undoing(start, moved, draft, moves, undo)
-    }
+    proof undoing(start, moved, draft, moves, undo)
 
     fail cycle
   }
 
-  proof if is_sound(start) and are_possible(start, moves) {
-    moving(start, draft, moves, undo, touched)
-  }
+  proof moving(start, draft, moves, undo, touched)
 
   renew_sources(edit draft, touched, order)
 }
@@ -372,11 +488,10 @@ fn set_outputs(edit draft: Draft, moves: [Move]) {
 
 // Works out the sources of these variables afresh, and of those that `order` computes from them.
 fn renew_sources(edit draft: Draft, touched: [Variable], order: [Relation]) {
-  spec is_ready = is_sound_but_for(old draft, touched)
-    and is_complete(old draft, touched, order)
-    and is_in_order(old draft, order)
-  claim draft.has_relations_of(old draft) and draft.has_outputs_of(old draft)
-  claim if is_ready { is_sound(draft) }
+  proved require is_sound_but_for(draft, touched),
+    is_complete(draft, touched, order),
+    is_in_order(draft, order)
+  claim is_sound(draft) and draft.has_relations_of(old draft) and draft.has_outputs_of(old draft)
 
   for done, variable in touched {
     invariant draft.has_relations_of(old draft) and draft.has_outputs_of(old draft)
@@ -385,17 +500,15 @@ fn renew_sources(edit draft: Draft, touched: [Variable], order: [Relation]) {
     draft.set_source(variable, Source {})
   }
 
-  proof if is_ready { clearing(old draft, draft, touched, order) }
+  proof clearing(old draft, draft, touched, order)
   for done, writer in order {
     invariant draft.has_relations_of(old draft) and draft.has_outputs_of(old draft)
-    invariant if is_ready { is_renewed(draft, order, done) }
+    invariant is_renewed(draft, order, done)
 
     spec before = draft
     output = draft.output(writer) else panic("only enforced relations are downstream")
     draft.set_source(output, Source { writer, walkabout: walkabout_of(draft, writer, output) })
-    proof if is_ready {
-      renewing(old draft, before, draft, touched, order, done, output)
-    }
+    proof renewing(old draft, before, draft, touched, order, done, output)
   }
 }
 

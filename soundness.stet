@@ -72,6 +72,37 @@ pub spec fn is_sound(draft: Draft) -> Bool {
     and every variable: Variable { is_current(draft, variable) }
 }
 
+// Whether a relation has a good reason not to be enforced.
+pub spec fn may_wait(draft: Draft, relation: Relation) -> Bool { not draft.is_required(relation) }
+
+// Whether each relation is enforced, or may wait, or is one of these that are yet to be tried.
+pub spec fn is_settled_but_for(draft: Draft, untried: [Relation]) -> Bool {
+  opaque
+
+  claim if result { is_sound(draft) }
+
+  is_sound(draft) and every relation: Relation {
+    if draft.has(relation) and not draft.enforces(relation) {
+      untried.has(relation) or may_wait(draft, relation)
+    }
+  }
+}
+
+// This holds between any two calls of a System.
+pub spec fn is_settled(draft: Draft) -> Bool { is_settled_but_for(draft, []) }
+
+pub spec fn are_waiting(draft: Draft, relations: [Relation]) -> Bool {
+  relations.all_distinct(relation => relation)
+    and every relation in relations { draft.has(relation) and not draft.enforces(relation) }
+}
+
+// Whether no relation but these has come to be enforced.
+pub spec fn enforces_no_others(before: Draft, after: Draft, relations: [Relation]) -> Bool {
+  every relation: Relation {
+    if after.enforces(relation) { before.enforces(relation) or relations.has(relation) }
+  }
+}
+
 pub spec fn is_moved(moves: [Move], relation: Relation) -> Bool {
   any move in moves { move.relation == relation }
 }
@@ -129,6 +160,36 @@ pub spec fn is_exchange(draft: Draft, moves: [Move], relation: Relation, price: 
     }
 }
 
+// Whether the relation can't take a variable over without giving up something of this rank.
+pub spec fn costs_at_least(draft: Draft, relation: Relation, rank: Int) -> Bool {
+  every output: Variable {
+    if draft.can_compute(relation, output) { price_of(draft, output) >= rank }
+  }
+}
+
+pub spec fn is_lost(before: Draft, after: Draft, relation: Relation) -> Bool {
+  before.enforces(relation) and not after.enforces(relation)
+}
+
+// Whether no relation but the winner came to be enforced, and at most one was given up for it. That
+// one is weaker than the winner, and none that's weaker still would have done.
+pub spec fn is_won(before: Draft, after: Draft, winner: Relation) -> Bool {
+  (every other: Relation {
+    if after.enforces(other) { other == winner or before.enforces(other) }
+  })
+    and (every loser: Relation {
+      if is_lost(before, after, loser) {
+        before.rank(loser) < before.rank(winner)
+          and costs_at_least(before, winner, before.rank(loser))
+      }
+    })
+    and every one: Relation {
+      every other: Relation {
+        if is_lost(before, after, one) and is_lost(before, after, other) { one == other }
+      }
+    }
+}
+
 // Whether two drafts differ only in relations that neither enforces.
 pub spec fn enforce_alike(before: Draft, after: Draft) -> Bool {
   after.has_outputs_of(before) and after.has_sources_of(before) and every relation: Relation {
@@ -145,6 +206,37 @@ pub proof fn stays_sound(before: Draft, after: Draft) {
   prove every relation: Relation { is_recorded(after, relation) } by {
     stays_recorded(before, after, relation)
   }
+}
+
+pub proof fn starts_settled(draft: Draft) {
+  require every relation: Relation { not draft.has(relation) }
+  require every variable: Variable { draft.source_of(variable) == Source {} }
+  claim is_settled(draft)
+
+  prove every relation: Relation { is_recorded(draft, relation) }
+  prove is_sound(draft)
+}
+
+// New relations disturb nothing until they're tried.
+pub proof fn stays_settled(before: Draft, after: Draft, added: [Relation]) {
+  require is_settled(before), enforce_alike(before, after)
+  require every relation: Relation {
+    if after.has(relation) {
+      added.has(relation) or after.constraint_of(relation) == before.constraint_of(relation)
+    }
+  }
+
+  claim is_settled_but_for(after, added)
+
+  stays_sound(before, after)
+}
+
+// Being settled is a matter of what a draft shows.
+pub proof fn shown_settled(before: Draft, after: Draft) {
+  require is_settled(before), after.shows_same_as(before)
+  claim is_settled(after)
+
+  stays_settled(before, after, [])
 }
 
 // A relation's record depends only on the sources of its own variables.

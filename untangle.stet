@@ -6,45 +6,90 @@
 // relation that has a variable to itself can compute it after all the others, and so can be set
 // aside. There's a plan with no cycle exactly when that uses them all up.
 
+part proofs/tangle
+
 import ./graph { Draft, Move, Relation, Variable }
-import ./strength { Strength }
+import ./soundness { are_possible, is_exchange, is_moved, is_sound }
+import ./strength { Strength, rank_of }
 
 // Returns moves that enforce a relation with no cycle, if there are any. If `price` is a strength,
 // they give up one relation of just that strength.
 pub fn find_moves(draft: Draft, relation: Relation, price: Strength?) -> List<Move>? {
+  proved require is_sound(draft), draft.has(relation), draft.rank(relation) > rank_of(price)
+  claim if result is some(moves) {
+    are_possible(draft, moves) and is_exchange(draft, moves, relation, rank_of(price))
+  }
+
   // Nothing downstream feeds these, so it can stay as it is.
-  var tangle = Tangle {}
-  for each in upstream(draft, relation) { tangle.add(draft, each) }
+  all = upstream(draft, relation)
+  proof are_present(draft, relation, all)
+  var tangle = Tangle.of(draft, all)
+  spec whole = tangle.left
   moves = tangle.set_aside_from(draft, tangle.users.keys())
-  if tangle.left.is_empty() { return moves }
+  if tangle.left.is_empty() {
+    proof untangled(draft, all, whole, tangle.left, moves, relation, rank_of(price))
+    return moves
+  }
 
   strength = try price
-  candidates =
-    tangle.left.keys().filter(each => draft.constraint(each).strength == strength).sorted()
+  candidates = of_strength(draft, tangle.left, strength)
 
   // If giving up one relation sets another aside and isn't enough, giving up that other isn't
   // either.
+  spec stuck = tangle.left
+  prove every each in stuck { draft.has(each) }
   var hopeless = Set<Relation>()
   for victim in reverse candidates {
+    invariant tangle.is_for(draft) and have_same_members(tangle.left, stuck)
+
     if hopeless.has(victim) { continue }
     tangle.remove(draft, victim)
-    more = [Move { relation: victim, output: none }]
-      + tangle.set_aside_from(draft, draft.constraint(victim).variables)
-    if tangle.left.is_empty() { return moves + more }
-    for move in more {
-      tangle.add(draft, move.relation)
-      hopeless.add(move.relation)
+    spec spared = tangle.left
+    freed = tangle.set_aside_from(draft, draft.constraint(victim).variables)
+    spec rest = freed
+    more = [Move { relation: victim, output: none }] + freed
+    proof giving_up(draft, stuck, spared, tangle.left, victim, rest, more)
+    if tangle.left.is_empty() {
+      proof joining(draft, whole, stuck, tangle.left, moves, more)
+      proof untangled(draft, all, whole, tangle.left, moves + more, relation, rank_of(price))
+      return moves + more
     }
+
+    tangle.put_back(draft, more)
+    for move in more { hopeless.add(move.relation) }
   }
 
   none
 }
 
+// Returns those of the relations that have this strength, oldest first.
+fn of_strength(draft: Draft, relations: Set<Relation>, strength: Strength) -> List<Relation> {
+  claim every each in result {
+    relations.has(each) and (not draft.has(each) or draft.rank(each) == rank_of(strength))
+  }
+
+  var found = List<Relation>()
+  for relation in relations {
+    if draft.constraint(relation).strength == strength { found.push(relation) }
+  }
+
+  found.sort()
+  found
+}
+
 // Returns a relation, and all those that its variables are computed by or from.
 fn upstream(draft: Draft, relation: Relation) -> Set<Relation> {
+  claim is_upstream(draft, relation, result, [])
+
   var found = Set.of([relation]), unvisited: List<Relation> = [relation]
   while unvisited.pop() is some(next) {
-    for variable in draft.constraint(next).variables {
+    invariant is_upstream(draft, relation, found, unvisited)
+
+    variables = draft.constraint(next).variables
+    for done, variable in variables {
+      invariant is_upstream(draft, relation, found, unvisited + [next])
+      invariant every each in variables[..done] { has_writer_in(draft, each, found) }
+
       if draft.source(variable).writer is some(writer) and found.add(writer) {
         unvisited.push(writer)
       }
@@ -58,30 +103,120 @@ fn upstream(draft: Draft, relation: Relation) -> Set<Relation> {
 // whether each can compute it.
 type Tangle { left: Set<Relation> = Set(), users: Map<Variable, Map<Relation, Bool>> = Map() }
 
+fn Tangle.of(draft: Draft, relations: Set<Relation>) -> Tangle {
+  proved require every relation in relations { draft.has(relation) }
+  claim result.is_for(draft) and have_same_members(result.left, relations)
+
+  var tangle = Tangle {}
+  for relation in relations {
+    invariant tangle.is_for(draft)
+    invariant every each: Relation {
+      tangle.left.has(each) == (relations.has(each) and not _rest.has(each))
+    }
+
+    tangle.add(draft, relation)
+  }
+
+  tangle
+}
+
+fn Tangle.put_back(edit self, draft: Draft, moves: [Move]) {
+  proved require every move in moves { draft.has(move.relation) }
+  proved require @is_for(draft)
+  claim @is_for(draft)
+  claim every each: Relation {
+    @left.has(each) == ((old @left).has(each) or is_moved(moves, each))
+  }
+
+  for done, move in moves {
+    invariant @is_for(draft)
+    invariant every each: Relation {
+      @left.has(each) == ((old @left).has(each) or is_moved(moves[..done], each))
+    }
+
+    @add(draft, move.relation)
+  }
+}
+
 fn Tangle.add(edit self, draft: Draft, relation: Relation) {
+  proved require draft.has(relation)
+  proved require @is_for(draft)
+  claim @is_for(draft)
+  claim every each: Relation {
+    @left.has(each) == (each == relation or (old @left).has(each))
+  }
+
   @left.add(relation)
   constraint = draft.constraint(relation)
   for index, variable in constraint.variables {
+    invariant are_users(draft, @left, @users)
+    invariant every each: Relation {
+      every other: Variable {
+        if is_user(old @users, each, other) { is_user(@users, each, other) }
+      }
+    }
+
+    invariant every other in constraint.variables[..index] { is_user(@users, relation, other) }
+
     @users.get_or_insert(variable, Map()).put(relation, index < constraint.method_count)
   }
 }
 
 fn Tangle.remove(edit self, draft: Draft, relation: Relation) {
+  proved require @is_for(draft)
+  claim @is_for(draft)
+  claim every each: Relation {
+    @left.has(each) == (each != relation and (old @left).has(each))
+  }
+
   @left.swap_remove(relation)
-  for variable in draft.constraint(relation).variables { @users[variable].swap_remove(relation) }
+  variables = draft.constraint(relation).variables
+  for done, variable in variables {
+    invariant every each: Relation {
+      every other: Variable {
+        ability(@users, each, other)
+          == if each == relation and variables[..done].has(other) {
+            none
+          } else {
+            ability(old @users, each, other)
+          }
+      }
+    }
+
+    @users[variable].swap_remove(relation)
+  }
 }
 
 // Sets aside each relation that has one of these variables to itself, and each that then has one.
 fn Tangle.set_aside_from(edit self, draft: Draft, variables: [Variable]) -> List<Move> {
+  proved require @is_for(draft)
+  claim @is_for(draft) and are_aside(draft, old @left, @left, result)
+  claim every move in result { move.output is not none }
+
   var moves = List<Move>(), unchecked = variables.reversed()
   while unchecked.pop() is some(output) {
-    users = @users[output]
-    if users.size != 1 or not users.value_at(0) { continue }
-    relation = users.key_at(0)
+    invariant @is_for(draft) and are_aside(draft, old @left, @left, moves)
+    invariant every move in moves { move.output is not none }
+
+    relation = @sole_user(output) else continue
+    spec (before, earlier) = (@left, moves)
     moves.push(Move { relation, output })
     @remove(draft, relation)
+    proof setting_aside(draft, old @left, before, @left, earlier, moves, relation, output)
     unchecked.extend(draft.constraint(relation).variables)
   }
 
   moves
+}
+
+// Returns the relation that has this variable to itself, if it can compute it.
+fn Tangle.sole_user(self, variable: Variable) -> Relation? {
+  claim if result is some(relation) {
+    ability(@users, relation, variable) == true and every other: Relation {
+      if is_user(@users, other, variable) { other == relation }
+    }
+  }
+
+  users = @users[variable]
+  if users.size == 1 and users.value_at(0) { users.key_at(0) } else { none }
 }

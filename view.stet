@@ -46,6 +46,10 @@ pub spec fn Draft.rank(self, relation: Relation) -> Int {
   rank_of(@constraint_of(relation)?.strength)
 }
 
+pub spec fn Draft.is_required(self, relation: Relation) -> Bool {
+  @constraint_of(relation)?.strength == :required
+}
+
 pub spec fn Walkabout.price(self) -> Int {
   if self is :held(_, strength) { rank_of(strength) } else { rank_of(none) }
 }
@@ -58,8 +62,11 @@ pub spec fn Draft.is_over(self, graph: Graph) -> Bool { identical(@graph, graph)
 
 // Whether two drafts differ at most in their outputs and sources.
 pub spec fn Draft.has_relations_of(self, other: Draft) -> Bool {
-  @is_over(other.graph)
-    and every relation: Relation { @constraint_of(relation) == other.constraint_of(relation) }
+  @is_over(other.graph) and @has_constraints_of(other)
+}
+
+pub spec fn Draft.has_constraints_of(self, other: Draft) -> Bool {
+  every relation: Relation { @constraint_of(relation) == other.constraint_of(relation) }
 }
 
 pub spec fn Draft.has_outputs_of(self, other: Draft) -> Bool {
@@ -80,9 +87,7 @@ pub spec fn Draft.is_without(self, other: Draft, gone: [Relation]) -> Bool {
 
 // Whether two drafts say the same of every relation and variable, even over different graphs.
 pub spec fn Draft.shows_same_as(self, other: Draft) -> Bool {
-  (every relation: Relation { @constraint_of(relation) == other.constraint_of(relation) })
-    and @has_outputs_of(other)
-    and @has_sources_of(other)
+  @has_constraints_of(other) and @has_outputs_of(other) and @has_sources_of(other)
 }
 
 // Whether this graph has given out all the handles that an earlier one had.
