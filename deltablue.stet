@@ -10,6 +10,7 @@ pub module
 import ./graph { Constraint, Draft, Graph }
 import ./plan { Plan }
 import ./planner
+import ./promises
 import ./refusal
 import ./soundness { are_waiting, enforces_no_others, is_settled, is_settled_but_for }
 import ./strength
@@ -44,7 +45,8 @@ pub type System<Value: Owned + Copy, Label: Owned + Copy> {
     if fails { identical(self, old self) }
   }
 
-  // Every required relation is enforced, by a method of its own, and no two compute one variable.
+  // Every required relation is enforced, and no preference waits behind weaker ones. promises.stet
+  // proves that this is what being settled means.
   claim is_settled(@graph.draft())
 
   // A value, a relation's labels and an edit are kept until they're removed, and no longer.

@@ -8,10 +8,11 @@ part proofs/moves, proofs/path, proofs/search, proofs/turns
 
 import ./flow { feeds, has_no_extras, is_complete, is_in_order, touches }
 import ./graph { Draft, Move, Relation, Source, Variable, Walkabout }
+import ./proofs/counting { is_region, is_revival }
 import ./soundness {
-  are_waiting, enforces_no_others, is_settled, is_settled_but_for, costs_at_least, is_won, are_made,
-  are_possible, is_current, is_exchange, is_matched, is_moved, is_recorded, is_sound, is_walkabout,
-  price_of,
+  is_decided, keeps_decisions, are_waiting, enforces_no_others, is_settled, is_settled_but_for,
+  costs_at_least, is_won, are_made, are_possible, is_current, is_exchange, is_matched, is_moved,
+  is_recorded, is_sound, is_walkabout, price_of,
 }
 import ./strength { Strength, rank_of }
 import ./untangle
@@ -33,8 +34,10 @@ pub fn enforce(edit draft: Draft, relation: Relation) fails Obstacle {
     draft.shows_same_as(old draft)
   }
 
+  claim keeps_decisions(old draft, draft)
+  claim if succeeds { is_decided(draft, relation) }
   claim if succeeds and not draft.enforces(relation) {
-    not draft.is_required(relation) and costs_at_least(draft, relation, draft.rank(relation))
+    costs_at_least(draft, relation, draft.rank(relation))
   }
 
   strength = draft.constraint(relation).strength
@@ -42,13 +45,14 @@ pub fn enforce(edit draft: Draft, relation: Relation) fails Obstacle {
   price = draft.source(output).walkabout.strength()
   if price is some(rival) and not strength.is_stronger_than(rival) {
     if strength is :required { fail :conflict(rivals(draft, relation)) }
+    proof counting.outranked_by_price(draft, relation)
     return
   }
 
-  spec start = draft
   path = moves_to_take(draft, relation, output)
   make_moves(edit draft, path) catch Cycle { relations } {
     spec undone = draft
+    proof soundness.stays_outranked(old draft, undone)
     moves = untangle.find_moves(draft, relation, price)
       else fail :cycle([relation] + relations.filter(other => other != relation))
 
@@ -57,7 +61,7 @@ pub fn enforce(edit draft: Draft, relation: Relation) fails Obstacle {
     return
   }
 
-  proof winning(start, draft, path, relation, rank_of(price))
+  proof winning(old draft, draft, path, relation, rank_of(price))
 }
 
 // Enforces relations in order, but puts off one that leads to a cycle, since a later one may move
@@ -112,16 +116,35 @@ pub fn remove(edit draft: Draft, relations: [Relation], favoured: Set<Relation>)
     is_settled(draft) and enforces_no_others(old draft, draft, result)
   }
 
-  vacated = relations.filter_map(relation => draft.output(relation))
-  take_out(edit draft, relations)
+  vacated = take_out(edit draft, relations)
+  region = variables_downstream(draft, vacated)
+  candidates = waiting_on(draft, region)
+  proof counting.removing(old draft, draft, region, candidates)
+  waiting = in_turn(draft, candidates, favoured)
 
   spec emptied = draft
-  waiting = in_turn(draft, waiting_downstream(draft, vacated), favoured)
-  var revived = List<Relation>()
-  for equals in waiting.chunks_by(each => each.strength) {
-    invariant is_revival(emptied, draft, revived)
+  spec var rank = rank_of(:required)
+  var revived = List<Relation>(), next = 0
+  while next < waiting.size {
+    invariant 0 <= next <= waiting.size and draft.has_relations_of(emptied)
+    invariant is_revival(old draft, draft, revived, rank) and is_decided_up_to(draft, waiting, next)
+    invariant next == waiting.size or rank_of(waiting[next].strength) <= rank
 
-    revive(edit draft, equals, edit revived)
+    spec before = draft
+    strength = waiting[next].strength
+    var end = next + 1
+    while end < waiting.size and waiting[end].strength == strength {
+      invariant next < end <= waiting.size
+        and every at in next..end { waiting[at].strength == strength }
+
+      end += 1
+    }
+
+    proof still_reviving(old draft, draft, draft, revived, rank, rank_of(strength))
+    spec rank = rank_of(strength)
+    revive(edit draft, waiting[next..end], edit revived, proof_only(old draft))
+    proof taking_turns(before, draft, waiting, next, end)
+    next = end
   }
 
   revived
@@ -131,10 +154,17 @@ data Waiting { relation: Relation, strength: Strength }
 
 // Puts the strongest first. Of equals, the favoured ones go first, and then the oldest.
 fn in_turn(draft: Draft, relations: [Relation], favoured: Set<Relation>) -> List<Waiting> {
-  claim every each in result { relations.has(each.relation) }
+  proved require every relation in relations { draft.has(relation) }
+  claim is_strongest_first(draft, result)
+  claim every relation in relations { is_listed(result, 0, relation) }
 
   var waiting = List<Waiting>()
-  for relation in relations {
+  for done, relation in relations {
+    invariant waiting.size == done and every i in 0..done {
+      waiting[i].relation == relations[i]
+        and rank_of(waiting[i].strength) == draft.rank(relations[i])
+    }
+
     waiting.push(Waiting { relation, strength: draft.constraint(relation).strength })
   }
 
@@ -143,13 +173,13 @@ fn in_turn(draft: Draft, relations: [Relation], favoured: Set<Relation>) -> List
   waiting
 }
 
-fn take_out(edit draft: Draft, relations: [Relation]) {
+// Returns the variables that they computed.
+fn take_out(edit draft: Draft, relations: [Relation]) -> List<Variable> {
   proved require is_sound(draft)
   claim is_sound(draft) and draft.is_without(old draft, relations)
-  claim every relation: Relation {
-    relations.has(relation) or draft.output_of(relation) == (old draft).output_of(relation)
-  }
+  claim counting.leaves_alone(old draft, draft, result)
 
+  vacated = outputs_of(draft, relations)
   moves = relations.map(relation => Move { relation, output: none })
   prove every relation: Relation { is_moved(moves, relation) == relations.has(relation) }
   make_moves(edit draft, moves) catch _ { panic("giving up a relation forms no cycle") }
@@ -163,31 +193,79 @@ fn take_out(edit draft: Draft, relations: [Relation]) {
   }
 
   proof soundness.stays_sound(moved, draft)
+  vacated
+}
+
+fn outputs_of(draft: Draft, relations: [Relation]) -> List<Variable> {
+  claim every relation in relations {
+    if draft.output_of(relation) is some(output) { result.has(output) }
+  }
+
+  claim if every relation in relations { draft.has(relation) } {
+    every output in result {
+      any relation in relations { draft.output_of(relation) == output }
+    }
+  }
+
+  var outputs = List<Variable>()
+  for relation in relations {
+    if draft.output(relation) is some(output) { outputs.push(output) }
+  }
+
+  outputs
 }
 
 // Enforces those of some equally strong preferences that have room, and adds them to `revived`.
-fn revive(edit draft: Draft, equals: [Waiting], edit revived: List<Relation>) fails Obstacle {
-  proved require is_sound(draft), every each in equals { draft.has(each.relation) }
+fn revive(
+  edit draft: Draft,
+  equals: [Waiting],
+  edit revived: List<Relation>,
+  start: ProofOnly<Draft>,
+) fails Obstacle {
+  spec rank = rank_of(equals.first()?.strength)
+  proved require is_revival(start, draft, revived, rank)
+  proved require every each in equals {
+    draft.has(each.relation) and draft.rank(each.relation) == rank
+  }
+
   claim draft.has_relations_of(old draft)
-  claim (old revived).is_prefix_of(revived)
-  claim is_revival(old draft, draft, revived)
+  claim is_revival(start, draft, revived, rank) and keeps_decisions(old draft, draft)
+  claim if succeeds {
+    every each in equals { is_decided(draft, each.relation) }
+  }
 
   var blocked = List<(Relation, Obstacle)>()
-  for Waiting { relation, .. } in equals {
-    invariant (old revived).is_prefix_of(revived) and is_revival(old draft, draft, revived)
+  for done, Waiting { relation, .. } in equals {
+    invariant draft.has_relations_of(old draft)
+    invariant is_revival(start, draft, revived, rank) and keeps_decisions(old draft, draft)
+    invariant every each in equals[..done] {
+      is_decided(draft, each.relation) or any pair in blocked { pair.0 == each.relation }
+    }
 
-    if draft.output(relation) is not none or not has_room(draft, relation) { continue }
-    enforce(edit draft, relation) catch obstacle {
-      blocked.push((relation, obstacle))
+    invariant every pair in blocked { draft.has(pair.0) and draft.rank(pair.0) == rank }
+
+    if draft.output(relation) is not none or not has_room(draft, relation) {
+      proof counting.shut_out(start, draft, revived, relation)
       continue
     }
 
+    spec before = draft
+    enforce(edit draft, relation) catch obstacle {
+      blocked.push((relation, obstacle))
+      proof still_reviving(start, before, draft, revived, rank, rank)
+      continue
+    }
+
+    proof reviving(start, before, draft, revived, relation)
     revived.push(relation)
   }
 
   // One that leads to a cycle can go on waiting only if its equals have taken its room.
-  for (relation, obstacle) in blocked {
+  for done, (relation, obstacle) in blocked {
+    invariant every i in 0..done { is_decided(draft, blocked[i].0) }
+
     if has_room(draft, relation) { fail obstacle }
+    proof counting.shut_out(start, draft, revived, relation)
   }
 }
 
@@ -200,14 +278,56 @@ fn has_room(draft: Draft, relation: Relation) -> Bool {
   draft.source(easiest_output(draft, relation)).walkabout is :free(_)
 }
 
-// Returns the relations that aren't enforced, on these variables and those downstream of them. No
-// other variable's walkabout strength has changed, so no other relation can have gained room.
-fn waiting_downstream(draft: Draft, variables: [Variable]) -> List<Relation> {
-  claim every relation in result { draft.has(relation) and not draft.enforces(relation) }
+// Returns these variables and those downstream of them. After a removal, no other variable's
+// walkabout strength has changed, so no relation that has none of them can have gained room.
+fn variables_downstream(draft: Draft, variables: [Variable]) -> List<Variable> {
+  claim is_region(draft, result) and every variable in variables { result.has(variable) }
+
+  order = downstream(draft, variables)
+  computed = outputs_of(draft, order)
+  prove every variable in variables {
+    every relation: Relation {
+      if draft.enforces(relation) and draft.involves(relation, variable) {
+        touches(draft, relation, variables)
+      }
+    }
+  }
+
+  prove every writer in order {
+    every relation: Relation {
+      if draft.enforces(relation)
+          and draft.output_of(writer) is some(output)
+          and draft.involves(relation, output) {
+        relation == writer or feeds(draft, writer, relation)
+      }
+    }
+  }
+
+  variables + computed
+}
+
+// Returns the relations that have one of these variables, and aren't enforced.
+fn waiting_on(draft: Draft, variables: [Variable]) -> List<Relation> {
+  claim every relation in result { draft.has(relation) }
+  claim every variable in variables {
+    every relation: Relation {
+      if draft.involves(relation, variable) and not draft.enforces(relation) {
+        result.has(relation)
+      }
+    }
+  }
 
   var waiting = List<Relation>()
-  computed = downstream(draft, variables).filter_map(relation => draft.output(relation))
-  for variable in variables + computed {
+  for done, variable in variables {
+    invariant every relation in waiting { draft.has(relation) }
+    invariant every i in 0..done {
+      every relation: Relation {
+        if draft.involves(relation, variables[i]) and not draft.enforces(relation) {
+          waiting.has(relation)
+        }
+      }
+    }
+
     draft.gather(variable, edit waiting, relation => if draft.output(relation) is none {
       relation
     } else {

@@ -72,8 +72,49 @@ pub spec fn is_sound(draft: Draft) -> Bool {
     and every variable: Variable { is_current(draft, variable) }
 }
 
+// Whether a relation is of at least this rank, and can compute only these variables.
+pub spec fn is_inside(draft: Draft, relation: Relation, held: [Variable], rank: Int) -> Bool {
+  draft.rank(relation) >= rank and every output: Variable {
+    if draft.can_compute(relation, output) { held.has(output) }
+  }
+}
+
+// Whether each of these variables is computed by a relation of at least this rank, which could
+// only move to another of them. To take one over, some such relation has to be given up.
+pub spec fn are_held(draft: Draft, held: [Variable], rank: Int) -> Bool {
+  opaque
+  every variable in held {
+    draft.source_of(variable).writer is some(writer) and is_inside(draft, writer, held, rank)
+  }
+}
+
+pub spec data Fence { held: List<Variable> }
+
+pub spec fn Fence.keeps_out(self, draft: Draft, relation: Relation) -> Bool {
+  are_held(draft, @held, draft.rank(relation))
+    and is_inside(draft, relation, @held, draft.rank(relation))
+}
+
+// Whether all that a relation could compute is held by others that are at least as strong.
+pub spec fn is_outranked(draft: Draft, relation: Relation) -> Bool {
+  opaque
+  any fence: Fence { fence.keeps_out(draft, relation) }
+}
+
 // Whether a relation has a good reason not to be enforced.
-pub spec fn may_wait(draft: Draft, relation: Relation) -> Bool { not draft.is_required(relation) }
+pub spec fn may_wait(draft: Draft, relation: Relation) -> Bool {
+  not draft.is_required(relation) and is_outranked(draft, relation)
+}
+
+pub spec fn is_decided(draft: Draft, relation: Relation) -> Bool {
+  draft.enforces(relation) or may_wait(draft, relation)
+}
+
+pub spec fn keeps_decisions(before: Draft, after: Draft) -> Bool {
+  every relation: Relation {
+    if before.has(relation) and is_decided(before, relation) { is_decided(after, relation) }
+  }
+}
 
 // Whether each relation is enforced, or may wait, or is one of these that are yet to be tried.
 pub spec fn is_settled_but_for(draft: Draft, untried: [Relation]) -> Bool {
@@ -82,9 +123,7 @@ pub spec fn is_settled_but_for(draft: Draft, untried: [Relation]) -> Bool {
   claim if result { is_sound(draft) }
 
   is_sound(draft) and every relation: Relation {
-    if draft.has(relation) and not draft.enforces(relation) {
-      untried.has(relation) or may_wait(draft, relation)
-    }
+    if draft.has(relation) { untried.has(relation) or is_decided(draft, relation) }
   }
 }
 
@@ -217,6 +256,48 @@ pub proof fn starts_settled(draft: Draft) {
   prove is_sound(draft)
 }
 
+pub proof fn fencing(draft: Draft, relation: Relation, held: [Variable]) {
+  require are_held(draft, held, draft.rank(relation)),
+    is_inside(draft, relation, held, draft.rank(relation))
+  claim is_outranked(draft, relation)
+
+  prove Fence { held }.keeps_out(draft, relation)
+}
+
+proof fn stays_held(before: Draft, after: Draft, held: [Variable], rank: Int) {
+  require is_sound(before), enforce_alike(before, after), are_held(before, held, rank)
+  claim are_held(after, held, rank)
+
+  prove every variable in held {
+    after.source_of(variable).writer is some(writer) and is_inside(after, writer, held, rank)
+  } by {
+    sound_at(before, variable)
+  }
+}
+
+pub proof fn stays_outranked(before: Draft, after: Draft) {
+  require is_sound(before), enforce_alike(before, after)
+  claim every relation: Relation {
+    if after.constraint_of(relation) == before.constraint_of(relation)
+        and is_outranked(before, relation) {
+      is_outranked(after, relation)
+    }
+  }
+
+  prove every relation: Relation {
+    every fence: Fence {
+      if after.constraint_of(relation) == before.constraint_of(relation)
+          and fence.keeps_out(before, relation) {
+        fence.keeps_out(after, relation)
+      }
+    }
+  } by {
+    if fence.keeps_out(before, relation) {
+      stays_held(before, after, fence.held, before.rank(relation))
+    }
+  }
+}
+
 // New relations disturb nothing until they're tried.
 pub proof fn stays_settled(before: Draft, after: Draft, added: [Relation]) {
   require is_settled(before), enforce_alike(before, after)
@@ -229,6 +310,7 @@ pub proof fn stays_settled(before: Draft, after: Draft, added: [Relation]) {
   claim is_settled_but_for(after, added)
 
   stays_sound(before, after)
+  stays_outranked(before, after)
 }
 
 // Being settled is a matter of what a draft shows.

@@ -56,6 +56,28 @@ pub spec fn Walkabout.price(self) -> Int {
 
 pub spec fn Draft.kind_of(self, relation: Relation) -> Kind? { @constraint_of(relation)?.kind }
 
+// Lists each variable that isn't free, and maybe others.
+pub spec fn Draft.variables(self) -> [Variable] {
+  opaque
+
+  claim every variable: Variable { result.has(variable) or @source_of(variable) == Source {} }
+
+  @graph.nodes.entry_list().map(entry => entry.key)
+    + @changes.sources.entry_list().map(entry => entry.key)
+}
+
+// Lists each of the draft's relations, and maybe others.
+pub spec fn Draft.relations(self) -> [Relation] {
+  opaque
+
+  claim every relation: Relation {
+    if @has(relation) { result.has(relation) }
+  }
+
+  @graph.edges.entry_list().map(entry => entry.key)
+    + @changes.added.entry_list().map(entry => entry.key)
+}
+
 pub spec fn Draft.has_variable(self, variable: Variable) -> Bool { @graph.nodes.has(variable) }
 
 pub spec fn Draft.is_over(self, graph: Graph) -> Bool { identical(@graph, graph) }

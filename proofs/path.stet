@@ -106,5 +106,13 @@ proof fn arriving(draft: Draft, moves: [Move], price: Int) {
 proof fn winning(before: Draft, after: Draft, moves: [Move], winner: Relation, price: Int) {
   require are_made(before, after, moves), is_exchange(before, moves, winner, price)
   require price < before.rank(winner), costs_at_least(before, winner, price)
-  claim after.enforces(winner) and is_won(before, after, winner)
+  require is_sound(before),
+    is_sound(after),
+    after.has_relations_of(before),
+    not before.enforces(winner)
+  claim after.enforces(winner) and is_won(before, after, winner) and keeps_decisions(before, after)
+
+  prove after.enforces(winner) and is_won(before, after, winner)
+
+  counting.winning_is_fair(before, after, winner)
 }

@@ -25,6 +25,7 @@ proof fn putting_off(
 
   prove untried == blocked + pending[done..]
   soundness.stays_sound(before, after)
+  soundness.stays_outranked(before, after)
 }
 
 proof fn settling(
@@ -40,8 +41,10 @@ proof fn settling(
   require if after.enforces(pending[done]) {
     is_won(before, after, pending[done])
   } else {
-    after.shows_same_as(before) and not after.is_required(pending[done])
+    after.shows_same_as(before)
   }
+
+  require keeps_decisions(before, after), is_decided(after, pending[done])
 
   claim is_settled_but_for(after, blocked + pending[done + 1..])
     and are_waiting(after, blocked + pending[done + 1..])
@@ -57,12 +60,66 @@ proof fn settling(
   prove are_waiting(after, now)
 }
 
-// Whether nothing has been given up, and only these relations have come to be enforced.
-spec fn is_revival(before: Draft, after: Draft, revived: [Relation]) -> Bool {
-  is_sound(after)
-    and after.has_relations_of(before)
-    and enforces_no_others(before, after, revived)
-    and every relation: Relation {
-      if before.enforces(relation) { after.enforces(relation) }
+spec fn is_strongest_first(draft: Draft, waiting: [Waiting]) -> Bool {
+  opaque
+  (every each in waiting {
+    draft.has(each.relation) and draft.rank(each.relation) == rank_of(each.strength)
+  })
+    and every j in 0..waiting.size {
+      every i in 0..j { rank_of(waiting[i].strength) >= rank_of(waiting[j].strength) }
     }
+}
+
+spec fn is_listed(waiting: [Waiting], from: Int, relation: Relation) -> Bool {
+  any at in 0..waiting.size { at >= from and waiting[at].relation == relation }
+}
+
+// Whether only the relations from `next` on have yet to have their turn.
+spec fn is_decided_up_to(draft: Draft, waiting: [Waiting], next: Int) -> Bool {
+  opaque
+  every relation: Relation {
+    if draft.has(relation) {
+      is_listed(waiting, next, relation) or is_decided(draft, relation)
+    }
+  }
+}
+
+proof fn taking_turns(before: Draft, after: Draft, waiting: [Waiting], next: Int, end: Int) {
+  require 0 <= next <= end <= waiting.size, is_decided_up_to(before, waiting, next)
+  require after.has_relations_of(before), keeps_decisions(before, after)
+  require every each in waiting[next..end] { is_decided(after, each.relation) }
+  claim is_decided_up_to(after, waiting, end)
+
+  prove every at in next..end { waiting[next..end][at - next] == waiting[at] }
+}
+
+proof fn reviving(
+  start: Draft,
+  before: Draft,
+  after: Draft,
+  revived: [Relation],
+  relation: Relation,
+) {
+  require is_revival(start, before, revived, before.rank(relation)),
+    is_sound(after),
+    after.has_relations_of(before)
+  require is_won(before, after, relation), not costs_at_least(before, relation, rank_of(none) + 1)
+  claim is_revival(start, after, revived + [relation], before.rank(relation))
+
+  prove every other: Relation { not soundness.is_lost(before, after, other) }
+}
+
+proof fn still_reviving(
+  start: Draft,
+  before: Draft,
+  after: Draft,
+  revived: [Relation],
+  rank: Int,
+  lower: Int,
+) {
+  require is_revival(start, before, revived, rank),
+    lower <= rank,
+    is_sound(after),
+    after.shows_same_as(before)
+  claim is_revival(start, after, revived, lower)
 }
