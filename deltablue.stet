@@ -165,11 +165,11 @@ pub fn System.add_relation<Value: Owned + Copy, Label: Owned + Copy, E>(
   proof soundness.stays_settled(@graph.draft(), draft, [added])
   @enforce(edit draft, [added])
 
+  labels = methods.map(method => method.1)
+
   // A relation that has only turned around still holds, unless one of its inputs changes.
   if draft.output(added) is some(output) {
-    plan.add_downstream(draft, @values, [output], (relation, method) => {
-      if relation == added { methods[method].1 } else { @labels[relation][method] }
-    })
+    plan.add_downstream(draft, @values, @labels, [output], labels)
   }
 
   spec planned = draft
@@ -177,7 +177,7 @@ pub fn System.add_relation<Value: Owned + Copy, Label: Owned + Copy, E>(
   plan.run(edit @values, [], evaluate)
   @graph.commit(changes)
   proof soundness.shown_settled(planned, @graph.draft())
-  @labels[added] = methods.map(method => method.1)
+  @labels[added] = labels
   added
 }
 
@@ -476,14 +476,18 @@ spec fn are_new_inputs(before: Draft, after: Draft, graph: Graph, inputs: [Relat
 }
 
 fn System.plan_inputs(self, draft: Draft, inputs: [Relation]) -> Plan<Label> {
-  Plan.for_inputs(draft, @values, inputs, (relation, method) => @labels[relation][method])
+  claim result.is_for(@values)
+
+  Plan.for_inputs(draft, @values, @labels, inputs)
 }
 
 // Plans for relations that are enforced again. A stay holds as it is, so nothing runs for it.
 fn System.plan_revival(self, edit plan: Plan<Label>, draft: Draft, revived: [Relation]) {
+  proved require plan.is_for(@values)
+
   changed = revived.filter_map(relation => {
     if draft.constraint(relation).kind is :methods { draft.output(relation) } else { none }
   })
 
-  plan.add_downstream(draft, @values, changed, (relation, method) => @labels[relation][method])
+  plan.add_downstream(draft, @values, @labels, changed)
 }

@@ -1,5 +1,8 @@
 // A list of methods to run, with each input already located, so that running it needs no lookups.
 
+part steps
+
+import ./flow
 import ./graph { Draft, Relation, Variable }
 import ./planner
 
@@ -26,20 +29,35 @@ pub type Plan<Label: Owned + Copy> {
 pub fn Plan.new() -> Plan<Label> { Plan {} }
 
 // Plans for a run that's given a value for each of these inputs, and takes those that are enforced.
-pub fn Plan.for_inputs<Label: Owned + Copy, Value>(
+pub fn Plan.for_inputs<Label: Owned + Copy, Value: Owned + Copy>(
   draft: Draft,
   values: Map<Variable, Value>,
+  labels: Map<Relation, List<Label>>,
   inputs: [Relation],
-  label_of: fn(Relation, Int) -> Label,
 ) -> Plan<Label> {
-  var plan = Plan<Label> {}
-  for index, input in inputs {
-    variable = draft.output(input) else continue
-    plan.taken.push(index)
-    plan.add_target(values, variable)
+  claim result.is_for(values)
+  claim every relation: Relation {
+    if is_running(draft, relation) {
+      result.is_safe_for(values, draft.variables_of(relation), labels_of(labels, [], relation))
+    }
   }
 
-  plan.add_downstream(draft, values, plan.variables(), label_of)
+  var plan = Plan<Label> {}
+  for index, input in inputs {
+    invariant plan.is_for(values) and plan.steps.is_empty()
+
+    variable = draft.output(input) else continue
+    plan.add_given(values, index, variable)
+  }
+
+  given = plan.variables()
+  prove every relation: Relation {
+    if draft.enforces(relation) {
+      flow.touches(draft, relation, given) or plan.leaves(draft.variables_of(relation))
+    }
+  }
+
+  plan.add_downstream(draft, values, labels, given)
   plan
 }
 
@@ -49,27 +67,124 @@ pub fn Plan.taken_count(self) -> Size { @taken.size }
 // The variables that a run writes, in the order that it first computes them.
 pub fn Plan.variables(self) -> List<Variable> { @latest.keys() }
 
-// Adds the methods that compute these variables or are downstream of them. `label_of` is given a
-// relation and the index of one of its methods.
-pub fn Plan.add_downstream<Label: Owned + Copy, Value>(
+// Adds the methods that compute these variables or are downstream of them. `new_labels` are those
+// of the relation that's being added, if there is one.
+pub fn Plan.add_downstream<Label: Owned + Copy, Value: Owned + Copy>(
   edit self,
   draft: Draft,
   values: Map<Variable, Value>,
+  labels: Map<Relation, List<Label>>,
   variables: [Variable],
-  label_of: fn(Relation, Int) -> Label,
+  new_labels: [Label] = [],
 ) {
-  for relation in planner.downstream(draft, variables) {
+  proved require @is_for(values)
+  claim @is_for(values)
+
+  // Each relation that this could break is solved, and the rest are no worse off.
+  claim every relation: Relation {
+    its = draft.variables_of(relation)
+    methods = labels_of(labels, new_labels, relation)
+    if is_running(draft, relation) {
+      @solves(values, its, methods)
+        or (not flow.touches(draft, relation, variables)
+          and not (old self).solves(values, its, methods)
+          and @leaves(its) == (old self).leaves(its))
+    }
+  }
+
+  order = planner.downstream(draft, variables)
+  for done, relation in order {
+    invariant @is_for(values)
+      and @has_added(old self, draft, values, labels, new_labels, order, done)
+
+    spec before = self
     constraint = draft.constraint(relation)
-    if constraint.kind is not :methods { continue }
-    output = draft.output(relation) else panic("only enforced relations are downstream")
-    method = constraint.outputs().find(output) else panic("an output has a method")
-    for variable in constraint.variables {
-      if variable != output { @operands.push(@locate(values, variable)) }
+    if constraint.kind is :methods {
+      output = draft.output(relation) else panic("only enforced relations are downstream")
+      method = constraint.outputs().find(output) else panic("an output has a method")
+      if labels.get(relation) is some(known) {
+        @add_step(values, constraint.variables, known, method)
+      } else {
+        @add_step(values, constraint.variables, new_labels, method)
+      }
     }
 
-    @steps.push(Step { label: label_of(relation, method), operands_end: @operands.size })
-    @add_target(values, output)
+    proof adding(old self, before, self, draft, values, labels, new_labels, variables, order, done)
   }
+
+  prove every relation: Relation {
+    if is_running(draft, relation)
+        and (old self).solves(
+          values,
+          draft.variables_of(relation),
+          labels_of(labels, new_labels, relation),
+        ) {
+      @solves(values, draft.variables_of(relation), labels_of(labels, new_labels, relation))
+    }
+  } by {
+    if is_running(draft, relation)
+        and not order.has(relation)
+        and (old self).solves(
+          values,
+          draft.variables_of(relation),
+          labels_of(labels, new_labels, relation),
+        ) {
+      still_solves(
+        old self,
+        self,
+        values,
+        values,
+        draft.variables_of(relation),
+        labels_of(labels, new_labels, relation),
+      )
+    }
+  }
+}
+
+// Has a run take the caller's value with this index.
+fn Plan.add_given<Label: Owned + Copy, Value: Owned + Copy>(
+  edit self,
+  values: Map<Variable, Value>,
+  index: Int,
+  variable: Variable,
+) {
+  proved require @is_for(values), @steps.is_empty()
+  claim @is_for(values) and @steps.is_empty()
+
+  @taken.push(index)
+  @add_target(values, variable)
+}
+
+// Has a run compute one of a relation's variables from the others.
+fn Plan.add_step<Label: Owned + Copy, Value: Owned + Copy>(
+  edit self,
+  values: Map<Variable, Value>,
+  variables: [Variable],
+  labels: [Label],
+  method: Int,
+) {
+  proved require @is_for(values)
+  claim @is_for(values) and @extends(old self, []) and @solves(values, variables, labels)
+  claim 0 <= method < variables.size and every other: Variable {
+    other == variables[method] or @latest.get(other) == (old @latest).get(other)
+  }
+
+  output = variables[method]
+  for done, variable in variables {
+    invariant identical(self, Plan { ..old self, operands: @operands })
+      and (old @operands).is_prefix_of(@operands)
+    invariant @operands.size == old @operands.size + inputs_of(variables[..done], output).size
+    invariant every i, input in inputs_of(variables[..done], output) {
+      (old self).is_final(values, @operands[old @operands.size + i], input)
+    }
+
+    if variable != output { @operands.push(@locate(values, variable)) }
+  }
+
+  @steps.push(Step { label: labels[method], operands_end: @operands.size })
+  @add_target(values, output)
+  prove every input in inputs_of(variables, output) { input != output }
+  prove @is_step(values, old @steps.size, labels[method], inputs_of(variables, output), output)
 }
 
 fn Plan.locate<Label: Owned + Copy, Value>(

@@ -54,6 +54,10 @@ pub spec fn Walkabout.price(self) -> Int {
   if self is :held(_, strength) { rank_of(strength) } else { rank_of(none) }
 }
 
+pub spec fn Draft.variables_of(self, relation: Relation) -> [Variable] {
+  if @constraint_of(relation) is some(constraint) { constraint.variables } else { [] }
+}
+
 pub spec fn Draft.kind_of(self, relation: Relation) -> Kind? { @constraint_of(relation)?.kind }
 
 // Lists each variable that isn't free, and maybe others.
