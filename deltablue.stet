@@ -7,8 +7,9 @@
 
 pub module
 
+import ./flow
 import ./graph { Constraint, Draft, Graph }
-import ./plan { Plan }
+import ./plan as plans { Plan, is_running, labels_of }
 import ./planner
 import ./promises
 import ./refusal
@@ -61,6 +62,13 @@ pub type System<Value: Owned + Copy, Label: Owned + Copy> {
       and every input in open.inputs { @graph.has_numbered(input) and not @labels.has(input) }
   }
 
+  // A plan that an update would reuse isn't out of date.
+  claim every _, open in @edits {
+    open.planned_at_version <= @graph.version
+      and (open.planned_at_version < @graph.version
+        or open.plan.is_fresh(@graph.draft(), @values, @labels))
+  }
+
   // A variable, a relation or an edit that has been removed never comes back.
   claim every pub method {
     every variable: Variable {
@@ -78,12 +86,78 @@ pub type System<Value: Owned + Copy, Label: Owned + Copy> {
     }
   }
 
+// Whether each enforced relation has a method that would give its output just the value that it
+// has.
+pub spec fn System.holds_by<Value: Owned + Copy, Label: Owned + Copy, E>(
+  self,
+  evaluate: fn(Label, [Value]) -> Value fails E,
+) -> Bool {
+  plans.all_hold(@graph.draft(), @values, @labels, evaluate)
+}
+
+// Whether no relation with methods has come to be enforced, and none that's enforced has changed.
+pub spec fn System.is_undisturbed_since(self, earlier: System<Value, Label>) -> Bool {
+  identical(@labels, earlier.labels)
+    and plans.are_undisturbed(earlier.graph.draft(), @graph.draft(), earlier.values, @values)
+}
+
+internal proof fn still_holds_by<Value: Owned + Copy, Label: Owned + Copy, E>(
+  earlier: System<Value, Label>,
+  system: System<Value, Label>,
+  evaluate: fn(Label, [Value]) -> Value fails E,
+) {
+  require earlier.holds_by(evaluate), system.is_undisturbed_since(earlier)
+  claim system.holds_by(evaluate)
+
+  plans.resting(
+    earlier.graph.draft(),
+    system.graph.draft(),
+    earlier.values,
+    system.values,
+    system.labels,
+    evaluate,
+  )
+}
+
+proof fn plans_stay_fresh<Value: Owned + Copy, Label: Owned + Copy>(
+  earlier: System<Value, Label>,
+  graph: Graph,
+  values: Map<Variable, Value>,
+) {
+  require graph.draft().shows_same_as(earlier.graph.draft()),
+    plans.keeps_positions(earlier.values, values)
+  claim every _, open in earlier.edits {
+    open.planned_at_version < earlier.graph.version
+      or open.plan.is_fresh(graph.draft(), values, earlier.labels)
+  }
+
+  prove every _, open in earlier.edits {
+    open.planned_at_version < earlier.graph.version
+      or open.plan.is_fresh(graph.draft(), values, earlier.labels)
+  } by {
+    if open.planned_at_version == earlier.graph.version {
+      plans.stays_fresh(
+        open.plan,
+        earlier.graph.draft(),
+        graph.draft(),
+        earlier.values,
+        values,
+        earlier.labels,
+      )
+    }
+  }
+}
+
 pub spec fn System.has_removed(self, variable: Variable) -> Bool {
   @graph.has_made(variable) and not @values.has(variable)
 }
 
 pub spec fn System.has_removed_relation(self, relation: Relation) -> Bool {
   @graph.has_numbered(relation) and not @graph.draft().has(relation)
+}
+
+pub spec fn System.has_plan_for(self, handle: Edit) -> Bool {
+  @edits.get(handle) is some(open) and open.planned_at_version == @graph.version
 }
 
 pub spec fn System.has_ended(self, handle: Edit) -> Bool {
@@ -107,16 +181,19 @@ pub fn System.new() -> System<Value, Label> {
 
 // The name is only for messages, and needn't be unique.
 pub fn System.add_variable(edit self, name: Str, take value: Value) -> Variable {
+  claim @is_undisturbed_since(old self)
   claim not (old @graph).has_made(result)
 
   variable = @graph.add_variable(name)
   proof soundness.shown_settled((old @graph).draft(), @graph.draft())
   @values[variable] = value
+  proof plans_stay_fresh(old self, @graph, @values)
   variable
 }
 
 // Removes a variable that no relation has, and returns its value.
 pub fn System.remove_variable(edit self, variable: Variable) -> ignorable Value fails Refusal {
+  claim @is_undisturbed_since(old self)
   claim if (old self).has_removed(variable) { fails }
   claim if succeeds { @has_removed(variable) }
 
@@ -152,6 +229,7 @@ pub fn System.add_relation<Value: Owned + Copy, Label: Owned + Copy, E>(
   evaluate: fn(Label, [Value]) -> Value fails E,
   reads: [Variable] = [],
 ) -> ignorable Relation fails Refusal | E {
+  claim if (old self).holds_by(evaluate) { @holds_by(evaluate) }
   claim if succeeds { not (old @graph).has_numbered(result) }
   claim if methods.any(method => (old self).has_removed(method.0)) { fails }
   claim if reads.any(variable => (old self).has_removed(variable)) { fails }
@@ -172,18 +250,34 @@ pub fn System.add_relation<Value: Owned + Copy, Label: Owned + Copy, E>(
     plan.add_downstream(draft, @values, @labels, [output], labels)
   }
 
+  proof soundness.sound_for(draft, added)
+  prove plan.leads(@graph.draft(), draft, @values, @labels, labels)
+  spec new_labels = labels
   spec planned = draft
   changes = draft.finish()
   plan.run(edit @values, [], evaluate)
   @graph.commit(changes)
   proof soundness.shown_settled(planned, @graph.draft())
   @labels[added] = labels
+  proof plans.changing(
+    plan,
+    (old @graph).draft(),
+    planned,
+    @graph.draft(),
+    old @values,
+    @values,
+    old @labels,
+    new_labels,
+    @labels,
+    evaluate,
+  )
   added
 }
 
 // Adds a relation that says a variable should keep whatever value it has. It changes no values.
 pub fn System.add_stay(edit self, variable: Variable, strength: Strength) -> ignorable Relation
     fails Refusal {
+  claim @is_undisturbed_since(old self)
   claim if succeeds { not (old @graph).has_numbered(result) }
   claim if (old self).has_removed(variable) { fails }
   claim identical(@values, old @values)
@@ -208,6 +302,7 @@ pub fn System.remove_relation<Value: Owned + Copy, Label: Owned + Copy, E>(
   relation: Relation,
   evaluate: fn(Label, [Value]) -> Value fails E,
 ) fails Refusal | E {
+  claim if (old self).holds_by(evaluate) { @holds_by(evaluate) }
   claim if succeeds { @has_removed_relation(relation) }
   claim if (old self).has_removed_relation(relation) { fails }
 
@@ -227,6 +322,7 @@ pub fn System.set<Value: Owned + Copy, Label: Owned + Copy, E>(
   strength: Strength,
   evaluate: fn(Label, [Value]) -> Value fails E,
 ) -> Bool fails Refusal | E {
+  claim if (old self).holds_by(evaluate) { @holds_by(evaluate) }
   claim if assignments.any(assignment => (old self).has_removed(assignment.0)) { fails }
   claim identical(self, System { ..old self, values: @values })
 
@@ -236,7 +332,10 @@ pub fn System.set<Value: Owned + Copy, Label: Owned + Copy, E>(
 
   // The draft is never committed, so ending the edit needs no planning and can't be refused.
   @plan_revival(edit plan, @graph.draft(), draft.displaced())
+  prove plan.is_fresh(@graph.draft(), @values, @labels)
   plan.run(edit @values, assignments.map(assignment => assignment.1), evaluate)
+  proof plans.rerunning(plan, @graph.draft(), old @values, @values, @labels, evaluate)
+  proof plans_stay_fresh(old self, @graph, @values)
   plan.taken_count() == assignments.size
 }
 
@@ -244,6 +343,8 @@ pub fn System.set<Value: Owned + Copy, Label: Owned + Copy, E>(
 // it holds its variables as a stay of this strength would.
 pub fn System.begin_edit(edit self, variables: [Variable], strength: Strength) -> Edit
     fails Refusal {
+  claim if succeeds { @has_plan_for(result) }
+  claim @is_undisturbed_since(old self)
   claim if succeeds { result.number >= old @edits_made }
   claim if variables.any(variable => (old self).has_removed(variable)) { fails }
   claim identical(@values, old @values)
@@ -256,6 +357,8 @@ pub fn System.begin_edit(edit self, variables: [Variable], strength: Strength) -
   changes = draft.finish()
   @graph.commit(changes)
   proof soundness.shown_settled(planned, @graph.draft())
+
+  proof plans.stays_fresh(plan, planned, @graph.draft(), @values, @values, @labels)
 
   handle = Edit { number: @edits_made }
   @edits_made += 1
@@ -273,19 +376,26 @@ pub fn System.update<Value: Owned + Copy, Label: Owned + Copy, E>(
   values: [Value],
   evaluate: fn(Label, [Value]) -> Value fails E,
 ) -> Bool fails Refusal | E {
+  // It replans only if its plan is out of date, and then keeps the new one.
+  claim if (old self).has_plan_for(handle) { System.plan_inputs never called }
+  claim if succeeds { @has_plan_for(handle) }
+  claim if (old self).holds_by(evaluate) { @holds_by(evaluate) }
   claim if (old self).has_ended(handle) { fails }
 
   open = @edits.get(handle) else fail Refusal.unknown_edit
   if values.size != open.inputs.size { fail Refusal.wrong_value_count }
   if open.planned_at_version == @graph.version {
     open.plan.run(edit @values, values, evaluate)
+    proof plans.rerunning(open.plan, @graph.draft(), old @values, @values, @labels, evaluate)
   } else {
     plan = @plan_inputs(@graph.draft(), open.inputs)
     plan.run(edit @values, values, evaluate)
+    proof plans.rerunning(plan, @graph.draft(), old @values, @values, @labels, evaluate)
     @edits[handle].plan = plan
     @edits[handle].planned_at_version = @graph.version
   }
 
+  proof plans_stay_fresh(old self, @graph, @values)
   @edits[handle].plan.taken_count() == values.size
 }
 
@@ -304,6 +414,7 @@ pub fn System.end_edit<Value: Owned + Copy, Label: Owned + Copy, E>(
   handle: Edit,
   evaluate: fn(Label, [Value]) -> Value fails E,
 ) fails Refusal | E {
+  claim if (old self).holds_by(evaluate) { @holds_by(evaluate) }
   claim if succeeds { @has_ended(handle) }
   claim if (old self).has_ended(handle) { fails }
 
@@ -367,6 +478,7 @@ fn System.remove_all<Value: Owned + Copy, Label: Owned + Copy, E>(
   favoured: Set<Relation>,
   evaluate: fn(Label, [Value]) -> Value fails E,
 ) fails Refusal | E {
+  claim if (old self).holds_by(evaluate) { @holds_by(evaluate) }
   claim if fails { identical(self, old self) }
   claim identical(@edits, old @edits) and @edits_made == old @edits_made
   claim if succeeds {
@@ -385,12 +497,25 @@ fn System.remove_all<Value: Owned + Copy, Label: Owned + Copy, E>(
   }
 
   @plan_revival(edit plan, draft, revived)
+  prove plan.leads(@graph.draft(), draft, @values, @labels, [])
   spec planned = draft
   changes = draft.finish()
   plan.run(edit @values, [], evaluate)
   @graph.commit(changes)
   proof soundness.shown_settled(planned, @graph.draft())
   forget(edit @labels, relations)
+  proof plans.changing(
+    plan,
+    (old @graph).draft(),
+    planned,
+    @graph.draft(),
+    old @values,
+    @values,
+    old @labels,
+    [],
+    @labels,
+    evaluate,
+  )
 }
 
 fn forget<Label: Owned + Copy>(edit labels: Map<Relation, List<Label>>, relations: [Relation]) {
@@ -412,7 +537,10 @@ fn System.add_inputs(
 ) -> List<Relation> fails Refusal {
   proved require draft.is_over(@graph), is_settled(draft)
   claim draft.is_over(@graph)
-  claim if succeeds { is_settled(draft) }
+  claim if succeeds {
+    is_settled(draft) and enforces_no_others(old draft, draft, result)
+  }
+
   claim if succeeds {
     every variable in variables { @values.has(variable) }
   }
@@ -476,18 +604,51 @@ spec fn are_new_inputs(before: Draft, after: Draft, graph: Graph, inputs: [Relat
 }
 
 fn System.plan_inputs(self, draft: Draft, inputs: [Relation]) -> Plan<Label> {
-  claim result.is_for(@values)
+  claim result.is_fresh(draft, @values, @labels)
 
   Plan.for_inputs(draft, @values, @labels, inputs)
 }
 
 // Plans for relations that are enforced again. A stay holds as it is, so nothing runs for it.
 fn System.plan_revival(self, edit plan: Plan<Label>, draft: Draft, revived: [Relation]) {
-  proved require plan.is_for(@values)
+  proved require plan.is_for(@values), soundness.is_sound(draft)
+  claim plan.is_for(@values)
+  claim every relation: Relation {
+    variables = draft.variables_of(relation)
+    labels = labels_of(@labels, [], relation)
+    if is_running(draft, relation) {
+      plan.solves(@values, variables, labels)
+        or (not revived.has(relation)
+          and not (old plan).solves(@values, variables, labels)
+          and plan.leaves(variables) == (old plan).leaves(variables))
+    }
+  }
 
-  changed = revived.filter_map(relation => {
-    if draft.constraint(relation).kind is :methods { draft.output(relation) } else { none }
-  })
+  plan.add_downstream(draft, @values, @labels, computed_by(draft, revived))
+}
 
-  plan.add_downstream(draft, @values, @labels, changed)
+fn computed_by(draft: Draft, relations: [Relation]) -> List<Variable> {
+  proved require soundness.is_sound(draft)
+  claim every relation in relations {
+    if is_running(draft, relation) { flow.touches(draft, relation, result) }
+  }
+
+  var outputs = List<Variable>()
+  for done, relation in relations {
+    invariant every each in relations[..done] {
+      if is_running(draft, each) and draft.output_of(each) is some(output) { outputs.has(output) }
+    }
+
+    if draft.constraint(relation).kind is :methods and draft.output(relation) is some(output) {
+      outputs.push(output)
+    }
+  }
+
+  prove every relation in relations {
+    if draft.output_of(relation) is some(output) { draft.involves(relation, output) }
+  } by {
+    soundness.sound_for(draft, relation)
+  }
+
+  outputs
 }

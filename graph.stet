@@ -343,6 +343,12 @@ pub fn Draft.set_output(edit self, relation: Relation, output: Variable?) {
 
 // Returns the relations that the graph enforces and the draft doesn't.
 pub fn Draft.displaced(self) -> List<Relation> {
+  claim every relation: Relation {
+    if @graph.draft().enforces(relation) and @has(relation) and not @enforces(relation) {
+      result.has(relation)
+    }
+  }
+
   @changes.outputs.filter_map((relation, output) => {
     was_enforced = @graph.edges.get(relation) is some(edge) and edge.output is not none
     if was_enforced and output is none { relation } else { none }

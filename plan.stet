@@ -1,6 +1,6 @@
 // A list of methods to run, with each input already located, so that running it needs no lookups.
 
-part steps
+part holding, keeping, steps
 
 import ./flow
 import ./graph { Draft, Relation, Variable }
@@ -35,12 +35,7 @@ pub fn Plan.for_inputs<Label: Owned + Copy, Value: Owned + Copy>(
   labels: Map<Relation, List<Label>>,
   inputs: [Relation],
 ) -> Plan<Label> {
-  claim result.is_for(values)
-  claim every relation: Relation {
-    if is_running(draft, relation) {
-      result.is_safe_for(values, draft.variables_of(relation), labels_of(labels, [], relation))
-    }
-  }
+  claim result.is_fresh(draft, values, labels)
 
   var plan = Plan<Label> {}
   for index, input in inputs {
@@ -219,22 +214,81 @@ pub fn Plan.run<Label: Owned + Copy, Value: Owned + Copy, E>(
   given: [Value],
   evaluate: fn(Label, [Value]) -> Value fails E,
 ) fails E {
+  proved require @is_for(values)
   claim if fails { identical(values, old values) }
-  claim every variable: Variable { values.has(variable) == (old values).has(variable) }
+  claim every variable: Variable { values.position(variable) == (old values).position(variable) }
+  claim if succeeds { @has_run(old values, values, evaluate) }
+
+  results = @compute(values, given, evaluate)
+  spec computed = results
+  @store(edit values, results)
+  proof running(self, old values, computed, values, evaluate)
+}
+
+fn Plan.compute<Label: Owned + Copy, Value: Owned + Copy, E>(
+  self,
+  values: Map<Variable, Value>,
+  given: [Value],
+  evaluate: fn(Label, [Value]) -> Value fails E,
+) -> List<Value> fails E {
+  claim if succeeds { result.size == @taken.size + @steps.size }
+  claim if succeeds {
+    every step in 0..@steps.size { @is_computed(values, result, step, evaluate) }
+  }
 
   var results = @taken.map(index => given[index]), arguments = List<Value>(), operands_start = 0
-  for step in @steps {
+  for done, step in @steps {
+    invariant results.size == @taken.size + done and operands_start == @start_of(done)
+    invariant every each in 0..done { @is_computed(values, results, each, evaluate) }
+
     arguments.clear()
-    for operand in @operands[operands_start..step.operands_end] {
+    for fetched, operand in @operands[operands_start..step.operands_end] {
+      invariant arguments.size == fetched
+      invariant every i in 0..fetched {
+        is_fetched(values, results, @operands[operands_start + i], arguments[i])
+      }
+
       match operand {
         :stored(at) => arguments.push(values.value_at(at))
         :fresh(index) => arguments.push(results[index])
       }
     }
 
+    spec earlier = results
     results.push(evaluate(step.label, arguments))
+    prove @has_computed(values, results, done, arguments, evaluate)
+    prove every each in 0..done { @is_computed(values, results, each, evaluate) } by {
+      stays_computed(self, values, earlier, results, each, evaluate)
+    }
+
     operands_start = step.operands_end
   }
 
-  for index, value in take results { values.value_at(@targets[index]) = value }
+  results
+}
+
+fn Plan.store<Label: Owned + Copy, Value: Owned + Copy>(
+  self,
+  edit values: Map<Variable, Value>,
+  take results: List<Value>,
+) {
+  proved require @is_for(values), results.size == @taken.size + @steps.size
+  claim every variable: Variable { values.position(variable) == (old values).position(variable) }
+  claim @has_stored(old values, results, values)
+
+  for index, value in take results {
+    invariant every variable: Variable {
+      values.position(variable) == (old values).position(variable)
+    }
+
+    invariant every variable: Variable {
+      if @latest.get(variable) is some(last) {
+        last >= index or identical(values.get(variable), (old results).get(last))
+      } else {
+        identical(values.get(variable), (old values).get(variable))
+      }
+    }
+
+    values.value_at(@targets[index]) = value
+  }
 }

@@ -139,16 +139,6 @@ proof fn still_solves<Label: Owned + Copy, Value: Owned + Copy>(
   }
 }
 
-// Whether a run of the plan makes this relation hold, or else changes none of its variables.
-pub spec fn Plan.is_safe_for<Label: Owned + Copy, Value: Owned + Copy>(
-  self,
-  values: Map<Variable, Value>,
-  variables: [Variable],
-  labels: [Label],
-) -> Bool {
-  @solves(values, variables, labels) or @leaves(variables)
-}
-
 // A relation that's being added has no entry in `labels` yet.
 pub spec fn labels_of<Label: Owned + Copy>(
   labels: Map<Relation, List<Label>>,

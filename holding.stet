@@ -1,0 +1,239 @@
+// What claims mean by a relation that holds, and why a run of a plan makes it hold. None of this is
+// compiled.
+
+part of plan
+
+spec fn gives<Label: Owned + Copy, Value: Owned + Copy, E>(
+  evaluate: fn(Label, [Value]) -> Value fails E,
+  label: Label,
+  arguments: [Value],
+  value: Value,
+) -> Bool {
+  evaluate(label, arguments) returns computed and identical(computed, value)
+}
+
+// Whether this method, if it were run now, would give its output the value that it has.
+spec fn agrees<Label: Owned + Copy, Value: Owned + Copy, E>(
+  values: Map<Variable, Value>,
+  label: Label,
+  inputs: [Variable],
+  output: Variable,
+  evaluate: fn(Label, [Value]) -> Value fails E,
+) -> Bool {
+  opaque
+  values.has(output)
+    and (every input in inputs { values.has(input) })
+    and gives(evaluate, label, inputs.map(input => values[input]), values[output])
+}
+
+// A relation holds if one of its methods agrees with the values. That's all that a correct method
+// promises, since the others may round differently.
+pub spec fn holds<Label: Owned + Copy, Value: Owned + Copy, E>(
+  values: Map<Variable, Value>,
+  variables: [Variable],
+  labels: [Label],
+  evaluate: fn(Label, [Value]) -> Value fails E,
+) -> Bool {
+  opaque
+  any method in 0..min(labels.size, variables.size) {
+    agrees(
+      values,
+      labels[method],
+      inputs_of(variables, variables[method]),
+      variables[method],
+      evaluate,
+    )
+  }
+}
+
+spec fn is_fetched<Value: Owned + Copy>(
+  values: Map<Variable, Value>,
+  results: [Value],
+  operand: Operand,
+  value: Value,
+) -> Bool {
+  match operand {
+    :stored(at) => 0 <= at < values.size and identical(values.entry_list()[at].value, value)
+    :fresh(index) => 0 <= index < results.size and identical(results[index], value)
+  }
+}
+
+// Whether a step's result is what its method gave for its operands.
+spec fn Plan.has_computed<Label: Owned + Copy, Value: Owned + Copy, E>(
+  self,
+  values: Map<Variable, Value>,
+  results: [Value],
+  step: Int,
+  arguments: [Value],
+  evaluate: fn(Label, [Value]) -> Value fails E,
+) -> Bool {
+  start = @start_of(step)
+  0 <= step < @steps.size
+    and @taken.size + step < results.size
+    and 0 <= start
+    and start + arguments.size == @steps[step].operands_end
+    and start + arguments.size <= @operands.size
+    and (every i in 0..arguments.size {
+      is_fetched(values, results, @operands[start + i], arguments[i])
+    })
+    and gives(evaluate, @steps[step].label, arguments, results[@taken.size + step])
+}
+
+spec fn Plan.is_computed<Label: Owned + Copy, Value: Owned + Copy, E>(
+  self,
+  values: Map<Variable, Value>,
+  results: [Value],
+  step: Int,
+  evaluate: fn(Label, [Value]) -> Value fails E,
+) -> Bool {
+  opaque
+  any arguments: List<Value> { @has_computed(values, results, step, arguments, evaluate) }
+}
+
+proof fn stays_computed<Label: Owned + Copy, Value: Owned + Copy, E>(
+  plan: Plan<Label>,
+  values: Map<Variable, Value>,
+  earlier: [Value],
+  results: [Value],
+  step: Int,
+  evaluate: fn(Label, [Value]) -> Value fails E,
+) {
+  require plan.is_computed(values, earlier, step, evaluate), earlier.size <= results.size
+  require every i in 0..earlier.size { identical(results[i], earlier[i]) }
+  claim plan.is_computed(values, results, step, evaluate)
+
+  prove every arguments: List<Value> {
+    if plan.has_computed(values, earlier, step, arguments, evaluate) {
+      plan.has_computed(values, results, step, arguments, evaluate)
+    }
+  }
+}
+
+// Whether each variable has its last result, or else the value that it had.
+spec fn Plan.has_stored<Label: Owned + Copy, Value: Owned + Copy>(
+  self,
+  before: Map<Variable, Value>,
+  results: [Value],
+  after: Map<Variable, Value>,
+) -> Bool {
+  every variable: Variable {
+    identical(
+      after.get(variable),
+      if @latest.get(variable) is some(index) { results.get(index) } else { before.get(variable) },
+    )
+  }
+}
+
+// Whether the relations that the plan solves now hold, and the variables that it doesn't write are
+// as they were.
+pub spec fn Plan.has_run<Label: Owned + Copy, Value: Owned + Copy, E>(
+  self,
+  before: Map<Variable, Value>,
+  after: Map<Variable, Value>,
+  evaluate: fn(Label, [Value]) -> Value fails E,
+) -> Bool {
+  opaque
+  (every variable: Variable {
+    @writes(variable) or identical(after.get(variable), before.get(variable))
+  })
+    and every variables: List<Variable> {
+      every labels: List<Label> {
+        if @solves(before, variables, labels) { holds(after, variables, labels, evaluate) }
+      }
+    }
+}
+
+proof fn step_agrees<Label: Owned + Copy, Value: Owned + Copy, E>(
+  plan: Plan<Label>,
+  before: Map<Variable, Value>,
+  results: [Value],
+  after: Map<Variable, Value>,
+  step: Int,
+  arguments: [Value],
+  label: Label,
+  inputs: [Variable],
+  output: Variable,
+  evaluate: fn(Label, [Value]) -> Value fails E,
+) {
+  require plan.is_step(before, step, label, inputs, output), plan.has_stored(before, results, after)
+  require plan.has_computed(before, results, step, arguments, evaluate)
+  claim agrees(after, label, inputs, output, evaluate)
+
+  prove arguments.size == inputs.size
+  prove every i in 0..inputs.size { identical(after.get(inputs[i]), some(arguments[i])) } by {
+    prove plan.is_final(before, plan.operands[plan.start_of(step) + i], inputs[i])
+    prove is_fetched(before, results, plan.operands[plan.start_of(step) + i], arguments[i])
+  }
+
+  prove identical(inputs.map(input => after[input]), arguments)
+  prove identical(after.get(output), some(results[plan.taken.size + step]))
+}
+
+proof fn solved_holds<Label: Owned + Copy, Value: Owned + Copy, E>(
+  plan: Plan<Label>,
+  before: Map<Variable, Value>,
+  results: [Value],
+  after: Map<Variable, Value>,
+  variables: [Variable],
+  labels: [Label],
+  evaluate: fn(Label, [Value]) -> Value fails E,
+) {
+  require plan.solves(before, variables, labels), plan.has_stored(before, results, after)
+  require every step in 0..plan.steps.size { plan.is_computed(before, results, step, evaluate) }
+  claim holds(after, variables, labels, evaluate)
+
+  prove every method in 0..min(labels.size, variables.size) {
+    every step in 0..plan.steps.size {
+      every arguments: List<Value> {
+        if plan.is_step(
+          before,
+          step,
+          labels[method],
+          inputs_of(variables, variables[method]),
+          variables[method],
+        ) and plan.has_computed(before, results, step, arguments, evaluate) {
+          holds(after, variables, labels, evaluate)
+        }
+      }
+    }
+  } by {
+    inputs = inputs_of(variables, variables[method])
+    if plan.is_step(before, step, labels[method], inputs, variables[method])
+        and plan.has_computed(before, results, step, arguments, evaluate) {
+      step_agrees(
+        plan,
+        before,
+        results,
+        after,
+        step,
+        arguments,
+        labels[method],
+        inputs,
+        variables[method],
+        evaluate,
+      )
+    }
+  }
+}
+
+proof fn running<Label: Owned + Copy, Value: Owned + Copy, E>(
+  plan: Plan<Label>,
+  before: Map<Variable, Value>,
+  results: [Value],
+  after: Map<Variable, Value>,
+  evaluate: fn(Label, [Value]) -> Value fails E,
+) {
+  require plan.has_stored(before, results, after)
+  require every step in 0..plan.steps.size { plan.is_computed(before, results, step, evaluate) }
+  claim plan.has_run(before, after, evaluate)
+
+  prove every variables: List<Variable> {
+    every labels: List<Label> {
+      if plan.solves(before, variables, labels) { holds(after, variables, labels, evaluate) }
+    }
+  } by {
+    if plan.solves(before, variables, labels) {
+      solved_holds(plan, before, results, after, variables, labels, evaluate)
+    }
+  }
+}
