@@ -69,6 +69,9 @@ pub type System<Value: Owned + Copy, Label: Owned + Copy> {
         or open.plan.is_fresh(@graph.draft(), @values, @labels))
   }
 
+  // A relation stays just as it was given, until it's removed.
+  claim every pub method except [remove_relation, end_edit] { @has_kept(old self, []) }
+
   // A variable, a relation or an edit that has been removed never comes back.
   claim every pub method {
     every variable: Variable {
@@ -148,6 +151,16 @@ proof fn plans_stay_fresh<Value: Owned + Copy, Label: Owned + Copy>(
   }
 }
 
+// Whether each relation that an earlier system had, apart from these, is still as it was.
+pub spec fn System.has_kept(self, earlier: System<Value, Label>, gone: [Relation]) -> Bool {
+  every relation: Relation {
+    if earlier.graph.draft().has(relation) and not gone.has(relation) {
+      @graph.draft().constraint_of(relation) == earlier.graph.draft().constraint_of(relation)
+        and identical(@labels.get(relation), earlier.labels.get(relation))
+    }
+  }
+}
+
 pub spec fn System.has_removed(self, variable: Variable) -> Bool {
   @graph.has_made(variable) and not @values.has(variable)
 }
@@ -210,6 +223,7 @@ pub fn System.remove_variable(edit self, variable: Variable) -> ignorable Value 
 }
 
 pub fn System.value(self, variable: Variable) -> read Value fails Refusal {
+  claim if @values.has(variable) { succeeds and identical(result, @values[variable]) }
   claim if @has_removed(variable) { fails }
 
   @values.get(variable) else fail :unknown_variable
@@ -229,6 +243,15 @@ pub fn System.add_relation<Value: Owned + Copy, Label: Owned + Copy, E>(
   evaluate: fn(Label, [Value]) -> Value fails E,
   reads: [Variable] = [],
 ) -> ignorable Relation fails Refusal | E {
+  claim if succeeds {
+    @graph.draft().constraint_of(result) is some(added)
+      and added.kind is :methods
+      and added.strength == strength
+      and added.variables == methods.map(method => method.0) + reads
+      and added.method_count == methods.size
+      and identical(@labels.get(result), some(methods.map(method => method.1)))
+  }
+
   claim if (old self).holds_by(evaluate) { @holds_by(evaluate) }
   claim if succeeds { not (old @graph).has_numbered(result) }
   claim if methods.any(method => (old self).has_removed(method.0)) { fails }
@@ -277,6 +300,13 @@ pub fn System.add_relation<Value: Owned + Copy, Label: Owned + Copy, E>(
 // Adds a relation that says a variable should keep whatever value it has. It changes no values.
 pub fn System.add_stay(edit self, variable: Variable, strength: Strength) -> ignorable Relation
     fails Refusal {
+  claim if succeeds {
+    @graph.draft().constraint_of(result) is some(added)
+      and added.kind is :stay
+      and added.strength == strength
+      and added.variables == [variable]
+  }
+
   claim @is_undisturbed_since(old self)
   claim if succeeds { not (old @graph).has_numbered(result) }
   claim if (old self).has_removed(variable) { fails }
@@ -302,6 +332,7 @@ pub fn System.remove_relation<Value: Owned + Copy, Label: Owned + Copy, E>(
   relation: Relation,
   evaluate: fn(Label, [Value]) -> Value fails E,
 ) fails Refusal | E {
+  claim @has_kept(old self, [relation])
   claim if (old self).holds_by(evaluate) { @holds_by(evaluate) }
   claim if succeeds { @has_removed_relation(relation) }
   claim if (old self).has_removed_relation(relation) { fails }
@@ -343,6 +374,11 @@ pub fn System.set<Value: Owned + Copy, Label: Owned + Copy, E>(
 // it holds its variables as a stay of this strength would.
 pub fn System.begin_edit(edit self, variables: [Variable], strength: Strength) -> Edit
     fails Refusal {
+  claim if succeeds {
+    @edits.get(result) is some(open)
+      and are_inputs(@graph.draft(), open.inputs, variables, strength)
+  }
+
   claim if succeeds { @has_plan_for(result) }
   claim @is_undisturbed_since(old self)
   claim if succeeds { result.number >= old @edits_made }
@@ -414,6 +450,7 @@ pub fn System.end_edit<Value: Owned + Copy, Label: Owned + Copy, E>(
   handle: Edit,
   evaluate: fn(Label, [Value]) -> Value fails E,
 ) fails Refusal | E {
+  claim if (old @edits).get(handle) is some(open) { @has_kept(old self, open.inputs) }
   claim if (old self).holds_by(evaluate) { @holds_by(evaluate) }
   claim if succeeds { @has_ended(handle) }
   claim if (old self).has_ended(handle) { fails }
@@ -425,6 +462,7 @@ pub fn System.end_edit<Value: Owned + Copy, Label: Owned + Copy, E>(
 
 // A required relation always is. A preference that isn't may hold all the same, by chance.
 pub fn System.is_enforced(self, relation: Relation) -> Bool fails Refusal {
+  claim if @graph.draft().has(relation) { succeeds and result == @graph.draft().enforces(relation) }
   claim if @has_removed_relation(relation) { fails }
 
   @check_relation(relation)
@@ -478,6 +516,7 @@ fn System.remove_all<Value: Owned + Copy, Label: Owned + Copy, E>(
   favoured: Set<Relation>,
   evaluate: fn(Label, [Value]) -> Value fails E,
 ) fails Refusal | E {
+  claim @has_kept(old self, relations)
   claim if (old self).holds_by(evaluate) { @holds_by(evaluate) }
   claim if fails { identical(self, old self) }
   claim identical(@edits, old @edits) and @edits_made == old @edits_made
@@ -535,6 +574,7 @@ fn System.add_inputs(
   variables: [Variable],
   strength: Strength,
 ) -> List<Relation> fails Refusal {
+  claim if succeeds { are_inputs(draft, result, variables, strength) }
   proved require draft.is_over(@graph), is_settled(draft)
   claim draft.is_over(@graph)
   claim if succeeds {
@@ -572,10 +612,12 @@ fn draft_inputs(
 ) -> List<Relation> {
   proved require draft.is_over(graph)
   claim are_new_inputs(old draft, draft, graph, result)
+    and are_inputs(draft, result, variables, strength)
 
   var inputs = List<Relation>()
-  for variable in variables {
+  for done, variable in variables {
     invariant are_new_inputs(old draft, draft, graph, inputs)
+      and are_inputs(draft, inputs, variables[..done], strength)
 
     name = "edit of {graph.name_of(variable) else panic("the variables have been checked")}"
     inputs.push(draft.add(Constraint {
@@ -588,6 +630,20 @@ fn draft_inputs(
   }
 
   inputs
+}
+
+// Whether these relations stand for an edit of these variables.
+spec fn are_inputs(
+  draft: Draft,
+  inputs: [Relation],
+  variables: [Variable],
+  strength: Strength,
+) -> Bool {
+  inputs.size == variables.size and every i in 0..inputs.size {
+    draft.constraint_of(inputs[i]) is some(input)
+      and input.strength == strength
+      and input.variables == [variables[i]]
+  }
 }
 
 spec fn are_new_inputs(before: Draft, after: Draft, graph: Graph, inputs: [Relation]) -> Bool {
