@@ -7,13 +7,15 @@
 
 pub module
 
-import ./flow
+part proofs/system
+
+import ./proofs/flow
 import ./graph { Constraint, Draft, Graph }
 import ./plan as plans { Plan, is_running, labels_of }
 import ./planner
 import ./promises
 import ./refusal
-import ./soundness { are_waiting, enforces_no_others, is_settled, is_settled_but_for }
+import ./proofs/soundness { are_waiting, enforces_no_others, is_settled, is_settled_but_for }
 import ./strength
 
 // A handle belongs to the system that made it, and to later copies of that system. Handles can be
@@ -50,13 +52,15 @@ pub type System<Value: Owned + Copy, Label: Owned + Copy> {
   // proves that this is what being settled means.
   claim is_settled(@graph.draft())
 
-  // A value, a relation's labels and an edit are kept until they're removed, and no longer.
+  // A value and a relation's labels are kept until they're removed, and no longer.
   claim every variable: Variable {
     @values.has(variable) == @graph.draft().has_variable(variable)
   }
   claim every relation: Relation {
     @labels.has(relation) == (@graph.draft().kind_of(relation) == :methods)
   }
+
+  // An edit's handle and its inputs will never stand for anything else.
   claim every handle, open in @edits {
     handle.number < @edits_made
       and every input in open.inputs { @graph.has_numbered(input) and not @labels.has(input) }
@@ -96,59 +100,6 @@ pub spec fn System.holds_by<Value: Owned + Copy, Label: Owned + Copy, E>(
   evaluate: fn(Label, [Value]) -> Value fails E,
 ) -> Bool {
   plans.all_hold(@graph.draft(), @values, @labels, evaluate)
-}
-
-// Whether no relation with methods has come to be enforced, and none that's enforced has changed.
-pub spec fn System.is_undisturbed_since(self, earlier: System<Value, Label>) -> Bool {
-  identical(@labels, earlier.labels)
-    and plans.are_undisturbed(earlier.graph.draft(), @graph.draft(), earlier.values, @values)
-}
-
-internal proof fn still_holds_by<Value: Owned + Copy, Label: Owned + Copy, E>(
-  earlier: System<Value, Label>,
-  system: System<Value, Label>,
-  evaluate: fn(Label, [Value]) -> Value fails E,
-) {
-  require earlier.holds_by(evaluate), system.is_undisturbed_since(earlier)
-  claim system.holds_by(evaluate)
-
-  plans.resting(
-    earlier.graph.draft(),
-    system.graph.draft(),
-    earlier.values,
-    system.values,
-    system.labels,
-    evaluate,
-  )
-}
-
-proof fn plans_stay_fresh<Value: Owned + Copy, Label: Owned + Copy>(
-  earlier: System<Value, Label>,
-  graph: Graph,
-  values: Map<Variable, Value>,
-) {
-  require graph.draft().shows_same_as(earlier.graph.draft()),
-    plans.keeps_positions(earlier.values, values)
-  claim every _, open in earlier.edits {
-    open.planned_at_version < earlier.graph.version
-      or open.plan.is_fresh(graph.draft(), values, earlier.labels)
-  }
-
-  prove every _, open in earlier.edits {
-    open.planned_at_version < earlier.graph.version
-      or open.plan.is_fresh(graph.draft(), values, earlier.labels)
-  } by {
-    if open.planned_at_version == earlier.graph.version {
-      plans.stays_fresh(
-        open.plan,
-        earlier.graph.draft(),
-        graph.draft(),
-        earlier.values,
-        values,
-        earlier.labels,
-      )
-    }
-  }
 }
 
 // Whether each relation that an earlier system had, apart from these, is still as it was.
@@ -393,7 +344,6 @@ pub fn System.begin_edit(edit self, variables: [Variable], strength: Strength) -
   changes = draft.finish()
   @graph.commit(changes)
   proof soundness.shown_settled(planned, @graph.draft())
-
   proof plans.stays_fresh(plan, planned, @graph.draft(), @values, @values, @labels)
 
   handle = Edit { number: @edits_made }
@@ -415,6 +365,7 @@ pub fn System.update<Value: Owned + Copy, Label: Owned + Copy, E>(
   // It replans only if its plan is out of date, and then keeps the new one.
   claim if (old self).has_plan_for(handle) { System.plan_inputs never called }
   claim if succeeds { @has_plan_for(handle) }
+
   claim if (old self).holds_by(evaluate) { @holds_by(evaluate) }
   claim if (old self).has_ended(handle) { fails }
 
@@ -574,8 +525,8 @@ fn System.add_inputs(
   variables: [Variable],
   strength: Strength,
 ) -> List<Relation> fails Refusal {
-  claim if succeeds { are_inputs(draft, result, variables, strength) }
   proved require draft.is_over(@graph), is_settled(draft)
+  claim if succeeds { are_inputs(draft, result, variables, strength) }
   claim draft.is_over(@graph)
   claim if succeeds {
     is_settled(draft) and enforces_no_others(old draft, draft, result)
@@ -630,33 +581,6 @@ fn draft_inputs(
   }
 
   inputs
-}
-
-// Whether these relations stand for an edit of these variables.
-spec fn are_inputs(
-  draft: Draft,
-  inputs: [Relation],
-  variables: [Variable],
-  strength: Strength,
-) -> Bool {
-  inputs.size == variables.size and every i in 0..inputs.size {
-    draft.constraint_of(inputs[i]) is some(input)
-      and input.strength == strength
-      and input.variables == [variables[i]]
-  }
-}
-
-spec fn are_new_inputs(before: Draft, after: Draft, graph: Graph, inputs: [Relation]) -> Bool {
-  after.is_over(graph)
-    and after.has_outputs_of(before)
-    and after.has_sources_of(before)
-    and are_waiting(after, inputs)
-    and (every input in inputs {
-      after.kind_of(input) == :input and not before.has(input) and not graph.has_numbered(input)
-    })
-    and every relation: Relation {
-      inputs.has(relation) or after.constraint_of(relation) == before.constraint_of(relation)
-    }
 }
 
 fn System.plan_inputs(self, draft: Draft, inputs: [Relation]) -> Plan<Label> {

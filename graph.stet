@@ -4,7 +4,7 @@
 // A change is worked out on a Draft, which lies over the Graph and only reads it. So a change
 // that's refused has nothing to roll back: its Draft is dropped.
 
-part view
+part proofs/view
 
 import ./strength { Strength, rank_of }
 

@@ -1,8 +1,8 @@
 // A list of methods to run, with each input already located, so that running it needs no lookups.
 
-part holding, keeping, steps
+part proofs/holding, proofs/keeping, proofs/steps
 
-import ./flow
+import ./proofs/flow
 import ./graph { Draft, Relation, Variable }
 import ./planner
 
@@ -225,6 +225,7 @@ pub fn Plan.run<Label: Owned + Copy, Value: Owned + Copy, E>(
   proof running(self, old values, computed, values, evaluate)
 }
 
+// Returns the given values that the plan takes, and then the result of each step.
 fn Plan.compute<Label: Owned + Copy, Value: Owned + Copy, E>(
   self,
   values: Map<Variable, Value>,

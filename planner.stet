@@ -6,10 +6,10 @@
 
 part proofs/moves, proofs/path, proofs/search, proofs/turns
 
-import ./flow { feeds, has_no_extras, is_complete, is_in_order, touches }
+import ./proofs/flow { feeds, has_no_extras, is_complete, is_in_order, touches }
 import ./graph { Draft, Move, Relation, Source, Variable, Walkabout }
 import ./proofs/counting { is_region, is_revival }
-import ./soundness {
+import ./proofs/soundness {
   is_decided, keeps_decisions, are_waiting, enforces_no_others, is_settled, is_settled_but_for,
   costs_at_least, is_won, are_made, are_possible, is_current, is_exchange, is_matched, is_moved,
   is_recorded, is_sound, is_walkabout, price_of,
@@ -173,7 +173,7 @@ fn in_turn(draft: Draft, relations: [Relation], favoured: Set<Relation>) -> List
   waiting
 }
 
-// Returns the variables that they computed.
+// Removes relations without filling their places, and returns the variables that they computed.
 fn take_out(edit draft: Draft, relations: [Relation]) -> List<Variable> {
   proved require is_sound(draft)
   claim is_sound(draft) and draft.is_without(old draft, relations)
@@ -216,6 +216,7 @@ fn outputs_of(draft: Draft, relations: [Relation]) -> List<Variable> {
 }
 
 // Enforces those of some equally strong preferences that have room, and adds them to `revived`.
+// `start` is the draft before the removal.
 fn revive(
   edit draft: Draft,
   equals: [Waiting],

@@ -3,7 +3,7 @@
 
 import ./graph { Draft, Relation, Variable }
 import ./proofs/counting
-import ./soundness { Fence, is_matched, is_settled }
+import ./proofs/soundness { Fence, is_matched, is_settled }
 
 // Any way to give some of the relations each a variable of its own to compute, even with cycles.
 spec fn is_a_choice(draft: Draft, outputs: SpecMap<Relation, Variable>) -> Bool {

@@ -9,7 +9,7 @@
 part proofs/tangle
 
 import ./graph { Draft, Move, Relation, Variable }
-import ./soundness { are_possible, is_exchange, is_moved, is_sound }
+import ./proofs/soundness { are_possible, is_exchange, is_moved, is_sound }
 import ./strength { Strength, rank_of }
 
 // Returns moves that enforce a relation with no cycle, if there are any. If `price` is a strength,

@@ -5,7 +5,7 @@
 part revival
 
 import ../graph { Draft, Relation, Variable }
-import ../soundness {
+import ./soundness {
   Fence, are_held, costs_at_least, is_inside, is_lost, is_outranked, is_sound, is_won, price_of,
   sound_at, sound_for,
 }

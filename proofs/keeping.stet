@@ -1,4 +1,4 @@
-// Why the relations that held before a call hold after it. None of this is compiled.
+// Why the relations that held before a call hold after it.
 
 part of plan
 

@@ -1,5 +1,4 @@
-// What claims mean by a relation that holds, and why a run of a plan makes it hold. None of this is
-// compiled.
+// What claims mean by a relation that holds, and why a run of a plan makes it hold.
 
 part of plan
 

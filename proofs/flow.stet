@@ -1,6 +1,6 @@
-// What claims mean by "downstream". None of this is compiled.
+// What claims mean by "downstream".
 
-import ./graph { Draft, Relation, Variable }
+import ../graph { Draft, Relation, Variable }
 
 // Whether one enforced relation computes a variable that another uses.
 pub spec fn feeds(draft: Draft, writer: Relation, reader: Relation) -> Bool {

@@ -1,7 +1,7 @@
-// What claims say of the planner's choices. None of this is compiled.
+// What claims say of the planner's choices.
 
-import ./graph { Draft, Move, Relation, Source, Variable, Walkabout }
-import ./strength { rank_of }
+import ../graph { Draft, Move, Relation, Source, Variable, Walkabout }
+import ../strength { rank_of }
 
 // The strength that must be given up to take a variable over, as a number.
 pub spec fn price_of(draft: Draft, variable: Variable) -> Int {

@@ -1,5 +1,5 @@
 // The words in which claims describe a draft. Unlike its methods, they have an answer for any
-// handle. None of this is compiled.
+// handle.
 
 part of graph
 

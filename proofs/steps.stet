@@ -1,4 +1,4 @@
-// What claims say of a plan and its runs. None of this is compiled.
+// What claims say of a plan and its runs.
 
 part of plan
 

@@ -1,0 +1,83 @@
+// The terms and lemmas that a System's own proofs use.
+
+part of deltablue
+
+// Whether no relation with methods has come to be enforced, and none that's enforced has changed.
+pub spec fn System.is_undisturbed_since(self, earlier: System<Value, Label>) -> Bool {
+  identical(@labels, earlier.labels)
+    and plans.are_undisturbed(earlier.graph.draft(), @graph.draft(), earlier.values, @values)
+}
+
+internal proof fn still_holds_by<Value: Owned + Copy, Label: Owned + Copy, E>(
+  earlier: System<Value, Label>,
+  system: System<Value, Label>,
+  evaluate: fn(Label, [Value]) -> Value fails E,
+) {
+  require earlier.holds_by(evaluate), system.is_undisturbed_since(earlier)
+  claim system.holds_by(evaluate)
+
+  plans.resting(
+    earlier.graph.draft(),
+    system.graph.draft(),
+    earlier.values,
+    system.values,
+    system.labels,
+    evaluate,
+  )
+}
+
+proof fn plans_stay_fresh<Value: Owned + Copy, Label: Owned + Copy>(
+  earlier: System<Value, Label>,
+  graph: Graph,
+  values: Map<Variable, Value>,
+) {
+  require graph.draft().shows_same_as(earlier.graph.draft()),
+    plans.keeps_positions(earlier.values, values)
+  claim every _, open in earlier.edits {
+    open.planned_at_version < earlier.graph.version
+      or open.plan.is_fresh(graph.draft(), values, earlier.labels)
+  }
+
+  prove every _, open in earlier.edits {
+    open.planned_at_version < earlier.graph.version
+      or open.plan.is_fresh(graph.draft(), values, earlier.labels)
+  } by {
+    if open.planned_at_version == earlier.graph.version {
+      plans.stays_fresh(
+        open.plan,
+        earlier.graph.draft(),
+        graph.draft(),
+        earlier.values,
+        values,
+        earlier.labels,
+      )
+    }
+  }
+}
+
+// Whether these relations stand for an edit of these variables.
+spec fn are_inputs(
+  draft: Draft,
+  inputs: [Relation],
+  variables: [Variable],
+  strength: Strength,
+) -> Bool {
+  inputs.size == variables.size and every i in 0..inputs.size {
+    draft.constraint_of(inputs[i]) is some(input)
+      and input.strength == strength
+      and input.variables == [variables[i]]
+  }
+}
+
+spec fn are_new_inputs(before: Draft, after: Draft, graph: Graph, inputs: [Relation]) -> Bool {
+  after.is_over(graph)
+    and after.has_outputs_of(before)
+    and after.has_sources_of(before)
+    and are_waiting(after, inputs)
+    and (every input in inputs {
+      after.kind_of(input) == :input and not before.has(input) and not graph.has_numbered(input)
+    })
+    and every relation: Relation {
+      inputs.has(relation) or after.constraint_of(relation) == before.constraint_of(relation)
+    }
+}
