@@ -138,10 +138,7 @@ type OpenEdit<Label: Owned + Copy> {
   planned_at_version: Int,
 }
 
-pub fn System.new() -> System<Value, Label> {
-  proof soundness.starts_settled(Graph.new().draft())
-  System { graph: Graph.new() }
-}
+pub fn System.new() -> System<Value, Label> { System { graph: Graph.new() } }
 
 // The name is only for messages, and needn't be unique.
 pub fn System.add_variable(edit self, name: Str, take value: Value) -> Variable {
@@ -487,7 +484,6 @@ fn System.remove_all<Value: Owned + Copy, Label: Owned + Copy, E>(
   }
 
   @plan_revival(edit plan, draft, revived)
-  prove plan.leads(@graph.draft(), draft, @values, @labels, [])
   spec planned = draft
   changes = draft.finish()
   plan.run(edit @values, [], evaluate)
@@ -566,10 +562,7 @@ fn draft_inputs(
     and are_inputs(draft, result, variables, strength)
 
   var inputs = List<Relation>()
-  for done, variable in variables {
-    invariant are_new_inputs(old draft, draft, graph, inputs)
-      and are_inputs(draft, inputs, variables[..done], strength)
-
+  for variable in variables {
     name = "edit of {graph.name_of(variable) else panic("the variables have been checked")}"
     inputs.push(draft.add(Constraint {
       name,
@@ -622,12 +615,6 @@ fn computed_by(draft: Draft, relations: [Relation]) -> List<Variable> {
     if draft.constraint(relation).kind is :methods and draft.output(relation) is some(output) {
       outputs.push(output)
     }
-  }
-
-  prove every relation in relations {
-    if draft.output_of(relation) is some(output) { draft.involves(relation, output) }
-  } by {
-    soundness.sound_for(draft, relation)
   }
 
   outputs

@@ -147,9 +147,6 @@ fn add_edges(edit edges: Map<Relation, Edge>, take added: Map<Relation, Constrai
 
   spec given = added
   var entries = added.into_list()
-  spec all = entries
-  prove every i in 0..all.size { given.get(all[i].0) == all[i].1 }
-  prove every relation, _ in given { given.position(relation) is some(i) and all[i].0 == relation }
   for done, (relation, constraint) in take entries {
     invariant every each: Relation {
       edges.get(each)
@@ -241,8 +238,6 @@ fn remove_edges(
   }
 
   for relation in removed {
-    invariant if are_linked(old nodes, old edges) { are_linked(nodes, edges) }
-
     edge = edges.swap_remove(relation) else panic("a draft removes only what its graph has")
     unlist(edit nodes, edge.constraint.variables, relation)
   }

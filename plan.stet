@@ -39,8 +39,6 @@ pub fn Plan.for_inputs<Label: Owned + Copy, Value: Owned + Copy>(
 
   var plan = Plan<Label> {}
   for index, input in inputs {
-    invariant plan.is_for(values) and plan.steps.is_empty()
-
     variable = draft.output(input) else continue
     plan.add_given(values, index, variable)
   }
@@ -89,8 +87,8 @@ pub fn Plan.add_downstream<Label: Owned + Copy, Value: Owned + Copy>(
 
   order = planner.downstream(draft, variables)
   for done, relation in order {
-    invariant @is_for(values)
-      and @has_added(old self, draft, values, labels, new_labels, order, done)
+    // No later step writes a variable of a relation that's been solved.
+    invariant @has_added(old self, draft, values, labels, new_labels, order, done)
 
     spec before = self
     constraint = draft.constraint(relation)
@@ -257,7 +255,6 @@ fn Plan.compute<Label: Owned + Copy, Value: Owned + Copy, E>(
 
     spec earlier = results
     results.push(evaluate(step.label, arguments))
-    prove @has_computed(values, results, done, arguments, evaluate)
     prove every each in 0..done { @is_computed(values, results, each, evaluate) } by {
       stays_computed(self, values, earlier, results, each, evaluate)
     }

@@ -61,6 +61,7 @@ pub fn enforce(edit draft: Draft, relation: Relation) fails Obstacle {
     return
   }
 
+  // Whichever way the moves were found, what was outranked still is, and so is what was given up.
   proof winning(old draft, draft, path, relation, rank_of(price))
 }
 
@@ -85,15 +86,12 @@ pub fn enforce_all(edit draft: Draft, relations: [Relation]) fails Obstacle {
         and enforces_no_others(old draft, draft, relations)
       invariant is_settled_but_for(draft, blocked + pending[done..])
         and are_waiting(draft, blocked + pending[done..])
-      invariant every each in blocked { relations.has(each) }
       invariant blocked.is_empty() or first_cycle is not none
 
-      spec (before, earlier) = (draft, blocked)
-      proof next_in_line(draft, blocked, pending, done)
+      spec before = draft
       enforce(edit draft, relation) catch Obstacle.cycle(cycle) {
         blocked.push(relation)
         if first_cycle is none { first_cycle = cycle }
-        proof putting_off(before, draft, earlier, pending, done)
         continue
       }
 
@@ -122,28 +120,18 @@ pub fn remove(edit draft: Draft, relations: [Relation], favoured: Set<Relation>)
   proof counting.removing(old draft, draft, region, candidates)
   waiting = in_turn(draft, candidates, favoured)
 
-  spec emptied = draft
   spec var rank = rank_of(:required)
   var revived = List<Relation>(), next = 0
   while next < waiting.size {
-    invariant 0 <= next <= waiting.size and draft.has_relations_of(emptied)
     invariant is_revival(old draft, draft, revived, rank) and is_decided_up_to(draft, waiting, next)
     invariant next == waiting.size or rank_of(waiting[next].strength) <= rank
 
-    spec before = draft
     strength = waiting[next].strength
     var end = next + 1
-    while end < waiting.size and waiting[end].strength == strength {
-      invariant next < end <= waiting.size
-        and every at in next..end { waiting[at].strength == strength }
+    while end < waiting.size and waiting[end].strength == strength { end += 1 }
 
-      end += 1
-    }
-
-    proof still_reviving(old draft, draft, draft, revived, rank, rank_of(strength))
     spec rank = rank_of(strength)
     revive(edit draft, waiting[next..end], edit revived, proof_only(old draft))
-    proof taking_turns(before, draft, waiting, next, end)
     next = end
   }
 
@@ -184,13 +172,7 @@ fn take_out(edit draft: Draft, relations: [Relation]) -> List<Variable> {
   prove every relation: Relation { is_moved(moves, relation) == relations.has(relation) }
   make_moves(edit draft, moves) catch _ { panic("giving up a relation forms no cycle") }
   spec moved = draft
-  for done, relation in relations {
-    invariant draft.is_without(moved, relations[..done])
-      and draft.has_outputs_of(moved)
-      and draft.has_sources_of(moved)
-
-    draft.remove(relation)
-  }
+  for relation in relations { draft.remove(relation) }
 
   proof soundness.stays_sound(moved, draft)
   vacated
@@ -237,7 +219,6 @@ fn revive(
 
   var blocked = List<(Relation, Obstacle)>()
   for done, Waiting { relation, .. } in equals {
-    invariant draft.has_relations_of(old draft)
     invariant is_revival(start, draft, revived, rank) and keeps_decisions(old draft, draft)
     invariant every each in equals[..done] {
       is_decided(draft, each.relation) or any pair in blocked { pair.0 == each.relation }
@@ -253,7 +234,6 @@ fn revive(
     spec before = draft
     enforce(edit draft, relation) catch obstacle {
       blocked.push((relation, obstacle))
-      proof still_reviving(start, before, draft, revived, rank, rank)
       continue
     }
 
@@ -286,13 +266,6 @@ fn variables_downstream(draft: Draft, variables: [Variable]) -> List<Variable> {
 
   order = downstream(draft, variables)
   computed = outputs_of(draft, order)
-  prove every variable in variables {
-    every relation: Relation {
-      if draft.enforces(relation) and draft.involves(relation, variable) {
-        touches(draft, relation, variables)
-      }
-    }
-  }
 
   prove every writer in order {
     every relation: Relation {
@@ -418,21 +391,7 @@ fn first_visits(draft: Draft, variables: [Variable]) -> List<Visit> {
   }
 
   var visits = List<Visit>()
-  for at, variable in variables {
-    invariant every visit in visits {
-      is_entry(draft, visit) and touches(draft, visit.relation(), variables)
-    }
-
-    invariant every i in 0..at {
-      every relation: Relation {
-        if draft.enforces(relation) and draft.involves(relation, variables[i]) {
-          is_on(visits, 0, relation)
-        }
-      }
-    }
-
-    push_visits(edit visits, draft, variable, none)
-  }
+  for variable in variables { push_visits(edit visits, draft, variable, none) }
 
   visits
 }
@@ -536,6 +495,8 @@ fn moves_to_take(draft: Draft, relation: Relation, output: Variable) -> List<Mov
   var moves: List<Move> = [last]
   while last.output is some(taken) and draft.source(taken).writer is some(loser) {
     invariant moves.first() == Move { relation, output } and moves.last() == last
+
+    // Each move costs just what the first did.
     invariant is_path(draft, moves, price_of(draft, output))
 
     spec before = moves
@@ -555,7 +516,6 @@ fn give_way(draft: Draft, loser: Relation, taken: Variable) -> Move {
     costs(draft, result, price_of(draft, taken))
   }
 
-  proof if is_sound(draft) { soundness.sound_at(draft, taken) }
   if draft.source(taken).walkabout == :held(loser, draft.constraint(loser).strength) {
     return Move { relation: loser, output: none }
   }
@@ -599,12 +559,7 @@ fn set_outputs(edit draft: Draft, moves: [Move]) {
   claim draft.has_relations_of(old draft) and draft.has_sources_of(old draft)
   claim are_set(old draft, draft, moves)
 
-  for done, move in moves {
-    invariant draft.has_relations_of(old draft) and draft.has_sources_of(old draft)
-    invariant are_set(old draft, draft, moves[..done])
-
-    draft.set_output(move.relation, move.output)
-  }
+  for move in moves { draft.set_output(move.relation, move.output) }
 }
 
 // Works out the sources of these variables afresh, and of those that `order` computes from them.
@@ -614,16 +569,11 @@ fn renew_sources(edit draft: Draft, touched: [Variable], order: [Relation]) {
     is_in_order(draft, order)
   claim is_sound(draft) and draft.has_relations_of(old draft) and draft.has_outputs_of(old draft)
 
-  for done, variable in touched {
-    invariant draft.has_relations_of(old draft) and draft.has_outputs_of(old draft)
-    invariant are_cleared(old draft, draft, touched[..done])
-
-    draft.set_source(variable, Source {})
-  }
+  for variable in touched { draft.set_source(variable, Source {}) }
 
   proof clearing(old draft, draft, touched, order)
   for done, writer in order {
-    invariant draft.has_relations_of(old draft) and draft.has_outputs_of(old draft)
+    // A writer's inputs have their new sources by the time that it's reached.
     invariant is_renewed(draft, order, done)
 
     spec before = draft

@@ -76,8 +76,6 @@ proof fn one_is_left_out(
     draft.source_of(variable).writer is some(writer)
       and draft.output_of(writer) == variable
       and soundness.is_inside(draft, writer, held, draft.rank(waiting))
-  } by {
-    soundness.sound_at(draft, variable)
   }
 
   if every variable in held {

@@ -22,7 +22,6 @@ pub fn find_moves(draft: Draft, relation: Relation, price: Strength?) -> List<Mo
 
   // Nothing downstream feeds these, so it can stay as it is.
   all = upstream(draft, relation)
-  proof are_present(draft, relation, all)
   var tangle = Tangle.of(draft, all)
   spec whole = tangle.left
   moves = tangle.set_aside_from(draft, tangle.users.keys())
@@ -109,7 +108,6 @@ fn Tangle.of(draft: Draft, relations: Set<Relation>) -> Tangle {
 
   var tangle = Tangle {}
   for relation in relations {
-    invariant tangle.is_for(draft)
     invariant every each: Relation {
       tangle.left.has(each) == (relations.has(each) and not _rest.has(each))
     }
@@ -128,14 +126,7 @@ fn Tangle.put_back(edit self, draft: Draft, moves: [Move]) {
     @left.has(each) == ((old @left).has(each) or is_moved(moves, each))
   }
 
-  for done, move in moves {
-    invariant @is_for(draft)
-    invariant every each: Relation {
-      @left.has(each) == ((old @left).has(each) or is_moved(moves[..done], each))
-    }
-
-    @add(draft, move.relation)
-  }
+  for move in moves { @add(draft, move.relation) }
 }
 
 fn Tangle.add(edit self, draft: Draft, relation: Relation) {

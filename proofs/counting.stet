@@ -53,13 +53,6 @@ pub spec fn priced_from(draft: Draft, rank: Int) -> [Variable] {
 pub proof fn prices_hold(draft: Draft, rank: Int) {
   require is_sound(draft), rank > rank_of(none)
   claim are_held(draft, priced_from(draft, rank), rank)
-
-  held = priced_from(draft, rank)
-  prove every variable in held {
-    draft.source_of(variable).writer is some(writer) and is_inside(draft, writer, held, rank)
-  } by {
-    sound_at(draft, variable)
-  }
 }
 
 pub proof fn outranked_by_price(draft: Draft, relation: Relation) {
@@ -69,7 +62,6 @@ pub proof fn outranked_by_price(draft: Draft, relation: Relation) {
   claim is_outranked(draft, relation)
 
   prices_hold(draft, draft.rank(relation))
-  soundness.fencing(draft, relation, priced_from(draft, draft.rank(relation)))
 }
 
 // What a variable's writer computes afterward. If that was given up, the winner stands in for it.
@@ -105,23 +97,12 @@ proof fn still_held(before: Draft, after: Draft, winner: Relation, held: [Variab
     before.source_of(variable).writer is some(writer)
       and before.output_of(writer) == variable
       and is_inside(before, writer, held, rank)
-  } by {
-    sound_at(before, variable)
   }
 
   prove every relation: Relation {
     if after.output_of(relation) is some(output) {
       before.can_compute(relation, output) and after.source_of(output).writer == relation
     }
-  } by {
-    sound_for(after, relation)
-  }
-
-  prove every variable in held {
-    before.source_of(variable).writer is some(writer)
-      and after.source_of(heir(before, after, winner, variable)).writer
-        == if after.enforces(writer) { writer } else { winner }
-      and held.has(heir(before, after, winner, variable))
   }
 
   none_to_spare(held, variable => heir(before, after, winner, variable))
@@ -139,12 +120,8 @@ proof fn loser_is_outranked(before: Draft, after: Draft, winner: Relation, loser
   rank = before.rank(loser)
   held = priced_from(before, rank)
   prices_hold(before, rank)
-  prove is_inside(before, winner, held, rank)
   still_held(before, after, winner, held, rank)
-  sound_for(after, winner)
-  prove loses_a_writer(before, after, held)
   prove is_inside(before, loser, held, rank)
-  soundness.fencing(after, loser, held)
 }
 
 pub proof fn held_together(
@@ -156,10 +133,6 @@ pub proof fn held_together(
 ) {
   require are_held(draft, one, rank), are_held(draft, other, other_rank), other_rank >= rank
   claim are_held(draft, one + other, rank)
-
-  prove every variable: Variable {
-    (one + other).has(variable) == (one.has(variable) or other.has(variable))
-  }
 }
 
 proof fn bystander_is_outranked(
@@ -177,7 +150,6 @@ proof fn bystander_is_outranked(
   rank = before.rank(bystander)
   if not loses_a_writer(before, after, held) {
     still_held(before, after, winner, held, rank)
-    soundness.fencing(after, bystander, held)
     return
   }
 
@@ -187,9 +159,7 @@ proof fn bystander_is_outranked(
   wider = held + priced_from(before, rank)
   prices_hold(before, rank)
   held_together(before, held, priced_from(before, rank), rank, rank)
-  prove is_inside(before, winner, wider, rank)
   still_held(before, after, winner, wider, rank)
-  soundness.fencing(after, bystander, wider)
 }
 
 pub proof fn winning_is_fair(before: Draft, after: Draft, winner: Relation) {
@@ -212,9 +182,5 @@ pub proof fn winning_is_fair(before: Draft, after: Draft, winner: Relation) {
     if before.has(bystander) and fence.keeps_out(before, bystander) {
       bystander_is_outranked(before, after, winner, bystander, fence.held)
     }
-  }
-
-  prove every bystander: Relation {
-    if before.has(bystander) and is_outranked(before, bystander) { is_outranked(after, bystander) }
   }
 }

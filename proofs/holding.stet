@@ -100,12 +100,6 @@ proof fn stays_computed<Label: Owned + Copy, Value: Owned + Copy, E>(
   require plan.is_computed(values, earlier, step, evaluate), earlier.size <= results.size
   require every i in 0..earlier.size { identical(results[i], earlier[i]) }
   claim plan.is_computed(values, results, step, evaluate)
-
-  prove every arguments: List<Value> {
-    if plan.has_computed(values, earlier, step, arguments, evaluate) {
-      plan.has_computed(values, results, step, arguments, evaluate)
-    }
-  }
 }
 
 // Whether each variable has its last result, or else the value that it had.
@@ -157,15 +151,6 @@ proof fn step_agrees<Label: Owned + Copy, Value: Owned + Copy, E>(
   require plan.is_step(before, step, label, inputs, output), plan.has_stored(before, results, after)
   require plan.has_computed(before, results, step, arguments, evaluate)
   claim agrees(after, label, inputs, output, evaluate)
-
-  prove arguments.size == inputs.size
-  prove every i in 0..inputs.size { identical(after.get(inputs[i]), some(arguments[i])) } by {
-    prove plan.is_final(before, plan.operands[plan.start_of(step) + i], inputs[i])
-    prove is_fetched(before, results, plan.operands[plan.start_of(step) + i], arguments[i])
-  }
-
-  prove identical(inputs.map(input => after[input]), arguments)
-  prove identical(after.get(output), some(results[plan.taken.size + step]))
 }
 
 proof fn solved_holds<Label: Owned + Copy, Value: Owned + Copy, E>(

@@ -32,9 +32,6 @@ proof fn undoing(start: Draft, moved: Draft, undone: Draft, moves: [Move], undo:
     undone.has_sources_of(start)
   claim undone.shows_same_as(start) and is_sound(undone)
 
-  prove every relation: Relation { is_moved(undo, relation) == is_moved(moves, relation) }
-  prove undone.has_outputs_of(start)
-
   soundness.stays_sound(start, undone)
 }
 
@@ -64,28 +61,18 @@ proof fn moving(start: Draft, moved: Draft, moves: [Move], undo: [Move], touched
 
   claim are_made(start, moved, moves) and is_sound_but_for(moved, touched)
 
-  prove are_made(start, moved, moves)
   prove every relation: Relation {
     if start.output_of(relation) is some(output) {
       start.can_compute(relation, output) and start.source_of(output).writer == relation
     }
-  } by {
-    soundness.sound_for(start, relation)
   }
 
   prove is_matched(moved)
-  prove every relation: Relation {
-    if is_moved(moves, relation) and moved.enforces(relation) { touches(moved, relation, touched) }
-  }
 
   prove every relation: Relation {
     touches(moved, relation, touched) or is_recorded(moved, relation)
   } by {
     if not is_moved(moves, relation) { soundness.stays_recorded(start, moved, relation) }
-  }
-
-  prove every variable: Variable { touched.has(variable) or is_current(moved, variable) } by {
-    prove is_current(start, variable)
   }
 }
 
@@ -159,13 +146,7 @@ proof fn renewing(
     }
   } by {
     if relation != writer and not graph.has_from(order, done + 1, relation) {
-      prove not feeds(start, writer, relation)
-      prove not graph.has_from(order, done, relation)
       soundness.stays_recorded(before, after, relation)
     }
-  }
-
-  prove every variable: Variable { is_current(after, variable) } by {
-    prove is_current(before, variable)
   }
 }

@@ -48,12 +48,7 @@ proof fn never_returns(draft: Draft, moves: [Move], price: Int, i: Int, j: Int) 
   decreases moves.size - j
   claim moves[i].output != moves[j].output
 
-  prove displaces(draft, moves[i], moves[i + 1])
-
-  if j + 1 < moves.size {
-    prove displaces(draft, moves[j], moves[j + 1])
-    never_returns(draft, moves, price, i + 1, j + 1)
-  }
+  if j + 1 < moves.size { never_returns(draft, moves, price, i + 1, j + 1) }
 }
 
 proof fn moves_are_apart(draft: Draft, moves: [Move], price: Int, i: Int, j: Int) {
@@ -68,11 +63,7 @@ proof fn moves_are_apart(draft: Draft, moves: [Move], price: Int, i: Int, j: Int
   never_returns(draft, moves, price, i, j)
   prove displaces(draft, moves[i], moves[i + 1]) and displaces(draft, moves[j - 1], moves[j])
   if moves[j - 1].output is some(taken) { soundness.sound_at(draft, taken) }
-  if i > 0 {
-    prove displaces(draft, moves[i - 1], moves[i])
-    never_returns(draft, moves, price, i - 1, j - 1)
-    if moves[i - 1].output is some(taken) { soundness.sound_at(draft, taken) }
-  }
+  if i > 0 { prove displaces(draft, moves[i - 1], moves[i]) }
 }
 
 proof fn arriving(draft: Draft, moves: [Move], price: Int) {
@@ -90,17 +81,6 @@ proof fn arriving(draft: Draft, moves: [Move], price: Int) {
   } by {
     moves_are_apart(draft, moves, price, i, j)
   }
-
-  prove every i in 0..moves.size {
-    if moves[i].output is some(taken) and draft.source_of(taken).writer is some(loser) {
-      is_moved(moves, loser)
-    }
-  } by {
-    if i + 1 < moves.size { prove displaces(draft, moves[i], moves[i + 1]) }
-  }
-
-  prove every move in moves { costs(draft, move, price) }
-  prove are_possible(draft, moves)
 }
 
 proof fn winning(before: Draft, after: Draft, moves: [Move], winner: Relation, price: Int) {
@@ -111,8 +91,6 @@ proof fn winning(before: Draft, after: Draft, moves: [Move], winner: Relation, p
     after.has_relations_of(before),
     not before.enforces(winner)
   claim after.enforces(winner) and is_won(before, after, winner) and keeps_decisions(before, after)
-
-  prove after.enforces(winner) and is_won(before, after, winner)
 
   counting.winning_is_fair(before, after, winner)
 }

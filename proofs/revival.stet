@@ -55,7 +55,6 @@ proof fn far_is_outranked(
   prove every variable in far {
     now.source_of(variable).writer is some(writer) and is_inside(now, writer, far, rank)
   } by {
-    sound_at(start, variable)
     if start.source_of(variable).writer is some(writer) {
       prove is_inside(start, writer, held, rank) and now.output_of(writer) == variable
       sound_for(now, writer)
@@ -112,12 +111,6 @@ pub proof fn removing(start: Draft, now: Draft, region: [Variable], waiting: [Re
   prove every relation: Relation {
     if now.has(relation) and not now.enforces(relation) { soundness.may_wait(start, relation) }
   }
-
-  prove every relation: Relation {
-    if now.has(relation) and not now.enforces(relation) and not waiting.has(relation) {
-      is_outranked(now, relation)
-    }
-  }
 }
 
 // Whether these variables keep out each of the relations that's waiting and of at least this rank.
@@ -145,12 +138,6 @@ proof fn widening(draft: Draft, held: [Variable], relations: [Relation], rank: I
   require fence.keeps_out(draft, relations[0]), draft.rank(relations[0]) >= rank
   claim can_keep_all_out(draft, relations, rank)
 
-  held_together(draft, held, fence.held, rank, draft.rank(relations[0]))
-  prove every variable: Variable {
-    (held + fence.held).has(variable) == (held.has(variable) or fence.held.has(variable))
-  }
-
-  prove every relation in relations { relation == relations[0] or relations[1..].has(relation) }
   keeping_out(draft, Fence { held: held + fence.held }, relations, rank)
 }
 
@@ -158,10 +145,7 @@ proof fn one_fence_will_do(draft: Draft, relations: [Relation], rank: Int) {
   require soundness.is_settled(draft)
   claim can_keep_all_out(draft, relations, rank)
 
-  if relations.is_empty() {
-    keeping_out(draft, Fence { held: [] }, relations, rank)
-    return
-  }
+  if relations.is_empty() { return }
 
   one_fence_will_do(draft, relations[1..], rank)
   first = relations[0]
@@ -176,13 +160,6 @@ proof fn one_fence_will_do(draft: Draft, relations: [Relation], rank: Int) {
     } by {
       if keep_all_out(draft, rest.held, relations[1..], rank) and fence.keeps_out(draft, first) {
         widening(draft, rest.held, relations, rank, fence)
-      }
-    }
-  } else {
-    prove every relation in relations { relation == first or relations[1..].has(relation) }
-    prove every rest: Fence {
-      if keep_all_out(draft, rest.held, relations[1..], rank) {
-        keep_all_out(draft, rest.held, relations, rank)
       }
     }
   }
@@ -255,7 +232,6 @@ proof fn shut_out_by(
   }
 
   prove are_held(now, both, rank)
-  soundness.fencing(now, relation, both)
 }
 
 // A preference that has no room, when none that's weaker has been brought back, is outranked.
@@ -266,7 +242,6 @@ pub proof fn shut_out(start: Draft, now: Draft, revived: [Relation], relation: R
 
   if now.enforces(relation) { return }
   rank = now.rank(relation)
-  prove soundness.may_wait(start, relation) and not now.is_required(relation)
   one_fence_will_do(start, start.relations(), rank)
   prove every fence: Fence {
     if keep_all_out(start, fence.held, start.relations(), rank) { is_outranked(now, relation) }

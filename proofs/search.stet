@@ -170,8 +170,6 @@ proof fn skipping(
   claim is_stack(draft, visits, is_finished)
   claim nothing_is_missed(draft, variables, visits, is_finished)
   claim each_has_a_reason(draft, variables, visits, is_finished)
-
-  prove every i in 0..visits.size { visits[i] == before[i] }
 }
 
 proof fn leaving(
@@ -195,12 +193,7 @@ proof fn leaving(
   claim each_has_a_reason(draft, variables, visits, is_finished)
   claim is_postorder(draft, order, is_finished)
 
-  prove every i in 0..visits.size { visits[i] == before[i] }
-  prove before[visits.size] == :leave(relation)
   prove marks.get(relation) == false and draft.enforces(relation)
-  prove every reader: Relation {
-    if feeds(draft, relation, reader) { marks.get(reader) == true }
-  }
 }
 
 proof fn finishing(

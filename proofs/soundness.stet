@@ -247,32 +247,10 @@ pub proof fn stays_sound(before: Draft, after: Draft) {
   }
 }
 
-pub proof fn starts_settled(draft: Draft) {
-  require every relation: Relation { not draft.has(relation) }
-  require every variable: Variable { draft.source_of(variable) == Source {} }
-  claim is_settled(draft)
-
-  prove every relation: Relation { is_recorded(draft, relation) }
-  prove is_sound(draft)
-}
-
 pub proof fn fencing(draft: Draft, relation: Relation, held: [Variable]) {
   require are_held(draft, held, draft.rank(relation)),
     is_inside(draft, relation, held, draft.rank(relation))
   claim is_outranked(draft, relation)
-
-  prove Fence { held }.keeps_out(draft, relation)
-}
-
-proof fn stays_held(before: Draft, after: Draft, held: [Variable], rank: Int) {
-  require is_sound(before), enforce_alike(before, after), are_held(before, held, rank)
-  claim are_held(after, held, rank)
-
-  prove every variable in held {
-    after.source_of(variable).writer is some(writer) and is_inside(after, writer, held, rank)
-  } by {
-    sound_at(before, variable)
-  }
 }
 
 pub proof fn stays_outranked(before: Draft, after: Draft) {
@@ -290,10 +268,6 @@ pub proof fn stays_outranked(before: Draft, after: Draft) {
           and fence.keeps_out(before, relation) {
         fence.keeps_out(after, relation)
       }
-    }
-  } by {
-    if fence.keeps_out(before, relation) {
-      stays_held(before, after, fence.held, before.rank(relation))
     }
   }
 }
@@ -347,8 +321,6 @@ pub proof fn sound_at(draft: Draft, variable: Variable) {
   } else {
     price_of(draft, variable) == rank_of(none)
   }
-
-  if draft.source_of(variable).writer is some(writer) { prove is_recorded(draft, writer) }
 }
 
 // What `is_sound` says of one relation.
@@ -357,6 +329,4 @@ pub proof fn sound_for(draft: Draft, relation: Relation) {
   claim if draft.output_of(relation) is some(output) {
     draft.can_compute(relation, output) and draft.source_of(output).writer == relation
   }
-
-  prove is_recorded(draft, relation)
 }

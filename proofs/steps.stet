@@ -133,9 +133,6 @@ proof fn still_solves<Label: Owned + Copy, Value: Owned + Copy>(
         plan.is_step(after, step, labels[method], inputs, variables[method])
       }
     }
-  } by {
-    prove every input in inputs_of(variables, variables[method]) { variables.has(input) }
-    prove plan.start_of(step) == earlier.start_of(step)
   }
 }
 
@@ -210,17 +207,6 @@ proof fn adding<Label: Owned + Copy, Value: Owned + Copy>(
 
   claim after.has_added(earlier, draft, values, labels, new_labels, order, done + 1)
 
-  writer = order[done]
-  prove every relation: Relation {
-    if is_running(draft, relation) and not graph.has_from(order, done, relation) {
-      after.extends(before, draft.variables_of(relation))
-    }
-  } by {
-    if is_running(draft, relation) and not graph.has_from(order, done, relation) {
-      prove relation != writer and not flow.feeds(draft, writer, relation)
-    }
-  }
-
   prove every relation: Relation {
     if is_running(draft, relation)
         and order.has(relation)
@@ -239,18 +225,6 @@ proof fn adding<Label: Owned + Copy, Value: Owned + Copy>(
         draft.variables_of(relation),
         labels_of(labels, new_labels, relation),
       )
-    }
-  }
-
-  prove every relation: Relation {
-    if graph.has_from(order, done, relation) {
-      relation == writer or graph.has_from(order, done + 1, relation)
-    }
-  }
-
-  prove every relation: Relation {
-    if is_running(draft, relation) and not order.has(relation) {
-      after.extends(earlier, draft.variables_of(relation))
     }
   }
 }

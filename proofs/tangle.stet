@@ -28,19 +28,6 @@ spec fn is_upstream(
     }
 }
 
-proof fn are_present(draft: Draft, start: Relation, found: Set<Relation>) {
-  require is_sound(draft), draft.has(start), is_upstream(draft, start, found, [])
-  claim every relation in found {
-    draft.has(relation) and (relation == start or draft.enforces(relation))
-  }
-
-  prove every variable: Variable {
-    if draft.source_of(variable).writer is some(writer) { draft.enforces(writer) }
-  } by {
-    soundness.sound_at(draft, variable)
-  }
-}
-
 spec fn ability(
   users: Map<Variable, Map<Relation, Bool>>,
   relation: Relation,
@@ -136,10 +123,6 @@ proof fn giving_up(
   claim are_aside(draft, stuck, left, more)
   claim every each: Relation { stuck.has(each) == (left.has(each) or is_moved(more, each)) }
   claim every move in more { move.output is not none or move.relation == victim }
-
-  prove every each: Relation {
-    is_moved(more, each) == (each == victim or is_moved(rest, each))
-  }
 }
 
 proof fn joining(
@@ -154,16 +137,7 @@ proof fn joining(
   require every move in moves { move.output is not none }
   claim are_aside(draft, whole, left, moves + more)
 
-  prove every each: Relation {
-    is_moved(moves + more, each) == (is_moved(moves, each) or is_moved(more, each))
-  }
-
   prove every move in more { stuck.has(move.relation) }
-  prove every one in moves {
-    every other in more {
-      one.relation != other.relation and one.output != other.output
-    }
-  }
 }
 
 proof fn untangled(
@@ -186,10 +160,7 @@ proof fn untangled(
 
   prove every each: Relation { all.has(each) == is_moved(moves, each) }
 
-  are_present(draft, relation, all)
   prove every move in moves {
     all.has(move.relation) and (move.relation == relation or draft.enforces(move.relation))
   }
-
-  prove are_possible(draft, moves)
 }

@@ -2,32 +2,6 @@
 
 part of planner
 
-proof fn next_in_line(draft: Draft, blocked: [Relation], pending: [Relation], done: Int) {
-  require 0 <= done < pending.size, are_waiting(draft, blocked + pending[done..])
-  claim draft.has(pending[done]) and not draft.enforces(pending[done])
-
-  prove (blocked + pending[done..])[blocked.size] == pending[done]
-}
-
-proof fn putting_off(
-  before: Draft,
-  after: Draft,
-  blocked: [Relation],
-  pending: [Relation],
-  done: Int,
-) {
-  require 0 <= done < pending.size, after.shows_same_as(before)
-  require is_settled_but_for(before, blocked + pending[done..]),
-    are_waiting(before, blocked + pending[done..])
-
-  spec untried = blocked + [pending[done]] + pending[done + 1..]
-  claim is_settled_but_for(after, untried) and are_waiting(after, untried)
-
-  prove untried == blocked + pending[done..]
-  soundness.stays_sound(before, after)
-  soundness.stays_outranked(before, after)
-}
-
 proof fn settling(
   before: Draft,
   after: Draft,
@@ -48,16 +22,6 @@ proof fn settling(
 
   claim is_settled_but_for(after, blocked + pending[done + 1..])
     and are_waiting(after, blocked + pending[done + 1..])
-
-  was = blocked + pending[done..]
-  now = blocked + pending[done + 1..]
-  prove was[blocked.size] == pending[done]
-  prove every i in 0..now.size {
-    now[i] == was[if i < blocked.size { i } else { i + 1 }]
-  }
-
-  prove every each in was { each == pending[done] or now.has(each) }
-  prove are_waiting(after, now)
 }
 
 spec fn is_strongest_first(draft: Draft, waiting: [Waiting]) -> Bool {
@@ -84,15 +48,6 @@ spec fn is_decided_up_to(draft: Draft, waiting: [Waiting], next: Int) -> Bool {
   }
 }
 
-proof fn taking_turns(before: Draft, after: Draft, waiting: [Waiting], next: Int, end: Int) {
-  require 0 <= next <= end <= waiting.size, is_decided_up_to(before, waiting, next)
-  require after.has_relations_of(before), keeps_decisions(before, after)
-  require every each in waiting[next..end] { is_decided(after, each.relation) }
-  claim is_decided_up_to(after, waiting, end)
-
-  prove every at in next..end { waiting[next..end][at - next] == waiting[at] }
-}
-
 proof fn reviving(
   start: Draft,
   before: Draft,
@@ -105,21 +60,4 @@ proof fn reviving(
     after.has_relations_of(before)
   require is_won(before, after, relation), not costs_at_least(before, relation, rank_of(none) + 1)
   claim is_revival(start, after, revived + [relation], before.rank(relation))
-
-  prove every other: Relation { not soundness.is_lost(before, after, other) }
-}
-
-proof fn still_reviving(
-  start: Draft,
-  before: Draft,
-  after: Draft,
-  revived: [Relation],
-  rank: Int,
-  lower: Int,
-) {
-  require is_revival(start, before, revived, rank),
-    lower <= rank,
-    is_sound(after),
-    after.shows_same_as(before)
-  claim is_revival(start, after, revived, lower)
 }
