@@ -385,6 +385,7 @@ pub fn System.update<Value: Owned + Copy, Label: Owned + Copy, E>(
 
 // Returns the variables that an update would write, each after those that it's computed from.
 pub fn System.affected_by(self, handle: Edit) -> List<Variable> fails Refusal {
+  claim if @has_plan_for(handle) { System.plan_inputs never called }
   claim if @has_ended(handle) { fails }
 
   open = @edits.get(handle) else fail :unknown_edit

@@ -74,6 +74,16 @@ test "an edit holds its variable until it ends" {
   expect sheet.end_edit(drag, evaluate) fails Refusal.unknown_edit
 }
 
+test "an edit that was outranked comes back with its variable's value, and not its own" {
+  var (sheet, v) = sheet_of([1])
+  drag = sheet.begin_edit(v, medium)
+  pin = sheet.add_stay(v[0], strong)
+  expect not sheet.update(drag, [8], evaluate)
+  sheet.remove_relation(pin, evaluate)
+  expect sheet.value(v[0]) == 1 and sheet.determined_by(v[0]) == named("edit of a")
+  expect sheet.update(drag, [9], evaluate) and sheet.value(v[0]) == 9
+}
+
 test "an edit that's refused or fails changes nothing, and an open one can go on" {
   var (sheet, v) = sheet_of([0, 12, 4])
   ratio = sheet.add_relation("ratio", :required, [(v[0], :divide)], evaluate, reads: v[1..])

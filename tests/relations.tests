@@ -78,4 +78,27 @@ test "a refusal's message has the names" {
   involved = [named("top"), named("stay on y")]
   expect "{Refusal.conflict(involved)}" == "these required relations conflict: 'top', 'stay on y'"
   expect "{Refusal.cycle(involved)}" == "these relations would form a cycle: 'top', 'stay on y'"
+  expect "{Refusal.in_use(involved)}"
+    == "the variable is used by these relations: 'top', 'stay on y'"
+  expect "{Refusal.repeated_variable("y")}" == "the variable 'y' is listed twice"
+}
+
+test "a refusal's message says which kind of handle is unknown" {
+  expect "{Refusal.unknown_variable}" == "there is no such variable"
+  expect "{Refusal.unknown_relation}" == "there is no such relation"
+  expect "{Refusal.unknown_edit}" == "there is no such edit"
+}
+
+test "the named strengths are the levels that README.md gives" {
+  expect strong == :preferred(300) and medium == :preferred(200) and weak == :preferred(100)
+}
+
+test "the least and the greatest levels rank like any others" {
+  var (sheet, v) = sheet_of([0])
+  sheet.add_relation("least", :preferred(Int.min_value()), [(v[0], :constant(1))], evaluate)
+  expect sheet.value(v[0]) == 1
+  sheet.add_relation("greatest", :preferred(Int.max_value()), [(v[0], :constant(2))], evaluate)
+  expect sheet.value(v[0]) == 2
+  sheet.add_relation("required", :required, [(v[0], :constant(3))], evaluate)
+  expect sheet.value(v[0]) == 3
 }

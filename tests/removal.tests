@@ -50,6 +50,18 @@ test "a variable can be removed once its relations are" {
   expect sheet.remove_variable(v[0]) == 7 and values_of(sheet, v[1..]) == [8, 9]
 }
 
+test "a variable's users are named oldest first" {
+  var (sheet, v) = sheet_of([0])
+  first = sheet.add_stay(v[0], weak)
+  second = sheet.add_stay(v[0], weak)
+  third = sheet.add_stay(v[0], weak)
+  sheet.remove_relation(first, evaluate)
+  expect sheet.remove_variable(v[0]) fails Refusal.in_use([
+    named("stay on a", second),
+    named("stay on a", third),
+  ])
+}
+
 test "a removed handle doesn't reach what's added later" {
   var (sheet, v) = sheet_of([1])
   stay = sheet.add_stay(v[0], weak)
