@@ -60,10 +60,11 @@ pub type System<Value: Owned + Copy, Label: Owned + Copy> {
     @labels.has(relation) == (@graph.draft().kind_of(relation) == :methods)
   }
 
-  // An edit's handle and its inputs will never stand for anything else.
+  // An edit's handle and its inputs never stand for anything else.
   claim every handle, open in @edits {
-    handle.number < @edits_made
-      and every input in open.inputs { @graph.has_numbered(input) and not @labels.has(input) }
+    handle.number < @edits_made and every input in open.inputs {
+      @graph.has_numbered(input) and @graph.draft().kind_of(input) is (none | some(:input))
+    }
   }
 
   // A plan that an update would reuse isn't out of date.
@@ -71,6 +72,20 @@ pub type System<Value: Owned + Copy, Label: Owned + Copy> {
     open.planned_at_version <= @graph.version
       and (open.planned_at_version < @graph.version
         or open.plan.is_fresh(@graph.draft(), @values, @labels))
+  }
+
+  // A plan stays in use until a relation or an edit comes or goes, or a variable goes.
+  claim every pub method except [
+    remove_variable,
+    add_relation,
+    add_stay,
+    remove_relation,
+    begin_edit,
+    end_edit,
+  ] {
+    every handle: Edit {
+      if (old self).has_plan_for(handle) { @has_plan_for(handle) }
+    }
   }
 
   // A relation stays just as it was given, until it's removed.

@@ -6,13 +6,13 @@
 
 part proofs/moves, proofs/path, proofs/search, proofs/turns
 
-import ./proofs/flow { feeds, has_no_extras, is_complete, is_in_order, touches }
 import ./graph { Draft, Move, Relation, Source, Variable, Walkabout }
 import ./proofs/counting { is_region, is_revival }
+import ./proofs/flow { feeds, has_no_extras, is_complete, is_in_order, touches }
 import ./proofs/soundness {
-  is_decided, keeps_decisions, are_waiting, enforces_no_others, is_settled, is_settled_but_for,
-  costs_at_least, is_won, are_made, are_possible, is_current, is_exchange, is_matched, is_moved,
-  is_recorded, is_sound, is_walkabout, price_of,
+  are_made, are_possible, are_waiting, costs_at_least, enforces_no_others, is_current, is_decided,
+  is_exchange, is_matched, is_moved, is_recorded, is_settled, is_settled_but_for, is_sound,
+  is_walkabout, is_won, keeps_decisions, price_of,
 }
 import ./strength { Strength, rank_of }
 import ./untangle
