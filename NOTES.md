@@ -9,7 +9,7 @@
 2. A preference is never given up for weaker ones, however many there are.
 3. A call that fails changes nothing, whether it was refused or one of my methods failed.
 4. A refusal is real, and names the relations that cause it: required ones that can't all be enforced, or ones that would be computed from each other.
-5. An edit runs only the methods downstream of it, each once, and never by a plan that's out of date.
+5. An edit runs only the methods downstream of it, each once, and never by a plan that's out of date. While the system's relations and variables stay the same, it isn't planned again.
 6. A handle to something that I removed never reaches anything else.
 
 ## Other rules
@@ -21,6 +21,7 @@
 - When one relation comes or goes, a cycle is reported only if it can't be avoided by other methods, or by another choice of the one equally strong preference that gives way or comes back. A stronger one is never given up to avoid it. An edit of several variables is planned a variable at a time, so it may be refused though some plan exists.
 - A cycle's list begins with the relation that the planner was trying to enforce. If a removal was refused, that's a waiting preference, which can always be removed, or a waiting edit.
 - A refused relation and an edit are named without a handle. A stay is named "stay on x", and an edit "edit of x".
+- A conflict, and a refusal to remove a variable that's in use, list their relations oldest first.
 - `set` ends its edit before it returns, so a preference that it outranked holds again. A stay keeps the new value, but a relation such as "x is 5" undoes it, though `set` returns true.
 - `set` is never refused for ending its edit, and nor is `end_edit` refused if no relation or other edit has come or gone since `begin_edit`.
 - An edit that's outranked doesn't remember the values that it was given. Once it's enforced again, it holds what its variable has until the next update.

@@ -62,21 +62,34 @@ A `System<Value, Label>` holds any two types that can be copied. A strength is `
 
 A call fails with a `Refusal`, or with whatever `evaluate` failed with, and then nothing has changed. A `:conflict` lists required relations that can't all be enforced, and a `:cycle` lists relations that would be computed from each other. Both give names and handles. Simultaneous equations aren't solved, so they're refused as cycles.
 
+A `Variable`, a `Relation` and an `Edit` are handles, which can be compared and used as the keys of a Map or a Set.
+
 To undo a change that succeeded, keep a `copy` of the system. A handle is for the system that made it and for later copies of that system, and its use with any other isn't detected. NOTES.md has the rules for ties.
 
 ## Speed
 An update takes about 7 ns for each method that it runs, plus the method's own time. Other calls take about 1 µs for each relation that they reach, which are those downstream of the change and one path upstream, or all of those upstream if that path ends in a cycle. So build a long chain from its source and take it apart from its far end, since the other way round each call visits all of it. test/large.stet prints these times, and has been run with a million relations.
 
 ## What's proved, and what's tested
-Proved, for Int values and the evaluating functions in this package, of which one can fail:
-- A call that fails leaves the whole system exactly as it was.
-- Once a variable is removed, reading it fails, whatever calls are made later.
-- Adding a stay or beginning an edit changes no value, and `set` changes nothing but values.
+These are proved, after any series of calls on a system of any size:
+- **Required relations hold.** Each is enforced, and no two relations compute the same variable. Each enforced relation with methods, required or not, has a method that would give its output just the value that it has. So it holds if your methods are correct.
+- **A preference is never given up for weaker ones.** If one is waiting, every way to enforce it would leave out an enforced relation that's at least as strong. Each time that the planner enforces a relation, it displaces at most one other, which is weaker.
+- **A plan runs each method after those that compute its inputs.** The planner's list for it has just the relations downstream, each once.
+- **A plan is reused.** An update replans only if a relation, a stay or an edit has come or gone, or a variable has gone, and it keeps the new plan. It never runs one that would leave an enforced relation broken.
+- **A call that fails changes nothing.** Adding a stay or beginning an edit changes no value, and `set` changes nothing but values.
+- **A removed handle never reaches anything.** A removed variable, relation or edit never comes back, and any call that's given its handle fails. Until then a relation stays just as it was given. Its labels go with it, apart from the copies in an open edit's plan, which last until that's remade.
 
-The planner's choices and the values that it computes are only tested. After each of many random calls, a model that tries every possible plan checks that:
-- Every required relation and every enforced preference holds.
-- No preference is given up for weaker ones.
-- A conflict or a cycle is real, and the right relations are named.
-- An update runs only the methods downstream, each once.
+promises.stet states the planner's two promises, and deltablue.stet and proved.stet state the rest. The lemmas are in proofs/, and `stet prove` takes about four minutes from nothing.
 
-Examples test that the handles of removed relations and ended edits are refused. Indexes and counters are checked at run time.
+Where the proofs stop:
+- The planner's proofs don't depend on your types. The rest are for the types in this package, among them Int values whose methods are arbitrary tables that may fail (proved.stet).
+- They suppose that `evaluate` has no effects, and gives the same answer for the same label and inputs in every call.
+- They're about calls that return or fail. That no call panics or runs for ever is only tested, and indexes and counters are checked at run time.
+- They don't say that a fair call succeeds, or that an edit's variables get their values.
+
+These are only tested, by examples and by random calls on six variables, which a model judges by trying every possible plan:
+- A call is refused only for a real reason, and a conflict or a cycle names the right relations. No cycle is ever accepted.
+- `set` and `update` store the values that they're given, and say whether they did. A stay keeps its variable's value.
+- An update runs no method but those on the planner's list, and `affected_by` and `determined_by` answer rightly.
+- The rules for ties, which are in NOTES.md. Some of those have only examples.
+
+The random calls also check the proved rules, and use removed handles. test/importer.sh adds the package to a separate project, where it runs the example above and tries what an importer can and can't do with a handle. test/large.stet checks answers at 100,000 relations, but no test sets a limit on time.
