@@ -30,11 +30,11 @@ test "of two edits that compete, the first wins, and if they're required they co
   expect values_of(sheet, v) == [4, 5]
 }
 
-test "a preference that a set outranked holds again afterward" {
+test "a preference that a set outranked holds again afterward, and the set says so" {
   var (sheet, v) = sheet_of([0, 0])
   offset(edit sheet, "next", v[1], v[0], 1)
   sheet.add_relation("five", weak, [(v[0], :constant(5))], evaluate)
-  expect sheet.set([(v[1], 100)], strong, evaluate) and values_of(sheet, v) == [5, 6]
+  expect not sheet.set([(v[1], 100)], strong, evaluate) and values_of(sheet, v) == [5, 6]
 }
 
 test "a value that was set isn't recomputed through a method that rounds" {
