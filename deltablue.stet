@@ -316,6 +316,10 @@ pub fn System.set<Value: Owned + Copy, Label: Owned + Copy, E>(
   strength: Strength,
   evaluate: fn(Label, [Value]) -> Value fails E,
 ) -> Bool fails Refusal | E {
+  claim if succeeds and result {
+    every assignment in assignments { identical(@values.get(assignment.0), some(assignment.1)) }
+  }
+
   claim if (old self).holds_by(evaluate) { @holds_by(evaluate) }
   claim if assignments.any(assignment => (old self).has_removed(assignment.0)) { fails }
   claim identical(self, System { ..old self, values: @values })

@@ -183,7 +183,9 @@ fn World.make(edit self, call: Call, edit evaluator: Evaluator) {
     :set(inputs, values) => {
       assignments =
         List.filled_by(inputs.size, i => (@variables[inputs[i].variables[0]], values[i]))
-      _ = @system.set(assignments, strength_of(inputs[0].level), (m, xs) => evaluator.run(m, xs))
+      if @system.set(assignments, strength_of(inputs[0].level), (m, xs) => evaluator.run(m, xs)) {
+        expect inputs.map(input => @values()[input.variables[0]]) == values
+      }
     }
     :begin(inputs) => {
       variables = inputs.map(input => @variables[input.variables[0]])
