@@ -53,9 +53,9 @@ A `System<Value, Label>` holds any two types that can be copied. A strength is `
 | `add_relation(name, strength, methods, evaluate, reads: [])` | Returns a `Relation`. Each method is an output and a label. The variables in `reads` are never changed by it, and come last among the inputs. |
 | `add_stay(variable, strength)` | Adds a relation that says the variable should keep its value. |
 | `remove_relation(relation, evaluate)` | Removes a relation or a stay. |
-| `set([(variable, value), …], strength, evaluate)` | Edits once. Returns false if any of the variables was outranked and didn't get its value. |
+| `set([(variable, value), …], strength, evaluate)` | Edits once. Returns false if any of the variables was outranked, or was taken back by a preference such as "x is 5" once the edit was over. |
 | `begin_edit(variables, strength)` | Returns an `Edit`, which holds the variables until `end_edit(edit, evaluate)`. |
-| `update(edit, values, evaluate)` | Runs the edit's plan, and returns what `set` would. It replans by itself if relations have changed. |
+| `update(edit, values, evaluate)` | Runs the edit's plan, and returns false if any of the variables is outranked. It replans by itself if relations have changed. |
 | `affected_by(edit)` | Lists the variables that an update writes, such as those to redraw. |
 | `is_enforced(relation)` | Says whether a preference is being kept, or is waiting behind others. |
 | `determined_by(variable)` | Names the relation that decides it, or returns none if it's free. |
@@ -75,6 +75,7 @@ These are proved, after any series of calls on a system of any size:
 - **A preference is never given up for weaker ones.** If one is waiting, every way to enforce it would leave out an enforced relation that's at least as strong. Each time that the planner enforces a relation, it displaces at most one other, which is weaker.
 - **A plan runs each method after those that compute its inputs.** The planner's list for it has just the relations downstream, each once.
 - **A plan is reused.** An update replans only if a relation, a stay or an edit has come or gone, or a variable has gone, and it keeps the new plan. It never runs one that would leave an enforced relation broken.
+- **If `set` returns true, each variable has the value that it was given.**
 - **A call that fails changes nothing.** Adding a stay or beginning an edit changes no value, and `set` changes nothing but values.
 - **A removed handle never reaches anything.** A removed variable, relation or edit never comes back, and any call that's given its handle fails. Until then a relation stays just as it was given. Its labels go with it, apart from the copies in an open edit's plan, which last until that's remade.
 
@@ -84,11 +85,11 @@ Where the proofs stop:
 - The planner's proofs don't depend on your types. The rest are for the types in this package, among them Int values whose methods are arbitrary tables that may fail (proved.stet).
 - They suppose that `evaluate` has no effects, and gives the same answer for the same label and inputs in every call.
 - They're about calls that return or fail. That no call panics or runs for ever is only tested, and indexes and counters are checked at run time.
-- They don't say that a fair call succeeds, or that an edit's variables get their values.
+- They don't say that a fair call succeeds, or that `set` ever returns true.
 
 These are only tested, by examples and by random calls on six variables, which a model judges by trying every possible plan:
 - A call is refused only for a real reason, and a conflict or a cycle names the right relations. No cycle is ever accepted.
-- `set` and `update` store the values that they're given, and say whether they did. A stay keeps its variable's value.
+- `set` returns false only for the reasons above. `update` stores the values that it's given, and says whether it did. A stay keeps its variable's value.
 - An update runs no method but those on the planner's list, and `affected_by` and `determined_by` answer rightly.
 - The rules for ties, which are in NOTES.md. Some of those have only examples.
 

@@ -308,8 +308,8 @@ pub fn System.remove_relation<Value: Owned + Copy, Label: Owned + Copy, E>(
 //
 // A variable that's outranked doesn't get its value, and the result is then false. With :required,
 // that's refused as a conflict. The edit ends with the call, so a preference that it outranked
-// holds again afterward. A stay then keeps the new value, but a relation such as "x is 5" undoes
-// it.
+// holds again afterward. A stay then keeps the new value, but a relation such as "x is 5" computes
+// the variable again, and the result is false for that too.
 pub fn System.set<Value: Owned + Copy, Label: Owned + Copy, E>(
   edit self,
   assignments: [(Variable, Value)],
@@ -324,8 +324,9 @@ pub fn System.set<Value: Owned + Copy, Label: Owned + Copy, E>(
   claim if assignments.any(assignment => (old self).has_removed(assignment.0)) { fails }
   claim identical(self, System { ..old self, values: @values })
 
+  variables = assignments.map(assignment => assignment.0)
   var draft = @graph.draft()
-  inputs = @add_inputs(edit draft, assignments.map(assignment => assignment.0), strength)
+  inputs = @add_inputs(edit draft, variables, strength)
   var plan = @plan_inputs(draft, inputs)
 
   // The draft is never committed, so ending the edit needs no planning and can't be refused.
@@ -334,7 +335,7 @@ pub fn System.set<Value: Owned + Copy, Label: Owned + Copy, E>(
   plan.run(edit @values, assignments.map(assignment => assignment.1), evaluate)
   proof plans.rerunning(plan, @graph.draft(), old @values, @values, @labels, evaluate)
   proof plans_stay_fresh(old self, @graph, @values)
-  plan.taken_count() == assignments.size
+  plan.stores_all(variables)
 }
 
 // Begins an edit that will get many values, such as a drag, and makes a plan for it. Until it ends,

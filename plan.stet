@@ -57,6 +57,20 @@ pub fn Plan.for_inputs<Label: Owned + Copy, Value: Owned + Copy>(
 // How many of the caller's values a run takes.
 pub fn Plan.taken_count(self) -> Size { @taken.size }
 
+// Whether a run leaves each of these variables with the caller's value at the same index.
+pub fn Plan.stores_all(self, variables: [Variable]) -> Bool {
+  claim result == every i in 0..variables.size { @given_index(variables[i]) == i }
+
+  for index, variable in variables {
+    if @given_index(variable) != index { return false }
+  }
+
+  true
+}
+
+// Which of the caller's values a variable ends up with, if no step computes it afterward.
+fn Plan.given_index(self, variable: Variable) -> Int? { @taken.get(try @latest.get(variable)) }
+
 // The variables that a run writes, in the order that it first computes them.
 pub fn Plan.variables(self) -> List<Variable> { @latest.keys() }
 
@@ -216,6 +230,11 @@ pub fn Plan.run<Label: Owned + Copy, Value: Owned + Copy, E>(
   claim if fails { identical(values, old values) }
   claim every variable: Variable { values.position(variable) == (old values).position(variable) }
   claim if succeeds { @has_run(old values, values, evaluate) }
+  claim if succeeds {
+    every variable: Variable {
+      if @given_index(variable) is some(index) { identical(values.get(variable), given.get(index)) }
+    }
+  }
 
   results = @compute(values, given, evaluate)
   spec computed = results
@@ -231,6 +250,7 @@ fn Plan.compute<Label: Owned + Copy, Value: Owned + Copy, E>(
   evaluate: fn(Label, [Value]) -> Value fails E,
 ) -> List<Value> fails E {
   claim if succeeds { result.size == @taken.size + @steps.size }
+  claim if succeeds { @begins_with_given(result, given) }
   claim if succeeds {
     every step in 0..@steps.size { @is_computed(values, result, step, evaluate) }
   }
@@ -238,6 +258,7 @@ fn Plan.compute<Label: Owned + Copy, Value: Owned + Copy, E>(
   var results = @taken.map(index => given[index]), arguments = List<Value>(), operands_start = 0
   for done, step in @steps {
     invariant results.size == @taken.size + done and operands_start == @start_of(done)
+    invariant @begins_with_given(results, given)
     invariant every each in 0..done { @is_computed(values, results, each, evaluate) }
 
     arguments.clear()

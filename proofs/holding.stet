@@ -57,6 +57,14 @@ spec fn is_fetched<Value: Owned + Copy>(
   }
 }
 
+spec fn Plan.begins_with_given<Label: Owned + Copy, Value: Owned + Copy>(
+  self,
+  results: [Value],
+  given: [Value],
+) -> Bool {
+  every i in 0..@taken.size { identical(results.get(i), given.get(@taken[i])) }
+}
+
 // Whether a step's result is what its method gave for its operands.
 spec fn Plan.has_computed<Label: Owned + Copy, Value: Owned + Copy, E>(
   self,

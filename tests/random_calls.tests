@@ -52,6 +52,8 @@ type World {
   removed_variables: List<Variable> = [],
   removed_relations: List<Relation> = [],
   ended_edits: List<Edit> = [],
+  // What the last `set` or `update` returned.
+  is_taken: Bool = false,
 }
 
 fn World.new() -> World {
@@ -183,7 +185,9 @@ fn World.make(edit self, call: Call, edit evaluator: Evaluator) {
     :set(inputs, values) => {
       assignments =
         List.filled_by(inputs.size, i => (@variables[inputs[i].variables[0]], values[i]))
-      if @system.set(assignments, strength_of(inputs[0].level), (m, xs) => evaluator.run(m, xs)) {
+      @is_taken =
+        @system.set(assignments, strength_of(inputs[0].level), (m, xs) => evaluator.run(m, xs))
+      if @is_taken {
         expect inputs.map(input => @values()[input.variables[0]]) == values
       }
     }
@@ -193,15 +197,15 @@ fn World.make(edit self, call: Call, edit evaluator: Evaluator) {
       @edits[handle] = inputs
     }
     :update(handle, values) => {
-      is_taken = @system.update(handle, values, (m, xs) => evaluator.run(m, xs))
+      @is_taken = @system.update(handle, values, (m, xs) => evaluator.run(m, xs))
       inputs = @edits[handle]
-      if is_taken {
+      if @is_taken {
         expect inputs.map(input => @values()[input.variables[0]]) == values
       }
 
       // Another edit of a variable at the same strength would look just like this one.
       if without(@rules(), inputs).all(rule => not inputs.has(rule)) {
-        expect is_taken == without(inputs, @enforced()).is_empty()
+        expect @is_taken == without(inputs, @enforced()).is_empty()
       }
     }
     :end(handle) => {
@@ -336,7 +340,7 @@ fn World.check_set(self, before: World, inputs: [Rule], values: [Int]) {
   editing.make(:update(editing.edits.key_at(editing.edits.size - 1), values), edit evaluator)
   expect @writers() == before.writers()
   if without(before.enforced(), editing.enforced()).all(rule => rule.total is none) {
-    expect @values() == editing.values()
+    expect @values() == editing.values() and @is_taken == editing.is_taken
   }
 }
 
