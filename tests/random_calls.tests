@@ -332,16 +332,20 @@ fn World.check_edit_can_end(self, before: World) {
   expect without(before.enforced(), after.enforced()) == []
 }
 
-// A `set` gives the values that an edit with one update would, unless it outranks a relation with
-// methods, which then has the last word.
+// A `set` gives the values that an edit would, if it were begun, updated once and ended.
 fn World.check_set(self, before: World, inputs: [Rule], values: [Int]) {
   var editing = copy before, evaluator = Evaluator { fails_after: none }
   editing.make(:begin(inputs), edit evaluator)
-  editing.make(:update(editing.edits.key_at(editing.edits.size - 1), values), edit evaluator)
-  expect @writers() == before.writers()
+  handle = editing.edits.key_at(editing.edits.size - 1)
+  editing.make(:update(handle, values), edit evaluator)
+
+  // Only a relation with methods can take a variable back.
   if without(before.enforced(), editing.enforced()).all(rule => rule.total is none) {
-    expect @values() == editing.values() and @is_taken == editing.is_taken
+    expect @is_taken == editing.is_taken
   }
+
+  editing.make(:end(handle), edit evaluator)
+  expect @values() == editing.values() and @writers() == before.writers()
 }
 
 fn World.check_refusal(self, call: Call, refusal: Refusal) {
