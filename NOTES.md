@@ -22,7 +22,7 @@
 - A cycle's list begins with the relation that the planner was trying to enforce. If a removal was refused, that's a waiting preference, which can always be removed, or a waiting edit.
 - A refused relation and an edit are named without a handle. A stay is named "stay on x", and an edit "edit of x".
 - A conflict, and a refusal to remove a variable that's in use, list their relations oldest first.
-- `set` ends its edit before it returns, so a preference that it outranked holds again. A stay keeps the new value, but a relation such as "x is 5" computes the variable again, and `set` then returns false, even if it's `:required` or the value comes out the same.
+- `set` gives the values that `begin_edit`, one `update` and `end_edit` would, so a preference that it outranked holds again. A stay keeps the new value, but a relation such as "x is 5" computes the variable again, and `set` then returns false, even if it's `:required` or the value comes out the same.
 - `set` is never refused for ending its edit, and nor is `end_edit` refused if no relation or other edit has come or gone since `begin_edit`.
 - An edit that's outranked doesn't remember the values that it was given. Once it's enforced again, it holds what its variable has until the next update.
 - A relation that only changes direction isn't run again, so a method that rounds doesn't disturb a value that was just set.

@@ -85,6 +85,7 @@ Where the proofs stop:
 - The planner's proofs don't depend on your types. The rest are for the types in this package, among them Int values whose methods are arbitrary tables that may fail (proved.stet).
 - They suppose that `evaluate` has no effects, and gives the same answer for the same label and inputs in every call.
 - They're about calls that return or fail. That no call panics or runs for ever is only tested, and indexes and counters are checked at run time.
+- That `set` hands back every preference that it displaced is checked on each call that needs it, and not proved.
 - They don't say that a fair call succeeds, or that `set` ever returns true.
 
 These are only tested, by examples and by random calls on six variables, which a model judges by trying every possible plan:

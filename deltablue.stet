@@ -329,8 +329,13 @@ pub fn System.set<Value: Owned + Copy, Label: Owned + Copy, E>(
   inputs = @add_inputs(edit draft, variables, strength)
   var plan = @plan_inputs(draft, inputs)
 
-  // The draft is never committed, so ending the edit needs no planning and can't be refused.
-  @plan_revival(edit plan, @graph.draft(), draft.displaced())
+  // The draft is never committed. Its edit has to end only if that gives methods to run.
+  displaced = draft.displaced()
+  if displaced.any(relation => draft.constraint(relation).kind is :methods) {
+    revived = hand_back(edit draft, inputs, displaced)
+    @plan_revival(edit plan, draft, revived)
+  }
+
   prove plan.is_fresh(@graph.draft(), @values, @labels)
   plan.run(edit @values, assignments.map(assignment => assignment.1), evaluate)
   proof plans.rerunning(plan, @graph.draft(), old @values, @values, @labels, evaluate)
@@ -595,6 +600,22 @@ fn draft_inputs(
   }
 
   inputs
+}
+
+// Ends an edit in the draft that began it, and returns the relations that are enforced again. They
+// were all enforced together before, so there's room for them, and a plan with no cycle.
+fn hand_back(edit draft: Draft, inputs: [Relation], displaced: [Relation]) -> List<Relation> {
+  proved require is_settled(draft)
+  claim draft.is_without(old draft, inputs)
+  claim is_settled(draft) and enforces_no_others(old draft, draft, result)
+  claim every relation: Relation { not draft.displaces(relation) }
+
+  revived = planner.remove(edit draft, inputs, Set.of(displaced)) catch _ {
+    panic("an edit can end the way that it began")
+  }
+
+  if not draft.displaced().is_empty() { panic("an edit hands back all that it displaced") }
+  revived
 }
 
 fn System.plan_inputs(self, draft: Draft, inputs: [Relation]) -> Plan<Label> {

@@ -303,9 +303,9 @@ fn list_added(
   for variable in variables { added_to.get_or_insert(variable, []).push(relation) }
 }
 
-// Removes one of the graph's relations. The planner has to stop enforcing it first.
+// Removes a relation. The planner has to stop enforcing it first.
 pub fn Draft.remove(edit self, relation: Relation) {
-  require @graph.edges.has(relation) and @output(relation) is none
+  require @graph.edges.has(relation) or @changes.added.has(relation), @output(relation) is none
   claim @is_without(old self, [relation])
   claim @has_outputs_of(old self) and @has_sources_of(old self)
 
@@ -339,9 +339,7 @@ pub fn Draft.set_output(edit self, relation: Relation, output: Variable?) {
 // Returns the relations that the graph enforces and the draft doesn't.
 pub fn Draft.displaced(self) -> List<Relation> {
   claim every relation: Relation {
-    if @graph.draft().enforces(relation) and @has(relation) and not @enforces(relation) {
-      result.has(relation)
-    }
+    if @displaces(relation) { result.has(relation) }
   }
 
   @changes.outputs.filter_map((relation, output) => {
@@ -404,10 +402,12 @@ pub fn Draft.gather<T: Plain + Equal>(
     for done, relation in added {
       invariant first.is_prefix_of(found)
       invariant every i in 0..done {
-        if pick(added[i]) is some(item) { has_from(found, start, item) }
+        if not @changes.removed.has(added[i]) and pick(added[i]) is some(item) {
+          has_from(found, start, item)
+        }
       }
 
-      if pick(relation) is some(item) { found.push(item) }
+      if not @changes.removed.has(relation) and pick(relation) is some(item) { found.push(item) }
     }
   }
 }

@@ -31,6 +31,10 @@ pub spec fn Draft.has(self, relation: Relation) -> Bool { @constraint_of(relatio
 
 pub spec fn Draft.enforces(self, relation: Relation) -> Bool { @output_of(relation) is not none }
 
+pub spec fn Draft.displaces(self, relation: Relation) -> Bool {
+  @graph.draft().enforces(relation) and @has(relation) and not @enforces(relation)
+}
+
 pub spec fn Draft.involves(self, relation: Relation, variable: Variable) -> Bool {
   @constraint_of(relation) is some(constraint) and constraint.variables.has(variable)
 }
@@ -134,7 +138,7 @@ pub spec fn Changes.fit(self, graph: Graph) -> Bool {
     graph.relations_made <= relation.number < graph.relations_made + @added.size
       and @outputs.has(relation)
   })
-    and (every relation in @removed { graph.edges.has(relation) })
+    and (every relation in @removed { graph.edges.has(relation) or @added.has(relation) })
     and (every relation: Relation {
       every variable: Variable {
         (@added.get(relation) is some(constraint) and constraint.variables.has(variable))
