@@ -67,7 +67,7 @@ A `Variable`, a `Relation` and an `Edit` are handles, which can be compared and 
 To undo a change that succeeded, keep a `copy` of the system. A handle is for the system that made it and for later copies of that system, and its use with any other isn't detected. NOTES.md has the rules for ties.
 
 ## Speed
-An update takes about 7 ns for each method that it runs, plus the method's own time. Other calls take about 1 µs for each relation that they reach, which are those downstream of the change and one path upstream, or all of those upstream if that path ends in a cycle. So build a long chain from its source and take it apart from its far end, since the other way round each call visits all of it. test/large.stet prints these times, and has been run with a million relations.
+An update takes about 7 ns for each method that it runs, plus the method's own time. Other calls take about 1 µs for each relation that they reach, which are those downstream of the change and one path upstream, or all of those upstream if that path ends in a cycle. An edit of many variables doesn't pay again for what's downstream of them all. But build a long chain from its source and take it apart from its far end, since the other way round each call visits all of it. test/large.stet prints these times, and has been run with a million relations.
 
 ## What's proved, and what's tested
 These are proved, after any series of calls on a system of any size:
@@ -94,4 +94,4 @@ These are only tested, by examples and by random calls on six variables, which a
 - An update runs no method but those on the planner's list, and `affected_by` and `determined_by` answer rightly.
 - The rules for ties, which are in NOTES.md. Some of those have only examples.
 
-The random calls also check the proved rules, and use removed handles. test/importer.sh adds the package to a separate project, where it runs the example above and tries what an importer can and can't do with a handle. test/large.stet checks answers at 100,000 relations, but no test sets a limit on time.
+The random calls also check the proved rules, and use removed handles. test/importer.sh adds the package to a separate project, where it runs the example above and tries what an importer can and can't do with a handle. test/large.stet checks answers at 100,000 relations, and test/scaling.stet limits the time of single calls on large systems.

@@ -37,7 +37,8 @@ pub fn Constraint.outputs(self) -> [Variable] { @variables[..@method_count] }
 // DeltaBlue's walkabout strength: the least that must be given up to take a variable over.
 // - free: nothing, once this many relations have switched to another method.
 // - held: this relation, which is the weakest one upstream that could give way.
-pub type Walkabout = free(Int) | held(Relation, Strength)
+// - stale: something upstream has moved, and the planner has yet to work this out again.
+pub type Walkabout = free(Int) | held(Relation, Strength) | stale
 
 // The strength of what must be given up, or none if nothing must.
 pub fn Walkabout.strength(self) -> Strength? {
@@ -305,11 +306,18 @@ fn list_added(
 
 // Removes a relation. The planner has to stop enforcing it first.
 pub fn Draft.remove(edit self, relation: Relation) {
-  require @graph.edges.has(relation) or @changes.added.has(relation), @output(relation) is none
+  require @contains(relation) and @output(relation) is none
   claim @is_without(old self, [relation])
   claim @has_outputs_of(old self) and @has_sources_of(old self)
 
   @changes.removed.add(relation)
+}
+
+pub fn Draft.contains(self, relation: Relation) -> Bool {
+  claim result == @has(relation)
+
+  (@graph.edges.has(relation) or @changes.added.has(relation))
+    and not @changes.removed.has(relation)
 }
 
 pub fn Draft.constraint(self, relation: Relation) -> read Constraint {
@@ -352,6 +360,14 @@ pub fn Draft.source(self, variable: Variable) -> Source {
   claim result == @source_of(variable)
 
   @changes.sources.get(variable) else @graph.nodes[variable].source
+}
+
+pub fn Draft.stale_variables(self) -> List<Variable> {
+  @changes.sources.filter_map((variable, source) => if source.walkabout is :stale {
+    variable
+  } else {
+    none
+  })
 }
 
 pub fn Draft.set_source(edit self, variable: Variable, source: Source) {

@@ -1,8 +1,11 @@
 // The DeltaBlue planner, which chooses the variable that each relation computes.
 //
 // Each variable has a walkabout strength, so whether a relation can be enforced is known from its
-// own variables. Enforcing it turns one path upstream around, and then renews the walkabout
-// strengths downstream. The rest of the graph isn't visited.
+// own variables. Enforcing it turns one path upstream around, and marks the walkabout strengths
+// downstream as stale. The rest of the graph isn't visited.
+//
+// A stale one is renewed when it's needed, or else at the end of the change. So if many relations
+// are enforced together, what's downstream of them all isn't renewed for each.
 
 part proofs/moves, proofs/path, proofs/search, proofs/turns
 
@@ -11,8 +14,8 @@ import ./proofs/counting { is_region, is_revival }
 import ./proofs/flow { feeds, has_no_extras, is_complete, is_in_order, touches }
 import ./proofs/soundness {
   are_made, are_possible, are_waiting, costs_at_least, enforces_no_others, is_current, is_decided,
-  is_exchange, is_matched, is_moved, is_recorded, is_settled, is_settled_but_for, is_sound,
-  is_walkabout, is_won, keeps_decisions, price_of,
+  is_exchange, is_matched, is_moved, is_priced, is_recorded, is_same_plan, is_settled,
+  is_settled_but_for, is_sound, is_walkabout, is_won, keeps_decisions, price_of,
 }
 import ./strength { Strength, rank_of }
 import ./untangle
@@ -25,13 +28,14 @@ pub type Obstacle = conflict(List<Relation>) | cycle(List<Relation>)
 
 // Enforces a relation, unless it's a preference and that would cost one that's at least as strong.
 // If it fails, the plan in the draft is as it was.
-pub fn enforce(edit draft: Draft, relation: Relation) fails Obstacle {
+fn enforce(edit draft: Draft, relation: Relation) fails Obstacle {
   proved require is_sound(draft), draft.has(relation), not draft.enforces(relation)
+  proved require is_priced(draft, relation)
   claim is_sound(draft) and draft.has_relations_of(old draft)
   claim if draft.enforces(relation) {
     succeeds and is_won(old draft, draft, relation)
   } else {
-    draft.shows_same_as(old draft)
+    draft.has_outputs_of(old draft)
   }
 
   claim keeps_decisions(old draft, draft)
@@ -51,13 +55,13 @@ pub fn enforce(edit draft: Draft, relation: Relation) fails Obstacle {
 
   path = moves_to_take(draft, relation, output)
   make_moves(edit draft, path) catch Cycle { relations } {
-    spec undone = draft
-    proof soundness.stays_outranked(old draft, undone)
+    proof soundness.stays_decided(old draft, draft)
     moves = untangle.find_moves(draft, relation, price)
       else fail :cycle([relation] + relations.filter(other => other != relation))
 
+    prove is_exchange(old draft, moves, relation, rank_of(price))
     make_moves(edit draft, moves) catch _ { panic("untangled moves form no cycle") }
-    proof winning(undone, draft, moves, relation, rank_of(price))
+    proof winning(old draft, draft, moves, relation, rank_of(price))
     return
   }
 
@@ -88,6 +92,7 @@ pub fn enforce_all(edit draft: Draft, relations: [Relation]) fails Obstacle {
         and are_waiting(draft, blocked + pending[done..])
       invariant blocked.is_empty() or first_cycle is not none
 
+      price_outputs(edit draft, relation)
       spec before = draft
       enforce(edit draft, relation) catch Obstacle.cycle(cycle) {
         blocked.push(relation)
@@ -98,10 +103,12 @@ pub fn enforce_all(edit draft: Draft, relations: [Relation]) fails Obstacle {
       proof settling(before, draft, blocked, pending, done)
     }
 
-    cycle = first_cycle else return
+    cycle = first_cycle else break
     if blocked.size == pending.size { fail :cycle(cycle) }
     pending = blocked
   }
+
+  renew(edit draft, draft.stale_variables())
 }
 
 // Removes relations, and enforces the strongest waiting preferences that now have room. Of equals,
@@ -135,6 +142,7 @@ pub fn remove(edit draft: Draft, relations: [Relation], favoured: Set<Relation>)
     next = end
   }
 
+  renew(edit draft, draft.stale_variables())
   revived
 }
 
@@ -163,6 +171,7 @@ fn in_turn(draft: Draft, relations: [Relation], favoured: Set<Relation>) -> List
 
 // Removes relations without filling their places, and returns the variables that they computed.
 fn take_out(edit draft: Draft, relations: [Relation]) -> List<Variable> {
+  require relations.all(relation => draft.contains(relation))
   proved require is_sound(draft)
   claim is_sound(draft) and draft.is_without(old draft, relations)
   claim counting.leaves_alone(old draft, draft, result)
@@ -170,7 +179,7 @@ fn take_out(edit draft: Draft, relations: [Relation]) -> List<Variable> {
   vacated = outputs_of(draft, relations)
   moves = relations.map(relation => Move { relation, output: none })
   prove every relation: Relation { is_moved(moves, relation) == relations.has(relation) }
-  make_moves(edit draft, moves) catch _ { panic("giving up a relation forms no cycle") }
+  _ = redirect(edit draft, moves)
   spec moved = draft
   for relation in relations { draft.remove(relation) }
 
@@ -226,6 +235,7 @@ fn revive(
 
     invariant every pair in blocked { draft.has(pair.0) and draft.rank(pair.0) == rank }
 
+    price_outputs(edit draft, relation)
     if draft.output(relation) is not none or not has_room(draft, relation) {
       proof counting.shut_out(start, draft, revived, relation)
       continue
@@ -243,8 +253,13 @@ fn revive(
 
   // One that leads to a cycle can go on waiting only if its equals have taken its room.
   for done, (relation, obstacle) in blocked {
-    invariant every i in 0..done { is_decided(draft, blocked[i].0) }
+    invariant is_revival(start, draft, revived, rank) and keeps_decisions(old draft, draft)
+    invariant every each in equals {
+      is_decided(draft, each.relation)
+        or any i in done..blocked.size { blocked[i].0 == each.relation }
+    }
 
+    price_outputs(edit draft, relation)
     if has_room(draft, relation) { fail obstacle }
     proof counting.shut_out(start, draft, revived, relation)
   }
@@ -252,6 +267,7 @@ fn revive(
 
 // Whether a relation could be enforced without giving up another.
 fn has_room(draft: Draft, relation: Relation) -> Bool {
+  proved require is_priced(draft, relation)
   claim if draft.has(relation) {
     result == not costs_at_least(draft, relation, rank_of(none) + 1)
   }
@@ -318,16 +334,6 @@ pub fn downstream(draft: Draft, variables: [Variable]) -> List<Relation> {
   claim is_complete(draft, variables, result) and has_no_extras(draft, variables, result)
   claim is_in_order(draft, result)
 
-  sort_downstream(draft, variables) catch _ { panic("moves that form a cycle are undone") }
-}
-
-data Cycle { relations: List<Relation> }
-
-fn sort_downstream(draft: Draft, variables: [Variable]) -> List<Relation> fails Cycle {
-  claim if succeeds { is_complete(draft, variables, result) }
-  claim if succeeds { has_no_extras(draft, variables, result) }
-  claim if succeeds { is_in_order(draft, result) }
-
   // This is a depth-first search with a stack of its own, since a chain may be of any length.
   var visits = first_visits(draft, variables), order = List<Relation>()
   var is_finished = Map<Relation, Bool>()
@@ -352,7 +358,7 @@ fn sort_downstream(draft: Draft, variables: [Variable]) -> List<Relation> fails 
             draft, variables, before, marks, left, visits, is_finished, order, relation, output,
           )
         }
-        some(false) => fail cycle_from(relation, visits)
+        some(false) => panic("moves that form a cycle are undone")
         some(true) => {
           proof skipping(draft, variables, before, marks, visits, relation, output)
         }
@@ -373,13 +379,6 @@ fn sort_downstream(draft: Draft, variables: [Variable]) -> List<Relation> fails 
 
 // The relations that are waiting to be left are the path that the search has taken.
 type Visit = enter(Relation, Variable) | leave(Relation)
-
-fn cycle_from(relation: Relation, visits: [Visit]) -> Cycle {
-  start = visits.find(:leave(relation)) else panic("an unfinished relation is on the path")
-  Cycle {
-    relations: visits[start..].filter_map(visit => if visit is :leave(each) { each } else { none }),
-  }
-}
 
 fn first_visits(draft: Draft, variables: [Variable]) -> List<Visit> {
   claim every visit in result {
@@ -428,6 +427,7 @@ fn is_easier(a: Walkabout, b: Walkabout) -> Bool {
     (:held(one, weak), :held(other, strong)) => {
       strong.is_stronger_than(weak) or (strong == weak and one > other)
     }
+    (:stale, _) | (_, :stale) => panic("a walkabout strength is renewed before it's used")
   }
 }
 
@@ -475,6 +475,7 @@ fn easiest_other_output(draft: Draft, relation: Relation, current: Variable?) ->
 // A relation can let go of its output by giving up, or by taking over another of its variables.
 fn walkabout_of(draft: Draft, relation: Relation, output: Variable) -> Walkabout {
   claim if draft.has(relation) { is_walkabout(draft, relation, output, result) }
+  claim result is not :stale
 
   giving_up = Walkabout.held(relation, draft.constraint(relation).strength)
   other = easiest_other_output(draft, relation, output) else return giving_up
@@ -488,6 +489,7 @@ fn walkabout_of(draft: Draft, relation: Relation, output: Variable) -> Walkabout
 // next one's, until one takes a free variable or is the one to give up.
 fn moves_to_take(draft: Draft, relation: Relation, output: Variable) -> List<Move> {
   proved require is_sound(draft), draft.can_compute(relation, output), not draft.enforces(relation)
+  proved require not draft.is_stale(output)
   claim are_possible(draft, result)
     and is_exchange(draft, result, relation, price_of(draft, output))
 
@@ -512,7 +514,9 @@ fn moves_to_take(draft: Draft, relation: Relation, output: Variable) -> List<Mov
 // What a relation does when its output is taken.
 fn give_way(draft: Draft, loser: Relation, taken: Variable) -> Move {
   claim result.relation == loser
-  claim if is_sound(draft) and draft.source_of(taken).writer == loser {
+  claim if is_sound(draft)
+      and draft.source_of(taken).writer == loser
+      and not draft.is_stale(taken) {
     costs(draft, result, price_of(draft, taken))
   }
 
@@ -524,33 +528,44 @@ fn give_way(draft: Draft, loser: Relation, taken: Variable) -> Move {
   Move { relation: loser, output: other }
 }
 
-// Makes the moves and renews the sources downstream, or fails and makes none if they form a cycle.
+data Cycle { relations: List<Relation> }
+
+// Makes the moves, or fails and makes none if they form a cycle.
 fn make_moves(edit draft: Draft, moves: [Move]) fails Cycle {
   proved require is_sound(draft), are_possible(draft, moves)
+  proved require every move in moves { draft.has(move.relation) }
   claim is_sound(draft) and draft.has_relations_of(old draft)
-  claim if succeeds { are_made(old draft, draft, moves) } else { draft.shows_same_as(old draft) }
+  claim if succeeds { are_made(old draft, draft, moves) } else { draft.has_outputs_of(old draft) }
 
-  spec start = draft
-  undo = moves.map(move => Move { ..move, output: draft.output(move.relation) })
-  touched = outputs_in(moves) + outputs_in(undo)
-  set_outputs(edit draft, moves)
-  spec moved = draft
-  order = sort_downstream(draft, touched) catch cycle {
-    set_outputs(edit draft, undo)
-    proof undoing(start, moved, draft, moves, undo)
-
+  // A new cycle would pass through one of the new outputs, and all of it would be stale.
+  undo = redirect(edit draft, moves)
+  renew_or_find_cycle(edit draft, outputs_in(moves)) catch cycle {
+    proof undoing(old draft, draft, moves, undo)
+    _ = redirect(edit draft, undo)
     fail cycle
   }
+}
 
-  proof moving(start, draft, moves, undo, touched)
+// Makes the moves, leaves all that's downstream of them stale, and returns moves that undo them.
+fn redirect(edit draft: Draft, moves: [Move]) -> List<Move> {
+  proved require is_sound(draft), are_possible(draft, moves)
+  proved require every move in moves { draft.has(move.relation) }
+  claim is_sound(draft) and draft.has_relations_of(old draft)
+  claim are_made(old draft, draft, moves) and undoes(result, moves, old draft)
 
-  renew_sources(edit draft, touched, order)
+  undo = moves.map(move => Move { ..move, output: draft.output(move.relation) })
+  vacated = outputs_in(undo)
+  touched = vacated + outputs_in(moves)
+  mark_downstream(edit draft, touched)
+  spec marked = draft
+  set_outputs(edit draft, moves)
+  set_writers(edit draft, moves, vacated)
+  proof moving(old draft, marked, draft, moves, undo, vacated, touched)
+  undo
 }
 
 fn outputs_in(moves: [Move]) -> List<Variable> {
-  claim every move in moves {
-    if move.output is some(output) { result.has(output) }
-  }
+  claim are_outputs_in(moves, result)
 
   moves.filter_map(move => move.output)
 }
@@ -562,25 +577,138 @@ fn set_outputs(edit draft: Draft, moves: [Move]) {
   for move in moves { draft.set_output(move.relation, move.output) }
 }
 
-// Works out the sources of these variables afresh, and of those that `order` computes from them.
-fn renew_sources(edit draft: Draft, touched: [Variable], order: [Relation]) {
-  proved require is_sound_but_for(draft, touched),
-    is_complete(draft, touched, order),
-    is_in_order(draft, order)
-  claim is_sound(draft) and draft.has_relations_of(old draft) and draft.has_outputs_of(old draft)
+// Records the writers of the moves' outputs, and frees the vacated variables that no move takes.
+fn set_writers(edit draft: Draft, moves: [Move], vacated: [Variable]) {
+  claim draft.has_relations_of(old draft) and draft.has_outputs_of(old draft)
+  claim are_written(old draft, draft, moves, vacated)
 
-  for variable in touched { draft.set_source(variable, Source {}) }
+  for variable in vacated { draft.set_source(variable, Source {}) }
 
-  proof clearing(old draft, draft, touched, order)
-  for done, writer in order {
-    // A writer's inputs have their new sources by the time that it's reached.
-    invariant is_renewed(draft, order, done)
+  for done, move in moves {
+    invariant are_written(old draft, draft, moves[..done], vacated)
 
-    spec before = draft
-    output = draft.output(writer) else panic("only enforced relations are downstream")
-    draft.set_source(output, Source { writer, walkabout: walkabout_of(draft, writer, output) })
-    proof renewing(old draft, before, draft, touched, order, done, output)
+    if move.output is some(output) {
+      draft.set_source(output, Source { writer: move.relation, walkabout: :stale })
+    }
   }
+}
+
+// Makes stale the output of each relation that has one of these variables, and all that's
+// downstream.
+fn mark_downstream(edit draft: Draft, variables: [Variable]) {
+  proved require is_sound(draft)
+  claim are_marked(old draft, draft, variables, [])
+
+  prove every relation: Relation {
+    if draft.output_of(relation) is some(output) { draft.source_of(output).writer == relation }
+  } by {
+    soundness.sound_for(draft, relation)
+  }
+
+  var unvisited = List<Variable>()
+  for done, variable in variables {
+    invariant are_marked(draft, draft, variables[..done], unvisited)
+
+    push_outputs(edit unvisited, draft, variable)
+  }
+
+  while unvisited.pop() is some(variable) {
+    invariant are_marked(old draft, draft, variables, unvisited)
+
+    // What's downstream of a stale variable is stale already.
+    source = draft.source(variable)
+    if source.walkabout is :stale { continue }
+    draft.set_source(variable, Source { ..source, walkabout: :stale })
+    push_outputs(edit unvisited, draft, variable)
+  }
+}
+
+fn push_outputs(edit outputs: List<Variable>, draft: Draft, variable: Variable) {
+  claim every output: Variable {
+    outputs.has(output)
+      == ((old outputs).has(output) or any relation: Relation {
+        draft.involves(relation, variable) and draft.output_of(relation) == output
+      })
+  }
+
+  draft.gather(variable, edit outputs, relation => draft.output(relation))
+}
+
+// Renews the walkabout strengths that say whether a relation can be enforced.
+fn price_outputs(edit draft: Draft, relation: Relation) {
+  proved require is_sound(draft)
+  claim is_same_plan(old draft, draft) and is_priced(draft, relation)
+
+  renew(edit draft, copy draft.constraint(relation).outputs())
+}
+
+fn renew(edit draft: Draft, variables: [Variable]) {
+  proved require is_sound(draft)
+  claim is_same_plan(old draft, draft)
+  claim every variable in variables { not draft.is_stale(variable) }
+
+  renew_or_find_cycle(edit draft, variables) catch _ { panic("moves that form a cycle are undone") }
+  proof soundness.stays_decided(old draft, draft)
+}
+
+// Works out the walkabout strengths of these variables, and first of those upstream, if they're
+// stale.
+fn renew_or_find_cycle(edit draft: Draft, variables: [Variable]) fails Cycle {
+  proved require is_sound(draft)
+  claim is_sound(draft) and draft.has_relations_of(old draft) and draft.has_outputs_of(old draft)
+  claim if succeeds {
+    every variable in variables { not draft.is_stale(variable) }
+  }
+
+  var unvisited = variables.reversed(), entered = Set<Variable>()
+  while unvisited.last() is some(variable) {
+    invariant is_sound(draft)
+      and draft.has_relations_of(old draft)
+      and draft.has_outputs_of(old draft)
+    invariant every each in variables { unvisited.has(each) or not draft.is_stale(each) }
+
+    source = draft.source(variable)
+    if source.walkabout is not :stale {
+      _ = unvisited.pop()
+      continue
+    }
+
+    writer = source.writer else panic("a free variable is never stale")
+    inputs = stale_inputs(draft, writer, variable)
+    if inputs.is_empty() {
+      spec before = draft
+      draft.set_source(variable, Source {
+        writer,
+        walkabout: walkabout_of(draft, writer, variable),
+      })
+
+      proof renewing(before, draft, writer, variable)
+    } else if entered.add(variable) {
+      unvisited.append(inputs)
+    } else {
+      fail cycle_from(draft, variable, entered.keys())
+    }
+  }
+}
+
+fn stale_inputs(draft: Draft, relation: Relation, output: Variable) -> List<Variable> {
+  claim every input: Variable {
+    if input != output and draft.involves(relation, input) and draft.is_stale(input) {
+      result.has(input)
+    }
+  }
+
+  variables = draft.constraint(relation).variables
+  variables.filter(input => input != output and draft.source(input).walkabout is :stale)
+}
+
+// The variables that were entered and are still stale are the path that the search has taken
+// upstream.
+fn cycle_from(draft: Draft, variable: Variable, entered: [Variable]) -> Cycle {
+  start = entered.find(variable) else panic("the variable has been entered")
+  sources = entered[start..].reversed().map(each => draft.source(each))
+  path = sources.filter(source => source.walkabout is :stale)
+  Cycle { relations: path.filter_map(source => source.writer) }
 }
 
 // Returns a relation and all those that it could take a variable from, directly or by way of each

@@ -10,7 +10,7 @@ fn graph_of(count: Size) -> (Graph, List<Variable>) {
 // Adds a relation that can compute any of its variables, which with just one is a stay.
 fn relate(edit draft: Draft, strength: Strength, variables: [Variable]) -> Relation {
   relation = draft.add(Constraint { name: "", strength, variables, method_count: variables.size })
-  enforce(edit draft, relation)
+  enforce_all(edit draft, [relation])
   relation
 }
 
@@ -55,7 +55,7 @@ test "a conflict names the required relations that compete, and no bystander" {
   _ = relate(edit draft, :required, [v[1], v[2]])
   other =
     draft.add(Constraint { name: "", strength: :required, variables: [v[1]], method_count: 1 })
-  expect enforce(edit draft, other) fails Obstacle.conflict([pin, link, other])
+  expect enforce_all(edit draft, [other]) fails Obstacle.conflict([pin, link, other])
 }
 
 test "a cycle names its relations, and leaves the plan as it was" {
@@ -65,6 +65,6 @@ test "a cycle names its relations, and leaves the plan as it was" {
   _ = relate(edit draft, :required, [v[2], v[1]])
   again =
     draft.add(Constraint { name: "", strength: :required, variables: v[..2], method_count: 2 })
-  expect enforce(edit draft, again) fails Obstacle.cycle([again, link])
+  expect enforce_all(edit draft, [again]) fails Obstacle.cycle([again, link])
   expect draft.output(link) == v[0] and draft.output(again) is none
 }

@@ -22,44 +22,88 @@ spec fn undoes(undo: [Move], moves: [Move], start: Draft) -> Bool {
   }
 }
 
-proof fn undoing(start: Draft, moved: Draft, undone: Draft, moves: [Move], undo: [Move]) {
-  require is_sound(start),
-    undoes(undo, moves, start),
-    are_set(start, moved, moves),
-    are_set(moved, undone, undo)
-  require moved.has_relations_of(start),
-    undone.has_relations_of(start),
-    undone.has_sources_of(start)
-  claim undone.shows_same_as(start) and is_sound(undone)
-
-  soundness.stays_sound(start, undone)
+proof fn undoing(start: Draft, moved: Draft, moves: [Move], undo: [Move]) {
+  require is_sound(start), is_sound(moved), moved.has_relations_of(start)
+  require are_made(start, moved, moves), undoes(undo, moves, start)
+  require every move in moves { start.has(move.relation) }
+  claim are_possible(moved, undo)
 }
 
-// Only the sources of these variables may be wrong.
-spec fn is_sound_but_for(draft: Draft, touched: [Variable]) -> Bool {
-  opaque
-  is_matched(draft)
-    and (every relation: Relation {
-      touches(draft, relation, touched) or is_recorded(draft, relation)
+spec fn are_outputs_in(moves: [Move], variables: [Variable]) -> Bool {
+  every variable: Variable {
+    variables.has(variable) == any move in moves { move.output == variable }
+  }
+}
+
+// Whether each move's output has it as its writer, and the rest of the vacated variables are free.
+spec fn are_written(before: Draft, after: Draft, moves: [Move], vacated: [Variable]) -> Bool {
+  every variable: Variable {
+    if any move in moves { move.output == variable } {
+      any move in moves {
+        move.output == variable
+          and after.source_of(variable) == Source { writer: move.relation, walkabout: :stale }
+      }
+    } else {
+      after.source_of(variable)
+        == if vacated.has(variable) { Source {} } else { before.source_of(variable) }
+    }
+  }
+}
+
+// Whether a relation has none of these variables, and none whose source has changed.
+spec fn is_spared(before: Draft, after: Draft, relation: Relation, touched: [Variable]) -> Bool {
+  every variable: Variable {
+    if before.involves(relation, variable) {
+      not touched.has(variable) and after.source_of(variable) == before.source_of(variable)
+    }
+  }
+}
+
+// Whether some outputs have been made stale, and each relation that isn't spared has one of those,
+// or one that's yet to be visited.
+spec fn are_marked(
+  before: Draft,
+  after: Draft,
+  touched: [Variable],
+  unvisited: [Variable],
+) -> Bool {
+  after.has_relations_of(before)
+    and after.has_outputs_of(before)
+    and (every variable in unvisited { before.source_of(variable).writer is not none })
+    and (every variable: Variable {
+      source = before.source_of(variable)
+      after.source_of(variable) == source
+        or (source.writer is not none
+          and after.source_of(variable) == Source { ..source, walkabout: :stale })
     })
-    and every variable: Variable { touched.has(variable) or is_current(draft, variable) }
+    and every relation: Relation {
+      if before.output_of(relation) is some(output) {
+        after.is_stale(output)
+          or unvisited.has(output)
+          or is_spared(before, after, relation, touched)
+      }
+    }
 }
 
-proof fn moving(start: Draft, moved: Draft, moves: [Move], undo: [Move], touched: [Variable]) {
-  require is_sound(start),
-    are_possible(start, moves),
-    undoes(undo, moves, start),
-    are_set(start, moved, moves)
-  require moved.has_relations_of(start), moved.has_sources_of(start)
+proof fn moving(
+  start: Draft,
+  marked: Draft,
+  moved: Draft,
+  moves: [Move],
+  undo: [Move],
+  vacated: [Variable],
+  touched: [Variable],
+) {
+  require is_sound(start), are_possible(start, moves), undoes(undo, moves, start)
+  require are_outputs_in(undo, vacated), every variable in vacated { touched.has(variable) }
   require every move in moves {
     if move.output is some(output) { touched.has(output) }
   }
 
-  require every move in undo {
-    if move.output is some(output) { touched.has(output) }
-  }
-
-  claim are_made(start, moved, moves) and is_sound_but_for(moved, touched)
+  require every move in moves { start.has(move.relation) }
+  require are_marked(start, marked, touched, []), moved.has_relations_of(start)
+  require are_set(start, moved, moves), are_written(marked, moved, moves, vacated)
+  claim are_made(start, moved, moves) and is_sound(moved)
 
   prove every relation: Relation {
     if start.output_of(relation) is some(output) {
@@ -67,86 +111,50 @@ proof fn moving(start: Draft, moved: Draft, moves: [Move], undo: [Move], touched
     }
   }
 
+  prove are_made(start, moved, moves)
   prove is_matched(moved)
-
-  prove every relation: Relation {
-    touches(moved, relation, touched) or is_recorded(moved, relation)
+  prove every variable: Variable {
+    vacated.has(variable)
+      == (start.source_of(variable).writer is some(writer) and is_moved(moves, writer))
   } by {
-    if not is_moved(moves, relation) { soundness.stays_recorded(start, moved, relation) }
+    soundness.sound_at(start, variable)
   }
-}
 
-spec fn are_cleared(before: Draft, after: Draft, variables: [Variable]) -> Bool {
-  every variable: Variable {
-    after.source_of(variable)
-      == if variables.has(variable) { Source {} } else { before.source_of(variable) }
+  prove every variable: Variable { is_current(moved, variable) } by {
+    prove is_current(start, variable)
   }
-}
 
-// Only the relations from `done` on in the order are yet to be recorded.
-spec fn is_renewed(draft: Draft, order: [Relation], done: Int) -> Bool {
-  opaque
-  is_matched(draft)
-    and (every relation: Relation {
-      graph.has_from(order, done, relation) or is_recorded(draft, relation)
-    })
-    and every variable: Variable { is_current(draft, variable) }
-}
-
-proof fn clearing(start: Draft, cleared: Draft, touched: [Variable], order: [Relation]) {
-  require is_sound_but_for(start, touched),
-    is_complete(start, touched, order),
-    are_cleared(start, cleared, touched)
-  require cleared.has_relations_of(start), cleared.has_outputs_of(start)
-  claim is_renewed(cleared, order, 0)
-
-  prove is_matched(start)
-  prove every relation: Relation {
-    if not order.has(relation) { is_recorded(cleared, relation) }
-  } by {
-    if not order.has(relation) {
-      prove not touches(start, relation, touched)
-      soundness.stays_recorded(start, cleared, relation)
+  prove every relation: Relation { is_recorded(moved, relation) } by {
+    if not is_moved(moves, relation) and start.output_of(relation) is some(output) {
+      prove moved.source_of(output) == marked.source_of(output)
+      if not marked.is_stale(output) { soundness.stays_recorded(start, moved, relation) }
     }
   }
 }
 
-proof fn renewing(
-  start: Draft,
-  before: Draft,
-  after: Draft,
-  touched: [Variable],
-  order: [Relation],
-  done: Int,
-  output: Variable,
-) {
-  require 0 <= done < order.size,
-    is_complete(start, touched, order),
-    is_in_order(start, order),
-    is_renewed(before, order, done)
-  require before.has_relations_of(start),
-    before.has_outputs_of(start),
-    after.has_relations_of(start),
-    after.has_outputs_of(start)
-  require start.output_of(order[done]) == output, after.source_of(output).writer == order[done]
-  require is_walkabout(before, order[done], output, after.source_of(output).walkabout)
+proof fn renewing(before: Draft, after: Draft, writer: Relation, output: Variable) {
+  require is_sound(before), after.has_relations_of(before), after.has_outputs_of(before)
+  require before.source_of(output) == Source { writer, walkabout: :stale }
+  require after.source_of(output).writer == writer, not after.is_stale(output)
+  require is_walkabout(before, writer, output, after.source_of(output).walkabout)
   require every other: Variable {
     other == output or after.source_of(other) == before.source_of(other)
   }
 
-  claim is_renewed(after, order, done + 1)
+  require every other: Variable {
+    if other != output and before.involves(writer, other) { not before.is_stale(other) }
+  }
 
-  writer = order[done]
+  claim is_sound(after)
+
+  soundness.sound_at(before, output)
   prove is_matched(before)
   prove is_matched(after)
   prove is_recorded(after, writer)
-  prove every relation: Relation {
-    if relation != writer and not graph.has_from(order, done + 1, relation) {
-      is_recorded(after, relation)
-    }
-  } by {
-    if relation != writer and not graph.has_from(order, done + 1, relation) {
-      soundness.stays_recorded(before, after, relation)
+  prove every relation: Relation { is_recorded(after, relation) } by {
+    if relation != writer and before.output_of(relation) is some(other) {
+      prove is_recorded(before, relation)
+      if not before.is_stale(other) { soundness.stays_recorded(before, after, relation) }
     }
   }
 }

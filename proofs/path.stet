@@ -5,7 +5,9 @@ part of planner
 // Whether a move takes a variable of just this price, or gives up a relation of just this rank.
 spec fn costs(draft: Draft, move: Move, price: Int) -> Bool {
   if move.output is some(output) {
-    draft.can_compute(move.relation, output) and price_of(draft, output) == price
+    draft.can_compute(move.relation, output)
+      and not draft.is_stale(output)
+      and price_of(draft, output) == price
   } else {
     draft.rank(move.relation) == price
   }

@@ -43,12 +43,27 @@ pub spec fn is_walkabout(
       })
 }
 
-// If the relation is enforced, its output's source names it, and has the right walkabout strength.
+pub spec fn is_renewed(draft: Draft, writer: Relation, output: Variable) -> Bool {
+  is_walkabout(draft, writer, output, draft.source_of(output).walkabout)
+    and every variable: Variable {
+      if draft.involves(writer, variable) { not draft.is_stale(variable) }
+    }
+}
+
+// Whether the relation's outputs have walkabout strengths that can be trusted.
+pub spec fn is_priced(draft: Draft, relation: Relation) -> Bool {
+  every output: Variable {
+    if draft.can_compute(relation, output) { not draft.is_stale(output) }
+  }
+}
+
+// If the relation is enforced, its output's source names it. Unless that's stale, it has the right
+// walkabout strength, and none of the relation's inputs is stale.
 pub spec fn is_recorded(draft: Draft, relation: Relation) -> Bool {
   opaque
   if draft.output_of(relation) is some(output) {
     draft.source_of(output).writer == relation
-      and is_walkabout(draft, relation, output, draft.source_of(output).walkabout)
+      and (draft.is_stale(output) or is_renewed(draft, relation, output))
   } else {
     true
   }
@@ -114,6 +129,14 @@ pub spec fn keeps_decisions(before: Draft, after: Draft) -> Bool {
   every relation: Relation {
     if before.has(relation) and is_decided(before, relation) { is_decided(after, relation) }
   }
+}
+
+// Whether two drafts differ only in which walkabout strengths are stale.
+pub spec fn is_same_plan(before: Draft, after: Draft) -> Bool {
+  is_sound(after)
+    and after.has_relations_of(before)
+    and after.has_outputs_of(before)
+    and keeps_decisions(before, after)
 }
 
 // Whether each relation is enforced, or may wait, or is one of these that are yet to be tried.
@@ -272,6 +295,30 @@ pub proof fn stays_outranked(before: Draft, after: Draft) {
   }
 }
 
+// Whether a relation may wait doesn't depend on which walkabout strengths are stale.
+pub proof fn stays_decided(before: Draft, after: Draft) {
+  require is_sound(before),
+    is_sound(after),
+    after.has_constraints_of(before),
+    after.has_outputs_of(before)
+  claim keeps_decisions(before, after)
+
+  prove every variable: Variable {
+    after.source_of(variable).writer == before.source_of(variable).writer
+  } by {
+    sound_at(before, variable)
+    sound_at(after, variable)
+    if before.source_of(variable).writer is some(writer) { sound_for(after, writer) }
+    if after.source_of(variable).writer is some(writer) { sound_for(before, writer) }
+  }
+
+  prove every relation: Relation {
+    every fence: Fence {
+      if fence.keeps_out(before, relation) { fence.keeps_out(after, relation) }
+    }
+  }
+}
+
 // New relations disturb nothing until they're tried.
 pub proof fn stays_settled(before: Draft, after: Draft, added: [Relation]) {
   require is_settled(before), enforce_alike(before, after)
@@ -317,7 +364,7 @@ pub proof fn sound_at(draft: Draft, variable: Variable) {
   claim if draft.source_of(variable).writer is some(writer) {
     draft.output_of(writer) == variable
       and draft.can_compute(writer, variable)
-      and is_walkabout(draft, writer, variable, draft.source_of(variable).walkabout)
+      and (draft.is_stale(variable) or is_renewed(draft, writer, variable))
   } else {
     price_of(draft, variable) == rank_of(none)
   }

@@ -27,6 +27,10 @@ pub spec fn Draft.source_of(self, variable: Variable) -> Source {
   if @graph.nodes.get(variable) is some(node) { node.source } else { Source {} }
 }
 
+pub spec fn Draft.is_stale(self, variable: Variable) -> Bool {
+  @source_of(variable).walkabout is :stale
+}
+
 pub spec fn Draft.has(self, relation: Relation) -> Bool { @constraint_of(relation) is not none }
 
 pub spec fn Draft.enforces(self, relation: Relation) -> Bool { @output_of(relation) is not none }

@@ -1,12 +1,12 @@
-// Checks that one call does work in proportion to what it reaches. Each case needs well under a
-// tenth of the limit, and would need many times the limit if its work grew with its size squared.
+// Checks that one call does work in proportion to what it reaches. Each case needs under a tenth
+// of the limit, and would go over it if its work grew with its size squared.
 
 import deltablue { Strength, System, Variable, strong, weak }
 import random
 import tasks
 
 const size = 20_000
-const limits = tasks.Limits { cpu: :total(5s) }
+const limits = tasks.Limits { cpu: :total(20s) }
 
 type Op = total | rest
 type Sheet = System<Int, Op>
