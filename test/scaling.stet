@@ -1,7 +1,7 @@
 // Checks that one call does work in proportion to what it reaches. Each case needs under a tenth
 // of the limit, and would go over it if its work grew with its size squared.
 
-import deltablue { Strength, System, Variable, strong, weak }
+import deltablue { Refusal, Strength, System, Variable, strong, weak }
 import random
 import tasks
 
@@ -18,14 +18,15 @@ fn evaluate(op: Op, inputs: [Int]) -> Int {
   }
 }
 
-// Returns a new variable that's the sum of these.
-fn add_sum(edit sheet: Sheet, parts: [Variable]) -> Variable {
+// Returns a new variable that's the sum of the parts and of what it reads.
+fn add_sum(edit sheet: Sheet, parts: [Variable], reads: [Variable] = []) -> Variable {
   total = sheet.add_variable("total", 0)
   sheet.add_relation(
     "sum",
     :required,
     [(total, Op.total)] + parts.map(part => (part, Op.rest)),
     evaluate,
+    reads,
   )
   total
 }
@@ -43,6 +44,31 @@ fn fill_in_a_column() -> Bool {
   for part in parts { sheet.add_stay(part, weak) }
   total = add_running_total(edit sheet, parts)
   sheet.set(parts.map(part => (part, 1)), strong, evaluate) and sheet.value(total) == size
+}
+
+// Says a second time what the total's copy is, and returns whether that's refused as a cycle.
+fn refuses_a_cycle(edit sheet: Sheet, total: Variable) -> Bool {
+  tip = add_sum(edit sheet, [total])
+  sheet.add_relation(
+    "again",
+    :required,
+    [(total, :total), (tip, :total)],
+    evaluate,
+  ) catch Refusal.cycle(ring) {
+    return ring.size == 2
+  }
+
+  false
+}
+
+// Each total only reads the one before it, and the first parts have the newest stays.
+fn refuse_a_cycle_below_a_column() -> Bool {
+  var sheet = Sheet.new()
+  parts = List.filled_by(size, _ => sheet.add_variable("part", 0))
+  for part in reverse parts { sheet.add_stay(part, weak) }
+  var total = parts[0]
+  for part in parts[1..] { total = add_sum(edit sheet, [part], reads: [total]) }
+  refuses_a_cycle(edit sheet, total)
 }
 
 type Order = forward | backward | shuffled
@@ -131,4 +157,5 @@ fn main() {
   }
 
   check("fill in a column that has a running total", fill_in_a_column)
+  check("refuse a cycle below a column", refuse_a_cycle_below_a_column)
 }
