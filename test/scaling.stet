@@ -31,44 +31,51 @@ fn add_sum(edit sheet: Sheet, parts: [Variable], reads: [Variable] = []) -> Vari
   total
 }
 
-// Adds up the parts one at a time, and returns the last total.
-fn add_running_total(edit sheet: Sheet, parts: [Variable]) -> Variable {
+// - at_once: one relation has all the parts.
+// - running: each total adds a part to the one before, and can change either.
+// - one_way: the same, but it only reads the one before.
+type Adding = at_once | running | one_way
+
+// Returns the total of all the parts.
+fn add_up(edit sheet: Sheet, parts: [Variable], adding: Adding) -> Variable {
+  if adding is :at_once { return add_sum(edit sheet, parts) }
   var total = parts[0]
-  for part in parts[1..] { total = add_sum(edit sheet, [total, part]) }
+  for part in parts[1..] {
+    total = if adding is :running {
+      add_sum(edit sheet, [total, part])
+    } else {
+      add_sum(edit sheet, [part], reads: [total])
+    }
+  }
+
   total
 }
 
-fn fill_in_a_column() -> Bool {
-  var sheet = Sheet.new()
+// Returns some parts, each with a stay, and their total.
+fn add_column(edit sheet: Sheet, adding: Adding, stay_order: Order) -> (List<Variable>, Variable) {
   parts = List.filled_by(size, _ => sheet.add_variable("part", 0))
-  for part in parts { sheet.add_stay(part, weak) }
-  total = add_running_total(edit sheet, parts)
+  for i in stay_order.indexes() { sheet.add_stay(parts[i], weak) }
+  total = add_up(edit sheet, parts, adding)
+  (parts, total)
+}
+
+fn fill_in_a_column(adding: Adding, stay_order: Order) -> Bool {
+  var sheet = Sheet.new()
+  (parts, total) = add_column(edit sheet, adding, stay_order)
   sheet.set(parts.map(part => (part, 1)), strong, evaluate) and sheet.value(total) == size
 }
 
-// Says a second time what the total's copy is, and returns whether that's refused as a cycle.
-fn refuses_a_cycle(edit sheet: Sheet, total: Variable) -> Bool {
+// Says twice that a variable equals the total. Giving up no stay would break that cycle.
+fn refuse_a_cycle_below_a_column(adding: Adding, stay_order: Order) -> Bool {
+  var sheet = Sheet.new()
+  (_, total) = add_column(edit sheet, adding, stay_order)
   tip = add_sum(edit sheet, [total])
-  sheet.add_relation(
-    "again",
-    :required,
-    [(total, :total), (tip, :total)],
-    evaluate,
-  ) catch Refusal.cycle(ring) {
+  methods = [(total, Op.total), (tip, Op.total)]
+  sheet.add_relation("again", :required, methods, evaluate) catch Refusal.cycle(ring) {
     return ring.size == 2
   }
 
   false
-}
-
-// Each total only reads the one before it, and the first parts have the newest stays.
-fn refuse_a_cycle_below_a_column() -> Bool {
-  var sheet = Sheet.new()
-  parts = List.filled_by(size, _ => sheet.add_variable("part", 0))
-  for part in reverse parts { sheet.add_stay(part, weak) }
-  var total = parts[0]
-  for part in parts[1..] { total = add_sum(edit sheet, [part], reads: [total]) }
-  refuses_a_cycle(edit sheet, total)
 }
 
 type Order = forward | backward | shuffled
@@ -76,8 +83,7 @@ type Field = left | right | edges
 
 // A row of boxes, whose right edges are all added up.
 data Scene {
-  // Otherwise one relation has them all.
-  has_running_total: Bool,
+  adding: Adding,
   // Otherwise the stays are all of one level.
   has_level_per_box: Bool,
   stay_order: Order,
@@ -89,7 +95,7 @@ data Scene {
 fn Scene.draw(edit rng: random.Rng) -> Scene {
   choices: List<List<Field>> = [[:left], [:right], [:edges], [:left, :right]]
   Scene {
-    has_running_total: rng.below(2) == 0,
+    adding: Adding.all[rng.below(3)],
     has_level_per_box: rng.below(2) == 0,
     stay_order: Order.all[rng.below(3)],
     edit_order: Order.all[rng.below(3)],
@@ -120,12 +126,7 @@ fn Scene.edit_every_box(self) -> Bool {
 
   rights = List.filled_by(size, i => add_sum(edit sheet, [lefts[i], widths[i]]))
   edges = List.filled_by(size, i => add_sum(edit sheet, [lefts[i], rights[i]]))
-  total = if @has_running_total {
-    add_running_total(edit sheet, rights)
-  } else {
-    add_sum(edit sheet, rights)
-  }
-
+  total = add_up(edit sheet, rights, @adding)
   edited = @edit_order.indexes().flat_map(i => @fields.map(field => match field {
     :left => lefts[i]
     :right => rights[i]
@@ -150,12 +151,17 @@ fn check<E: Copy>(case: Str, run: concurrent fn() -> Bool fails E) {
 }
 
 fn main() {
+  for adding in Adding.all {
+    for order in Order.all {
+      column = "a column that's added {adding}, with its stays {order}"
+      check("fill in {column}", () => fill_in_a_column(adding, order))
+      check("refuse a cycle below {column}", () => refuse_a_cycle_below_a_column(adding, order))
+    }
+  }
+
   var rng = random.new(0)
   for _ in 0..16 {
     scene = Scene.draw(edit rng)
     check("edit every box of {scene}", () => scene.edit_every_box())
   }
-
-  check("fill in a column that has a running total", fill_in_a_column)
-  check("refuse a cycle below a column", refuse_a_cycle_below_a_column)
 }
