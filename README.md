@@ -67,7 +67,11 @@ A `Variable`, a `Relation` and an `Edit` are handles, which can be compared and 
 To undo a change that succeeded, keep a `copy` of the system. A handle is for the system that made it and for later copies of that system, and its use with any other isn't detected. NOTES.md has the rules for ties.
 
 ## Speed
-An update takes about 7 ns for each method that it runs, plus the method's own time. Other calls take about 1 µs for each relation that they reach, which are those downstream of the change and one path upstream, or all of those upstream if that path ends in a cycle. An edit of many variables doesn't pay again for what's downstream of them all. But build a long chain from its source and take it apart from its far end, since the other way round each call visits all of it. test/large.stet prints these times, and has been run with a million relations.
+An update takes about 7 ns for each method that it runs, plus the method's own time. Other calls take about 1 µs for each relation that they reach, which are those downstream of the change and one path upstream, or all of those upstream if that path ends in a cycle. A relation with many variables costs in proportion to them. An edit of many variables doesn't pay again for what's downstream of them all. test/large.stet prints these times, and has been run with a million relations.
+
+Two things take time in their number squared, which is some 10 s for 8,000:
+- **Many calls that each reach everything.** So add stays before the relations that use their variables, build a long chain from its source, and take it apart from its far end.
+- **Many variables or waiting preferences that all lead into the same cycle,** in one edit or one removal. Each is tried in turn.
 
 ## What's proved, and what's tested
 These are proved, after any series of calls on a system of any size:

@@ -56,7 +56,7 @@ fn enforce(edit draft: Draft, relation: Relation) fails Obstacle {
   path = moves_to_take(draft, relation, output)
   make_moves(edit draft, path) catch Cycle { relations } {
     proof soundness.stays_decided(old draft, draft)
-    moves = untangle.find_moves(draft, relation, price)
+    moves = untangle.find_moves(draft, relation, price, rivals(draft, relation))
       else fail :cycle([relation] + relations.filter(other => other != relation))
 
     prove is_exchange(old draft, moves, relation, rank_of(price))
@@ -712,7 +712,8 @@ fn cycle_from(draft: Draft, variable: Variable, entered: [Variable]) -> Cycle {
 }
 
 // Returns a relation and all those that it could take a variable from, directly or by way of each
-// other, oldest first. Without any one of them, the rest would each have a variable to compute.
+// other, oldest first. If none could compute a free variable, then without any one of them, the
+// rest would each have a variable to compute.
 fn rivals(draft: Draft, relation: Relation) -> List<Relation> {
   var found = Set.of([relation]), unvisited: List<Relation> = [relation]
   while unvisited.pop() is some(rival) {

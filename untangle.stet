@@ -13,8 +13,14 @@ import ./proofs/soundness { are_possible, is_exchange, is_moved, is_sound }
 import ./strength { Strength, rank_of }
 
 // Returns moves that enforce a relation with no cycle, if there are any. If `price` is a strength,
-// they give up one relation of just that strength.
-pub fn find_moves(draft: Draft, relation: Relation, price: Strength?) -> List<Move>? {
+// they give up one relation of just that strength: the last of the `rivals` that will do. Giving up
+// any other would leave no variable that the relation could reach.
+pub fn find_moves(
+  draft: Draft,
+  relation: Relation,
+  price: Strength?,
+  rivals: [Relation],
+) -> List<Move>? {
   proved require is_sound(draft), draft.has(relation), draft.rank(relation) > rank_of(price)
   claim if result is some(moves) {
     are_possible(draft, moves) and is_exchange(draft, moves, relation, rank_of(price))
@@ -31,7 +37,7 @@ pub fn find_moves(draft: Draft, relation: Relation, price: Strength?) -> List<Mo
   }
 
   strength = try price
-  candidates = of_strength(draft, tangle.left, strength)
+  candidates = of_strength(draft, rivals, tangle.left, strength)
 
   // If giving up one relation sets another aside and isn't enough, giving up that other isn't
   // either.
@@ -61,18 +67,22 @@ pub fn find_moves(draft: Draft, relation: Relation, price: Strength?) -> List<Mo
   none
 }
 
-// Returns those of the relations that have this strength, oldest first.
-fn of_strength(draft: Draft, relations: Set<Relation>, strength: Strength) -> List<Relation> {
+// Returns those of the rivals that are left, and have this strength.
+fn of_strength(
+  draft: Draft,
+  rivals: [Relation],
+  left: Set<Relation>,
+  strength: Strength,
+) -> List<Relation> {
   claim every each in result {
-    relations.has(each) and (not draft.has(each) or draft.rank(each) == rank_of(strength))
+    left.has(each) and (not draft.has(each) or draft.rank(each) == rank_of(strength))
   }
 
   var found = List<Relation>()
-  for relation in relations {
-    if draft.constraint(relation).strength == strength { found.push(relation) }
+  for rival in rivals {
+    if left.has(rival) and draft.constraint(rival).strength == strength { found.push(rival) }
   }
 
-  found.sort()
   found
 }
 
