@@ -1,8 +1,12 @@
 # Notes
 
 ## Open questions
-- **Should a removal be refused for a cycle?** Removing a relation, or ending an edit, can bring back a preference that closes a cycle. The spec refuses any change that leads into a cycle, and never lets a preference be dropped without a stronger reason, so the removal is refused. The caller can remove one of the named relations first.
+- **Should a removal be refused for a cycle?** Removing a relation, or ending an edit, can bring back a preference that closes a cycle. The spec refuses any change that leads into a cycle, and never lets a preference be dropped without a stronger reason, so the removal is refused. The caller can remove one of the named relations first. So a weak stay that's added during a drag can keep the drag from ending. The alternative is to let that preference go on waiting.
 - **Do two required relations conflict if their values happen to agree?** The planner can't see what a label means, so it goes by which variables each relation could compute. Two required stays on one variable conflict, and `a = b` given twice is a cycle.
+- **Should a weak stay give way to avoid a cycle?** With `right = left + width`, `edges = left + right` and only a weak stay on `width`, even a required edit of `edges` is refused, since keeping the stay takes simultaneous equations. The alternative is to give the stay up, though nothing outranks it.
+- **Should an edit of several variables be refused if some plan exists?** It's planned a variable at a time. In that box, with `mark = left + edges`, a weak stay on `left` and a medium one on `width`, an edit of both `edges` and `mark` is refused as a cycle. Each leads to one by itself, though together they don't. The spec allows that, and avoiding it takes a search over which stays give way.
+- **Should `set` leave a variable alone if a relation would take it back?** It's given its value first, and a stay that gives way meanwhile keeps the result. With `total = x + y`, a weak "x is 5" and a stay on `y`, setting `total` to 100 and `x` to 10 gives 95 = 5 + 90, and returns false. The alternative is to treat `x` as outranked.
+- **Should a handle from another system be refused?** It isn't detected. After an undo by going back to a copy, the handle of an undone variable reads and writes the next one that's added. Detecting that needs a source of unique numbers, and the package uses no ports.
 
 ## Rules that must always hold
 1. After a call succeeds, all my required relations hold, and so does each preference that's reported as enforced, provided that my methods are correct.
@@ -11,6 +15,7 @@
 4. A refusal is real, and names the relations that cause it: required ones that can't all be enforced, or ones that would be computed from each other.
 5. An edit runs only the methods downstream of it, each once, and never by a plan that's out of date. While the system's relations and variables stay the same, it isn't planned again.
 6. A handle to something that I removed never reaches anything else.
+7. If `set` or `update` returns true, each of my variables has the value that I gave it.
 
 ## Other rules
 - A new preference or edit never displaces one of the same strength.
@@ -18,7 +23,7 @@
 - If nothing need give way, a new relation changes the free variable that's nearest, and of those, the one whose method is listed first. If that would make a cycle, it may change any other.
 - Of variables that are edited together and compete, the one that's listed first wins, unless it would make a cycle.
 - A preference that's outranked is accepted and waits. One that isn't outranked and would close a cycle is refused, as a required relation would be.
-- When one relation comes or goes, a cycle is reported only if it can't be avoided by other methods, or by another choice of the one equally strong preference that gives way or comes back. A stronger one is never given up to avoid it. An edit of several variables is planned a variable at a time, so it may be refused though some plan exists.
+- When one relation comes or goes, a cycle is reported only if it can't be avoided by other methods, or by another choice of the one equally strong preference that gives way or comes back. No other preference is given up to avoid it.
 - A cycle's list begins with the relation that the planner was trying to enforce. If a removal was refused, that's a waiting preference, which can always be removed, or a waiting edit.
 - A refused relation and an edit are named without a handle. A stay is named "stay on x", and an edit "edit of x".
 - A conflict, and a refusal to remove a variable that's in use, list their relations oldest first.

@@ -64,7 +64,7 @@ A call fails with a `Refusal`, or with whatever `evaluate` failed with, and then
 
 A `Variable`, a `Relation` and an `Edit` are handles, which can be compared and used as the keys of a Map or a Set.
 
-To undo a change that succeeded, keep a `copy` of the system. A handle is for the system that made it and for later copies of that system, and its use with any other isn't detected. NOTES.md has the rules for ties.
+To undo a change that succeeded, keep a `copy` of the system. A handle is for the system that made it and for later copies of that system, and its use with any other isn't detected. So when you go back to a copy, drop the handles that were made since, or they'll stand for whatever is added next. NOTES.md has the rules for ties.
 
 ## Speed
 An update takes about 7 ns for each method that it runs, plus the method's own time. Other calls take about 1 µs for each relation that they reach, which are those downstream of the change and one path upstream, or all of those upstream if that path ends in a cycle. A relation with many variables costs in proportion to them. An edit of many variables doesn't pay again for what's downstream of them all. test/large.stet prints these times, and has been run with a million relations.
@@ -75,7 +75,7 @@ Two things take time in their number squared, which is some 10 s for 8,000:
 
 ## What's proved, and what's tested
 These are proved, after any series of calls on a system of any size:
-- **Required relations hold.** Each is enforced, and no two relations compute the same variable. Each enforced relation with methods, required or not, has a method that would give its output just the value that it has. So it holds if your methods are correct.
+- **Required relations hold.** Each is enforced, and no two relations compute the same variable. Each enforced relation with methods, required or not, has a method that would give its variable just the value that it has. So it holds if your methods are correct.
 - **A preference is never given up for weaker ones.** If one is waiting, every way to enforce it would leave out an enforced relation that's at least as strong. Each time that the planner enforces a relation, it displaces at most one other, which is weaker.
 - **A plan runs each method after those that compute its inputs.** The planner's list for it has just the relations downstream, each once.
 - **A plan is reused.** An update replans only if a relation, a stay or an edit has come or gone, or a variable has gone, and it keeps the new plan. It never runs one that would leave an enforced relation broken.
@@ -93,8 +93,8 @@ Where the proofs stop:
 - They don't say that a fair call succeeds, or that `set` ever returns true.
 
 These are only tested, by examples and by random calls on six variables, which a model judges by trying every possible plan:
-- A call is refused only for a real reason, and a conflict or a cycle names the right relations. No cycle is ever accepted.
-- `set` returns false only for the reasons above. `update` stores the values that it's given, and says whether it did. A stay keeps its variable's value.
+- A call is refused only for a real reason, and a conflict or a cycle names the right relations. No cycle is ever accepted. But an edit of several variables may be refused for a cycle that another plan would avoid (NOTES.md).
+- `set` gives the values that an edit with one update would, and returns false only for the reasons above. `update` stores the values that it's given, and says whether it did. A stay keeps its variable's value.
 - An update runs no method but those on the planner's list, and `affected_by` and `determined_by` answer rightly.
 - The rules for ties, which are in NOTES.md. Some of those have only examples.
 

@@ -45,6 +45,15 @@ test "a preference that takes one variable back leaves the others as they were s
   expect values_of(sheet, v) == [100, 5, 95]
 }
 
+test "a stay that gave way keeps its new value when a preference takes a variable back" {
+  var (sheet, v) = sheet_of([0, 0, 0])
+  sheet.add_relation("five", weak, [(v[1], :constant(5))], evaluate)
+  sheet.add_stay(v[2], medium)
+  sum(edit sheet, "total", v[0], v[1], v[2])
+  expect not sheet.set([(v[0], 100), (v[1], 10)], strong, evaluate)
+  expect values_of(sheet, v) == [95, 5, 90]
+}
+
 test "a value that was set isn't recomputed through a method that rounds" {
   var (sheet, v) = sheet_of([0, 0])
   sheet.add_relation("half", :required, [(v[0], :divide), (v[1], :add)], halve_or_double)
