@@ -258,7 +258,6 @@ fn Plan.compute<Label: Owned + Copy, Value: Owned + Copy, E>(
   var results = @taken.map(index => given[index]), arguments = List<Value>(), operands_start = 0
   for done, step in @steps {
     invariant results.size == @taken.size + done and operands_start == @start_of(done)
-    invariant @begins_with_given(results, given)
     invariant every each in 0..done { @is_computed(values, results, each, evaluate) }
 
     arguments.clear()

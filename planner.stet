@@ -227,12 +227,8 @@ fn revive(
   }
 
   var blocked = List<(Relation, Obstacle)>()
-  for done, Waiting { relation, .. } in equals {
+  for Waiting { relation, .. } in equals {
     invariant is_revival(start, draft, revived, rank) and keeps_decisions(old draft, draft)
-    invariant every each in equals[..done] {
-      is_decided(draft, each.relation) or any pair in blocked { pair.0 == each.relation }
-    }
-
     invariant every pair in blocked { draft.has(pair.0) and draft.rank(pair.0) == rank }
 
     price_outputs(edit draft, relation)
@@ -253,7 +249,6 @@ fn revive(
 
   // One that leads to a cycle can go on waiting only if its equals have taken its room.
   for done, (relation, obstacle) in blocked {
-    invariant is_revival(start, draft, revived, rank) and keeps_decisions(old draft, draft)
     invariant every each in equals {
       is_decided(draft, each.relation)
         or any i in done..blocked.size { blocked[i].0 == each.relation }
@@ -501,10 +496,8 @@ fn moves_to_take(draft: Draft, relation: Relation, output: Variable) -> List<Mov
     // Each move costs just what the first did.
     invariant is_path(draft, moves, price_of(draft, output))
 
-    spec before = moves
     last = give_way(draft, loser, taken)
     moves.push(last)
-    proof extending(draft, before, last, price_of(draft, output))
   }
 
   proof arriving(draft, moves, price_of(draft, output))
@@ -584,9 +577,7 @@ fn set_writers(edit draft: Draft, moves: [Move], vacated: [Variable]) {
 
   for variable in vacated { draft.set_source(variable, Source {}) }
 
-  for done, move in moves {
-    invariant are_written(old draft, draft, moves[..done], vacated)
-
+  for move in moves {
     if move.output is some(output) {
       draft.set_source(output, Source { writer: move.relation, walkabout: :stale })
     }
@@ -662,9 +653,8 @@ fn renew_or_find_cycle(edit draft: Draft, variables: [Variable]) fails Cycle {
 
   var unvisited = variables.reversed(), entered = Set<Variable>()
   while unvisited.last() is some(variable) {
+    // Each step leaves the draft sound, so the search can stop at a cycle.
     invariant is_sound(draft)
-      and draft.has_relations_of(old draft)
-      and draft.has_outputs_of(old draft)
     invariant every each in variables { unvisited.has(each) or not draft.is_stale(each) }
 
     source = draft.source(variable)

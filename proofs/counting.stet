@@ -121,7 +121,6 @@ proof fn loser_is_outranked(before: Draft, after: Draft, winner: Relation, loser
   held = priced_from(before, rank)
   prices_hold(before, rank)
   still_held(before, after, winner, held, rank)
-  prove is_inside(before, loser, held, rank)
 }
 
 pub proof fn held_together(

@@ -116,17 +116,10 @@ proof fn moving(
   prove every variable: Variable {
     vacated.has(variable)
       == (start.source_of(variable).writer is some(writer) and is_moved(moves, writer))
-  } by {
-    soundness.sound_at(start, variable)
-  }
-
-  prove every variable: Variable { is_current(moved, variable) } by {
-    prove is_current(start, variable)
   }
 
   prove every relation: Relation { is_recorded(moved, relation) } by {
     if not is_moved(moves, relation) and start.output_of(relation) is some(output) {
-      prove moved.source_of(output) == marked.source_of(output)
       if not marked.is_stale(output) { soundness.stays_recorded(start, moved, relation) }
     }
   }
@@ -153,7 +146,6 @@ proof fn renewing(before: Draft, after: Draft, writer: Relation, output: Variabl
   prove is_recorded(after, writer)
   prove every relation: Relation { is_recorded(after, relation) } by {
     if relation != writer and before.output_of(relation) is some(other) {
-      prove is_recorded(before, relation)
       if not before.is_stale(other) { soundness.stays_recorded(before, after, relation) }
     }
   }

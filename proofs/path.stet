@@ -36,14 +36,6 @@ spec fn is_at_an_end(draft: Draft, moves: [Move]) -> Bool {
     and not (last.output is some(taken) and draft.source_of(taken).writer is not none)
 }
 
-proof fn extending(draft: Draft, moves: [Move], next: Move, price: Int) {
-  require is_path(draft, moves, price),
-    moves.size > 0,
-    displaces(draft, moves[moves.size - 1], next),
-    costs(draft, next, price)
-  claim is_path(draft, moves + [next], price)
-}
-
 // Each move decides the next, so a path that took a variable twice would never have ended.
 proof fn never_returns(draft: Draft, moves: [Move], price: Int, i: Int, j: Int) {
   require is_path(draft, moves, price), is_at_an_end(draft, moves), 0 <= i < j < moves.size
@@ -63,7 +55,6 @@ proof fn moves_are_apart(draft: Draft, moves: [Move], price: Int, i: Int, j: Int
   claim moves[i].output is not none and draft.enforces(moves[j].relation)
 
   never_returns(draft, moves, price, i, j)
-  prove displaces(draft, moves[i], moves[i + 1]) and displaces(draft, moves[j - 1], moves[j])
   if moves[j - 1].output is some(taken) { soundness.sound_at(draft, taken) }
   if i > 0 { prove displaces(draft, moves[i - 1], moves[i]) }
 }

@@ -136,8 +136,6 @@ proof fn joining(
   require are_aside(draft, whole, stuck, moves), are_aside(draft, stuck, left, more)
   require every move in moves { move.output is not none }
   claim are_aside(draft, whole, left, moves + more)
-
-  prove every move in more { stuck.has(move.relation) }
 }
 
 proof fn untangled(
