@@ -62,6 +62,19 @@ test "a refused removal first names the preference that leads into the cycle" {
   expect sheet.remove_relation(pin, evaluate) succeeds
 }
 
+test "a cycle doesn't name the relations that only feed it" {
+  var (sheet, v) = sheet_of([0, 0, 0, 0, 0])
+  drag = sheet.begin_edit([v[0], v[2]], strong)
+  next = offset(edit sheet, "next", v[1], v[0], 1)
+  offset(edit sheet, "far", v[3], v[2], 1)
+  offset(edit sheet, "near", v[4], v[3], 1)
+  back = sheet.add_relation("back", weak, [(v[0], :add)], evaluate, reads: [v[1], v[4]])
+  expect sheet.end_edit(drag, evaluate) fails Refusal.cycle([
+    named("back", back),
+    named("next", next),
+  ])
+}
+
 test "variables that are edited together can be listed in either order" {
   var (sheet, v) = box()
   sheet.add_stay(v[1], medium)
