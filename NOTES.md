@@ -1,21 +1,18 @@
 # Notes
 
 ## Open questions
-- **Should a removal be refused for a cycle?** Removing a relation, or ending an edit, can bring back a preference that closes a cycle. The spec refuses any change that leads into a cycle, and never lets a preference be dropped without a stronger reason, so the removal is refused. The caller can remove one of the named relations first. So a weak stay that's added during a drag can keep the drag from ending. The alternative is to let that preference go on waiting.
-- **Do two required relations conflict if their values happen to agree?** The planner can't see what a label means, so it goes by which variables each relation could compute. Two required stays on one variable conflict, and `a = b` given twice is a cycle.
-- **Should a weak stay give way to avoid a cycle?** With `right = left + width`, `edges = left + right` and only a weak stay on `width`, even a required edit of `edges` is refused, since keeping the stay takes simultaneous equations. The alternative is to give the stay up, though nothing outranks it.
-- **Should an edit of several variables be refused if some plan exists?** It's planned a variable at a time. In that box, with `mark = left + edges`, a weak stay on `left` and a medium one on `width`, an edit of both `edges` and `mark` is refused as a cycle. Each leads to one by itself, though together they don't. The spec allows that, and avoiding it takes a search over which stays give way.
-- **Should `set` leave a variable alone if a relation would take it back?** It's given its value first, and a stay that gives way meanwhile keeps the result. With `total = x + y`, a weak "x is 5" and a stay on `y`, setting `total` to 100 and `x` to 10 gives 95 = 5 + 90, and returns false. The alternative is to treat `x` as outranked.
-- **Should a handle from another system be refused?** It isn't detected. After an undo by going back to a copy, the handle of an undone variable reads and writes the next one that's added. Detecting that needs a source of unique numbers, and the package uses no ports.
+None.
 
 ## Rules that must always hold
 1. After a call succeeds, all my required relations hold, and so does each preference that's reported as enforced, provided that my methods are correct.
 2. A preference is never given up for weaker ones, however many there are.
 3. A call that fails changes nothing, whether it was refused or one of my methods failed.
 4. A refusal is real, and names the relations that cause it: required ones that can't all be enforced, or ones that would be computed from each other.
-5. An edit runs only the methods downstream of it, each once, and never by a plan that's out of date. While the system's relations and variables stay the same, it isn't planned again.
-6. A handle to something that I removed never reaches anything else.
+5. An edit runs only the methods downstream of it, each once, and never by a plan that's out of date. But if a preference comes back at the end of a `set`, that runs the methods downstream of it, so some may run again. While the system's relations and variables stay the same, it isn't planned again.
+6. A handle never reaches anything but the one thing that it was made for, whatever I remove, cancel, undo or redo. Only cancel, undo and redo bring back what was removed.
 7. If `set` or `update` returns true, each of my variables has the value that I gave it.
+8. After a cancel or an undo, the system is just as it was before the step, and after a redo, just as it was after it. Later calls answer as they would have then, apart from the history and which new handles they give.
+9. All of these hold inside steps, and after each cancel, undo and redo. Those three run no method, and are never refused for a conflict or a cycle.
 
 ## Other rules
 - A new preference or edit never displaces one of the same strength.
@@ -32,3 +29,13 @@
 - An edit that's outranked doesn't remember the values that it was given. Once it's enforced again, it holds what its variable has until the next update.
 - A relation that only changes direction isn't run again, so a method that rounds doesn't disturb a value that was just set.
 - A relation has at least one method, and lists each variable once, so it has at most one method for each.
+- A removal, or the end of an edit, is refused if it brings back a preference that closes a cycle. I can remove one of the named relations first. So a weak stay that's added during a drag can keep the drag from ending.
+- Required relations conflict by which variables they could compute, even if their values agree. Two required stays on one variable conflict, and `a = b` given twice is a cycle.
+- A stay that nothing outranks doesn't give way to avoid a cycle. With `right = left + width`, `edges = left + right` and only a weak stay on `width`, even a required edit of `edges` is refused.
+- An edit of several variables is planned a variable at a time, so it can be refused though a plan exists. In that box, with `mark = left + edges`, a weak stay on `left` and a medium one on `width`, an edit of both `edges` and `mark` is refused as a cycle.
+- `set` gives a variable its value even if a relation will take it back, and a stay that gives way meanwhile keeps the result. With `total = x + y`, a weak "x is 5" and a stay on `y`, setting `total` to 100 and `x` to 10 gives 95 = 5 + 90, and returns false.
+- A handle from another system isn't detected, and may reach anything. That includes one that a copy made after the two parted.
+- A step is remembered if it added, removed or wrote anything, even if that left the system as it was. Beginning an edit adds something, ending one removes something, and storing the value that a variable already has is a write.
+- An inner step's name is dropped when it's kept.
+- While a step is open, the steps to undo and redo are still named, and undo and redo are refused for the open step even if there's nothing to undo or redo.
+- The limit counts the steps that can be undone and those that can be redone, together. It doesn't count open steps, and setting it isn't a step.
