@@ -81,7 +81,7 @@ These are proved, after any series of calls on a system of any size:
 - **A plan is reused.** An update replans only if a relation, a stay or an edit has come or gone, or a variable has gone, and it keeps the new plan. It never runs one that would leave an enforced relation broken.
 - **If `set` returns true, each variable has the value that it was given.**
 - **A call that fails changes nothing.** Adding a stay or beginning an edit changes no value, and `set` changes nothing but values.
-- **A removed handle never reaches anything.** A removed variable, relation or edit never comes back, and any call that's given its handle fails. Until then a relation stays just as it was given. Its labels go with it, apart from the copies in an open edit's plan, which last until that's remade.
+- **A removed handle never reaches anything.** A removed variable, relation or edit never comes back, and any call that's given its handle fails. Until then a relation stays just as it was given. Its labels go with it.
 
 promises.stet states the planner's two promises, and deltablue.stet and proved.stet state the rest. The lemmas are in proofs/, and `stet prove` takes about four minutes from nothing.
 

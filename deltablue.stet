@@ -40,8 +40,11 @@ pub type System<Value: Owned + Copy, Label: Owned + Copy> {
   values: Map<Variable, Value> = Map(),
   // The labels of each relation that has methods, in the order of its variables.
   labels: Map<Relation, List<Label>> = Map(),
-  edits: Map<Edit, OpenEdit<Label>> = Map(),
+  edits: Map<Edit, OpenEdit> = Map(),
   edits_made: Int = 0,
+  // The edits' plans, which are all dropped by a change that could put one out of date. They're
+  // kept here and not by the caller, so that one can't be run on another copy of the system.
+  plans: Map<Edit, Plan<Label>> = Map(),
 }
   // A call that fails changes nothing.
   claim every pub method {
@@ -68,11 +71,7 @@ pub type System<Value: Owned + Copy, Label: Owned + Copy> {
   }
 
   // A plan that an update would reuse isn't out of date.
-  claim every _, open in @edits {
-    open.planned_at_version <= @graph.version
-      and (open.planned_at_version < @graph.version
-        or open.plan.is_fresh(@graph.draft(), @values, @labels))
-  }
+  claim every _, plan in @plans { plan.is_fresh(@graph.draft(), @values, @labels) }
 
   // A plan stays in use until a relation or an edit comes or goes, or a variable goes.
   claim every pub method except [
@@ -135,22 +134,16 @@ pub spec fn System.has_removed_relation(self, relation: Relation) -> Bool {
   @graph.has_numbered(relation) and not @graph.draft().has(relation)
 }
 
-pub spec fn System.has_plan_for(self, handle: Edit) -> Bool {
-  @edits.get(handle) is some(open) and open.planned_at_version == @graph.version
-}
+pub spec fn System.has_plan_for(self, handle: Edit) -> Bool { @plans.has(handle) }
 
 pub spec fn System.has_ended(self, handle: Edit) -> Bool {
   handle.number < @edits_made and not @edits.has(handle)
 }
 
-// The plan is kept here and not by the caller, so that it can't be run on another copy of the
-// system.
-type OpenEdit<Label: Owned + Copy> {
+type OpenEdit {
   inputs: List<Relation>,
   // These get their places back when the edit ends, so that it can end the way that it began.
   displaced: Set<Relation>,
-  plan: Plan<Label>,
-  planned_at_version: Int,
 }
 
 pub fn System.new() -> System<Value, Label> { System { graph: Graph.new() } }
@@ -180,6 +173,7 @@ pub fn System.remove_variable(edit self, variable: Variable) -> ignorable Value 
   }
 
   @graph.remove_variable(variable)
+  @plans = Map()  // Another variable's value moves into the gap.
   proof soundness.sound_at((old @graph).draft(), variable)
   proof soundness.shown_settled((old @graph).draft(), @graph.draft())
   @values.swap_remove(variable) else panic("each variable in the graph has a value")
@@ -243,6 +237,7 @@ pub fn System.add_relation<Value: Owned + Copy, Label: Owned + Copy, E>(
   changes = draft.finish()
   plan.run(edit @values, [], evaluate)
   @graph.commit(changes)
+  @plans = Map()
   proof soundness.shown_settled(planned, @graph.draft())
   @labels[added] = labels
   proof plans.changing(
@@ -284,6 +279,7 @@ pub fn System.add_stay(edit self, variable: Variable, strength: Strength) -> ign
   spec planned = draft
   changes = draft.finish()
   @graph.commit(changes)
+  @plans = Map()
   proof soundness.shown_settled(planned, @graph.draft())
   stay
 }
@@ -370,7 +366,9 @@ pub fn System.begin_edit(edit self, variables: [Variable], strength: Strength) -
 
   handle = Edit { number: @edits_made }
   @edits_made += 1
-  @edits[handle] = OpenEdit { inputs, displaced, plan, planned_at_version: @graph.version }
+  @edits[handle] = OpenEdit { inputs, displaced }
+  @plans = Map()
+  @plans[handle] = plan
   handle
 }
 
@@ -393,19 +391,18 @@ pub fn System.update<Value: Owned + Copy, Label: Owned + Copy, E>(
 
   open = @edits.get(handle) else fail Refusal.unknown_edit
   if values.size != open.inputs.size { fail Refusal.wrong_value_count }
-  if open.planned_at_version == @graph.version {
-    open.plan.run(edit @values, values, evaluate)
-    proof plans.rerunning(open.plan, @graph.draft(), old @values, @values, @labels, evaluate)
+  if @plans.get(handle) is some(plan) {
+    plan.run(edit @values, values, evaluate)
+    proof plans.rerunning(plan, @graph.draft(), old @values, @values, @labels, evaluate)
   } else {
     plan = @plan_inputs(@graph.draft(), open.inputs)
     plan.run(edit @values, values, evaluate)
     proof plans.rerunning(plan, @graph.draft(), old @values, @values, @labels, evaluate)
-    @edits[handle].plan = plan
-    @edits[handle].planned_at_version = @graph.version
+    @plans[handle] = plan
   }
 
   proof plans_stay_fresh(old self, @graph, @values)
-  @edits[handle].plan.taken_count() == values.size
+  @plans[handle].taken_count() == values.size
 }
 
 // Returns the variables that an update would write, each after those that it's computed from.
@@ -414,7 +411,7 @@ pub fn System.affected_by(self, handle: Edit) -> List<Variable> fails Refusal {
   claim if @has_ended(handle) { fails }
 
   open = @edits.get(handle) else fail :unknown_edit
-  if open.planned_at_version == @graph.version { return open.plan.variables() }
+  if @plans.get(handle) is some(plan) { return plan.variables() }
   @plan_inputs(@graph.draft(), open.inputs).variables()
 }
 
@@ -514,6 +511,7 @@ fn System.remove_all<Value: Owned + Copy, Label: Owned + Copy, E>(
   changes = draft.finish()
   plan.run(edit @values, [], evaluate)
   @graph.commit(changes)
+  @plans = Map()
   proof soundness.shown_settled(planned, @graph.draft())
   forget(edit @labels, relations)
   proof plans.changing(

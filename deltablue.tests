@@ -52,3 +52,9 @@ test "nothing is kept of what's removed" {
   system = scene.system
   expect system.values.is_empty() and system.labels.is_empty() and system.edits.is_empty()
 }
+
+test "an open edit keeps no label of a relation that's removed" {
+  var scene = Scene.new()
+  scene.system.remove_relation(scene.link, add_label)
+  expect scene.system.labels.is_empty() and scene.system.plans.is_empty()
+}

@@ -61,8 +61,6 @@ pub type Graph {
   edges: Map<Relation, Edge> = Map(),
   variables_made: Int = 0,
   relations_made: Int = 0,
-  // This goes up with each change that could put a plan out of date.
-  pub readonly version: Int = 0,
 }
   claim every variable, _ in @nodes { variable.number < @variables_made }
   claim every relation, _ in @edges { relation.number < @relations_made }
@@ -96,7 +94,6 @@ pub fn Graph.remove_variable(edit self, variable: Variable) {
   }
 
   @nodes.swap_remove(variable)
-  @version += 1  // Another variable's value moves into the gap.
 }
 
 // Returns the relations that have this variable, oldest first.
@@ -119,7 +116,7 @@ pub fn Graph.commit(edit self, take changes: Changes) {
   proved require changes.fit(self)
   claim @draft().shows_same_as((old self).under(changes))
   claim every variable: Variable { @nodes.has(variable) == (old @nodes).has(variable) }
-  claim @version > old @version and @follows(old self)
+  claim @follows(old self)
   claim every relation: Relation {
     if @draft().has(relation) and not (old self).draft().has(relation) {
       not (old self).has_numbered(relation)
@@ -127,7 +124,6 @@ pub fn Graph.commit(edit self, take changes: Changes) {
   }
 
   Changes { added, added_to, removed, outputs, sources } = take changes
-  @version += 1
   @relations_made += added.size
   add_edges(edit @edges, added)
   list_relations(edit @nodes, added_to)

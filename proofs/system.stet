@@ -33,25 +33,17 @@ proof fn plans_stay_fresh<Value: Owned + Copy, Label: Owned + Copy>(
 ) {
   require graph.draft().shows_same_as(earlier.graph.draft()),
     plans.keeps_positions(earlier.values, values)
-  claim every _, open in earlier.edits {
-    open.planned_at_version < earlier.graph.version
-      or open.plan.is_fresh(graph.draft(), values, earlier.labels)
-  }
+  claim every _, plan in earlier.plans { plan.is_fresh(graph.draft(), values, earlier.labels) }
 
-  prove every _, open in earlier.edits {
-    open.planned_at_version < earlier.graph.version
-      or open.plan.is_fresh(graph.draft(), values, earlier.labels)
-  } by {
-    if open.planned_at_version == earlier.graph.version {
-      plans.stays_fresh(
-        open.plan,
-        earlier.graph.draft(),
-        graph.draft(),
-        earlier.values,
-        values,
-        earlier.labels,
-      )
-    }
+  prove every _, plan in earlier.plans { plan.is_fresh(graph.draft(), values, earlier.labels) } by {
+    plans.stays_fresh(
+      plan,
+      earlier.graph.draft(),
+      graph.draft(),
+      earlier.values,
+      values,
+      earlier.labels,
+    )
   }
 }
 
