@@ -4,8 +4,9 @@
 // A change is worked out on a Draft, which lies over the Graph and only reads it. So a change
 // that's refused has nothing to roll back: its Draft is dropped.
 
-part proofs/view
+part graph_patch, proofs/view
 
+import ./patch { Entry, MapPatch }
 import ./strength { Strength, rank_of }
 
 // Handles are numbered in the order they're made, and no number is used twice.
