@@ -10,7 +10,9 @@ pub module
 part proofs/system
 
 import ./proofs/flow
-import ./graph { Constraint, Draft, Graph }
+import ./graph { Constraint, Draft, Graph, GraphPatch }
+import ./history { History, Patch }
+import ./patch { before_removing, before_writing }
 import ./plan as plans { Plan, is_running, labels_of }
 import ./planner
 import ./promises
@@ -45,6 +47,7 @@ pub type System<Value: Owned + Copy, Label: Owned + Copy> {
   // The edits' plans, which are all dropped by a change that could put one out of date. They're
   // kept here and not by the caller, so that one can't be run on another copy of the system.
   plans: Map<Edit, Plan<Label>> = Map(),
+  history: History<Value, Label>,
 }
   // A call that fails changes nothing.
   claim every pub method {
@@ -81,6 +84,7 @@ pub type System<Value: Owned + Copy, Label: Owned + Copy> {
     remove_relation,
     begin_edit,
     end_edit,
+    cancel_step,
   ] {
     every handle: Edit {
       if (old self).has_plan_for(handle) { @has_plan_for(handle) }
@@ -88,20 +92,20 @@ pub type System<Value: Owned + Copy, Label: Owned + Copy> {
   }
 
   // A relation stays just as it was given, until it's removed.
-  claim every pub method except [remove_relation, end_edit] { @has_kept(old self, []) }
+  claim every pub method except [remove_relation, end_edit, cancel_step] { @has_kept(old self, []) }
 
-  // A variable, a relation or an edit that has been removed never comes back.
-  claim every pub method {
+  // A variable, a relation or an edit that has been removed comes back only with its step.
+  claim every pub method except [cancel_step] {
     every variable: Variable {
       if (old self).has_removed(variable) { @has_removed(variable) }
     }
   }
-  claim every pub method {
+  claim every pub method except [cancel_step] {
     every relation: Relation {
       if (old self).has_removed_relation(relation) { @has_removed_relation(relation) }
     }
   }
-  claim every pub method {
+  claim every pub method except [cancel_step] {
     every handle: Edit {
       if (old self).has_ended(handle) { @has_ended(handle) }
     }
@@ -140,13 +144,15 @@ pub spec fn System.has_ended(self, handle: Edit) -> Bool {
   handle.number < @edits_made and not @edits.has(handle)
 }
 
-type OpenEdit {
+internal type OpenEdit {
   inputs: List<Relation>,
   // These get their places back when the edit ends, so that it can end the way that it began.
   displaced: Set<Relation>,
 }
 
-pub fn System.new() -> System<Value, Label> { System { graph: Graph.new() } }
+pub fn System.new() -> System<Value, Label> {
+  System { graph: Graph.new(), history: History.new() }
+}
 
 // The name is only for messages, and needn't be unique.
 pub fn System.add_variable(edit self, name: Str, take value: Value) -> Variable {
@@ -155,8 +161,14 @@ pub fn System.add_variable(edit self, name: Str, take value: Value) -> Variable 
 
   variable = @graph.add_variable(name)
   proof soundness.shown_settled((old @graph).draft(), @graph.draft())
+  undo = @history.prepare(() => Patch {
+    graph: GraphPatch.without(variable),
+    values: before_writing(@values, [variable]),
+  })
+
   @values[variable] = value
   proof plans_stay_fresh(old self, @graph, @values)
+  @history.record(undo)
   variable
 }
 
@@ -172,11 +184,18 @@ pub fn System.remove_variable(edit self, variable: Variable) -> ignorable Value 
     fail :in_use(users.map(user => refusal.describe(user, @graph, @graph.draft())))
   }
 
+  undo = @history.prepare(() => Patch {
+    graph: @graph.before_removing(variable),
+    values: before_removing(@values, [variable]),
+  })
+
   @graph.remove_variable(variable)
   @plans = Map()  // Another variable's value moves into the gap.
   proof soundness.sound_at((old @graph).draft(), variable)
   proof soundness.shown_settled((old @graph).draft(), @graph.draft())
-  @values.swap_remove(variable) else panic("each variable in the graph has a value")
+  value = @values.swap_remove(variable) else panic("each variable in the graph has a value")
+  @history.record(undo)
+  value
 }
 
 pub fn System.value(self, variable: Variable) -> read Value fails Refusal {
@@ -235,6 +254,12 @@ pub fn System.add_relation<Value: Owned + Copy, Label: Owned + Copy, E>(
   spec new_labels = labels
   spec planned = draft
   changes = draft.finish()
+  undo = @history.prepare(() => Patch {
+    graph: @graph.before_commit(changes),
+    values: before_writing(@values, plan.variables()),
+    labels: before_writing(@labels, [added]),
+  })
+
   plan.run(edit @values, [], evaluate)
   @graph.commit(changes)
   @plans = Map()
@@ -252,6 +277,7 @@ pub fn System.add_relation<Value: Owned + Copy, Label: Owned + Copy, E>(
     @labels,
     evaluate,
   )
+  @history.record(undo)
   added
 }
 
@@ -278,9 +304,11 @@ pub fn System.add_stay(edit self, variable: Variable, strength: Strength) -> ign
   @enforce(edit draft, [stay])
   spec planned = draft
   changes = draft.finish()
+  undo = @history.prepare(() => Patch { graph: @graph.before_commit(changes) })
   @graph.commit(changes)
   @plans = Map()
   proof soundness.shown_settled(planned, @graph.draft())
+  @history.record(undo)
   stay
 }
 
@@ -297,7 +325,7 @@ pub fn System.remove_relation<Value: Owned + Copy, Label: Owned + Copy, E>(
   claim if (old self).has_removed_relation(relation) { fails }
 
   @check_relation(relation)
-  @remove_all([relation], Set(), evaluate)
+  @remove_all([relation], Set(), [], evaluate)
 }
 
 // Edits some variables once, at the given strength, and recomputes what's downstream of them.
@@ -318,7 +346,7 @@ pub fn System.set<Value: Owned + Copy, Label: Owned + Copy, E>(
 
   claim if (old self).holds_by(evaluate) { @holds_by(evaluate) }
   claim if assignments.any(assignment => (old self).has_removed(assignment.0)) { fails }
-  claim identical(self, System { ..old self, values: @values })
+  claim identical(self, System { ..old self, values: @values, history: @history })
 
   variables = assignments.map(assignment => assignment.0)
   var draft = @graph.draft()
@@ -333,9 +361,11 @@ pub fn System.set<Value: Owned + Copy, Label: Owned + Copy, E>(
   }
 
   prove plan.is_fresh(@graph.draft(), @values, @labels)
+  undo = @before_running(plan)
   plan.run(edit @values, assignments.map(assignment => assignment.1), evaluate)
   proof plans.rerunning(plan, @graph.draft(), old @values, @values, @labels, evaluate)
   proof plans_stay_fresh(old self, @graph, @values)
+  @history.record(undo)
   plan.stores_all(variables)
 }
 
@@ -360,15 +390,21 @@ pub fn System.begin_edit(edit self, variables: [Variable], strength: Strength) -
   displaced = Set.of(draft.displaced())
   spec planned = draft
   changes = draft.finish()
+  handle = Edit { number: @edits_made }
+  undo = @history.prepare(() => Patch {
+    graph: @graph.before_commit(changes),
+    edits: before_writing(@edits, [handle]),
+  })
+
   @graph.commit(changes)
   proof soundness.shown_settled(planned, @graph.draft())
   proof plans.stays_fresh(plan, planned, @graph.draft(), @values, @values, @labels)
 
-  handle = Edit { number: @edits_made }
   @edits_made += 1
   @edits[handle] = OpenEdit { inputs, displaced }
   @plans = Map()
   @plans[handle] = plan
+  @history.record(undo)
   handle
 }
 
@@ -392,12 +428,16 @@ pub fn System.update<Value: Owned + Copy, Label: Owned + Copy, E>(
   open = @edits.get(handle) else fail Refusal.unknown_edit
   if values.size != open.inputs.size { fail Refusal.wrong_value_count }
   if @plans.get(handle) is some(plan) {
+    undo = @before_running(plan)
     plan.run(edit @values, values, evaluate)
     proof plans.rerunning(plan, @graph.draft(), old @values, @values, @labels, evaluate)
+    @history.record(undo)
   } else {
     plan = @plan_inputs(@graph.draft(), open.inputs)
+    undo = @before_running(plan)
     plan.run(edit @values, values, evaluate)
     proof plans.rerunning(plan, @graph.draft(), old @values, @values, @labels, evaluate)
+    @history.record(undo)
     @plans[handle] = plan
   }
 
@@ -427,8 +467,7 @@ pub fn System.end_edit<Value: Owned + Copy, Label: Owned + Copy, E>(
   claim if (old self).has_ended(handle) { fails }
 
   open = @edits.get(handle) else fail Refusal.unknown_edit
-  @remove_all(open.inputs, open.displaced, evaluate)
-  @edits.swap_remove(handle)
+  @remove_all(open.inputs, open.displaced, [handle], evaluate)
 }
 
 // A required relation always is. A preference that isn't may hold all the same, by chance.
@@ -447,6 +486,28 @@ pub fn System.determined_by(self, variable: Variable) -> Involved? fails Refusal
   @check_variables([variable])
   draft = @graph.draft()
   refusal.describe(try draft.source(variable).writer, @graph, draft)
+}
+
+// Opens a step, inside any that's open. The calls that follow act at once, and can be taken back
+// together. The name is for a menu.
+pub fn System.begin_step(edit self, name: Str) { @history.begin(name) }
+
+// Closes the innermost step, which becomes part of the one around it.
+//
+// Returns the variables to redraw: those that now exist, and that the step added, removed, stored a
+// value in or computed. Each is there once, oldest first.
+pub fn System.keep_step(edit self) -> ignorable List<Variable> fails Refusal { @history.keep() }
+
+// Closes the innermost step and takes it back. Returns the variables to redraw.
+pub fn System.cancel_step(edit self) -> ignorable List<Variable> fails Refusal {
+  var undo = @history.cancel()
+  if not undo.spares_plans() { @plans = Map() }
+  undo.exchange(edit @graph, edit @values, edit @labels, edit @edits)
+  undo.variables()
+}
+
+fn System.before_running(self, plan: Plan<Label>) -> Patch<Value, Label>? {
+  @history.prepare(() => Patch { values: before_writing(@values, plan.variables()) })
 }
 
 fn System.name_of(self, variable: Variable) -> Str fails Refusal {
@@ -481,16 +542,24 @@ fn System.enforce(self, edit draft: Draft, relations: [Relation]) fails Refusal 
   }
 }
 
+// Removes relations, and the edits that they stand for.
 fn System.remove_all<Value: Owned + Copy, Label: Owned + Copy, E>(
   edit self,
   relations: [Relation],
   favoured: Set<Relation>,
+  ended: [Edit],
   evaluate: fn(Label, [Value]) -> Value fails E,
 ) fails Refusal | E {
   claim @has_kept(old self, relations)
   claim if (old self).holds_by(evaluate) { @holds_by(evaluate) }
   claim if fails { identical(self, old self) }
-  claim identical(@edits, old @edits) and @edits_made == old @edits_made
+  claim @edits_made == old @edits_made and every handle: Edit {
+    identical(
+      @edits.get(handle),
+      if succeeds and ended.has(handle) { none } else { (old @edits).get(handle) },
+    )
+  }
+
   claim if succeeds {
     every relation: Relation {
       @graph.draft().constraint_of(relation)
@@ -509,11 +578,19 @@ fn System.remove_all<Value: Owned + Copy, Label: Owned + Copy, E>(
   @plan_revival(edit plan, draft, revived)
   spec planned = draft
   changes = draft.finish()
+  undo = @history.prepare(() => Patch {
+    graph: @graph.before_commit(changes),
+    values: before_writing(@values, plan.variables()),
+    labels: before_removing(@labels, relations),
+    edits: before_removing(@edits, ended),
+  })
+
   plan.run(edit @values, [], evaluate)
   @graph.commit(changes)
   @plans = Map()
   proof soundness.shown_settled(planned, @graph.draft())
   forget(edit @labels, relations)
+  forget(edit @edits, ended)
   proof plans.changing(
     plan,
     (old @graph).draft(),
@@ -526,17 +603,15 @@ fn System.remove_all<Value: Owned + Copy, Label: Owned + Copy, E>(
     @labels,
     evaluate,
   )
+  @history.record(undo)
 }
 
-fn forget<Label: Owned + Copy>(edit labels: Map<Relation, List<Label>>, relations: [Relation]) {
-  claim every relation: Relation {
-    identical(
-      labels.get(relation),
-      if relations.has(relation) { none } else { (old labels).get(relation) },
-    )
+fn forget<K: Key + Owned + Copy, V: Owned + Copy>(edit map: Map<K, V>, keys: [K]) {
+  claim every key: K {
+    identical(map.get(key), if keys.has(key) { none } else { (old map).get(key) })
   }
 
-  for relation in relations { labels.swap_remove(relation) }
+  for key in keys { map.swap_remove(key) }
 }
 
 fn System.add_inputs(

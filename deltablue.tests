@@ -58,3 +58,11 @@ test "an open edit keeps no label of a relation that's removed" {
   scene.system.remove_relation(scene.link, add_label)
   expect scene.system.labels.is_empty() and scene.system.plans.is_empty()
 }
+
+test "a drag reuses its plan in a step, and after a step that changed only values is cancelled" {
+  var scene = Scene.new()
+  scene.system.begin_step("drag")
+  expect not scene.update_replans() and not scene.update_replans()
+  scene.system.cancel_step()
+  expect not scene.update_replans()
+}

@@ -13,9 +13,8 @@ import ./strength { Strength, rank_of }
 pub type Variable { number: Int }
 pub type Relation { number: Int }
 
-Variable is Equal
-
-// A lower number means an older relation.
+// A lower number means an older one.
+Variable is Ordered
 Relation is Ordered
 
 // A stay has one variable, and "computes" it by leaving it alone. To the planner an input is the

@@ -15,6 +15,7 @@ pub data Involved { name: Text, relation: Relation? }
 // - repeated_variable: the variable with this name was listed twice.
 // - wrong_value_count: an update needs one value for each of the edit's variables.
 // - unknown_…: the handle is for something that the system doesn't have, or no longer has.
+// - no_open_step: there's no step to keep or cancel.
 pub type Refusal =
   | conflict(List<Involved>)
   | cycle(List<Involved>)
@@ -25,6 +26,7 @@ pub type Refusal =
   | unknown_variable
   | unknown_relation
   | unknown_edit
+  | no_open_step
 
 Refusal is Shown {
   fn text(self) -> Text {
@@ -38,6 +40,7 @@ Refusal is Shown {
       :unknown_variable => "there is no such variable"
       :unknown_relation => "there is no such relation"
       :unknown_edit => "there is no such edit"
+      :no_open_step => "no step is open"
     }
   }
 }
