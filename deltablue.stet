@@ -11,7 +11,7 @@ part proofs/system
 
 import ./proofs/flow
 import ./graph { Constraint, Draft, Graph, GraphPatch }
-import ./history { History, Patch }
+import ./history { History, Jump, Patch }
 import ./patch { before_removing, before_writing }
 import ./plan as plans { Plan, is_running, labels_of }
 import ./planner
@@ -85,6 +85,8 @@ pub type System<Value: Owned + Copy, Label: Owned + Copy> {
     begin_edit,
     end_edit,
     cancel_step,
+    undo,
+    redo,
   ] {
     every handle: Edit {
       if (old self).has_plan_for(handle) { @has_plan_for(handle) }
@@ -92,20 +94,22 @@ pub type System<Value: Owned + Copy, Label: Owned + Copy> {
   }
 
   // A relation stays just as it was given, until it's removed.
-  claim every pub method except [remove_relation, end_edit, cancel_step] { @has_kept(old self, []) }
+  claim every pub method except [remove_relation, end_edit, cancel_step, undo, redo] {
+    @has_kept(old self, [])
+  }
 
   // A variable, a relation or an edit that has been removed comes back only with its step.
-  claim every pub method except [cancel_step] {
+  claim every pub method except [cancel_step, undo, redo] {
     every variable: Variable {
       if (old self).has_removed(variable) { @has_removed(variable) }
     }
   }
-  claim every pub method except [cancel_step] {
+  claim every pub method except [cancel_step, undo, redo] {
     every relation: Relation {
       if (old self).has_removed_relation(relation) { @has_removed_relation(relation) }
     }
   }
-  claim every pub method except [cancel_step] {
+  claim every pub method except [cancel_step, undo, redo] {
     every handle: Edit {
       if (old self).has_ended(handle) { @has_ended(handle) }
     }
@@ -492,18 +496,40 @@ pub fn System.determined_by(self, variable: Variable) -> Involved? fails Refusal
 // together. The name is for a menu.
 pub fn System.begin_step(edit self, name: Str) { @history.begin(name) }
 
-// Closes the innermost step, which becomes part of the one around it.
+// Closes the innermost step, which becomes part of the one around it, or else is remembered.
 //
 // Returns the variables to redraw: those that now exist, and that the step added, removed, stored a
 // value in or computed. Each is there once, oldest first.
 pub fn System.keep_step(edit self) -> ignorable List<Variable> fails Refusal { @history.keep() }
 
 // Closes the innermost step and takes it back. Returns the variables to redraw.
-pub fn System.cancel_step(edit self) -> ignorable List<Variable> fails Refusal {
-  var undo = @history.cancel()
-  if not undo.spares_plans() { @plans = Map() }
-  undo.exchange(edit @graph, edit @values, edit @labels, edit @edits)
-  undo.variables()
+pub fn System.cancel_step(edit self) -> ignorable List<Variable> fails Refusal { @jump(:cancel) }
+
+// Sets how many steps are remembered, which is none at first, and empties the history. A call
+// outside any step counts as a step with an empty name. One that added, removed and wrote nothing
+// isn't remembered.
+pub fn System.set_history_limit(edit self, limit: Size) fails Refusal { @history.set_limit(limit) }
+
+// Takes back the latest step that's remembered. Returns the variables to redraw.
+pub fn System.undo(edit self) -> ignorable List<Variable> fails Refusal { @jump(:undo) }
+
+// Brings back the step that was last undone, unless a new one has been remembered since. Returns
+// the variables to redraw.
+pub fn System.redo(edit self) -> ignorable List<Variable> fails Refusal { @jump(:redo) }
+
+// Returns the name of the step to undo, or none if there isn't one.
+pub fn System.step_to_undo(self) -> Str? { @history.name_to_undo() }
+
+// Returns the name of the step to redo, or none if there isn't one.
+pub fn System.step_to_redo(self) -> Str? { @history.name_to_redo() }
+
+fn System.jump(edit self, jump: Jump) -> List<Variable> fails Refusal {
+  var step = @history.start_jump(jump)
+  if not step.patch.spares_plans() { @plans = Map() }
+  step.patch.exchange(edit @graph, edit @values, edit @labels, edit @edits)
+  variables = step.patch.variables()
+  @history.finish_jump(jump, step)
+  variables
 }
 
 fn System.before_running(self, plan: Plan<Label>) -> Patch<Value, Label>? {

@@ -91,6 +91,10 @@ pub fn GraphPatch.absorb(edit self, take later: GraphPatch) {
   patch.absorb(edit @positions, positions)
 }
 
+pub fn GraphPatch.is_empty(self) -> Bool {
+  @heads.is_empty() and @edges.is_empty() and @positions.is_empty()
+}
+
 // Whether the patch adds, removes or redirects any relation.
 pub fn GraphPatch.has_relations(self) -> Bool { not @edges.is_empty() }
 

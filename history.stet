@@ -1,5 +1,5 @@
-// The steps that are open. Each has a patch that takes it back, so that takes no planning and runs
-// no method.
+// The steps that are open, and those that can be undone and redone. Each has a patch, so taking it
+// back or bringing it back needs no planning and runs no method.
 
 import ./deltablue { Edit, OpenEdit }
 import ./graph { Graph, GraphPatch, Relation, Variable }
@@ -21,6 +21,11 @@ fn Patch.absorb(edit self, take later: Patch<Value, Label>) {
   patch.absorb(edit @values, values)
   patch.absorb(edit @labels, labels)
   patch.absorb(edit @edits, edits)
+}
+
+// Whether the call that this patch was made for added, removed and wrote nothing.
+fn Patch.is_empty(self) -> Bool {
+  @graph.is_empty() and @values.is_empty() and @labels.is_empty() and @edits.is_empty()
 }
 
 // Applies a patch, and turns it into the one that takes that back.
@@ -53,26 +58,44 @@ pub fn Patch.variables(self) -> List<Variable> {
   variables
 }
 
-type Step<Value: Owned + Copy, Label: Owned + Copy> {
+pub type Step<Value: Owned + Copy, Label: Owned + Copy> {
   name: Text,
-  patch: Patch<Value, Label> = Patch {},
+  pub patch: Patch<Value, Label> = Patch {},
+  // Whether it added, removed or wrote anything. Its patch has no trace of what came and went.
+  has_acted: Bool = false,
 }
 
+pub type Jump = cancel | undo | redo
+
+// In each list, the step to take next is last.
 pub type History<Value: Owned + Copy, Label: Owned + Copy> {
-  // The innermost is last.
+  limit: Size = 0,
   open: List<Step<Value, Label>> = [],
+  done: Deque<Step<Value, Label>> = Deque(),
+  undone: List<Step<Value, Label>> = [],
 }
 
 pub fn History.new() -> History<Value, Label> { History {} }
 
-// Makes the patch for a call that's about to change the system, unless nothing would keep it.
-pub fn History.prepare(self, make: fn() -> Patch<Value, Label>) -> Patch<Value, Label>? {
-  if @open.is_empty() { none } else { make() }
+pub fn History.set_limit(edit self, limit: Size) fails Refusal {
+  if not @open.is_empty() { fail :step_is_open }
+  self = History { limit }
 }
 
-// Records a call that has succeeded.
+pub fn History.name_to_undo(self) -> Str? { (try @done.last()).name }
+
+pub fn History.name_to_redo(self) -> Str? { (try @undone.last()).name }
+
+// Makes the patch for a call that's about to change the system, unless nothing would keep it.
+pub fn History.prepare(self, make: fn() -> Patch<Value, Label>) -> Patch<Value, Label>? {
+  if @open.is_empty() and @limit == 0 { none } else { make() }
+}
+
+// Records a call that has succeeded, as a step with no name.
 pub fn History.record(edit self, take undo: Patch<Value, Label>?) {
-  if take undo is some(made) { @add(Step { name: "", patch: made }) }
+  if take undo is some(made) {
+    @add(Step { name: "", has_acted: not made.is_empty(), patch: made })
+  }
 }
 
 pub fn History.begin(edit self, name: Str) { @open.push(Step { name }) }
@@ -85,12 +108,34 @@ pub fn History.keep(edit self) -> List<Variable> fails Refusal {
   variables
 }
 
-// Closes the innermost step, and returns the patch that takes it back.
-pub fn History.cancel(edit self) -> Patch<Value, Label> fails Refusal {
-  step = @open.pop() else fail :no_open_step
-  step.patch
+fn History.add(edit self, take step: Step<Value, Label>) {
+  if not step.has_acted { return }
+  if edit @open.last() is some(outer) {
+    outer.patch.absorb(step.patch)
+    outer.has_acted = true
+    return
+  }
+
+  @undone.clear()
+  @done.push_back(step)
+  if @done.size > @limit { @done.pop_front() }
 }
 
-fn History.add(edit self, take step: Step<Value, Label>) {
-  if edit @open.last() is some(outer) { outer.patch.absorb(step.patch) }
+// Takes out the step whose patch makes this jump.
+pub fn History.start_jump(edit self, jump: Jump) -> Step<Value, Label> fails Refusal {
+  match jump {
+    :cancel => @open.pop() else fail :no_open_step
+    _ if not @open.is_empty() => fail :step_is_open
+    :undo => @done.pop_back() else fail :nothing_to_undo
+    :redo => @undone.pop() else fail :nothing_to_redo
+  }
+}
+
+// Puts a step away once its patch has been exchanged, and so leads the other way.
+pub fn History.finish_jump(edit self, jump: Jump, take step: Step<Value, Label>) {
+  match jump {
+    :cancel => {}
+    :undo => @undone.push(step)
+    :redo => @done.push_back(step)
+  }
 }

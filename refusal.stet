@@ -16,6 +16,8 @@ pub data Involved { name: Text, relation: Relation? }
 // - wrong_value_count: an update needs one value for each of the edit's variables.
 // - unknown_…: the handle is for something that the system doesn't have, or no longer has.
 // - no_open_step: there's no step to keep or cancel.
+// - step_is_open: undoing, redoing and setting the history's limit have to wait until it's closed.
+// - nothing_to_…: the history has no such step.
 pub type Refusal =
   | conflict(List<Involved>)
   | cycle(List<Involved>)
@@ -27,6 +29,9 @@ pub type Refusal =
   | unknown_relation
   | unknown_edit
   | no_open_step
+  | step_is_open
+  | nothing_to_undo
+  | nothing_to_redo
 
 Refusal is Shown {
   fn text(self) -> Text {
@@ -41,6 +46,9 @@ Refusal is Shown {
       :unknown_relation => "there is no such relation"
       :unknown_edit => "there is no such edit"
       :no_open_step => "no step is open"
+      :step_is_open => "a step is still open"
+      :nothing_to_undo => "there is nothing to undo"
+      :nothing_to_redo => "there is nothing to redo"
     }
   }
 }

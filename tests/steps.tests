@@ -17,6 +17,7 @@ test "a cancel takes back a step whose last call was refused" {
   expect sheet.value(label) fails Refusal.unknown_variable
   expect sheet.add_variable("later", 0) != label
   expect sheet.value(label) fails Refusal.unknown_variable
+  expect sheet.undo() fails Refusal.nothing_to_undo
 }
 
 test "a kept step becomes part of the one around it" {
