@@ -6,8 +6,8 @@ import ./model { Rule, modulus, required_level }
 
 const variable_count = 6
 
-// The method of a rule that computes its variable at this index.
-data Solve { name: Text, total: Int, index: Int }
+// The method of a rule that computes its variable at this index, which is in this slot.
+pub data Solve { name: Text, total: Int, index: Int, slot: Int }
 data Broken {}
 
 fn solve(method: Solve, inputs: [Int]) -> Int {
@@ -24,15 +24,15 @@ fn solve(method: Solve, inputs: [Int]) -> Int {
 }
 
 // Records which rules run, and fails on one of them if it's told to.
-type Evaluator { fails_after: Int?, ran: List<Text> = [] }
+type Evaluator { fails_after: Int?, ran: List<Solve> = [] }
 
 fn Evaluator.run(edit self, method: Solve, inputs: [Int]) -> Int {
   if @fails_after == @ran.size { fail Broken {} }
-  @ran.push(method.name)
+  @ran.push(method)
   solve(method, inputs)
 }
 
-type Call =
+pub type Call =
   | add(Rule)
   | remove(Relation)
   | set(List<Rule>, List<Int>)
@@ -44,7 +44,7 @@ type Call =
 
 // A rule names its variables by their slots in `variables`. A removed variable stays in its slot
 // until a new one takes that, so that calls go on trying to use it.
-type World {
+pub data World {
   system: System<Int, Solve>,
   variables: List<Variable>,
   relations: Map<Relation, Rule> = Map(),
@@ -56,7 +56,7 @@ type World {
   is_taken: Bool = false,
 }
 
-fn World.new() -> World {
+pub fn World.new() -> World {
   var system = System<Int, Solve>.new()
   variables = List.filled_by(variable_count, i => system.add_variable("{i}", i))
   World { system, variables }
@@ -64,7 +64,7 @@ fn World.new() -> World {
 
 fn World.is_vacant(self, slot: Int) -> Bool { @removed_variables.has(@variables[slot]) }
 
-fn World.values(self) -> List<Int> {
+pub fn World.values(self) -> List<Int> {
   List.filled_by(variable_count, i => if @is_vacant(i) { -1 } else { @system.value(@variables[i]) })
 }
 
@@ -73,7 +73,7 @@ fn World.rules(self) -> List<Rule> {
 }
 
 // The rule that determines each variable. Of the edits of one variable, only the strongest can.
-fn World.writers(self) -> List<Rule?> {
+pub fn World.writers(self) -> List<Rule?> {
   @variables.map(variable => {
     if @removed_variables.has(variable) { return none }
     writer = try @system.determined_by(variable)
@@ -93,7 +93,7 @@ fn without(rules: [Rule], gone: [Rule]) -> List<Rule> {
   left
 }
 
-fn strength_of(level: Int) -> Strength {
+pub fn strength_of(level: Int) -> Strength {
   if level == required_level { :required } else { :preferred(level) }
 }
 
@@ -101,7 +101,7 @@ fn hold(prefix: Str, variable: Int, level: Int) -> Rule {
   Rule { name: "{prefix} {variable}", level, variables: [variable], method_count: 1, total: none }
 }
 
-fn World.choose_call(self, edit rng: random.Rng, name: Str) -> Call {
+pub fn World.choose_call(self, edit rng: random.Rng, name: Str) -> Call {
   var shuffled = List.filled_by(variable_count, i => i)
   rng.shuffle(edit shuffled)
   variables = shuffled[..1 + rng.below(3)]
@@ -143,7 +143,7 @@ fn Call.new_rules(self) -> List<Rule> {
 }
 
 // The refusal that a call has to get if it uses a handle to something that's gone.
-fn World.stale_handle_in(self, call: Call) -> Refusal? {
+pub fn World.stale_handle_in(self, call: Call) -> Refusal? {
   match call {
     :remove(relation) if not @relations.has(relation) => :unknown_relation
     :update(handle, _) | :end(handle) if not @edits.has(handle) => :unknown_edit
@@ -162,7 +162,10 @@ fn World.make(edit self, call: Call, edit evaluator: Evaluator) {
       relation = if rule.total is some(total) {
         methods = List.filled_by(
           rule.method_count,
-          index => (variables[index], Solve { name: rule.name, total, index }),
+          index => (
+            variables[index],
+            Solve { name: rule.name, total, index, slot: rule.variables[index] },
+          ),
         )
         @system.add_relation(
           rule.name,
@@ -226,7 +229,7 @@ fn World.make(edit self, call: Call, edit evaluator: Evaluator) {
   }
 }
 
-fn World.check_state(self) {
+pub fn World.check_state(self) {
   enforced = @enforced()
   left_out = without(@rules(), enforced)
   var outputs = List<Int>()
@@ -248,7 +251,7 @@ fn World.check_state(self) {
 }
 
 // No handle to something that's gone reaches anything, whatever has been added since.
-fn World.check_stale_handles(self) {
+pub fn World.check_stale_handles(self) {
   for variable in @removed_variables {
     expect @system.value(variable) fails Refusal.unknown_variable
     expect @system.determined_by(variable) fails Refusal.unknown_variable
@@ -411,7 +414,10 @@ fn World.rules_named(self, involved: [Involved], call: Call) -> List<Rule> {
   })
 }
 
-fn World.step(edit self, call: Call, fails_after: Int?) {
+// How a call failed, if it did, and the methods that it ran.
+pub data Outcome { failure: Text?, ran: List<Solve> }
+
+pub fn World.step(edit self, call: Call, fails_after: Int?) -> ignorable Outcome {
   before = copy self
   var evaluator = Evaluator { fails_after }
   @make(call, edit evaluator) catch failure {
@@ -421,7 +427,7 @@ fn World.step(edit self, call: Call, fails_after: Int?) {
       Broken(_) => expect fails_after == evaluator.ran.size
     }
 
-    return
+    return Outcome { failure: "{failure}", ran: evaluator.ran }
   }
 
   expect before.stale_handle_in(call) is none
@@ -432,7 +438,11 @@ fn World.step(edit self, call: Call, fails_after: Int?) {
   if call is :add_variable(slot, _) | :remove_variable(slot) { @check_other_slots(before, slot) }
   if call is :set(inputs, values) { @check_set(before, inputs, values) }
   if call is :begin(_) { @check_edit_can_end(before) }
-  if call is :update(handle, _) { @check_update(before, handle, evaluator.ran) }
+  if call is :update(handle, _) {
+    @check_update(before, handle, evaluator.ran.map(method => method.name))
+  }
+
+  Outcome { failure: none, ran: evaluator.ran }
 }
 
 test "random calls keep every rule" (seed: u64) {
