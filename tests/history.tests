@@ -140,3 +140,12 @@ test "a copy has its own history and open steps" {
   expect other.value(box.left) == 10 and other.step_to_undo() is none
   expect sheet.value(box.left) == 12 and sheet.step_to_undo() == "open"
 }
+
+test "an update doesn't run the plan that it had before an undo" {
+  var (sheet, box) = box_with_history()
+  drag = sheet.begin_edit([box.right], strong)
+  sheet.add_stay(box.left, :required)
+  expect sheet.update(drag, [60], evaluate)
+  for _ in 0..2 { sheet.undo() }
+  expect sheet.update(drag, [70], evaluate) and box.values(sheet) == [40, 30, 70]
+}
