@@ -1,0 +1,148 @@
+// Checks that steps take time and memory by what they touch, and prints how long each case took.
+// Each needs under a tenth of its limit, and would go over it if steps went by the system's size or
+// by the number of calls.
+
+import deltablue { Relation, System, Variable, medium, strong, weak }
+import tasks
+
+type Op = add | subtract | same
+type Sheet = System<Int, Op>
+
+fn evaluate(op: Op, inputs: [Int]) -> Int {
+  match op {
+    :add => inputs[0] + inputs[1]
+    :subtract => inputs[0] - inputs[1]
+    :same => inputs[0]
+  }
+}
+
+data Failed { case: Text, reason: Text }
+
+// Runs a case, which returns whether its answers are right.
+fn timed<E>(case: Str, limit: Duration, run: fn() -> Bool fails E) fails Failed | E {
+  start = Clock.monotonic()
+  if not run() { fail Failed { case, reason: "an answer is wrong" } }
+  taken = Clock.monotonic() - start
+  Console.print("{case.pad_end(48)}{taken.ms()} ms")
+  if taken > limit { fail Failed { case, reason: "it took over {limit}" } }
+}
+
+data Shape { left: Variable, width: Variable, right: Variable }
+
+fn add_box(edit sheet: Sheet) -> Shape {
+  left = sheet.add_variable("left", 10)
+  width = sheet.add_variable("width", 30)
+  right = sheet.add_variable("right", 0)
+  sheet.add_stay(width, medium)
+  sheet.add_stay(left, weak)
+  methods = [(right, Op.add), (left, Op.subtract), (width, Op.subtract)]
+  sheet.add_relation("right = left + width", :required, methods, evaluate)
+  Shape { left, width, right }
+}
+
+fn all_read(sheet: Sheet, boxes: [Shape], values: [Int]) -> Bool {
+  boxes.all(box => [box.left, box.width, box.right].map(each => sheet.value(each)) == values)
+}
+
+fn large_drawing() {
+  var sheet = Sheet.new()
+  boxes = List.filled_by(50_000, _ => add_box(edit sheet))
+  (moved, rest) = (boxes[..1000], boxes[1000..])
+  sheet.set_history_limit(1000)
+  timed("50,000 boxes: 1,000 steps, undone and redone", 1s, () => {
+    for box in moved {
+      sheet.begin_step("Move")
+      _ = sheet.set([(box.right, 100)], strong, evaluate)
+      sheet.keep_step()
+    }
+
+    for _ in moved { sheet.undo() }
+    is_undone = all_read(sheet, boxes, [10, 30, 40])
+    for _ in moved { sheet.redo() }
+    is_undone and all_read(sheet, moved, [70, 30, 100]) and all_read(sheet, rest, [10, 30, 40])
+  })
+
+  timed("50,000 boxes: add as many in one step", 20s, () => {
+    sheet.begin_step("Paste")
+    pasted = List.filled_by(50_000, _ => add_box(edit sheet))
+    sheet.keep_step().size == 150_000
+      and sheet.undo().is_empty()
+      and sheet.redo().size == 150_000
+      and all_read(sheet, pasted, [10, 30, 40])
+  })
+}
+
+fn add_spoke(edit sheet: Sheet, hub: Variable) -> Relation {
+  tip = sheet.add_variable("tip", 0)
+  sheet.add_relation("spoke", :required, [(tip, Op.same)], evaluate, reads: [hub])
+}
+
+// A step touches the variable that all the relations have, but only one of those relations.
+fn star() {
+  var sheet = Sheet.new()
+  hub = sheet.add_variable("hub", 0)
+  spokes = List.filled_by(100_000, _ => add_spoke(edit sheet, hub))
+  drag = sheet.begin_edit([hub], strong)
+  order = sheet.affected_by(drag)
+  sheet.set_history_limit(20_000)
+  timed("star: 20,000 removals, undone", 2s, () => {
+    for spoke in spokes[..20_000] { sheet.remove_relation(spoke, evaluate) }
+    for _ in 0..20_000 { sheet.undo() }
+    sheet.affected_by(drag) == order
+  })
+
+  timed("star: 100 updates in a step", 20s, () => {
+    sheet.begin_step("Move")
+    for x in 1..=100 { _ = sheet.update(drag, [x], evaluate) }
+    sheet.cancel_step().size == order.size and order.all(each => sheet.value(each) == 0)
+  })
+}
+
+// Each frame updates, sets, snaps to a guide and lets go again, in a step of its own.
+fn long_drag() -> Bool {
+  var sheet = Sheet.new()
+  box = add_box(edit sheet)
+  sheet.begin_step("Move")
+  for x in 0..200_000 {
+    sheet.begin_step("frame")
+    drag = sheet.begin_edit([box.right], strong)
+    _ = sheet.update(drag, [x], evaluate)
+    sheet.end_edit(drag, evaluate)
+    guide = sheet.add_variable("guide", x)
+    snap = sheet.add_relation("snap", medium, [(box.left, Op.same)], evaluate, reads: [guide])
+    _ = sheet.set([(guide, x + 1)], strong, evaluate)
+    sheet.remove_relation(snap, evaluate)
+    sheet.remove_variable(guide)
+    sheet.keep_step()
+  }
+
+  sheet.cancel_step() == [box.left, box.right] and all_read(sheet, [box], [10, 30, 40])
+}
+
+// Each step holds a value of 10 kB, which has to go when the step is forgotten.
+fn long_session() -> Bool {
+  var notes = System<Text, Op>.new()
+  note = notes.add_variable("note", "")
+  notes.set_history_limit(3)
+  for n in 0..20_000 {
+    _ = notes.set([(note, "{n}".pad_end(10_000))], strong, (_, inputs) => inputs[0])
+    if n % 7 == 0 { notes.undo() }
+  }
+
+  notes.value(note).trim() == "19998"
+}
+
+fn in_little_memory<E: Copy>(case: Str, run: concurrent fn() -> Bool fails E) {
+  timed(case, 60s, () => {
+    tasks.isolated(tasks.Limits { memory: 2 << 20 }, f: run) catch tasks.StopReport(report) {
+      fail Failed { case, reason: "{report}" }
+    }
+  })
+}
+
+fn main() {
+  large_drawing()
+  star()
+  in_little_memory("a drag of 200,000 frames, in 2 MB", long_drag)
+  in_little_memory("20,000 large values, in 2 MB", long_session)
+}
