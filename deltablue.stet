@@ -365,7 +365,7 @@ pub fn System.set<Value: Owned + Copy, Label: Owned + Copy, E>(
   }
 
   prove plan.is_fresh(@graph.draft(), @values, @labels)
-  undo = @before_running(plan)
+  undo = @history.prepare_run(@values, plan)
   plan.run(edit @values, assignments.map(assignment => assignment.1), evaluate)
   proof plans.rerunning(plan, @graph.draft(), old @values, @values, @labels, evaluate)
   proof plans_stay_fresh(old self, @graph, @values)
@@ -431,22 +431,24 @@ pub fn System.update<Value: Owned + Copy, Label: Owned + Copy, E>(
 
   open = @edits.get(handle) else fail Refusal.unknown_edit
   if values.size != open.inputs.size { fail Refusal.wrong_value_count }
-  if @plans.get(handle) is some(plan) {
-    undo = @before_running(plan)
+  taken_count = if @plans.get(handle) is some(plan) {
+    undo = @history.prepare_run(@values, plan)
     plan.run(edit @values, values, evaluate)
     proof plans.rerunning(plan, @graph.draft(), old @values, @values, @labels, evaluate)
     @history.record(undo)
+    plan.taken_count()
   } else {
     plan = @plan_inputs(@graph.draft(), open.inputs)
-    undo = @before_running(plan)
+    undo = @history.prepare_run(@values, plan)
     plan.run(edit @values, values, evaluate)
     proof plans.rerunning(plan, @graph.draft(), old @values, @values, @labels, evaluate)
     @history.record(undo)
     @plans[handle] = plan
+    @plans[handle].taken_count()
   }
 
   proof plans_stay_fresh(old self, @graph, @values)
-  @plans[handle].taken_count() == values.size
+  taken_count == values.size
 }
 
 // Returns the variables that an update would write, each after those that it's computed from.
@@ -530,10 +532,6 @@ fn System.jump(edit self, jump: Jump) -> List<Variable> fails Refusal {
   variables = step.patch.variables()
   @history.finish_jump(jump, step)
   variables
-}
-
-fn System.before_running(self, plan: Plan<Label>) -> Patch<Value, Label>? {
-  @history.prepare(() => Patch { values: before_writing(@values, plan.variables()) })
 }
 
 fn System.name_of(self, variable: Variable) -> Str fails Refusal {

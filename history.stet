@@ -4,6 +4,7 @@
 import ./deltablue { Edit, OpenEdit }
 import ./graph { Graph, GraphPatch, Relation, Variable }
 import ./patch { MapPatch }
+import ./plan { Plan }
 import ./refusal { Refusal }
 
 // Takes a system back to what it was before a call or a step. The counts of handles aren't in it,
@@ -89,6 +90,20 @@ pub fn History.name_to_redo(self) -> Str? { (try @undone.last()).name }
 // Makes the patch for a call that's about to change the system, unless nothing would keep it.
 pub fn History.prepare(self, make: fn() -> Patch<Value, Label>) -> Patch<Value, Label>? {
   if @open.is_empty() and @limit == 0 { none } else { make() }
+}
+
+// The same, for a call that only runs a plan. A drag's step has the first values after
+// one update, and so the others have nothing to save.
+pub fn History.prepare_run(
+  self,
+  values: Map<Variable, Value>,
+  plan: Plan<Label>,
+) -> Patch<Value, Label>? {
+  if @open.last() is some(step) and plan.variables().all(each => step.patch.values.has(each)) {
+    return none
+  }
+
+  @prepare(() => Patch { values: patch.before_writing(values, plan.variables()) })
 }
 
 // Records a call that has succeeded, as a step with no name.
