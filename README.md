@@ -29,6 +29,10 @@ fn main() {
   box.add_relation("right = left + width", :required, methods, evaluate)
   Console.print("right is {box.value(right)}")  // right is 40
 
+  // A step makes several calls one change, which can be cancelled, or kept and later undone.
+  box.set_history_limit(100)
+  box.begin_step("Move")
+
   // A drag plans once, and each update reuses the plan.
   drag = box.begin_edit([right], strong)
   for x in [50, 60] {
@@ -36,7 +40,15 @@ fn main() {
   }
 
   box.end_edit(drag, evaluate)
+  box.keep_step()
   Console.print("left is {box.value(left)}")  // left is 30
+
+  if box.step_to_undo() is some(name) {
+    Console.print("Undo {name}")  // Undo Move
+  }
+
+  to_redraw = box.undo()
+  Console.print("{to_redraw.map(variable => box.value(variable))}")  // [10, 40]
 }
 ```
 
@@ -59,15 +71,32 @@ A `System<Value, Label>` holds any two types that can be copied. A strength is `
 | `affected_by(edit)` | Lists the variables that an update writes, such as those to redraw. |
 | `is_enforced(relation)` | Says whether a preference is being kept, or is waiting behind others. |
 | `determined_by(variable)` | Names the relation that decides it, or returns none if it's free. |
+| `begin_step(name)` | Opens a step, inside any that's open. Calls in it act at once, and one that fails leaves it open. |
+| `keep_step()` | Closes the innermost step. It becomes part of the one around it, or else is remembered. |
+| `cancel_step()` | Closes the innermost step, and takes it back. That needs no history. |
+| `set_history_limit(count)` | Sets how many steps are remembered, at first none, and empties the history. |
+| `undo()`, `redo()` | Takes back the latest step, or brings back the one that was last undone. |
+| `step_to_undo()`, `step_to_redo()` | Returns that step's name, or none if there's no such step. |
 
 A call fails with a `Refusal`, or with whatever `evaluate` failed with, and then nothing has changed. A `:conflict` lists required relations that can't all be enforced, and a `:cycle` lists relations that would be computed from each other. Both give names and handles. Simultaneous equations aren't solved, so they're refused as cycles.
 
 A `Variable`, a `Relation` and an `Edit` are handles, which can be compared and used as the keys of a Map or a Set.
 
-To undo a change that succeeded, keep a `copy` of the system. A handle is for the system that made it and for later copies of that system, and its use with any other isn't detected. So when you go back to a copy, drop the handles that were made since, or they'll stand for whatever is added next. NOTES.md has the rules for ties.
+A handle is for the system that made it and for later copies of that system, and its use with any other isn't detected. NOTES.md has the rules for ties.
+
+## Steps and undo
+A cancel, an undo or a redo brings back everything: values, variables, relations, stays, open edits, which relation decides each variable, and who counts as older in ties. It runs no method, and is never refused for a conflict or a cycle. What comes back has its old handle. The handle of something that was taken back is refused as unknown until a redo restores it, and is never given to anything else.
+
+Those three and `keep_step` return the variables to redraw: the ones that now exist, and that the step added, removed, stored a value in or computed. Each is listed once, oldest first.
+
+A call outside any step counts as a step with an empty name. Remembering a step forgets all that could be redone, and the oldest step if there are too many. One that added, removed and wrote nothing isn't remembered. A copy of a system has its own history and open steps.
+
+Keeping or cancelling is refused with `:no_open_step`. Undoing, redoing or setting the limit is refused with `:step_is_open`, and the first two also with `:nothing_to_undo` and `:nothing_to_redo`.
 
 ## Speed
 An update takes about 7 ns for each method that it runs, plus the method's own time. Other calls take about 1 µs for each relation that they reach, which are those downstream of the change and one path upstream, or all of those upstream if that path ends in a cycle. A relation with many variables costs in proportion to them. An edit of many variables doesn't pay again for what's downstream of them all. test/large.stet prints these times, and has been run with a million relations.
+
+A step's time and memory go by what it touched, and so do those of cancelling, undoing or redoing it. It holds one old copy of each thing that it changed, however often, and nothing of what it both added and removed. Among 50,000 boxes, a step that moves one takes under 10 µs with its undo and redo. In a step, a drag's later updates take about 15 ns a method. An update that's a step by itself takes about 30. If a cancel, an undo or a redo changes relations or edits, or takes a variable away, each open edit replans at its next update. test/steps.stet prints such times.
 
 Two things take time in their number squared, which is some 10 s for 8,000:
 - **Many calls that each reach everything.** So add stays before the relations that use their variables, build a long chain from its source, and take it apart from its far end.

@@ -68,7 +68,18 @@ test "a refusal can be read, shown and acted on" {
   expect scene.is_enforced(pin) fails Refusal.unknown_relation
 }
 
-test "a copy of a system undoes a change, and takes the same handles" {
+test "an editor can take back a step, and tell why an undo is refused" {
+  var scene = System<Int, Op>.new()
+  x = scene.add_variable("x", 0)
+  scene.begin_step("Add")
+  y = scene.add_variable("y", 0)
+  expect scene.set([(x, 1)], strong, evaluate)
+  expect scene.undo() fails Refusal.step_is_open
+  expect scene.cancel_step() == [x] and scene.add_variable("z", 0) != y
+  expect scene.undo() fails Refusal.nothing_to_undo
+}
+
+test "a copy of a system takes the same handles" {
   var scene = System<Int, Op>.new()
   x = scene.add_variable("x", 0)
   saved = copy scene

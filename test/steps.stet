@@ -96,6 +96,12 @@ fn star() {
     for x in 1..=100 { _ = sheet.update(drag, [x], evaluate) }
     sheet.cancel_step().size == order.size and order.all(each => sheet.value(each) == 0)
   })
+
+  sheet.set_history_limit(2)
+  timed("star: 100 updates that are each a step", 20s, () => {
+    for x in 1..=100 { _ = sheet.update(drag, [x], evaluate) }
+    sheet.undo().size == order.size and order.all(each => sheet.value(each) == 99)
+  })
 }
 
 // Each frame updates, sets, snaps to a guide and lets go again, in a step of its own.
