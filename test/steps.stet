@@ -5,14 +5,13 @@
 import deltablue { Relation, System, Variable, medium, strong, weak }
 import tasks
 
-type Op = add | subtract | same
+type Op = total | rest
 type Sheet = System<Int, Op>
 
 fn evaluate(op: Op, inputs: [Int]) -> Int {
   match op {
-    :add => inputs[0] + inputs[1]
-    :subtract => inputs[0] - inputs[1]
-    :same => inputs[0]
+    :total => inputs.sum()
+    :rest => inputs[0] - inputs[1..].sum()
   }
 }
 
@@ -35,7 +34,7 @@ fn add_box(edit sheet: Sheet) -> Shape {
   right = sheet.add_variable("right", 0)
   sheet.add_stay(width, medium)
   sheet.add_stay(left, weak)
-  methods = [(right, Op.add), (left, Op.subtract), (width, Op.subtract)]
+  methods = [(right, Op.total), (left, Op.rest), (width, Op.rest)]
   sheet.add_relation("right = left + width", :required, methods, evaluate)
   Shape { left, width, right }
 }
@@ -74,7 +73,7 @@ fn large_drawing() {
 
 fn add_spoke(edit sheet: Sheet, hub: Variable) -> Relation {
   tip = sheet.add_variable("tip", 0)
-  sheet.add_relation("spoke", :required, [(tip, Op.same)], evaluate, reads: [hub])
+  sheet.add_relation("spoke", :required, [(tip, Op.total)], evaluate, reads: [hub])
 }
 
 // A step touches the variable that all the relations have, but only one of those relations.
@@ -115,7 +114,7 @@ fn long_drag() -> Bool {
     _ = sheet.update(drag, [x], evaluate)
     sheet.end_edit(drag, evaluate)
     guide = sheet.add_variable("guide", x)
-    snap = sheet.add_relation("snap", medium, [(box.left, Op.same)], evaluate, reads: [guide])
+    snap = sheet.add_relation("snap", medium, [(box.left, Op.total)], evaluate, reads: [guide])
     _ = sheet.set([(guide, x + 1)], strong, evaluate)
     sheet.remove_relation(snap, evaluate)
     sheet.remove_variable(guide)
@@ -125,17 +124,17 @@ fn long_drag() -> Bool {
   sheet.cancel_step() == [box.left, box.right] and all_read(sheet, [box], [10, 30, 40])
 }
 
-// Each step holds a value of 10 kB, which has to go when the step is forgotten.
+// What a step holds has to go when it's forgotten, whether it could be undone or redone.
 fn long_session() -> Bool {
-  var notes = System<Text, Op>.new()
-  note = notes.add_variable("note", "")
-  notes.set_history_limit(3)
-  for n in 0..20_000 {
-    _ = notes.set([(note, "{n}".pad_end(10_000))], strong, (_, inputs) => inputs[0])
-    if n % 7 == 0 { notes.undo() }
+  var sheet = Sheet.new()
+  box = add_box(edit sheet)
+  sheet.set_history_limit(3)
+  for x in 1..=200_000 {
+    _ = sheet.set([(box.left, x)], strong, evaluate)
+    if x % 3 == 0 { sheet.undo() }
   }
 
-  notes.value(note).trim() == "19998"
+  all_read(sheet, [box], [200_000, 30, 200_030])
 }
 
 fn in_little_memory<E: Copy>(case: Str, run: concurrent fn() -> Bool fails E) {
@@ -150,5 +149,5 @@ fn main() {
   large_drawing()
   star()
   in_little_memory("a drag of 200,000 frames, in 2 MB", long_drag)
-  in_little_memory("20,000 large values, in 2 MB", long_session)
+  in_little_memory("200,000 steps with a limit of 3, in 2 MB", long_session)
 }
