@@ -19,6 +19,7 @@ import ./promises
 import ./refusal
 import ./proofs/soundness { are_waiting, enforces_no_others, is_settled, is_settled_but_for }
 import ./strength
+import ./timeline { Snapshot, Timeline }
 
 // A handle belongs to the system that made it, and to later copies of that system. Handles can be
 // compared, and can be the keys of a Map or a Set.
@@ -67,11 +68,7 @@ pub type System<Value: Owned + Copy, Label: Owned + Copy> {
   }
 
   // An edit's handle and its inputs never stand for anything else.
-  claim every handle, open in @edits {
-    handle.number < @edits_made and every input in open.inputs {
-      @graph.has_numbered(input) and @graph.draft().kind_of(input) is (none | some(:input))
-    }
-  }
+  claim every handle, open in @edits { is_numbered(handle, open, @edits_made, @graph) }
 
   // A plan that an update would reuse isn't out of date.
   claim every _, plan in @plans { plan.is_fresh(@graph.draft(), @values, @labels) }
@@ -115,6 +112,56 @@ pub type System<Value: Owned + Copy, Label: Owned + Copy> {
     }
   }
 
+  // No handle is given twice: each new one is beyond these counts, which never go back.
+  claim every pub method {
+    @graph.follows(old @graph) and @edits_made >= old @edits_made
+  }
+
+  // The history's patches lead to the snapshots in the timeline.
+  claim @history.leads_from(Snapshot {
+    graph: @graph,
+    values: @values,
+    labels: @labels,
+    edits: @edits,
+    edits_made: @edits_made,
+  })
+
+  // A call counts as a step.
+  claim every pub method except [
+    begin_step,
+    keep_step,
+    cancel_step,
+    set_history_limit,
+    undo,
+    redo,
+  ] { @has_recorded(old self) }
+
+internal spec fn System.snapshot(self) -> Snapshot<Value, Label> {
+  claim result.is_valid()
+
+  Snapshot {
+    graph: @graph,
+    values: @values,
+    labels: @labels,
+    edits: @edits,
+    edits_made: @edits_made,
+  }
+}
+
+internal spec fn System.timeline(self) -> Timeline<Value, Label> { @history.timeline() }
+
+internal spec fn System.has_recorded(self, earlier: System<Value, Label>) -> Bool {
+  identical(self, earlier)
+    or @timeline().has_recorded(earlier.timeline(), earlier.snapshot(), @snapshot())
+}
+
+// Whether the system has gone to the snapshot that a jump leads to.
+internal spec fn System.has_jumped(self, earlier: System<Value, Label>, jump: Jump) -> Bool {
+  earlier.timeline().target(jump) is some(then)
+    and @snapshot().restores(then)
+    and identical(@timeline(), earlier.timeline().jumping(jump, earlier.snapshot()))
+}
+
 // Whether each enforced relation has a method that would give its output just the value that it
 // has.
 pub spec fn System.holds_by<Value: Owned + Copy, Label: Owned + Copy, E>(
@@ -122,6 +169,14 @@ pub spec fn System.holds_by<Value: Owned + Copy, Label: Owned + Copy, E>(
   evaluate: fn(Label, [Value]) -> Value fails E,
 ) -> Bool {
   plans.all_hold(@graph.draft(), @values, @labels, evaluate)
+}
+
+// Whether that's also so wherever a cancel, an undo or a redo could lead.
+pub spec fn System.always_holds_by<Value: Owned + Copy, Label: Owned + Copy, E>(
+  self,
+  evaluate: fn(Label, [Value]) -> Value fails E,
+) -> Bool {
+  @holds_by(evaluate) and @timeline().holds_by(evaluate)
 }
 
 // Whether each relation that an earlier system had, apart from these, is still as it was.
@@ -172,7 +227,7 @@ pub fn System.add_variable(edit self, name: Str, take value: Value) -> Variable 
 
   @values[variable] = value
   proof plans_stay_fresh(old self, @graph, @values)
-  @history.record(undo)
+  @history.record(undo, proof_only((old self).snapshot()))
   variable
 }
 
@@ -198,7 +253,22 @@ pub fn System.remove_variable(edit self, variable: Variable) -> ignorable Value 
   proof soundness.sound_at((old @graph).draft(), variable)
   proof soundness.shown_settled((old @graph).draft(), @graph.draft())
   value = @values.swap_remove(variable) else panic("each variable in the graph has a value")
-  @history.record(undo)
+  prove if undo is some(made) { made.graph.leads(@graph, old @graph) }
+  prove if undo is some(made) { patch.leads(made.values, @values, old @values) }
+  prove if undo is some(made) { patch.leads(made.labels, @labels, old @labels) }
+  prove if undo is some(made) { patch.leads(made.edits, @edits, old @edits) }
+  prove @history.accepts(
+    undo,
+    Snapshot {
+      graph: @graph,
+      values: @values,
+      labels: @labels,
+      edits: @edits,
+      edits_made: @edits_made,
+    },
+    (old self).snapshot(),
+  )
+  @history.record(undo, proof_only((old self).snapshot()))
   value
 }
 
@@ -260,7 +330,7 @@ pub fn System.add_relation<Value: Owned + Copy, Label: Owned + Copy, E>(
   changes = draft.finish()
   undo = @history.prepare(() => Patch {
     graph: @graph.before_commit(changes),
-    values: before_writing(@values, plan.variables()),
+    values: plan.before_run(@values),
     labels: before_writing(@labels, [added]),
   })
 
@@ -281,7 +351,22 @@ pub fn System.add_relation<Value: Owned + Copy, Label: Owned + Copy, E>(
     @labels,
     evaluate,
   )
-  @history.record(undo)
+  prove if undo is some(made) { made.graph.leads(@graph, old @graph) }
+  prove if undo is some(made) { patch.leads(made.values, @values, old @values) }
+  prove if undo is some(made) { patch.leads(made.labels, @labels, old @labels) }
+  prove if undo is some(made) { patch.leads(made.edits, @edits, old @edits) }
+  prove @history.accepts(
+    undo,
+    Snapshot {
+      graph: @graph,
+      values: @values,
+      labels: @labels,
+      edits: @edits,
+      edits_made: @edits_made,
+    },
+    (old self).snapshot(),
+  )
+  @history.record(undo, proof_only((old self).snapshot()))
   added
 }
 
@@ -312,7 +397,7 @@ pub fn System.add_stay(edit self, variable: Variable, strength: Strength) -> ign
   @graph.commit(changes)
   @plans = Map()
   proof soundness.shown_settled(planned, @graph.draft())
-  @history.record(undo)
+  @history.record(undo, proof_only((old self).snapshot()))
   stay
 }
 
@@ -369,7 +454,7 @@ pub fn System.set<Value: Owned + Copy, Label: Owned + Copy, E>(
   plan.run(edit @values, assignments.map(assignment => assignment.1), evaluate)
   proof plans.rerunning(plan, @graph.draft(), old @values, @values, @labels, evaluate)
   proof plans_stay_fresh(old self, @graph, @values)
-  @history.record(undo)
+  @history.record(undo, proof_only((old self).snapshot()))
   plan.stores_all(variables)
 }
 
@@ -408,7 +493,22 @@ pub fn System.begin_edit(edit self, variables: [Variable], strength: Strength) -
   @edits[handle] = OpenEdit { inputs, displaced }
   @plans = Map()
   @plans[handle] = plan
-  @history.record(undo)
+  prove if undo is some(made) { made.graph.leads(@graph, old @graph) }
+  prove if undo is some(made) { patch.leads(made.values, @values, old @values) }
+  prove if undo is some(made) { patch.leads(made.labels, @labels, old @labels) }
+  prove if undo is some(made) { patch.leads(made.edits, @edits, old @edits) }
+  prove @history.accepts(
+    undo,
+    Snapshot {
+      graph: @graph,
+      values: @values,
+      labels: @labels,
+      edits: @edits,
+      edits_made: @edits_made,
+    },
+    (old self).snapshot(),
+  )
+  @history.record(undo, proof_only((old self).snapshot()))
   handle
 }
 
@@ -435,14 +535,14 @@ pub fn System.update<Value: Owned + Copy, Label: Owned + Copy, E>(
     undo = @history.prepare_run(@values, plan)
     plan.run(edit @values, values, evaluate)
     proof plans.rerunning(plan, @graph.draft(), old @values, @values, @labels, evaluate)
-    @history.record(undo)
+    @history.record(undo, proof_only((old self).snapshot()))
     plan.taken_count()
   } else {
     plan = @plan_inputs(@graph.draft(), open.inputs)
     undo = @history.prepare_run(@values, plan)
     plan.run(edit @values, values, evaluate)
     proof plans.rerunning(plan, @graph.draft(), old @values, @values, @labels, evaluate)
-    @history.record(undo)
+    @history.record(undo, proof_only((old self).snapshot()))
     @plans[handle] = plan
     @plans[handle].taken_count()
   }
@@ -496,28 +596,75 @@ pub fn System.determined_by(self, variable: Variable) -> Involved? fails Refusal
 
 // Opens a step, inside any that's open. The calls that follow act at once, and can be taken back
 // together. The name is for a menu.
-pub fn System.begin_step(edit self, name: Str) { @history.begin(name) }
+pub fn System.begin_step(edit self, name: Str) {
+  claim identical(@snapshot(), (old self).snapshot())
+  claim identical(@timeline(), (old self).timeline().beginning(@snapshot()))
+
+  @history.begin(name, proof_only(@snapshot()))
+}
 
 // Closes the innermost step, which becomes part of the one around it, or else is remembered.
 //
 // Returns the variables to redraw: those that now exist, and that the step added, removed, stored a
 // value in or computed. Each is there once, oldest first.
-pub fn System.keep_step(edit self) -> ignorable List<Variable> fails Refusal { @history.keep() }
+pub fn System.keep_step(edit self) -> ignorable List<Variable> fails Refusal {
+  claim identical(@snapshot(), (old self).snapshot())
+  claim if (old self).timeline().open.last() is some(before) {
+    succeeds and @timeline().has_recorded((old self).timeline().closing(), before, @snapshot())
+  } else {
+    fails
+  }
+
+  @history.keep(proof_only(@snapshot()))
+}
 
 // Closes the innermost step and takes it back. Returns the variables to redraw.
-pub fn System.cancel_step(edit self) -> ignorable List<Variable> fails Refusal { @jump(:cancel) }
+pub fn System.cancel_step(edit self) -> ignorable List<Variable> fails Refusal {
+  claim if (old self).timeline().target(:cancel) is none {
+    fails
+  } else {
+    succeeds and @has_jumped(old self, :cancel)
+  }
+
+  @jump(:cancel)
+}
 
 // Sets how many steps are remembered, which is none at first, and empties the history. A call
 // outside any step counts as a step with an empty name. One that added, removed and wrote nothing
 // isn't remembered.
-pub fn System.set_history_limit(edit self, limit: Size) fails Refusal { @history.set_limit(limit) }
+pub fn System.set_history_limit(edit self, limit: Size) fails Refusal {
+  claim identical(@snapshot(), (old self).snapshot())
+  claim if (old self).timeline().open.is_empty() {
+    succeeds and identical(@timeline(), Timeline<Value, Label> { limit })
+  } else {
+    fails
+  }
+
+  @history.set_limit(limit)
+}
 
 // Takes back the latest step that's remembered. Returns the variables to redraw.
-pub fn System.undo(edit self) -> ignorable List<Variable> fails Refusal { @jump(:undo) }
+pub fn System.undo(edit self) -> ignorable List<Variable> fails Refusal {
+  claim if (old self).timeline().target(:undo) is none {
+    fails
+  } else {
+    succeeds and @has_jumped(old self, :undo)
+  }
+
+  @jump(:undo)
+}
 
 // Brings back the step that was last undone, unless a new one has been remembered since. Returns
 // the variables to redraw.
-pub fn System.redo(edit self) -> ignorable List<Variable> fails Refusal { @jump(:redo) }
+pub fn System.redo(edit self) -> ignorable List<Variable> fails Refusal {
+  claim if (old self).timeline().target(:redo) is none {
+    fails
+  } else {
+    succeeds and @has_jumped(old self, :redo)
+  }
+
+  @jump(:redo)
+}
 
 // Returns the name of the step to undo, or none if there isn't one.
 pub fn System.step_to_undo(self) -> Str? { @history.name_to_undo() }
@@ -526,11 +673,29 @@ pub fn System.step_to_undo(self) -> Str? { @history.name_to_undo() }
 pub fn System.step_to_redo(self) -> Str? { @history.name_to_redo() }
 
 fn System.jump(edit self, jump: Jump) -> List<Variable> fails Refusal {
-  var step = @history.start_jump(jump)
+  spec from = (old self).snapshot()
+  spec to = (old self).timeline().target(jump) else from
+  claim if (old self).timeline().target(jump) is none {
+    fails and identical(self, old self)
+  } else {
+    succeeds and @has_jumped(old self, jump)
+  }
+
+  claim @graph.follows(old @graph) and @edits_made == old @edits_made
+
+  var step = @history.start_jump(jump, proof_only(from))
+  spec (midway, given) = (@history, step)
   if not step.patch.spares_plans() { @plans = Map() }
-  step.patch.exchange(edit @graph, edit @values, edit @labels, edit @edits)
+  step.patch.exchange(edit @graph, edit @values, edit @labels, edit @edits, proof_only(to.graph))
+  spec now = Snapshot { ..from, graph: @graph, values: @values, labels: @labels, edits: @edits }
+  prove now.restores(to)
+  prove step.leads(now, from)
+  proof restoring(now, to)
+  proof if given.patch.spares_plans() { plans_stay_fresh(old self, @graph, @values) }
   variables = step.patch.variables()
+  spec exchanged = step
   @history.finish_jump(jump, step)
+  proof history.finishing(midway, @history, jump, exchanged, from, to, now)
   variables
 }
 
@@ -591,7 +756,7 @@ fn System.remove_all<Value: Owned + Copy, Label: Owned + Copy, E>(
     }
   }
 
-  claim @graph.follows(old @graph)
+  claim @graph.follows(old @graph) and @has_recorded(old self)
   claim every variable: Variable { @values.has(variable) == (old @values).has(variable) }
 
   var draft = @graph.draft(), plan = Plan<Label>.new()
@@ -604,7 +769,7 @@ fn System.remove_all<Value: Owned + Copy, Label: Owned + Copy, E>(
   changes = draft.finish()
   undo = @history.prepare(() => Patch {
     graph: @graph.before_commit(changes),
-    values: before_writing(@values, plan.variables()),
+    values: plan.before_run(@values),
     labels: before_removing(@labels, relations),
     edits: before_removing(@edits, ended),
   })
@@ -627,7 +792,27 @@ fn System.remove_all<Value: Owned + Copy, Label: Owned + Copy, E>(
     @labels,
     evaluate,
   )
-  @history.record(undo)
+  prove if undo is some(made) { made.graph.leads(@graph, old @graph) }
+  prove if undo is some(made) { patch.leads(made.values, @values, old @values) }
+  prove if undo is some(made) { patch.leads(made.labels, @labels, old @labels) }
+  prove if undo is some(made) { patch.leads(made.edits, @edits, old @edits) }
+  prove @history.accepts(
+    undo,
+    Snapshot {
+      graph: @graph,
+      values: @values,
+      labels: @labels,
+      edits: @edits,
+      edits_made: @edits_made,
+    },
+    (old self).snapshot(),
+  )
+  prove every handle, open in @edits { is_numbered(handle, open, @edits_made, @graph) } by {
+    prove (old @edits).has(handle) and identical((old @edits)[handle], open)
+    prove is_numbered(handle, open, old @edits_made, old @graph)
+  }
+
+  @history.record(undo, proof_only((old self).snapshot()))
 }
 
 fn forget<K: Key + Owned + Copy, V: Owned + Copy>(edit map: Map<K, V>, keys: [K]) {

@@ -4,7 +4,7 @@
 // A change is worked out on a Draft, which lies over the Graph and only reads it. So a change
 // that's refused has nothing to roll back: its Draft is dropped.
 
-part graph_patch, proofs/view
+part graph_patch, proofs/patching, proofs/view
 
 import ./patch { Entry, MapPatch }
 import ./strength { Strength, rank_of }
@@ -93,6 +93,8 @@ pub fn Graph.remove_variable(edit self, variable: Variable) {
       == if each == variable { Source {} } else { (old self).draft().source_of(each) }
   }
 
+  claim (old self).before_removing(variable).leads(self, old self)
+
   @nodes.swap_remove(variable)
 }
 
@@ -116,6 +118,7 @@ pub fn Graph.commit(edit self, take changes: Changes) {
   proved require changes.fit(self)
   claim @draft().shows_same_as((old self).under(changes))
   claim every variable: Variable { @nodes.has(variable) == (old @nodes).has(variable) }
+  claim @has_committed(old self, changes)
   claim @follows(old self)
   claim every relation: Relation {
     if @draft().has(relation) and not (old self).draft().has(relation) {
@@ -159,7 +162,7 @@ fn add_edges(edit edges: Map<Relation, Edge>, take added: Map<Relation, Constrai
 }
 
 fn list_relations(edit nodes: Map<Variable, Node>, added_to: Map<Variable, List<Relation>>) {
-  claim have_same_sources(nodes, old nodes)
+  claim have_same_heads(nodes, old nodes)
   claim every variable: Variable {
     every relation: Relation {
       lists(nodes, variable, relation)
@@ -181,6 +184,7 @@ fn list_relations(edit nodes: Map<Variable, Node>, added_to: Map<Variable, List<
 }
 
 fn set_outputs(edit edges: Map<Relation, Edge>, outputs: Map<Relation, Variable?>) {
+  claim every relation, _ in outputs { edges.has(relation) }
   claim every relation: Relation {
     edges.get(relation)?.constraint == (old edges).get(relation)?.constraint
   }
@@ -212,6 +216,7 @@ fn set_outputs(edit edges: Map<Relation, Edge>, outputs: Map<Relation, Variable?
 }
 
 fn set_sources(edit nodes: Map<Variable, Node>, sources: Map<Variable, Source>) {
+  claim have_same_names(nodes, old nodes) and every variable, _ in sources { nodes.has(variable) }
   claim every variable: Variable {
     identical(nodes.get(variable)?.relations, (old nodes).get(variable)?.relations)
   }
@@ -228,7 +233,7 @@ fn remove_edges(
   edit edges: Map<Relation, Edge>,
   removed: Set<Relation>,
 ) {
-  claim have_same_sources(nodes, old nodes)
+  claim have_same_heads(nodes, old nodes)
   claim if are_linked(old nodes, old edges) { are_linked(nodes, edges) }
   claim every relation: Relation {
     edges.get(relation) == if removed.has(relation) { none } else { (old edges).get(relation) }
@@ -241,7 +246,7 @@ fn remove_edges(
 }
 
 fn unlist(edit nodes: Map<Variable, Node>, variables: [Variable], relation: Relation) {
-  claim have_same_sources(nodes, old nodes)
+  claim have_same_heads(nodes, old nodes)
   claim every variable: Variable {
     every each: Relation {
       lists(nodes, variable, each)

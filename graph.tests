@@ -56,7 +56,7 @@ test "a patch puts each variable's relations back in their order" (
   for round in later { undo.absorb(play(edit graph, round)) }
   after = copy graph
   for expected in [before, after, before] {
-    graph.exchange(edit undo)
+    graph.exchange(edit undo, proof_only(expected))
     expect graph.nodes == expected.nodes and graph.edges == expected.edges
     for variable in variables {
       expect relations_of(graph.draft(), variable) == relations_of(expected.draft(), variable)
@@ -67,16 +67,18 @@ test "a patch puts each variable's relations back in their order" (
 test "a patch takes back variables that came and went, but not their handles" {
   var graph = Graph.new()
   x = graph.add_variable("x")
+  before = copy graph
   var undo = graph.before_removing(x)
   graph.remove_variable(x)
   y = graph.add_variable("y")
   undo.absorb(GraphPatch.without(y))
   undo.absorb(play(edit graph, Round { added: [(0, 0)], removed: [] }))
+  after = copy graph
 
-  graph.exchange(edit undo)
+  graph.exchange(edit undo, proof_only(before))
   expect graph.name_of(x) == "x" and graph.name_of(y) is none and graph.edges.is_empty()
-  graph.exchange(edit undo)
+  graph.exchange(edit undo, proof_only(after))
   expect graph.name_of(x) is none and graph.relations_of(y).size == 1
-  graph.exchange(edit undo)
+  graph.exchange(edit undo, proof_only(before))
   expect graph.add_variable("z") != y
 }

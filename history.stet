@@ -1,11 +1,14 @@
 // The steps that are open, and those that can be undone and redone. Each has a patch, so taking it
 // back or bringing it back needs no planning and runs no method.
 
+part proofs/chains
+
 import ./deltablue { Edit, OpenEdit }
 import ./graph { Graph, GraphPatch, Relation, Variable }
 import ./patch { MapPatch }
 import ./plan { Plan }
 import ./refusal { Refusal }
+import ./timeline { Snapshot, Timeline, all_but_last }
 
 // Takes a system back to what it was before a call or a step. The counts of handles aren't in it,
 // so that none is given twice. Nor are the plans, which can be made again.
@@ -17,6 +20,8 @@ pub data Patch<Value: Owned + Copy, Label: Owned + Copy> {
 }
 
 fn Patch.absorb(edit self, take later: Patch<Value, Label>) {
+  claim @joins(old self, later)
+
   Patch { graph, values, labels, edits } = take later
   @graph.absorb(graph)
   patch.absorb(edit @values, values)
@@ -36,8 +41,11 @@ pub fn Patch.exchange(
   edit values: Map<Variable, Value>,
   edit labels: Map<Relation, List<Label>>,
   edit edits: Map<Edit, OpenEdit>,
+  then: ProofOnly<Graph>,
 ) {
-  graph.exchange(edit @graph)
+  proved require @graph.leads(graph, then)
+
+  graph.exchange(edit @graph, then)
   patch.exchange(edit @values, edit values)
   patch.exchange(edit @labels, edit labels)
   patch.exchange(edit @edits, edit edits)
@@ -74,13 +82,37 @@ pub type History<Value: Owned + Copy, Label: Owned + Copy> {
   open: List<Step<Value, Label>> = [],
   done: Deque<Step<Value, Label>> = Deque(),
   undone: List<Step<Value, Label>> = [],
+  model: Model<Value, Label> = Model { timeline: proof_only(Timeline {}) },
 }
 
-pub fn History.new() -> History<Value, Label> { History {} }
+// Only proofs can see this, so it has no say in whether two histories are equal.
+type Model<Value: Owned + Copy, Label: Owned + Copy> { timeline: ProofOnly<Timeline<Value, Label>> }
+
+Model<Value: Owned + Copy, Label: Owned + Copy> is Equal {
+  fn equals(self, _other: Self) -> Bool { true }
+}
+
+pub spec fn History.timeline(self) -> Timeline<Value, Label> { @model.timeline }
+
+pub fn History.new() -> History<Value, Label> {
+  claim every now: Snapshot<Value, Label> { result.leads_from(now) }
+  claim identical(result.timeline(), Timeline<Value, Label> {})
+
+  History {}
+}
 
 pub fn History.set_limit(edit self, limit: Size) fails Refusal {
+  claim if fails { identical(self, old self) }
+  claim every now: Snapshot<Value, Label> {
+    if (old self).leads_from(now) {
+      @leads_from(now) and succeeds == (old self).timeline().open.is_empty()
+    }
+  }
+
+  claim if succeeds { identical(@timeline(), Timeline<Value, Label> { limit }) }
+
   if not @open.is_empty() { fail :step_is_open }
-  self = History { limit }
+  self = History { limit, model: Model { timeline: proof_only(Timeline { limit }) } }
 }
 
 pub fn History.name_to_undo(self) -> Str? { (try @done.last()).name }
@@ -92,62 +124,133 @@ pub fn History.prepare(self, make: fn() -> Patch<Value, Label>) -> Patch<Value, 
   if @open.is_empty() and @limit == 0 { none } else { make() }
 }
 
-// The same, for a call that only runs a plan. A drag's step has the first values after
-// one update, and so the others have nothing to save.
+// The same, for a call that only runs a plan. After one update a drag's step has the old values, so
+// later updates have nothing to save.
 pub fn History.prepare_run(
   self,
   values: Map<Variable, Value>,
   plan: Plan<Label>,
 ) -> Patch<Value, Label>? {
+  claim every before: Snapshot<Value, Label> {
+    every later: Map<Variable, Value> {
+      if identical(before.values, values) and plan.has_written(values, later) {
+        @accepts(result, Snapshot { ..before, values: later }, before)
+      }
+    }
+  }
+
   if @open.last() is some(step) and plan.variables().all(each => step.patch.values.has(each)) {
     return none
   }
 
-  @prepare(() => Patch { values: patch.before_writing(values, plan.variables()) })
+  @prepare(() => Patch { values: plan.before_run(values) })
 }
 
 // Records a call that has succeeded, as a step with no name.
-pub fn History.record(edit self, take undo: Patch<Value, Label>?) {
+pub fn History.record(
+  edit self,
+  take undo: Patch<Value, Label>?,
+  before: ProofOnly<Snapshot<Value, Label>>,
+) {
+  proved require @leads_from(before), before.is_valid()
+  claim every now: Snapshot<Value, Label> {
+    if (old self).accepts(undo, now, before) { @has_recorded(old self, before, now) }
+  }
+
   if take undo is some(made) {
-    @add(Step { name: "", has_acted: not made.is_empty(), patch: made })
+    @add(Step { name: "", has_acted: not made.is_empty(), patch: made }, before)
+  } else {
+    proof passing_over(self, before)
   }
 }
 
-pub fn History.begin(edit self, name: Str) { @open.push(Step { name }) }
+pub fn History.begin(edit self, name: Str, now: ProofOnly<Snapshot<Value, Label>>) {
+  proved require @leads_from(now), now.is_valid()
+  claim @leads_from(now) and identical(@timeline(), (old self).timeline().beginning(now))
+
+  @open.push(Step { name })
+  @model.timeline = proof_only(@timeline().beginning(now))
+  proof opening(old self, self, now)
+}
 
 // Closes the innermost step, and returns the variables to redraw.
-pub fn History.keep(edit self) -> List<Variable> fails Refusal {
+pub fn History.keep(edit self, now: ProofOnly<Snapshot<Value, Label>>) -> List<Variable>
+    fails Refusal {
+  proved require @leads_from(now)
+  claim if (old self).timeline().open.last() is some(before) {
+    succeeds
+      and @leads_from(now)
+      and @timeline().has_recorded((old self).timeline().closing(), before, now)
+  } else {
+    fails and identical(self, old self)
+  }
+
   step = @open.pop() else fail :no_open_step
+  @model.timeline = proof_only(@timeline().closing())
+  proof closing(old self, self, now)
   variables = step.patch.variables()
-  @add(step)
+  @add(step, proof_only((old self).timeline().open.last() else now))
   variables
 }
 
-fn History.add(edit self, take step: Step<Value, Label>) {
-  if not step.has_acted { return }
-  if edit @open.last() is some(outer) {
-    outer.patch.absorb(step.patch)
-    outer.has_acted = true
-    return
+fn History.add(
+  edit self,
+  take step: Step<Value, Label>,
+  before: ProofOnly<Snapshot<Value, Label>>,
+) {
+  proved require @leads_from(before)
+  claim every now: Snapshot<Value, Label> {
+    if step.leads(now, before) { @has_recorded(old self, before, now) }
   }
 
-  @undone.clear()
-  @done.push_back(step)
-  if @done.size > @limit { @done.pop_front() }
+  spec given = step
+  if not step.has_acted {
+    proof idling(self, given, before)
+  } else if edit @open.last() is some(outer) {
+    outer.patch.absorb(step.patch)
+    outer.has_acted = true
+    proof merging(old self, self, given, before)
+  } else {
+    @undone.clear()
+    @done.push_back(step)
+    if @done.size > @limit { @done.pop_front() }
+    @model.timeline = proof_only(@timeline().remembering(before))
+    proof remembering(old self, self, given, before)
+  }
 }
 
 // Takes out the step whose patch makes this jump.
-pub fn History.start_jump(edit self, jump: Jump) -> Step<Value, Label> fails Refusal {
-  match jump {
+pub fn History.start_jump(
+  edit self,
+  jump: Jump,
+  now: ProofOnly<Snapshot<Value, Label>>,
+) -> Step<Value, Label> fails Refusal {
+  proved require @leads_from(now)
+  claim if (old self).timeline().target(jump) is some(then) {
+    succeeds
+      and result.leads(now, then)
+      and @is_midway(jump, now, then)
+      and identical(@timeline(), (old self).timeline().jumping(jump, now))
+  } else {
+    fails and identical(self, old self)
+  }
+
+  step = match jump {
     :cancel => @open.pop() else fail :no_open_step
     _ if not @open.is_empty() => fail :step_is_open
     :undo => @done.pop_back() else fail :nothing_to_undo
     :redo => @undone.pop() else fail :nothing_to_redo
   }
+
+  @model.timeline = proof_only(@timeline().jumping(jump, now))
+  proof starting(old self, self, jump, step, now)
+  step
 }
 
 // Puts a step away once its patch has been exchanged, and so leads the other way.
 pub fn History.finish_jump(edit self, jump: Jump, take step: Step<Value, Label>) {
+  claim @has_finished(old self, jump, step)
+
   match jump {
     :cancel => {}
     :undo => @undone.push(step)

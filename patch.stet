@@ -7,6 +7,47 @@ pub data Entry<V: Owned + Copy> { value: V?, is_present: Bool }
 
 pub type MapPatch<K: Key + Owned + Copy, V: Owned + Copy> = Map<K, Entry<V>>
 
+// Whether a key's entry, or its lack of one, takes it from one value to another.
+pub spec fn is_right<V: Owned + Copy>(entry: Entry<V>?, now: V?, then: V?) -> Bool {
+  match entry {
+    some(known) => identical(known.value, then) and known.is_present == (now is not none)
+    none => identical(now, then)
+  }
+}
+
+// Whether the patch takes one map to the other.
+pub spec fn leads<K: Key + Owned + Copy, V: Owned + Copy>(
+  patch: MapPatch<K, V>,
+  now: Map<K, V>,
+  then: Map<K, V>,
+) -> Bool {
+  every key: K { is_right(patch.get(key), now.get(key), then.get(key)) }
+}
+
+// Whether two maps have the same entries, in any order.
+pub spec fn are_alike<K: Key + Owned + Copy, V: Owned + Copy>(
+  one: Map<K, V>,
+  other: Map<K, V>,
+) -> Bool {
+  every key: K { identical(one.get(key), other.get(key)) }
+}
+
+// Whether an entry does what a later one and then an earlier one would.
+spec fn is_joint<V: Owned + Copy>(joint: Entry<V>?, earlier: Entry<V>?, later: Entry<V>?) -> Bool {
+  last = later else return identical(joint, earlier)
+  value = (earlier else last).value
+  if value is none and not last.is_present { return joint is none }
+  joint is some(entry) and identical(entry.value, value) and entry.is_present == last.is_present
+}
+
+pub spec fn are_joined<K: Key + Owned + Copy, V: Owned + Copy>(
+  joint: MapPatch<K, V>,
+  earlier: MapPatch<K, V>,
+  later: MapPatch<K, V>,
+) -> Bool {
+  every key: K { is_joint(joint.get(key), earlier.get(key), later.get(key)) }
+}
+
 // Returns the patch that will take back a write to each of these keys.
 pub fn before_writing<K: Key + Owned + Copy, V: Owned + Copy>(
   map: Map<K, V>,
@@ -28,6 +69,13 @@ fn saving<K: Key + Owned + Copy, V: Owned + Copy>(
   keys: [K],
   is_present: Bool,
 ) -> MapPatch<K, V> {
+  claim every key: K {
+    identical(
+      result.get(key),
+      if keys.has(key) { Entry { value: map.get(key), is_present } } else { none },
+    )
+  }
+
   var patch = MapPatch<K, V>()
   for key in keys { patch[key] = Entry { value: map.get(key), is_present } }
   patch
@@ -38,7 +86,16 @@ pub fn absorb<K: Key + Owned + Copy, V: Owned + Copy>(
   edit patch: MapPatch<K, V>,
   take later: MapPatch<K, V>,
 ) {
-  for (key, entry) in take later.into_list() {
+  claim are_joined(patch, old patch, later)
+
+  spec given = later
+  var entries = later.into_list()
+  for done, (key, entry) in take entries {
+    invariant every each: K {
+      is_done = given.position(each) is some(i) and i < done
+      is_joint(patch.get(each), (old patch).get(each), if is_done { given.get(each) } else { none })
+    }
+
     is_present = entry.is_present
     edit kept = patch.get_or_insert(key, entry)
     kept.is_present = is_present
@@ -51,7 +108,32 @@ pub fn exchange<K: Key + Owned + Copy, V: Owned + Copy>(
   edit patch: MapPatch<K, V>,
   edit map: Map<K, V>,
 ) {
+  claim leads(patch, map, old map)
+  claim every key: K {
+    identical(
+      map.get(key),
+      if (old patch).get(key) is some(entry) { entry.value } else { (old map).get(key) },
+    )
+  }
+
+  // If no key goes, none moves.
+  claim if every _, entry in old patch { entry.value is not none } {
+    every key: K {
+      if (old map).has(key) { map.position(key) == (old map).position(key) }
+    }
+  }
+
   for key, edit entry in patch {
+    invariant every each: K {
+      if (old patch).get(each) is some(given) and not _rest.has(each) {
+        identical(map.get(each), given.value)
+          and is_right(patch.get(each), map.get(each), (old map).get(each))
+      } else {
+        identical(map.get(each), (old map).get(each))
+          and identical(patch.get(each), (old patch).get(each))
+      }
+    }
+
     entry = match entry.value.take() {
       some(value) => Entry { value: map.put(key, value), is_present: true }
       none => Entry { value: map.swap_remove(key), is_present: false }

@@ -4,6 +4,7 @@ part proofs/holding, proofs/keeping, proofs/steps
 
 import ./proofs/flow
 import ./graph { Draft, Relation, Variable }
+import ./patch { MapPatch }
 import ./planner
 
 // Where a method finds an input: at a position in the map of values, or among the results of this
@@ -73,6 +74,18 @@ fn Plan.given_index(self, variable: Variable) -> Int? { @taken.get(try @latest.g
 
 // The variables that a run writes, in the order that it first computes them.
 pub fn Plan.variables(self) -> List<Variable> { @latest.keys() }
+
+// Returns the patch that will take back a run.
+pub fn Plan.before_run<Label: Owned + Copy, Value: Owned + Copy>(
+  self,
+  values: Map<Variable, Value>,
+) -> MapPatch<Variable, Value> {
+  claim every later: Map<Variable, Value> {
+    if @has_written(values, later) { patch.leads(result, later, values) }
+  }
+
+  patch.before_writing(values, @variables())
+}
 
 // Adds the methods that compute these variables or are downstream of them. `new_labels` are those
 // of the relation that's being added, if there is one.
@@ -230,6 +243,7 @@ pub fn Plan.run<Label: Owned + Copy, Value: Owned + Copy, E>(
   claim if fails { identical(values, old values) }
   claim every variable: Variable { values.position(variable) == (old values).position(variable) }
   claim if succeeds { @has_run(old values, values, evaluate) }
+  claim if succeeds { @has_written(old values, values) }
   claim if succeeds {
     every variable: Variable {
       if @given_index(variable) is some(index) { identical(values.get(variable), given.get(index)) }

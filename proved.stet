@@ -2,6 +2,7 @@
 // call with methods that could be anything, and can fail. The package's users can't import it.
 
 import ./deltablue { Edit, Relation, Strength, System, Variable }
+import ./history { Jump }
 
 // A method's answer for each list of inputs. It fails on any that's left out.
 pub type Table = Map<List<Int>, Int>
@@ -18,19 +19,20 @@ pub type Call =
   | update(Edit, List<Int>)
   | end(Edit)
 
+pub type Command = call(Call) | begin_step | keep_step | set_history_limit(Size) | jump(Jump)
+
 fn look_up(answers: Table, inputs: [Int]) -> Int { answers.get(inputs) else fail Broken {} }
 
 pub fn start() -> System<Int, Table> {
-  claim result.holds_by(look_up)
+  claim result.always_holds_by(look_up)
 
   System.new()
 }
 
 pub fn make(edit system: System<Int, Table>, call: Call) {
   claim if fails { identical(system, old system) }
-
-  // So from the start, after any calls, each relation that's enforced holds.
   claim if (old system).holds_by(look_up) { system.holds_by(look_up) }
+  claim system.has_recorded(old system)
 
   match call {
     :add_variable(value) => _ = system.add_variable("variable", value)
@@ -48,4 +50,68 @@ pub fn make(edit system: System<Int, Table>, call: Call) {
   proof if (old system).holds_by(look_up) and system.is_undisturbed_since(old system) {
     deltablue.still_holds_by(old system, system, look_up)
   }
+}
+
+pub fn obey(edit system: System<Int, Table>, command: Command) {
+  claim if fails { identical(system, old system) }
+
+  // So from the start, after any calls and steps, each relation that's enforced holds.
+  claim if (old system).always_holds_by(look_up) { system.always_holds_by(look_up) }
+
+  match command {
+    :call(call) => make(edit system, call)
+    :begin_step => system.begin_step("step")
+    :keep_step => system.keep_step()
+    :set_history_limit(limit) => system.set_history_limit(limit)
+    :jump(jump) => {
+      match jump {
+        :cancel => system.cancel_step()
+        :undo => system.undo()
+        :redo => system.redo()
+      }
+
+      proof if (old system).always_holds_by(look_up) {
+        deltablue.holds_again(old system, system, jump, look_up)
+      }
+    }
+  }
+}
+
+// Opens a step and makes any calls in it, whether or not they fail.
+fn work(edit system: System<Int, Table>, calls: [Call]) {
+  claim identical(system.timeline(), (old system).timeline().beginning((old system).snapshot()))
+
+  system.begin_step("step")
+  spec opened = system.timeline()
+  for call in calls {
+    invariant identical(system.timeline(), opened)
+
+    make(edit system, call) catch _ {}
+  }
+}
+
+// A cancel takes back the whole step, and leaves the history as it was.
+pub fn cancel(edit system: System<Int, Table>, calls: [Call]) {
+  claim succeeds and system.snapshot().restores((old system).snapshot())
+  claim identical(system.timeline(), (old system).timeline())
+
+  work(edit system, calls)
+  system.cancel_step()
+}
+
+// If a step changed anything, an undo takes it all back, and a redo brings it all back.
+pub fn undo_and_redo(edit system: System<Int, Table>, calls: [Call]) -> ProofOnly<Bool> {
+  proved require system.timeline().open.is_empty(), system.timeline().limit > 0
+  claim succeeds and result
+
+  spec before = system.snapshot()
+  work(edit system, calls)
+  spec after = system.snapshot()
+  system.keep_step()
+  _ = system.undo() catch _ { return proof_only(after.restores(before)) }
+  spec undone = system.snapshot()
+  system.redo()
+  proof_only(
+    after.restores(before) or (undone.restores(before) and system.snapshot().restores(after))
+  )
 }

@@ -62,7 +62,8 @@ pub proof fn stays_fresh<Label: Owned + Copy, Value: Owned + Copy>(
   labels: Map<Relation, List<Label>>,
 ) {
   require plan.is_fresh(before, old_values, labels),
-    after.shows_same_as(before),
+    after.has_constraints_of(before),
+    after.has_outputs_of(before),
     keeps_positions(old_values, values)
   claim plan.is_fresh(after, values, labels)
 
@@ -155,6 +156,21 @@ pub proof fn resting<Label: Owned + Copy, Value: Owned + Copy, E>(
         evaluate,
       )
     }
+  }
+}
+
+pub proof fn relabelling<Label: Owned + Copy, Value: Owned + Copy, E>(
+  draft: Draft,
+  values: Map<Variable, Value>,
+  old_labels: Map<Relation, List<Label>>,
+  labels: Map<Relation, List<Label>>,
+  evaluate: fn(Label, [Value]) -> Value fails E,
+) {
+  require all_hold(draft, values, old_labels, evaluate), patch.are_alike(labels, old_labels)
+  claim all_hold(draft, values, labels, evaluate)
+
+  prove every relation: Relation {
+    identical(labels_of(labels, [], relation), labels_of(old_labels, [], relation))
   }
 }
 

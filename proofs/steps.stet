@@ -19,6 +19,22 @@ pub spec fn keeps_positions<Value: Owned + Copy>(
 
 pub spec fn Plan.writes(self, variable: Variable) -> Bool { @latest.has(variable) }
 
+// Whether two maps have the same variables, and differ only in those that the plan writes.
+pub spec fn Plan.has_written<Label: Owned + Copy, Value: Owned + Copy>(
+  self,
+  before: Map<Variable, Value>,
+  after: Map<Variable, Value>,
+) -> Bool {
+  opaque
+  every variable: Variable {
+    if @writes(variable) {
+      before.has(variable) and after.has(variable)
+    } else {
+      identical(after.get(variable), before.get(variable))
+    }
+  }
+}
+
 // Whether `latest` says which result each variable ends up with.
 pub spec fn Plan.is_for<Label: Owned + Copy, Value: Owned + Copy>(
   self,

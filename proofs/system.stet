@@ -26,12 +26,30 @@ internal proof fn still_holds_by<Value: Owned + Copy, Label: Owned + Copy, E>(
   )
 }
 
+internal proof fn holds_again<Value: Owned + Copy, Label: Owned + Copy, E>(
+  earlier: System<Value, Label>,
+  system: System<Value, Label>,
+  jump: Jump,
+  evaluate: fn(Label, [Value]) -> Value fails E,
+) {
+  require earlier.always_holds_by(evaluate), system.has_jumped(earlier, jump)
+  claim system.always_holds_by(evaluate)
+
+  then = earlier.timeline().target(jump) else return
+  draft = system.graph.draft()
+  prove then.holds_by(evaluate)
+  prove plans.are_undisturbed(then.graph.draft(), draft, then.values, system.values)
+  plans.resting(then.graph.draft(), draft, then.values, system.values, then.labels, evaluate)
+  plans.relabelling(draft, system.values, then.labels, system.labels, evaluate)
+}
+
 proof fn plans_stay_fresh<Value: Owned + Copy, Label: Owned + Copy>(
   earlier: System<Value, Label>,
   graph: Graph,
   values: Map<Variable, Value>,
 ) {
-  require graph.draft().shows_same_as(earlier.graph.draft()),
+  require graph.draft().has_constraints_of(earlier.graph.draft()),
+    graph.draft().has_outputs_of(earlier.graph.draft()),
     plans.keeps_positions(earlier.values, values)
   claim every _, plan in earlier.plans { plan.is_fresh(graph.draft(), values, earlier.labels) }
 
@@ -45,6 +63,23 @@ proof fn plans_stay_fresh<Value: Owned + Copy, Label: Owned + Copy>(
       earlier.labels,
     )
   }
+}
+
+// Whether an edit's handle and its inputs have been given out, and stand for nothing else.
+internal spec fn is_numbered(handle: Edit, open: OpenEdit, edits_made: Int, graph: Graph) -> Bool {
+  handle.number < edits_made and every input in open.inputs {
+    graph.has_numbered(input) and graph.draft().kind_of(input) is (none | some(:input))
+  }
+}
+
+proof fn restoring<Value: Owned + Copy, Label: Owned + Copy>(
+  now: Snapshot<Value, Label>,
+  then: Snapshot<Value, Label>,
+) {
+  require now.restores(then), then.is_valid()
+  claim now.is_valid()
+
+  soundness.shown_settled(then.graph.draft(), now.graph.draft())
 }
 
 // Whether these relations stand for an edit of these variables.

@@ -176,8 +176,13 @@ spec fn are_linked(nodes: Map<Variable, Node>, edges: Map<Relation, Edge>) -> Bo
   }
 }
 
-spec fn have_same_sources(a: Map<Variable, Node>, b: Map<Variable, Node>) -> Bool {
-  every variable: Variable { a.get(variable)?.source == b.get(variable)?.source }
+spec fn have_same_heads(a: Map<Variable, Node>, b: Map<Variable, Node>) -> Bool {
+  have_same_names(a, b)
+    and every variable: Variable { a.get(variable)?.source == b.get(variable)?.source }
+}
+
+spec fn have_same_names(a: Map<Variable, Node>, b: Map<Variable, Node>) -> Bool {
+  every variable: Variable { a.get(variable)?.name == b.get(variable)?.name }
 }
 
 pub spec fn has_from<T: Exact>(items: [T], start: Int, item: T) -> Bool {
