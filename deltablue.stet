@@ -253,21 +253,7 @@ pub fn System.remove_variable(edit self, variable: Variable) -> ignorable Value 
   proof soundness.sound_at((old @graph).draft(), variable)
   proof soundness.shown_settled((old @graph).draft(), @graph.draft())
   value = @values.swap_remove(variable) else panic("each variable in the graph has a value")
-  prove if undo is some(made) { made.graph.leads(@graph, old @graph) }
-  prove if undo is some(made) { patch.leads(made.values, @values, old @values) }
-  prove if undo is some(made) { patch.leads(made.labels, @labels, old @labels) }
-  prove if undo is some(made) { patch.leads(made.edits, @edits, old @edits) }
-  prove @history.accepts(
-    undo,
-    Snapshot {
-      graph: @graph,
-      values: @values,
-      labels: @labels,
-      edits: @edits,
-      edits_made: @edits_made,
-    },
-    (old self).snapshot(),
-  )
+  proof recording(old self, undo, @graph, @values, @labels, @edits, @edits_made)
   @history.record(undo, proof_only((old self).snapshot()))
   value
 }
@@ -351,21 +337,7 @@ pub fn System.add_relation<Value: Owned + Copy, Label: Owned + Copy, E>(
     @labels,
     evaluate,
   )
-  prove if undo is some(made) { made.graph.leads(@graph, old @graph) }
-  prove if undo is some(made) { patch.leads(made.values, @values, old @values) }
-  prove if undo is some(made) { patch.leads(made.labels, @labels, old @labels) }
-  prove if undo is some(made) { patch.leads(made.edits, @edits, old @edits) }
-  prove @history.accepts(
-    undo,
-    Snapshot {
-      graph: @graph,
-      values: @values,
-      labels: @labels,
-      edits: @edits,
-      edits_made: @edits_made,
-    },
-    (old self).snapshot(),
-  )
+  proof recording(old self, undo, @graph, @values, @labels, @edits, @edits_made)
   @history.record(undo, proof_only((old self).snapshot()))
   added
 }
@@ -493,21 +465,7 @@ pub fn System.begin_edit(edit self, variables: [Variable], strength: Strength) -
   @edits[handle] = OpenEdit { inputs, displaced }
   @plans = Map()
   @plans[handle] = plan
-  prove if undo is some(made) { made.graph.leads(@graph, old @graph) }
-  prove if undo is some(made) { patch.leads(made.values, @values, old @values) }
-  prove if undo is some(made) { patch.leads(made.labels, @labels, old @labels) }
-  prove if undo is some(made) { patch.leads(made.edits, @edits, old @edits) }
-  prove @history.accepts(
-    undo,
-    Snapshot {
-      graph: @graph,
-      values: @values,
-      labels: @labels,
-      edits: @edits,
-      edits_made: @edits_made,
-    },
-    (old self).snapshot(),
-  )
+  proof recording(old self, undo, @graph, @values, @labels, @edits, @edits_made)
   @history.record(undo, proof_only((old self).snapshot()))
   handle
 }
@@ -688,8 +646,6 @@ fn System.jump(edit self, jump: Jump) -> List<Variable> fails Refusal {
   if not step.patch.spares_plans() { @plans = Map() }
   step.patch.exchange(edit @graph, edit @values, edit @labels, edit @edits, proof_only(to.graph))
   spec now = Snapshot { ..from, graph: @graph, values: @values, labels: @labels, edits: @edits }
-  prove now.restores(to)
-  prove step.leads(now, from)
   proof restoring(now, to)
   proof if given.patch.spares_plans() { plans_stay_fresh(old self, @graph, @values) }
   variables = step.patch.variables()
@@ -792,26 +748,12 @@ fn System.remove_all<Value: Owned + Copy, Label: Owned + Copy, E>(
     @labels,
     evaluate,
   )
-  prove if undo is some(made) { made.graph.leads(@graph, old @graph) }
-  prove if undo is some(made) { patch.leads(made.values, @values, old @values) }
-  prove if undo is some(made) { patch.leads(made.labels, @labels, old @labels) }
-  prove if undo is some(made) { patch.leads(made.edits, @edits, old @edits) }
-  prove @history.accepts(
-    undo,
-    Snapshot {
-      graph: @graph,
-      values: @values,
-      labels: @labels,
-      edits: @edits,
-      edits_made: @edits_made,
-    },
-    (old self).snapshot(),
-  )
   prove every handle, open in @edits { is_numbered(handle, open, @edits_made, @graph) } by {
     prove (old @edits).has(handle) and identical((old @edits)[handle], open)
     prove is_numbered(handle, open, old @edits_made, old @graph)
   }
 
+  proof recording(old self, undo, @graph, @values, @labels, @edits, @edits_made)
   @history.record(undo, proof_only((old self).snapshot()))
 }
 

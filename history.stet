@@ -119,9 +119,12 @@ pub fn History.name_to_undo(self) -> Str? { (try @done.last()).name }
 
 pub fn History.name_to_redo(self) -> Str? { (try @undone.last()).name }
 
-// Makes the patch for a call that's about to change the system, unless nothing would keep it.
+// Whether nothing would keep a call's patch.
+pub fn History.is_off(self) -> Bool { @open.is_empty() and @limit == 0 }
+
+// Makes the patch for a call that's about to change the system, if it's needed.
 pub fn History.prepare(self, make: fn() -> Patch<Value, Label>) -> Patch<Value, Label>? {
-  if @open.is_empty() and @limit == 0 { none } else { make() }
+  if @is_off() { none } else { make() }
 }
 
 // The same, for a call that only runs a plan. After one update a drag's step has the old values, so

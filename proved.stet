@@ -82,10 +82,7 @@ fn work(edit system: System<Int, Table>, calls: [Call]) {
   claim identical(system.timeline(), (old system).timeline().beginning((old system).snapshot()))
 
   system.begin_step("step")
-  spec opened = system.timeline()
   for call in calls {
-    invariant identical(system.timeline(), opened)
-
     make(edit system, call) catch _ {}
   }
 }

@@ -200,10 +200,6 @@ proof fn resting<Value: Owned + Copy, Label: Owned + Copy>(
 
   model = history.timeline()
   still_chain(history.open, now, before, model.open)
-  if model.open.is_empty() {
-    still_chain(history.done.into_list(), now, before, model.done)
-    still_chain(history.undone, now, before, model.undone)
-  }
 }
 
 // Whether two histories differ only in their innermost step.
@@ -228,9 +224,6 @@ proof fn going_on<Value: Owned + Copy, Label: Owned + Copy>(
   }
 
   claim history.has_recorded(earlier, before, now)
-
-  prove is_chain(earlier.open, before, earlier.timeline().open)
-  prove is_chain(history.open, now, earlier.timeline().open)
 }
 
 proof fn passing_over<Value: Owned + Copy, Label: Owned + Copy>(
@@ -286,8 +279,6 @@ proof fn merging<Value: Owned + Copy, Label: Owned + Copy>(
           joining(history.open[last].patch, earlier.open[last].patch, step.patch, now, before, then)
         }
       }
-
-      going_on(earlier, history, now, before)
     }
   }
 }
@@ -310,12 +301,6 @@ proof fn remembering<Value: Owned + Copy, Label: Owned + Copy>(
 
   claim every now: Snapshot<Value, Label> {
     if step.leads(now, before) { history.has_recorded(earlier, before, now) }
-  } by {
-    if step.leads(now, before) {
-      thens = earlier.timeline().done
-      linking(all, now, thens + [before], earlier.done.into_list(), thens)
-      prove is_chain(history.done.into_list(), now, history.timeline().done)
-    }
   }
 }
 
@@ -331,9 +316,6 @@ proof fn opening<Value: Owned + Copy, Label: Owned + Copy>(
     and step.patch.is_empty()
     and identical(history.open, earlier.open + [step])
   claim history.leads_from(now)
-
-  leads_nowhere(history.open[earlier.open.size].patch, now, now)
-  linking(history.open, now, history.timeline().open, earlier.open, earlier.timeline().open)
 }
 
 proof fn closing<Value: Owned + Copy, Label: Owned + Copy>(
@@ -348,8 +330,6 @@ proof fn closing<Value: Owned + Copy, Label: Owned + Copy>(
   claim earlier.timeline().open.last() is some(then)
     and history.leads_from(then)
     and earlier.open[history.open.size].leads(now, then)
-
-  linking(earlier.open, now, earlier.timeline().open, history.open, history.timeline().open)
 }
 
 proof fn starting<Value: Owned + Copy, Label: Owned + Copy>(
@@ -398,21 +378,11 @@ pub proof fn finishing<Value: Owned + Copy, Label: Owned + Copy>(
   claim history.leads_from(now) and identical(history.timeline(), earlier.timeline())
 
   model = earlier.timeline()
+
+  // The steps that are left led from `to`, so they lead from a system that's just like it.
   match jump {
     :cancel => resting(history, now, to)
-    :undo => {
-      still_chain(history.done.into_list(), now, to, model.done)
-      linking(history.undone, now, model.undone, earlier.undone, all_but_last(model.undone))
-    }
-    :redo => {
-      still_chain(history.undone, now, to, model.undone)
-      linking(
-        history.done.into_list(),
-        now,
-        model.done,
-        earlier.done.into_list(),
-        all_but_last(model.done),
-      )
-    }
+    :undo => still_chain(history.done.into_list(), now, to, model.done)
+    :redo => still_chain(history.undone, now, to, model.undone)
   }
 }

@@ -168,10 +168,6 @@ pub proof fn relabelling<Label: Owned + Copy, Value: Owned + Copy, E>(
 ) {
   require all_hold(draft, values, old_labels, evaluate), patch.are_alike(labels, old_labels)
   claim all_hold(draft, values, labels, evaluate)
-
-  prove every relation: Relation {
-    identical(labels_of(labels, [], relation), labels_of(old_labels, [], relation))
-  }
 }
 
 pub proof fn changing<Label: Owned + Copy, Value: Owned + Copy, E>(

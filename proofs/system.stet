@@ -37,7 +37,6 @@ internal proof fn holds_again<Value: Owned + Copy, Label: Owned + Copy, E>(
 
   then = earlier.timeline().target(jump) else return
   draft = system.graph.draft()
-  prove then.holds_by(evaluate)
   prove plans.are_undisturbed(then.graph.draft(), draft, then.values, system.values)
   plans.resting(then.graph.draft(), draft, then.values, system.values, then.labels, evaluate)
   plans.relabelling(draft, system.values, then.labels, system.labels, evaluate)
@@ -70,6 +69,28 @@ internal spec fn is_numbered(handle: Edit, open: OpenEdit, edits_made: Int, grap
   handle.number < edits_made and every input in open.inputs {
     graph.has_numbered(input) and graph.draft().kind_of(input) is (none | some(:input))
   }
+}
+
+// A call's patch is right if it's right for each part of the system.
+proof fn recording<Value: Owned + Copy, Label: Owned + Copy>(
+  earlier: System<Value, Label>,
+  undo: Patch<Value, Label>?,
+  graph: Graph,
+  values: Map<Variable, Value>,
+  labels: Map<Relation, List<Label>>,
+  edits: Map<Edit, OpenEdit>,
+  edits_made: Int,
+) {
+  require edits_made >= earlier.edits_made, undo is not none or earlier.history.is_off()
+  require if undo is some(made) { made.graph.leads(graph, earlier.graph) }
+  require if undo is some(made) { patch.leads(made.values, values, earlier.values) }
+  require if undo is some(made) { patch.leads(made.labels, labels, earlier.labels) }
+  require if undo is some(made) { patch.leads(made.edits, edits, earlier.edits) }
+  claim earlier.history.accepts(
+    undo,
+    Snapshot { graph, values, labels, edits, edits_made },
+    earlier.snapshot(),
+  )
 }
 
 proof fn restoring<Value: Owned + Copy, Label: Owned + Copy>(
