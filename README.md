@@ -103,16 +103,18 @@ Two things take time in their number squared, which is some 10 s for 8,000:
 - **Many variables or waiting preferences that all lead into the same cycle,** in one edit or one removal. Each is tried in turn.
 
 ## What's proved, and what's tested
-These are proved, after any series of calls on a system of any size:
+These are proved, after any series of calls on a system of any size, inside steps and after each cancel, undo and redo too:
 - **Required relations hold.** Each is enforced, and no two relations compute the same variable. Each enforced relation with methods, required or not, has a method that would give its variable just the value that it has. So it holds if your methods are correct.
 - **A preference is never given up for weaker ones.** If one is waiting, every way to enforce it would leave out an enforced relation that's at least as strong. Each time that the planner enforces a relation, it displaces at most one other, which is weaker.
 - **A plan runs each method after those that compute its inputs.** The planner's list for it has just the relations downstream, each once.
-- **A plan is reused.** An update replans only if a relation, a stay or an edit has come or gone, or a variable has gone, and it keeps the new plan. It never runs one that would leave an enforced relation broken.
+- **A plan is reused.** An update replans only if a relation, a stay or an edit has come or gone, a variable has gone, or there's been a cancel, an undo or a redo, and it keeps the new plan. It never runs one that would leave an enforced relation broken.
 - **If `set` returns true, each variable has the value that it was given.**
-- **A call that fails changes nothing.** Adding a stay or beginning an edit changes no value, and `set` changes nothing but values.
-- **A removed handle never reaches anything.** A removed variable, relation or edit never comes back, and any call that's given its handle fails. Until then a relation stays just as it was given. Its labels go with it.
+- **A call that fails changes nothing.** Adding a stay or beginning an edit changes no value, and `set` changes nothing but values and the history.
+- **A handle reaches only what it was made for.** None is given twice. Any call fails that's given the handle of a variable, relation or edit that has been removed or taken back, and only a cancel, an undo or a redo brings one back. While a relation is there, it stays just as it was given.
+- **A cancel or an undo gives the system that there was before the step, and a redo the one after it.** It has the same values, variables, relations, labels and open edits under the same handles, and the same relation decides each variable. These calls fail only if there's no such step, or if an undo or a redo finds a step open.
+- **No change is left out of the history.** With a limit above 0, each call or kept step outside any step is remembered if it changed anything. That forgets what could be redone, and the oldest step if there are too many. A cancel leaves the history as it was.
 
-promises.stet states the planner's two promises, and deltablue.stet and proved.stet state the rest. The lemmas are in proofs/, and `stet prove` takes about four minutes from nothing.
+promises.stet states the planner's two promises, timeline.stet says what steps mean, and deltablue.stet and proved.stet state the rest. The lemmas are in proofs/, and `stet prove` takes about four minutes from nothing.
 
 Where the proofs stop:
 - The planner's proofs don't depend on your types. The rest are for the types in this package, among them Int values whose methods are arbitrary tables that may fail (proved.stet).
@@ -127,4 +129,9 @@ These are only tested, by examples and by random calls on six variables, which a
 - An update runs no method but those on the planner's list, and `affected_by` and `determined_by` answer rightly.
 - The rules for ties, which are in NOTES.md. Some of those have only examples.
 
-The random calls also check the proved rules, and use removed handles. test/importer.sh adds the package to a separate project, where it runs the example above and tries what an importer can and can't do with a handle. test/large.stet checks answers at 100,000 relations, and test/scaling.stet limits the time of single calls on large systems.
+These are only tested too, by examples and by random steps, which are compared with a second system that goes back to whole copies:
+- Later calls answer as they would have before the step. That takes more than what's proved to come back: the order in which an update runs its methods and `affected_by` lists its variables has to come back too.
+- The variables to redraw, the steps' names and which refusal is given are right, and a step that did nothing isn't remembered.
+- By examples alone: a copy has its own history, and taking back a step that changed only values leaves plans in use.
+
+The random calls also check the proved rules, and use removed handles. test/importer.sh adds the package to a separate project, where it runs the example above and tries what an importer can and can't do with a handle. test/large.stet checks answers at 100,000 relations, test/scaling.stet limits the time of single calls on large systems, and test/steps.stet limits the time and memory of steps.
