@@ -114,7 +114,7 @@ These are proved, after any series of calls on a system of any size, inside step
 - **A cancel or an undo gives the system that there was before the step, and a redo the one after it.** It has the same values, variables, relations, labels and open edits under the same handles, and the same relation decides each variable. These calls fail only if there's no such step, or if an undo or a redo finds a step open.
 - **No change is left out of the history.** With a limit above 0, each call or kept step outside any step is remembered if it changed anything. That forgets what could be redone, and the oldest step if there are too many. A cancel leaves the history as it was.
 
-promises.stet states the planner's two promises, timeline.stet says what steps mean, and deltablue.stet and proved.stet state the rest. The lemmas are in proofs/, and `stet prove` takes about four minutes from nothing.
+promises.stet states the planner's two promises, timeline.stet says what steps mean, and deltablue.stet and proved.stet state the rest. The lemmas are in proofs/, and `stet prove` takes about 12 minutes from nothing, on four cores.
 
 Where the proofs stop:
 - The planner's proofs don't depend on your types. The rest are for the types in this package, among them Int values whose methods are arbitrary tables that may fail (proved.stet).
