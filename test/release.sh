@@ -1,0 +1,100 @@
+#!/bin/sh
+# Proves, releases and runs programs that use the package, each in a project of its own.
+set -eu
+
+package=$PWD
+projects=$(mktemp -d)
+trap 'rm -rf "$projects"' EXIT
+
+# Releases the program on standard input. It has to print what's in the file $2, or else what its
+# comments say.
+release() (
+  echo "$1"
+  mkdir "$projects/$1"
+  cd "$projects/$1"
+  cat > program
+  stet new . tool empty > /dev/null
+  stet add "$package" local/deltablue > /dev/null
+  cp program src/main.stet
+
+  stet prove
+  stet release
+  out/main > printed
+  sed -n 's|.*Console.print(.*)  // ||p' program > expected
+  test -s "${2:-expected}"
+  diff "${2:-expected}" printed
+)
+
+sed -n '/^```stet$/,/^```$/p' README.md | grep -v '^```' | release readme
+
+stet run demo/main.stet > "$projects/demo.txt"
+sed 's|^import deltablue|import local/deltablue|' demo/main.stet | release demo "$projects/demo.txt"
+
+release temperature <<'STET'
+import local/deltablue { System, strong, weak }
+
+type Conversion = to_fahrenheit | to_celsius
+
+fn convert(conversion: Conversion, inputs: [F64]) -> F64 {
+  match conversion {
+    :to_fahrenheit => inputs[0] * 1.8 + 32.0
+    :to_celsius => (inputs[0] - 32.0) / 1.8
+  }
+}
+
+fn main() {
+  var system = System<F64, Conversion>.new()
+  celsius = system.add_variable("celsius", 0.0)
+  fahrenheit = system.add_variable("fahrenheit", 0.0)
+  system.add_stay(celsius, weak)
+  methods = [(fahrenheit, Conversion.to_fahrenheit), (celsius, Conversion.to_celsius)]
+  system.add_relation("scales", :required, methods, convert)
+  _ = system.set([(fahrenheit, 212.0)], strong, convert)
+  Console.print("celsius is {system.value(celsius)}")  // celsius is 100
+}
+STET
+
+release gap <<'STET'
+import local/deltablue { System, strong, weak }
+
+fn shift(gap: Int, inputs: [Int]) -> Int { inputs[0] + gap }
+
+fn main() {
+  var system = System<Int, Int>.new()
+  a = system.add_variable("a", 10)
+  b = system.add_variable("b", 0)
+  system.add_stay(a, weak)
+  system.add_relation("gap", :required, [(b, 2), (a, -2)], shift)
+  _ = system.set([(b, 50)], strong, shift)
+  Console.print("a is {system.value(a)}")  // a is 48
+}
+STET
+
+release effects <<'STET'
+import local/deltablue { System, strong, weak }
+
+data TooLarge {}
+
+fn main() {
+  var system = System<Int, Int>.new(), runs = 0
+  a = system.add_variable("a", 10)
+  b = system.add_variable("b", 0)
+  system.add_stay(a, weak)
+  system.add_relation("gap", :required, [(b, 2), (a, -2)], (gap, inputs) => {
+    runs += 1
+    inputs[0] + gap
+  })
+
+  drag = system.begin_edit([b], strong)
+  for x in [50, 60] {
+    _ = system.update(drag, [x], (gap, inputs) => {
+      runs += 1
+      if inputs[0] > 1_000 { fail TooLarge {} }
+      inputs[0] + gap
+    })
+  }
+
+  Console.print("a is {system.value(a)}")  // a is 58
+  Console.print("{runs} methods ran")  // 3 methods ran
+}
+STET
