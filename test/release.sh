@@ -19,6 +19,11 @@ release() (
 
   stet prove
   stet release
+
+  # The program has no claims, so it mustn't wait for the package's.
+  grep -q 'not proved here, because they all belong to packages' out/main.report \
+    || { echo "$1 waited for the package's proofs"; exit 1; }
+
   out/main > printed
   sed -n 's|.*Console.print(.*)  // ||p' program > expected
   test -s "${2:-expected}"
@@ -98,3 +103,61 @@ fn main() {
   Console.print("{runs} methods ran")  // 3 methods ran
 }
 STET
+
+# This makes every call, with values that own memory and methods that print, fail and panic.
+release every_call <<'STET'
+import local/deltablue { System, strong, weak }
+
+type Percent = Int where 0 <= it <= 100
+type Cell = number(F64) | text(Text) | percent(Percent) | group(List<Cell>)
+type Formula = show | parse | gather
+
+data NotANumber { text: Text }
+
+fn evaluate(formula: Formula, inputs: [Cell]) -> Cell {
+  Log.line("running {formula}")
+  match (formula, inputs) {
+    (:show, [:number(n)]) => :text("{n}")
+    (:parse, [:text(text)]) => :number(text.to_float() else fail NotANumber { text })
+    (:gather, _) => :group(copy inputs)
+    else => panic("each cell keeps its kind")
+  }
+}
+
+fn main() {
+  var sheet = System<Cell, Formula>.new()
+  number = sheet.add_variable("number", :number(1.0))
+  text = sheet.add_variable("text", :text(""))
+  group = sheet.add_variable("group", :percent(5))
+  stay = sheet.add_stay(number, weak)
+  sheet.add_relation("shown", :required, [(text, :show), (number, :parse)], evaluate)
+  link = sheet.add_relation("link", :required, [(group, :gather)], evaluate, reads: [number])
+
+  sheet.set_history_limit(4)
+  sheet.begin_step("Type")
+  _ = sheet.set([(text, :text("4"))], strong, evaluate)
+  sheet.keep_step()
+  Console.print("{sheet.value(group) == :group([:number(4.0)])}")  // true
+
+  sheet.begin_step("Mistype")
+  typing = sheet.begin_edit([text], strong)
+  is_stored = sheet.update(typing, [:text("x")], evaluate) catch NotANumber(_) { false }
+  Console.print("{is_stored} {sheet.is_enforced(stay)}")  // false false
+  Console.print("{sheet.affected_by(typing) == [text, number, group]}")  // true
+  sheet.end_edit(typing, evaluate)
+  sheet.remove_relation(link, evaluate)
+  sheet.remove_variable(group)
+  sheet.cancel_step()
+  Console.print(sheet.determined_by(group)?.name else "free")  // link
+
+  sheet.undo()
+  Console.print("Redo {sheet.step_to_redo() else "nothing"}")  // Redo Type
+  sheet.redo()
+  Console.print("Undo {sheet.step_to_undo() else "nothing"}")  // Undo Type
+}
+STET
+
+# A call that's added later has to be made there too.
+for call in $(sed -n 's/^pub fn System\.\([a-z_]*\).*/\1/p' deltablue.stet); do
+  grep -q "\.$call(" "$projects/every_call/program" || { echo "every_call lacks $call"; exit 1; }
+done
