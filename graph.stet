@@ -114,7 +114,7 @@ pub fn Graph.constraint(self, relation: Relation) -> read Constraint? {
 pub fn Graph.draft(self) -> Draft { Draft { graph: self, changes: Changes {} } }
 
 // Takes on the changes of a draft of this graph.
-pub fn Graph.commit(edit self, take changes: Changes) {
+internal fn Graph.commit(edit self, take changes: Changes) {
   proved require changes.fit(self)
   claim @draft().shows_same_as((old self).under(changes))
   claim every variable: Variable { @nodes.has(variable) == (old @nodes).has(variable) }

@@ -187,7 +187,7 @@ pub fn GraphPatch.is_empty(self) -> Bool {
 pub fn GraphPatch.has_relations(self) -> Bool { not @edges.is_empty() }
 
 // Applies a patch, and turns it into the one that takes that back.
-pub fn Graph.exchange(edit self, edit undo: GraphPatch, then: ProofOnly<Graph>) {
+internal fn Graph.exchange(edit self, edit undo: GraphPatch, then: ProofOnly<Graph>) {
   proved require undo.leads(self, then)
   claim @restores(then) and undo.leads(self, old self)
   claim @follows(old self)

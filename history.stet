@@ -35,7 +35,7 @@ fn Patch.is_empty(self) -> Bool {
 }
 
 // Applies a patch, and turns it into the one that takes that back.
-pub fn Patch.exchange(
+internal fn Patch.exchange(
   edit self,
   edit graph: Graph,
   edit values: Map<Variable, Value>,
@@ -150,7 +150,7 @@ pub fn History.prepare_run(
 }
 
 // Records a call that has succeeded, as a step with no name.
-pub fn History.record(
+internal fn History.record(
   edit self,
   take undo: Patch<Value, Label>?,
   before: ProofOnly<Snapshot<Value, Label>>,
@@ -167,7 +167,7 @@ pub fn History.record(
   }
 }
 
-pub fn History.begin(edit self, name: Str, now: ProofOnly<Snapshot<Value, Label>>) {
+internal fn History.begin(edit self, name: Str, now: ProofOnly<Snapshot<Value, Label>>) {
   proved require @leads_from(now), now.is_valid()
   claim @leads_from(now) and identical(@timeline(), (old self).timeline().beginning(now))
 
@@ -177,7 +177,7 @@ pub fn History.begin(edit self, name: Str, now: ProofOnly<Snapshot<Value, Label>
 }
 
 // Closes the innermost step, and returns the variables to redraw.
-pub fn History.keep(edit self, now: ProofOnly<Snapshot<Value, Label>>) -> List<Variable>
+internal fn History.keep(edit self, now: ProofOnly<Snapshot<Value, Label>>) -> List<Variable>
     fails Refusal {
   proved require @leads_from(now)
   claim if (old self).timeline().open.last() is some(before) {
@@ -223,7 +223,7 @@ fn History.add(
 }
 
 // Takes out the step whose patch makes this jump.
-pub fn History.start_jump(
+internal fn History.start_jump(
   edit self,
   jump: Jump,
   now: ProofOnly<Snapshot<Value, Label>>,

@@ -89,7 +89,7 @@ pub fn Plan.before_run<Label: Owned + Copy, Value: Owned + Copy>(
 
 // Adds the methods that compute these variables or are downstream of them. `new_labels` are those
 // of the relation that's being added, if there is one.
-pub fn Plan.add_downstream<Label: Owned + Copy, Value: Owned + Copy>(
+internal fn Plan.add_downstream<Label: Owned + Copy, Value: Owned + Copy>(
   edit self,
   draft: Draft,
   values: Map<Variable, Value>,
@@ -233,7 +233,7 @@ fn position<Value>(values: Map<Variable, Value>, variable: Variable) -> Int {
 }
 
 // Runs the methods. Nothing is stored until the last one has succeeded.
-pub fn Plan.run<Label: Owned + Copy, Value: Owned + Copy, E>(
+internal fn Plan.run<Label: Owned + Copy, Value: Owned + Copy, E>(
   self,
   edit values: Map<Variable, Value>,
   given: [Value],

@@ -71,7 +71,7 @@ fn enforce(edit draft: Draft, relation: Relation) fails Obstacle {
 
 // Enforces relations in order, but puts off one that leads to a cycle, since a later one may move
 // what's in its way.
-pub fn enforce_all(edit draft: Draft, relations: [Relation]) fails Obstacle {
+internal fn enforce_all(edit draft: Draft, relations: [Relation]) fails Obstacle {
   proved require is_settled_but_for(draft, relations), are_waiting(draft, relations)
   claim draft.has_relations_of(old draft)
   claim if succeeds {
@@ -113,8 +113,11 @@ pub fn enforce_all(edit draft: Draft, relations: [Relation]) fails Obstacle {
 
 // Removes relations, and enforces the strongest waiting preferences that now have room. Of equals,
 // the favoured ones go first, and then the oldest. Returns those that it enforced.
-pub fn remove(edit draft: Draft, relations: [Relation], favoured: Set<Relation>) -> List<Relation>
-    fails Obstacle {
+internal fn remove(
+  edit draft: Draft,
+  relations: [Relation],
+  favoured: Set<Relation>,
+) -> List<Relation> fails Obstacle {
   proved require is_settled(draft)
   claim draft.is_without(old draft, relations)
   claim if succeeds {

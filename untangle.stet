@@ -15,7 +15,7 @@ import ./strength { Strength, rank_of }
 // Returns moves that enforce a relation with no cycle, if there are any. If `price` is a strength,
 // they give up one relation of just that strength: the last of the `rivals` that will do. Giving up
 // any other would leave no variable that the relation could reach.
-pub fn find_moves(
+internal fn find_moves(
   draft: Draft,
   relation: Relation,
   price: Strength?,

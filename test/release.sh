@@ -20,7 +20,8 @@ release() (
   stet prove
   stet release
 
-  # The program has no claims, so it mustn't wait for the package's.
+  # The program has no claims, so it mustn't wait for the package's. It would if it reached a `pub`
+  # function with a `proved require`, even in a private module, so those are all `internal`.
   grep -q 'not proved here, because they all belong to packages' out/main.report \
     || { echo "$1 waited for the package's proofs"; exit 1; }
 
