@@ -2,6 +2,7 @@
 # Proves, releases and runs programs that use the package, each in a project of its own.
 set -eu
 
+mode=${1:-}
 package=$PWD
 projects=$(mktemp -d)
 trap 'rm -rf "$projects"' EXIT
@@ -17,13 +18,25 @@ release() (
   stet add "$package" local/deltablue > /dev/null
   cp program src/main.stet
 
-  stet prove
-  stet release
+  if [ "$mode" = --with-claim ]; then
+    cat >> src/main.stet <<'STET'
 
-  # The program has no claims, so it mustn't wait for the package's. It would if it reached a `pub`
-  # function with a `proved require`, even in a private module, so those are all `internal`.
-  grep -q 'not proved here, because they all belong to packages' out/main.report \
-    || { echo "$1 waited for the package's proofs"; exit 1; }
+fn half(n: Size) -> Int {
+  claim result <= n
+
+  n / 2
+}
+STET
+    stet release
+  else
+    stet prove
+    stet release
+
+    # The program has no claims, so it mustn't wait for the package's. It would if it reached a
+    # `pub` function with a `proved require`, even in a private module, so those are all `internal`.
+    grep -q 'not proved here, because they all belong to packages' out/main.report \
+      || { echo "$1 waited for the package's proofs"; exit 1; }
+  fi
 
   out/main > printed
   sed -n 's|.*Console.print(.*)  // ||p' program > expected
