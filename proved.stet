@@ -1,7 +1,7 @@
 // A generic function is proved for the types and closures that it's given, so this file makes each
 // call with methods that could be anything, and can fail. The package's users can't import it.
 
-import ./deltablue { Edit, Relation, Strength, System, Variable }
+import ./deltablue { Edit, Refusal, Relation, Strength, System, Variable }
 import ./history { Jump }
 
 // A method's answer for each list of inputs. It fails on any that's left out.
@@ -29,26 +29,27 @@ pub fn start() -> System<Int, Table> {
   System.new()
 }
 
-pub fn make(edit system: System<Int, Table>, call: Call) {
+fn make<E>(edit system: System<Int, Table>, call: Call, evaluate: fn(Table, [Int]) -> Int fails E)
+    fails Refusal | E {
   claim if fails { identical(system, old system) }
-  claim if (old system).holds_by(look_up) { system.holds_by(look_up) }
+  claim if (old system).holds_by(evaluate) { system.holds_by(evaluate) }
   claim system.has_recorded(old system)
 
   match call {
     :add_variable(value) => _ = system.add_variable("variable", value)
     :remove_variable(variable) => system.remove_variable(variable)
     :add(strength, methods, reads) =>
-      system.add_relation("relation", strength, methods, look_up, reads)
+      system.add_relation("relation", strength, methods, evaluate, reads)
     :add_stay(variable, strength) => system.add_stay(variable, strength)
-    :remove(relation) => system.remove_relation(relation, look_up)
-    :set(assignments, strength) => _ = system.set(assignments, strength, look_up)
+    :remove(relation) => system.remove_relation(relation, evaluate)
+    :set(assignments, strength) => _ = system.set(assignments, strength, evaluate)
     :begin(variables, strength) => _ = system.begin_edit(variables, strength)
-    :update(handle, values) => _ = system.update(handle, values, look_up)
-    :end(handle) => system.end_edit(handle, look_up)
+    :update(handle, values) => _ = system.update(handle, values, evaluate)
+    :end(handle) => system.end_edit(handle, evaluate)
   }
 
-  proof if (old system).holds_by(look_up) and system.is_undisturbed_since(old system) {
-    deltablue.still_holds_by(old system, system, look_up)
+  proof if (old system).holds_by(evaluate) and system.is_undisturbed_since(old system) {
+    deltablue.still_holds_by(old system, system, evaluate)
   }
 }
 
@@ -59,7 +60,7 @@ pub fn obey(edit system: System<Int, Table>, command: Command) {
   claim if (old system).always_holds_by(look_up) { system.always_holds_by(look_up) }
 
   match command {
-    :call(call) => make(edit system, call)
+    :call(call) => make(edit system, call, look_up)
     :begin_step => system.begin_step("step")
     :keep_step => system.keep_step()
     :set_history_limit(limit) => system.set_history_limit(limit)
@@ -83,7 +84,7 @@ fn work(edit system: System<Int, Table>, calls: [Call]) {
 
   system.begin_step("step")
   for call in calls {
-    make(edit system, call) catch _ {}
+    make(edit system, call, look_up) catch _ {}
   }
 }
 
@@ -111,4 +112,25 @@ pub fn undo_and_redo(edit system: System<Int, Table>, calls: [Call]) -> ProofOnl
   proof_only(
     after.restores(before) or (undone.restores(before) and system.snapshot().restores(after))
   )
+}
+
+// A user who has claims proves ours again, for their own methods. Unlike a table, one may panic.
+fn add_two(_answers: Table, inputs: [Int]) -> Int { inputs[0] + inputs[1] }
+
+pub fn make_with_panics(edit system: System<Int, Table>, call: Call) {
+  claim if (old system).holds_by(add_two) { system.holds_by(add_two) }
+
+  make(edit system, call, add_two)
+}
+
+// Or it may have effects. No claim can call such a method, so the other proofs can't rest on one
+// that does.
+pub fn make_with_effects(edit system: System<Int, Table>, call: Call, edit runs: Int) {
+  claim if fails { identical(system, old system) }
+  claim system.has_recorded(old system)
+
+  make(edit system, call, (answers, inputs) => {
+    runs += 1
+    look_up(answers, inputs)
+  })
 }
