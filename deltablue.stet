@@ -499,6 +499,9 @@ pub fn System.update<Value: Owned + Copy, Label: Owned + Copy, E>(
     plan = @plan_inputs(@graph.draft(), open.inputs)
     undo = @history.prepare_run(@values, plan)
     plan.run(edit @values, values, evaluate)
+
+    // This is apart from `rerunning`, which says nothing if `evaluate` has effects.
+    proof plans.stays_fresh(plan, @graph.draft(), @graph.draft(), old @values, @values, @labels)
     proof plans.rerunning(plan, @graph.draft(), old @values, @values, @labels, evaluate)
     @history.record(undo, proof_only((old self).snapshot()))
     @plans[handle] = plan

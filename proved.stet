@@ -114,21 +114,17 @@ pub fn undo_and_redo(edit system: System<Int, Table>, calls: [Call]) -> ProofOnl
   )
 }
 
-// A user who has claims proves ours again, for their own methods. Unlike a table, one may panic.
+// A user who has claims proves ours again, for their own methods, so these two have `make` proved
+// for other kinds. Unlike a table, a method may panic.
 fn add_two(_answers: Table, inputs: [Int]) -> Int { inputs[0] + inputs[1] }
 
 pub fn make_with_panics(edit system: System<Int, Table>, call: Call) {
-  claim if (old system).holds_by(add_two) { system.holds_by(add_two) }
-
   make(edit system, call, add_two)
 }
 
 // Or it may have effects. No claim can call such a method, so the other proofs can't rest on one
 // that does.
 pub fn make_with_effects(edit system: System<Int, Table>, call: Call, edit runs: Int) {
-  claim if fails { identical(system, old system) }
-  claim system.has_recorded(old system)
-
   make(edit system, call, (answers, inputs) => {
     runs += 1
     look_up(answers, inputs)

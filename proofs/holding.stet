@@ -8,10 +8,14 @@ spec fn gives<Label: Owned + Copy, Value: Owned + Copy, E>(
   arguments: [Value],
   value: Value,
 ) -> Bool {
+  opaque
   evaluate(label, arguments) returns computed and identical(computed, value)
 }
 
 // Whether this method, if it were run now, would give its output the value that it has.
+//
+// The arguments are a list that code could hold, and the lemmas hand on that very list. So they
+// needn't look inside `evaluate`, which may be any function of a user's.
 spec fn agrees<Label: Owned + Copy, Value: Owned + Copy, E>(
   values: Map<Variable, Value>,
   label: Label,
@@ -20,9 +24,19 @@ spec fn agrees<Label: Owned + Copy, Value: Owned + Copy, E>(
   evaluate: fn(Label, [Value]) -> Value fails E,
 ) -> Bool {
   opaque
-  values.has(output)
-    and (every input in inputs { values.has(input) })
-    and gives(evaluate, label, inputs.map(input => values[input]), values[output])
+  values.has(output) and any arguments: List<Value> {
+    are_values_of(values, inputs, arguments) and gives(evaluate, label, arguments, values[output])
+  }
+}
+
+spec fn are_values_of<Value: Owned + Copy>(
+  values: Map<Variable, Value>,
+  inputs: [Variable],
+  arguments: [Value],
+) -> Bool {
+  arguments.size == inputs.size and every i in 0..inputs.size {
+    values.has(inputs[i]) and identical(values[inputs[i]], arguments[i])
+  }
 }
 
 // A relation holds if one of its methods agrees with the values. That's all that a correct method
@@ -150,7 +164,7 @@ proof fn step_agrees<Label: Owned + Copy, Value: Owned + Copy, E>(
   results: [Value],
   after: Map<Variable, Value>,
   step: Int,
-  arguments: [Value],
+  arguments: List<Value>,
   label: Label,
   inputs: [Variable],
   output: Variable,
@@ -159,6 +173,10 @@ proof fn step_agrees<Label: Owned + Copy, Value: Owned + Copy, E>(
   require plan.is_step(before, step, label, inputs, output), plan.has_stored(before, results, after)
   require plan.has_computed(before, results, step, arguments, evaluate)
   claim agrees(after, label, inputs, output, evaluate)
+
+  prove are_values_of(after, inputs, arguments)
+  prove after.has(output) and identical(after[output], results[plan.taken.size + step])
+  prove gives(evaluate, label, arguments, after[output])
 }
 
 proof fn solved_holds<Label: Owned + Copy, Value: Owned + Copy, E>(

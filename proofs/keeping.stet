@@ -105,11 +105,10 @@ pub proof fn still_holds<Label: Owned + Copy, Value: Owned + Copy, E>(
   } by {
     inputs = inputs_of(variables, variables[method])
     if agrees(before, labels[method], inputs, variables[method], evaluate) {
-      prove every input in inputs {
-        variables.has(input) and before.has(input) and after.has(input)
+      prove every input in inputs { variables.has(input) }
+      prove every arguments: List<Value> {
+        if are_values_of(before, inputs, arguments) { are_values_of(after, inputs, arguments) }
       }
-
-      prove identical(inputs.map(input => after[input]), inputs.map(input => before[input]))
     }
   }
 }
@@ -204,7 +203,17 @@ pub proof fn changing<Label: Owned + Copy, Value: Owned + Copy, E>(
   } by {
     variables = planned.variables_of(relation)
     methods = labels_of(old_labels, new_labels, relation)
+
+    // The search misses these steps for some users' methods (slow/release_with_claim.sh).
     if is_running(after, relation) and not plan.solves(old_values, variables, methods) {
+      prove plan.leaves(variables) and ran_before(before, planned, relation)
+      prove is_running(before, relation) and identical(before.variables_of(relation), variables)
+      prove identical(labels_of(old_labels, [], relation), methods)
+      prove holds(old_values, variables, methods, evaluate)
+      prove every variable in variables {
+        identical(values.get(variable), old_values.get(variable))
+      }
+
       still_holds(old_values, values, variables, methods, evaluate)
     }
   }
@@ -218,18 +227,14 @@ pub proof fn rerunning<Label: Owned + Copy, Value: Owned + Copy, E>(
   labels: Map<Relation, List<Label>>,
   evaluate: fn(Label, [Value]) -> Value fails E,
 ) {
-  require plan.is_fresh(draft, old_values, labels),
-    plan.has_run(old_values, values, evaluate),
-    keeps_positions(old_values, values)
+  require plan.is_fresh(draft, old_values, labels), plan.has_run(old_values, values, evaluate)
   require every relation: Relation {
     if is_running(draft, relation) { labels.has(relation) }
   }
 
-  claim plan.is_fresh(draft, values, labels)
   claim if all_hold(draft, old_values, labels, evaluate) {
     all_hold(draft, values, labels, evaluate)
   }
 
-  stays_fresh(plan, draft, draft, old_values, values, labels)
   changing(plan, draft, draft, draft, old_values, values, labels, [], labels, evaluate)
 }
