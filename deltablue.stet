@@ -752,7 +752,6 @@ fn System.remove_all<Value: Owned + Copy, Label: Owned + Copy, E>(
     evaluate,
   )
   prove every handle, open in @edits { is_numbered(handle, open, @edits_made, @graph) } by {
-    prove (old @edits).has(handle) and identical((old @edits)[handle], open)
     prove is_numbered(handle, open, old @edits_made, old @graph)
   }
 

@@ -240,13 +240,11 @@ fn revive(
       continue
     }
 
-    spec before = draft
     enforce(edit draft, relation) catch obstacle {
       blocked.push((relation, obstacle))
       continue
     }
 
-    proof reviving(start, before, draft, revived, relation)
     revived.push(relation)
   }
 

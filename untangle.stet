@@ -117,13 +117,7 @@ fn Tangle.of(draft: Draft, relations: Set<Relation>) -> Tangle {
   claim result.is_for(draft) and have_same_members(result.left, relations)
 
   var tangle = Tangle {}
-  for relation in relations {
-    invariant every each: Relation {
-      tangle.left.has(each) == (relations.has(each) and not _rest.has(each))
-    }
-
-    tangle.add(draft, relation)
-  }
+  for relation in relations { tangle.add(draft, relation) }
 
   tangle
 }

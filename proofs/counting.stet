@@ -106,6 +106,8 @@ proof fn still_held(before: Draft, after: Draft, winner: Relation, held: [Variab
   }
 
   none_to_spare(held, variable => heir(before, after, winner, variable))
+
+  // So each of them is an heir, and has a writer. That's the winner only if another was given up.
   prove every variable in held {
     after.source_of(variable).writer is some(writer)
       and is_inside(before, writer, held, rank)

@@ -173,10 +173,6 @@ proof fn step_agrees<Label: Owned + Copy, Value: Owned + Copy, E>(
   require plan.is_step(before, step, label, inputs, output), plan.has_stored(before, results, after)
   require plan.has_computed(before, results, step, arguments, evaluate)
   claim agrees(after, label, inputs, output, evaluate)
-
-  prove are_values_of(after, inputs, arguments)
-  prove after.has(output) and identical(after[output], results[plan.taken.size + step])
-  prove gives(evaluate, label, arguments, after[output])
 }
 
 proof fn solved_holds<Label: Owned + Copy, Value: Owned + Copy, E>(

@@ -305,9 +305,6 @@ pub proof fn stays_decided(before: Draft, after: Draft) {
 
   prove every variable: Variable {
     after.source_of(variable).writer == before.source_of(variable).writer
-  } by {
-    if before.source_of(variable).writer is some(writer) { sound_for(after, writer) }
-    if after.source_of(variable).writer is some(writer) { sound_for(before, writer) }
   }
 
   prove every relation: Relation {

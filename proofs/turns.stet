@@ -47,17 +47,3 @@ spec fn is_decided_up_to(draft: Draft, waiting: [Waiting], next: Int) -> Bool {
     }
   }
 }
-
-proof fn reviving(
-  start: Draft,
-  before: Draft,
-  after: Draft,
-  revived: [Relation],
-  relation: Relation,
-) {
-  require is_revival(start, before, revived, before.rank(relation)),
-    is_sound(after),
-    after.has_relations_of(before)
-  require is_won(before, after, relation), not costs_at_least(before, relation, rank_of(none) + 1)
-  claim is_revival(start, after, revived + [relation], before.rank(relation))
-}
