@@ -13,7 +13,7 @@ None.
 7. If `set` or `update` returns true, each of my variables has the value that I gave it.
 8. After a cancel or an undo, the system is just as it was before the step, and after a redo, just as it was after it. Later calls answer as they would have then, apart from the history and which new handles they give.
 9. All of these hold inside steps, and after each cancel, undo and redo. Those three run no method, and are never refused for a conflict or a cycle.
-10. README.md's example, the demo and my own ordinary programs can be proved and released as they're written, whatever their values are, and even if their methods fail or have effects. If my program has no claims, I wait for none of the package's proofs.
+10. README.md's example, the demo and my own ordinary programs can be proved and released as they're written, whatever their values are, and even if their methods fail or have effects. If my program has nothing of its own to prove, I wait for none of the package's proofs.
 
 ## Other rules
 - A new preference or edit never displaces one of the same strength.

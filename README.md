@@ -54,6 +54,13 @@ fn main() {
 
 demo/main.stet has a loan calculator whose values are a variant, and a drawing with a refused edit.
 
+## Releasing your program
+Adding the package and making a small program's first release take about 10 seconds in all, on four cores, and later releases a second or two. A release proves none of the package's claims, so your values may be numbers, variants or anything else, and your methods may fail or have effects.
+
+Some programs take longer, or are refused:
+- **If you have something of your own to prove,** Stet proves some of the package's claims again, for your types and methods. Any `claim`, `invariant` or `proved require` does that, even one that isn't about the package, and a `must` line can. It takes about a minute the first time, or several on a slow machine, and nearly as long again for each further pair of value and label types. Commit the proofs/found/ that it writes. Those proofs have held for numbers and variants, and for methods that fail, panic or have effects, but can't be tried for every program. If one fails for yours, please report it. Meanwhile make your claims `tested claim`s, and leave out those other lines.
+- **Code under `must not panic` or `must terminate` can't call the package,** which isn't proved never to panic or to run for ever. Write `must only panic explicitly` in place of the first, and leave out the second.
+
 ## Calls
 A `System<Value, Label>` holds any two types that can be copied. A strength is `:required` or `:preferred(level)`, where the higher level wins. `strong`, `medium` and `weak` are the levels 300, 200 and 100.
 
@@ -114,11 +121,11 @@ These are proved, after any series of calls on a system of any size, inside step
 - **A cancel or an undo gives the system that there was before the step, and a redo the one after it.** It has the same values, variables, relations, labels and open edits under the same handles, and the same relation decides each variable. These calls fail only if there's no such step, or if an undo or a redo finds a step open.
 - **No change is left out of the history.** With a limit above 0, each call or kept step outside any step is remembered if it changed anything. That forgets what could be redone, and the oldest step if there are too many. A cancel leaves the history as it was.
 
-promises.stet states the planner's two promises, timeline.stet says what steps mean, and deltablue.stet and proved.stet state the rest. The lemmas are in proofs/, and `stet prove` takes about 12 minutes from nothing, on four cores.
+promises.stet states the planner's two promises, timeline.stet says what steps mean, and deltablue.stet and proved.stet state the rest. The lemmas are in proofs/, and `stet prove` takes 7 to 12 minutes from nothing, on four cores.
 
 Where the proofs stop:
-- The planner's proofs don't depend on your types. The rest are for the types in this package, among them Int values whose methods are arbitrary tables that may fail (proved.stet).
-- They suppose that `evaluate` has no effects, and gives the same answer for the same label and inputs in every call.
+- The planner's proofs don't depend on your types. The rest are for the types in this package, among them Int values whose methods are arbitrary tables that may fail (proved.stet). Releasing a program that has no claims doesn't prove them for its types.
+- That relations hold is proved for an `evaluate` that has no effects, and gives the same answer for the same label and inputs in every call.
 - They're about calls that return or fail. That no call panics or runs for ever is only tested, and indexes and counters are checked at run time.
 - That `set` hands back every preference that it displaced is checked on each call that needs it, and not proved.
 - They don't say that a fair call succeeds, or that `set` ever returns true.
@@ -134,4 +141,4 @@ These are only tested too, by examples and by random steps, which are compared w
 - The variables to redraw, the steps' names and which refusal is given are right, and a step that did nothing isn't remembered.
 - By examples alone: a copy has its own history, and taking back a step that changed only values leaves plans in use.
 
-The random calls also check the proved rules, and use removed handles. test/importer.sh adds the package to a separate project, where it runs the example above and tries what an importer can and can't do with a handle. test/large.stet checks answers at 100,000 relations, test/scaling.stet limits the time of single calls on large systems, and test/steps.stet limits the time and memory of steps.
+The random calls also check the proved rules, and use removed handles. test/importer.sh adds the package to a separate project, where it runs the example above and tries what an importer can and can't do with a handle. test/release.sh proves, releases and runs the example, the demo and four other programs, each in its own project, and slow/release_with_claim.sh releases them with a claim added. test/large.stet checks answers at 100,000 relations, test/scaling.stet limits the time of single calls on large systems, and test/steps.stet limits the time and memory of steps.
