@@ -72,6 +72,7 @@ A `System<Value, Label>` holds any two types that can be copied. A strength is `
 | `add_relation(name, strength, methods, evaluate, reads: [])` | Returns a `Relation`. Each method is an output and a label. The variables in `reads` are never changed by it, and come last among the inputs. |
 | `add_stay(variable, strength)` | Adds a relation that says the variable should keep its value. |
 | `remove_relation(relation, evaluate)` | Removes a relation or a stay. |
+| `strength(relation)` | Reads the strength of a relation or a stay. |
 | `set([(variable, value), …], strength, evaluate)` | Edits once. Returns false if any of the variables was outranked, or was taken back by a preference such as "x is 5" once the edit was over. |
 | `begin_edit(variables, strength)` | Returns an `Edit`, which holds the variables until `end_edit(edit, evaluate)`. |
 | `update(edit, values, evaluate)` | Runs the edit's plan, and returns false if any of the variables is outranked. It replans by itself if relations have changed. |

@@ -537,6 +537,16 @@ pub fn System.end_edit<Value: Owned + Copy, Label: Owned + Copy, E>(
   @remove_all(open.inputs, open.displaced, [handle], evaluate)
 }
 
+pub fn System.strength(self, relation: Relation) -> Strength fails Refusal {
+  claim if @graph.draft().constraint_of(relation) is some(constraint) {
+    succeeds and result == constraint.strength
+  }
+
+  claim if @has_removed_relation(relation) { fails }
+
+  @graph.constraint(relation)?.strength else fail :unknown_relation
+}
+
 // A required relation always is. A preference that isn't may hold all the same, by chance.
 pub fn System.is_enforced(self, relation: Relation) -> Bool fails Refusal {
   claim if @graph.draft().has(relation) { succeeds and result == @graph.draft().enforces(relation) }

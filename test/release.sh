@@ -147,6 +147,8 @@ fn main() {
   sheet.add_relation("shown", :required, [(text, :show), (number, :parse)], evaluate)
   link = sheet.add_relation("link", :required, [(group, :gather)], evaluate, reads: [number])
 
+  Console.print("{sheet.strength(stay) == weak}")  // true
+
   sheet.set_history_limit(4)
   sheet.begin_step("Type")
   _ = sheet.set([(text, :text("4"))], strong, evaluate)

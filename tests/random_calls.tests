@@ -244,7 +244,8 @@ pub fn World.check_state(self) {
   expect left_out.all(rule => rule.level < required_level)
   expect model.favours_the_stronger(enforced, left_out)
   present = @variables.filter(variable => not @removed_variables.has(variable))
-  for relation, _ in @relations {
+  for relation, rule in @relations {
+    expect @system.strength(relation) == strength_of(rule.level)
     expect @system.is_enforced(relation)
       == present.any(variable => @system.determined_by(variable)?.relation == relation)
   }
@@ -259,6 +260,7 @@ pub fn World.check_stale_handles(self) {
 
   for relation in @removed_relations {
     expect @system.is_enforced(relation) fails Refusal.unknown_relation
+    expect @system.strength(relation) fails Refusal.unknown_relation
   }
 
   for handle in @ended_edits {
