@@ -126,10 +126,11 @@ internal fn Graph.commit(edit self, take changes: Changes) {
     }
   }
 
-  Changes { added, added_to, removed, outputs, sources } = take changes
+  Changes { added, added_to, removed, revised, outputs, sources } = take changes
   @relations_made += added.size
   add_edges(edit @edges, added)
   list_relations(edit @nodes, added_to)
+  revise_edges(edit @edges, revised)
   set_outputs(edit @edges, outputs)
   set_sources(edit @nodes, sources)
   remove_edges(edit @nodes, edit @edges, removed)
@@ -181,6 +182,19 @@ fn list_relations(edit nodes: Map<Variable, Node>, added_to: Map<Variable, List<
 
     nodes[variable].relations.extend(relations)
   }
+}
+
+fn revise_edges(edit edges: Map<Relation, Edge>, revised: Map<Relation, Constraint>) {
+  claim every relation: Relation {
+    edges.get(relation)
+      == if revised.get(relation) is some(constraint) {
+        Edge { constraint, output: (old edges).get(relation)?.output }
+      } else {
+        (old edges).get(relation)
+      }
+  }
+
+  for relation, constraint in revised { edges[relation].constraint = constraint }
 }
 
 fn set_outputs(edit edges: Map<Relation, Edge>, outputs: Map<Relation, Variable?>) {
@@ -262,6 +276,8 @@ pub type Changes {
   added: Map<Relation, Constraint> = Map(),
   added_to: Map<Variable, List<Relation>> = Map(),
   removed: Set<Relation> = Set(),
+  // The graph's relations that have another strength.
+  revised: Map<Relation, Constraint> = Map(),
   outputs: Map<Relation, Variable?> = Map(),
   sources: Map<Variable, Source> = Map(),
 }
@@ -314,6 +330,16 @@ pub fn Draft.remove(edit self, relation: Relation) {
   @changes.removed.add(relation)
 }
 
+// Gives one of the graph's relations another strength. The planner has to see to what follows.
+pub fn Draft.set_strength(edit self, relation: Relation, strength: Strength) {
+  require @contains(relation) and @graph.constraint(relation) is not none
+  claim @is_revision_of(old self, relation, strength)
+  claim @has_outputs_of(old self) and @has_sources_of(old self)
+
+  @changes.outputs[relation] = @output(relation)
+  @changes.revised[relation] = Constraint { ..@constraint(relation), strength }
+}
+
 pub fn Draft.contains(self, relation: Relation) -> Bool {
   claim result == @has(relation)
 
@@ -324,7 +350,9 @@ pub fn Draft.contains(self, relation: Relation) -> Bool {
 pub fn Draft.constraint(self, relation: Relation) -> read Constraint {
   claim if @constraint_of(relation) is some(constraint) { result == constraint }
 
-  @changes.added.get(relation) else @graph.edges[relation].constraint
+  @changes.revised.get(relation)
+    else @changes.added.get(relation)
+    else @graph.edges[relation].constraint
 }
 
 // Returns none if the relation isn't enforced.

@@ -82,3 +82,23 @@ test "a patch takes back variables that came and went, but not their handles" {
   graph.exchange(edit undo, proof_only(before))
   expect graph.add_variable("z") != y
 }
+
+test "a strength changes in a draft, then in the graph, and a patch takes it back" {
+  var graph = Graph.new()
+  x = graph.add_variable("x")
+  _ = play(edit graph, Round { added: [(0, 0), (0, 0)], removed: [] })
+  relations = graph.relations_of(x)
+  before = copy graph
+  var draft = graph.draft()
+  draft.set_strength(relations[0], :preferred(1))
+  expect relations.map(each => draft.constraint(each).strength) == [:preferred(1), :required]
+  expect graph == before
+
+  changes = draft.finish()
+  var undo = graph.before_commit(changes)
+  graph.commit(changes)
+  expect graph.constraint(relations[0])?.strength == :preferred(1)
+  expect relations_of(graph.draft(), x) == relations
+  graph.exchange(edit undo, proof_only(before))
+  expect graph == before
+}

@@ -73,7 +73,7 @@ fn Graph.heads_before(self, changes: Changes) -> MapPatch<Variable, Head> {
   heads
 }
 
-// Each relation that's added is among the outputs.
+// Each relation that's added or revised is among the outputs.
 fn Graph.edges_before(self, changes: Changes) -> MapPatch<Relation, Edge> {
   claim every relation: Relation {
     is_removed = changes.removed.has(relation)
@@ -183,7 +183,7 @@ pub fn GraphPatch.is_empty(self) -> Bool {
   @heads.is_empty() and @edges.is_empty() and @positions.is_empty()
 }
 
-// Whether the patch adds, removes or redirects any relation.
+// Whether the patch adds, removes, revises or redirects any relation.
 pub fn GraphPatch.has_relations(self) -> Bool { not @edges.is_empty() }
 
 // Applies a patch, and turns it into the one that takes that back.

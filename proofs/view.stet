@@ -7,6 +7,7 @@ part of graph
 pub spec fn Draft.constraint_of(self, relation: Relation) -> Constraint? {
   opaque
   if @changes.removed.has(relation) { return none }
+  if @changes.revised.get(relation) is some(constraint) { return constraint }
   if @changes.added.get(relation) is some(constraint) { return constraint }
   if @graph.edges.get(relation) is some(edge) { edge.constraint } else { none }
 }
@@ -119,6 +120,21 @@ pub spec fn Draft.is_without(self, other: Draft, gone: [Relation]) -> Bool {
   }
 }
 
+// Whether this draft has the other's relations just as they are, but for the strength of one.
+pub spec fn Draft.is_revision_of(
+  self,
+  other: Draft,
+  revised: Relation,
+  strength: Strength,
+) -> Bool {
+  other.constraint_of(revised) is some(constraint)
+    and @constraint_of(revised) == Constraint { ..constraint, strength }
+    and @is_over(other.graph)
+    and every relation: Relation {
+      relation == revised or @constraint_of(relation) == other.constraint_of(relation)
+    }
+}
+
 // Whether two drafts say the same of every relation and variable, even over different graphs.
 pub spec fn Draft.shows_same_as(self, other: Draft) -> Bool {
   @has_constraints_of(other) and @has_outputs_of(other) and @has_sources_of(other)
@@ -143,6 +159,11 @@ pub spec fn Changes.fit(self, graph: Graph) -> Bool {
       and @outputs.has(relation)
   })
     and (every relation in @removed { graph.edges.has(relation) or @added.has(relation) })
+    and (every relation, constraint in @revised {
+      graph.edges.get(relation) is some(edge)
+        and edge.constraint.variables == constraint.variables
+        and @outputs.has(relation)
+    })
     and (every relation: Relation {
       every variable: Variable {
         (@added.get(relation) is some(constraint) and constraint.variables.has(variable))
