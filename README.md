@@ -73,6 +73,7 @@ A `System<Value, Label>` holds any two types that can be copied. A strength is `
 | `add_stay(variable, strength)` | Adds a relation that says the variable should keep its value. |
 | `remove_relation(relation, evaluate)` | Removes a relation or a stay. |
 | `strength(relation)` | Reads the strength of a relation or a stay. |
+| `set_strength(relation, strength, evaluate)` | Changes it, and enforces whichever preference then wins. The relation keeps its handle, and its age in ties. Giving it the strength that it has does nothing. |
 | `set([(variable, value), …], strength, evaluate)` | Edits once. Returns false if any of the variables was outranked, or was taken back by a preference such as "x is 5" once the edit was over. |
 | `begin_edit(variables, strength)` | Returns an `Edit`, which holds the variables until `end_edit(edit, evaluate)`. |
 | `update(edit, values, evaluate)` | Runs the edit's plan, and returns false if any of the variables is outranked. It replans by itself if relations have changed. |

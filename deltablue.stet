@@ -73,12 +73,14 @@ pub type System<Value: Owned + Copy, Label: Owned + Copy> {
   // A plan that an update would reuse isn't out of date.
   claim every _, plan in @plans { plan.is_fresh(@graph.draft(), @values, @labels) }
 
-  // A plan stays in use until a relation or an edit comes or goes, or a variable goes.
+  // A plan stays in use until a relation or an edit comes or goes, a strength changes, or a
+  // variable goes.
   claim every pub method except [
     remove_variable,
     add_relation,
     add_stay,
     remove_relation,
+    set_strength,
     begin_edit,
     end_edit,
     cancel_step,
@@ -90,8 +92,8 @@ pub type System<Value: Owned + Copy, Label: Owned + Copy> {
     }
   }
 
-  // A relation stays just as it was given, until it's removed.
-  claim every pub method except [remove_relation, end_edit, cancel_step, undo, redo] {
+  // A relation stays just as it was given, until it's removed or given another strength.
+  claim every pub method except [remove_relation, set_strength, end_edit, cancel_step, undo, redo] {
     @has_kept(old self, [])
   }
 
@@ -387,6 +389,52 @@ pub fn System.remove_relation<Value: Owned + Copy, Label: Owned + Copy, E>(
 
   @check_relation(relation)
   @remove_all([relation], Set(), [], evaluate)
+}
+
+// Gives a relation or a stay another strength, and makes the preference that then wins hold. It's
+// refused if that would make required relations conflict, or lead into a cycle.
+pub fn System.set_strength<Value: Owned + Copy, Label: Owned + Copy, E>(
+  edit self,
+  relation: Relation,
+  strength: Strength,
+  evaluate: fn(Label, [Value]) -> Value fails E,
+) fails Refusal | E {
+  // Nothing about any relation changes, but for this one's strength.
+  claim if succeeds {
+    (old @graph).draft().constraint_of(relation) is some(given)
+      and @graph.draft().constraint_of(relation) == Constraint { ..given, strength }
+  }
+
+  claim every other: Relation {
+    other == relation
+      or @graph.draft().constraint_of(other) == (old @graph).draft().constraint_of(other)
+  }
+
+  claim identical(@labels, old @labels) and identical(@edits, old @edits)
+  claim if (old @graph).draft().constraint_of(relation)?.strength == strength {
+    succeeds and identical(self, old self)
+  }
+
+  claim if (old self).holds_by(evaluate) { @holds_by(evaluate) }
+  claim if (old self).has_removed_relation(relation) { fails }
+
+  if @strength(relation) == strength { return }
+  var draft = @graph.draft(), plan = Plan<Label>.new()
+  revived = planner.change_strength(edit draft, relation, strength) catch obstacle {
+    fail refusal.explain(obstacle, @graph, draft)
+  }
+
+  @plan_revival(edit plan, draft, revived)
+  changes = draft.finish()
+  undo = @history.prepare(() => Patch {
+    graph: @graph.before_commit(changes),
+    values: plan.before_run(@values),
+  })
+
+  plan.run(edit @values, [], evaluate)
+  @graph.commit(changes)
+  @plans = Map()
+  @history.record(undo, proof_only((old self).snapshot()))
 }
 
 // Edits some variables once, at the given strength, and recomputes what's downstream of them.

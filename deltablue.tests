@@ -44,6 +44,14 @@ test "a new variable, a set and a refused call leave a plan in use" {
   expect not scene.update_replans()
 }
 
+test "a plan is remade after a change of strength, but not if the strength is the same" {
+  var scene = Scene.new()
+  scene.system.set_strength(scene.link, :required, add_label)
+  expect not scene.update_replans()
+  scene.system.set_strength(scene.link, weak, add_label)
+  expect scene.update_replans() and not scene.update_replans()
+}
+
 test "nothing is kept of what's removed" {
   var scene = Scene.new()
   scene.system.end_edit(scene.drag, add_label)

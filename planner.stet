@@ -149,6 +149,51 @@ internal fn remove(
   revived
 }
 
+// Gives a relation another strength. If it's waiting, it gets another try. If it's enforced, the
+// preferences that it could be holding back do. Returns any relation that it enforced.
+internal fn change_strength(
+  edit draft: Draft,
+  relation: Relation,
+  strength: Strength,
+) -> List<Relation> fails Obstacle {
+  proved require is_settled(draft)
+  claim draft.is_revision_of(old draft, relation, strength)
+  claim if succeeds {
+    is_settled(draft) and enforces_no_others(old draft, draft, result)
+  }
+
+  outputs = outputs_of(draft, [relation])
+  mark_downstream(edit draft, outputs)
+  draft.set_strength(relation, strength)
+  region = variables_downstream(draft, outputs)
+  candidates = if outputs.is_empty() { [relation] } else { waiting_on(draft, region) }
+  give_turns(edit draft, in_turn(draft, candidates, Set()))
+  renew(edit draft, draft.stale_variables())
+  candidates.filter(candidate => draft.output(candidate) is not none)
+}
+
+// Enforces each of these relations that's no longer outranked.
+fn give_turns(edit draft: Draft, waiting: [Waiting]) fails Obstacle {
+  for done, Waiting { relation, strength } in waiting {
+    challenge(edit draft, relation) catch obstacle {
+      // One that leads to a cycle can go on waiting only if an equal takes the place instead.
+      equals = waiting[done + 1..].filter(later => later.strength == strength)
+      if equals.is_empty() { fail obstacle }
+      for equal in equals {
+        challenge(edit draft, equal.relation) catch _ {}
+      }
+
+      challenge(edit draft, relation)
+    }
+  }
+}
+
+fn challenge(edit draft: Draft, relation: Relation) fails Obstacle {
+  if draft.output(relation) is not none { return }
+  price_outputs(edit draft, relation)
+  enforce(edit draft, relation)
+}
+
 data Waiting { relation: Relation, strength: Strength }
 
 // Puts the strongest first. Of equals, the favoured ones go first, and then the oldest.

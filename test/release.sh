@@ -120,7 +120,7 @@ STET
 
 # This makes every call, with values that own memory and methods that print, fail and panic.
 release every_call <<'STET'
-import local/deltablue { System, strong, weak }
+import local/deltablue { System, medium, strong, weak }
 
 type Percent = Int where 0 <= it <= 100
 type Cell = number(F64) | text(Text) | percent(Percent) | group(List<Cell>)
@@ -147,7 +147,8 @@ fn main() {
   sheet.add_relation("shown", :required, [(text, :show), (number, :parse)], evaluate)
   link = sheet.add_relation("link", :required, [(group, :gather)], evaluate, reads: [number])
 
-  Console.print("{sheet.strength(stay) == weak}")  // true
+  sheet.set_strength(stay, medium, evaluate)
+  Console.print("{sheet.strength(stay) == medium}")  // true
 
   sheet.set_history_limit(4)
   sheet.begin_step("Type")

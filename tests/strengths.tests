@@ -1,5 +1,17 @@
-import deltablue { Refusal, medium, weak }
-import ./arithmetic { Sheet, add_box, evaluate }
+import deltablue { Refusal, Relation, Strength, medium, strong, weak }
+import ./arithmetic {
+  DivisionByZero, Shape, Sheet, add_box, evaluate, named, offset, sheet_of, sum, values_of,
+}
+
+const firm: Strength = :preferred(250)
+
+// Returns a box, and the stay on its left edge.
+fn box_with_history() -> (Sheet, Shape, Relation) {
+  var sheet = Sheet.new()
+  box = add_box(edit sheet)
+  sheet.set_history_limit(10)
+  (sheet, box, box.relations[1])
+}
 
 test "a strength reads as it was given, until its relation is removed" {
   var sheet = Sheet.new()
@@ -7,4 +19,163 @@ test "a strength reads as it was given, until its relation is removed" {
   expect box.relations.map(relation => sheet.strength(relation)) == [medium, weak, :required]
   sheet.remove_relation(box.relations[0], evaluate)
   expect sheet.strength(box.relations[0]) fails Refusal.unknown_relation
+}
+
+test "a box stretches in place of moving" {
+  var sheet = Sheet.new()
+  box = add_box(edit sheet)
+  stay = box.relations[1]
+  sheet.set_strength(stay, firm, evaluate)
+  expect sheet.strength(stay) == firm and box.values(sheet) == [10, 30, 40]
+  expect sheet.set([(box.right, 100)], strong, evaluate) and box.values(sheet) == [10, 90, 100]
+}
+
+test "a padlock holds a field until it's opened" {
+  var sheet = Sheet.new()
+  box = add_box(edit sheet)
+  stay = box.relations[0]
+  sheet.set_strength(stay, :required, evaluate)
+  expect not sheet.set([(box.width, 50)], strong, evaluate) and box.values(sheet) == [10, 30, 40]
+  expect sheet.set([(box.width, 50)], :required, evaluate) fails Refusal.conflict([
+    named("stay on width", stay),
+    named("edit of width"),
+  ])
+
+  sheet.set_strength(stay, medium, evaluate)
+  expect sheet.set([(box.width, 50)], strong, evaluate) and box.values(sheet) == [10, 50, 60]
+}
+
+// Starts from total = a + b with a weak stay on a and then on b, changes those stays by their
+// indexes, and sets the total to 10.
+fn parts_after(changes: [(Int, Strength)]) -> List<Int> {
+  var (sheet, v) = sheet_of([1, 2, 0])
+  stays = [sheet.add_stay(v[0], weak), sheet.add_stay(v[1], weak)]
+  sum(edit sheet, "total", v[2], v[0], v[1])
+  for (index, strength) in changes { sheet.set_strength(stays[index], strength, evaluate) }
+  expect sheet.set([(v[2], 10)], strong, evaluate)
+  values_of(sheet, v[..2])
+}
+
+test "a stay keeps its age in ties" {
+  expect parts_after([(0, :required), (0, weak)]) == [1, 9]
+  expect parts_after([(1, medium)]) == [8, 2]
+  expect parts_after([(1, medium), (0, medium)]) == [1, 9]
+}
+
+test "a relation that's been weakened gives way to a drag, and holds again after it" {
+  var sheet = Sheet.new()
+  box = add_box(edit sheet)
+  sheet.set_strength(box.relations[2], :preferred(50), evaluate)
+  expect box.values(sheet) == [10, 30, 40]
+  drag = sheet.begin_edit([box.right], strong)
+  expect sheet.update(drag, [100], evaluate) and box.values(sheet) == [10, 30, 100]
+  sheet.end_edit(drag, evaluate)
+  expect box.values(sheet) == [10, 30, 40]
+}
+
+test "a change of strength is undone and redone" {
+  var (sheet, box, stay) = box_with_history()
+  sheet.begin_step("Stretch")
+  sheet.set_strength(stay, firm, evaluate)
+  expect sheet.keep_step() == [] and sheet.step_to_undo() == "Stretch"
+  expect sheet.undo() == [] and sheet.strength(stay) == weak
+  expect sheet.redo() == [] and sheet.strength(stay) == firm
+  expect sheet.set([(box.right, 100)], strong, evaluate) and box.values(sheet) == [10, 90, 100]
+}
+
+test "changes of strength are cancelled" {
+  var sheet = Sheet.new()
+  box = add_box(edit sheet)
+  stay = box.relations[1]
+  sheet.begin_step("Lock")
+  for strength in [firm, :required] { sheet.set_strength(stay, strength, evaluate) }
+  expect sheet.cancel_step() == [] and sheet.strength(stay) == weak
+  expect sheet.set([(box.right, 100)], strong, evaluate) and box.values(sheet) == [70, 30, 100]
+}
+
+test "the strength that a relation already has isn't remembered" {
+  var (sheet, box, stay) = box_with_history()
+  expect sheet.set([(box.right, 100)], strong, evaluate)
+  sheet.undo()
+  sheet.set_strength(stay, weak, evaluate)
+  expect sheet.undo() fails Refusal.nothing_to_undo
+  sheet.redo()
+  expect box.values(sheet) == [70, 30, 100]
+}
+
+test "a removed relation has no strength until an undo brings it back" {
+  var (sheet, _, stay) = box_with_history()
+  sheet.set_strength(stay, firm, evaluate)
+  sheet.remove_relation(stay, evaluate)
+  expect sheet.strength(stay) fails Refusal.unknown_relation
+  expect sheet.set_strength(stay, each(firm, weak), evaluate) fails Refusal.unknown_relation
+  sheet.undo()
+  expect sheet.strength(stay) == firm
+  sheet.undo()
+  expect sheet.strength(stay) == weak
+}
+
+test "a relation takes over when it's raised, and hands back when it's lowered" {
+  var (sheet, v) = sheet_of([0, 0])
+  offset(edit sheet, "next", v[1], v[0], 1)
+  sheet.add_relation("ten", medium, [(v[0], :constant(10))], evaluate)
+  twenty = sheet.add_relation("twenty", weak, [(v[1], :constant(20))], evaluate)
+  sheet.set_history_limit(10)
+  sheet.set_strength(twenty, each(strong, :required), evaluate)
+  expect values_of(sheet, v) == [19, 20]
+  sheet.set_strength(twenty, weak, evaluate)
+  expect values_of(sheet, v) == [10, 11] and not sheet.is_enforced(twenty)
+  expect sheet.undo() == v and values_of(sheet, v) == [19, 20]
+}
+
+test "a lock stops a drag that's open, and unlocking lets it go on" {
+  var sheet = Sheet.new()
+  box = add_box(edit sheet)
+  drag = sheet.begin_edit([box.width], strong)
+  sheet.set_strength(box.relations[0], :required, evaluate)
+  expect not sheet.update(drag, [50], evaluate) and box.values(sheet) == [10, 30, 40]
+  sheet.set_strength(box.relations[0], medium, evaluate)
+  expect sheet.update(drag, [50], evaluate) and box.values(sheet) == [10, 50, 60]
+}
+
+test "a lock that conflicts is refused, and named with its handle" {
+  var (sheet, v) = sheet_of([0, 0])
+  stay = sheet.add_stay(v[0], weak)
+  next = offset(edit sheet, "next", v[1], v[0], 1)
+  pin = sheet.add_stay(v[1], :required)
+  before = copy sheet
+  expect sheet.set_strength(stay, :required, evaluate) fails Refusal.conflict([
+    named("stay on a", stay),
+    named("next", next),
+    named("stay on b", pin),
+  ])
+  expect sheet == before
+}
+
+test "a change that lets a preference close a cycle is refused, unless an equal takes its place" {
+  var (sheet, v) = sheet_of([0, 0])
+  next = offset(edit sheet, "next", v[1], v[0], 1)
+  pin = sheet.add_stay(v[0], firm)
+  back = sheet.add_relation("back", medium, [(v[0], :plus(1))], evaluate, reads: [v[1]])
+  stay = sheet.add_stay(v[1], :preferred(150))
+  before = copy sheet
+  cycle = [named("back", back), named("next", next)]
+  expect sheet.set_strength(back, strong, evaluate) fails Refusal.cycle(cycle)
+  expect sheet.set_strength(pin, weak, evaluate) fails Refusal.cycle(cycle)
+  expect sheet == before
+
+  sheet.set_strength(stay, medium, evaluate)
+  sheet.set_strength(pin, weak, evaluate)
+  expect [pin, back, stay].map(relation => sheet.is_enforced(relation)) == [false, false, true]
+}
+
+test "a change of strength is undone if it makes a method fail" {
+  var (sheet, v) = sheet_of([0, 12, 4])
+  sheet.add_relation("ratio", :required, [(v[0], :divide)], evaluate, reads: v[1..])
+  pin = sheet.add_stay(v[2], strong)
+  zero = sheet.add_relation("zero", medium, [(v[2], :constant(0))], evaluate)
+  before = copy sheet
+  expect sheet.set_strength(pin, weak, evaluate) fails DivisionByZero {}
+  expect sheet.set_strength(zero, :required, evaluate) fails DivisionByZero {}
+  expect sheet == before
 }
