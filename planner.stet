@@ -167,31 +167,58 @@ internal fn change_strength(
   draft.set_strength(relation, strength)
   region = variables_downstream(draft, outputs)
   candidates = if outputs.is_empty() { [relation] } else { waiting_on(draft, region) }
-  give_turns(edit draft, in_turn(draft, candidates, Set()))
+  give_turns(edit draft, in_turn(draft, candidates, Set()), relation)
   renew(edit draft, draft.stale_variables())
   candidates.filter(candidate => draft.output(candidate) is not none)
 }
 
-// Enforces each of these relations that's no longer outranked.
-fn give_turns(edit draft: Draft, waiting: [Waiting]) fails Obstacle {
+// Enforces each of these relations that wins its place, now that one's strength has `changed`.
+fn give_turns(edit draft: Draft, waiting: [Waiting], changed: Relation) fails Obstacle {
   for done, Waiting { relation, strength } in waiting {
-    challenge(edit draft, relation) catch obstacle {
+    challenge(edit draft, relation, changed) catch obstacle {
       // One that leads to a cycle can go on waiting only if an equal takes the place instead.
       equals = waiting[done + 1..].filter(later => later.strength == strength)
       if equals.is_empty() { fail obstacle }
       for equal in equals {
-        challenge(edit draft, equal.relation) catch _ {}
+        challenge(edit draft, equal.relation, changed) catch _ {}
       }
 
-      challenge(edit draft, relation)
+      challenge(edit draft, relation, changed)
     }
   }
 }
 
-fn challenge(edit draft: Draft, relation: Relation) fails Obstacle {
+fn challenge(edit draft: Draft, relation: Relation, changed: Relation) fails Obstacle {
   if draft.output(relation) is not none { return }
   price_outputs(edit draft, relation)
   enforce(edit draft, relation)
+  if draft.output(relation) is none { break_tie(edit draft, relation, changed) }
+}
+
+// Has a waiting preference displace an equal that's newer, if either is the one that has `changed`.
+// It may still wait, so a cycle is no obstacle.
+fn break_tie(edit draft: Draft, relation: Relation, changed: Relation) {
+  strength = draft.constraint(relation).strength
+  output = easiest_output(draft, relation)
+  :held(newest, price) = draft.source(output).walkabout else return
+  is_tie = price == strength and draft.constraint(changed).strength == strength
+  if not is_tie or changed < relation or changed > newest { return }
+
+  // The path that the walkabout strengths point out gives up the newest.
+  if changed == relation or changed == newest {
+    path = moves_to_take(draft, relation, output)
+    if try_moves(edit draft, path) { return }
+  }
+
+  newer = rivals(draft, relation)
+    .filter(rival => rival > relation and (changed == relation or changed == rival))
+  moves = untangle.find_moves(draft, relation, strength, newer) else return
+  make_moves(edit draft, moves) catch _ { panic("untangled moves form no cycle") }
+}
+
+fn try_moves(edit draft: Draft, moves: [Move]) -> Bool {
+  make_moves(edit draft, moves) catch _ { return false }
+  true
 }
 
 data Waiting { relation: Relation, strength: Strength }

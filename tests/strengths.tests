@@ -62,6 +62,61 @@ test "a stay keeps its age in ties" {
   expect parts_after([(1, medium), (0, medium)]) == [1, 9]
 }
 
+test "a change of strength that makes a tie leaves the older relation enforced" {
+  var (sheet, v) = sheet_of([0])
+  older = sheet.add_relation("five", medium, [(v[0], :constant(5))], evaluate)
+  newer = sheet.add_relation("seven", medium, [(v[0], :constant(7))], evaluate)
+  (changed, strength, meanwhile) =
+    each((older, weak, 7), (older, strong, 5), (newer, weak, 5), (newer, strong, 7))
+  sheet.set_strength(changed, strength, evaluate)
+  expect sheet.value(v[0]) == meanwhile
+  sheet.set_strength(changed, medium, evaluate)
+  expect sheet.value(v[0]) == 5 and not sheet.is_enforced(newer)
+}
+
+test "an open edit is as old as its beginning" {
+  var (sheet, v) = sheet_of([0])
+  older = sheet.add_stay(v[0], weak)
+  drag = sheet.begin_edit(v, strong)
+  newer = sheet.add_stay(v[0], :required)
+  sheet.set_strength(newer, strong, evaluate)
+  expect sheet.update(drag, [1], evaluate)
+  sheet.set_strength(older, strong, evaluate)
+  expect not sheet.update(drag, [2], evaluate) and sheet.value(v[0]) == 1
+}
+
+test "the older of two equals goes on waiting if it would make a cycle" {
+  var (sheet, v) = sheet_of([0, 0])
+  pin = sheet.add_stay(v[0], strong)
+  offset(edit sheet, "next", v[1], v[0], 1)
+  back = offset(edit sheet, "back", v[0], v[1], 1, weak)
+  stay = sheet.add_stay(v[0], medium)
+  sheet.remove_relation(pin, evaluate)
+  (changed, strength) = each((back, medium), (stay, weak))
+  sheet.set_strength(changed, strength, evaluate)
+  expect sheet.is_enforced(stay) and not sheet.is_enforced(back)
+}
+
+test "a tie passes over the newest if that would make a cycle, but spares an older one" {
+  var (sheet, v) = sheet_of([10, 4, 0, 0])
+  sum(edit sheet, "right", v[2], v[0], v[1])
+  sum(edit sheet, "edges", v[3], v[0], v[2])
+
+  // Only the stay on the width could give way to the one on the edges. The left's is the newest.
+  pins = v[..2].map(variable => sheet.add_stay(variable, :required))
+  is_width_older = each(true, false)
+  (first, second) = if is_width_older { (v[1], v[3]) } else { (v[3], v[1]) }
+  stays = [first, second, v[0]].map(variable => sheet.add_stay(variable, medium))
+  (width, edges) = if is_width_older { (stays[0], stays[1]) } else { (stays[1], stays[0]) }
+  (changed, strength) = each((edges, weak), (width, strong))
+  sheet.set_strength(changed, strength, evaluate)
+  for pin in pins { sheet.remove_relation(pin, evaluate) }
+
+  sheet.set_strength(changed, medium, evaluate)
+  expect [width, edges, stays[2]].map(stay => sheet.is_enforced(stay))
+    == [is_width_older, not is_width_older, true]
+}
+
 test "a relation that's been weakened gives way to a drag, and holds again after it" {
   var sheet = Sheet.new()
   box = add_box(edit sheet)
