@@ -35,6 +35,7 @@ fn Evaluator.run(edit self, method: Solve, inputs: [Int]) -> Int {
 pub type Call =
   | add(Rule)
   | remove(Relation)
+  | set_strength(Relation, Int)
   | set(List<Rule>, List<Int>)
   | begin(List<Rule>)
   | update(Edit, List<Int>)
@@ -112,7 +113,7 @@ pub fn World.choose_call(self, edit rng: random.Rng, name: Str) -> Call {
   slot = variables[0]
   vacant = shuffled.first_where(each => @is_vacant(each))
   unused = shuffled.first_where(each => not @rules().any(rule => rule.variables.has(each)))
-  match rng.below(15) {
+  match rng.below(18) {
     0 | 1 | 2 if rng.choice(@relations.keys()) is some(relation) => :remove(relation)
     3 => :set(inputs, values[..inputs.size])
     4 if @edits.size < 2 => :begin(inputs)
@@ -126,6 +127,9 @@ pub fn World.choose_call(self, edit rng: random.Rng, name: Str) -> Call {
       0 => :update(handle, values[..inputs.size])
       else => :end(handle)
     }
+    15 | 16 | 17
+      if rng.choice(@relations.keys() + @removed_relations.last_items(1)) is some(relation) =>
+        :set_strength(relation, level)
     else => {
       method_count = if rng.below(3) == 0 { 1 + rng.below(variables.size) } else { variables.size }
       :add(Rule { name, level, variables, method_count, total: values[0] })
@@ -138,14 +142,16 @@ fn Call.new_rules(self) -> List<Rule> {
   match self {
     :add(rule) => [rule]
     :set(inputs, _) | :begin(inputs) => inputs
-    :remove(_) | :update(_, _) | :end(_) | :add_variable(_, _) | :remove_variable(_) => []
+    :remove(_) | :set_strength(_, _) | :update(_, _) | :end(_) => []
+    :add_variable(_, _) | :remove_variable(_) => []
   }
 }
 
 // The refusal that a call has to get if it uses a handle to something that's gone.
 pub fn World.stale_handle_in(self, call: Call) -> Refusal? {
   match call {
-    :remove(relation) if not @relations.has(relation) => :unknown_relation
+    :remove(relation) | :set_strength(relation, _) if not @relations.has(relation) =>
+      :unknown_relation
     :update(handle, _) | :end(handle) if not @edits.has(handle) => :unknown_edit
     :remove_variable(slot) if @is_vacant(slot) => :unknown_variable
     else => {
@@ -184,6 +190,10 @@ fn World.make(edit self, call: Call, edit evaluator: Evaluator) {
       @system.remove_relation(relation, (m, xs) => evaluator.run(m, xs))
       @relations.swap_remove(relation)
       @removed_relations.push(relation)
+    }
+    :set_strength(relation, level) => {
+      @system.set_strength(relation, strength_of(level), (m, xs) => evaluator.run(m, xs))
+      @relations[relation].level = level
     }
     :set(inputs, values) => {
       assignments =
@@ -293,13 +303,18 @@ fn World.check_ties(self, before: World, call: Call) {
     if not @relations.has(relation) { continue }
     was_enforced = before.system.is_enforced(relation)
     if @system.is_enforced(relation) == was_enforced { continue }
-    if was_enforced {
+    if call is :set_strength(changed, level) {
+      // The one that gives way is weaker, or equal and newer.
+      if relation == changed { continue }
+      is_beaten = (level, relation) > (rule.level, changed)
+      expect was_enforced == is_beaten and @system.is_enforced(changed) == is_beaten
+    } else if was_enforced {
       expect call.new_rules().any(added => added.level > rule.level)
     }
 
-    if call is not (:add(_) | :remove(_)) { continue }
+    if call is not (:add(_) | :remove(_) | :set_strength(_, _)) { continue }
     for other, equal in before.relations {
-      if not @relations.has(other) or equal.level != rule.level { continue }
+      if @relations.get(other) != equal or equal.level != rule.level { continue }
       if before.system.is_enforced(other) != was_enforced { continue }
       if was_enforced and other > relation {
         expect not model.can_all_compute_without_cycle(without(@enforced(), [equal]) + [rule])
@@ -308,6 +323,41 @@ fn World.check_ties(self, before: World, call: Call) {
       }
     }
   }
+}
+
+// A change of strength has the rule swap places with one other, or else does nothing more. It
+// leaves no tie with the rule in which the older waits, unless that's to avoid a cycle.
+fn World.check_change(self, before: World, relation: Relation, ran: [Solve]) {
+  rule = @relations[relation]
+  if rule == before.relations[relation] {
+    expect @system == before.system and ran.is_empty()
+    return
+  }
+
+  earlier = before.with_level(relation, rule.level)
+  (lost, won) = (without(earlier.enforced(), @enforced()), without(@enforced(), earlier.enforced()))
+  is_enforced = @system.is_enforced(relation)
+  if is_enforced == before.system.is_enforced(relation) {
+    expect @writers() == earlier.writers() and @values() == before.values() and ran.is_empty()
+  } else {
+    expect lost.size == won.size <= 1
+  }
+
+  for other, equal in @relations {
+    if equal.level != rule.level or @system.is_enforced(other) == is_enforced { continue }
+    if is_enforced and other < relation {
+      expect not model.can_all_compute_without_cycle(without(@enforced(), [rule]) + [equal])
+    } else if not is_enforced and other > relation {
+      expect not model.can_all_compute_without_cycle(without(@enforced(), [equal]) + [rule])
+    }
+  }
+}
+
+// The same system, with a rule that the model takes to have another level.
+fn World.with_level(self, relation: Relation, level: Int) -> World {
+  var world = copy self
+  world.relations[relation].level = level
+  world
 }
 
 // An update runs each rule that reads a variable it writes, once, and touches nothing else.
@@ -359,6 +409,12 @@ fn World.check_refusal(self, call: Call, refusal: Refusal) {
     return
   }
 
+  // A change of strength is judged by the level that was asked for.
+  if call is :set_strength(relation, level) and @relations[relation].level != level {
+    @with_level(relation, level).check_refusal(call, refusal)
+    return
+  }
+
   match refusal {
     :in_use(involved) => {
       :remove_variable(slot) = call else panic("only a variable can be in use")
@@ -376,9 +432,21 @@ fn World.check_refusal(self, call: Call, refusal: Refusal) {
   }
 }
 
-// When one rule comes or goes, at most one other need go or come. No such choice may both favour
-// the stronger and be free of cycles.
+// When one rule comes, goes or changes its strength, at most one other need go or come. No such
+// choice may both favour the stronger and be free of cycles.
 fn World.check_cycle_is_unavoidable(self, call: Call) {
+  if call is :set_strength(relation, _) {
+    (rule, enforced) = (@relations[relation], @enforced())
+    swaps = if @system.is_enforced(relation) {
+      without(@rules(), enforced).map(other => without(enforced, [rule]) + [other])
+    } else {
+      enforced.map(other => without(enforced, [other]) + [rule])
+    }
+
+    check_none_will_do(@rules(), [enforced] + swaps)
+    return
+  }
+
   gone = match call {
     :remove(relation) => [@relations[relation]]
     :end(handle) => @edits[handle]
@@ -395,6 +463,10 @@ fn World.check_cycle_is_unavoidable(self, call: Call) {
       without(rules, kept).map(rule => kept + [rule])
     }
 
+  check_none_will_do(rules, choices)
+}
+
+fn check_none_will_do(rules: [Rule], choices: [List<Rule>]) {
   for choice in choices {
     left_out = without(rules, choice)
     is_best = left_out.all(rule => rule.level < required_level)
@@ -439,6 +511,7 @@ pub fn World.step(edit self, call: Call, fails_after: Int?) -> ignorable Outcome
   @check_ties(before, call)
   if call is :add_variable(slot, _) | :remove_variable(slot) { @check_other_slots(before, slot) }
   if call is :set(inputs, values) { @check_set(before, inputs, values) }
+  if call is :set_strength(relation, _) { @check_change(before, relation, evaluator.ran) }
   if call is :begin(_) { @check_edit_can_end(before) }
   if call is :update(handle, _) {
     @check_update(before, handle, evaluator.ran.map(method => method.name))
@@ -449,7 +522,7 @@ pub fn World.step(edit self, call: Call, fails_after: Int?) -> ignorable Outcome
 
 test "random calls keep every rule" (seed: u64) {
   var rng = random.new(seed), world = World.new()
-  for n in 0..200 {
+  for n in 0..240 {
     call = world.choose_call(edit rng, "rule {n}")
     world.step(call, if rng.below(8) == 0 { Int(rng.below(3)) } else { none })
   }

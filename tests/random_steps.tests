@@ -41,6 +41,8 @@ fn Pair.check_alike(self) {
 fn Pair.translate(self, call: Call) -> Call? {
   match call {
     :remove(relation) => :remove(@plain.relations.key_at(try @real.relations.position(relation)))
+    :set_strength(relation, level) =>
+      :set_strength(@plain.relations.key_at(try @real.relations.position(relation)), level)
     :update(handle, values) =>
       :update(@plain.edits.key_at(try @real.edits.position(handle)), values)
     :end(handle) => :end(@plain.edits.key_at(try @real.edits.position(handle)))
@@ -59,7 +61,7 @@ fn touched_by(before: World, call: Call, outcome: Outcome) -> List<Int> {
       handle = editing.system.begin_edit(variables, strength_of(inputs[0].level))
       affected(editing, handle)
     }
-    :add(_) | :remove(_) | :begin(_) | :end(_) => List<Int>()
+    :add(_) | :remove(_) | :set_strength(_, _) | :begin(_) | :end(_) => List<Int>()
   }
 }
 
@@ -72,7 +74,12 @@ fn Timeline.call(edit self, call: Call, fails_after: Int?) {
   if call is :set(_, _) | :update(_, _) { expect @now.real.is_taken == @now.plain.is_taken }
 
   touched = Set.of(touched_by(before.real, call, outcome).map(slot => @now.real.variables[slot]))
-  has_acted = not touched.is_empty() or call is not (:set(_, _) | :update(_, _))
+  has_acted = match call {
+    :set(_, _) | :update(_, _) => not touched.is_empty()
+    :set_strength(relation, level) => before.real.relations[relation].level != level
+    else => true
+  }
+
   @add(Step { name: "", other: before, touched, has_acted })
 }
 
@@ -170,7 +177,7 @@ fn pop(edit steps: List<Step>) -> Step { steps.pop() else panic("the model refus
 test "random steps answer as going back to a copy would" (seed: u64) {
   var rng = random.new(seed)
   var timeline = Timeline { now: Pair { real: World.new(), plain: World.new() } }
-  for n in 0..200 {
+  for n in 0..240 {
     (name, limit) = ("step {n}", Size(rng.below(6)))
     if n == 5 or rng.below(100) == 0 {
       timeline.obey(:set_limit, name, limit)
