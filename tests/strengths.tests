@@ -117,6 +117,22 @@ test "a tie passes over the newest if that would make a cycle, but spares an old
     == [is_width_older, not is_width_older, true]
 }
 
+test "a change of strength leaves a tie between two others as it is" {
+  var (sheet, v) = sheet_of([0, 0, 0, 0])
+  sum(edit sheet, "total", v[0], v[1], v[2])
+  older = sheet.add_stay(v[1], weak)
+  upstream = sheet.add_stay(v[3], medium)
+  newer = sheet.add_stay(v[2], weak)
+
+  // The older stay gives way, since the newer one would leave a cycle, which is then taken apart.
+  link = sheet.add_relation("link", :required, [(v[3], :plus(0))], evaluate, reads: [v[2]])
+  sheet.add_relation("back", :required, [(v[0], :plus(0))], evaluate, reads: [v[3]])
+  sheet.remove_relation(link, evaluate)
+
+  sheet.set_strength(upstream, weak, evaluate)
+  expect [older, upstream, newer].map(stay => sheet.is_enforced(stay)) == [false, true, true]
+}
+
 test "a relation that's been weakened gives way to a drag, and holds again after it" {
   var sheet = Sheet.new()
   box = add_box(edit sheet)
