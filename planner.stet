@@ -195,30 +195,22 @@ fn challenge(edit draft: Draft, relation: Relation, changed: Relation) fails Obs
   if draft.output(relation) is none { break_tie(edit draft, relation, changed) }
 }
 
-// Has a waiting preference displace an equal that's newer, if either is the one that has `changed`.
-// It may still wait, so a cycle is no obstacle.
+// Has a waiting preference displace the newest equal that will do, if the one that has `changed` is
+// part of their tie. It may still wait, so a cycle is no obstacle.
 fn break_tie(edit draft: Draft, relation: Relation, changed: Relation) {
   strength = draft.constraint(relation).strength
   output = easiest_output(draft, relation)
   :held(newest, price) = draft.source(output).walkabout else return
   is_tie = price == strength and draft.constraint(changed).strength == strength
   if not is_tie or changed < relation or changed > newest { return }
+  if relation < changed < newest and not rivals(draft, relation).has(changed) { return }
 
-  // The path that the walkabout strengths point out gives up the newest.
-  if changed == relation or changed == newest {
-    path = moves_to_take(draft, relation, output)
-    if try_moves(edit draft, path) { return }
+  path = moves_to_take(draft, relation, output)
+  make_moves(edit draft, path) catch _ {
+    newer = rivals(draft, relation).filter(rival => rival != relation and rival >= changed)
+    moves = untangle.find_moves(draft, relation, strength, newer) else return
+    make_moves(edit draft, moves) catch _ { panic("untangled moves form no cycle") }
   }
-
-  newer = rivals(draft, relation)
-    .filter(rival => rival > relation and (changed == relation or changed == rival))
-  moves = untangle.find_moves(draft, relation, strength, newer) else return
-  make_moves(edit draft, moves) catch _ { panic("untangled moves form no cycle") }
-}
-
-fn try_moves(edit draft: Draft, moves: [Move]) -> Bool {
-  make_moves(edit draft, moves) catch _ { return false }
-  true
 }
 
 data Waiting { relation: Relation, strength: Strength }

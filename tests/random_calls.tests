@@ -307,7 +307,8 @@ fn World.check_ties(self, before: World, call: Call) {
       // The one that gives way is weaker, or equal and newer.
       if relation == changed { continue }
       is_beaten = (level, relation) > (rule.level, changed)
-      expect was_enforced == is_beaten and @system.is_enforced(changed) == is_beaten
+      expect was_enforced == is_beaten
+      expect level == rule.level or @system.is_enforced(changed) == is_beaten
     } else if was_enforced {
       expect call.new_rules().any(added => added.level > rule.level)
     }
@@ -325,8 +326,9 @@ fn World.check_ties(self, before: World, call: Call) {
   }
 }
 
-// A change of strength has the rule swap places with one other, or else does nothing more. It
-// leaves no tie with the rule in which the older waits, unless that's to avoid a cycle.
+// After a change of strength, as many rules are enforced as before. If they're the same ones,
+// nothing else has changed. The rule keeps its place from an older equal, or waits for a newer
+// one, only to avoid a cycle.
 fn World.check_change(self, before: World, relation: Relation, ran: [Solve]) {
   rule = @relations[relation]
   if rule == before.relations[relation] {
@@ -336,16 +338,15 @@ fn World.check_change(self, before: World, relation: Relation, ran: [Solve]) {
 
   earlier = before.with_level(relation, rule.level)
   (lost, won) = (without(earlier.enforced(), @enforced()), without(@enforced(), earlier.enforced()))
-  is_enforced = @system.is_enforced(relation)
-  if is_enforced == before.system.is_enforced(relation) {
+  (was_enforced, is_enforced) = (before.system.is_enforced(relation), @system.is_enforced(relation))
+  expect lost.size == won.size
+  if is_enforced == was_enforced and lost.is_empty() {
     expect @writers() == earlier.writers() and @values() == before.values() and ran.is_empty()
-  } else {
-    expect lost.size == won.size <= 1
   }
 
   for other, equal in @relations {
     if equal.level != rule.level or @system.is_enforced(other) == is_enforced { continue }
-    if is_enforced and other < relation {
+    if was_enforced and is_enforced and other < relation {
       expect not model.can_all_compute_without_cycle(without(@enforced(), [rule]) + [equal])
     } else if not is_enforced and other > relation {
       expect not model.can_all_compute_without_cycle(without(@enforced(), [equal]) + [rule])

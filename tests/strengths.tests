@@ -133,6 +133,23 @@ test "a change of strength leaves a tie between two others as it is" {
   expect [older, upstream, newer].map(stay => sheet.is_enforced(stay)) == [false, true, true]
 }
 
+test "a relation that's lowered into a tie doesn't give way if a newer one can" {
+  var (sheet, v) = sheet_of([0, 0, 0, 0])
+  sum(edit sheet, "total", v[0], v[1], v[2])
+  oldest = sheet.add_stay(v[1], weak)
+  middle = sheet.add_stay(v[3], medium)
+  newest = sheet.add_stay(v[2], weak)
+
+  // As above, this leaves the oldest waiting, but here all three compete.
+  link = sheet.add_relation("link", :required, [(v[3], :plus(0))], evaluate, reads: [v[2]])
+  offset(edit sheet, "back", v[0], v[3], 0)
+  sheet.remove_relation(link, evaluate)
+  expect not sheet.is_enforced(oldest)
+
+  sheet.set_strength(middle, weak, evaluate)
+  expect [oldest, middle, newest].map(stay => sheet.is_enforced(stay)) == [true, true, false]
+}
+
 test "a relation that's been weakened gives way to a drag, and holds again after it" {
   var sheet = Sheet.new()
   box = add_box(edit sheet)
