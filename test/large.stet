@@ -1,7 +1,7 @@
 // Builds large systems of several shapes, checks their answers, and prints how long each part took.
 // An argument sets the size.
 
-import deltablue { Refusal, System, Variable, medium, strong, weak }
+import deltablue { Refusal, Strength, System, Variable, medium, strong, weak }
 
 type Op = plus(Int) | total | rest
 type Sheet = System<Int, Op>
@@ -143,6 +143,35 @@ fn hopeless(size: Size) {
   })
 }
 
+// A stay at the head of a chain holds back a preference at each link. It's changed to another level
+// and back, first by removing it and adding it again.
+fn padlock(size: Size) {
+  var (sheet, v) = sheet_of(size + 1)
+  var stay = sheet.add_stay(v[0], strong)
+  for i in 0..size {
+    sheet.add_relation("link", :required, next(v[i + 1], v[i]), evaluate)
+    sheet.add_stay(v[i + 1], medium)
+  }
+
+  for (change, strength) in [("lock", Strength.required), ("yield", weak)] {
+    timed("padlock: {change} by replacing", () => {
+      for level in [strength, strong] {
+        sheet.remove_relation(stay, evaluate)
+        stay = sheet.add_stay(v[0], level)
+      }
+
+      sheet.is_enforced(stay)
+    })
+
+    timed("padlock: {change} by set_strength", () => {
+      sheet.set_strength(stay, strength, evaluate)
+      has_yielded = not sheet.is_enforced(stay)
+      sheet.set_strength(stay, strong, evaluate)
+      has_yielded == (strength == weak) and sheet.is_enforced(stay)
+    })
+  }
+}
+
 fn main() {
   size = if Env.args().first() is some(arg) {
     Size(arg.to_int() else panic("the size is a number"))
@@ -155,4 +184,5 @@ fn main() {
   wide_sum(size)
   islands(size)
   hopeless(size)
+  padlock(size)
 }

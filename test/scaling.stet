@@ -78,6 +78,30 @@ fn refuse_a_cycle_below_a_column(adding: Adding, stay_order: Order) -> Bool {
   false
 }
 
+// A stay on the total displaces one on a part, which comes back when it's lowered.
+fn lower_a_stay_on_a_column(adding: Adding, stay_order: Order, strength: Strength) -> Bool {
+  var sheet = Sheet.new()
+  (parts, total) = add_column(edit sheet, adding, stay_order)
+  for part in parts { sheet.add_stay(part, :preferred(50)) }
+  stay = sheet.add_stay(total, strong)
+  sheet.set_strength(stay, strength, evaluate)
+  not sheet.is_enforced(stay)
+}
+
+// Each spoke's stay is changed in turn, and reaches none of the others.
+fn lock_each_spoke() -> Bool {
+  var sheet = Sheet.new()
+  hub = sheet.add_variable("hub", 0)
+  tips = List.filled_by(5 * size, _ => sheet.add_variable("tip", 0))
+  stays = tips.map(tip => sheet.add_stay(tip, weak))
+  for tip in tips { _ = add_sum(edit sheet, [tip], reads: [hub]) }
+  sheet.set_history_limit(stays.size)
+  for stay in stays { sheet.set_strength(stay, :required, evaluate) }
+  is_locked = stays.all(stay => sheet.strength(stay) == :required)
+  for _ in stays { sheet.undo() }
+  is_locked and stays.all(stay => sheet.strength(stay) == weak)
+}
+
 type Order = forward | backward | shuffled
 type Field = left | right | edges
 
@@ -156,8 +180,13 @@ fn main() {
       column = "a column that's added {adding}, with its stays {order}"
       check("fill in {column}", () => fill_in_a_column(adding, order))
       check("refuse a cycle below {column}", () => refuse_a_cycle_below_a_column(adding, order))
+      for strength in [weak, :preferred(0)] {
+        check("lower a stay on {column}", () => lower_a_stay_on_a_column(adding, order, strength))
+      }
     }
   }
+
+  check("lock each spoke of a star", lock_each_spoke)
 
   var rng = random.new(0)
   for _ in 0..16 {
