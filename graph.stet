@@ -130,7 +130,7 @@ internal fn Graph.commit(edit self, take changes: Changes) {
   @relations_made += added.size
   add_edges(edit @edges, added)
   list_relations(edit @nodes, added_to)
-  revise_edges(edit @edges, revised)
+  revise_edge(edit @edges, revised)
   set_outputs(edit @edges, outputs)
   set_sources(edit @nodes, sources)
   remove_edges(edit @nodes, edit @edges, removed)
@@ -184,17 +184,17 @@ fn list_relations(edit nodes: Map<Variable, Node>, added_to: Map<Variable, List<
   }
 }
 
-fn revise_edges(edit edges: Map<Relation, Edge>, revised: Map<Relation, Constraint>) {
-  claim every relation: Relation {
-    edges.get(relation)
-      == if revised.get(relation) is some(constraint) {
-        Edge { constraint, output: (old edges).get(relation)?.output }
+fn revise_edge(edit edges: Map<Relation, Edge>, take revised: (Relation, Constraint)?) {
+  claim every each: Relation {
+    edges.get(each)
+      == if revised is some((relation, constraint)) and each == relation {
+        Edge { constraint, output: (old edges).get(each)?.output }
       } else {
-        (old edges).get(relation)
+        (old edges).get(each)
       }
   }
 
-  for relation, constraint in revised { edges[relation].constraint = constraint }
+  if take revised is some((relation, constraint)) { edges[relation].constraint = constraint }
 }
 
 fn set_outputs(edit edges: Map<Relation, Edge>, outputs: Map<Relation, Variable?>) {
@@ -276,8 +276,8 @@ pub type Changes {
   added: Map<Relation, Constraint> = Map(),
   added_to: Map<Variable, List<Relation>> = Map(),
   removed: Set<Relation> = Set(),
-  // The graph's relations that have another strength.
-  revised: Map<Relation, Constraint> = Map(),
+  // One of the graph's relations, with another strength. A Map would slow every other change.
+  revised: (Relation, Constraint)? = none,
   outputs: Map<Relation, Variable?> = Map(),
   sources: Map<Variable, Source> = Map(),
 }
@@ -332,12 +332,12 @@ pub fn Draft.remove(edit self, relation: Relation) {
 
 // Gives one of the graph's relations another strength. The planner has to see to what follows.
 pub fn Draft.set_strength(edit self, relation: Relation, strength: Strength) {
-  require @contains(relation) and @graph.constraint(relation) is not none
+  require @contains(relation) and @graph.edges.has(relation) and @changes.revised is none
   claim @is_revision_of(old self, relation, strength)
   claim @has_outputs_of(old self) and @has_sources_of(old self)
 
   @changes.outputs[relation] = @output(relation)
-  @changes.revised[relation] = Constraint { ..@constraint(relation), strength }
+  @changes.revised = (relation, Constraint { ..@constraint(relation), strength })
 }
 
 pub fn Draft.contains(self, relation: Relation) -> Bool {
@@ -350,9 +350,8 @@ pub fn Draft.contains(self, relation: Relation) -> Bool {
 pub fn Draft.constraint(self, relation: Relation) -> read Constraint {
   claim if @constraint_of(relation) is some(constraint) { result == constraint }
 
-  @changes.revised.get(relation)
-    else @changes.added.get(relation)
-    else @graph.edges[relation].constraint
+  if @changes.revised is some((revised, constraint)) and revised == relation { return constraint }
+  @changes.added.get(relation) else @graph.edges[relation].constraint
 }
 
 // Returns none if the relation isn't enforced.

@@ -7,7 +7,7 @@ part of graph
 pub spec fn Draft.constraint_of(self, relation: Relation) -> Constraint? {
   opaque
   if @changes.removed.has(relation) { return none }
-  if @changes.revised.get(relation) is some(constraint) { return constraint }
+  if @changes.revised is some((revised, constraint)) and revised == relation { return constraint }
   if @changes.added.get(relation) is some(constraint) { return constraint }
   if @graph.edges.get(relation) is some(edge) { edge.constraint } else { none }
 }
@@ -159,7 +159,7 @@ pub spec fn Changes.fit(self, graph: Graph) -> Bool {
       and @outputs.has(relation)
   })
     and (every relation in @removed { graph.edges.has(relation) or @added.has(relation) })
-    and (every relation, constraint in @revised {
+    and (if @revised is some((relation, constraint)) {
       graph.edges.get(relation) is some(edge)
         and edge.constraint.variables == constraint.variables
         and @outputs.has(relation)
