@@ -425,6 +425,8 @@ pub fn System.set_strength<Value: Owned + Copy, Label: Owned + Copy, E>(
   }
 
   @plan_revival(edit plan, draft, revived)
+  prove plan.leads(@graph.draft(), draft, @values, @labels, [])
+  spec planned = draft
   changes = draft.finish()
   undo = @history.prepare(() => Patch {
     graph: @graph.before_commit(changes),
@@ -434,6 +436,20 @@ pub fn System.set_strength<Value: Owned + Copy, Label: Owned + Copy, E>(
   plan.run(edit @values, [], evaluate)
   @graph.commit(changes)
   @plans = Map()
+  proof soundness.shown_settled(planned, @graph.draft())
+  proof plans.changing(
+    plan,
+    (old @graph).draft(),
+    planned,
+    @graph.draft(),
+    old @values,
+    @values,
+    @labels,
+    [],
+    @labels,
+    evaluate,
+  )
+  proof recording(old self, undo, @graph, @values, @labels, @edits, @edits_made)
   @history.record(undo, proof_only((old self).snapshot()))
 }
 

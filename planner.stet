@@ -14,7 +14,7 @@ import ./proofs/counting { is_region, is_revival }
 import ./proofs/flow { feeds, has_no_extras, is_complete, is_in_order, touches }
 import ./proofs/soundness {
   are_made, are_possible, are_waiting, costs_at_least, enforces_no_others, is_current, is_decided,
-  is_exchange, is_matched, is_moved, is_priced, is_recorded, is_same_plan, is_settled,
+  is_exchange, is_lost, is_matched, is_moved, is_priced, is_recorded, is_same_plan, is_settled,
   is_settled_but_for, is_sound, is_walkabout, is_won, keeps_decisions, price_of,
 }
 import ./strength { Strength, rank_of }
@@ -38,10 +38,14 @@ fn enforce(edit draft: Draft, relation: Relation) fails Obstacle {
     draft.has_outputs_of(old draft)
   }
 
+  claim every loser: Relation {
+    if is_lost(old draft, draft, loser) { draft.rank(loser) < draft.rank(relation) }
+  }
+
   claim keeps_decisions(old draft, draft)
   claim if succeeds { is_decided(draft, relation) }
   claim if succeeds and not draft.enforces(relation) {
-    costs_at_least(draft, relation, draft.rank(relation))
+    is_priced(draft, relation) and costs_at_least(draft, relation, draft.rank(relation))
   }
 
   strength = draft.constraint(relation).strength
@@ -164,9 +168,13 @@ internal fn change_strength(
 
   outputs = outputs_of(draft, [relation])
   mark_downstream(edit draft, outputs)
+  spec marked = draft
   draft.set_strength(relation, strength)
+  proof revising(old draft, marked, draft, relation, strength, outputs)
   region = variables_downstream(draft, outputs)
   candidates = if outputs.is_empty() { [relation] } else { waiting_on(draft, region) }
+  spec reached = if outputs.is_empty() { outputs } else { region }
+  proof counting.revising(old draft, draft, relation, strength, reached, candidates)
   give_turns(edit draft, in_turn(draft, candidates, Set()), relation)
   renew(edit draft, draft.stale_variables())
   candidates.filter(candidate => draft.output(candidate) is not none)
@@ -174,12 +182,24 @@ internal fn change_strength(
 
 // Enforces each of these relations that wins its place, now that one's strength has `changed`.
 fn give_turns(edit draft: Draft, waiting: [Waiting], changed: Relation) fails Obstacle {
+  proved require is_sound(draft), every each in waiting { draft.has(each.relation) }
+  claim are_turns(old draft, draft, waiting)
+  claim if succeeds {
+    every each in waiting { is_decided(draft, each.relation) }
+  }
+
   for done, Waiting { relation, strength } in waiting {
+    invariant are_turns(old draft, draft, waiting)
+    invariant every each in waiting[..done] { is_decided(draft, each.relation) }
+
     challenge(edit draft, relation, changed) catch obstacle {
       // One that leads to a cycle can go on waiting only if an equal takes the place instead.
       equals = waiting[done + 1..].filter(later => later.strength == strength)
       if equals.is_empty() { fail obstacle }
       for equal in equals {
+        invariant are_turns(old draft, draft, waiting)
+        invariant every each in waiting[..done] { is_decided(draft, each.relation) }
+
         challenge(edit draft, equal.relation, changed) catch _ {}
       }
 
@@ -189,6 +209,10 @@ fn give_turns(edit draft: Draft, waiting: [Waiting], changed: Relation) fails Ob
 }
 
 fn challenge(edit draft: Draft, relation: Relation, changed: Relation) fails Obstacle {
+  proved require is_sound(draft), draft.has(relation)
+  claim is_turn(old draft, draft, relation)
+  claim if succeeds { is_decided(draft, relation) }
+
   if draft.output(relation) is not none { return }
   price_outputs(edit draft, relation)
   enforce(edit draft, relation)
@@ -198,6 +222,10 @@ fn challenge(edit draft: Draft, relation: Relation, changed: Relation) fails Obs
 // Has a waiting preference displace the newest equal that will do, if the one that has `changed` is
 // part of their tie. It may still wait, so a cycle is no obstacle.
 fn break_tie(edit draft: Draft, relation: Relation, changed: Relation) {
+  proved require is_sound(draft), draft.has(relation), not draft.enforces(relation)
+  proved require is_priced(draft, relation), not draft.is_required(relation)
+  claim is_turn(old draft, draft, relation)
+
   strength = draft.constraint(relation).strength
   output = easiest_output(draft, relation)
   :held(newest, price) = draft.source(output).walkabout else return
@@ -207,10 +235,16 @@ fn break_tie(edit draft: Draft, relation: Relation, changed: Relation) {
 
   path = moves_to_take(draft, relation, output)
   make_moves(edit draft, path) catch _ {
+    proof soundness.stays_decided(old draft, draft)
     newer = rivals(draft, relation).filter(rival => rival != relation and rival >= changed)
     moves = untangle.find_moves(draft, relation, strength, newer) else return
+    prove is_exchange(old draft, moves, relation, rank_of(strength))
     make_moves(edit draft, moves) catch _ { panic("untangled moves form no cycle") }
+    proof winning(old draft, draft, moves, relation, rank_of(strength))
+    return
   }
+
+  proof winning(old draft, draft, path, relation, rank_of(strength))
 }
 
 data Waiting { relation: Relation, strength: Strength }
@@ -220,6 +254,7 @@ fn in_turn(draft: Draft, relations: [Relation], favoured: Set<Relation>) -> List
   proved require every relation in relations { draft.has(relation) }
   claim is_strongest_first(draft, result)
   claim every relation in relations { is_listed(result, 0, relation) }
+  claim every each in result { relations.has(each.relation) }
 
   var waiting = List<Waiting>()
   for done, relation in relations {

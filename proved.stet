@@ -14,6 +14,7 @@ pub type Call =
   | add(Strength, List<(Variable, Table)>, List<Variable>)
   | add_stay(Variable, Strength)
   | remove(Relation)
+  | set_strength(Relation, Strength)
   | set(List<(Variable, Int)>, Strength)
   | begin(List<Variable>, Strength)
   | update(Edit, List<Int>)
@@ -42,6 +43,7 @@ fn make<E>(edit system: System<Int, Table>, call: Call, evaluate: fn(Table, [Int
       system.add_relation("relation", strength, methods, evaluate, reads)
     :add_stay(variable, strength) => system.add_stay(variable, strength)
     :remove(relation) => system.remove_relation(relation, evaluate)
+    :set_strength(relation, strength) => system.set_strength(relation, strength, evaluate)
     :set(assignments, strength) => _ = system.set(assignments, strength, evaluate)
     :begin(variables, strength) => _ = system.begin_edit(variables, strength)
     :update(handle, values) => _ = system.update(handle, values, evaluate)

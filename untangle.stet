@@ -21,7 +21,8 @@ internal fn find_moves(
   price: Strength?,
   rivals: [Relation],
 ) -> List<Move>? {
-  proved require is_sound(draft), draft.has(relation), draft.rank(relation) > rank_of(price)
+  proved require is_sound(draft), draft.has(relation)
+  proved require draft.rank(relation) > rank_of(price) or not rivals.has(relation)
   claim if result is some(moves) {
     are_possible(draft, moves) and is_exchange(draft, moves, relation, rank_of(price))
   }
@@ -75,7 +76,9 @@ fn of_strength(
   strength: Strength,
 ) -> List<Relation> {
   claim every each in result {
-    left.has(each) and (not draft.has(each) or draft.rank(each) == rank_of(strength))
+    rivals.has(each)
+      and left.has(each)
+      and (not draft.has(each) or draft.rank(each) == rank_of(strength))
   }
 
   var found = List<Relation>()

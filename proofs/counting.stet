@@ -9,7 +9,7 @@ import ./soundness {
   Fence, are_held, costs_at_least, is_inside, is_lost, is_outranked, is_sound, is_won, price_of,
   sound_at, sound_for,
 }
-import ../strength { rank_of }
+import ../strength { Strength, rank_of }
 
 spec fn members(variables: [Variable]) -> [Variable] {
   claim result.all_distinct(variable => variable)

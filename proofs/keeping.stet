@@ -17,8 +17,11 @@ pub spec fn all_hold<Label: Owned + Copy, Value: Owned + Copy, E>(
   }
 }
 
+// A relation's strength has no say in whether it holds.
 pub spec fn ran_before(before: Draft, after: Draft, relation: Relation) -> Bool {
-  before.enforces(relation) and before.constraint_of(relation) == after.constraint_of(relation)
+  before.enforces(relation)
+    and before.kind_of(relation) == after.kind_of(relation)
+    and before.variables_of(relation) == after.variables_of(relation)
 }
 
 // Whether the plan solves each relation that's enforced afterward, unless that was enforced before

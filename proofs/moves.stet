@@ -125,6 +125,31 @@ proof fn moving(
   }
 }
 
+// A walkabout strength that a relation's own strength went into has been made stale.
+proof fn revising(
+  start: Draft,
+  marked: Draft,
+  revised: Draft,
+  relation: Relation,
+  strength: Strength,
+  touched: [Variable],
+) {
+  require is_sound(start), are_marked(start, marked, touched, [])
+  require if start.output_of(relation) is some(output) { touched.has(output) }
+  require revised.is_revision_of(marked, relation, strength)
+  require revised.has_outputs_of(marked), revised.has_sources_of(marked)
+  claim is_sound(revised)
+
+  prove is_matched(start)
+  prove is_matched(revised)
+  prove every each: Relation { is_recorded(revised, each) } by {
+    soundness.sound_for(start, each)
+    if start.output_of(each) is some(output) {
+      if not marked.is_stale(output) { soundness.stays_recorded(start, revised, each) }
+    }
+  }
+}
+
 proof fn renewing(before: Draft, after: Draft, writer: Relation, output: Variable) {
   require is_sound(before), after.has_relations_of(before), after.has_outputs_of(before)
   require before.source_of(output) == Source { writer, walkabout: :stale }

@@ -78,12 +78,17 @@ proof fn arriving(draft: Draft, moves: [Move], price: Int) {
 
 proof fn winning(before: Draft, after: Draft, moves: [Move], winner: Relation, price: Int) {
   require are_made(before, after, moves), is_exchange(before, moves, winner, price)
-  require price < before.rank(winner), costs_at_least(before, winner, price)
+  require price <= before.rank(winner),
+    price < rank_of(:required),
+    costs_at_least(before, winner, price)
   require is_sound(before),
     is_sound(after),
     after.has_relations_of(before),
     not before.enforces(winner)
   claim after.enforces(winner) and is_won(before, after, winner) and keeps_decisions(before, after)
+  claim every loser: Relation {
+    if is_lost(before, after, loser) { before.rank(loser) == price }
+  }
 
   counting.winning_is_fair(before, after, winner)
 }

@@ -1,4 +1,4 @@
-// Why a removal leaves no preference waiting behind weaker ones.
+// Why a removal or a change of strength leaves no preference waiting behind weaker ones.
 
 part of counting
 
@@ -32,7 +32,17 @@ pub spec fn is_region(draft: Draft, region: [Variable]) -> Bool {
   }
 }
 
-// A preference that has no variable downstream of a removal is outranked as it was.
+// Whether the relations that computed variables outside the region are as they were.
+spec fn spares_the_rest(start: Draft, now: Draft, region: [Variable]) -> Bool {
+  every relation: Relation {
+    if start.output_of(relation) is some(output) and not region.has(output) {
+      now.constraint_of(relation) == start.constraint_of(relation)
+        and now.output_of(relation) == output
+    }
+  }
+}
+
+// A preference that has no variable downstream of a change is outranked as it was.
 proof fn far_is_outranked(
   start: Draft,
   now: Draft,
@@ -40,7 +50,11 @@ proof fn far_is_outranked(
   relation: Relation,
   held: [Variable],
 ) {
-  require is_sound(start), is_sound(now), is_region(now, region), leaves_alone(start, now, region)
+  require is_sound(start),
+    is_sound(now),
+    is_region(now, region),
+    spares_the_rest(start, now, region)
+  require now.constraint_of(relation) == start.constraint_of(relation)
   require now.has(relation), every variable in region { not now.involves(relation, variable) }
   require are_held(start, held, start.rank(relation)),
     is_inside(start, relation, held, start.rank(relation))
@@ -90,6 +104,54 @@ pub proof fn removing(start: Draft, now: Draft, region: [Variable], waiting: [Re
   claim soundness.is_settled_but_for(now, waiting)
     and is_revival(start, now, [], rank_of(:required))
 
+  prove every relation: Relation {
+    every fence: Fence {
+      if now.has(relation)
+          and not now.enforces(relation)
+          and not waiting.has(relation)
+          and fence.keeps_out(start, relation) {
+        is_outranked(now, relation)
+      }
+    }
+  } by {
+    if now.has(relation)
+        and not now.enforces(relation)
+        and not waiting.has(relation)
+        and fence.keeps_out(start, relation) {
+      far_is_outranked(start, now, region, relation, fence.held)
+    }
+  }
+
+  prove every relation: Relation {
+    if now.has(relation) and not now.enforces(relation) { soundness.may_wait(start, relation) }
+  }
+}
+
+pub proof fn revising(
+  start: Draft,
+  now: Draft,
+  revised: Relation,
+  strength: Strength,
+  region: [Variable],
+  waiting: [Relation],
+) {
+  require soundness.is_settled(start), is_sound(now), is_region(now, region)
+  require now.is_revision_of(start, revised, strength), now.has_outputs_of(start)
+  require if start.output_of(revised) is some(output) {
+    region.has(output)
+  } else {
+    waiting.has(revised)
+  }
+
+  require every relation: Relation {
+    every variable in region {
+      if now.involves(relation, variable) and not now.enforces(relation) { waiting.has(relation) }
+    }
+  }
+
+  claim soundness.is_settled_but_for(now, waiting)
+
+  prove spares_the_rest(start, now, region)
   prove every relation: Relation {
     every fence: Fence {
       if now.has(relation)

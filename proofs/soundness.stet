@@ -234,14 +234,15 @@ pub spec fn is_lost(before: Draft, after: Draft, relation: Relation) -> Bool {
 }
 
 // Whether no relation but the winner came to be enforced, and at most one was given up for it. That
-// one is weaker than the winner, and none that's weaker still would have done.
+// one is a preference that's no stronger than the winner, and none that's weaker would have done.
 pub spec fn is_won(before: Draft, after: Draft, winner: Relation) -> Bool {
   (every other: Relation {
     if after.enforces(other) { other == winner or before.enforces(other) }
   })
     and (every loser: Relation {
       if is_lost(before, after, loser) {
-        before.rank(loser) < before.rank(winner)
+        not before.is_required(loser)
+          and before.rank(loser) <= before.rank(winner)
           and costs_at_least(before, winner, before.rank(loser))
       }
     })

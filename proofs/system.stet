@@ -2,7 +2,7 @@
 
 part of deltablue
 
-// Whether no relation with methods has come to be enforced, and none that's enforced has changed.
+// Whether each enforced relation with methods was so before, with the same variables and values.
 pub spec fn System.is_undisturbed_since(self, earlier: System<Value, Label>) -> Bool {
   identical(@labels, earlier.labels)
     and plans.are_undisturbed(earlier.graph.draft(), @graph.draft(), earlier.values, @values)

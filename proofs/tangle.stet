@@ -148,9 +148,9 @@ proof fn untangled(
   price: Int,
 ) {
   require is_sound(draft), is_upstream(draft, relation, all, []), have_same_members(whole, all)
-  require are_aside(draft, whole, left, moves), left.is_empty(), draft.rank(relation) > price
+  require are_aside(draft, whole, left, moves), left.is_empty()
   require every move in moves {
-    move.output is not none or draft.rank(move.relation) == price
+    move.output is not none or (draft.rank(move.relation) == price and move.relation != relation)
   }
 
   require draft.has(relation)

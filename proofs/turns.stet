@@ -47,3 +47,21 @@ spec fn is_decided_up_to(draft: Draft, waiting: [Waiting], next: Int) -> Bool {
     }
   }
 }
+
+// Whether no relation but this one has come to be enforced, and what was decided still is.
+spec fn is_turn(before: Draft, after: Draft, relation: Relation) -> Bool {
+  is_sound(after)
+    and after.has_relations_of(before)
+    and keeps_decisions(before, after)
+    and enforces_no_others(before, after, [relation])
+}
+
+// The same, for several relations.
+spec fn are_turns(before: Draft, after: Draft, waiting: [Waiting]) -> Bool {
+  is_sound(after)
+    and after.has_relations_of(before)
+    and keeps_decisions(before, after)
+    and every relation: Relation {
+      if after.enforces(relation) { before.enforces(relation) or is_listed(waiting, 0, relation) }
+    }
+}
