@@ -425,7 +425,6 @@ pub fn System.set_strength<Value: Owned + Copy, Label: Owned + Copy, E>(
   }
 
   @plan_revival(edit plan, draft, revived)
-  prove plan.leads(@graph.draft(), draft, @values, @labels, [])
   spec planned = draft
   changes = draft.finish()
   undo = @history.prepare(() => Patch {

@@ -189,6 +189,7 @@ fn give_turns(edit draft: Draft, waiting: [Waiting], changed: Relation) fails Ob
   }
 
   for done, Waiting { relation, strength } in waiting {
+    // A later turn never undecides an earlier one.
     invariant are_turns(old draft, draft, waiting)
     invariant every each in waiting[..done] { is_decided(draft, each.relation) }
 
@@ -238,7 +239,6 @@ fn break_tie(edit draft: Draft, relation: Relation, changed: Relation) {
     proof soundness.stays_decided(old draft, draft)
     newer = rivals(draft, relation).filter(rival => rival != relation and rival >= changed)
     moves = untangle.find_moves(draft, relation, strength, newer) else return
-    prove is_exchange(old draft, moves, relation, rank_of(strength))
     make_moves(edit draft, moves) catch _ { panic("untangled moves form no cycle") }
     proof winning(old draft, draft, moves, relation, rank_of(strength))
     return

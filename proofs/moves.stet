@@ -143,7 +143,6 @@ proof fn revising(
   prove is_matched(start)
   prove is_matched(revised)
   prove every each: Relation { is_recorded(revised, each) } by {
-    soundness.sound_for(start, each)
     if start.output_of(each) is some(output) {
       if not marked.is_stale(output) { soundness.stays_recorded(start, revised, each) }
     }

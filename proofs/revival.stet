@@ -151,7 +151,6 @@ pub proof fn revising(
 
   claim soundness.is_settled_but_for(now, waiting)
 
-  prove spares_the_rest(start, now, region)
   prove every relation: Relation {
     every fence: Fence {
       if now.has(relation)

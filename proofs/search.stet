@@ -149,9 +149,6 @@ proof fn entering(
   prove every i in 0..top { visits[i] == before[i] }
   prove every i in 0..before.size { visits[i].relation() == before[i].relation() }
   prove every i in left.size..visits.size { feeds(draft, relation, visits[i].relation()) }
-  prove every reader: Relation {
-    if feeds(draft, relation, reader) { is_on(visits, left.size, reader) }
-  }
 }
 
 proof fn skipping(
