@@ -1,7 +1,7 @@
 # Notes
 
 ## Open questions
-None.
+- Should a relation that's raised to the strength of a newer one that it competes with take that one's place? The ticket says that it keeps its age in ties, but its cases only have ties that a later edit breaks. I took it that it should, so that changing a strength and changing it back leaves the same one enforced. So a stay that's raised to the strength of a drag that began after it stops the drag.
 
 ## Rules that must always hold
 1. After a call succeeds, all my required relations hold, and so does each preference that's reported as enforced, provided that my methods are correct.

@@ -73,7 +73,7 @@ A `System<Value, Label>` holds any two types that can be copied. A strength is `
 | `add_stay(variable, strength)` | Adds a relation that says the variable should keep its value. |
 | `remove_relation(relation, evaluate)` | Removes a relation or a stay. |
 | `strength(relation)` | Reads the strength of a relation or a stay. |
-| `set_strength(relation, strength, evaluate)` | Changes it, and enforces whichever preference then wins. The relation keeps its handle, and its age in ties. Giving it the strength that it has does nothing. |
+| `set_strength(relation, strength, evaluate)` | Changes it, and enforces whichever preference then wins. The relation keeps its handle, and its age in ties. It's refused if that leads to a conflict or a cycle. Giving it the strength that it has does nothing. |
 | `set([(variable, value), …], strength, evaluate)` | Edits once. Returns false if any of the variables was outranked, or was taken back by a preference such as "x is 5" once the edit was over. |
 | `begin_edit(variables, strength)` | Returns an `Edit`, which holds the variables until `end_edit(edit, evaluate)`. |
 | `update(edit, values, evaluate)` | Runs the edit's plan, and returns false if any of the variables is outranked. It replans by itself if relations have changed. |
@@ -94,33 +94,34 @@ A `Variable`, a `Relation` and an `Edit` are handles, which can be compared and 
 A handle is for the system that made it and for later copies of that system, and its use with any other isn't detected. NOTES.md has the rules for ties.
 
 ## Steps and undo
-A cancel, an undo or a redo brings back everything: values, variables, relations, stays, open edits, which relation decides each variable, and who counts as older in ties. It runs no method, and is never refused for a conflict or a cycle. What comes back has its old handle. The handle of something that was taken back is refused as unknown until a redo restores it, and is never given to anything else.
+A cancel, an undo or a redo brings back everything: values, variables, relations, stays, strengths, open edits, which relation decides each variable, and who counts as older in ties. It runs no method, and is never refused for a conflict or a cycle. What comes back has its old handle. The handle of something that was taken back is refused as unknown until a redo restores it, and is never given to anything else.
 
 Those three and `keep_step` return the variables to redraw: the ones that now exist, and that the step added, removed, stored a value in or computed. Each is listed once, oldest first.
 
-A call outside any step counts as a step with an empty name. Remembering a step forgets all that could be redone, and the oldest step if there are too many. One that added, removed and wrote nothing isn't remembered. A copy of a system has its own history and open steps.
+A call outside any step counts as a step with an empty name. Remembering a step forgets all that could be redone, and the oldest step if there are too many. One that added, removed and wrote nothing, and changed no strength, isn't remembered. A copy of a system has its own history and open steps.
 
 Keeping or cancelling is refused with `:no_open_step`. Undoing, redoing or setting the limit is refused with `:step_is_open`, and the first two also with `:nothing_to_undo` and `:nothing_to_redo`.
 
 ## Speed
-An update takes about 7 ns for each method that it runs, plus the method's own time. Other calls take about 1 µs for each relation that they reach, which are those downstream of the change and one path upstream, or all of those upstream if that path ends in a cycle. A relation with many variables costs in proportion to them. An edit of many variables doesn't pay again for what's downstream of them all. test/large.stet prints these times, and has been run with a million relations.
+An update takes about 7 ns for each method that it runs, plus the method's own time. Other calls take about 1 µs for each relation that they reach, which are those downstream of the change and one path upstream, or all of those upstream if that path ends in a cycle. A relation with many variables costs in proportion to them. An edit of many variables doesn't pay again for what's downstream of them all. A change of strength takes about as long as removing the relation and adding it again, or less. test/large.stet prints these times, and has been run with a million relations.
 
 A step's time and memory go by what it touched, and so do those of cancelling, undoing or redoing it. It holds one old copy of each thing that it changed, however often, and nothing of what it both added and removed. Among 50,000 boxes, a step that moves one takes under 10 µs with its undo and redo. In a step, a drag's later updates take about 15 ns a method. An update that's a step by itself takes about 30. If a cancel, an undo or a redo changes relations or edits, or takes a variable away, each open edit replans at its next update. test/steps.stet prints such times.
 
 Two things take time in their number squared, which is some 10 s for 8,000:
 - **Many calls that each reach everything.** So add stays before the relations that use their variables, build a long chain from its source, and take it apart from its far end.
-- **Many variables or waiting preferences that all lead into the same cycle,** in one edit or one removal. Each is tried in turn.
+- **Many variables or waiting preferences that all lead into the same cycle,** in one edit, one removal or one change of strength. Each is tried in turn.
 
 ## What's proved, and what's tested
 These are proved, after any series of calls on a system of any size, inside steps and after each cancel, undo and redo too:
 - **Required relations hold.** Each is enforced, and no two relations compute the same variable. Each enforced relation with methods, required or not, has a method that would give its variable just the value that it has. So it holds if your methods are correct.
-- **A preference is never given up for weaker ones.** If one is waiting, every way to enforce it would leave out an enforced relation that's at least as strong. Each time that the planner enforces a relation, it displaces at most one other, which is weaker.
+- **A preference is never given up for weaker ones.** If one is waiting, every way to enforce it would leave out an enforced relation that's at least as strong. Each time that the planner enforces a relation, it displaces at most one other, which is weaker, or after a change of strength may be an equal preference.
 - **A plan runs each method after those that compute its inputs.** The planner's list for it has just the relations downstream, each once.
-- **A plan is reused.** An update replans only if a relation, a stay or an edit has come or gone, a variable has gone, or there's been a cancel, an undo or a redo, and it keeps the new plan. It never runs one that would leave an enforced relation broken.
+- **A plan is reused.** An update replans only if a relation, a stay or an edit has come or gone, a strength has changed, a variable has gone, or there's been a cancel, an undo or a redo, and it keeps the new plan. It never runs one that would leave an enforced relation broken.
 - **If `set` returns true, each variable has the value that it was given.**
 - **A call that fails changes nothing.** Adding a stay or beginning an edit changes no value, and `set` changes nothing but values and the history.
-- **A handle reaches only what it was made for.** None is given twice. Any call fails that's given the handle of a variable, relation or edit that has been removed or taken back, and only a cancel, an undo or a redo brings one back. While a relation is there, it stays just as it was given.
-- **A cancel or an undo gives the system that there was before the step, and a redo the one after it.** It has the same values, variables, relations, labels and open edits under the same handles, and the same relation decides each variable. These calls fail only if there's no such step, or if an undo or a redo finds a step open.
+- **A handle reaches only what it was made for.** None is given twice. Any call fails that's given the handle of a variable, relation or edit that has been removed or taken back, and only a cancel, an undo or a redo brings one back. While a relation is there, it stays just as it was given, apart from its strength.
+- **A strength is the one that you last gave.** `strength` reads it, and only `set_strength`, a cancel, an undo or a redo changes it. `set_strength` changes no relation's handle, name, variables or methods, and no other's strength, and if the strength is the same it succeeds and changes nothing at all. That a relation keeps its age in ties is only tested.
+- **A cancel or an undo gives the system that there was before the step, and a redo the one after it.** It has the same values, variables, relations, strengths, labels and open edits under the same handles, and the same relation decides each variable. These calls fail only if there's no such step, or if an undo or a redo finds a step open.
 - **No change is left out of the history.** With a limit above 0, each call or kept step outside any step is remembered if it changed anything. That forgets what could be redone, and the oldest step if there are too many. A cancel leaves the history as it was.
 
 promises.stet states the planner's two promises, timeline.stet says what steps mean, and deltablue.stet and proved.stet state the rest. The lemmas are in proofs/, and `stet prove` takes 7 to 12 minutes from nothing, on four cores.
@@ -136,6 +137,7 @@ These are only tested, by examples and by random calls on six variables, which a
 - A call is refused only for a real reason, and a conflict or a cycle names the right relations. No cycle is ever accepted. But an edit of several variables may be refused for a cycle that another plan would avoid (NOTES.md).
 - `set` gives the values that an edit with one update would, and returns false only for the reasons above. `update` stores the values that it's given, and says whether it did. A stay keeps its variable's value.
 - An update runs no method but those on the planner's list, and `affected_by` and `determined_by` answer rightly.
+- A change of strength that leaves the same relations enforced runs no method, and leaves each variable to the same relation.
 - The rules for ties, which are in NOTES.md. Some of those have only examples.
 
 These are only tested too, by examples and by random steps, which are compared with a second system that goes back to whole copies:

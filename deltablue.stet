@@ -664,8 +664,8 @@ pub fn System.cancel_step(edit self) -> ignorable List<Variable> fails Refusal {
 }
 
 // Sets how many steps are remembered, which is none at first, and empties the history. A call
-// outside any step counts as a step with an empty name. One that added, removed and wrote nothing
-// isn't remembered.
+// outside any step counts as a step with an empty name. One that added, removed and wrote nothing,
+// and changed no strength, isn't remembered.
 pub fn System.set_history_limit(edit self, limit: Size) fails Refusal {
   claim identical(@snapshot(), (old self).snapshot())
   claim if (old self).timeline().open.is_empty() {
