@@ -113,35 +113,37 @@ Two things take time in their number squared, which is some 10 s for 8,000:
 
 ## What's proved, and what's tested
 These are proved, after any series of calls on a system of any size, inside steps and after each cancel, undo and redo too:
-- **Required relations hold.** Each is enforced, and no two relations compute the same variable. Each enforced relation with methods, required or not, has a method that would give its variable just the value that it has. So it holds if your methods are correct.
-- **A preference is never given up for weaker ones.** If one is waiting, every way to enforce it would leave out an enforced relation that's at least as strong. Each time that the planner enforces a relation, it displaces at most one other, which is weaker, or after a change of strength may be an equal preference.
-- **A plan runs each method after those that compute its inputs.** The planner's list for it has just the relations downstream, each once.
-- **A plan is reused.** An update replans only if a relation, a stay or an edit has come or gone, a strength has changed, a variable has gone, or there's been a cancel, an undo or a redo, and it keeps the new plan. It never runs one that would leave an enforced relation broken.
-- **If `set` returns true, each variable has the value that it was given.**
-- **A call that fails changes nothing.** Adding a stay or beginning an edit changes no value, and `set` changes nothing but values and the history.
-- **A handle reaches only what it was made for.** None is given twice. Any call fails that's given the handle of a variable, relation or edit that has been removed or taken back, and only a cancel, an undo or a redo brings one back. While a relation is there, it stays just as it was given, apart from its strength.
-- **A strength is the one that you last gave.** `strength` reads it, and only `set_strength`, a cancel, an undo or a redo changes it. `set_strength` changes no relation's handle, name, variables or methods, and no other's strength, and if the strength is the same it succeeds and changes nothing at all. That a relation keeps its age in ties is only tested.
+- **Required relations hold, if your methods are correct.** Each is enforced, and no two relations compute the same variable. In each enforced relation with methods, required or not, at least one method agrees with the values: running it would change nothing.
+- **A preference is never given up for weaker ones.** If one is waiting, enforcing it would mean giving up a relation that's at least as strong. Enforcing a relation displaces at most one other. That one is weaker, or may be an equal preference when you change a strength.
+- **A plan runs each method after those that compute its inputs.** That an update runs only the methods downstream of it, each once, is only tested.
+- **A plan is reused.** An update replans only if a relation, a stay or an edit has come or gone, a strength has changed, a variable has gone, or there's been a cancel, an undo or a redo. It then keeps the new plan. It never runs one that would leave an enforced relation broken.
+- **If `set` returns true, each variable has the value that it was given.** For `update`, that's only tested.
+- **A call that fails changes nothing.**
+- **Adding a stay or beginning an edit changes no value,** and `set` changes nothing but values and the history.
+- **A handle reaches only what it was made for,** in its own system. None is given twice. Once a variable, a relation or an edit has been removed or taken back, any call with its handle fails, until a cancel, an undo or a redo brings it back. While a relation is there, only its strength can change.
+- **A strength is the one that you last gave,** unless you've cancelled or undone that. `set_strength` changes no relation's handle, name, variables or methods, and no other relation's strength. If the strength is the same, it succeeds and changes nothing. That a relation keeps its age in ties is only tested.
 - **A cancel or an undo gives the system that there was before the step, and a redo the one after it.** It has the same values, variables, relations, strengths, labels and open edits under the same handles, and the same relation decides each variable. These calls fail only if there's no such step, or if an undo or a redo finds a step open.
-- **No change is left out of the history.** With a limit above 0, each call or kept step outside any step is remembered if it changed anything. That forgets what could be redone, and the oldest step if there are too many. A cancel leaves the history as it was.
+- **No change is left out of the history,** if its limit is above 0. Each outermost step that you keep, and each call outside a step, is remembered if it changed anything. That forgets what could be redone, and the oldest step if there are too many. A cancel leaves the history as it was.
 
 promises.stet states the planner's two promises, timeline.stet says what steps mean, and deltablue.stet and proved.stet state the rest. The lemmas are in proofs/, and `stet prove` takes 7 to 12 minutes from nothing, on four cores.
 
 Where the proofs stop:
-- The planner's proofs don't depend on your types. The rest are for the types in this package, among them Int values whose methods are arbitrary tables that may fail (proved.stet). Releasing a program that has no claims doesn't prove them for its types.
+- For a stay or an edit, the first two rules prove only whether it's enforced, and not what happens to its variable's value. So it's only tested that an enforced stay, even a required one, keeps that value, and that `set` and `update` never overwrite a variable that something stronger holds.
+- The proofs of which relations are enforced don't depend on your types. The rest are for the types in this package, among them Int values with any methods, even ones that fail (proved.stet). Releasing a program that has no claims doesn't prove them for its types.
 - That relations hold is proved for an `evaluate` that has no effects, and gives the same answer for the same label and inputs in every call.
-- They're about calls that return or fail. That no call panics or runs for ever is only tested, and indexes and counters are checked at run time.
-- That `set` hands back every preference that it displaced is checked on each call that needs it, and not proved.
-- They don't say that a fair call succeeds, or that `set` ever returns true.
+- The proofs are about calls that return or fail. That no call panics or runs for ever is only tested, and indexes and counters are checked at run time.
+- Two things are checked on each call that needs them, and not proved: that a plan has no cycle, and that `set` brings back every preference that it displaced. If either were false, the call would panic.
+- The proofs don't say that a call succeeds when it should, or that `set` ever returns true.
 
 These are only tested, by examples and by random calls on six variables, which a model judges by trying every possible plan:
 - A call is refused only for a real reason, and a conflict or a cycle names the right relations. No cycle is ever accepted. But an edit of several variables may be refused for a cycle that another plan would avoid (NOTES.md).
-- `set` gives the values that an edit with one update would, and returns false only for the reasons above. `update` stores the values that it's given, and says whether it did. A stay keeps its variable's value.
-- An update runs no method but those on the planner's list, and `affected_by` and `determined_by` answer rightly.
+- `set` gives the values that an edit with one update would, and returns false only for the reasons above. `update` stores the values that it's given, and says whether it did.
+- An update changes no variable but those that `affected_by` lists, and `determined_by` answers rightly.
 - A change of strength that leaves the same relations enforced runs no method, and leaves each variable to the same relation.
 - The rules for ties, which are in NOTES.md. Some of those have only examples.
 
 These are only tested too, by examples and by random steps, which are compared with a second system that goes back to whole copies:
-- Later calls answer as they would have before the step. That takes more than what's proved to come back: the order in which an update runs its methods and `affected_by` lists its variables has to come back too.
+- After a cancel or an undo, later calls answer as they would have before the step. That includes the order in which an update runs its methods, and in which `affected_by` lists its variables.
 - The variables to redraw, the steps' names and which refusal is given are right, and a step that did nothing isn't remembered.
 - By examples alone: a copy has its own history, and taking back a step that changed only values leaves plans in use.
 
