@@ -1,5 +1,5 @@
-import deltablue { Refusal, Variable, medium, strong, weak }
-import ./arithmetic { Sheet, evaluate, named, offset, sheet_of, sum, values_of }
+import deltablue { Refusal, Relation, Strength, Variable, medium, strong, weak }
+import ./arithmetic { Op, Sheet, evaluate, named, offset, sheet_of, sum, values_of }
 
 // The variables are a box's left, width and right, and the sum of its edges.
 fn box() -> (Sheet, List<Variable>) {
@@ -97,4 +97,42 @@ test "an edit hands back to the stay that it displaced, and not to an older equa
 
   sheet.end_edit(sheet.begin_edit([v[2]], strong), evaluate)
   expect sheet.is_enforced(newer) and not sheet.is_enforced(older)
+}
+
+// The variables are left, width, right and edges, as in `box`.
+fn add_box_sums(edit sheet: Sheet, v: [Variable], strength: Strength) -> (Relation, Relation) {
+  methods = [(v[2], Op.add), (v[0], Op.subtract), (v[1], Op.subtract)]
+  first = sheet.add_relation("box", strength, methods, evaluate)
+  (first, sum(edit sheet, "edges", v[3], v[0], v[2]))
+}
+
+test "a sum that's given twice is a cycle with itself, and with nothing else" {
+  var (sheet, v) = sheet_of([10, 30, 0, 0])
+  sheet.add_stay(v[3], weak)
+  (first, _) = add_box_sums(edit sheet, v, each(Strength.required, strong))
+  before = copy sheet
+  expect sum(edit sheet, "again", v[2], v[1], v[0]) fails Refusal.cycle([
+    named("again"),
+    named("box", first),
+  ])
+  expect sheet == before
+
+  sheet.remove_relation(first, evaluate)
+  expect sum(edit sheet, "again", v[2], v[1], v[0]) succeeds
+}
+
+test "a cycle names the stay that it depends on, and not the one that would give way" {
+  var (sheet, v) = sheet_of([10, 30, 0, 0])
+  stay = sheet.add_stay(v[1], medium)
+  sheet.add_stay(v[0], weak)
+  (first, second) = add_box_sums(edit sheet, v, :required)
+  expect sheet.set([(v[3], 100)], strong, evaluate) fails Refusal.cycle([
+    named("edit of d"),
+    named("stay on b", stay),
+    named("box", first),
+    named("edges", second),
+  ])
+
+  sheet.remove_relation(stay, evaluate)
+  expect sheet.set([(v[3], 100)], strong, evaluate) and values_of(sheet, v) == [10, 80, 90, 100]
 }
