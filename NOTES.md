@@ -7,7 +7,7 @@
 1. After a call succeeds, all my required relations hold, and so does each preference that's reported as enforced, provided that my methods are correct.
 2. A preference is never given up for weaker ones, however many there are.
 3. A call that fails changes nothing, whether it was refused or one of my methods failed.
-4. A refusal is real, and names the relations that cause it: required ones that can't all be enforced, or ones that would be computed from each other.
+4. A refusal is real, and names the relations that cause it: required ones that can't all be enforced, or ones that would be computed from each other. The relations that a cycle names are a cycle by themselves, and each one of them is needed for it, even a stay or an edit.
 5. An edit runs only the methods downstream of it, each once, and never by a plan that's out of date. But if a preference comes back at the end of a `set`, that runs the methods downstream of it, so some may run again. While the system's relations and variables stay the same, it isn't planned again.
 6. A handle never reaches anything but the one thing that it was made for, whatever I remove, cancel, undo or redo. Only cancel, undo and redo bring back what was removed.
 7. If `set` or `update` returns true, each of my variables has the value that I gave it.

@@ -61,24 +61,11 @@ pub fn is_minimal_conflict(rules: [Rule]) -> Bool {
   not can_all_compute(rules)
 }
 
-// Whether the rules after the first form a ring, with the first somewhere among them or not at all.
-pub fn has_ring(rules: [Rule]) -> Bool {
-  rest = rules[1..]
-  for at in 0..rest.size {
-    if is_ring(rest[..at] + [rules[0]] + rest[at..]) { return true }
+// Whether these rules can all be enforced only with a cycle, and need none without any one of them.
+pub fn is_minimal_cycle(rules: [Rule]) -> Bool {
+  for i in 0..rules.size {
+    if not can_all_compute_without_cycle(rules[..i] + rules[i + 1..]) { return false }
   }
 
-  is_ring(rest)
-}
-
-// Whether each of these rules can compute a variable that the next one reads, all the way round.
-fn is_ring(rules: [Rule]) -> Bool {
-  for i, rule in rules {
-    next = rules[(i + 1) % rules.size]
-    if not rule.variables[..rule.method_count].any(output => next.variables.has(output)) {
-      return false
-    }
-  }
-
-  rules.size >= 2
+  can_all_compute(rules) and not can_all_compute_without_cycle(rules)
 }

@@ -426,7 +426,8 @@ fn World.check_refusal(self, call: Call, refusal: Refusal) {
     :conflict(involved) => expect model.is_minimal_conflict(@rules_named(involved, call))
     :cycle(involved) => {
       rules = @rules_named(involved, call)
-      expect model.has_ring(rules)
+      expect model.is_minimal_cycle(rules)
+      expect (call.new_rules() + without(@rules(), @enforced())).has(rules[0])
       @check_cycle_is_unavoidable(call)
     }
     else => panic("these calls are well formed, but: {refusal}")
