@@ -29,7 +29,7 @@
 - When one relation comes, goes or changes its strength, a cycle is reported only if it can't be avoided by other methods, or by another choice of the one equally strong preference that gives way or comes back. No other preference is given up to avoid it.
 - A cycle's list begins with the relation that the planner was trying to enforce. If a removal or a lower strength was refused, that's a waiting preference, which can always be removed, or a waiting edit.
 - A new relation that's refused and an edit are named without a handle. A relation whose change of strength is refused is named with its own. A stay is named "stay on x", and an edit "edit of x".
-- A conflict, and a refusal to remove a variable that's in use, list their relations oldest first.
+- A conflict, and a refusal to remove a variable that's in use, list their relations oldest first. So does a cycle, after its first.
 - `set` gives the values that `begin_edit`, one `update` and `end_edit` would, so a preference that it outranked holds again. A stay keeps the new value, but a relation such as "x is 5" computes the variable again, and `set` then returns false, even if it's `:required` or the value comes out the same.
 - `set` is never refused for ending its edit, and nor is `end_edit` refused if no relation or other edit has come or gone, and no strength has changed, since `begin_edit`.
 - An edit that's outranked doesn't remember the values that it was given. Once it's enforced again, it holds what its variable has until the next update.

@@ -87,7 +87,7 @@ A `System<Value, Label>` holds any two types that can be copied. A strength is `
 | `undo()`, `redo()` | Takes back the latest step, or brings back the one that was last undone. |
 | `step_to_undo()`, `step_to_redo()` | Returns that step's name, or none if there's no such step. |
 
-A call fails with a `Refusal`, or with whatever `evaluate` failed with, and then nothing has changed. A `:conflict` lists required relations that can't all be enforced, and a `:cycle` lists relations that would be computed from each other. Both give names and handles. Simultaneous equations aren't solved, so they're refused as cycles.
+A call fails with a `Refusal`, or with whatever `evaluate` failed with, and then nothing has changed. A `:conflict` lists required relations that can't all be enforced, and a `:cycle` lists relations that would be computed from each other, with any stay or edit that forces them to be. Either list is a problem by itself, and wouldn't be without any one of its relations. Both give names and handles. Simultaneous equations aren't solved, so they're refused as cycles.
 
 A `Variable`, a `Relation` and an `Edit` are handles, which can be compared and used as the keys of a Map or a Set.
 
@@ -136,7 +136,7 @@ Where the proofs stop:
 - The proofs don't say that a call succeeds when it should, or that `set` ever returns true.
 
 These are only tested, by examples and by random calls on six variables, which a model judges by trying every possible plan:
-- A call is refused only for a real reason, and a conflict or a cycle names the right relations. No cycle is ever accepted. But an edit of several variables may be refused for a cycle that another plan would avoid (NOTES.md).
+- A call is refused only for a real reason, and a conflict or a cycle names just the relations that it needs. Cycles in larger systems are checked too, by adding their relations to fresh variables. No cycle is ever accepted. But an edit of several variables may be refused for a cycle that another plan would avoid (NOTES.md).
 - `set` gives the values that an edit with one update would, and returns false only for the reasons above. `update` stores the values that it's given, and says whether it did.
 - An update changes no variable but those that `affected_by` lists, and `determined_by` answers rightly.
 - A change of strength that leaves the same relations enforced runs no method, and leaves each variable to the same relation.

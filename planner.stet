@@ -22,9 +22,12 @@ import ./untangle
 
 // Why the planner can't make a change.
 // - conflict: these are all required, and have too few variables to compute between them.
-// - cycle: enforcing the first of these leads to a cycle, which has the others in it, and may have
-// the first too.
-pub type Obstacle = conflict(List<Relation>) | cycle(List<Relation>)
+// - cycle: enforcing a relation leads to a cycle, however the others are turned.
+pub type Obstacle = conflict(List<Relation>) | cycle(Blocked)
+
+// A relation that leads to a cycle, and the one that would have given way to it, if any. Many are
+// only put off, so the cycle's other relations aren't sought until a call is refused.
+pub data Blocked { relation: Relation, loser: Relation? }
 
 // Enforces a relation, unless it's a preference and that would cost one that's at least as strong.
 // If it fails, the plan in the draft is as it was.
@@ -58,10 +61,12 @@ fn enforce(edit draft: Draft, relation: Relation) fails Obstacle {
   }
 
   path = moves_to_take(draft, relation, output)
-  make_moves(edit draft, path) catch Cycle { relations } {
+  make_moves(edit draft, path) catch _ {
     proof soundness.stays_decided(old draft, draft)
-    moves = untangle.find_moves(draft, relation, price, rivals(draft, relation))
-      else fail :cycle([relation] + relations.filter(other => other != relation))
+    moves = untangle.find_moves(draft, relation, price, rivals(draft, relation)) else {
+      loser = path.last_where(move => move.output is none)?.relation
+      fail :cycle(Blocked { relation, loser })
+    }
 
     prove is_exchange(old draft, moves, relation, rank_of(price))
     make_moves(edit draft, moves) catch _ { panic("untangled moves form no cycle") }
@@ -88,7 +93,7 @@ internal fn enforce_all(edit draft: Draft, relations: [Relation]) fails Obstacle
     invariant is_settled_but_for(draft, pending) and are_waiting(draft, pending)
     invariant every relation in pending { relations.has(relation) }
 
-    var blocked = List<Relation>(), first_cycle: List<Relation>? = none
+    var blocked = List<Relation>(), first_cycle: Blocked? = none
     for done, relation in pending {
       invariant draft.has_relations_of(old draft)
         and enforces_no_others(old draft, draft, relations)
@@ -621,7 +626,7 @@ fn give_way(draft: Draft, loser: Relation, taken: Variable) -> Move {
   Move { relation: loser, output: other }
 }
 
-data Cycle { relations: List<Relation> }
+data Cycle {}
 
 // Makes the moves, or fails and makes none if they form a cycle.
 fn make_moves(edit draft: Draft, moves: [Move]) fails Cycle {
@@ -776,7 +781,7 @@ fn renew_or_find_cycle(edit draft: Draft, variables: [Variable]) fails Cycle {
     } else if entered.add(variable) {
       unvisited.append(inputs)
     } else {
-      fail cycle_from(draft, variable, entered.keys())
+      fail Cycle {}
     }
   }
 }
@@ -790,15 +795,6 @@ fn stale_inputs(draft: Draft, relation: Relation, output: Variable) -> List<Vari
 
   variables = draft.constraint(relation).variables
   variables.filter(input => input != output and draft.source(input).walkabout is :stale)
-}
-
-// The variables that were entered and are still stale are the path that the search has taken
-// upstream.
-fn cycle_from(draft: Draft, variable: Variable, entered: [Variable]) -> Cycle {
-  start = entered.find(variable) else panic("the variable has been entered")
-  sources = entered[start..].reversed().map(each => draft.source(each))
-  path = sources.filter(source => source.walkabout is :stale)
-  Cycle { relations: path.filter_map(source => source.writer) }
 }
 
 // Returns a relation and all those that it could take a variable from, directly or by way of each

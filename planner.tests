@@ -65,6 +65,11 @@ test "a cycle names its relations, and leaves the plan as it was" {
   _ = relate(edit draft, :required, [v[2], v[1]])
   again =
     draft.add(Constraint { name: "", strength: :required, variables: v[..2], method_count: 2 })
-  expect enforce_all(edit draft, [again]) fails Obstacle.cycle([again, link])
+  expect enforce_all(edit draft, [again]) fails Obstacle.cycle(Blocked {
+    relation: again,
+    loser: none,
+  })
+
+  expect untangle.find_cycle(draft, again, none) == [again, link]
   expect draft.output(link) == v[0] and draft.output(again) is none
 }

@@ -2,14 +2,15 @@
 
 import ./graph { Draft, Graph, Relation }
 import ./planner { Obstacle }
+import ./untangle
 
 // A relation that has a part in something. It has no handle if it's the one that was refused, or if
 // it stands for an edit.
 pub data Involved { name: Text, relation: Relation? }
 
 // - conflict: these required relations can't all be enforced, but could without any one of them.
-// - cycle: enforcing the first of these would have relations computed from each other. The rest are
-// those relations, and the first may be one too.
+// - cycle: these relations would be computed from each other, but needn't be without any one of
+//   them. The first is the one that couldn't be enforced.
 // - in_use: the variable can't be removed while these relations have it.
 // - no_methods: the relation has no way to be enforced.
 // - repeated_variable: the variable with this name was listed twice.
@@ -59,7 +60,10 @@ fn names(involved: [Involved]) -> Text { involved.map(each => "'{each.name}'").j
 pub fn explain(obstacle: Obstacle, graph: Graph, draft: Draft) -> Refusal {
   match obstacle {
     :conflict(relations) => :conflict(relations.map(relation => describe(relation, graph, draft)))
-    :cycle(relations) => :cycle(relations.map(relation => describe(relation, graph, draft)))
+    :cycle(blocked) => {
+      relations = untangle.find_cycle(draft, blocked.relation, blocked.loser)
+      :cycle(relations.map(relation => describe(relation, graph, draft)))
+    }
   }
 }
 

@@ -4,7 +4,8 @@
 // can have the same walkabout strength while only one of them is free of cycles. So before a change
 // is refused, the relations upstream are planned afresh, by propagating degrees of freedom: a
 // relation that has a variable to itself can compute it after all the others, and so can be set
-// aside. There's a plan with no cycle exactly when that uses them all up.
+// aside. There's a plan with no cycle exactly when that uses them all up. If it doesn't, the cause
+// is among those that are left.
 
 part proofs/tangle
 
@@ -87,6 +88,50 @@ fn of_strength(
   }
 
   found
+}
+
+// Says why a relation can't be enforced in place of `loser`. Returns it and then some enforced
+// ones, oldest first, which together have no plan without a cycle, but have one without any one of
+// them.
+pub fn find_cycle(draft: Draft, relation: Relation, loser: Relation?) -> List<Relation> {
+  var suspects = upstream(draft, relation)
+  if loser is some(gone) { suspects.swap_remove(gone) }
+  cycle = narrow(draft, suspects, relation)
+  [relation] + cycle[1..].sorted()
+}
+
+// Returns `first`, without which the suspects have no cycle, and then the others that one needs.
+//
+// A relation is in a cycle only while it shares each variable that it could compute. So of the
+// others that have such a variable, each is dropped in turn, until one can't be spared.
+fn narrow(draft: Draft, suspects: Set<Relation>, first: Relation) -> List<Relation> {
+  require suspects.all(suspect => draft.contains(suspect))
+
+  var tangle = Tangle.of(draft, suspects)
+  _ = tangle.set_aside_from(draft, tangle.users.keys())
+  var needed = Set.of([first]), shared = Set<Variable>(), next = 0
+  while next < needed.size {
+    invariant tangle.is_for(draft)
+
+    relation = needed.key_at(next)
+    next += 1
+    for output in draft.constraint(relation).outputs() {
+      invariant tangle.is_for(draft)
+
+      if not shared.add(output) { continue }
+      for other in tangle.users[output].keys() {
+        invariant tangle.is_for(draft)
+
+        if other == relation or not tangle.left.has(other) { continue }
+        if needed.has(other) or not tangle.spare(draft, other, needed) {
+          needed.add(other)
+          break
+        }
+      }
+    }
+  }
+
+  needed.into_list()
 }
 
 // Returns a relation, and all those that its variables are computed by or from.
@@ -205,6 +250,35 @@ fn Tangle.set_aside_from(edit self, draft: Draft, variables: [Variable]) -> List
   }
 
   moves
+}
+
+// Removes a relation, and each that then has a variable to itself. If one of those is needed, it
+// returns false and removes none. It looks at the nearest first, so as to find that out early.
+fn Tangle.spare(edit self, draft: Draft, relation: Relation, needed: Set<Relation>) -> Bool {
+  proved require @is_for(draft), draft.has(relation)
+  claim @is_for(draft)
+
+  var freed = Set.of([relation]), next = 0
+  while next < freed.size {
+    invariant @is_for(draft) and every each in freed { draft.has(each) }
+
+    gone = freed.key_at(next)
+    next += 1
+    @remove(draft, gone)
+    for variable in draft.constraint(gone).variables {
+      invariant @is_for(draft) and every each in freed { draft.has(each) }
+
+      user = @sole_user(variable) else continue
+      if needed.has(user) {
+        for at in 0..next { @add(draft, freed.key_at(at)) }
+        return false
+      }
+
+      freed.add(user)
+    }
+  }
+
+  true
 }
 
 // Returns the relation that has this variable to itself, if it can compute it.

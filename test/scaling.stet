@@ -78,6 +78,48 @@ fn refuse_a_cycle_below_a_column(adding: Adding, stay_order: Order) -> Bool {
   false
 }
 
+// How each variable of a ring follows from the one before it.
+// - equal: either can be computed from the other.
+// - copied: only the later one can.
+// - spaced: there's a gap between them, which a required stay holds.
+// - forked: there are two ways from one to the other, and a cycle needs only one.
+type Link = equal | copied | spaced | forked
+
+// Returns the next variable, and how many of the link's relations a cycle needs.
+fn add_link(edit sheet: Sheet, from: Variable, link: Link) -> (Variable, Int) {
+  match link {
+    :equal => (add_sum(edit sheet, [from]), 1)
+    :copied => (add_sum(edit sheet, [], reads: [from]), 1)
+    :spaced => {
+      gap = sheet.add_variable("gap", 0)
+      sheet.add_stay(gap, :required)
+      (add_sum(edit sheet, [from, gap]), 2)
+    }
+    :forked => {
+      ways = List.filled_by(2, _ => add_sum(edit sheet, [], reads: [from]))
+      (add_sum(edit sheet, [], reads: ways), 2)
+    }
+  }
+}
+
+fn refuse_a_ring(link: Link) -> Bool {
+  var sheet = Sheet.new()
+  first = sheet.add_variable("first", 0)
+  var last = first, count = 1
+  for _ in 1..5 * size {
+    (next, needed) = add_link(edit sheet, last, link)
+    last = next
+    count += needed
+  }
+
+  methods = [(first, Op.total), (last, Op.total)]
+  sheet.add_relation("ring", :required, methods, evaluate) catch Refusal.cycle(ring) {
+    return ring.size == count
+  }
+
+  false
+}
+
 // A stay on the total displaces one on a part, which comes back when it's lowered.
 fn lower_a_stay_on_a_column(adding: Adding, stay_order: Order, strength: Strength) -> Bool {
   var sheet = Sheet.new()
@@ -184,6 +226,10 @@ fn main() {
         check("lower a stay on {column}", () => lower_a_stay_on_a_column(adding, order, strength))
       }
     }
+  }
+
+  for link in Link.all {
+    check("refuse a ring of {link} links", () => refuse_a_ring(link))
   }
 
   check("lock each spoke of a star", lock_each_spoke)

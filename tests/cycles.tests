@@ -55,7 +55,7 @@ test "a refused removal first names the preference that leads into the cycle" {
   waiting = sheet.add_stay(v[3], weak)
   sheet.remove_relation(pin, evaluate) catch Refusal.cycle(involved) {
     expect involved[0] == named("stay on d", waiting)
-    expect involved[1..].map(each => each.name).sorted() == ["edges", "right"]
+    expect involved[1..].map(each => each.name).sorted() == ["edges", "right", "stay on b"]
     sheet.remove_relation(waiting, evaluate)
   }
 
