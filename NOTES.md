@@ -1,8 +1,5 @@
 # Notes
 
-## Open questions
-- Should a relation that's raised to the strength of a newer one that it competes with take that one's place? The ticket says that it keeps its age in ties, but its cases only have ties that a later edit breaks. I took it that it should, so that changing a strength and changing it back leaves the same one enforced. So a stay that's raised to the strength of a drag that began after it stops the drag.
-
 ## Rules that must always hold
 1. After a call succeeds, all my required relations hold, and so does each preference that's reported as enforced, provided that my methods are correct.
 2. A preference is never given up for weaker ones, however many there are.
@@ -21,7 +18,7 @@
 - A new preference or edit never displaces one of the same strength.
 - Of equally strong preferences, the newest gives way first and the oldest comes back first, unless that would make a cycle. When an edit ends, those that it displaced come back before their equals.
 - A change of strength acts at once. A waiting relation that's no longer outranked is enforced, and an enforced one gives way to the best waiting preference that it no longer outranks. If no relation gives way or comes back, no method runs, and the same relation decides each variable.
-- If a change of strength makes a relation tie with others that it competes with, the newest of them gives way, whichever was enforced before, unless that would make a cycle. A tie that it has no part in stays as it is. An open edit is as old as its `begin_edit`.
+- If a change of strength makes a relation tie with others that it competes with, the newest of them gives way, whichever was enforced before, unless that would make a cycle. A tie that it has no part in stays as it is. An open edit is as old as its `begin_edit`, so a stay that's raised to the strength of a later drag stops the drag. Changing a strength and changing it back needn't leave the same one enforced.
 - A change of strength is refused as a conflict if it makes a relation required that can't be enforced. It's refused as a cycle if that relation, or a stronger preference that it was holding back, has to be enforced and would close one. A tie is never a reason to refuse it.
 - If nothing need give way, a new relation changes the free variable that's nearest, and of those, the one whose method is listed first. If that would make a cycle, it may change any other.
 - Of variables that are edited together and compete, the one that's listed first wins, unless it would make a cycle.
