@@ -13,6 +13,7 @@
 10. README.md's example, the demo and my own ordinary programs can be proved and released as they're written, whatever their values are, and even if their methods fail or have effects. If my program has nothing of its own to prove, I wait for none of the package's proofs.
 11. A relation's strength is the one that I last gave it, unless I've cancelled or undone that.
 12. Changing a strength never changes any relation's handle, name, variables, methods or age in ties, or any other relation's strength.
+13. The list of open edits has each edit that's open and no other, whatever I cancel, undo or redo.
 
 ## Other rules
 - A new preference or edit never displaces one of the same strength.

@@ -78,6 +78,7 @@ A `System<Value, Label>` holds any two types that can be copied. A strength is `
 | `begin_edit(variables, strength)` | Returns an `Edit`, which holds the variables until `end_edit(edit, evaluate)`. |
 | `update(edit, values, evaluate)` | Runs the edit's plan, and returns false if any of the variables is outranked. It replans by itself if relations have changed. |
 | `affected_by(edit)` | Lists the variables that an update writes, such as those to redraw. |
+| `open_edits()` | Lists the edits that are open, oldest first. It changes nothing, and isn't a step. |
 | `is_enforced(relation)` | Says whether a preference is being kept, or is waiting behind others. |
 | `determined_by(variable)` | Names the relation that decides it, or returns none if it's free. |
 | `begin_step(name)` | Opens a step, inside any that's open. Calls in it act at once, and one that fails leaves it open. |
@@ -100,6 +101,8 @@ Those three and `keep_step` return the variables to redraw: the ones that now ex
 
 A call outside any step counts as a step with an empty name. Remembering a step forgets all that could be redone, and the oldest step if there are too many. One that added, removed and wrote nothing, and changed no strength, isn't remembered. A copy of a system has its own history and open steps.
 
+So an undo can reopen a drag that you've ended, which then holds its variables until you end it again. Putting the whole drag in a step, as the example does, avoids that. Otherwise `open_edits` gives you its handle.
+
 Keeping or cancelling is refused with `:no_open_step`. Undoing, redoing or setting the limit is refused with `:step_is_open`, and the first two also with `:nothing_to_undo` and `:nothing_to_redo`.
 
 ## Speed
@@ -121,6 +124,7 @@ These are proved, after any series of calls on a system of any size, inside step
 - **A call that fails changes nothing.**
 - **Adding a stay or beginning an edit changes no value,** and `set` changes nothing but values and the history.
 - **A handle reaches only what it was made for,** in its own system. None is given twice. Once a variable, a relation or an edit has been removed or taken back, any call with its handle fails, until a cancel, an undo or a redo brings it back. While a relation is there, only its strength can change.
+- **`open_edits` lists each edit that's open and no other,** once each and oldest first.
 - **A strength is the one that you last gave,** unless you've cancelled or undone that. `set_strength` changes no relation's handle, name, variables or methods, and no other relation's strength. If the strength is the same, it succeeds and changes nothing. That a relation keeps its age in ties is only tested.
 - **A cancel or an undo gives the system that there was before the step, and a redo the one after it.** It has the same values, variables, relations, strengths, labels and open edits under the same handles, and the same relation decides each variable. These calls fail only if there's no such step, or if an undo or a redo finds a step open.
 - **No change is left out of the history,** if its limit is above 0. Each outermost step that you keep, and each call outside a step, is remembered if it changed anything. That forgets what could be redone, and the oldest step if there are too many. A cancel leaves the history as it was.

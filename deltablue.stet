@@ -600,6 +600,15 @@ pub fn System.end_edit<Value: Owned + Copy, Label: Owned + Copy, E>(
   @remove_all(open.inputs, open.displaced, [handle], evaluate)
 }
 
+// Returns the edits that are open, oldest first. A cancel, an undo or a redo can reopen one that
+// had ended.
+pub fn System.open_edits(self) -> List<Edit> {
+  claim every handle: Edit { result.has(handle) == @edits.has(handle) }
+  claim every i in 1..result.size { result[i - 1].number < result[i].number }
+
+  @edits.keys().sorted_by(handle => handle.number)
+}
+
 pub fn System.strength(self, relation: Relation) -> Strength fails Refusal {
   claim if @graph.draft().constraint_of(relation) is some(constraint) {
     succeeds and result == constraint.strength

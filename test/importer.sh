@@ -42,7 +42,7 @@ test "edits, relations and strengths can be compared, and be keys" {
   x = scene.add_variable("x", 0)
   (first, second) = (scene.begin_edit([x], strong), scene.begin_edit([x], strong))
   fingers = Map<Edit, Int>.of_pairs([(first, 1), (second, 2)])
-  expect first != second and fingers[second] == 2
+  expect first != second and fingers[second] == 2 and scene.open_edits() == [first, second]
 
   (one, other) = (scene.add_stay(x, weak), scene.add_stay(x, weak))
   strengths = Map<Relation, Strength>.of_pairs([(one, weak), (other, :preferred(7))])

@@ -149,3 +149,41 @@ test "an update doesn't run the plan that it had before an undo" {
   for _ in 0..2 { sheet.undo() }
   expect sheet.update(drag, [70], evaluate) and box.values(sheet) == [40, 30, 70]
 }
+
+test "a drag that an undo reopens is listed, and so can be ended" {
+  var (sheet, v) = sheet_of([0])
+  sheet.set_history_limit(2)
+  drag = sheet.begin_edit(v, strong)
+  for x in 1..=3 { expect sheet.update(drag, [x], evaluate) }
+  sheet.end_edit(drag, evaluate)
+  expect sheet.open_edits() == []
+
+  for x in [3, 2] {
+    sheet.undo()
+    expect sheet.value(v[0]) == x and sheet.open_edits() == [drag]
+  }
+
+  expect sheet.undo() fails Refusal.nothing_to_undo
+  expect not sheet.set([(v[0], 9)], strong, evaluate)
+  sheet.end_edit(sheet.open_edits()[0], evaluate)
+  expect sheet.open_edits() == [] and sheet.set([(v[0], 9)], strong, evaluate)
+}
+
+test "open edits are listed oldest first, whichever came back last" {
+  var (sheet, v) = sheet_of([0, 0])
+  sheet.set_history_limit(10)
+  first = sheet.begin_edit([v[0]], strong)
+  second = sheet.begin_edit([v[1]], strong)
+  sheet.end_edit(first, evaluate)
+  expect sheet.open_edits() == [second]
+  sheet.undo()
+  expect sheet.open_edits() == [first, second]
+  sheet.redo()
+  expect sheet.open_edits() == [second]
+
+  sheet.begin_step("Move")
+  third = sheet.begin_edit([v[0]], strong)
+  expect sheet.open_edits() == [second, third]
+  sheet.cancel_step()
+  expect sheet.open_edits() == [second]
+}

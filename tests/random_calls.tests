@@ -53,6 +53,8 @@ pub data World {
   removed_variables: List<Variable> = [],
   removed_relations: List<Relation> = [],
   ended_edits: List<Edit> = [],
+  // In the order that they began, even if they've ended.
+  begun_edits: List<Edit> = [],
   // What the last `set` or `update` returned.
   is_taken: Bool = false,
 }
@@ -208,6 +210,7 @@ fn World.make(edit self, call: Call, edit evaluator: Evaluator) {
       variables = inputs.map(input => @variables[input.variables[0]])
       handle = @system.begin_edit(variables, strength_of(inputs[0].level))
       @edits[handle] = inputs
+      @begun_edits.push(handle)
     }
     :update(handle, values) => {
       @is_taken = @system.update(handle, values, (m, xs) => evaluator.run(m, xs))
@@ -253,6 +256,7 @@ pub fn World.check_state(self) {
   expect enforced.all(rule => model.holds(rule, @values()))
   expect left_out.all(rule => rule.level < required_level)
   expect model.favours_the_stronger(enforced, left_out)
+  expect @system.open_edits() == @begun_edits.filter(handle => @edits.has(handle))
   present = @variables.filter(variable => not @removed_variables.has(variable))
   for relation, rule in @relations {
     expect @system.strength(relation) == strength_of(rule.level)
