@@ -137,9 +137,33 @@ fn long_session() -> Bool {
   all_read(sheet, [box], [200_000, 30, 200_030])
 }
 
-fn in_little_memory<E: Copy>(case: Str, run: concurrent fn() -> Bool fails E) {
-  timed(case, 60s, () => {
-    tasks.isolated(tasks.Limits { memory: 2 << 20 }, f: run) catch tasks.StopReport(report) {
+// Each step leaves only x changed.
+fn temporary_guides(count: Size) -> Bool {
+  var sheet = Sheet.new()
+  x = sheet.add_variable("x", 0)
+  sheet.set_history_limit(1000)
+  for n in 1..=1000 {
+    sheet.begin_step("Move")
+    guides = List.filled_by(count, _ => sheet.add_variable("guide", 0))
+    stays = guides.map(guide => sheet.add_stay(guide, weak))
+    _ = sheet.set([(x, n)], strong, evaluate)
+    for stay in stays { sheet.remove_relation(stay, evaluate) }
+    for guide in guides { sheet.remove_variable(guide) }
+    sheet.keep_step()
+  }
+
+  for _ in 0..1000 { sheet.undo() }
+  is_undone = sheet.value(x) == 0
+  for _ in 0..1000 { sheet.redo() }
+  is_undone and sheet.value(x) == 1000
+}
+
+fn in_little_memory<E: Copy>(case: Str, megabytes: Int, run: concurrent fn() -> Bool fails E) {
+  timed("{case}, in {megabytes} MB", 60s, () => {
+    tasks.isolated(
+      tasks.Limits { memory: megabytes << 20 },
+      f: run,
+    ) catch tasks.StopReport(report) {
       fail Failed { case, reason: "{report}" }
     }
   })
@@ -148,6 +172,7 @@ fn in_little_memory<E: Copy>(case: Str, run: concurrent fn() -> Bool fails E) {
 fn main() {
   large_drawing()
   star()
-  in_little_memory("a drag of 200,000 frames, in 2 MB", long_drag)
-  in_little_memory("200,000 steps with a limit of 3, in 2 MB", long_session)
+  in_little_memory("a drag of 200,000 frames", 2, long_drag)
+  in_little_memory("200,000 steps with a limit of 3", 2, long_session)
+  in_little_memory("1,000 steps with 1,000 guides each", 8, () => temporary_guides(1000))
 }
