@@ -158,6 +158,52 @@ fn temporary_guides(count: Size) -> Bool {
   is_undone and sheet.value(x) == 1000
 }
 
+// Something that a step adds for a box, and removes again.
+// - pin: a stay that takes the place of the box's own, and turns its relation around.
+type Passing = variable | relation | pin | drag
+
+// Adds something for each box, calls `meanwhile`, and removes them all.
+fn pass<E>(edit sheet: Sheet, boxes: [Shape], passing: Passing, meanwhile: fn(edit Sheet) fails E) {
+  match passing {
+    :variable => {
+      guides = boxes.map(_ => sheet.add_variable("guide", 0))
+      meanwhile(edit sheet)
+      for guide in guides { sheet.remove_variable(guide) }
+    }
+    :relation | :pin => {
+      relations = boxes.map(box => if passing is :pin {
+        sheet.add_stay(box.right, strong)
+      } else {
+        sheet.add_relation("snap", weak, [(box.width, Op.total)], evaluate, reads: [box.left])
+      })
+
+      meanwhile(edit sheet)
+      for relation in relations { sheet.remove_relation(relation, evaluate) }
+    }
+    :drag => {
+      drags = boxes.map(box => sheet.begin_edit([box.right], strong))
+      meanwhile(edit sheet)
+      for drag in drags { sheet.end_edit(drag, evaluate) }
+    }
+  }
+}
+
+// Each step leaves only x changed, so the history has to be as small as if that were all it did.
+fn pass_in_each_step(passing: Passing, depth: Size) -> Bool {
+  var sheet = Sheet.new()
+  x = sheet.add_variable("x", 0)
+  boxes = List.filled_by(500, _ => add_box(edit sheet))
+  sheet.set_history_limit(200)
+  for n in 1..=200 {
+    for _ in 0..depth { sheet.begin_step("Move") }
+    pass(edit sheet, boxes, passing, (edit inner) => { _ = inner.set([(x, n)], strong, evaluate) })
+    for _ in 0..depth { sheet.keep_step() }
+  }
+
+  for _ in 0..200 { sheet.undo() }
+  sheet.value(x) == 0 and all_read(sheet, boxes, [10, 30, 40]) and sheet.open_edits().is_empty()
+}
+
 fn in_little_memory<E: Copy>(case: Str, megabytes: Int, run: concurrent fn() -> Bool fails E) {
   timed("{case}, in {megabytes} MB", 60s, () => {
     tasks.isolated(
@@ -174,5 +220,15 @@ fn main() {
   star()
   in_little_memory("a drag of 200,000 frames", 2, long_drag)
   in_little_memory("200,000 steps with a limit of 3", 2, long_session)
+  for passing in Passing.all {
+    for depth in 1..=2 {
+      in_little_memory(
+        "each {passing} passes, {depth} deep",
+        4,
+        () => pass_in_each_step(passing, depth),
+      )
+    }
+  }
+
   in_little_memory("1,000 steps with 1,000 guides each", 8, () => temporary_guides(1000))
 }
