@@ -108,7 +108,7 @@ Keeping or cancelling is refused with `:no_open_step`. Undoing, redoing or setti
 ## Speed
 An update takes about 7 ns for each method that it runs, plus the method's own time. Other calls take about 1 µs for each relation that they reach, which are those downstream of the change and one path upstream, or all of those upstream if that path ends in a cycle. A relation with many variables costs in proportion to them. An edit of many variables doesn't pay again for what's downstream of them all. A change of strength takes about as long as removing the relation and adding it again, or less. test/large.stet prints these times, and has been run with a million relations.
 
-A step's time and memory go by what it touched, and so do those of cancelling, undoing or redoing it. It holds one old copy of each thing that it changed, however often, and nothing of what it both added and removed. Among 50,000 boxes, a step that moves one takes under 10 µs with its undo and redo. In a step, a drag's later updates take about 15 ns a method. An update that's a step by itself takes about 30. If a cancel, an undo or a redo changes relations or edits, or takes a variable away, each open edit replans at its next update. test/steps.stet prints such times.
+A step's time and memory go by what it touched, and so do those of cancelling, undoing or redoing it. It holds one old copy of each thing that it changed, however often, and nothing of what it both added and removed, even if that changed for a while which relations decide other variables. Among 50,000 boxes, a step that moves one takes under 10 µs with its undo and redo. In a step, a drag's later updates take about 15 ns a method. An update that's a step by itself takes about 30. If a cancel, an undo or a redo changes relations or edits, or takes a variable away, each open edit replans at its next update. test/steps.stet prints such times.
 
 Two things take time in their number squared, which is some 10 s for 8,000:
 - **Many calls that each reach everything.** So add stays before the relations that use their variables, build a long chain from its source, and take it apart from its far end.

@@ -658,7 +658,7 @@ pub fn System.keep_step(edit self) -> ignorable List<Variable> fails Refusal {
     fails
   }
 
-  @history.keep(proof_only(@snapshot()))
+  @history.keep(@graph, proof_only(@snapshot()))
 }
 
 // Closes the innermost step and takes it back. Returns the variables to redraw.

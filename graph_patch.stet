@@ -179,6 +179,21 @@ pub fn GraphPatch.absorb(edit self, take later: GraphPatch) {
   patch.absorb(edit @positions, positions)
 }
 
+// Drops the entries that would leave this graph as it is, and frees their room.
+pub fn GraphPatch.trim(edit self, graph: Graph) {
+  claim every then: Graph {
+    if (old self).leads(graph, then) { @leads(graph, then) }
+  }
+
+  claim if (old self).is_empty() { @is_empty() }
+
+  @heads.retain((variable, entry) => entry.value != head_of(graph.nodes, variable))
+  @edges.retain((relation, entry) => entry.value != graph.edges.get(relation))
+  @heads.shrink_to_fit()
+  @edges.shrink_to_fit()
+  @positions.shrink_to_fit()
+}
+
 pub fn GraphPatch.is_empty(self) -> Bool {
   @heads.is_empty() and @edges.is_empty() and @positions.is_empty()
 }

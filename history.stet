@@ -29,6 +29,23 @@ fn Patch.absorb(edit self, take later: Patch<Value, Label>) {
   patch.absorb(edit @edits, edits)
 }
 
+// Frees all that a patch kept for what came and went, or for what that turned around meanwhile. A
+// map doesn't give up the room of a removed entry by itself.
+fn Patch.trim(edit self, graph: Graph) {
+  claim every now: Snapshot<Value, Label> {
+    every then: Snapshot<Value, Label> {
+      if identical(now.graph, graph) and (old self).leads(now, then) { @leads(now, then) }
+    }
+  }
+
+  claim if (old self).is_empty() { @is_empty() }
+
+  @graph.trim(graph)
+  @values.shrink_to_fit()
+  @labels.shrink_to_fit()
+  @edits.shrink_to_fit()
+}
+
 // Whether the call that this patch was made for added, removed and wrote nothing.
 fn Patch.is_empty(self) -> Bool {
   @graph.is_empty() and @values.is_empty() and @labels.is_empty() and @edits.is_empty()
@@ -177,9 +194,12 @@ internal fn History.begin(edit self, name: Str, now: ProofOnly<Snapshot<Value, L
 }
 
 // Closes the innermost step, and returns the variables to redraw.
-internal fn History.keep(edit self, now: ProofOnly<Snapshot<Value, Label>>) -> List<Variable>
-    fails Refusal {
-  proved require @leads_from(now)
+internal fn History.keep(
+  edit self,
+  graph: Graph,
+  now: ProofOnly<Snapshot<Value, Label>>,
+) -> List<Variable> fails Refusal {
+  proved require @leads_from(now), identical(now.graph, graph)
   claim if (old self).timeline().open.last() is some(before) {
     succeeds
       and @leads_from(now)
@@ -188,10 +208,11 @@ internal fn History.keep(edit self, now: ProofOnly<Snapshot<Value, Label>>) -> L
     fails and identical(self, old self)
   }
 
-  step = @open.pop() else fail :no_open_step
+  var step = @open.pop() else fail :no_open_step
   @model.timeline = proof_only(@timeline().closing())
   proof closing(old self, self, now)
   variables = step.patch.variables()
+  if @open.is_empty() and @limit > 0 { step.patch.trim(graph) }
   @add(step, proof_only((old self).timeline().open.last() else now))
   variables
 }
