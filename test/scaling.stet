@@ -169,8 +169,8 @@ fn Scene.draw(edit rng: random.Rng) -> Scene {
   }
 }
 
-fn Order.indexes(self) -> List<Int> {
-  var indexes = List.filled_by(size, i => Int(i)), rng = random.new(1)
+fn Order.indexes(self, count: Size = size) -> List<Int> {
+  var indexes = List.filled_by(count, i => Int(i)), rng = random.new(1)
   match self {
     :forward => {}
     :backward => indexes.reverse()
@@ -206,6 +206,18 @@ fn Scene.edit_every_box(self) -> Bool {
   is_set and is_updated and sheet.value(total) == 2 * size
 }
 
+// Each x is the origin plus an offset, and only the origin has no stay.
+fn move_a_group(order: Order) -> Bool {
+  var sheet = Sheet.new()
+  origin = sheet.add_variable("origin", 0)
+  offsets = List.filled_by(5 * size, i => sheet.add_variable("offset", i))
+  for offset in offsets { sheet.add_stay(offset, weak) }
+  xs = offsets.map(offset => add_sum(edit sheet, [origin, offset]))
+  sheet.set(order.indexes(xs.size).map(i => (xs[i], i + 5)), strong, evaluate)
+    and sheet.value(origin) == 5
+    and offsets.map(offset => sheet.value(offset)) == Order.forward.indexes(xs.size)
+}
+
 data Failed { case: Text, reason: Text }
 
 fn check<E: Copy>(case: Str, run: concurrent fn() -> Bool fails E) {
@@ -230,6 +242,10 @@ fn main() {
 
   for link in Link.all {
     check("refuse a ring of {link} links", () => refuse_a_ring(link))
+  }
+
+  for order in Order.all {
+    check("move a group that's listed {order}", () => move_a_group(order))
   }
 
   check("lock each spoke of a star", lock_each_spoke)
