@@ -218,6 +218,49 @@ fn move_a_group(order: Order) -> Bool {
     and offsets.map(offset => sheet.value(offset)) == Order.forward.indexes(xs.size)
 }
 
+// What a group's shapes have in common.
+// - origin_and_margin: they can compute the origin, and only read the margin.
+// - nested_origin: their origin is itself a sum.
+// - either_origin: every other shape has one, and the rest have another.
+type Sharing = one_origin | origin_and_margin | nested_origin | either_origin
+
+// Shapes that each have an offset with a stay, and can all compute an origin.
+data Group {
+  sharing: Sharing,
+  has_stays_on_origins: Bool,
+  has_level_per_shape: Bool,
+  edit_order: Order,
+}
+
+// Sets every shape at once, and then drags them all.
+fn Group.move(self) -> Bool {
+  var sheet = Sheet.new()
+  origins = List.filled_by(2, _ => sheet.add_variable("origin", 0))
+  if @has_stays_on_origins {
+    for origin in origins { sheet.add_stay(origin, :preferred(-3 * size)) }
+  }
+
+  nested = add_sum(edit sheet, origins)
+  offsets = List.filled_by(3 * size, _ => sheet.add_variable("offset", 0))
+  for rank, offset in offsets {
+    sheet.add_stay(offset, if @has_level_per_shape { :preferred(-rank) } else { weak })
+  }
+
+  xs = List.filled_by(offsets.size, i => match @sharing {
+    :one_origin => add_sum(edit sheet, [origins[0], offsets[i]])
+    :origin_and_margin => add_sum(edit sheet, [origins[0], offsets[i]], reads: [origins[1]])
+    :nested_origin => add_sum(edit sheet, [nested, offsets[i]])
+    :either_origin => add_sum(edit sheet, [origins[i % 2], offsets[i]])
+  })
+
+  edited = @edit_order.indexes(xs.size).map(i => xs[i])
+  is_set = sheet.set(edited.map(x => (x, 1)), strong, evaluate)
+  drag = sheet.begin_edit(edited, strong)
+  is_updated = sheet.update(drag, edited.map(_ => 2), evaluate)
+  sheet.end_edit(drag, evaluate)
+  is_set and is_updated and offsets.all(offset => sheet.value(offset) == 0)
+}
+
 data Failed { case: Text, reason: Text }
 
 fn check<E: Copy>(case: Str, run: concurrent fn() -> Bool fails E) {
@@ -254,5 +297,18 @@ fn main() {
   for _ in 0..16 {
     scene = Scene.draw(edit rng)
     check("edit every box of {scene}", () => scene.edit_every_box())
+  }
+
+  for sharing in Sharing.all {
+    for edit_order in Order.all {
+      group = Group {
+        sharing,
+        has_stays_on_origins: rng.below(2) == 0,
+        has_level_per_shape: rng.below(2) == 0,
+        edit_order,
+      }
+
+      check("move {group}", () => group.move())
+    }
   }
 }
