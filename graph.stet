@@ -4,7 +4,7 @@
 // A change is worked out on a Draft, which lies over the Graph and only reads it. So a change
 // that's refused has nothing to roll back: its Draft is dropped.
 
-part graph_patch, proofs/patching, proofs/view
+part graph_patch, shortcuts, proofs/patching, proofs/view
 
 import ./patch { Entry, MapPatch }
 import ./strength { Strength, rank_of }
@@ -283,7 +283,7 @@ pub type Changes {
 }
 
 // The graph as it would be after some changes.
-pub type Draft { graph: read Graph, changes: Changes }
+pub type Draft { graph: read Graph, changes: Changes, shortcuts: Shortcuts = Shortcuts {} }
   claim @changes.fit(@graph)
 
 pub fn Draft.finish(take self) -> Changes { take @changes }
@@ -402,6 +402,12 @@ pub fn Draft.set_source(edit self, variable: Variable, source: Source) {
   claim @has_relations_of(old self) and @has_outputs_of(old self)
   claim every each: Variable {
     @source_of(each) == if each == variable { source } else { (old self).source_of(each) }
+  }
+
+  if not @shortcuts.watchers.is_empty()
+      and source.walkabout is not :stale
+      and source.writer is some(writer) {
+    watch(edit @shortcuts.watchers, writer, @constraint(writer).variables)
   }
 
   @changes.sources[variable] = source

@@ -703,9 +703,9 @@ fn mark_downstream(edit draft: Draft, variables: [Variable]) {
 
   var unvisited = List<Variable>()
   for done, variable in variables {
-    invariant are_marked(draft, draft, variables[..done], unvisited)
+    invariant are_marked(old draft, draft, variables[..done], unvisited)
 
-    push_outputs(edit unvisited, draft, variable)
+    draft.push_outputs(edit unvisited, variable)
   }
 
   while unvisited.pop() is some(variable) {
@@ -715,19 +715,8 @@ fn mark_downstream(edit draft: Draft, variables: [Variable]) {
     source = draft.source(variable)
     if source.walkabout is :stale { continue }
     draft.set_source(variable, Source { ..source, walkabout: :stale })
-    push_outputs(edit unvisited, draft, variable)
+    draft.push_outputs(edit unvisited, variable)
   }
-}
-
-fn push_outputs(edit outputs: List<Variable>, draft: Draft, variable: Variable) {
-  claim every output: Variable {
-    outputs.has(output)
-      == ((old outputs).has(output) or any relation: Relation {
-        draft.involves(relation, variable) and draft.output_of(relation) == output
-      })
-  }
-
-  draft.gather(variable, edit outputs, relation => draft.output(relation))
 }
 
 // Renews the walkabout strengths that say whether a relation can be enforced.

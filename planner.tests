@@ -1,3 +1,4 @@
+import random
 import ./graph { Constraint, Graph }
 import ./strength { Strength }
 
@@ -72,4 +73,56 @@ test "a cycle names its relations, and leaves the plan as it was" {
 
   expect untangle.find_cycle(draft, again, none) == [again, link]
   expect draft.output(link) == v[0] and draft.output(again) is none
+}
+
+// Shapes that each have two variables of their own, and one that's most often an origin. Returns
+// the first of each shape's own, the second of each, and the origins.
+fn draw_shapes(edit rng: random.Rng, edit graph: Graph) -> List<List<Variable>> {
+  columns = [120, 120, 2].map(count => List.filled_by(count, _ => graph.add_variable("")))
+  for i in 0..120 {
+    shared = if i > 0 and rng.below(16) == 0 { columns[0][rng.below(i)] } else { columns[2][i % 2] }
+    var variables = [columns[0][i], columns[1][i], shared]
+    method_count = if rng.below(16) == 0 { 2 } else { 3 }
+    rng.shuffle(edit variables[..method_count])
+    settle(edit graph, [Constraint { name: "", strength: :required, variables, method_count }])
+  }
+
+  columns
+}
+
+// Stays on most of the variables, in their order or another.
+fn draw_stays(edit rng: random.Rng, variables: [Variable], level: Int) -> List<Constraint> {
+  var chosen = variables.filter(_ => rng.below(16) > 0)
+  match rng.below(3) {
+    0 => rng.shuffle(edit chosen)
+    1 => chosen.reverse()
+    else => {}
+  }
+
+  chosen.map(variable => {
+    Constraint { name: "", strength: :preferred(level), variables: [variable], method_count: 1 }
+  })
+}
+
+fn settle(edit graph: Graph, constraints: [Constraint]) {
+  var draft = graph.draft()
+  relations = constraints.map(constraint => draft.add(constraint))
+  enforce_all(edit draft, relations)
+  changes = draft.finish()
+  graph.commit(changes)
+}
+
+// A draft that enforces just one relation is gone before it has made a shortcut.
+test "relations that are enforced together are planned as they would be one at a time" (seed: u64) {
+  var rng = random.new(seed)
+  var together = Graph.new()
+  columns = draw_shapes(edit rng, edit together)
+  v = columns.flat_map(column => column)
+  var apart = copy together
+  for level in 0..6 {
+    stays = draw_stays(edit rng, columns[if rng.below(8) == 0 { 2 } else { level % 2 }], level)
+    settle(edit together, stays)
+    for stay in stays { settle(edit apart, [stay]) }
+    expect v.map(each => together.draft().source(each)) == v.map(each => apart.draft().source(each))
+  }
 }

@@ -93,6 +93,13 @@ pub spec fn Draft.relations(self) -> [Relation] {
 
 pub spec fn Draft.has_variable(self, variable: Variable) -> Bool { @graph.nodes.has(variable) }
 
+// Whether each variable's source names only a relation that computes it.
+pub spec fn Draft.names_true_writers(self) -> Bool {
+  every variable: Variable {
+    if @source_of(variable).writer is some(writer) { @output_of(writer) == variable } else { true }
+  }
+}
+
 pub spec fn Draft.is_over(self, graph: Graph) -> Bool { identical(@graph, graph) }
 
 // Whether two drafts differ at most in their outputs and sources.
