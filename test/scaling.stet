@@ -1,7 +1,7 @@
 // Checks that one call does work in proportion to what it reaches. Each case needs under a tenth
 // of the limit, and would go over it if its work grew with its size squared.
 
-import deltablue { Refusal, Strength, System, Variable, strong, weak }
+import deltablue { Refusal, Strength, System, Variable, medium, strong, weak }
 import random
 import tasks
 
@@ -63,6 +63,26 @@ fn fill_in_a_column(adding: Adding, stay_order: Order) -> Bool {
   var sheet = Sheet.new()
   (parts, total) = add_column(edit sheet, adding, stay_order)
   sheet.set(parts.map(part => (part, 1)), strong, evaluate) and sheet.value(total) == size
+}
+
+// The total's stay comes back first, and then each part's takes its variable from the sum in turn.
+fn drag_a_column_with_a_fixed_total() -> Bool {
+  var sheet = Sheet.new()
+  parts = List.filled_by(5 * size, _ => sheet.add_variable("part", 1))
+  total = sheet.add_variable("total", parts.size)
+  stays = parts.map(part => sheet.add_stay(part, weak))
+  lock = sheet.add_stay(total, medium)
+  methods = [(total, Op.total)] + parts.map(part => (part, Op.rest))
+  sheet.add_relation("sum", :required, methods, evaluate)
+
+  drag = sheet.begin_edit(parts, strong)
+  is_updated = sheet.update(drag, parts.map(_ => 2), evaluate)
+  sheet.end_edit(drag, evaluate)
+  is_updated
+    and parts.all(part => sheet.value(part) == 2)
+    and sheet.value(total) == 2 * parts.size
+    and sheet.is_enforced(lock)
+    and stays.filter(stay => not sheet.is_enforced(stay)) == stays.last_items(1)
 }
 
 // Says twice that a variable equals the total. Giving up no stay would break that cycle.
@@ -291,6 +311,7 @@ fn main() {
     check("move a group that's listed {order}", () => move_a_group(order))
   }
 
+  check("drag a column with a fixed total", drag_a_column_with_a_fixed_total)
   check("lock each spoke of a star", lock_each_spoke)
 
   var rng = random.new(0)
