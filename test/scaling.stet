@@ -281,6 +281,46 @@ fn Group.move(self) -> Bool {
   is_set and is_updated and offsets.all(offset => sheet.value(offset) == 0)
 }
 
+// What holds a column's total, so that its sum has to compute one part after another.
+// - edit_too: it's edited too, and is listed first.
+type Holder = stay | lock | edit_too
+
+data Column {
+  holder: Holder,
+  // Each part may be a copy of a field, which then has the stay and is edited.
+  has_fields: Bool,
+  has_level_per_part: Bool,
+  stay_order: Order?,
+  edit_order: Order,
+}
+
+// Sets all the parts but the last at once, and then drags them.
+fn Column.fill_in(self) -> Bool {
+  var sheet = Sheet.new()
+  fields = List.filled_by(3 * size, _ => sheet.add_variable("field", 0))
+  if @stay_order is some(order) {
+    for rank, i in order.indexes(fields.size) {
+      sheet.add_stay(fields[i], if @has_level_per_part { :preferred(-rank) } else { weak })
+    }
+  }
+
+  parts = fields.map(field => if @has_fields { add_sum(edit sheet, [field]) } else { field })
+  total = add_sum(edit sheet, parts)
+  var edited = @edit_order.indexes(fields.size).map(i => fields[i])
+  last = edited.pop() else panic("a column has parts")
+  match @holder {
+    :stay => _ = sheet.add_stay(total, medium)
+    :lock => _ = sheet.add_stay(total, :required)
+    :edit_too => edited.insert(0, total)
+  }
+
+  is_set = sheet.set(edited.map(variable => (variable, 1)), strong, evaluate)
+  drag = sheet.begin_edit(edited, strong)
+  is_updated = sheet.update(drag, edited.map(_ => 2), evaluate)
+  sheet.end_edit(drag, evaluate)
+  is_set and is_updated and sheet.value(last) == sheet.value(total) - 2 * (fields.size - 1)
+}
+
 data Failed { case: Text, reason: Text }
 
 fn check<E: Copy>(case: Str, run: concurrent fn() -> Bool fails E) {
@@ -330,6 +370,20 @@ fn main() {
       }
 
       check("move {group}", () => group.move())
+    }
+  }
+
+  for stay_order in [none, some(Order.forward), some(Order.backward)] {
+    for edit_order in Order.all {
+      column = Column {
+        holder: Holder.all[rng.below(3)],
+        has_fields: rng.below(2) == 0,
+        has_level_per_part: rng.below(2) == 0,
+        stay_order,
+        edit_order,
+      }
+
+      check("fill in {column}", () => column.fill_in())
     }
   }
 }
