@@ -625,14 +625,14 @@ pub fn System.is_enforced(self, relation: Relation) -> Bool fails Refusal {
   claim if @has_removed_relation(relation) { fails }
 
   @check_relation(relation)
-  @graph.draft().output(relation) is not none
+  @graph.enforces(relation)
 }
 
 // Returns the relation that now decides a variable's value, or none if the variable is free.
 pub fn System.determined_by(self, variable: Variable) -> Involved? fails Refusal {
   claim if @has_removed(variable) { fails }
 
-  @check_variables([variable])
+  if not @values.has(variable) { fail :unknown_variable }
   draft = @graph.draft()
   refusal.describe(try draft.source(variable).writer, @graph, draft)
 }

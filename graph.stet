@@ -7,6 +7,7 @@
 part graph_patch, shortcuts, proofs/patching, proofs/view
 
 import ./patch { Entry, MapPatch }
+import ./ranking { Ranking }
 import ./strength { Strength, rank_of }
 
 // Handles are numbered in the order they're made, and no number is used twice.
@@ -43,6 +44,19 @@ pub type Walkabout = free(Int) | held(Relation, Strength) | stale
 // The strength of what must be given up, or none if nothing must.
 pub fn Walkabout.strength(self) -> Strength? {
   if self is :held(_, strength) { strength } else { none }
+}
+
+pub type Effort = (Int, Int, Int)
+
+// A lower effort is the cheaper one to give up. Of two free variables that's the nearer, and of two
+// equally strong relations it's the newer.
+pub fn Walkabout.effort(self) -> Effort {
+  match self {
+    :stale => (0, 0, 0)
+    :free(distance) => (1, distance, 0)
+    :held(relation, :preferred(level)) => (2, level, ~relation.number)
+    :held(relation, :required) => (3, 0, ~relation.number)
+  }
 }
 
 // Where a variable's value comes from.
@@ -109,6 +123,12 @@ pub fn Graph.name_of(self, variable: Variable) -> Str? { (try @nodes.get(variabl
 // Returns none if the graph has no such relation.
 pub fn Graph.constraint(self, relation: Relation) -> read Constraint? {
   (try @edges.get(relation)).constraint
+}
+
+pub fn Graph.enforces(self, relation: Relation) -> Bool {
+  claim result == @draft().enforces(relation)
+
+  @edges.get(relation)?.output is not none
 }
 
 pub fn Graph.draft(self) -> Draft { Draft { graph: self, changes: Changes {} } }
@@ -398,29 +418,28 @@ pub fn Draft.stale_variables(self) -> List<Variable> {
   })
 }
 
-pub fn Draft.set_source(edit self, variable: Variable, source: Source) {
+pub inline fn Draft.set_source(edit self, variable: Variable, source: Source) {
   claim @has_relations_of(old self) and @has_outputs_of(old self)
   claim every each: Variable {
     @source_of(each) == if each == variable { source } else { (old self).source_of(each) }
   }
 
-  if not @shortcuts.watchers.is_empty()
-      and source.walkabout is not :stale
-      and source.writer is some(writer) {
-    watch(edit @shortcuts.watchers, writer, @constraint(writer).variables)
+  if source.walkabout is not :stale and source.writer is some(writer) { @watch(writer) }
+  if @shortcuts.ranked_by.get(variable) is some(ranker) {
+    @shortcuts.rankings[ranker].set(variable, source.walkabout)
   }
 
   @changes.sources[variable] = source
 }
 
 // Calls `pick` on each relation that has this variable, whether or not it's enforced, and adds what
-// it returns to `found`.
+// it returns to `found`. Returns how many of the graph's relations have the variable.
 pub fn Draft.gather<T: Plain + Equal>(
   self,
   variable: Variable,
   edit found: List<T>,
   pick: fn(Relation) -> T?,
-) {
+) -> ignorable Size {
   spec start = old found.size
   claim (old found).is_prefix_of(found)
   claim every at in start..found.size {
@@ -460,4 +479,6 @@ pub fn Draft.gather<T: Plain + Equal>(
       if not @changes.removed.has(relation) and pick(relation) is some(item) { found.push(item) }
     }
   }
+
+  kept.size
 }

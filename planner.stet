@@ -515,20 +515,12 @@ fn push_visits(edit visits: List<Visit>, draft: Draft, variable: Variable, write
   })
 }
 
-// Whether `a` is the cheaper one to give up. Of two free variables that's the nearer, and of two
-// equally strong relations it's the newer.
+// Whether `a` is the cheaper one to give up.
 fn is_easier(a: Walkabout, b: Walkabout) -> Bool {
   claim if result { a.price() <= b.price() } else { a.price() >= b.price() }
 
-  match (a, b) {
-    (:free(near), :free(far)) => near < far
-    (:free(_), :held(_, _)) => true
-    (:held(_, _), :free(_)) => false
-    (:held(one, weak), :held(other, strong)) => {
-      strong.is_stronger_than(weak) or (strong == weak and one > other)
-    }
-    (:stale, _) | (_, :stale) => panic("a walkabout strength is renewed before it's used")
-  }
+  if a is :stale or b is :stale { panic("a walkabout strength is renewed before it's used") }
+  a.effort() < b.effort()
 }
 
 // Returns the output that's cheapest for a relation to take over. A tie goes to the first method.
@@ -552,8 +544,21 @@ fn easiest_other_output(draft: Draft, relation: Relation, current: Variable?) ->
     }
   }
 
+  if draft.ranking(relation) is some(ranking) {
+    easiest_of(draft, ranking.shortlist(current), current)
+  } else {
+    easiest_of(draft, draft.constraint(relation).outputs(), current)
+  }
+}
+
+fn easiest_of(draft: Draft, outputs: [Variable], current: Variable?) -> Variable? {
+  claim if result is some(output) { output != current and outputs.has(output) }
+  claim every other in outputs {
+    other == current
+      or (result is some(output) and price_of(draft, output) <= price_of(draft, other))
+  }
+
   var best: (Variable, Walkabout)? = none
-  outputs = draft.constraint(relation).outputs()
   for done, variable in outputs {
     invariant if best is some((output, least)) {
       output != current and outputs.has(output) and least.price() == price_of(draft, output)
@@ -653,7 +658,9 @@ fn redirect(edit draft: Draft, moves: [Move]) -> List<Move> {
 
   undo = moves.map(move => Move { ..move, output: draft.output(move.relation) })
   vacated = outputs_in(undo)
-  touched = vacated + outputs_in(moves)
+
+  // An output that isn't free is taken from another of the moves, and so is among the vacated.
+  touched = vacated + outputs_in(moves).filter(output => draft.source(output).writer is none)
   mark_downstream(edit draft, touched)
   spec marked = draft
   set_outputs(edit draft, moves)
@@ -758,7 +765,7 @@ fn renew_or_find_cycle(edit draft: Draft, variables: [Variable]) fails Cycle {
     }
 
     writer = source.writer else panic("a free variable is never stale")
-    inputs = stale_inputs(draft, writer, variable)
+    inputs = draft.stale_inputs(writer, variable)
     if inputs.is_empty() {
       spec before = draft
       draft.set_source(variable, Source {
@@ -773,17 +780,6 @@ fn renew_or_find_cycle(edit draft: Draft, variables: [Variable]) fails Cycle {
       fail Cycle {}
     }
   }
-}
-
-fn stale_inputs(draft: Draft, relation: Relation, output: Variable) -> List<Variable> {
-  claim every input: Variable {
-    if input != output and draft.involves(relation, input) and draft.is_stale(input) {
-      result.has(input)
-    }
-  }
-
-  variables = draft.constraint(relation).variables
-  variables.filter(input => input != output and draft.source(input).walkabout is :stale)
 }
 
 // Returns a relation and all those that it could take a variable from, directly or by way of each

@@ -78,8 +78,8 @@ test "a cycle names its relations, and leaves the plan as it was" {
 // Shapes that each have two variables of their own, and one that's most often an origin. Returns
 // the first of each shape's own, the second of each, and the origins.
 fn draw_shapes(edit rng: random.Rng, edit graph: Graph) -> List<List<Variable>> {
-  columns = [120, 120, 2].map(count => List.filled_by(count, _ => graph.add_variable("")))
-  for i in 0..120 {
+  columns = [200, 200, 2].map(count => List.filled_by(count, _ => graph.add_variable("")))
+  for i in 0..200 {
     shared = if i > 0 and rng.below(16) == 0 { columns[0][rng.below(i)] } else { columns[2][i % 2] }
     var variables = [columns[0][i], columns[1][i], shared]
     method_count = if rng.below(16) == 0 { 2 } else { 3 }
@@ -92,7 +92,8 @@ fn draw_shapes(edit rng: random.Rng, edit graph: Graph) -> List<List<Variable>> 
 
 // Stays on most of the variables, in their order or another.
 fn draw_stays(edit rng: random.Rng, variables: [Variable], level: Int) -> List<Constraint> {
-  var chosen = variables.filter(_ => rng.below(16) > 0)
+  rarity = if rng.below(2) == 0 { 16 } else { 256 }
+  var chosen = variables.filter(_ => rng.below(rarity) > 0)
   match rng.below(3) {
     0 => rng.shuffle(edit chosen)
     1 => chosen.reverse()
@@ -112,11 +113,35 @@ fn settle(edit graph: Graph, constraints: [Constraint]) {
   graph.commit(changes)
 }
 
+// Sums of many parts, which have an origin in common and may each be a part of the next. Returns
+// the parts twice, and then the totals and the origin.
+fn draw_sums(edit rng: random.Rng, edit graph: Graph) -> List<List<Variable>> {
+  var parts = List<Variable>(), others: List<Variable> = [graph.add_variable("origin")]
+  for _ in 0..1 + rng.below(3) {
+    own = List.filled_by(60 + rng.below(40), _ => graph.add_variable("part"))
+    parts.extend(own)
+    shared = others[if rng.below(4) == 0 { others.size - 1 } else { 0 }]
+    others.push(graph.add_variable("total"))
+    var variables = own + others.last_items(1)
+    variables.insert(rng.below(variables.size + 1), shared)
+    method_count = variables.size - rng.below(3)
+    settle(edit graph, [Constraint { name: "", strength: :required, variables, method_count }])
+  }
+
+  settle(edit graph, draw_stays(edit rng, others[rng.below(2)..], 1 + rng.below(6)))
+  [parts, parts, others]
+}
+
 // A draft that enforces just one relation is gone before it has made a shortcut.
 test "relations that are enforced together are planned as they would be one at a time" (seed: u64) {
   var rng = random.new(seed)
   var together = Graph.new()
-  columns = draw_shapes(edit rng, edit together)
+  columns = if seed % 2 == 0 {
+    draw_shapes(edit rng, edit together)
+  } else {
+    draw_sums(edit rng, edit together)
+  }
+
   v = columns.flat_map(column => column)
   var apart = copy together
   for level in 0..6 {
