@@ -4,7 +4,7 @@
 // A change is worked out on a Draft, which lies over the Graph and only reads it. So a change
 // that's refused has nothing to roll back: its Draft is dropped.
 
-part graph_patch, shortcuts, proofs/patching, proofs/view
+part graph_patch, shortcuts, proofs/patching, proofs/shortcuts, proofs/view
 
 import ./patch { Entry, MapPatch }
 import ./ranking { Ranking }
@@ -305,6 +305,7 @@ pub type Changes {
 // The graph as it would be after some changes.
 pub type Draft { graph: read Graph, changes: Changes, shortcuts: Shortcuts = Shortcuts {} }
   claim @changes.fit(@graph)
+  claim @has_true_watchers() and @has_true_rankings()
 
 pub fn Draft.finish(take self) -> Changes { take @changes }
 
@@ -318,6 +319,7 @@ pub fn Draft.add(edit self, take constraint: Constraint) -> Relation {
 
   claim @has_outputs_of(old self) and @has_sources_of(old self)
 
+  @shortcuts = Shortcuts {}
   relation = Relation { number: @graph.relations_made + @changes.added.size }
   list_added(edit @changes.added_to, constraint.variables, relation)
   @changes.added[relation] = constraint
@@ -347,6 +349,7 @@ pub fn Draft.remove(edit self, relation: Relation) {
   claim @is_without(old self, [relation])
   claim @has_outputs_of(old self) and @has_sources_of(old self)
 
+  @shortcuts = Shortcuts {}
   @changes.removed.add(relation)
 }
 
@@ -356,6 +359,7 @@ pub fn Draft.set_strength(edit self, relation: Relation, strength: Strength) {
   claim @is_revision_of(old self, relation, strength)
   claim @has_outputs_of(old self) and @has_sources_of(old self)
 
+  @shortcuts = Shortcuts {}
   @changes.outputs[relation] = @output(relation)
   @changes.revised = (relation, Constraint { ..@constraint(relation), strength })
 }
@@ -418,18 +422,27 @@ pub fn Draft.stale_variables(self) -> List<Variable> {
   })
 }
 
-pub inline fn Draft.set_source(edit self, variable: Variable, source: Source) {
+internal inline fn Draft.set_source(edit self, variable: Variable, source: Source) {
+  proved require if source.walkabout is not :stale and source.writer is some(writer) {
+    @has(writer)
+  }
+
   claim @has_relations_of(old self) and @has_outputs_of(old self)
   claim every each: Variable {
     @source_of(each) == if each == variable { source } else { (old self).source_of(each) }
   }
 
   if source.walkabout is not :stale and source.writer is some(writer) { @watch(writer) }
+  spec watched = self
   if @shortcuts.ranked_by.get(variable) is some(ranker) {
     @shortcuts.rankings[ranker].set(variable, source.walkabout)
   }
 
   @changes.sources[variable] = source
+  prove @has_constraints_of(watched)
+  prove every each: Variable {
+    @source_of(each) == if each == variable { source } else { watched.source_of(each) }
+  }
 }
 
 // Calls `pick` on each relation that has this variable, whether or not it's enforced, and adds what

@@ -15,8 +15,25 @@ pub type Ranking {
   places: SortedMap<Place, ()> = SortedMap.new(),
   stale: Set<Variable> = Set(),
 }
+  claim @places.is_valid()
+  claim every variable, walkabout in @walkabouts {
+    (walkabout is not :stale or @stale.has(variable))
+      and if @methods.get(variable) is some(method) {
+        @places.has((walkabout.effort(), method, variable))
+      } else {
+        true
+      }
+  }
+  claim every place in @places.entries() {
+    @methods.get(place.key.2) == place.key.1
+      and @walkabouts.get(place.key.2) is some(walkabout)
+      and walkabout.effort() == place.key.0
+  }
 
 pub fn Ranking.new(outputs: [Variable]) -> Ranking {
+  claim every variable: Variable { result.methods.has(variable) == outputs.has(variable) }
+  claim result.walkabouts.is_empty()
+
   var methods = Map<Variable, Int>()
   for index, output in outputs { methods[output] = index }
   Ranking { methods }
@@ -25,6 +42,11 @@ pub fn Ranking.new(outputs: [Variable]) -> Ranking {
 pub fn Ranking.leave_unranked(edit self, variable: Variable) { @unranked.add(variable) }
 
 pub fn Ranking.set(edit self, variable: Variable, walkabout: Walkabout) {
+  claim identical(@methods, old @methods) and identical(@unranked, old @unranked)
+  claim every each: Variable {
+    @walkabouts.get(each) == if each == variable { walkabout } else { (old @walkabouts).get(each) }
+  }
+
   earlier = @walkabouts.put(variable, walkabout)
   if @methods.get(variable) is some(method) {
     if earlier is some(outdated) { _ = @places.remove((outdated.effort(), method, variable)) }
@@ -36,6 +58,14 @@ pub fn Ranking.set(edit self, variable: Variable, walkabout: Walkabout) {
 
 // Returns the outputs that may be the cheapest apart from `current`, in the order of their methods.
 pub fn Ranking.shortlist(self, current: Variable?) -> List<Variable> {
+  claim every output in result { @methods.has(output) }
+  claim every output in @unranked { result.has(output) or not @methods.has(output) }
+  claim every other: Variable {
+    if @is_contender(other, current) {
+      any output in result { @beats(output, other, current) }
+    }
+  }
+
   var outputs = @unranked.keys().filter(variable => @methods.has(variable))
   if @easiest_other_output(current) is some(easiest) { outputs.push(easiest) }
   outputs.sort_by(output => @methods[output])
@@ -43,6 +73,11 @@ pub fn Ranking.shortlist(self, current: Variable?) -> List<Variable> {
 }
 
 fn Ranking.easiest_other_output(self, current: Variable?) -> Variable? {
+  claim if result is some(output) { @is_contender(output, current) }
+  claim every other: Variable {
+    if @is_contender(other, current) { result is some(output) and @beats(output, other, current) }
+  }
+
   for place in @places.iter() {
     if place.key.2 != current { return place.key.2 }
   }
@@ -51,4 +86,22 @@ fn Ranking.easiest_other_output(self, current: Variable?) -> Variable? {
 }
 
 // Returns the variables that may be stale.
-pub fn Ranking.suspects(self) -> List<Variable> { @stale.keys() + @unranked.keys() }
+pub fn Ranking.suspects(self) -> List<Variable> {
+  claim every variable: Variable {
+    if @unranked.has(variable) or @walkabouts.get(variable) == :stale { result.has(variable) }
+  }
+
+  @stale.keys() + @unranked.keys()
+}
+
+pub spec fn Ranking.is_contender(self, output: Variable, current: Variable?) -> Bool {
+  output != current and @methods.has(output) and @walkabouts.has(output)
+}
+
+// Whether an output is a contender, and costs no more than another.
+pub spec fn Ranking.beats(self, output: Variable, other: Variable, current: Variable?) -> Bool {
+  @is_contender(output, current)
+    and @walkabouts.get(output) is some(least)
+    and @walkabouts.get(other) is some(walkabout)
+    and least.price() <= walkabout.price()
+}

@@ -1,7 +1,7 @@
 // A change that enforces many relations may come back to one busy variable or one wide relation for
 // each of them. Going through its whole list every time would take their number squared, so once
-// that has been done often enough, the draft keeps a shortcut. Shortcuts change no answer, and go
-// with the draft.
+// that has been done often enough, the draft keeps a shortcut. Shortcuts change no answer. They go
+// with the draft, or when a relation comes, goes or changes its strength.
 
 part of graph
 
@@ -33,17 +33,7 @@ fn is_overdue<K: Key + Plain>(edit scans: Map<K, Int>, key: K, list_size: Int) -
 // Adds the output of each relation that has this variable, though it may leave out stale ones.
 internal fn Draft.push_outputs(edit self, edit outputs: List<Variable>, variable: Variable) {
   proved require @names_true_writers()
-  claim @is_over(old @graph) and @shows_same_as(old self)
-  claim every output in old outputs { outputs.has(output) }
-  claim every output in outputs {
-    (old outputs).has(output) or any relation: Relation { @output_of(relation) == output }
-  }
-
-  claim every relation: Relation {
-    if @involves(relation, variable) and @output_of(relation) is some(output) {
-      outputs.has(output) or (@is_stale(output) or @source_of(output).writer != relation)
-    }
-  }
+  claim @is_alike(old self) and @has_pushed(old outputs, outputs, variable)
 
   if @shortcuts.watchers.has(variable) {
     @push_watched_outputs(edit outputs, variable)
@@ -60,9 +50,33 @@ internal fn Draft.push_outputs(edit self, edit outputs: List<Variable>, variable
 
 // Also forgets the watchers whose outputs are stale.
 fn Draft.push_watched_outputs(edit self, edit outputs: List<Variable>, variable: Variable) {
+  proved require @names_true_writers()
+  claim @is_alike(old self) and @has_pushed(old outputs, outputs, variable)
+
   var relations = @shortcuts.watchers[variable].keys(), fresh = Set<Relation>()
   if @shortcuts.ranked_by.get(variable) is some(ranker) { relations.push(ranker) }
-  for relation in relations {
+  prove every relation in relations { @has(relation) }
+  prove every output: Variable {
+    if @source_of(output).writer is some(writer)
+        and not @is_stale(output)
+        and @involves(writer, variable) {
+      relations.has(writer)
+    }
+  }
+
+  for done, relation in relations {
+    invariant every output in old outputs { outputs.has(output) }
+    invariant every output in outputs {
+      (old outputs).has(output) or any each: Relation { @output_of(each) == output }
+    }
+
+    invariant every each in fresh { @has(each) }
+    invariant every each in relations[..done] {
+      if @output_of(each) is some(output) and not @is_stale(output) {
+        outputs.has(output) and fresh.has(each)
+      }
+    }
+
     if @output(relation) is some(output) and @source(output).walkabout is not :stale {
       outputs.push(output)
       fresh.add(relation)
@@ -70,10 +84,16 @@ fn Draft.push_watched_outputs(edit self, edit outputs: List<Variable>, variable:
   }
 
   @shortcuts.watchers[variable] = fresh
+  prove @is_alike(old self)
 }
 
 // Has a relation watch each of its busy variables.
 fn Draft.watch(edit self, relation: Relation) {
+  proved require @has(relation)
+  claim identical(@graph, old @graph)
+    and identical(@changes, old @changes)
+    and @is_watching(relation)
+
   if @shortcuts.watchers.is_empty() { return }
   variables = if @ranking(relation) is some(ranking) {
     ranking.unranked.keys()
@@ -81,14 +101,31 @@ fn Draft.watch(edit self, relation: Relation) {
     copy @constraint(relation).variables
   }
 
+  add_watcher(edit @shortcuts.watchers, variables, relation)
+}
+
+fn add_watcher(
+  edit watchers: Map<Variable, Set<Relation>>,
+  variables: [Variable],
+  relation: Relation,
+) {
+  claim every variable: Variable { watchers.has(variable) == (old watchers).has(variable) }
+  claim every variable, relations in watchers {
+    every each: Relation {
+      relations.has(each)
+        == ((old watchers)[variable].has(each) or (each == relation and variables.has(variable)))
+    }
+  }
+
   for variable in variables {
-    if edit @shortcuts.watchers.get(variable) is some(watchers) { watchers.add(relation) }
+    if edit watchers.get(variable) is some(relations) { relations.add(relation) }
   }
 }
 
 // Returns those of a relation's variables that are stale, apart from its output.
-pub fn Draft.stale_inputs(edit self, relation: Relation, output: Variable) -> List<Variable> {
-  claim @is_over(old @graph) and @shows_same_as(old self)
+internal fn Draft.stale_inputs(edit self, relation: Relation, output: Variable) -> List<Variable> {
+  proved require @has(relation)
+  claim @is_alike(old self)
   claim every input: Variable {
     if input != output and @involves(relation, input) and @is_stale(input) { result.has(input) }
   }
@@ -106,13 +143,27 @@ fn Draft.stale_among(self, variables: [Variable], output: Variable) -> List<Vari
 
 // Returns none unless the relation is wide, and has been scanned often.
 pub fn Draft.ranking(self, relation: Relation) -> read Ranking? {
+  claim if result is some(ranking) { @is_ranked_by(relation, ranking) }
+
   @shortcuts.rankings.get(relation)
 }
 
 fn Draft.rank_variables(edit self, relation: Relation) {
+  proved require @has(relation), not @shortcuts.rankings.has(relation)
+  claim @is_alike(old self)
+
   constraint = copy @constraint(relation)
   var ranking = Ranking.new(constraint.outputs())
-  for variable in constraint.variables {
+  for done, variable in constraint.variables {
+    invariant every each: Variable { ranking.methods.has(each) == @can_compute(relation, each) }
+    invariant every each, walkabout in ranking.walkabouts {
+      walkabout == @source_of(each).walkabout and not @shortcuts.ranked_by.has(each)
+    }
+
+    invariant every each in constraint.variables[..done] {
+      ranking.unranked.has(each) or ranking.walkabouts.has(each)
+    }
+
     if @shortcuts.ranked_by.has(variable) {
       ranking.leave_unranked(variable)
     } else {
@@ -120,6 +171,16 @@ fn Draft.rank_variables(edit self, relation: Relation) {
     }
   }
 
-  for variable, _ in ranking.walkabouts { @shortcuts.ranked_by[variable] = relation }
+  set_ranker(edit @shortcuts.ranked_by, ranking, relation)
   @shortcuts.rankings[relation] = ranking
+  prove @is_alike(old self)
+}
+
+fn set_ranker(edit ranked_by: Map<Variable, Relation>, ranking: Ranking, relation: Relation) {
+  claim every variable: Variable {
+    ranked_by.get(variable)
+      == if ranking.walkabouts.has(variable) { relation } else { (old ranked_by).get(variable) }
+  }
+
+  for variable, _ in ranking.walkabouts { ranked_by[variable] = relation }
 }

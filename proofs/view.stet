@@ -147,6 +147,29 @@ pub spec fn Draft.shows_same_as(self, other: Draft) -> Bool {
   @has_constraints_of(other) and @has_outputs_of(other) and @has_sources_of(other)
 }
 
+// Whether two drafts differ at most in their shortcuts.
+pub spec fn Draft.is_alike(self, other: Draft) -> Bool {
+  @is_over(other.graph) and @shows_same_as(other)
+}
+
+// Whether a list has gained only outputs, among them each that isn't stale and has this variable.
+pub spec fn Draft.has_pushed(
+  self,
+  before: [Variable],
+  after: [Variable],
+  variable: Variable,
+) -> Bool {
+  (every output in before { after.has(output) })
+    and (every output in after {
+      before.has(output) or any relation: Relation { @output_of(relation) == output }
+    })
+    and every output: Variable {
+      if @source_of(output).writer is some(writer) and @involves(writer, variable) {
+        after.has(output) or @is_stale(output)
+      }
+    }
+}
+
 // Whether this graph has given out all the handles that an earlier one had.
 pub spec fn Graph.follows(self, earlier: Graph) -> Bool {
   @variables_made >= earlier.variables_made and @relations_made >= earlier.relations_made
