@@ -106,13 +106,14 @@ So an undo can reopen a drag that you've ended, which then holds its variables u
 Keeping or cancelling is refused with `:no_open_step`. Undoing, redoing or setting the limit is refused with `:step_is_open`, and the first two also with `:nothing_to_undo` and `:nothing_to_redo`.
 
 ## Speed
-An update takes about 7 ns for each method that it runs, plus the method's own time. Other calls take about 1 µs for each relation that they reach, which are those downstream of the change and one path upstream, or all of those upstream if that path ends in a cycle. A relation with many variables costs in proportion to them. An edit of many variables doesn't pay again for what's downstream of them all. A change of strength takes about as long as removing the relation and adding it again, or less. test/large.stet prints these times, and has been run with a million relations.
+An update takes about 7 ns for each method that it runs, plus the method's own time. Each method's inputs are copied, so put a large value in a `Frozen`. Other calls take about 1 µs for each relation that they reach, which are those downstream of the change and one path upstream, or all of those upstream if that path ends in a cycle. A relation with many variables costs in proportion to them. An edit of many variables doesn't pay again for what's downstream of them all. Nor does it, or its end, pay again for a variable or a wide relation that they share, such as a group's origin or a column's sum, in whatever order they're listed. Naming a cycle's relations takes about as long again as finding that there is one. A change of strength takes about as long as removing the relation and adding it again, or less. test/large.stet prints these times, and has been run with a million relations.
 
 A step's time and memory go by what it touched, and so do those of cancelling, undoing or redoing it. It holds one old copy of each thing that it changed, however often, and nothing of what it both added and removed, even if that changed for a while which relations decide other variables. Among 50,000 boxes, a step that moves one takes under 10 µs with its undo and redo. In a step, a drag's later updates take about 15 ns a method. An update that's a step by itself takes about 30. If a cancel, an undo or a redo changes relations or edits, or takes a variable away, each open edit replans at its next update. test/steps.stet prints such times.
 
-Two things take time in their number squared, which is some 10 s for 8,000:
+These take time in their number squared, which is 10 s or more for 8,000:
 - **Many calls that each reach everything.** So add stays before the relations that use their variables, build a long chain from its source, and take it apart from its far end.
 - **Many variables or waiting preferences that all lead into the same cycle,** in one edit, one removal or one change of strength. Each is tried in turn.
+- **Many variables in one edit that each reach far upstream,** because each turns the same long path around, or has to avoid a cycle below a large total that they all read.
 
 ## What's proved, and what's tested
 These are proved, after any series of calls on a system of any size, inside steps and after each cancel, undo and redo too:
@@ -144,7 +145,7 @@ These are only tested, by examples and by random calls on six variables, which a
 - `set` gives the values that an edit with one update would, and returns false only for the reasons above. `update` stores the values that it's given, and says whether it did.
 - An update changes no variable but those that `affected_by` lists, and `determined_by` answers rightly.
 - A change of strength that leaves the same relations enforced runs no method, and leaves each variable to the same relation.
-- The rules for ties, which are in NOTES.md. Some of those have only examples.
+- The rules for ties, which are in NOTES.md. Some of those have only examples. The shortcuts that a large edit takes (shortcuts.stet) are covered by the proofs, apart from ties, so larger random systems check that it's planned as it would be one variable at a time.
 
 These are only tested too, by examples and by random steps, which are compared with a second system that goes back to whole copies:
 - After a cancel or an undo, later calls answer as they would have before the step. That includes the order in which an update runs its methods, and in which `affected_by` lists its variables.
