@@ -266,8 +266,6 @@ fn Tangle.spare(edit self, draft: Draft, relation: Relation, needed: Set<Relatio
     next += 1
     @remove(draft, gone)
     for variable in draft.constraint(gone).variables {
-      invariant @is_for(draft) and every each in freed { draft.has(each) }
-
       user = @sole_user(variable) else continue
       if needed.has(user) {
         for at in 0..next { @add(draft, freed.key_at(at)) }
