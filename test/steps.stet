@@ -138,11 +138,11 @@ fn long_session() -> Bool {
 }
 
 // Each step leaves only x changed.
-fn temporary_guides(count: Size) -> Bool {
+fn temporary_guides(step_count: Size, count: Size) -> Bool {
   var sheet = Sheet.new()
   x = sheet.add_variable("x", 0)
-  sheet.set_history_limit(1000)
-  for n in 1..=1000 {
+  sheet.set_history_limit(step_count)
+  for n in 1..=step_count {
     sheet.begin_step("Move")
     guides = List.filled_by(count, _ => sheet.add_variable("guide", 0))
     stays = guides.map(guide => sheet.add_stay(guide, weak))
@@ -152,10 +152,10 @@ fn temporary_guides(count: Size) -> Bool {
     sheet.keep_step()
   }
 
-  for _ in 0..1000 { sheet.undo() }
+  for _ in 0..step_count { sheet.undo() }
   is_undone = sheet.value(x) == 0
-  for _ in 0..1000 { sheet.redo() }
-  is_undone and sheet.value(x) == 1000
+  for _ in 0..step_count { sheet.redo() }
+  is_undone and sheet.value(x) == step_count
 }
 
 // Something that a step adds for a box, and removes again.
@@ -230,5 +230,6 @@ fn main() {
     }
   }
 
-  in_little_memory("1,000 steps with 1,000 guides each", 8, () => temporary_guides(1000))
+  in_little_memory("1,000 steps with 1,000 guides each", 8, () => temporary_guides(1000, 1000))
+  in_little_memory("200 steps with 5,000 guides each", 16, () => temporary_guides(200, 5000))
 }
