@@ -422,6 +422,7 @@ pub fn Draft.stale_variables(self) -> List<Variable> {
   })
 }
 
+// This is inline because it's hot, and nearly always finds no shortcut to mend.
 internal inline fn Draft.set_source(edit self, variable: Variable, source: Source) {
   proved require if source.walkabout is not :stale and source.writer is some(writer) {
     @has(writer)

@@ -9,7 +9,7 @@ part of graph
 const short_list = 32
 
 // This many scans cost about as much as making a shortcut and keeping it true, so a change that
-// wouldn't gain by one never pays for it.
+// scans a list only a few times never pays for one.
 const scans_before_shortcut = 64
 
 type Shortcuts {
