@@ -161,6 +161,7 @@ fn main() {
   is_stored = sheet.update(typing, [:text("x")], evaluate) catch NotANumber(_) { false }
   Console.print("{is_stored} {sheet.is_enforced(stay)}")  // false false
   Console.print("{sheet.affected_by(typing) == [text, number, group]}")  // true
+  Console.print("{sheet.open_edits() == [typing]}")  // true
   sheet.end_edit(typing, evaluate)
   sheet.remove_relation(link, evaluate)
   sheet.remove_variable(group)
