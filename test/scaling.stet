@@ -257,11 +257,11 @@ fn Group.move(self) -> Bool {
   var sheet = Sheet.new()
   origins = List.filled_by(2, _ => sheet.add_variable("origin", 0))
   if @has_stays_on_origins {
-    for origin in origins { sheet.add_stay(origin, :preferred(-3 * size)) }
+    for origin in origins { sheet.add_stay(origin, :preferred(-2 * size)) }
   }
 
   nested = add_sum(edit sheet, origins)
-  offsets = List.filled_by(3 * size, _ => sheet.add_variable("offset", 0))
+  offsets = List.filled_by(2 * size, _ => sheet.add_variable("offset", 0))
   for rank, offset in offsets {
     sheet.add_stay(offset, if @has_level_per_shape { :preferred(-rank) } else { weak })
   }
@@ -297,7 +297,7 @@ data Column {
 // Sets all the parts but the last at once, and then drags them.
 fn Column.fill_in(self) -> Bool {
   var sheet = Sheet.new()
-  fields = List.filled_by(3 * size, _ => sheet.add_variable("field", 0))
+  fields = List.filled_by(2 * size, _ => sheet.add_variable("field", 0))
   if @stay_order is some(order) {
     for rank, i in order.indexes(fields.size) {
       sheet.add_stay(fields[i], if @has_level_per_part { :preferred(-rank) } else { weak })
