@@ -1,5 +1,7 @@
 // A relation's variables, kept in order as their walkabout strengths change.
 
+part proofs/places
+
 import sorted { SortedMap }
 import ./graph { Effort, Variable, Walkabout }
 
@@ -73,15 +75,25 @@ pub fn Ranking.shortlist(self, current: Variable?) -> List<Variable> {
 }
 
 fn Ranking.easiest_other_output(self, current: Variable?) -> Variable? {
-  claim if result is some(output) { @is_contender(output, current) }
-  claim every other: Variable {
-    if @is_contender(other, current) { result is some(output) and @beats(output, other, current) }
-  }
+  claim @is_easiest(result, current)
 
+  // These steps keep the search short, for users with claims, who have to repeat it.
+  spec var done = 0
   for place in @places.iter() {
-    if place.key.2 != current { return place.key.2 }
+    invariant 0 <= done <= @places.entries().size
+    invariant identical(_rest.remaining(), @places.entries()[done..])
+    invariant every i in 0..done { @output_at(i) == current }
+
+    prove @output_at(done) == place.key.2
+    if place.key.2 != current {
+      proof coming_first(self, done, current)
+      return place.key.2
+    }
+
+    spec done += 1
   }
 
+  proof coming_first(self, done, current)
   none
 }
 
