@@ -82,11 +82,14 @@ fn Ranking.easiest_other_output(self, current: Variable?) -> Variable? {
   for place in @places.iter() {
     invariant 0 <= done <= @places.entries().size
     invariant identical(_rest.remaining(), @places.entries()[done..])
+
+    // Only the current output is passed over.
     invariant every i in 0..done { @output_at(i) == current }
 
+    // So this is the first place of any other.
     prove @output_at(done) == place.key.2
     if place.key.2 != current {
-      proof coming_first(self, done, current)
+      proof coming_first(self, done, current)  // The later places cost no less.
       return place.key.2
     }
 

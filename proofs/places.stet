@@ -41,6 +41,8 @@ proof fn coming_first(ranking: Ranking, at: Int, current: Variable?) {
   claim ranking.is_easiest(ranking.output_at(at), current)
 
   prove every j in at..all.size { all[at].key.0 <= all[j].key.0 } by { is_in_order(ranking, at, j) }
+
+  // Each contender has a place, which can't be among those that were passed over.
   prove every other: Variable {
     if ranking.is_contender(other, current) {
       at < all.size and ranking.beats(all[at].key.2, other, current)
