@@ -110,7 +110,7 @@ An update takes about 7 ns for each method that it runs, plus the method's own t
 
 A step's time and memory go by what it touched, and so do those of cancelling, undoing or redoing it. It holds one old copy of each thing that it changed, however often, and nothing of what it both added and removed, even if that changed for a while which relations decide other variables. Among 50,000 boxes, a step that moves one takes under 10 µs with its undo and redo. In a step, a drag's later updates take about 15 ns a method. An update that's a step by itself takes about 30. If a cancel, an undo or a redo changes relations or edits, or takes a variable away, each open edit replans at its next update. test/steps.stet prints such times.
 
-These take time in their number squared, which is 10 s or more for 8,000:
+These take time in their number squared, which can be 10 s or more for 8,000:
 - **Many calls that each reach everything.** So add stays before the relations that use their variables, build a long chain from its source, and take it apart from its far end.
 - **Many variables or waiting preferences that all lead into the same cycle,** in one edit, one removal or one change of strength. Each is tried in turn.
 - **Many variables in one edit that each reach far upstream,** because each turns the same long path around, or has to avoid a cycle below a large total that they all read.
