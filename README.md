@@ -92,7 +92,7 @@ A call fails with a `Refusal`, or with whatever `evaluate` failed with, and then
 
 A `Variable`, a `Relation` and an `Edit` are handles, which can be compared and used as the keys of a Map or a Set.
 
-A handle is for the system that made it and for later copies of that system, and its use with any other isn't detected. NOTES.md has the rules for ties.
+A handle is for the system that made it and for later copies of that system. Its use with any other isn't detected, and may reach anything, even if that's a copy that parted before the handle was made. NOTES.md has the rules for ties.
 
 ## Steps and undo
 A cancel, an undo or a redo brings back everything: values, variables, relations, stays, strengths, open edits, which relation decides each variable, and who counts as older in ties. It runs no method, and is never refused for a conflict or a cycle. What comes back has its old handle. The handle of something that was taken back is refused as unknown until a redo restores it, and is never given to anything else.
