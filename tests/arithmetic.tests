@@ -1,6 +1,6 @@
 // Relations among whole numbers, for the tests to share.
 
-import deltablue { Involved, Refusal, Relation, Strength, System, Variable, medium, weak }
+import deltablue { Involved, Refusal, Relation, Strength, System, Variable }
 
 pub type Op = plus(Int) | add | subtract | divide | constant(Int)
 pub type Sheet = System<Int, Op>
@@ -45,23 +45,10 @@ pub fn sum(
   total: Variable,
   a: Variable,
   b: Variable,
+  strength: Strength = :required,
 ) -> ignorable Relation {
-  sheet.add_relation(name, :required, [(total, :add), (a, :subtract), (b, :subtract)], evaluate)
+  sheet.add_relation(name, strength, [(total, :add), (a, :subtract), (b, :subtract)], evaluate)
 }
-
-// A box that would rather move than stretch. It reads 10, 30, 40.
-pub data Shape { left: Variable, width: Variable, right: Variable, relations: List<Relation> }
-
-pub fn add_box(edit sheet: Sheet) -> Shape {
-  left = sheet.add_variable("left", 10)
-  width = sheet.add_variable("width", 30)
-  right = sheet.add_variable("right", 0)
-  stays = [sheet.add_stay(width, medium), sheet.add_stay(left, weak)]
-  link = sum(edit sheet, "right = left + width", right, left, width)
-  Shape { left, width, right, relations: stays + [link] }
-}
-
-pub fn Shape.values(self, sheet: Sheet) -> List<Int> { values_of(sheet, [@left, @width, @right]) }
 
 pub fn values_of(sheet: Sheet, variables: [Variable]) -> List<Int> {
   variables.map(variable => sheet.value(variable))

@@ -1,28 +1,21 @@
 import deltablue { Refusal, Relation, Strength, Variable, medium, strong, weak }
-import ./arithmetic { Op, Sheet, evaluate, named, offset, sheet_of, sum, values_of }
-
-// The variables are a box's left, width and right, and the sum of its edges.
-fn box() -> (Sheet, List<Variable>) {
-  var (sheet, v) = sheet_of([10, 4, 0, 0])
-  sum(edit sheet, "right", v[2], v[0], v[1])
-  sum(edit sheet, "edges", v[3], v[0], v[2])
-  (sheet, v)
-}
+import ./arithmetic { evaluate, named, offset, sheet_of, sum, values_of }
+import ./setups { add_edge_sums, leave_older_stay_waiting, sheet_with_edge_sums }
 
 test "a free variable is found though the nearest one leads to a cycle" {
-  var (sheet, v) = box()
+  var (sheet, v) = sheet_with_edge_sums()
   expect sheet.set([(v[3], 20)], strong, evaluate) and values_of(sheet, v) == [6, 8, 14, 20]
 }
 
 test "of two equal stays, the one that avoids a cycle gives way" {
-  var (sheet, v) = box()
+  var (sheet, v) = sheet_with_edge_sums()
   sheet.add_stay(v[1], weak)
   sheet.add_stay(v[0], weak)
   expect sheet.set([(v[3], 30)], strong, evaluate) and values_of(sheet, v) == [10, 10, 20, 30]
 }
 
 test "of the equal stays that avoid a cycle, the newest gives way" {
-  var (sheet, v) = box()
+  var (sheet, v) = sheet_with_edge_sums()
   parts = [sheet.add_variable("content", 3), sheet.add_variable("margin", 1)]
   sum(edit sheet, "width", v[1], parts[0], parts[1])
   for variable in [parts[0], parts[1], v[0]] { sheet.add_stay(variable, weak) }
@@ -31,7 +24,7 @@ test "of the equal stays that avoid a cycle, the newest gives way" {
 }
 
 test "a stronger stay isn't given up to avoid a cycle" {
-  var (sheet, v) = box()
+  var (sheet, v) = sheet_with_edge_sums()
   sheet.add_stay(v[1], medium)
   sheet.add_stay(v[0], weak)
   expect sheet.set([(v[3], 30)], strong, evaluate) fails Refusal.cycle(_)
@@ -49,13 +42,13 @@ test "a removal passes over a preference that leads to a cycle, if an equal one 
 }
 
 test "a refused removal first names the preference that leads into the cycle" {
-  var (sheet, v) = box()
+  var (sheet, v) = sheet_with_edge_sums()
   sheet.add_stay(v[1], strong)
   pin = sheet.add_stay(v[0], strong)
   waiting = sheet.add_stay(v[3], weak)
   sheet.remove_relation(pin, evaluate) catch Refusal.cycle(involved) {
     expect involved[0] == named("stay on d", waiting)
-    expect involved[1..].map(each => each.name).sorted() == ["edges", "right", "stay on b"]
+    expect involved[1..].map(each => each.name).sorted() == ["box", "edges", "stay on b"]
     sheet.remove_relation(waiting, evaluate)
   }
 
@@ -76,7 +69,7 @@ test "a cycle doesn't name the relations that only feed it" {
 }
 
 test "variables that are edited together can be listed in either order" {
-  var (sheet, v) = box()
+  var (sheet, v) = sheet_with_edge_sums()
   sheet.add_stay(v[1], medium)
   sheet.add_stay(v[0], weak)
   assignments = each([(v[3], 30), (v[2], 18)], [(v[2], 18), (v[3], 30)])
@@ -88,28 +81,17 @@ test "an edit hands back to the stay that it displaced, and not to an older equa
   sum(edit sheet, "total", v[0], v[1], v[2])
   older = sheet.add_stay(v[1], weak)
   newer = sheet.add_stay(v[2], weak)
-
-  // The older stay gives way, since the newer one would leave a cycle, which is then taken apart.
-  link = sheet.add_relation("link", :required, [(v[3], :plus(0))], evaluate, reads: [v[2]])
-  sheet.add_relation("back", :required, [(v[0], :plus(0))], evaluate, reads: [v[3]])
-  sheet.remove_relation(link, evaluate)
+  leave_older_stay_waiting(edit sheet, v)
   expect sheet.is_enforced(newer) and not sheet.is_enforced(older)
 
   sheet.end_edit(sheet.begin_edit([v[2]], strong), evaluate)
   expect sheet.is_enforced(newer) and not sheet.is_enforced(older)
 }
 
-// The variables are left, width, right and edges, as in `box`.
-fn add_box_sums(edit sheet: Sheet, v: [Variable], strength: Strength) -> (Relation, Relation) {
-  methods = [(v[2], Op.add), (v[0], Op.subtract), (v[1], Op.subtract)]
-  first = sheet.add_relation("box", strength, methods, evaluate)
-  (first, sum(edit sheet, "edges", v[3], v[0], v[2]))
-}
-
 test "a sum that's given twice is a cycle with itself, and with nothing else" {
   var (sheet, v) = sheet_of([10, 30, 0, 0])
   sheet.add_stay(v[3], weak)
-  (first, _) = add_box_sums(edit sheet, v, each(Strength.required, strong))
+  (first, _) = add_edge_sums(edit sheet, v, each(Strength.required, strong))
   before = copy sheet
   expect sum(edit sheet, "again", v[2], v[1], v[0]) fails Refusal.cycle([
     named("again"),
@@ -125,7 +107,7 @@ test "a cycle names the stay that it depends on, and not the one that would give
   var (sheet, v) = sheet_of([10, 30, 0, 0])
   stay = sheet.add_stay(v[1], medium)
   sheet.add_stay(v[0], weak)
-  (first, second) = add_box_sums(edit sheet, v, :required)
+  (first, second) = add_edge_sums(edit sheet, v)
   expect sheet.set([(v[3], 100)], strong, evaluate) fails Refusal.cycle([
     named("edit of d"),
     named("stay on b", stay),

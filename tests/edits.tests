@@ -1,5 +1,6 @@
 import deltablue { Refusal, medium, strong, weak }
 import ./arithmetic { DivisionByZero, Op, evaluate, named, offset, sheet_of, sum, values_of }
+import ./setups { sheet_with_ratio }
 
 test "an update runs only the methods downstream, each once" {
   var (sheet, v) = sheet_of([0, 0, 0, 0, 0, 0])
@@ -85,8 +86,7 @@ test "an edit that was outranked comes back with its variable's value, and not i
 }
 
 test "an edit that's refused or fails changes nothing, and an open one can go on" {
-  var (sheet, v) = sheet_of([0, 12, 4])
-  ratio = sheet.add_relation("ratio", :required, [(v[0], :divide)], evaluate, reads: v[1..])
+  var (sheet, v, ratio) = sheet_with_ratio()
   drag = sheet.begin_edit([v[2]], strong)
   before = copy sheet
   expect sheet.begin_edit([v[1], v[0]], :required) fails Refusal.conflict([

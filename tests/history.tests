@@ -1,15 +1,9 @@
 import deltablue { Refusal, strong, weak }
-import ./arithmetic { Shape, Sheet, add_box, evaluate, sheet_of, sum, values_of }
-
-fn box_with_history(limit: Size = 10) -> (Sheet, Shape) {
-  var sheet = Sheet.new()
-  box = add_box(edit sheet)
-  sheet.set_history_limit(limit)
-  (sheet, box)
-}
+import ./arithmetic { evaluate, sheet_of, sum, values_of }
+import ./setups { sheet_with_box }
 
 test "a drag is one step" {
-  var (sheet, box) = box_with_history()
+  var (sheet, box) = sheet_with_box(history_limit: 10)
   sheet.begin_step("Move")
   drag = sheet.begin_edit([box.right], strong)
   for x in [50, 60] { expect sheet.update(drag, [x], evaluate) }
@@ -21,18 +15,18 @@ test "a drag is one step" {
 }
 
 test "a shape that was deleted comes back with its handles" {
-  var (sheet, box) = box_with_history()
+  var (sheet, box) = sheet_with_box(history_limit: 10)
   variables = [box.left, box.width, box.right]
   sheet.begin_step("Delete")
-  for relation in reverse box.relations { sheet.remove_relation(relation, evaluate) }
+  for relation in reverse box.relations() { sheet.remove_relation(relation, evaluate) }
   for variable in variables { sheet.remove_variable(variable) }
   expect sheet.keep_step() == []
 
   expect sheet.undo() == variables and box.values(sheet) == [10, 30, 40]
-  expect box.relations.all(relation => sheet.is_enforced(relation))
+  expect box.relations().all(relation => sheet.is_enforced(relation))
   expect sheet.redo() == []
   for variable in variables { expect sheet.value(variable) fails Refusal.unknown_variable }
-  for relation in box.relations {
+  for relation in box.relations() {
     expect sheet.is_enforced(relation) fails Refusal.unknown_relation
   }
 
@@ -52,7 +46,7 @@ test "a stay that comes back is as old as it was" {
 }
 
 test "steps nest, and only the outermost is remembered" {
-  var (sheet, box) = box_with_history()
+  var (sheet, box) = sheet_with_box(history_limit: 10)
   sheet.begin_step("outer")
   expect sheet.set([(box.width, 50)], strong, evaluate)
   sheet.begin_step("inner")
@@ -66,7 +60,7 @@ test "steps nest, and only the outermost is remembered" {
 }
 
 test "the oldest step is forgotten, and only a step that's remembered forgets what can be redone" {
-  var (sheet, box) = box_with_history(2)
+  var (sheet, box) = sheet_with_box(history_limit: 2)
   for x in [11, 12, 13] { expect sheet.set([(box.left, x)], strong, evaluate) }
   for x in [12, 11] {
     sheet.undo()
@@ -86,7 +80,7 @@ test "the oldest step is forgotten, and only a step that's remembered forgets wh
 }
 
 test "an edit stays open through undos, and comes back after it has ended" {
-  var (sheet, box) = box_with_history()
+  var (sheet, box) = sheet_with_box(history_limit: 10)
   drag = sheet.begin_edit([box.right], strong)
   sheet.add_stay(box.left, :required)
   expect sheet.update(drag, [60], evaluate) and box.values(sheet) == [10, 50, 60]
@@ -100,7 +94,7 @@ test "an edit stays open through undos, and comes back after it has ended" {
 }
 
 test "a step is remembered if it acted, even if it left all as it was" {
-  var (sheet, box) = box_with_history()
+  var (sheet, box) = sheet_with_box(history_limit: 10)
   sheet.begin_step("idle")
   sheet.keep_step()
   expect sheet.step_to_undo() is none
@@ -113,7 +107,7 @@ test "a step is remembered if it acted, even if it left all as it was" {
 }
 
 test "setting the limit empties the history, and has to wait for an open step" {
-  var (sheet, box) = box_with_history()
+  var (sheet, box) = sheet_with_box(history_limit: 10)
   for x in [11, 12] { expect sheet.set([(box.left, x)], strong, evaluate) }
   sheet.undo()
   sheet.begin_step("open")
@@ -129,7 +123,7 @@ test "setting the limit empties the history, and has to wait for an open step" {
 }
 
 test "a copy has its own history and open steps" {
-  var (sheet, box) = box_with_history()
+  var (sheet, box) = sheet_with_box(history_limit: 10)
   expect sheet.set([(box.left, 11)], strong, evaluate)
   sheet.begin_step("open")
   expect sheet.set([(box.left, 12)], strong, evaluate)
@@ -142,7 +136,7 @@ test "a copy has its own history and open steps" {
 }
 
 test "an update doesn't run the plan that it had before an undo" {
-  var (sheet, box) = box_with_history()
+  var (sheet, box) = sheet_with_box(history_limit: 10)
   drag = sheet.begin_edit([box.right], strong)
   sheet.add_stay(box.left, :required)
   expect sheet.update(drag, [60], evaluate)

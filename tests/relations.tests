@@ -1,5 +1,6 @@
 import deltablue { Refusal, medium, strong, weak }
 import ./arithmetic { DivisionByZero, evaluate, named, offset, sheet_of, sum, values_of }
+import ./setups { add_ratio, sheet_with_ratio }
 
 test "a new relation changes the variable that's held most weakly" {
   var (sheet, v) = sheet_of([10, 3, 4])
@@ -23,7 +24,7 @@ test "one strong preference outweighs any number of weak ones" {
 test "a relation never changes a variable that it only reads" {
   var (sheet, v) = sheet_of([0, 12, 4])
   sheet.add_stay(v[0], strong)
-  sheet.add_relation("ratio", :required, [(v[0], :divide)], evaluate, reads: v[1..])
+  add_ratio(edit sheet, v)
   expect values_of(sheet, v) == [3, 12, 4] and sheet.determined_by(v[1]) is none
 }
 
@@ -54,8 +55,7 @@ test "a cycle is refused by name" {
 }
 
 test "a method that fails downstream undoes the whole change" {
-  var (sheet, v) = sheet_of([0, 12, 4])
-  sheet.add_relation("ratio", :required, [(v[0], :divide)], evaluate, reads: v[1..])
+  var (sheet, v, _) = sheet_with_ratio()
   before = copy sheet
   expect sheet.add_relation("zero", weak, [(v[2], :constant(0))], evaluate) fails DivisionByZero {}
   expect sheet == before

@@ -1,5 +1,6 @@
 import deltablue { Refusal, medium, strong, weak }
 import ./arithmetic { DivisionByZero, evaluate, named, offset, sheet_of, values_of }
+import ./setups { sheet_with_ratio }
 
 test "a removal brings back the strongest waiting preference, and of equals the oldest" {
   var (sheet, v) = sheet_of([0, 0])
@@ -33,8 +34,7 @@ test "a removal that leads into a cycle is refused until the cycle is removed" {
 }
 
 test "a removal is undone if the preference that comes back makes a method fail" {
-  var (sheet, v) = sheet_of([0, 12, 4])
-  sheet.add_relation("ratio", :required, [(v[0], :divide)], evaluate, reads: v[1..])
+  var (sheet, v, _) = sheet_with_ratio()
   pin = sheet.add_stay(v[2], strong)
   sheet.add_relation("zero", weak, [(v[2], :constant(0))], evaluate)
   before = copy sheet

@@ -1,5 +1,6 @@
 import deltablue { Refusal, medium, strong, weak }
 import ./arithmetic { DivisionByZero, Op, evaluate, named, offset, sheet_of, sum, values_of }
+import ./setups { sheet_with_ratio }
 
 test "any variable can be set, and the weakest stay gives way" {
   var (sheet, v) = sheet_of([7, 3, 4])
@@ -66,8 +67,7 @@ fn halve_or_double(op: Op, inputs: [Int]) -> Int {
 }
 
 test "a set that fails changes nothing" {
-  var (sheet, v) = sheet_of([0, 12, 4])
-  sheet.add_relation("ratio", :required, [(v[0], :divide)], evaluate, reads: v[1..])
+  var (sheet, v, _) = sheet_with_ratio()
   before = copy sheet
   expect sheet.set([(v[1], 8), (v[2], 0)], strong, evaluate) fails DivisionByZero {}
   expect sheet.set([(v[1], 8), (v[1], 9)], strong, evaluate) fails Refusal.repeated_variable("b")

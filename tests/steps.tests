@@ -1,9 +1,9 @@
 import deltablue { Refusal, strong }
-import ./arithmetic { DivisionByZero, Sheet, add_box, evaluate, offset, sheet_of, values_of }
+import ./arithmetic { DivisionByZero, evaluate, offset, sheet_of, values_of }
+import ./setups { sheet_with_box, sheet_with_ratio }
 
 test "a cancel takes back a step whose last call was refused" {
-  var sheet = Sheet.new()
-  box = add_box(edit sheet)
+  var (sheet, box) = sheet_with_box()
   sheet.begin_step("Add a label")
   label = sheet.add_variable("label", 0)
   offset(edit sheet, "label = right + 2", label, box.right, 2)
@@ -39,8 +39,7 @@ test "with no step open, keeping and cancelling are refused" {
 }
 
 test "a failed call and a cancelled inner step leave nothing to redraw" {
-  var (sheet, v) = sheet_of([0, 12, 4])
-  sheet.add_relation("ratio", :required, [(v[0], :divide)], evaluate, reads: v[1..])
+  var (sheet, v, _) = sheet_with_ratio()
   sheet.begin_step("outer")
   expect sheet.set([(v[2], 0)], strong, evaluate) fails DivisionByZero {}
   sheet.begin_step("inner")
@@ -60,8 +59,7 @@ test "a cancel brings back the order in which an update writes" {
 }
 
 test "a cancel ends an edit that the step began, and reopens one that it ended" {
-  var sheet = Sheet.new()
-  box = add_box(edit sheet)
+  var (sheet, box) = sheet_with_box()
   first = sheet.begin_edit([box.right], strong)
   sheet.begin_step("Change hands")
   sheet.end_edit(first, evaluate)

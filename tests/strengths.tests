@@ -1,39 +1,27 @@
 import deltablue { Refusal, Relation, Strength, medium, strong, weak }
-import ./arithmetic {
-  DivisionByZero, Shape, Sheet, add_box, evaluate, named, offset, sheet_of, sum, values_of,
-}
+import ./arithmetic { DivisionByZero, evaluate, named, offset, sheet_of, sum, values_of }
+import ./setups { leave_older_stay_waiting, sheet_with_box, sheet_with_edge_sums, sheet_with_ratio }
 
 const firm: Strength = :preferred(250)
 
-// Returns a box, and the stay on its left edge.
-fn box_with_history() -> (Sheet, Shape, Relation) {
-  var sheet = Sheet.new()
-  box = add_box(edit sheet)
-  sheet.set_history_limit(10)
-  (sheet, box, box.relations[1])
-}
-
 test "a strength reads as it was given, until its relation is removed" {
-  var sheet = Sheet.new()
-  box = add_box(edit sheet)
-  expect box.relations.map(relation => sheet.strength(relation)) == [medium, weak, :required]
-  sheet.remove_relation(box.relations[0], evaluate)
-  expect sheet.strength(box.relations[0]) fails Refusal.unknown_relation
+  var (sheet, box) = sheet_with_box()
+  expect box.relations().map(relation => sheet.strength(relation)) == [medium, weak, :required]
+  sheet.remove_relation(box.width_stay, evaluate)
+  expect sheet.strength(box.width_stay) fails Refusal.unknown_relation
 }
 
 test "a box stretches in place of moving" {
-  var sheet = Sheet.new()
-  box = add_box(edit sheet)
-  stay = box.relations[1]
+  var (sheet, box) = sheet_with_box()
+  stay = box.left_stay
   sheet.set_strength(stay, firm, evaluate)
   expect sheet.strength(stay) == firm and box.values(sheet) == [10, 30, 40]
   expect sheet.set([(box.right, 100)], strong, evaluate) and box.values(sheet) == [10, 90, 100]
 }
 
 test "a padlock holds a field until it's opened" {
-  var sheet = Sheet.new()
-  box = add_box(edit sheet)
-  stay = box.relations[0]
+  var (sheet, box) = sheet_with_box()
+  stay = box.width_stay
   sheet.set_strength(stay, :required, evaluate)
   expect not sheet.set([(box.width, 50)], strong, evaluate) and box.values(sheet) == [10, 30, 40]
   expect sheet.set([(box.width, 50)], :required, evaluate) fails Refusal.conflict([
@@ -98,9 +86,7 @@ test "the older of two equals goes on waiting if it would make a cycle" {
 }
 
 test "a tie passes over the newest if that would make a cycle, but spares an older one" {
-  var (sheet, v) = sheet_of([10, 4, 0, 0])
-  sum(edit sheet, "right", v[2], v[0], v[1])
-  sum(edit sheet, "edges", v[3], v[0], v[2])
+  var (sheet, v) = sheet_with_edge_sums()
 
   // Only the stay on the width could give way to the one on the edges. The left's is the newest.
   pins = v[..2].map(variable => sheet.add_stay(variable, :required))
@@ -123,11 +109,7 @@ test "a change of strength leaves a tie between two others as it is" {
   older = sheet.add_stay(v[1], weak)
   upstream = sheet.add_stay(v[3], medium)
   newer = sheet.add_stay(v[2], weak)
-
-  // The older stay gives way, since the newer one would leave a cycle, which is then taken apart.
-  link = sheet.add_relation("link", :required, [(v[3], :plus(0))], evaluate, reads: [v[2]])
-  sheet.add_relation("back", :required, [(v[0], :plus(0))], evaluate, reads: [v[3]])
-  sheet.remove_relation(link, evaluate)
+  leave_older_stay_waiting(edit sheet, v)
 
   sheet.set_strength(upstream, weak, evaluate)
   expect [older, upstream, newer].map(stay => sheet.is_enforced(stay)) == [false, true, true]
@@ -139,11 +121,7 @@ test "a relation that's lowered into a tie doesn't give way if a newer one can" 
   oldest = sheet.add_stay(v[1], weak)
   middle = sheet.add_stay(v[3], medium)
   newest = sheet.add_stay(v[2], weak)
-
-  // As above, this leaves the oldest waiting, but here all three compete.
-  link = sheet.add_relation("link", :required, [(v[3], :plus(0))], evaluate, reads: [v[2]])
-  offset(edit sheet, "back", v[0], v[3], 0)
-  sheet.remove_relation(link, evaluate)
+  leave_older_stay_waiting(edit sheet, v, can_compute_d: true)
   expect not sheet.is_enforced(oldest)
 
   sheet.set_strength(middle, weak, evaluate)
@@ -151,9 +129,8 @@ test "a relation that's lowered into a tie doesn't give way if a newer one can" 
 }
 
 test "a relation that's been weakened gives way to a drag, and holds again after it" {
-  var sheet = Sheet.new()
-  box = add_box(edit sheet)
-  sheet.set_strength(box.relations[2], :preferred(50), evaluate)
+  var (sheet, box) = sheet_with_box()
+  sheet.set_strength(box.link, :preferred(50), evaluate)
   expect box.values(sheet) == [10, 30, 40]
   drag = sheet.begin_edit([box.right], strong)
   expect sheet.update(drag, [100], evaluate) and box.values(sheet) == [10, 30, 100]
@@ -162,7 +139,8 @@ test "a relation that's been weakened gives way to a drag, and holds again after
 }
 
 test "a change of strength is undone and redone" {
-  var (sheet, box, stay) = box_with_history()
+  var (sheet, box) = sheet_with_box(history_limit: 10)
+  stay = box.left_stay
   sheet.begin_step("Stretch")
   sheet.set_strength(stay, firm, evaluate)
   expect sheet.keep_step() == [] and sheet.step_to_undo() == "Stretch"
@@ -172,9 +150,8 @@ test "a change of strength is undone and redone" {
 }
 
 test "changes of strength are cancelled" {
-  var sheet = Sheet.new()
-  box = add_box(edit sheet)
-  stay = box.relations[1]
+  var (sheet, box) = sheet_with_box()
+  stay = box.left_stay
   sheet.begin_step("Lock")
   for strength in [firm, :required] { sheet.set_strength(stay, strength, evaluate) }
   expect sheet.cancel_step() == [] and sheet.strength(stay) == weak
@@ -182,7 +159,8 @@ test "changes of strength are cancelled" {
 }
 
 test "the strength that a relation already has isn't remembered" {
-  var (sheet, box, stay) = box_with_history()
+  var (sheet, box) = sheet_with_box(history_limit: 10)
+  stay = box.left_stay
   expect sheet.set([(box.right, 100)], strong, evaluate)
   sheet.undo()
   sheet.set_strength(stay, weak, evaluate)
@@ -192,7 +170,8 @@ test "the strength that a relation already has isn't remembered" {
 }
 
 test "a removed relation has no strength until an undo brings it back" {
-  var (sheet, _, stay) = box_with_history()
+  var (sheet, box) = sheet_with_box(history_limit: 10)
+  stay = box.left_stay
   sheet.set_strength(stay, firm, evaluate)
   sheet.remove_relation(stay, evaluate)
   expect sheet.strength(stay) fails Refusal.unknown_relation
@@ -217,12 +196,11 @@ test "a relation takes over when it's raised, and hands back when it's lowered" 
 }
 
 test "a lock stops a drag that's open, and unlocking lets it go on" {
-  var sheet = Sheet.new()
-  box = add_box(edit sheet)
+  var (sheet, box) = sheet_with_box()
   drag = sheet.begin_edit([box.width], strong)
-  sheet.set_strength(box.relations[0], :required, evaluate)
+  sheet.set_strength(box.width_stay, :required, evaluate)
   expect not sheet.update(drag, [50], evaluate) and box.values(sheet) == [10, 30, 40]
-  sheet.set_strength(box.relations[0], medium, evaluate)
+  sheet.set_strength(box.width_stay, medium, evaluate)
   expect sheet.update(drag, [50], evaluate) and box.values(sheet) == [10, 50, 60]
 }
 
@@ -258,8 +236,7 @@ test "a change that lets a preference close a cycle is refused, unless an equal 
 }
 
 test "a change of strength is undone if it makes a method fail" {
-  var (sheet, v) = sheet_of([0, 12, 4])
-  sheet.add_relation("ratio", :required, [(v[0], :divide)], evaluate, reads: v[1..])
+  var (sheet, v, _) = sheet_with_ratio()
   pin = sheet.add_stay(v[2], strong)
   zero = sheet.add_relation("zero", medium, [(v[2], :constant(0))], evaluate)
   before = copy sheet
