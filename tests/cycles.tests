@@ -1,5 +1,5 @@
-import deltablue { Refusal, Relation, Strength, Variable, medium, strong, weak }
-import ./arithmetic { evaluate, named, offset, sheet_of, sum, values_of }
+import deltablue { Refusal, Strength, medium, strong, weak }
+import ./arithmetic { Sheet, evaluate, named, offset, sheet_of, sum, values_of }
 import ./setups { add_edge_sums, leave_older_stay_waiting, sheet_with_edge_sums }
 
 test "a free variable is found though the nearest one leads to a cycle" {
@@ -116,5 +116,25 @@ test "a cycle names the stay that it depends on, and not the one that would give
   ])
 
   sheet.remove_relation(stay, evaluate)
+  expect sheet.set([(v[3], 100)], strong, evaluate) and values_of(sheet, v) == [10, 80, 90, 100]
+}
+
+test "a cycle names an open drag that it depends on" {
+  var sheet = Sheet.new()
+  v = [("left", 10), ("width", 30), ("right", 0), ("edges", 0)].map(((name, value)) => {
+    sheet.add_variable(name, value)
+  })
+
+  sheet.add_stay(v[0], weak)
+  (box, edges) = add_edge_sums(edit sheet, v)
+  drag = sheet.begin_edit([v[1]], strong)
+  expect sheet.set([(v[3], 100)], strong, evaluate) fails Refusal.cycle([
+    named("edit of edges"),
+    named("box", box),
+    named("edges", edges),
+    named("edit of width"),
+  ])
+
+  sheet.end_edit(drag, evaluate)
   expect sheet.set([(v[3], 100)], strong, evaluate) and values_of(sheet, v) == [10, 80, 90, 100]
 }

@@ -1,5 +1,5 @@
 import deltablue { Refusal, medium, strong, weak }
-import ./arithmetic { DivisionByZero, Op, evaluate, named, offset, sheet_of, sum, values_of }
+import ./arithmetic { DivisionByZero, Op, Sheet, evaluate, named, offset, sheet_of, sum, values_of }
 import ./setups { sheet_with_ratio }
 
 test "an update runs only the methods downstream, each once" {
@@ -97,4 +97,22 @@ test "an edit that's refused or fails changes nothing, and an open one can go on
   expect sheet.update(drag, [1, 2], evaluate) fails Refusal.wrong_value_count
   expect sheet == before
   expect sheet.update(drag, [2], evaluate) and values_of(sheet, v) == [6, 12, 2]
+}
+
+test "of two drags of one variable, the second waits until the first ends" {
+  var sheet = Sheet.new()
+  x = sheet.add_variable("x", 0)
+  first = sheet.begin_edit([x], strong)
+  second = sheet.begin_edit([x], strong)
+  stay = sheet.add_stay(x, weak)
+  expect not sheet.update(second, [2], evaluate) and sheet.update(first, [1], evaluate)
+  expect sheet.remove_variable(x) fails Refusal.in_use([
+    named("edit of x"),
+    named("edit of x"),
+    named("stay on x", stay),
+  ])
+
+  sheet.end_edit(first, evaluate)
+  expect sheet.update(second, [2], evaluate) and sheet.value(x) == 2
+  expect sheet.open_edits() == [second]
 }

@@ -1,6 +1,6 @@
 import deltablue { Refusal, strong, weak }
-import ./arithmetic { evaluate, sheet_of, sum, values_of }
-import ./setups { sheet_with_box }
+import ./arithmetic { DivisionByZero, evaluate, sheet_of, sum, values_of }
+import ./setups { sheet_with_box, sheet_with_ratio }
 
 test "a drag is one step" {
   var (sheet, box) = sheet_with_box(history_limit: 10)
@@ -180,4 +180,38 @@ test "open edits are listed oldest first, whichever came back last" {
   expect sheet.open_edits() == [second, third]
   sheet.cancel_step()
   expect sheet.open_edits() == [second]
+}
+
+test "a method that fails as a drag ends leaves the drag open, and the history as it was" {
+  var (sheet, v, _) = sheet_with_ratio()
+  drag = sheet.begin_edit([v[2]], strong)
+  zero = sheet.add_relation("zero", weak, [(v[2], :constant(0))], evaluate)
+  sheet.set_history_limit(10)
+  expect sheet.update(drag, [2], evaluate)
+  sheet.undo()
+  expect sheet.end_edit(drag, evaluate) fails DivisionByZero {}
+  expect sheet.open_edits() == [drag] and values_of(sheet, v) == [3, 12, 4]
+  expect sheet.undo() fails Refusal.nothing_to_undo
+
+  sheet.redo()
+  expect values_of(sheet, v) == [6, 12, 2]
+  sheet.remove_relation(zero, evaluate)
+  sheet.end_edit(drag, evaluate)
+  expect sheet.open_edits() == [] and values_of(sheet, v) == [6, 12, 2]
+}
+
+test "beginning an edit of no variables is a step, and updating it isn't" {
+  var (sheet, _) = sheet_of([])
+  sheet.set_history_limit(10)
+  sheet.begin_step("Pick")
+  pick = sheet.begin_edit([], strong)
+  expect sheet.keep_step() == []
+  expect sheet.update(pick, [], evaluate)
+  expect sheet.update(pick, [1], evaluate) fails Refusal.wrong_value_count
+  expect sheet.open_edits() == [pick] and sheet.step_to_undo() == "Pick"
+
+  sheet.undo()
+  expect sheet.open_edits() == []
+  expect sheet.update(pick, [], evaluate) fails Refusal.unknown_edit
+  expect sheet.undo() fails Refusal.nothing_to_undo
 }

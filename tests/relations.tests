@@ -89,6 +89,19 @@ test "a refusal's message says which kind of handle is unknown" {
   expect "{Refusal.unknown_edit}" == "there is no such edit"
 }
 
+test "a refusal's message says what a call lacks" {
+  expect "{Refusal.no_methods}" == "a relation needs at least one method"
+  expect "{Refusal.wrong_value_count}"
+    == "an update needs one value for each variable that's being edited"
+}
+
+test "a refusal's message says what's wrong with the steps" {
+  expect "{Refusal.no_open_step}" == "no step is open"
+  expect "{Refusal.step_is_open}" == "a step is still open"
+  expect "{Refusal.nothing_to_undo}" == "there is nothing to undo"
+  expect "{Refusal.nothing_to_redo}" == "there is nothing to redo"
+}
+
 test "the named strengths are the levels that README.md gives" {
   expect strong == :preferred(300) and medium == :preferred(200) and weak == :preferred(100)
 }

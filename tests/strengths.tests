@@ -1,5 +1,5 @@
-import deltablue { Refusal, Relation, Strength, medium, strong, weak }
-import ./arithmetic { DivisionByZero, evaluate, named, offset, sheet_of, sum, values_of }
+import deltablue { Refusal, Relation, Strength, Variable, medium, strong, weak }
+import ./arithmetic { DivisionByZero, Sheet, evaluate, named, offset, sheet_of, sum, values_of }
 import ./setups { leave_older_stay_waiting, sheet_with_box, sheet_with_edge_sums, sheet_with_ratio }
 
 const firm: Strength = :preferred(250)
@@ -126,6 +126,39 @@ test "a relation that's lowered into a tie doesn't give way if a newer one can" 
 
   sheet.set_strength(middle, weak, evaluate)
   expect [oldest, middle, newest].map(stay => sheet.is_enforced(stay)) == [true, true, false]
+}
+
+// Leaves a medium preference weak and still enforced, by lowering it during a drag of its variable.
+// What a drag displaced comes back before its equals, even older ones.
+fn weaken_during_a_drag(edit sheet: Sheet, relation: Relation, variable: Variable) {
+  drag = sheet.begin_edit([variable], strong)
+  sheet.set_strength(relation, weak, evaluate)
+  sheet.end_edit(drag, evaluate)
+}
+
+test "locking and unlocking can settle a tie the other way" {
+  var (sheet, v) = sheet_of([0])
+  sheet.add_relation("five", weak, [(v[0], :constant(5))], evaluate)
+  seven = sheet.add_relation("seven", medium, [(v[0], :constant(7))], evaluate)
+  weaken_during_a_drag(edit sheet, seven, v[0])
+  expect sheet.value(v[0]) == 7
+
+  for strength in [Strength.required, weak] { sheet.set_strength(seven, strength, evaluate) }
+  expect sheet.value(v[0]) == 5
+}
+
+test "a raised relation takes the newest one's place, and an older equal goes on waiting" {
+  var (sheet, v) = sheet_of([0])
+  five = sheet.add_relation("five", weak, [(v[0], :constant(5))], evaluate)
+  six = sheet.add_relation("six", :preferred(50), [(v[0], :constant(6))], evaluate)
+  seven = sheet.add_relation("seven", medium, [(v[0], :constant(7))], evaluate)
+  weaken_during_a_drag(edit sheet, seven, v[0])
+  expect sheet.value(v[0]) == 7
+
+  sheet.set_strength(six, weak, evaluate)
+  expect sheet.value(v[0]) == 6 and not sheet.is_enforced(five) and not sheet.is_enforced(seven)
+  sheet.remove_relation(six, evaluate)
+  expect sheet.value(v[0]) == 5
 }
 
 test "a relation that's been weakened gives way to a drag, and holds again after it" {
