@@ -2,9 +2,10 @@
 
 import deltablue { Edit, Involved, Refusal, Relation, Strength, System, Variable }
 import random
+import ./draw
 import ./model { Rule, modulus, required_level }
 
-const variable_count = 6
+pub const variable_count = 6
 
 // The method of a rule that computes its variable at this index, which is in this slot.
 pub data Solve { name: Text, total: Int, index: Int, slot: Int }
@@ -65,13 +66,13 @@ pub fn World.new() -> World {
   World { system, variables }
 }
 
-fn World.is_vacant(self, slot: Int) -> Bool { @removed_variables.has(@variables[slot]) }
+pub fn World.is_vacant(self, slot: Int) -> Bool { @removed_variables.has(@variables[slot]) }
 
 pub fn World.values(self) -> List<Int> {
   List.filled_by(variable_count, i => if @is_vacant(i) { -1 } else { @system.value(@variables[i]) })
 }
 
-fn World.rules(self) -> List<Rule> {
+pub fn World.rules(self) -> List<Rule> {
   @relations.values() + @edits.values().flat_map(rules => rules)
 }
 
@@ -98,45 +99,6 @@ fn without(rules: [Rule], gone: [Rule]) -> List<Rule> {
 
 pub fn strength_of(level: Int) -> Strength {
   if level == required_level { :required } else { :preferred(level) }
-}
-
-fn hold(prefix: Str, variable: Int, level: Int) -> Rule {
-  Rule { name: "{prefix} {variable}", level, variables: [variable], method_count: 1, total: none }
-}
-
-pub fn World.choose_call(self, edit rng: random.Rng, name: Str) -> Call {
-  var shuffled = List.filled_by(variable_count, i => i)
-  rng.shuffle(edit shuffled)
-  variables = shuffled[..1 + rng.below(3)]
-  level = Int(rng.below(required_level + 1))
-  values = List.filled_by(variable_count, _ => Int(rng.below(modulus)))
-  inputs = variables.map(variable => hold("edit of", variable, level))
-  open = rng.choice(@edits.keys())
-  slot = variables[0]
-  vacant = shuffled.first_where(each => @is_vacant(each))
-  unused = shuffled.first_where(each => not @rules().any(rule => rule.variables.has(each)))
-  match rng.below(18) {
-    0 | 1 | 2 if rng.choice(@relations.keys()) is some(relation) => :remove(relation)
-    3 => :set(inputs, values[..inputs.size])
-    4 if @edits.size < 2 => :begin(inputs)
-    5 | 6 if open is some(handle) => :update(handle, values[..@edits[handle].size])
-    7 if open is some(handle) => :end(handle)
-    8 | 9 => :add(hold("stay on", slot, level))
-    12 | 13 if vacant is some(each) => :add_variable(each, values[0])
-    12 => :remove_variable(unused else slot)
-    13 if rng.choice(@removed_relations) is some(relation) => :remove(relation)
-    14 if rng.choice(@ended_edits) is some(handle) => match rng.below(2) {
-      0 => :update(handle, values[..inputs.size])
-      else => :end(handle)
-    }
-    15 | 16 | 17
-      if rng.choice(@relations.keys() + @removed_relations.last_items(1)) is some(relation) =>
-        :set_strength(relation, level)
-    else => {
-      method_count = if rng.below(3) == 0 { 1 + rng.below(variables.size) } else { variables.size }
-      :add(Rule { name, level, variables, method_count, total: values[0] })
-    }
-  }
 }
 
 // The rules that a call would add, if only while it lasts.
@@ -529,7 +491,7 @@ pub fn World.step(edit self, call: Call, fails_after: Int?) -> ignorable Outcome
 test "random calls keep every rule" (seed: u64) {
   var rng = random.new(seed), world = World.new()
   for n in 0..240 {
-    call = world.choose_call(edit rng, "rule {n}")
-    world.step(call, if rng.below(8) == 0 { Int(rng.below(3)) } else { none })
+    call = draw.call(edit rng, world, "rule {n}")
+    world.step(call, draw.failure(edit rng))
   }
 }

@@ -3,6 +3,7 @@
 
 import deltablue { Edit, Refusal, Variable }
 import random
+import ./draw
 import ./random_calls { Call, Outcome, World, strength_of }
 
 // The real system and the plain one. Their tables are in the same order, but their handles differ.
@@ -182,8 +183,8 @@ test "random steps answer as going back to a copy would" (seed: u64) {
     if n == 5 or rng.below(100) == 0 {
       timeline.obey(:set_limit, name, limit)
     } else if rng.below(3) > 0 {
-      call = timeline.now.real.choose_call(edit rng, "rule {n}")
-      timeline.call(call, if rng.below(8) == 0 { Int(rng.below(3)) } else { none })
+      call = draw.call(edit rng, timeline.now.real, "rule {n}")
+      timeline.call(call, draw.failure(edit rng))
     } else {
       // Undos and redos come in runs, or few would get past the latest step.
       command = Command.all[rng.below(5)]
