@@ -2,7 +2,7 @@
 
 import random
 import ./model { Rule, modulus, required_level }
-import ./random_calls { Call, World, variable_count }
+import ./world { Call, World, variable_count }
 
 // Each kind of call is drawn in proportion to its weight.
 table Kind        | weight: Size {

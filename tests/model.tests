@@ -16,6 +16,16 @@ pub fn holds(rule: Rule, values: [Int]) -> Bool {
   sum % modulus == total
 }
 
+// Takes out one copy of each that's gone, since two stays or edits can look just alike.
+pub fn without(rules: [Rule], gone: [Rule]) -> List<Rule> {
+  var left = copy rules
+  for rule in gone {
+    if left.find(rule) is some(at) { _ = left.remove(at) }
+  }
+
+  left
+}
+
 // Whether each rule can compute a variable of its own, even if that makes a cycle.
 pub fn can_all_compute(rules: [Rule]) -> Bool { can_extend(rules, [], false) }
 

@@ -1,10 +1,11 @@
 // Mixes steps, undos and redos with random calls. The model is a second system that has no history,
 // and goes back to whole copies of itself. Both have to give the same answers to every call.
 
-import deltablue { Edit, Refusal, Variable }
+import deltablue { Refusal, Variable }
 import random
 import ./draw
-import ./random_calls { Call, Outcome, World, strength_of }
+import ./judge { Outcome }
+import ./world { Call, World, strength_of }
 
 // The real system and the plain one. Their tables are in the same order, but their handles differ.
 data Pair { real: World, plain: World }
@@ -20,22 +21,13 @@ type Timeline {
   undone: List<Step> = [],
 }
 
-fn present(world: World) -> List<Variable> {
-  world.variables.filter(variable => not world.removed_variables.has(variable))
-}
-
-// The slots that an update would write, in order.
-fn affected(world: World, handle: Edit) -> List<Int> {
-  world.system.affected_by(handle).filter_map(variable => world.variables.find(variable))
-}
-
 fn Pair.check_alike(self) {
   (real, plain) = (@real, @plain)
   expect real.values() == plain.values() and real.writers() == plain.writers()
   expect real.relations.map((relation, _) => real.system.is_enforced(relation))
     == plain.relations.map((relation, _) => plain.system.is_enforced(relation))
-  expect real.edits.map((handle, _) => affected(real, handle))
-    == plain.edits.map((handle, _) => affected(plain, handle))
+  expect real.edits.map((handle, _) => real.affected(handle))
+    == plain.edits.map((handle, _) => plain.affected(handle))
 }
 
 // The same call, with the plain system's handles.
@@ -55,12 +47,12 @@ fn Pair.translate(self, call: Call) -> Call? {
 fn touched_by(before: World, call: Call, outcome: Outcome) -> List<Int> {
   outcome.ran.map(method => method.slot) + match call {
     :add_variable(slot, _) | :remove_variable(slot) => [slot]
-    :update(handle, _) => affected(before, handle)
-    :set(inputs, _) => {
+    :update(handle, _) => before.affected(handle)
+    :set(grips, _) => {
       var editing = copy before
-      variables = inputs.map(input => before.variables[input.variables[0]])
-      handle = editing.system.begin_edit(variables, strength_of(inputs[0].level))
-      affected(editing, handle)
+      variables = grips.map(grip => before.variables[grip.variables[0]])
+      handle = editing.system.begin_edit(variables, strength_of(grips[0].level))
+      editing.affected(handle)
     }
     :add(_) | :remove(_) | :set_strength(_, _) | :begin(_) | :end(_) => List<Int>()
   }
@@ -68,11 +60,10 @@ fn touched_by(before: World, call: Call, outcome: Outcome) -> List<Int> {
 
 fn Timeline.call(edit self, call: Call, fails_after: Int?) {
   before = copy @now
-  outcome = @now.real.step(call, fails_after)
+  outcome = judge.make_and_check(edit @now.real, call, fails_after)
   plain_call = before.translate(call) else return
-  expect @now.plain.step(plain_call, fails_after) == outcome
+  expect judge.make_and_check(edit @now.plain, plain_call, fails_after) == outcome
   if outcome.failure is not none { return }
-  if call is :set(_, _) | :update(_, _) { expect @now.real.is_taken == @now.plain.is_taken }
 
   touched = Set.of(touched_by(before.real, call, outcome).map(slot => @now.real.variables[slot]))
   has_acted = match call {
@@ -96,14 +87,14 @@ fn Timeline.add(edit self, step: Step) {
 }
 
 fn Timeline.to_redraw(self, step: Step) -> List<Variable> {
-  present(@now.real).filter(variable => step.touched.has(variable)).sorted()
+  @now.real.present().filter(variable => step.touched.has(variable)).sorted()
 }
 
 // Has the model go to a step's other end, where the real system should now be, and returns the
 // step that leads back. Each handle that's been given and isn't there has to be refused.
 fn Timeline.jump(edit self, step: Step, redrawn: [Variable]) -> ignorable Step {
   (left, reached) = (copy @now, step.other.real)
-  variables = left.real.removed_variables + present(left.real)
+  variables = left.real.removed_variables + left.real.present()
   relations = left.real.removed_relations + left.real.relations.keys()
   edits = left.real.ended_edits + left.real.edits.keys()
   @now = Pair {
@@ -111,15 +102,14 @@ fn Timeline.jump(edit self, step: Step, redrawn: [Variable]) -> ignorable Step {
     real: World {
       ..reached,
       system: left.real.system,
-      removed_variables: variables.filter(variable => not present(reached).has(variable)),
+      removed_variables: variables.filter(variable => not reached.present().has(variable)),
       removed_relations: relations.filter(relation => not reached.relations.has(relation)),
       ended_edits: edits.filter(handle => not reached.edits.has(handle)),
     },
   }
 
   expect redrawn == @to_redraw(step)
-  @now.real.check_state()
-  @now.real.check_stale_handles()
+  judge.check_state(@now.real)
   Step { ..step, other: left }
 }
 
