@@ -1,27 +1,9 @@
 // Builds large systems of several shapes, checks their answers, and prints how long each part took.
 // An argument sets the size.
 
-import deltablue { Refusal, Strength, System, Variable, medium, strong, weak }
-
-type Op = plus(Int) | total | rest
-type Sheet = System<Int, Op>
-
-fn evaluate(op: Op, inputs: [Int]) -> Int {
-  match op {
-    :plus(n) => inputs[0] + n
-    :total => inputs.sum()
-    :rest => inputs[0] - inputs[1..].sum()
-  }
-}
-
-data WrongAnswer { part: Text }
-
-// Runs a part, which returns whether its answer is right.
-fn timed<E>(part: Str, run: fn() -> Bool fails E) fails WrongAnswer | E {
-  start = Clock.monotonic()
-  if not run() { fail WrongAnswer { part } }
-  Console.print("{part.pad_end(40)}{(Clock.monotonic() - start).ms()} ms")
-}
+import deltablue { Refusal, Strength, Variable, medium, strong, weak }
+import ./common/sheets { Op, Sheet, evaluate }
+import ./common/timing { timed }
 
 fn sheet_of(size: Size) -> (Sheet, List<Variable>) {
   var sheet = Sheet.new()

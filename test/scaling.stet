@@ -1,35 +1,13 @@
 // Checks that one call does work in proportion to what it reaches. Each case needs under a tenth
 // of the limit, and would go over it if its work grew with its size squared.
 
-import deltablue { Refusal, Strength, System, Variable, medium, strong, weak }
+import deltablue { Refusal, Strength, Variable, medium, strong, weak }
 import random
 import tasks
+import ./common/sheets { Op, Sheet, add_sum, evaluate }
+import ./common/timing { isolated }
 
 const size = 20_000
-const limits = tasks.Limits { cpu: :total(20s) }
-
-type Op = total | rest
-type Sheet = System<Int, Op>
-
-fn evaluate(op: Op, inputs: [Int]) -> Int {
-  match op {
-    :total => inputs.sum()
-    :rest => inputs[0] - inputs[1..].sum()
-  }
-}
-
-// Returns a new variable that's the sum of the parts and of what it reads.
-fn add_sum(edit sheet: Sheet, parts: [Variable], reads: [Variable] = []) -> Variable {
-  total = sheet.add_variable("total", 0)
-  sheet.add_relation(
-    "sum",
-    :required,
-    [(total, Op.total)] + parts.map(part => (part, Op.rest)),
-    evaluate,
-    reads,
-  )
-  total
-}
 
 // - at_once: one relation has all the parts.
 // - running: each total adds a part to the one before, and can change either.
@@ -321,14 +299,8 @@ fn Column.fill_in(self) -> Bool {
   is_set and is_updated and sheet.value(last) == sheet.value(total) - 2 * (fields.size - 1)
 }
 
-data Failed { case: Text, reason: Text }
-
 fn check<E: Copy>(case: Str, run: concurrent fn() -> Bool fails E) {
-  is_right = tasks.isolated(limits, f: run) catch tasks.StopReport(report) {
-    fail Failed { case, reason: "{report}" }
-  }
-
-  if not is_right { fail Failed { case, reason: "the answer is wrong" } }
+  isolated(case, tasks.Limits { cpu: :total(20s) }, run)
 }
 
 fn main() {

@@ -2,41 +2,19 @@
 // Each needs under a tenth of its limit, and would go over it if steps went by the system's size or
 // by the number of calls.
 
-import deltablue { Relation, System, Variable, medium, strong, weak }
+import deltablue { Relation, Variable, medium, strong, weak }
 import tasks
-
-type Op = total | rest
-type Sheet = System<Int, Op>
-
-fn evaluate(op: Op, inputs: [Int]) -> Int {
-  match op {
-    :total => inputs.sum()
-    :rest => inputs[0] - inputs[1..].sum()
-  }
-}
-
-data Failed { case: Text, reason: Text }
-
-// Runs a case, which returns whether its answers are right.
-fn timed<E>(case: Str, limit: Duration, run: fn() -> Bool fails E) fails Failed | E {
-  start = Clock.monotonic()
-  if not run() { fail Failed { case, reason: "an answer is wrong" } }
-  taken = Clock.monotonic() - start
-  Console.print("{case.pad_end(48)}{taken.ms()} ms")
-  if taken > limit { fail Failed { case, reason: "it took over {limit}" } }
-}
+import ./common/sheets { Op, Sheet, add_sum, evaluate }
+import ./common/timing { isolated, timed }
 
 data Shape { left: Variable, width: Variable, right: Variable }
 
 fn add_box(edit sheet: Sheet) -> Shape {
   left = sheet.add_variable("left", 10)
   width = sheet.add_variable("width", 30)
-  right = sheet.add_variable("right", 0)
   sheet.add_stay(width, medium)
   sheet.add_stay(left, weak)
-  methods = [(right, Op.total), (left, Op.rest), (width, Op.rest)]
-  sheet.add_relation("right = left + width", :required, methods, evaluate)
-  Shape { left, width, right }
+  Shape { left, width, right: add_sum(edit sheet, [left, width]) }
 }
 
 fn all_read(sheet: Sheet, boxes: [Shape], values: [Int]) -> Bool {
@@ -48,7 +26,7 @@ fn large_drawing() {
   boxes = List.filled_by(50_000, _ => add_box(edit sheet))
   (moved, rest) = (boxes[..1000], boxes[1000..])
   sheet.set_history_limit(1000)
-  timed("50,000 boxes: 1,000 steps, undone and redone", 1s, () => {
+  timed("50,000 boxes: 1,000 steps, undone and redone", limit: 1s, run: () => {
     for box in moved {
       sheet.begin_step("Move")
       _ = sheet.set([(box.right, 100)], strong, evaluate)
@@ -61,7 +39,7 @@ fn large_drawing() {
     is_undone and all_read(sheet, moved, [70, 30, 100]) and all_read(sheet, rest, [10, 30, 40])
   })
 
-  timed("50,000 boxes: add as many in one step", 20s, () => {
+  timed("50,000 boxes: add as many in one step", limit: 20s, run: () => {
     sheet.begin_step("Paste")
     pasted = List.filled_by(50_000, _ => add_box(edit sheet))
     sheet.keep_step().size == 150_000
@@ -84,20 +62,20 @@ fn star() {
   drag = sheet.begin_edit([hub], strong)
   order = sheet.affected_by(drag)
   sheet.set_history_limit(20_000)
-  timed("star: 20,000 removals, undone", 2s, () => {
+  timed("star: 20,000 removals, undone", limit: 2s, run: () => {
     for spoke in spokes[..20_000] { sheet.remove_relation(spoke, evaluate) }
     for _ in 0..20_000 { sheet.undo() }
     sheet.affected_by(drag) == order
   })
 
-  timed("star: 100 updates in a step", 20s, () => {
+  timed("star: 100 updates in a step", limit: 20s, run: () => {
     sheet.begin_step("Move")
     for x in 1..=100 { _ = sheet.update(drag, [x], evaluate) }
     sheet.cancel_step().size == order.size and order.all(each => sheet.value(each) == 0)
   })
 
   sheet.set_history_limit(2)
-  timed("star: 100 updates that are each a step", 20s, () => {
+  timed("star: 100 updates that are each a step", limit: 20s, run: () => {
     for x in 1..=100 { _ = sheet.update(drag, [x], evaluate) }
     sheet.undo().size == order.size and order.all(each => sheet.value(each) == 99)
   })
@@ -205,14 +183,7 @@ fn pass_in_each_step(passing: Passing, depth: Size) -> Bool {
 }
 
 fn in_little_memory<E: Copy>(case: Str, megabytes: Int, run: concurrent fn() -> Bool fails E) {
-  timed("{case}, in {megabytes} MB", 60s, () => {
-    tasks.isolated(
-      tasks.Limits { memory: megabytes << 20 },
-      f: run,
-    ) catch tasks.StopReport(report) {
-      fail Failed { case, reason: "{report}" }
-    }
-  })
+  isolated("{case}, in {megabytes} MB", tasks.Limits { memory: megabytes << 20 }, run, 60s)
 }
 
 fn main() {
