@@ -2,6 +2,7 @@
 // An argument sets the size.
 
 import deltablue { Refusal, Strength, Variable, medium, strong, weak }
+import ./common/columns { Column }
 import ./common/sheets { Op, Sheet, evaluate }
 import ./common/timing { timed }
 
@@ -101,28 +102,9 @@ fn islands(size: Size) {
 }
 
 // A running total, with a stay on each part, feeds a cycle that giving up none of them would break.
-fn hopeless(size: Size) {
-  var (sheet, v) = sheet_of(2 * size + 2)
-  sheet.add_stay(v[0], weak)
-  for i in 0..2 * size by 2 {
-    sheet.add_stay(v[i + 1], weak)
-    sheet.add_relation(
-      "sum",
-      :required,
-      [(v[i + 2], :total), (v[i], :rest), (v[i + 1], :rest)],
-      evaluate,
-    )
-  }
-
-  (last, tip) = (v[2 * size], v[2 * size + 1])
-  sheet.add_relation("tip", :required, next(tip, last), evaluate)
-  timed("running total: refuse a cycle", () => {
-    sheet.add_relation("back", :required, next(last, tip), evaluate) catch Refusal.cycle(ring) {
-      return ring.size == 2
-    }
-
-    false
-  })
+fn running_total(size: Size) {
+  var (sheet, cells) = Column { size: size + 1, adding: :running }.build()
+  timed("running total: refuse a cycle", () => columns.refuses_a_cycle_at(edit sheet, cells.total))
 }
 
 // A stay at the head of a chain holds back a preference at each link. It's changed to another level
@@ -165,6 +147,6 @@ fn main() {
   star(size)
   wide_sum(size)
   islands(size)
-  hopeless(size)
+  running_total(size)
   padlock(size)
 }
