@@ -1,6 +1,6 @@
 // A list of methods to run, with each input already located, so that running it needs no lookups.
 
-part proofs/holding, proofs/keeping, proofs/steps
+part proofs/holding, proofs/keeping, proofs/runs
 
 import ./proofs/flow
 import ./graph { Draft, Relation, Variable }
@@ -11,15 +11,16 @@ import ./planner
 // run.
 type Operand = stored(Int) | fresh(Int)
 
-// A step's operands begin where those of the step before it end.
-type Step<Label: Owned + Copy> { label: Label, operands_end: Int }
+// A method to run. Its operands begin where those of the instruction before it end.
+type Instruction<Label: Owned + Copy> { label: Label, operands_end: Int }
 
 // A plan is good for as long as the relations, their outputs and the values' positions stay the
 // same.
 pub type Plan<Label: Owned + Copy> {
-  // The first results are the caller's values with these indexes, and the steps give the rest.
+  // The first results are the caller's values with these indexes, and the instructions give the
+  // rest.
   taken: List<Int> = [],
-  steps: List<Step<Label>> = [],
+  instructions: List<Instruction<Label>> = [],
   operands: List<Operand> = [],
   // For each result, the position of the value that it replaces.
   targets: List<Int> = [],
@@ -69,7 +70,7 @@ pub fn Plan.stores_all(self, variables: [Variable]) -> Bool {
   true
 }
 
-// Which of the caller's values a variable ends up with, if no step computes it afterward.
+// Which of the caller's values a variable ends up with, if no instruction computes it afterward.
 fn Plan.given_index(self, variable: Variable) -> Int? { @taken.get(try @latest.get(variable)) }
 
 // The variables that a run writes, in the order that it first computes them.
@@ -114,7 +115,7 @@ internal fn Plan.add_downstream<Label: Owned + Copy, Value: Owned + Copy>(
 
   order = planner.downstream(draft, variables)
   for done, relation in order {
-    // No later step writes a variable of a relation that's been solved.
+    // No later instruction writes a variable of a relation that's been solved.
     invariant @has_added(old self, draft, values, labels, new_labels, order, done)
 
     spec before = self
@@ -123,9 +124,9 @@ internal fn Plan.add_downstream<Label: Owned + Copy, Value: Owned + Copy>(
       output = draft.output(relation) else panic("only enforced relations are downstream")
       method = constraint.outputs().find(output) else panic("an output has a method")
       if labels.get(relation) is some(known) {
-        @add_step(values, constraint.variables, known, method)
+        @add_instruction(values, constraint.variables, known, method)
       } else {
-        @add_step(values, constraint.variables, new_labels, method)
+        @add_instruction(values, constraint.variables, new_labels, method)
       }
     }
 
@@ -168,15 +169,15 @@ fn Plan.add_given<Label: Owned + Copy, Value: Owned + Copy>(
   index: Int,
   variable: Variable,
 ) {
-  proved require @is_for(values), @steps.is_empty()
-  claim @is_for(values) and @steps.is_empty()
+  proved require @is_for(values), @instructions.is_empty()
+  claim @is_for(values) and @instructions.is_empty()
 
   @taken.push(index)
   @add_target(values, variable)
 }
 
 // Has a run compute one of a relation's variables from the others.
-fn Plan.add_step<Label: Owned + Copy, Value: Owned + Copy>(
+fn Plan.add_instruction<Label: Owned + Copy, Value: Owned + Copy>(
   edit self,
   values: Map<Variable, Value>,
   variables: [Variable],
@@ -201,10 +202,16 @@ fn Plan.add_step<Label: Owned + Copy, Value: Owned + Copy>(
     if variable != output { @operands.push(@locate(values, variable)) }
   }
 
-  @steps.push(Step { label: labels[method], operands_end: @operands.size })
+  @instructions.push(Instruction { label: labels[method], operands_end: @operands.size })
   @add_target(values, output)
   prove every input in inputs_of(variables, output) { input != output }
-  prove @is_step(values, old @steps.size, labels[method], inputs_of(variables, output), output)
+  prove @is_instruction(
+    values,
+    old @instructions.size,
+    labels[method],
+    inputs_of(variables, output),
+    output,
+  )
 }
 
 fn Plan.locate<Label: Owned + Copy, Value>(
@@ -256,26 +263,28 @@ internal fn Plan.run<Label: Owned + Copy, Value: Owned + Copy, E>(
   proof running(self, old values, computed, values, evaluate)
 }
 
-// Returns the given values that the plan takes, and then the result of each step.
+// Returns the given values that the plan takes, and then the result of each instruction.
 fn Plan.compute<Label: Owned + Copy, Value: Owned + Copy, E>(
   self,
   values: Map<Variable, Value>,
   given: [Value],
   evaluate: fn(Label, [Value]) -> Value fails E,
 ) -> List<Value> fails E {
-  claim if succeeds { result.size == @taken.size + @steps.size }
+  claim if succeeds { result.size == @taken.size + @instructions.size }
   claim if succeeds { @begins_with_given(result, given) }
   claim if succeeds {
-    every step in 0..@steps.size { @is_computed(values, result, step, evaluate) }
+    every instruction in 0..@instructions.size {
+      @is_computed(values, result, instruction, evaluate)
+    }
   }
 
   var results = @taken.map(index => given[index]), arguments = List<Value>(), operands_start = 0
-  for done, step in @steps {
+  for done, instruction in @instructions {
     invariant results.size == @taken.size + done and operands_start == @start_of(done)
     invariant every each in 0..done { @is_computed(values, results, each, evaluate) }
 
     arguments.clear()
-    for fetched, operand in @operands[operands_start..step.operands_end] {
+    for fetched, operand in @operands[operands_start..instruction.operands_end] {
       invariant arguments.size == fetched
       invariant every i in 0..fetched {
         is_fetched(values, results, @operands[operands_start + i], arguments[i])
@@ -288,12 +297,12 @@ fn Plan.compute<Label: Owned + Copy, Value: Owned + Copy, E>(
     }
 
     spec earlier = results
-    results.push(evaluate(step.label, arguments))
+    results.push(evaluate(instruction.label, arguments))
     prove every each in 0..done { @is_computed(values, results, each, evaluate) } by {
       stays_computed(self, values, earlier, results, each, evaluate)
     }
 
-    operands_start = step.operands_end
+    operands_start = instruction.operands_end
   }
 
   results
@@ -304,7 +313,7 @@ fn Plan.store<Label: Owned + Copy, Value: Owned + Copy>(
   edit values: Map<Variable, Value>,
   take results: List<Value>,
 ) {
-  proved require @is_for(values), results.size == @taken.size + @steps.size
+  proved require @is_for(values), results.size == @taken.size + @instructions.size
   claim every variable: Variable { values.position(variable) == (old values).position(variable) }
   claim @has_stored(old values, results, values)
 

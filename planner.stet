@@ -754,7 +754,7 @@ fn renew_or_find_cycle(edit draft: Draft, variables: [Variable]) fails Cycle {
 
   var unvisited = variables.reversed(), entered = Set<Variable>()
   while unvisited.last() is some(variable) {
-    // Each step leaves the draft sound, so the search can stop at a cycle.
+    // Each pass leaves the draft sound, so the search can stop at a cycle.
     invariant is_sound(draft)
     invariant every each in variables { unvisited.has(each) or not draft.is_stale(each) }
 

@@ -77,7 +77,7 @@ pub fn Ranking.shortlist(self, current: Variable?) -> List<Variable> {
 fn Ranking.easiest_other_output(self, current: Variable?) -> Variable? {
   claim @is_easiest(result, current)
 
-  // These steps keep the search short, for users with claims, who have to repeat it.
+  // These hints keep the proof short, for users with claims, who have to repeat it.
   spec var done = 0
   for place in @places.iter() {
     invariant 0 <= done <= @places.entries().size

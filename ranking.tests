@@ -30,7 +30,7 @@ test "the shortlist leads to the output that a scan would choose, even in a tie"
   }
 
   for (i, distance) in changes {
-    walkabouts[v[i]] = if distance is some(steps) { :free(steps) } else { :stale }
+    walkabouts[v[i]] = if distance is some(known) { :free(known) } else { :stale }
     if not unranked.has(i) { ranking.set(v[i], walkabouts[v[i]]) }
     expect easiest(ranking.shortlist(v[current]), v[current], walkabouts)
       == easiest(v[..5], v[current], walkabouts)

@@ -79,36 +79,43 @@ spec fn Plan.begins_with_given<Label: Owned + Copy, Value: Owned + Copy>(
   every i in 0..@taken.size { identical(results.get(i), given.get(@taken[i])) }
 }
 
-// Whether a step's result is what its method gave for its operands.
+// Whether an instruction's result is what its method gave for its operands.
 spec fn Plan.has_computed<Label: Owned + Copy, Value: Owned + Copy, E>(
   self,
   values: Map<Variable, Value>,
   results: [Value],
-  step: Int,
+  instruction: Int,
   arguments: [Value],
   evaluate: fn(Label, [Value]) -> Value fails E,
 ) -> Bool {
-  start = @start_of(step)
-  0 <= step < @steps.size
-    and @taken.size + step < results.size
+  start = @start_of(instruction)
+  0 <= instruction < @instructions.size
+    and @taken.size + instruction < results.size
     and 0 <= start
-    and start + arguments.size == @steps[step].operands_end
+    and start + arguments.size == @instructions[instruction].operands_end
     and start + arguments.size <= @operands.size
     and (every i in 0..arguments.size {
       is_fetched(values, results, @operands[start + i], arguments[i])
     })
-    and gives(evaluate, @steps[step].label, arguments, results[@taken.size + step])
+    and gives(
+      evaluate,
+      @instructions[instruction].label,
+      arguments,
+      results[@taken.size + instruction],
+    )
 }
 
 spec fn Plan.is_computed<Label: Owned + Copy, Value: Owned + Copy, E>(
   self,
   values: Map<Variable, Value>,
   results: [Value],
-  step: Int,
+  instruction: Int,
   evaluate: fn(Label, [Value]) -> Value fails E,
 ) -> Bool {
   opaque
-  any arguments: List<Value> { @has_computed(values, results, step, arguments, evaluate) }
+  any arguments: List<Value> {
+    @has_computed(values, results, instruction, arguments, evaluate)
+  }
 }
 
 proof fn stays_computed<Label: Owned + Copy, Value: Owned + Copy, E>(
@@ -116,12 +123,12 @@ proof fn stays_computed<Label: Owned + Copy, Value: Owned + Copy, E>(
   values: Map<Variable, Value>,
   earlier: [Value],
   results: [Value],
-  step: Int,
+  instruction: Int,
   evaluate: fn(Label, [Value]) -> Value fails E,
 ) {
-  require plan.is_computed(values, earlier, step, evaluate), earlier.size <= results.size
+  require plan.is_computed(values, earlier, instruction, evaluate), earlier.size <= results.size
   require every i in 0..earlier.size { identical(results[i], earlier[i]) }
-  claim plan.is_computed(values, results, step, evaluate)
+  claim plan.is_computed(values, results, instruction, evaluate)
 }
 
 // Whether each variable has its last result, or else the value that it had.
@@ -158,20 +165,21 @@ pub spec fn Plan.has_run<Label: Owned + Copy, Value: Owned + Copy, E>(
     }
 }
 
-proof fn step_agrees<Label: Owned + Copy, Value: Owned + Copy, E>(
+proof fn instruction_agrees<Label: Owned + Copy, Value: Owned + Copy, E>(
   plan: Plan<Label>,
   before: Map<Variable, Value>,
   results: [Value],
   after: Map<Variable, Value>,
-  step: Int,
+  instruction: Int,
   arguments: List<Value>,
   label: Label,
   inputs: [Variable],
   output: Variable,
   evaluate: fn(Label, [Value]) -> Value fails E,
 ) {
-  require plan.is_step(before, step, label, inputs, output), plan.has_stored(before, results, after)
-  require plan.has_computed(before, results, step, arguments, evaluate)
+  require plan.is_instruction(before, instruction, label, inputs, output),
+    plan.has_stored(before, results, after)
+  require plan.has_computed(before, results, instruction, arguments, evaluate)
   claim agrees(after, label, inputs, output, evaluate)
 }
 
@@ -185,33 +193,36 @@ proof fn solved_holds<Label: Owned + Copy, Value: Owned + Copy, E>(
   evaluate: fn(Label, [Value]) -> Value fails E,
 ) {
   require plan.solves(before, variables, labels), plan.has_stored(before, results, after)
-  require every step in 0..plan.steps.size { plan.is_computed(before, results, step, evaluate) }
+  require every instruction in 0..plan.instructions.size {
+    plan.is_computed(before, results, instruction, evaluate)
+  }
+
   claim holds(after, variables, labels, evaluate)
 
   prove every method in 0..min(labels.size, variables.size) {
-    every step in 0..plan.steps.size {
+    every instruction in 0..plan.instructions.size {
       every arguments: List<Value> {
-        if plan.is_step(
+        if plan.is_instruction(
           before,
-          step,
+          instruction,
           labels[method],
           inputs_of(variables, variables[method]),
           variables[method],
-        ) and plan.has_computed(before, results, step, arguments, evaluate) {
+        ) and plan.has_computed(before, results, instruction, arguments, evaluate) {
           holds(after, variables, labels, evaluate)
         }
       }
     }
   } by {
     inputs = inputs_of(variables, variables[method])
-    if plan.is_step(before, step, labels[method], inputs, variables[method])
-        and plan.has_computed(before, results, step, arguments, evaluate) {
-      step_agrees(
+    if plan.is_instruction(before, instruction, labels[method], inputs, variables[method])
+        and plan.has_computed(before, results, instruction, arguments, evaluate) {
+      instruction_agrees(
         plan,
         before,
         results,
         after,
-        step,
+        instruction,
         arguments,
         labels[method],
         inputs,
@@ -230,7 +241,10 @@ proof fn running<Label: Owned + Copy, Value: Owned + Copy, E>(
   evaluate: fn(Label, [Value]) -> Value fails E,
 ) {
   require plan.has_stored(before, results, after)
-  require every step in 0..plan.steps.size { plan.is_computed(before, results, step, evaluate) }
+  require every instruction in 0..plan.instructions.size {
+    plan.is_computed(before, results, instruction, evaluate)
+  }
+
   claim plan.has_run(before, after, evaluate)
 
   prove every variables: List<Variable> {

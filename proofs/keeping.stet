@@ -207,7 +207,7 @@ pub proof fn changing<Label: Owned + Copy, Value: Owned + Copy, E>(
     variables = planned.variables_of(relation)
     methods = labels_of(old_labels, new_labels, relation)
 
-    // The search misses these steps for some users' methods (slow/release_with_claim.sh).
+    // The prover misses these facts for some users' methods (slow/release_with_claim.sh).
     if is_running(after, relation) and not plan.solves(old_values, variables, methods) {
       prove plan.leaves(variables) and ran_before(before, planned, relation)
       prove is_running(before, relation) and identical(before.variables_of(relation), variables)

@@ -79,7 +79,7 @@ pub spec fn is_current(draft: Draft, variable: Variable) -> Bool {
   }
 }
 
-// The outputs and the sources agree. This holds between any two of the planner's steps.
+// The outputs and the sources agree. This holds all through the planner's work.
 pub spec fn is_sound(draft: Draft) -> Bool {
   opaque
   is_matched(draft)

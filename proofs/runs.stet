@@ -41,8 +41,8 @@ pub spec fn Plan.is_for<Label: Owned + Copy, Value: Owned + Copy>(
   values: Map<Variable, Value>,
 ) -> Bool {
   opaque
-  @targets.size == @taken.size + @steps.size
-    and @start_of(@steps.size) == @operands.size
+  @targets.size == @taken.size + @instructions.size
+    and @start_of(@instructions.size) == @operands.size
     and (every variable, index in @latest {
       0 <= index < @targets.size and values.position(variable) == @targets[index]
     })
@@ -55,8 +55,12 @@ pub spec fn Plan.is_for<Label: Owned + Copy, Value: Owned + Copy>(
     }
 }
 
-spec fn Plan.start_of(self, step: Int) -> Int {
-  if 0 < step <= @steps.size { @steps[step - 1].operands_end } else { 0 }
+spec fn Plan.start_of(self, instruction: Int) -> Int {
+  if 0 < instruction <= @instructions.size {
+    @instructions[instruction - 1].operands_end
+  } else {
+    0
+  }
 }
 
 // Whether an operand is the value that a variable has once the whole plan has run.
@@ -72,26 +76,27 @@ spec fn Plan.is_final<Label: Owned + Copy, Value: Owned + Copy>(
   }
 }
 
-// Whether a step is the last to compute `output`, and comes after all that compute its inputs.
-spec fn Plan.is_step<Label: Owned + Copy, Value: Owned + Copy>(
+// Whether an instruction is the last to compute `output`, and comes after all that compute its
+// inputs.
+spec fn Plan.is_instruction<Label: Owned + Copy, Value: Owned + Copy>(
   self,
   values: Map<Variable, Value>,
-  step: Int,
+  instruction: Int,
   label: Label,
   inputs: [Variable],
   output: Variable,
 ) -> Bool {
   opaque
-  start = @start_of(step)
-  0 <= step < @steps.size
-    and identical(@steps[step].label, label)
-    and @latest.get(output) == @taken.size + step
+  start = @start_of(instruction)
+  0 <= instruction < @instructions.size
+    and identical(@instructions[instruction].label, label)
+    and @latest.get(output) == @taken.size + instruction
     and 0 <= start
-    and start + inputs.size == @steps[step].operands_end
+    and start + inputs.size == @instructions[instruction].operands_end
     and start + inputs.size <= @operands.size
     and every i in 0..inputs.size {
       @is_final(values, @operands[start + i], inputs[i])
-        and (@latest.get(inputs[i]) else -1) < @taken.size + step
+        and (@latest.get(inputs[i]) else -1) < @taken.size + instruction
     }
 }
 
@@ -104,10 +109,10 @@ pub spec fn Plan.solves<Label: Owned + Copy, Value: Owned + Copy>(
 ) -> Bool {
   opaque
   any method in 0..min(labels.size, variables.size) {
-    any step in 0..@steps.size {
-      @is_step(
+    any instruction in 0..@instructions.size {
+      @is_instruction(
         values,
-        step,
+        instruction,
         labels[method],
         inputs_of(variables, variables[method]),
         variables[method],
@@ -120,12 +125,14 @@ pub spec fn Plan.leaves(self, variables: [Variable]) -> Bool {
   every variable in variables { not @latest.has(variable) }
 }
 
-// Whether this plan is an earlier one with more steps, which write none of these variables.
+// Whether this plan is an earlier one with more instructions, which write none of these variables.
 spec fn Plan.extends(self, earlier: Plan<Label>, spared: [Variable]) -> Bool {
   @taken == earlier.taken
     and earlier.operands.is_prefix_of(@operands)
-    and earlier.steps.size <= @steps.size
-    and (every step in 0..earlier.steps.size { identical(@steps[step], earlier.steps[step]) })
+    and earlier.instructions.size <= @instructions.size
+    and (every instruction in 0..earlier.instructions.size {
+      identical(@instructions[instruction], earlier.instructions[instruction])
+    })
     and every variable in spared { @latest.get(variable) == earlier.latest.get(variable) }
 }
 
@@ -143,10 +150,10 @@ proof fn still_solves<Label: Owned + Copy, Value: Owned + Copy>(
   claim plan.solves(after, variables, labels)
 
   prove every method in 0..min(labels.size, variables.size) {
-    every step in 0..earlier.steps.size {
+    every instruction in 0..earlier.instructions.size {
       inputs = inputs_of(variables, variables[method])
-      if earlier.is_step(before, step, labels[method], inputs, variables[method]) {
-        plan.is_step(after, step, labels[method], inputs, variables[method])
+      if earlier.is_instruction(before, instruction, labels[method], inputs, variables[method]) {
+        plan.is_instruction(after, instruction, labels[method], inputs, variables[method])
       }
     }
   }
