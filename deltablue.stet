@@ -67,7 +67,7 @@ pub type System<Value: Owned + Copy, Label: Owned + Copy> {
     @labels.has(relation) == (@graph.draft().kind_of(relation) == :methods)
   }
 
-  // An edit's handle and its inputs never stand for anything else.
+  // An edit's handle and its grips never stand for anything else.
   claim every handle, open in @edits { is_numbered(handle, open, @edits_made, @graph) }
 
   // A plan that an update would reuse isn't out of date.
@@ -206,7 +206,8 @@ pub spec fn System.has_ended(self, handle: Edit) -> Bool {
 }
 
 internal type OpenEdit {
-  inputs: List<Relation>,
+  // One for each of its variables, in order.
+  grips: List<Relation>,
   // These get their places back when the edit ends, so that it can end the way that it began.
   displaced: Set<Relation>,
 }
@@ -306,7 +307,7 @@ pub fn System.add_relation<Value: Owned + Copy, Label: Owned + Copy, E>(
 
   labels = methods.map(method => method.1)
 
-  // A relation that has only turned around still holds, unless one of its inputs changes.
+  // A relation that has only turned around still holds, unless one of its grips changes.
   if draft.output(added) is some(output) {
     plan.add_downstream(draft, @values, @labels, [output], labels)
   }
@@ -474,13 +475,13 @@ pub fn System.set<Value: Owned + Copy, Label: Owned + Copy, E>(
 
   variables = assignments.map(assignment => assignment.0)
   var draft = @graph.draft()
-  inputs = @add_inputs(edit draft, variables, strength)
-  var plan = @plan_inputs(draft, inputs)
+  grips = @add_grips(edit draft, variables, strength)
+  var plan = @plan_edit(draft, grips)
 
   // The draft is never committed. Its edit has to end only if that gives methods to run.
   displaced = draft.displaced()
   if displaced.any(relation => draft.constraint(relation).kind is :methods) {
-    revived = hand_back(edit draft, inputs, displaced)
+    revived = hand_back(edit draft, grips, displaced)
     @plan_revival(edit plan, draft, revived)
   }
 
@@ -498,8 +499,7 @@ pub fn System.set<Value: Owned + Copy, Label: Owned + Copy, E>(
 pub fn System.begin_edit(edit self, variables: [Variable], strength: Strength) -> Edit
     fails Refusal {
   claim if succeeds {
-    @edits.get(result) is some(open)
-      and are_inputs(@graph.draft(), open.inputs, variables, strength)
+    @edits.get(result) is some(open) and are_grips(@graph.draft(), open.grips, variables, strength)
   }
 
   claim if succeeds { @has_plan_for(result) }
@@ -509,8 +509,8 @@ pub fn System.begin_edit(edit self, variables: [Variable], strength: Strength) -
   claim identical(@values, old @values)
 
   var draft = @graph.draft()
-  inputs = @add_inputs(edit draft, variables, strength)
-  plan = @plan_inputs(draft, inputs)
+  grips = @add_grips(edit draft, variables, strength)
+  plan = @plan_edit(draft, grips)
   displaced = Set.of(draft.displaced())
   spec planned = draft
   changes = draft.finish()
@@ -525,7 +525,7 @@ pub fn System.begin_edit(edit self, variables: [Variable], strength: Strength) -
   proof plans.stays_fresh(plan, planned, @graph.draft(), @values, @values, @labels)
 
   @edits_made += 1
-  @edits[handle] = OpenEdit { inputs, displaced }
+  @edits[handle] = OpenEdit { grips, displaced }
   @plans = Map()
   @plans[handle] = plan
   proof recording(old self, undo, @graph, @values, @labels, @edits, @edits_made)
@@ -544,14 +544,14 @@ pub fn System.update<Value: Owned + Copy, Label: Owned + Copy, E>(
   evaluate: fn(Label, [Value]) -> Value fails E,
 ) -> Bool fails Refusal | E {
   // It replans only if its plan is out of date, and then keeps the new one.
-  claim if (old self).has_plan_for(handle) { System.plan_inputs never called }
+  claim if (old self).has_plan_for(handle) { System.plan_edit never called }
   claim if succeeds { @has_plan_for(handle) }
 
   claim if (old self).holds_by(evaluate) { @holds_by(evaluate) }
   claim if (old self).has_ended(handle) { fails }
 
   open = @edits.get(handle) else fail Refusal.unknown_edit
-  if values.size != open.inputs.size { fail Refusal.wrong_value_count }
+  if values.size != open.grips.size { fail Refusal.wrong_value_count }
   taken_count = if @plans.get(handle) is some(plan) {
     undo = @history.prepare_run(@values, plan)
     plan.run(edit @values, values, evaluate)
@@ -559,7 +559,7 @@ pub fn System.update<Value: Owned + Copy, Label: Owned + Copy, E>(
     @history.record(undo, proof_only((old self).snapshot()))
     plan.taken_count()
   } else {
-    plan = @plan_inputs(@graph.draft(), open.inputs)
+    plan = @plan_edit(@graph.draft(), open.grips)
     undo = @history.prepare_run(@values, plan)
     plan.run(edit @values, values, evaluate)
 
@@ -577,12 +577,12 @@ pub fn System.update<Value: Owned + Copy, Label: Owned + Copy, E>(
 
 // Returns the variables that an update would write, each after those that it's computed from.
 pub fn System.affected_by(self, handle: Edit) -> List<Variable> fails Refusal {
-  claim if @has_plan_for(handle) { System.plan_inputs never called }
+  claim if @has_plan_for(handle) { System.plan_edit never called }
   claim if @has_ended(handle) { fails }
 
   open = @edits.get(handle) else fail :unknown_edit
   if @plans.get(handle) is some(plan) { return plan.variables() }
-  @plan_inputs(@graph.draft(), open.inputs).variables()
+  @plan_edit(@graph.draft(), open.grips).variables()
 }
 
 // Ends an edit, and makes the preferences that it was holding back hold again.
@@ -591,13 +591,13 @@ pub fn System.end_edit<Value: Owned + Copy, Label: Owned + Copy, E>(
   handle: Edit,
   evaluate: fn(Label, [Value]) -> Value fails E,
 ) fails Refusal | E {
-  claim if (old @edits).get(handle) is some(open) { @has_kept(old self, open.inputs) }
+  claim if (old @edits).get(handle) is some(open) { @has_kept(old self, open.grips) }
   claim if (old self).holds_by(evaluate) { @holds_by(evaluate) }
   claim if succeeds { @has_ended(handle) }
   claim if (old self).has_ended(handle) { fails }
 
   open = @edits.get(handle) else fail Refusal.unknown_edit
-  @remove_all(open.inputs, open.displaced, [handle], evaluate)
+  @remove_all(open.grips, open.displaced, [handle], evaluate)
 }
 
 // Returns the edits that are open, oldest first. A cancel, an undo or a redo can reopen one that
@@ -849,14 +849,14 @@ fn forget<K: Key + Owned + Copy, V: Owned + Copy>(edit map: Map<K, V>, keys: [K]
   for key in keys { map.swap_remove(key) }
 }
 
-fn System.add_inputs(
+fn System.add_grips(
   self,
   edit draft: Draft,
   variables: [Variable],
   strength: Strength,
 ) -> List<Relation> fails Refusal {
   proved require draft.is_over(@graph), is_settled(draft)
-  claim if succeeds { are_inputs(draft, result, variables, strength) }
+  claim if succeeds { are_grips(draft, result, variables, strength) }
   claim draft.is_over(@graph)
   claim if succeeds {
     is_settled(draft) and enforces_no_others(old draft, draft, result)
@@ -867,8 +867,8 @@ fn System.add_inputs(
   }
 
   claim if succeeds {
-    every input in result {
-      draft.kind_of(input) == :input and not @graph.has_numbered(input)
+    every grip in result {
+      draft.kind_of(grip) == :grip and not @graph.has_numbered(grip)
     }
   }
 
@@ -879,46 +879,46 @@ fn System.add_inputs(
   }
 
   @check_variables(variables)
-  inputs = draft_inputs(edit draft, @graph, variables, strength)
-  proof soundness.stays_settled(old draft, draft, inputs)
-  @enforce(edit draft, inputs)
-  inputs
+  grips = draft_grips(edit draft, @graph, variables, strength)
+  proof soundness.stays_settled(old draft, draft, grips)
+  @enforce(edit draft, grips)
+  grips
 }
 
-fn draft_inputs(
+fn draft_grips(
   edit draft: Draft,
   graph: Graph,
   variables: [Variable],
   strength: Strength,
 ) -> List<Relation> {
   proved require draft.is_over(graph)
-  claim are_new_inputs(old draft, draft, graph, result)
-    and are_inputs(draft, result, variables, strength)
+  claim are_new_grips(old draft, draft, graph, result)
+    and are_grips(draft, result, variables, strength)
 
-  var inputs = List<Relation>()
+  var grips = List<Relation>()
   for variable in variables {
     name = "edit of {graph.name_of(variable) else panic("the variables have been checked")}"
-    inputs.push(draft.add(Constraint {
+    grips.push(draft.add(Constraint {
       name,
-      kind: :input,
+      kind: :grip,
       strength,
       variables: [variable],
       method_count: 1,
     }))
   }
 
-  inputs
+  grips
 }
 
 // Ends an edit in the draft that began it, and returns the relations that are enforced again. They
 // were all enforced together before, so there's room for them, and a plan with no cycle.
-fn hand_back(edit draft: Draft, inputs: [Relation], displaced: [Relation]) -> List<Relation> {
+fn hand_back(edit draft: Draft, grips: [Relation], displaced: [Relation]) -> List<Relation> {
   proved require is_settled(draft)
-  claim draft.is_without(old draft, inputs)
+  claim draft.is_without(old draft, grips)
   claim is_settled(draft) and enforces_no_others(old draft, draft, result)
   claim every relation: Relation { not draft.displaces(relation) }
 
-  revived = planner.remove(edit draft, inputs, Set.of(displaced)) catch _ {
+  revived = planner.remove(edit draft, grips, Set.of(displaced)) catch _ {
     panic("an edit can end the way that it began")
   }
 
@@ -926,10 +926,10 @@ fn hand_back(edit draft: Draft, inputs: [Relation], displaced: [Relation]) -> Li
   revived
 }
 
-fn System.plan_inputs(self, draft: Draft, inputs: [Relation]) -> Plan<Label> {
+fn System.plan_edit(self, draft: Draft, grips: [Relation]) -> Plan<Label> {
   claim result.is_fresh(draft, @values, @labels)
 
-  Plan.for_inputs(draft, @values, @labels, inputs)
+  Plan.for_edit(draft, @values, @labels, grips)
 }
 
 // Plans for relations that are enforced again. A stay holds as it is, so nothing runs for it.

@@ -7,7 +7,7 @@
 part graph_patch, shortcuts, proofs/patching, proofs/shortcuts, proofs/view
 
 import ./patch { Entry, MapPatch }
-import ./ranking { Ranking }
+import ./lineup { Lineup }
 import ./strength { Strength, rank_of }
 
 // Handles are numbered in the order they're made, and no number is used twice.
@@ -18,9 +18,9 @@ pub type Relation { number: Int }
 Variable is Ordered
 Relation is Ordered
 
-// A stay has one variable, and "computes" it by leaving it alone. To the planner an input is the
-// same, but the caller is editing its variable and may supply a value.
-pub type Kind = methods | stay | input
+// A stay has one variable, and "computes" it by leaving it alone. An edit has a grip on each of its
+// variables. To the planner that's the same as a stay, but the caller may supply a value.
+pub type Kind = methods | stay | grip
 
 // A relation, as the planner sees it.
 pub data Constraint {
@@ -305,7 +305,7 @@ pub type Changes {
 // The graph as it would be after some changes.
 pub type Draft { graph: read Graph, changes: Changes, shortcuts: Shortcuts = Shortcuts {} }
   claim @changes.fit(@graph)
-  claim @has_true_watchers() and @has_true_rankings()
+  claim @has_true_watchers() and @has_true_lineups()
 
 pub fn Draft.finish(take self) -> Changes { take @changes }
 
@@ -435,8 +435,8 @@ internal inline fn Draft.set_source(edit self, variable: Variable, source: Sourc
 
   if source.walkabout is not :stale and source.writer is some(writer) { @watch(writer) }
   spec watched = self
-  if @shortcuts.ranked_by.get(variable) is some(ranker) {
-    @shortcuts.rankings[ranker].set(variable, source.walkabout)
+  if @shortcuts.tracked_by.get(variable) is some(tracker) {
+    @shortcuts.lineups[tracker].set(variable, source.walkabout)
   }
 
   @changes.sources[variable] = source

@@ -30,18 +30,18 @@ pub type Plan<Label: Owned + Copy> {
 
 pub fn Plan.new() -> Plan<Label> { Plan {} }
 
-// Plans for a run that's given a value for each of these inputs, and takes those that are enforced.
-pub fn Plan.for_inputs<Label: Owned + Copy, Value: Owned + Copy>(
+// Plans for a run that's given a value for each of these grips, and takes those that are enforced.
+pub fn Plan.for_edit<Label: Owned + Copy, Value: Owned + Copy>(
   draft: Draft,
   values: Map<Variable, Value>,
   labels: Map<Relation, List<Label>>,
-  inputs: [Relation],
+  grips: [Relation],
 ) -> Plan<Label> {
   claim result.is_fresh(draft, values, labels)
 
   var plan = Plan<Label> {}
-  for index, input in inputs {
-    variable = draft.output(input) else continue
+  for index, grip in grips {
+    variable = draft.output(grip) else continue
     plan.add_given(values, index, variable)
   }
 

@@ -544,8 +544,8 @@ fn easiest_other_output(draft: Draft, relation: Relation, current: Variable?) ->
     }
   }
 
-  if draft.ranking(relation) is some(ranking) {
-    easiest_of(draft, ranking.shortlist(current), current)
+  if draft.lineup(relation) is some(lineup) {
+    easiest_of(draft, lineup.shortlist(current), current)
   } else {
     easiest_of(draft, draft.constraint(relation).outputs(), current)
   }

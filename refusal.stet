@@ -69,7 +69,7 @@ pub fn explain(obstacle: Obstacle, graph: Graph, draft: Draft) -> Refusal {
 
 pub fn describe(relation: Relation, graph: Graph, draft: Draft) -> Involved {
   // The number of a relation that's only in the draft will go to the next one that's accepted.
-  has_handle = graph.constraint(relation) is some(constraint) and constraint.kind is not :input
+  has_handle = graph.constraint(relation) is some(constraint) and constraint.kind is not :grip
   Involved {
     name: draft.constraint(relation).name,
     relation: if has_handle { relation } else { none },

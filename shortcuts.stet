@@ -15,12 +15,13 @@ const scans_before_shortcut = 64
 type Shortcuts {
   variable_scans: Map<Variable, Int> = Map(),
   // For a busy variable, those of its relations whose outputs may not be stale, apart from the one
-  // that ranks it.
+  // whose lineup tracks it.
   watchers: Map<Variable, Set<Relation>> = Map(),
   relation_scans: Map<Relation, Int> = Map(),
-  rankings: Map<Relation, Ranking> = Map(),
-  // Only one relation ranks a variable, or a change to a busy one would have many rankings to mend.
-  ranked_by: Map<Variable, Relation> = Map(),
+  lineups: Map<Relation, Lineup> = Map(),
+  // Only one relation's lineup tracks a variable, or a change to a busy one would have many lineups
+  // to mend.
+  tracked_by: Map<Variable, Relation> = Map(),
 }
 
 // Counts a scan of a list, and returns whether it's time for a shortcut.
@@ -54,7 +55,7 @@ fn Draft.push_watched_outputs(edit self, edit outputs: List<Variable>, variable:
   claim @is_alike(old self) and @has_pushed(old outputs, outputs, variable)
 
   var relations = @shortcuts.watchers[variable].keys(), fresh = Set<Relation>()
-  if @shortcuts.ranked_by.get(variable) is some(ranker) { relations.push(ranker) }
+  if @shortcuts.tracked_by.get(variable) is some(tracker) { relations.push(tracker) }
   prove every relation in relations { @has(relation) }
   prove every output: Variable {
     if @source_of(output).writer is some(writer)
@@ -95,8 +96,8 @@ fn Draft.watch(edit self, relation: Relation) {
     and @is_watching(relation)
 
   if @shortcuts.watchers.is_empty() { return }
-  variables = if @ranking(relation) is some(ranking) {
-    ranking.unranked.keys()
+  variables = if @lineup(relation) is some(lineup) {
+    lineup.untracked.keys()
   } else {
     copy @constraint(relation).variables
   }
@@ -130,10 +131,10 @@ internal fn Draft.stale_inputs(edit self, relation: Relation, output: Variable) 
     if input != output and @involves(relation, input) and @is_stale(input) { result.has(input) }
   }
 
-  if @ranking(relation) is some(ranking) { return @stale_among(ranking.suspects(), output) }
+  if @lineup(relation) is some(lineup) { return @stale_among(lineup.suspects(), output) }
   variables = @constraint(relation).variables
   (inputs, width) = (@stale_among(variables, output), variables.size)
-  if is_overdue(edit @shortcuts.relation_scans, relation, width) { @rank_variables(relation) }
+  if is_overdue(edit @shortcuts.relation_scans, relation, width) { @line_up(relation) }
   inputs
 }
 
@@ -142,45 +143,45 @@ fn Draft.stale_among(self, variables: [Variable], output: Variable) -> List<Vari
 }
 
 // Returns none unless the relation is wide, and has been scanned often.
-pub fn Draft.ranking(self, relation: Relation) -> read Ranking? {
-  claim if result is some(ranking) { @is_ranked_by(relation, ranking) }
+pub fn Draft.lineup(self, relation: Relation) -> read Lineup? {
+  claim if result is some(lineup) { @is_lined_up_in(relation, lineup) }
 
-  @shortcuts.rankings.get(relation)
+  @shortcuts.lineups.get(relation)
 }
 
-fn Draft.rank_variables(edit self, relation: Relation) {
-  proved require @has(relation), not @shortcuts.rankings.has(relation)
+fn Draft.line_up(edit self, relation: Relation) {
+  proved require @has(relation), not @shortcuts.lineups.has(relation)
   claim @is_alike(old self)
 
   constraint = copy @constraint(relation)
-  var ranking = Ranking.new(constraint.outputs())
+  var lineup = Lineup.new(constraint.outputs())
   for done, variable in constraint.variables {
-    invariant every each: Variable { ranking.methods.has(each) == @can_compute(relation, each) }
-    invariant every each, walkabout in ranking.walkabouts {
-      walkabout == @source_of(each).walkabout and not @shortcuts.ranked_by.has(each)
+    invariant every each: Variable { lineup.methods.has(each) == @can_compute(relation, each) }
+    invariant every each, walkabout in lineup.walkabouts {
+      walkabout == @source_of(each).walkabout and not @shortcuts.tracked_by.has(each)
     }
 
     invariant every each in constraint.variables[..done] {
-      ranking.unranked.has(each) or ranking.walkabouts.has(each)
+      lineup.untracked.has(each) or lineup.walkabouts.has(each)
     }
 
-    if @shortcuts.ranked_by.has(variable) {
-      ranking.leave_unranked(variable)
+    if @shortcuts.tracked_by.has(variable) {
+      lineup.leave_untracked(variable)
     } else {
-      ranking.set(variable, @source(variable).walkabout)
+      lineup.set(variable, @source(variable).walkabout)
     }
   }
 
-  set_ranker(edit @shortcuts.ranked_by, ranking, relation)
-  @shortcuts.rankings[relation] = ranking
+  set_tracker(edit @shortcuts.tracked_by, lineup, relation)
+  @shortcuts.lineups[relation] = lineup
   prove @is_alike(old self)
 }
 
-fn set_ranker(edit ranked_by: Map<Variable, Relation>, ranking: Ranking, relation: Relation) {
+fn set_tracker(edit tracked_by: Map<Variable, Relation>, lineup: Lineup, relation: Relation) {
   claim every variable: Variable {
-    ranked_by.get(variable)
-      == if ranking.walkabouts.has(variable) { relation } else { (old ranked_by).get(variable) }
+    tracked_by.get(variable)
+      == if lineup.walkabouts.has(variable) { relation } else { (old tracked_by).get(variable) }
   }
 
-  for variable, _ in ranking.walkabouts { ranked_by[variable] = relation }
+  for variable, _ in lineup.walkabouts { tracked_by[variable] = relation }
 }

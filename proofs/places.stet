@@ -1,13 +1,13 @@
 // Why the first place that isn't passed over has the cheapest output.
 
-part of ranking
+part of lineup
 
-spec fn Ranking.output_at(self, at: Int) -> Variable? {
+spec fn Lineup.output_at(self, at: Int) -> Variable? {
   if @places.entries().get(at) is some(place) { place.key.2 } else { none }
 }
 
 // Whether this is the cheapest contender, or is none because there isn't one.
-spec fn Ranking.is_easiest(self, easiest: Variable?, current: Variable?) -> Bool {
+spec fn Lineup.is_easiest(self, easiest: Variable?, current: Variable?) -> Bool {
   opaque
   (if easiest is some(output) { @is_contender(output, current) } else { true })
     and every other: Variable {
@@ -17,37 +17,37 @@ spec fn Ranking.is_easiest(self, easiest: Variable?, current: Variable?) -> Bool
     }
 }
 
-proof fn has_a_place(ranking: Ranking, output: Variable) {
-  require ranking.is_contender(output, none)
+proof fn has_a_place(lineup: Lineup, output: Variable) {
+  require lineup.is_contender(output, none)
 
-  spec all = ranking.places.entries()
+  spec all = lineup.places.entries()
   claim any i in 0..all.size { all[i].key.2 == output }
 }
 
-proof fn is_in_order(ranking: Ranking, i: Int, j: Int) {
-  spec all = ranking.places.entries()
+proof fn is_in_order(lineup: Lineup, i: Int, j: Int) {
+  spec all = lineup.places.entries()
 
   require 0 <= i <= j < all.size
 
   claim all[i].key.0 <= all[j].key.0
 }
 
-proof fn coming_first(ranking: Ranking, at: Int, current: Variable?) {
-  spec all = ranking.places.entries()
+proof fn coming_first(lineup: Lineup, at: Int, current: Variable?) {
+  spec all = lineup.places.entries()
 
-  require 0 <= at <= all.size, every i in 0..at { ranking.output_at(i) == current }
-  require at == all.size or ranking.output_at(at) != current
+  require 0 <= at <= all.size, every i in 0..at { lineup.output_at(i) == current }
+  require at == all.size or lineup.output_at(at) != current
 
-  claim ranking.is_easiest(ranking.output_at(at), current)
+  claim lineup.is_easiest(lineup.output_at(at), current)
 
-  prove every j in at..all.size { all[at].key.0 <= all[j].key.0 } by { is_in_order(ranking, at, j) }
+  prove every j in at..all.size { all[at].key.0 <= all[j].key.0 } by { is_in_order(lineup, at, j) }
 
   // Each contender has a place, which can't be among those that were passed over.
   prove every other: Variable {
-    if ranking.is_contender(other, current) {
-      at < all.size and ranking.beats(all[at].key.2, other, current)
+    if lineup.is_contender(other, current) {
+      at < all.size and lineup.beats(all[at].key.2, other, current)
     }
   } by {
-    if ranking.is_contender(other, current) { has_a_place(ranking, other) }
+    if lineup.is_contender(other, current) { has_a_place(lineup, other) }
   }
 }

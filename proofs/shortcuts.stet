@@ -5,7 +5,7 @@ part of graph
 // Whether a relation is among a busy variable's watchers, or needn't be.
 spec fn Shortcuts.is_told(self, relation: Relation, variable: Variable) -> Bool {
   watchers = @watchers.get(variable) else return true
-  watchers.has(relation) or @ranked_by.get(variable) == relation
+  watchers.has(relation) or @tracked_by.get(variable) == relation
 }
 
 // Whether a relation would hear of a change to any of its variables.
@@ -27,26 +27,25 @@ spec fn Draft.has_true_watchers(self) -> Bool {
     }
 }
 
-// Whether a ranking has just a relation's outputs, and is right about each variable that it ranks.
-pub spec fn Draft.is_ranked_by(self, relation: Relation, ranking: Ranking) -> Bool {
+// Whether a lineup has just a relation's outputs, and is right about each variable that it tracks.
+pub spec fn Draft.is_lined_up_in(self, relation: Relation, lineup: Lineup) -> Bool {
   @has(relation) and every variable: Variable {
-    ranking.methods.has(variable) == @can_compute(relation, variable)
-      and if ranking.walkabouts.get(variable) is some(walkabout) {
+    lineup.methods.has(variable) == @can_compute(relation, variable)
+      and if lineup.walkabouts.get(variable) is some(walkabout) {
         walkabout == @source_of(variable).walkabout
       } else {
-        ranking.unranked.has(variable) or not @involves(relation, variable)
+        lineup.untracked.has(variable) or not @involves(relation, variable)
       }
   }
 }
 
-spec fn Draft.has_true_rankings(self) -> Bool {
+spec fn Draft.has_true_lineups(self) -> Bool {
   opaque
-  (every relation, ranking in @shortcuts.rankings { @is_ranked_by(relation, ranking) })
+  (every relation, lineup in @shortcuts.lineups { @is_lined_up_in(relation, lineup) })
     and every relation: Relation {
       every variable: Variable {
-        (@shortcuts.ranked_by.get(variable) == relation)
-          == (@shortcuts.rankings.get(relation) is some(ranking)
-            and ranking.walkabouts.has(variable))
+        (@shortcuts.tracked_by.get(variable) == relation)
+          == (@shortcuts.lineups.get(relation) is some(lineup) and lineup.walkabouts.has(variable))
       }
     }
 }

@@ -64,10 +64,10 @@ proof fn plans_stay_fresh<Value: Owned + Copy, Label: Owned + Copy>(
   }
 }
 
-// Whether an edit's handle and its inputs have been given out, and stand for nothing else.
+// Whether an edit's handle and its grips have been given out, and stand for nothing else.
 internal spec fn is_numbered(handle: Edit, open: OpenEdit, edits_made: Int, graph: Graph) -> Bool {
-  handle.number < edits_made and every input in open.inputs {
-    graph.has_numbered(input) and graph.draft().kind_of(input) is (none | some(:input))
+  handle.number < edits_made and every grip in open.grips {
+    graph.has_numbered(grip) and graph.draft().kind_of(grip) is (none | some(:grip))
   }
 }
 
@@ -104,28 +104,28 @@ proof fn restoring<Value: Owned + Copy, Label: Owned + Copy>(
 }
 
 // Whether these relations stand for an edit of these variables.
-spec fn are_inputs(
+spec fn are_grips(
   draft: Draft,
-  inputs: [Relation],
+  grips: [Relation],
   variables: [Variable],
   strength: Strength,
 ) -> Bool {
-  inputs.size == variables.size and every i in 0..inputs.size {
-    draft.constraint_of(inputs[i]) is some(input)
-      and input.strength == strength
-      and input.variables == [variables[i]]
+  grips.size == variables.size and every i in 0..grips.size {
+    draft.constraint_of(grips[i]) is some(grip)
+      and grip.strength == strength
+      and grip.variables == [variables[i]]
   }
 }
 
-spec fn are_new_inputs(before: Draft, after: Draft, graph: Graph, inputs: [Relation]) -> Bool {
+spec fn are_new_grips(before: Draft, after: Draft, graph: Graph, grips: [Relation]) -> Bool {
   after.is_over(graph)
     and after.has_outputs_of(before)
     and after.has_sources_of(before)
-    and are_waiting(after, inputs)
-    and (every input in inputs {
-      after.kind_of(input) == :input and not before.has(input) and not graph.has_numbered(input)
+    and are_waiting(after, grips)
+    and (every grip in grips {
+      after.kind_of(grip) == :grip and not before.has(grip) and not graph.has_numbered(grip)
     })
     and every relation: Relation {
-      inputs.has(relation) or after.constraint_of(relation) == before.constraint_of(relation)
+      grips.has(relation) or after.constraint_of(relation) == before.constraint_of(relation)
     }
 }

@@ -1,4 +1,4 @@
-// A relation's variables, kept in order as their walkabout strengths change.
+// A wide relation's variables, kept in order of effort as their walkabout strengths change.
 
 part proofs/places
 
@@ -8,12 +8,12 @@ import ./graph { Effort, Variable, Walkabout }
 // A tie in effort goes to the first method.
 type Place = (Effort, Int, Variable)
 
-pub type Ranking {
+pub type Lineup {
   // The index of each output's method.
   pub readonly methods: Map<Variable, Int>,
   pub readonly walkabouts: Map<Variable, Walkabout> = Map(),
-  // The ranking isn't told when these change, so its user has to look at them each time.
-  pub readonly unranked: Set<Variable> = Set(),
+  // The lineup isn't told when these change, so its user has to look at them each time.
+  pub readonly untracked: Set<Variable> = Set(),
   places: SortedMap<Place, ()> = SortedMap.new(),
   stale: Set<Variable> = Set(),
 }
@@ -32,19 +32,19 @@ pub type Ranking {
       and walkabout.effort() == place.key.0
   }
 
-pub fn Ranking.new(outputs: [Variable]) -> Ranking {
+pub fn Lineup.new(outputs: [Variable]) -> Lineup {
   claim every variable: Variable { result.methods.has(variable) == outputs.has(variable) }
   claim result.walkabouts.is_empty()
 
   var methods = Map<Variable, Int>()
   for index, output in outputs { methods[output] = index }
-  Ranking { methods }
+  Lineup { methods }
 }
 
-pub fn Ranking.leave_unranked(edit self, variable: Variable) { @unranked.add(variable) }
+pub fn Lineup.leave_untracked(edit self, variable: Variable) { @untracked.add(variable) }
 
-pub fn Ranking.set(edit self, variable: Variable, walkabout: Walkabout) {
-  claim identical(@methods, old @methods) and identical(@unranked, old @unranked)
+pub fn Lineup.set(edit self, variable: Variable, walkabout: Walkabout) {
+  claim identical(@methods, old @methods) and identical(@untracked, old @untracked)
   claim every each: Variable {
     @walkabouts.get(each) == if each == variable { walkabout } else { (old @walkabouts).get(each) }
   }
@@ -59,22 +59,22 @@ pub fn Ranking.set(edit self, variable: Variable, walkabout: Walkabout) {
 }
 
 // Returns the outputs that may be the cheapest apart from `current`, in the order of their methods.
-pub fn Ranking.shortlist(self, current: Variable?) -> List<Variable> {
+pub fn Lineup.shortlist(self, current: Variable?) -> List<Variable> {
   claim every output in result { @methods.has(output) }
-  claim every output in @unranked { result.has(output) or not @methods.has(output) }
+  claim every output in @untracked { result.has(output) or not @methods.has(output) }
   claim every other: Variable {
     if @is_contender(other, current) {
       any output in result { @beats(output, other, current) }
     }
   }
 
-  var outputs = @unranked.keys().filter(variable => @methods.has(variable))
+  var outputs = @untracked.keys().filter(variable => @methods.has(variable))
   if @easiest_other_output(current) is some(easiest) { outputs.push(easiest) }
   outputs.sort_by(output => @methods[output])
   outputs
 }
 
-fn Ranking.easiest_other_output(self, current: Variable?) -> Variable? {
+fn Lineup.easiest_other_output(self, current: Variable?) -> Variable? {
   claim @is_easiest(result, current)
 
   // These hints keep the proof short, for users with claims, who have to repeat it.
@@ -101,20 +101,20 @@ fn Ranking.easiest_other_output(self, current: Variable?) -> Variable? {
 }
 
 // Returns the variables that may be stale.
-pub fn Ranking.suspects(self) -> List<Variable> {
+pub fn Lineup.suspects(self) -> List<Variable> {
   claim every variable: Variable {
-    if @unranked.has(variable) or @walkabouts.get(variable) == :stale { result.has(variable) }
+    if @untracked.has(variable) or @walkabouts.get(variable) == :stale { result.has(variable) }
   }
 
-  @stale.keys() + @unranked.keys()
+  @stale.keys() + @untracked.keys()
 }
 
-pub spec fn Ranking.is_contender(self, output: Variable, current: Variable?) -> Bool {
+pub spec fn Lineup.is_contender(self, output: Variable, current: Variable?) -> Bool {
   output != current and @methods.has(output) and @walkabouts.has(output)
 }
 
 // Whether an output is a contender, and costs no more than another.
-pub spec fn Ranking.beats(self, output: Variable, other: Variable, current: Variable?) -> Bool {
+pub spec fn Lineup.beats(self, output: Variable, other: Variable, current: Variable?) -> Bool {
   @is_contender(output, current)
     and @walkabouts.get(output) is some(least)
     and @walkabouts.get(other) is some(walkabout)

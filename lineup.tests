@@ -14,26 +14,26 @@ fn easiest(
 // The first five variables are outputs, listed newest first, and the last is only read. A distance
 // of none makes a variable stale.
 test "the shortlist leads to the output that a scan would choose, even in a tie" (
-  unranked: Set<Index>,
+  untracked: Set<Index>,
   changes: List<(Index, Distance?)>,
   current: Index,
 ) {
   var graph = Graph.new()
   v = List.filled_by(6, _ => graph.add_variable("v")).reversed()
-  var ranking = Ranking.new(v[..5]), walkabouts = Map.of(v, each => (each, Walkabout.free(0)))
+  var lineup = Lineup.new(v[..5]), walkabouts = Map.of(v, each => (each, Walkabout.free(0)))
   for i, variable in v {
-    if unranked.any(each => each == i) {
-      ranking.leave_unranked(variable)
+    if untracked.any(each => each == i) {
+      lineup.leave_untracked(variable)
     } else {
-      ranking.set(variable, :free(0))
+      lineup.set(variable, :free(0))
     }
   }
 
   for (i, distance) in changes {
     walkabouts[v[i]] = if distance is some(known) { :free(known) } else { :stale }
-    if not unranked.has(i) { ranking.set(v[i], walkabouts[v[i]]) }
-    expect easiest(ranking.shortlist(v[current]), v[current], walkabouts)
+    if not untracked.has(i) { lineup.set(v[i], walkabouts[v[i]]) }
+    expect easiest(lineup.shortlist(v[current]), v[current], walkabouts)
       == easiest(v[..5], v[current], walkabouts)
-    expect v.all(each => ranking.suspects().has(each) or walkabouts[each] is not :stale)
+    expect v.all(each => lineup.suspects().has(each) or walkabouts[each] is not :stale)
   }
 }
