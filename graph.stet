@@ -18,6 +18,9 @@ pub type Relation { number: Int }
 Variable is Ordered
 Relation is Ordered
 
+// Higher for an older relation. `~` reverses the order of numbers as `-` does, but can't overflow.
+fn Relation.seniority(self) -> Int { ~@number }
+
 // A stay has one variable, and "computes" it by leaving it alone. An edit has a grip on each of its
 // variables. To the planner that's the same as a stay, but the caller may supply a value.
 pub type Kind = methods | stay | grip
@@ -46,16 +49,30 @@ pub fn Walkabout.strength(self) -> Strength? {
   if self is :held(_, strength) { strength } else { none }
 }
 
-pub type Effort = (Int, Int, Int)
+// What it takes to get a variable, as a key to sort by. The least is the cheapest. Efforts are
+// compared by one field after another.
+pub data Effort {
+  // First a free variable, then one that a preference holds, and last one that's required.
+  tier: Int,
+  // The nearer of two free variables, or the lower of two preferences' levels.
+  amount: Int = 0,
+  // The newer of two equally strong relations.
+  seniority: Int = 0,
+}
 
-// A lower effort is the cheaper one to give up. Of two free variables that's the nearer, and of two
-// equally strong relations it's the newer.
+Effort is Ordered
+
+// A stale one is never compared for its cost, and only needs a place in a Lineup.
 pub fn Walkabout.effort(self) -> Effort {
   match self {
-    :stale => (0, 0, 0)
-    :free(distance) => (1, distance, 0)
-    :held(relation, :preferred(level)) => (2, level, ~relation.number)
-    :held(relation, :required) => (3, 0, ~relation.number)
+    :stale => Effort { tier: 0 }
+    :free(distance) => Effort { tier: 1, amount: distance }
+    :held(relation, :preferred(level)) => Effort {
+      tier: 2,
+      amount: level,
+      seniority: relation.seniority(),
+    }
+    :held(relation, :required) => Effort { tier: 3, seniority: relation.seniority() }
   }
 }
 
@@ -447,13 +464,13 @@ internal inline fn Draft.set_source(edit self, variable: Variable, source: Sourc
 }
 
 // Calls `pick` on each relation that has this variable, whether or not it's enforced, and adds what
-// it returns to `found`. Returns how many of the graph's relations have the variable.
+// it returns to `found`.
 pub fn Draft.gather<T: Plain + Equal>(
   self,
   variable: Variable,
   edit found: List<T>,
   pick: fn(Relation) -> T?,
-) -> ignorable Size {
+) {
   spec start = old found.size
   claim (old found).is_prefix_of(found)
   claim every at in start..found.size {
@@ -493,6 +510,4 @@ pub fn Draft.gather<T: Plain + Equal>(
       if not @changes.removed.has(relation) and pick(relation) is some(item) { found.push(item) }
     }
   }
-
-  kept.size
 }

@@ -734,7 +734,7 @@ fn price_outputs(edit draft: Draft, relation: Relation) {
   renew(edit draft, copy draft.constraint(relation).outputs())
 }
 
-fn renew(edit draft: Draft, variables: [Variable]) {
+fn renew(edit draft: Draft, take variables: List<Variable>) {
   proved require is_sound(draft)
   claim is_same_plan(old draft, draft)
   claim every variable in variables { not draft.is_stale(variable) }
@@ -745,18 +745,19 @@ fn renew(edit draft: Draft, variables: [Variable]) {
 
 // Works out the walkabout strengths of these variables, and first of those upstream, if they're
 // stale.
-fn renew_or_find_cycle(edit draft: Draft, variables: [Variable]) fails Cycle {
+fn renew_or_find_cycle(edit draft: Draft, take variables: List<Variable>) fails Cycle {
   proved require is_sound(draft)
   claim is_sound(draft) and draft.has_relations_of(old draft) and draft.has_outputs_of(old draft)
   claim if succeeds {
     every variable in variables { not draft.is_stale(variable) }
   }
 
-  var unvisited = variables.reversed(), entered = Set<Variable>()
+  var unvisited = variables, entered = Set<Variable>()
+  unvisited.reverse()
   while unvisited.last() is some(variable) {
     // Each pass leaves the draft sound, so the search can stop at a cycle.
     invariant is_sound(draft)
-    invariant every each in variables { unvisited.has(each) or not draft.is_stale(each) }
+    invariant every each in old variables { unvisited.has(each) or not draft.is_stale(each) }
 
     source = draft.source(variable)
     if source.walkabout is not :stale {
@@ -774,6 +775,7 @@ fn renew_or_find_cycle(edit draft: Draft, variables: [Variable]) fails Cycle {
       })
 
       proof renewing(before, draft, writer, variable)
+      _ = unvisited.pop()
     } else if entered.add(variable) {
       unvisited.append(inputs)
     } else {

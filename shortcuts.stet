@@ -41,7 +41,8 @@ internal fn Draft.push_outputs(edit self, edit outputs: List<Variable>, variable
     return
   }
 
-  count = @gather(variable, edit outputs, relation => @output(relation))
+  @gather(variable, edit outputs, relation => @output(relation))
+  count = @graph.nodes[variable].relations.size
   if is_overdue(edit @shortcuts.variable_scans, variable, count) {
     var all = List<Relation>()
     @gather(variable, edit all, relation => relation)
