@@ -75,6 +75,18 @@ test "a cycle names its relations, and leaves the plan as it was" {
   expect draft.output(link) == v[0] and draft.output(again) is none
 }
 
+test "untangling moves only the relations that get another output" {
+  (graph, v) = graph_of(5)
+  [base, left, width, right, edges] = v[..] else panic("there are five")
+  var draft = graph.draft()
+  _ = relate(edit draft, :required, [base])
+  box = relate(edit draft, :required, [right, left, width, base])
+  sum = relate(edit draft, :required, [edges, left, right])
+  pin = draft.add(Constraint { name: "", strength: :required, variables: [edges], method_count: 1 })
+  moves = untangle.find_moves(draft, pin, none, []) else panic("the width is free")
+  expect moves.map(move => move.relation).sorted() == [box, sum, pin]
+}
+
 // Shapes that each have two variables of their own, and one that's most often an origin. Returns
 // the first of each shape's own, the second of each, and the origins.
 fn draw_shapes(edit rng: random.Rng, edit graph: Graph) -> List<List<Variable>> {

@@ -22,6 +22,27 @@ internal fn find_moves(
   price: Strength?,
   rivals: [Relation],
 ) -> List<Move>? {
+  proved require is_sound(draft), draft.has(relation), not draft.enforces(relation)
+  proved require draft.rank(relation) > rank_of(price) or not rivals.has(relation)
+  claim if result is some(moves) {
+    are_possible(draft, moves) and is_exchange(draft, moves, relation, rank_of(price))
+  }
+
+  // Most of what's upstream comes out as it was. Moving it would only make its walkabout strengths
+  // stale, and each would have to be worked out again.
+  moves = try plan_afresh(draft, relation, price, rivals)
+  changing = moves.filter(move => move.output != draft.output(move.relation))
+  proof leaving_out(draft, moves, changing, relation, rank_of(price))
+  changing
+}
+
+// The same, but with a move for every relation upstream.
+fn plan_afresh(
+  draft: Draft,
+  relation: Relation,
+  price: Strength?,
+  rivals: [Relation],
+) -> List<Move>? {
   proved require is_sound(draft), draft.has(relation)
   proved require draft.rank(relation) > rank_of(price) or not rivals.has(relation)
   claim if result is some(moves) {

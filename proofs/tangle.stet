@@ -162,3 +162,20 @@ proof fn untangled(
     all.has(move.relation) and (move.relation == relation or draft.enforces(move.relation))
   }
 }
+
+// A move that gives a relation the output that it has makes no difference.
+proof fn leaving_out(
+  draft: Draft,
+  moves: [Move],
+  changing: [Move],
+  relation: Relation,
+  price: Int,
+) {
+  require is_sound(draft), are_possible(draft, moves), is_exchange(draft, moves, relation, price)
+  require not draft.enforces(relation),
+    every move: Move {
+      changing.has(move) == (moves.has(move) and move.output != draft.output_of(move.relation))
+    }
+
+  claim are_possible(draft, changing) and is_exchange(draft, changing, relation, price)
+}
