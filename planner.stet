@@ -60,26 +60,56 @@ fn enforce(edit draft: Draft, relation: Relation) fails Obstacle {
     return
   }
 
+  take_over(edit draft, relation, output) catch blocked { fail :cycle(blocked) }
+}
+
+// Enforces a relation at the price of `output`, which is its cheapest. If the path from there ends
+// in a cycle, it untangles what's upstream, and may then give up another relation of the same
+// strength, though none that's older than `oldest_loser`. If it fails, the plan is as it was.
+fn take_over(
+  edit draft: Draft,
+  relation: Relation,
+  output: Variable,
+  oldest_loser: Relation? = none,
+) fails Blocked {
+  spec cost = price_of(old draft, output)
+  proved require is_sound(draft), draft.can_compute(relation, output), not draft.enforces(relation)
+  proved require is_priced(draft, relation), is_affordable(draft, relation, output)
+  claim is_sound(draft) and draft.has_relations_of(old draft) and keeps_decisions(old draft, draft)
+  claim if succeeds {
+    draft.enforces(relation) and is_won(old draft, draft, relation)
+  } else {
+    draft.has_outputs_of(old draft)
+  }
+
+  claim every loser: Relation {
+    if is_lost(old draft, draft, loser) { draft.rank(loser) == cost }
+  }
+
+  price = draft.source(output).walkabout.strength()
   path = moves_to_take(draft, relation, output)
   make_moves(edit draft, path) catch _ {
     proof soundness.stays_decided(old draft, draft)
-    moves = untangle.find_moves(draft, relation, price, rivals(draft, relation)) else {
-      loser = path.last_where(move => move.output is none)?.relation
-      fail :cycle(Blocked { relation, loser })
-    }
+    losers = rivals(draft, relation).filter(rival => {
+      is_too_old = oldest_loser is some(oldest) and rival < oldest
+      rival != relation and not is_too_old
+    })
 
-    prove is_exchange(old draft, moves, relation, rank_of(price))
+    moves = untangle.find_moves(draft, relation, price, losers)
+      else fail Blocked { relation, loser: path.last_where(move => move.output is none)?.relation }
+
+    prove is_exchange(old draft, moves, relation, cost)
     make_moves(edit draft, moves) catch _ { panic("untangled moves form no cycle") }
-    proof winning(old draft, draft, moves, relation, rank_of(price))
+    proof winning(old draft, draft, moves, relation, cost)
     return
   }
 
   // Whichever way the moves were found, what was outranked still is, and so is what was given up.
-  proof winning(old draft, draft, path, relation, rank_of(price))
+  proof winning(old draft, draft, path, relation, cost)
 }
 
-// Enforces relations in order, but puts off one that leads to a cycle, since a later one may move
-// what's in its way.
+// Enforces new relations in order. One that leads to a cycle is put off, and tried again for as
+// long as others succeed, since any of them may displace a weaker relation that's in its way.
 internal fn enforce_all(edit draft: Draft, relations: [Relation]) fails Obstacle {
   proved require is_settled_but_for(draft, relations), are_waiting(draft, relations)
   claim draft.has_relations_of(old draft)
@@ -186,6 +216,10 @@ internal fn change_strength(
 }
 
 // Enforces each of these relations that wins its place, now that one's strength has `changed`.
+//
+// One that leads to a cycle can go on waiting only if an equal takes the place instead. A weaker
+// one mustn't get there first, so its equals have their turns at once, and not in a later round as
+// in `enforce_all`. It then has a whole turn again, unlike in `revive`, since it may now win a tie.
 fn give_turns(edit draft: Draft, waiting: [Waiting], changed: Relation) fails Obstacle {
   proved require is_sound(draft), every each in waiting { draft.has(each.relation) }
   claim are_turns(old draft, draft, waiting)
@@ -199,7 +233,6 @@ fn give_turns(edit draft: Draft, waiting: [Waiting], changed: Relation) fails Ob
     invariant every each in waiting[..done] { is_decided(draft, each.relation) }
 
     challenge(edit draft, relation, changed) catch obstacle {
-      // One that leads to a cycle can go on waiting only if an equal takes the place instead.
       equals = waiting[done + 1..].filter(later => later.strength == strength)
       if equals.is_empty() { fail obstacle }
       for equal in equals {
@@ -225,8 +258,9 @@ fn challenge(edit draft: Draft, relation: Relation, changed: Relation) fails Obs
   if draft.output(relation) is none { break_tie(edit draft, relation, changed) }
 }
 
-// Has a waiting preference displace the newest equal that will do, if the one that has `changed` is
-// part of their tie. It may still wait, so a cycle is no obstacle.
+// Has a waiting preference take the place of the newest equal that it competes with, if the change
+// of strength has put their tie in question. If that makes a cycle, an older equal may give way
+// instead, but none that's older than the changed one. Otherwise it just goes on waiting.
 fn break_tie(edit draft: Draft, relation: Relation, changed: Relation) {
   proved require is_sound(draft), draft.has(relation), not draft.enforces(relation)
   proved require is_priced(draft, relation), not draft.is_required(relation)
@@ -236,20 +270,22 @@ fn break_tie(edit draft: Draft, relation: Relation, changed: Relation) {
   output = easiest_output(draft, relation)
   :held(newest, price) = draft.source(output).walkabout else return
   is_tie = price == strength and draft.constraint(changed).strength == strength
-  if not is_tie or changed < relation or changed > newest { return }
-  if relation < changed < newest and not rivals(draft, relation).has(changed) { return }
-
-  path = moves_to_take(draft, relation, output)
-  make_moves(edit draft, path) catch _ {
-    proof soundness.stays_decided(old draft, draft)
-    newer = rivals(draft, relation).filter(rival => rival != relation and rival >= changed)
-    moves = untangle.find_moves(draft, relation, strength, newer) else return
-    make_moves(edit draft, moves) catch _ { panic("untangled moves form no cycle") }
-    proof winning(old draft, draft, moves, relation, rank_of(strength))
-    return
+  if is_tie and wins_tie(draft, relation, newest, changed) {
+    take_over(edit draft, relation, output, oldest_loser: changed) catch _ {}
   }
+}
 
-  proof winning(old draft, draft, path, relation, rank_of(strength))
+// Whether a waiting preference has a right to the place of `newest`, by the rules for ties in
+// NOTES.md. All three are equally strong, and a lower handle is an older one.
+fn wins_tie(draft: Draft, waiting: Relation, newest: Relation, changed: Relation) -> Bool {
+  // The changed one is waiting, and goes on waiting if it's the newest itself.
+  if waiting == changed { return waiting < newest }
+
+  // The changed one was enforced, and gives a turn only to an older equal.
+  if changed < waiting { return false }
+
+  // It also has to be part of the tie, which it can't be if it's newer than the newest of them.
+  changed == newest or (changed < newest and rivals(draft, waiting).has(changed))
 }
 
 data Waiting { relation: Relation, strength: Strength }
@@ -315,6 +351,10 @@ fn outputs_of(draft: Draft, relations: [Relation]) -> List<Variable> {
 
 // Enforces those of some equally strong preferences that have room, and adds them to `revived`.
 // `start` is the draft before the removal.
+//
+// One that leads to a cycle isn't tried again, as it is in `enforce_all` and `give_turns`. Nothing
+// is displaced here, and enforcing more relations never undoes a cycle. So it can go on waiting
+// only if its equals have taken its room.
 fn revive(
   edit draft: Draft,
   equals: [Waiting],
@@ -352,7 +392,6 @@ fn revive(
     revived.push(relation)
   }
 
-  // One that leads to a cycle can go on waiting only if its equals have taken its room.
   for done, (relation, obstacle) in blocked {
     invariant every each in equals {
       is_decided(draft, each.relation)

@@ -76,6 +76,15 @@ proof fn arriving(draft: Draft, moves: [Move], price: Int) {
   }
 }
 
+// Whether no output is cheaper than this one, which costs at most a preference as strong as the
+// relation.
+spec fn is_affordable(draft: Draft, relation: Relation, output: Variable) -> Bool {
+  price = price_of(draft, output)
+  costs_at_least(draft, relation, price)
+    and price <= draft.rank(relation)
+    and price < rank_of(:required)
+}
+
 proof fn winning(before: Draft, after: Draft, moves: [Move], winner: Relation, price: Int) {
   require are_made(before, after, moves), is_exchange(before, moves, winner, price)
   require price <= before.rank(winner),
