@@ -5,7 +5,7 @@ part proofs/holding, proofs/keeping, proofs/runs
 import ./proofs/flow
 import ./graph { Draft, Relation, Variable }
 import ./patch { MapPatch }
-import ./planner
+import ./search
 
 // Where a method finds an input: at a position in the map of values, or among the results of this
 // run.
@@ -113,7 +113,7 @@ internal fn Plan.add_downstream<Label: Owned + Copy, Value: Owned + Copy>(
     }
   }
 
-  order = planner.downstream(draft, variables)
+  order = search.downstream(draft, variables)
   for done, relation in order {
     // No later instruction writes a variable of a relation that's been solved.
     invariant @has_added(old self, draft, values, labels, new_labels, order, done)

@@ -1,6 +1,7 @@
 import random
 import ./graph { Constraint, Graph }
 import ./strength { Strength }
+import ./untangle
 
 fn graph_of(count: Size) -> (Graph, List<Variable>) {
   var graph = Graph.new()

@@ -1,6 +1,6 @@
 // Why the path that the walkabout strengths point out can be turned around.
 
-part of planner
+part of takeover
 
 // Whether a move takes a variable of just this price, or gives up a relation of just this rank.
 spec fn costs(draft: Draft, move: Move, price: Int) -> Bool {

@@ -1,6 +1,6 @@
-// Why the planner's depth-first search finds all that's downstream, and puts it in order.
+// Why the depth-first search finds all that's downstream, and puts it in order.
 
-part of planner
+part of search
 
 spec fn Visit.relation(self) -> Relation {
   match self {
