@@ -10,9 +10,9 @@ pub module
 part proofs/system
 
 import ./proofs/flow
-import ./graph { Constraint, Draft, Graph, GraphPatch }
+import ./graph { Changes, Constraint, Draft, Graph, GraphPatch }
 import ./history { History, Jump, Patch }
-import ./patch { before_removing, before_writing }
+import ./patch { Write, before_removing, before_writing }
 import ./plan as plans { Plan, is_running, labels_of }
 import ./planner
 import ./promises
@@ -314,34 +314,7 @@ pub fn System.add_relation<Value: Owned + Copy, Label: Owned + Copy, E>(
 
   proof soundness.sound_for(draft, added)
   prove plan.leads(@graph.draft(), draft, @values, @labels, labels)
-  spec new_labels = labels
-  spec planned = draft
-  changes = draft.finish()
-  undo = @history.prepare(() => Patch {
-    graph: @graph.before_commit(changes),
-    values: plan.before_run(@values),
-    labels: before_writing(@labels, [added]),
-  })
-
-  plan.run(edit @values, [], evaluate)
-  @graph.commit(changes)
-  @plans = Map()
-  proof soundness.shown_settled(planned, @graph.draft())
-  @labels[added] = labels
-  proof plans.changing(
-    plan,
-    (old @graph).draft(),
-    planned,
-    @graph.draft(),
-    old @values,
-    @values,
-    old @labels,
-    new_labels,
-    @labels,
-    evaluate,
-  )
-  proof recording(old self, undo, @graph, @values, @labels, @edits, @edits_made)
-  @history.record(undo, proof_only((old self).snapshot()))
+  @run_and_commit(Change { graph: draft.finish(), plan, labels: :put(added, labels) }, evaluate)
   added
 }
 
@@ -366,13 +339,7 @@ pub fn System.add_stay(edit self, variable: Variable, strength: Strength) -> ign
     draft.add(Constraint { name, kind: :stay, strength, variables: [variable], method_count: 1 })
   proof soundness.stays_settled(@graph.draft(), draft, [stay])
   @enforce(edit draft, [stay])
-  spec planned = draft
-  changes = draft.finish()
-  undo = @history.prepare(() => Patch { graph: @graph.before_commit(changes) })
-  @graph.commit(changes)
-  @plans = Map()
-  proof soundness.shown_settled(planned, @graph.draft())
-  @history.record(undo, proof_only((old self).snapshot()))
+  @commit(Change { graph: draft.finish() })
   stay
 }
 
@@ -389,7 +356,13 @@ pub fn System.remove_relation<Value: Owned + Copy, Label: Owned + Copy, E>(
   claim if (old self).has_removed_relation(relation) { fails }
 
   @check_relation(relation)
-  @remove_all([relation], Set(), [], evaluate)
+  var draft = @graph.draft(), plan = Plan<Label>.new()
+  revived = planner.remove(edit draft, [relation]) catch obstacle {
+    fail refusal.explain(obstacle, @graph, draft)
+  }
+
+  @plan_revival(edit plan, draft, revived)
+  @run_and_commit(Change { graph: draft.finish(), plan, labels: :remove(relation) }, evaluate)
 }
 
 // Gives a relation or a stay another strength, and makes the preference that then wins hold. It's
@@ -426,31 +399,7 @@ pub fn System.set_strength<Value: Owned + Copy, Label: Owned + Copy, E>(
   }
 
   @plan_revival(edit plan, draft, revived)
-  spec planned = draft
-  changes = draft.finish()
-  undo = @history.prepare(() => Patch {
-    graph: @graph.before_commit(changes),
-    values: plan.before_run(@values),
-  })
-
-  plan.run(edit @values, [], evaluate)
-  @graph.commit(changes)
-  @plans = Map()
-  proof soundness.shown_settled(planned, @graph.draft())
-  proof plans.changing(
-    plan,
-    (old @graph).draft(),
-    planned,
-    @graph.draft(),
-    old @values,
-    @values,
-    @labels,
-    [],
-    @labels,
-    evaluate,
-  )
-  proof recording(old self, undo, @graph, @values, @labels, @edits, @edits_made)
-  @history.record(undo, proof_only((old self).snapshot()))
+  @run_and_commit(Change { graph: draft.finish(), plan }, evaluate)
 }
 
 // Edits some variables once, at the given strength, and recomputes what's downstream of them.
@@ -512,24 +461,11 @@ pub fn System.begin_edit(edit self, variables: [Variable], strength: Strength) -
   grips = @add_grips(edit draft, variables, strength)
   plan = @plan_edit(draft, grips)
   displaced = Set.of(draft.displaced())
-  spec planned = draft
-  changes = draft.finish()
   handle = Edit { number: @edits_made }
-  undo = @history.prepare(() => Patch {
-    graph: @graph.before_commit(changes),
-    edits: before_writing(@edits, [handle]),
-  })
-
-  @graph.commit(changes)
-  proof soundness.shown_settled(planned, @graph.draft())
+  spec planned = draft
+  @commit(Change { graph: draft.finish(), edits: :put(handle, OpenEdit { grips, displaced }) })
   proof plans.stays_fresh(plan, planned, @graph.draft(), @values, @values, @labels)
-
-  @edits_made += 1
-  @edits[handle] = OpenEdit { grips, displaced }
-  @plans = Map()
   @plans[handle] = plan
-  proof recording(old self, undo, @graph, @values, @labels, @edits, @edits_made)
-  @history.record(undo, proof_only((old self).snapshot()))
   handle
 }
 
@@ -597,7 +533,13 @@ pub fn System.end_edit<Value: Owned + Copy, Label: Owned + Copy, E>(
   claim if (old self).has_ended(handle) { fails }
 
   open = @edits.get(handle) else fail Refusal.unknown_edit
-  @remove_all(open.grips, open.displaced, [handle], evaluate)
+  var draft = @graph.draft(), plan = Plan<Label>.new()
+  revived = planner.remove(edit draft, open.grips, favoured: open.displaced) catch obstacle {
+    fail refusal.explain(obstacle, @graph, draft)
+  }
+
+  @plan_revival(edit plan, draft, revived)
+  @run_and_commit(Change { graph: draft.finish(), plan, edits: :remove(handle) }, evaluate)
 }
 
 // Returns the edits that are open, oldest first. A cancel, an undo or a redo can reopen one that
@@ -772,81 +714,57 @@ fn System.enforce(self, edit draft: Draft, relations: [Relation]) fails Refusal 
   }
 }
 
-// Removes relations, and the edits that they stand for.
-fn System.remove_all<Value: Owned + Copy, Label: Owned + Copy, E>(
-  edit self,
-  relations: [Relation],
-  favoured: Set<Relation>,
-  ended: [Edit],
-  evaluate: fn(Label, [Value]) -> Value fails E,
-) fails Refusal | E {
-  claim @has_kept(old self, relations)
-  claim if (old self).holds_by(evaluate) { @holds_by(evaluate) }
-  claim if fails { identical(self, old self) }
-  claim @edits_made == old @edits_made and every handle: Edit {
-    identical(
-      @edits.get(handle),
-      if succeeds and ended.has(handle) { none } else { (old @edits).get(handle) },
-    )
-  }
-
-  claim if succeeds {
-    every relation: Relation {
-      @graph.draft().constraint_of(relation)
-        == if relations.has(relation) { none } else { (old @graph).draft().constraint_of(relation) }
-    }
-  }
-
-  claim @graph.follows(old @graph) and @has_recorded(old self)
-  claim every variable: Variable { @values.has(variable) == (old @values).has(variable) }
-
-  var draft = @graph.draft(), plan = Plan<Label>.new()
-  revived = planner.remove(edit draft, relations, favoured) catch obstacle {
-    fail refusal.explain(obstacle, @graph, draft)
-  }
-
-  @plan_revival(edit plan, draft, revived)
-  spec planned = draft
-  changes = draft.finish()
-  undo = @history.prepare(() => Patch {
-    graph: @graph.before_commit(changes),
-    values: plan.before_run(@values),
-    labels: before_removing(@labels, relations),
-    edits: before_removing(@edits, ended),
-  })
-
-  plan.run(edit @values, [], evaluate)
-  @graph.commit(changes)
-  @plans = Map()
-  proof soundness.shown_settled(planned, @graph.draft())
-  forget(edit @labels, relations)
-  forget(edit @edits, ended)
-  proof plans.changing(
-    plan,
-    (old @graph).draft(),
-    planned,
-    @graph.draft(),
-    old @values,
-    @values,
-    old @labels,
-    [],
-    @labels,
-    evaluate,
-  )
-  prove every handle, open in @edits { is_numbered(handle, open, @edits_made, @graph) } by {
-    prove is_numbered(handle, open, old @edits_made, old @graph)
-  }
-
-  proof recording(old self, undo, @graph, @values, @labels, @edits, @edits_made)
-  @history.record(undo, proof_only((old self).snapshot()))
+// All that a call does if it adds, removes or changes relations, once the planner has accepted it.
+data Change<Label: Owned + Copy> {
+  graph: Changes,
+  // The methods that have to run, for the relations that have come to be enforced.
+  plan: Plan<Label> = Plan.new(),
+  labels: Write<Relation, List<Label>> = :nothing,
+  edits: Write<Edit, OpenEdit> = :nothing,
 }
 
-fn forget<K: Key + Owned + Copy, V: Owned + Copy>(edit map: Map<K, V>, keys: [K]) {
-  claim every key: K {
-    identical(map.get(key), if keys.has(key) { none } else { (old map).get(key) })
-  }
+// Runs a change's methods, and makes the change only if they all succeed.
+fn System.run_and_commit<Value: Owned + Copy, Label: Owned + Copy, E>(
+  edit self,
+  take change: Change<Label>,
+  evaluate: fn(Label, [Value]) -> Value fails E,
+) fails E {
+  spec given = old change
+  proved require change.fits(self), change.is_planned_for(self)
+  claim if fails { identical(self, old self) } else { @has_made(given, old self) }
+  claim if (old self).holds_by(evaluate) { @holds_by(evaluate) }
 
-  for key in keys { map.swap_remove(key) }
+  results = change.plan.compute(@values, [], evaluate)
+  spec computed = results
+  @commit(change, results)
+  proof still_holds_after(old self, given, computed, self, evaluate)
+}
+
+// Makes a change, given the results of its plan, and records it as a step.
+fn System.commit(edit self, take change: Change<Label>, take results: List<Value> = []) {
+  spec given = old change
+  spec computed = old results
+  proved require change.fits(self), results.size == change.plan.result_count()
+  claim @has_made(given, old self) and given.plan.has_stored(old @values, computed, @values)
+  claim if computed.is_empty() { identical(@values, old @values) }
+
+  Change { graph, plan, labels, edits } = take change
+  undo = @history.prepare(() => Patch {
+    graph: @graph.before_commit(graph),
+    values: plan.before_run(@values),
+    labels: labels.before(@labels),
+    edits: edits.before(@edits),
+  })
+
+  @graph.commit(graph)
+  proof soundness.shown_settled((old @graph).under(given.graph), @graph.draft())
+  plan.store(edit @values, results)
+  labels.make(edit @labels)
+  if edits is :put(_, _) { @edits_made += 1 }
+  edits.make(edit @edits)
+  @plans = Map()
+  proof recording(old self, undo, @graph, @values, @labels, @edits, @edits_made)
+  @history.record(undo, proof_only((old self).snapshot()))
 }
 
 fn System.add_grips(

@@ -8,6 +8,7 @@ part graph_patch, shortcuts, proofs/patching, proofs/shortcuts, proofs/view
 
 import ./patch { Entry, MapPatch }
 import ./lineup { Lineup }
+import ./proofs/soundness
 import ./strength { Strength, rank_of }
 
 // Handles are numbered in the order they're made, and no number is used twice.
@@ -324,7 +325,17 @@ pub type Draft { graph: read Graph, changes: Changes, shortcuts: Shortcuts = Sho
   claim @changes.fit(@graph)
   claim @has_true_watchers() and @has_true_lineups()
 
-pub fn Draft.finish(take self) -> Changes { take @changes }
+pub fn Draft.finish(take self) -> Changes {
+  spec planned = old self
+  claim result.fit(planned.graph) and planned.graph.under(result).shows_same_as(planned)
+  claim if soundness.is_settled(planned) { soundness.is_settled(planned.graph.under(result)) }
+
+  proof if soundness.is_settled(planned) {
+    soundness.shown_settled(planned, @graph.under(@changes))
+  }
+
+  take @changes
+}
 
 // Adds a relation, which isn't enforced yet.
 pub fn Draft.add(edit self, take constraint: Constraint) -> Relation {

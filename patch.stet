@@ -81,6 +81,46 @@ fn saving<K: Key + Owned + Copy, V: Owned + Copy>(
   patch
 }
 
+// What a call does to a map, in which it touches at most one key.
+pub type Write<K: Key + Owned + Copy, V: Owned + Copy> = nothing | put(K, V) | remove(K)
+
+// What a key has once the write is made.
+pub spec fn Write.value_after(self, map: Map<K, V>, key: K) -> V? {
+  match self {
+    :put(written, value) if written == key => value
+    :remove(removed) if removed == key => none
+    else => map.get(key)
+  }
+}
+
+pub spec fn Write.is_made(self, before: Map<K, V>, after: Map<K, V>) -> Bool {
+  (self is not :nothing or identical(after, before))
+    and every key: K { identical(after.get(key), @value_after(before, key)) }
+}
+
+// Returns the patch that will take back the write.
+pub fn Write.before(self, map: Map<K, V>) -> MapPatch<K, V> {
+  claim every later: Map<K, V> {
+    if @is_made(map, later) { leads(result, later, map) }
+  }
+
+  match self {
+    :nothing => Map()
+    :put(key, _) => before_writing(map, [key])
+    :remove(key) => before_removing(map, [key])
+  }
+}
+
+pub fn Write.make(take self, edit map: Map<K, V>) {
+  claim (old self).is_made(old map, map)
+
+  match take self {
+    :nothing => {}
+    :put(key, value) => map[key] = value
+    :remove(key) => _ = map.swap_remove(key)
+  }
+}
+
 // Has a patch take back a later change too. Nothing is kept of a key that came and went.
 pub fn absorb<K: Key + Owned + Copy, V: Owned + Copy>(
   edit patch: MapPatch<K, V>,

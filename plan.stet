@@ -264,19 +264,15 @@ internal fn Plan.run<Label: Owned + Copy, Value: Owned + Copy, E>(
 }
 
 // Returns the given values that the plan takes, and then the result of each instruction.
-fn Plan.compute<Label: Owned + Copy, Value: Owned + Copy, E>(
+internal fn Plan.compute<Label: Owned + Copy, Value: Owned + Copy, E>(
   self,
   values: Map<Variable, Value>,
   given: [Value],
   evaluate: fn(Label, [Value]) -> Value fails E,
 ) -> List<Value> fails E {
-  claim if succeeds { result.size == @taken.size + @instructions.size }
+  claim if succeeds { result.size == @result_count() }
   claim if succeeds { @begins_with_given(result, given) }
-  claim if succeeds {
-    every instruction in 0..@instructions.size {
-      @is_computed(values, result, instruction, evaluate)
-    }
-  }
+  claim if succeeds { @are_computed(values, result, evaluate) }
 
   var results = @taken.map(index => given[index]), arguments = List<Value>(), operands_start = 0
   for done, instruction in @instructions {
@@ -308,14 +304,16 @@ fn Plan.compute<Label: Owned + Copy, Value: Owned + Copy, E>(
   results
 }
 
-fn Plan.store<Label: Owned + Copy, Value: Owned + Copy>(
+// Gives each variable that the plan writes its last result.
+internal fn Plan.store<Label: Owned + Copy, Value: Owned + Copy>(
   self,
   edit values: Map<Variable, Value>,
   take results: List<Value>,
 ) {
-  proved require @is_for(values), results.size == @taken.size + @instructions.size
+  proved require @is_for(values), results.size == @result_count()
   claim every variable: Variable { values.position(variable) == (old values).position(variable) }
-  claim @has_stored(old values, results, values)
+  claim @has_stored(old values, results, values) and @has_written(old values, values)
+  claim if results.is_empty() { identical(values, old values) }
 
   for index, value in take results {
     invariant every variable: Variable {

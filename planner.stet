@@ -105,7 +105,7 @@ internal fn enforce_all(edit draft: Draft, relations: [Relation]) fails Obstacle
 internal fn remove(
   edit draft: Draft,
   relations: [Relation],
-  favoured: Set<Relation>,
+  favoured: Set<Relation> = Set(),
 ) -> List<Relation> fails Obstacle {
   proved require is_settled(draft)
   claim draft.is_without(old draft, relations)

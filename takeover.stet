@@ -131,7 +131,9 @@ internal fn redirect(edit draft: Draft, moves: [Move]) -> List<Move> {
   vacated = outputs_in(undo)
 
   // An output that isn't free is taken from another of the moves, and so is among the vacated.
-  touched = vacated + outputs_in(moves).filter(output => draft.source(output).writer is none)
+  var touched = outputs_in(moves)
+  touched.retain(output => draft.source(output).writer is none)
+  touched.extend(vacated)
   mark_downstream(edit draft, touched)
   spec marked = draft
   set_outputs(edit draft, moves)

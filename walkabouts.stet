@@ -49,7 +49,9 @@ internal fn price_outputs(edit draft: Draft, relation: Relation) {
   proved require is_sound(draft)
   claim is_same_plan(old draft, draft) and is_priced(draft, relation)
 
-  renew(edit draft, copy draft.constraint(relation).outputs())
+  outputs = draft.constraint(relation).outputs()
+  stale = outputs.filter(output => draft.source(output).walkabout is :stale)
+  if not stale.is_empty() { renew(edit draft, stale) }
 }
 
 internal fn renew(edit draft: Draft, take variables: List<Variable>) {

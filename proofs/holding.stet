@@ -118,6 +118,17 @@ spec fn Plan.is_computed<Label: Owned + Copy, Value: Owned + Copy, E>(
   }
 }
 
+pub spec fn Plan.are_computed<Label: Owned + Copy, Value: Owned + Copy, E>(
+  self,
+  values: Map<Variable, Value>,
+  results: [Value],
+  evaluate: fn(Label, [Value]) -> Value fails E,
+) -> Bool {
+  every instruction in 0..@instructions.size {
+    @is_computed(values, results, instruction, evaluate)
+  }
+}
+
 proof fn stays_computed<Label: Owned + Copy, Value: Owned + Copy, E>(
   plan: Plan<Label>,
   values: Map<Variable, Value>,
@@ -132,7 +143,7 @@ proof fn stays_computed<Label: Owned + Copy, Value: Owned + Copy, E>(
 }
 
 // Whether each variable has its last result, or else the value that it had.
-spec fn Plan.has_stored<Label: Owned + Copy, Value: Owned + Copy>(
+pub spec fn Plan.has_stored<Label: Owned + Copy, Value: Owned + Copy>(
   self,
   before: Map<Variable, Value>,
   results: [Value],
@@ -193,10 +204,7 @@ proof fn solved_holds<Label: Owned + Copy, Value: Owned + Copy, E>(
   evaluate: fn(Label, [Value]) -> Value fails E,
 ) {
   require plan.solves(before, variables, labels), plan.has_stored(before, results, after)
-  require every instruction in 0..plan.instructions.size {
-    plan.is_computed(before, results, instruction, evaluate)
-  }
-
+  require plan.are_computed(before, results, evaluate)
   claim holds(after, variables, labels, evaluate)
 
   prove every method in 0..min(labels.size, variables.size) {
@@ -233,7 +241,7 @@ proof fn solved_holds<Label: Owned + Copy, Value: Owned + Copy, E>(
   }
 }
 
-proof fn running<Label: Owned + Copy, Value: Owned + Copy, E>(
+pub proof fn running<Label: Owned + Copy, Value: Owned + Copy, E>(
   plan: Plan<Label>,
   before: Map<Variable, Value>,
   results: [Value],
@@ -241,10 +249,7 @@ proof fn running<Label: Owned + Copy, Value: Owned + Copy, E>(
   evaluate: fn(Label, [Value]) -> Value fails E,
 ) {
   require plan.has_stored(before, results, after)
-  require every instruction in 0..plan.instructions.size {
-    plan.is_computed(before, results, instruction, evaluate)
-  }
-
+  require plan.are_computed(before, results, evaluate)
   claim plan.has_run(before, after, evaluate)
 
   prove every variables: List<Variable> {

@@ -17,6 +17,8 @@ pub spec fn keeps_positions<Value: Owned + Copy>(
   }
 }
 
+pub spec fn Plan.result_count(self) -> Int { @taken.size + @instructions.size }
+
 pub spec fn Plan.writes(self, variable: Variable) -> Bool { @latest.has(variable) }
 
 // Whether two maps have the same variables, and differ only in those that the plan writes.

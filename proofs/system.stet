@@ -71,6 +71,89 @@ internal spec fn is_numbered(handle: Edit, open: OpenEdit, edits_made: Int, grap
   }
 }
 
+// Whether a change would leave all that a System claims of itself true.
+spec fn Change.fits<Label: Owned + Copy, Value: Owned + Copy>(
+  self,
+  system: System<Value, Label>,
+) -> Bool {
+  if not @graph.fit(system.graph) { return false }
+  (before, after) = (system.graph.draft(), system.graph.under(@graph))
+  is_settled(after)
+    and @plan.is_for(system.values)
+    and (every relation: Relation {
+      (@labels.value_after(system.labels, relation) is not none)
+        == (after.kind_of(relation) == :methods)
+    })
+    and (every relation: Relation {
+      if before.has(relation) and after.has(relation) {
+        after.kind_of(relation) == before.kind_of(relation)
+      }
+    })
+    and if @edits is :put(handle, open) {
+      handle.number == system.edits_made
+        and every grip in open.grips { after.kind_of(grip) == :grip }
+    } else {
+      true
+    }
+}
+
+spec fn Change.new_labels(self) -> [Label] {
+  if @labels is :put(_, labels) { labels } else { [] }
+}
+
+// Whether a change's plan solves each relation that it could break. Only a new one gets labels.
+spec fn Change.is_planned_for<Label: Owned + Copy, Value: Owned + Copy>(
+  self,
+  system: System<Value, Label>,
+) -> Bool {
+  if not @graph.fit(system.graph) { return false }
+  (before, after) = (system.graph.draft(), system.graph.under(@graph))
+  @plan.leads(before, after, system.values, system.labels, @new_labels())
+    and if @labels is :put(added, _) { not before.has(added) } else { true }
+}
+
+// Whether this system is an earlier one after a change, whatever that did to the values.
+spec fn System.has_made(self, change: Change<Label>, earlier: System<Value, Label>) -> Bool {
+  change.graph.fit(earlier.graph)
+    and @graph.draft().shows_same_as(earlier.graph.under(change.graph))
+    and @graph.follows(earlier.graph)
+    and (every relation: Relation {
+      if earlier.has_removed_relation(relation) { @has_removed_relation(relation) }
+    })
+    and (every variable: Variable { @values.has(variable) == earlier.values.has(variable) })
+    and change.labels.is_made(earlier.labels, @labels)
+    and change.edits.is_made(earlier.edits, @edits)
+    and @edits_made == earlier.edits_made + (if change.edits is :put(_, _) { 1 } else { 0 })
+    and @has_recorded(earlier)
+}
+
+proof fn still_holds_after<Value: Owned + Copy, Label: Owned + Copy, E>(
+  earlier: System<Value, Label>,
+  change: Change<Label>,
+  results: [Value],
+  system: System<Value, Label>,
+  evaluate: fn(Label, [Value]) -> Value fails E,
+) {
+  require change.is_planned_for(earlier), system.has_made(change, earlier)
+  require change.plan.are_computed(earlier.values, results, evaluate)
+  require change.plan.has_stored(earlier.values, results, system.values)
+  claim if earlier.holds_by(evaluate) { system.holds_by(evaluate) }
+
+  plans.running(change.plan, earlier.values, results, system.values, evaluate)
+  plans.changing(
+    change.plan,
+    earlier.graph.draft(),
+    earlier.graph.under(change.graph),
+    system.graph.draft(),
+    earlier.values,
+    system.values,
+    earlier.labels,
+    change.new_labels(),
+    system.labels,
+    evaluate,
+  )
+}
+
 // A call's patch is right if it's right for each part of the system.
 proof fn recording<Value: Owned + Copy, Label: Owned + Copy>(
   earlier: System<Value, Label>,
