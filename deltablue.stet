@@ -488,27 +488,22 @@ pub fn System.update<Value: Owned + Copy, Label: Owned + Copy, E>(
 
   open = @edits.get(handle) else fail Refusal.unknown_edit
   if values.size != open.grips.size { fail Refusal.wrong_value_count }
-  taken_count = if @plans.get(handle) is some(plan) {
-    undo = @history.prepare_run(@values, plan)
-    plan.run(edit @values, values, evaluate)
-    proof plans.rerunning(plan, @graph.draft(), old @values, @values, @labels, evaluate)
-    @history.record(undo, proof_only((old self).snapshot()))
-    plan.taken_count()
-  } else {
-    plan = @plan_edit(@graph.draft(), open.grips)
-    undo = @history.prepare_run(@values, plan)
-    plan.run(edit @values, values, evaluate)
 
-    // This is apart from `rerunning`, which says nothing if `evaluate` has effects.
-    proof plans.stays_fresh(plan, @graph.draft(), @graph.draft(), old @values, @values, @labels)
-    proof plans.rerunning(plan, @graph.draft(), old @values, @values, @labels, evaluate)
-    @history.record(undo, proof_only((old self).snapshot()))
-    @plans[handle] = plan
-    @plans[handle].taken_count()
-  }
+  // A new plan is kept only if the update succeeds.
+  kept: read Plan<Label>? = @plans.get(handle)
+  new_plan = if kept is none { @plan_edit(@graph.draft(), open.grips) } else { none }
+  plan = kept else new_plan else panic("one of the two is a plan")
+  undo = @history.prepare_run(@values, plan)
+  plan.run(edit @values, values, evaluate)
 
+  // This is apart from `rerunning`, which says nothing if `evaluate` has effects.
+  proof plans.stays_fresh(plan, @graph.draft(), @graph.draft(), old @values, @values, @labels)
+  proof plans.rerunning(plan, @graph.draft(), old @values, @values, @labels, evaluate)
   proof plans_stay_fresh(old self, @graph, @values)
-  taken_count == values.size
+  @history.record(undo, proof_only((old self).snapshot()))
+  is_taken = plan.taken_count() == values.size
+  if take new_plan is some(made) { @plans[handle] = made }
+  is_taken
 }
 
 // Returns the variables that an update would write, each after those that it's computed from.
