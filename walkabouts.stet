@@ -58,6 +58,7 @@ internal fn renew(edit draft: Draft, take variables: List<Variable>) {
   proved require is_sound(draft)
   claim is_same_plan(old draft, draft)
   claim every variable in variables { not draft.is_stale(variable) }
+  claim makes_none_stale(old draft, draft)
 
   renew_or_find_cycle(edit draft, variables) catch _ { panic("moves that form a cycle are undone") }
   proof soundness.stays_decided(old draft, draft)
@@ -68,6 +69,7 @@ internal fn renew(edit draft: Draft, take variables: List<Variable>) {
 internal fn renew_or_find_cycle(edit draft: Draft, take variables: List<Variable>) fails Cycle {
   proved require is_sound(draft)
   claim is_sound(draft) and draft.has_relations_of(old draft) and draft.has_outputs_of(old draft)
+  claim makes_none_stale(old draft, draft)
   claim if succeeds {
     every variable in variables { not draft.is_stale(variable) }
   }
@@ -76,7 +78,7 @@ internal fn renew_or_find_cycle(edit draft: Draft, take variables: List<Variable
   unvisited.reverse()
   while unvisited.last() is some(variable) {
     // Each pass leaves the draft sound, so the search can stop at a cycle.
-    invariant is_sound(draft)
+    invariant is_sound(draft) and makes_none_stale(old draft, draft)
     invariant every each in old variables { unvisited.has(each) or not draft.is_stale(each) }
 
     source = draft.source(variable)

@@ -61,6 +61,12 @@ pub proof fn revising(
   }
 }
 
+pub spec fn makes_none_stale(before: Draft, after: Draft) -> Bool {
+  every variable: Variable {
+    if after.is_stale(variable) { before.is_stale(variable) }
+  }
+}
+
 proof fn renewing(before: Draft, after: Draft, writer: Relation, output: Variable) {
   require is_sound(before), after.has_relations_of(before), after.has_outputs_of(before)
   require before.source_of(output) == Source { writer, walkabout: :stale }
