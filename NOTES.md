@@ -42,6 +42,8 @@ A relation is as old as the call that added it, and an open edit is as old as it
 - A relation that only changes direction isn't run again, so a method that rounds doesn't disturb a value that was just set.
 
 ### Steps
+- Keeping or cancelling with no step open is refused with `:no_open_step`, and undoing, redoing or setting the limit in a step with `:step_is_open`. With no such step, an undo or a redo is refused with `:nothing_to_undo` or `:nothing_to_redo`.
+- A step holds one old copy of each thing that it changed, however often, and nothing of what it both added and removed.
 - A step is remembered if it added, removed or wrote anything, even if that left the system as it was. Beginning an edit adds something, ending one removes something, and storing the value that a variable already has is a write. So is changing a strength.
 - An inner step's name is dropped when it's kept.
 - While a step is open, the steps to undo and redo are still named, and undo and redo are refused for the open step even if there's nothing to undo or redo.
