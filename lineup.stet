@@ -80,7 +80,6 @@ fn Lineup.easiest_other_output(self, current: Variable?) -> Variable? {
   // These hints keep the proof short, for users with claims, who have to repeat it.
   spec var done = 0
   for place in @places.iter() {
-    invariant 0 <= done <= @places.entries().size
     invariant identical(_rest.remaining(), @places.entries()[done..])
 
     // Only the current output is passed over.

@@ -53,7 +53,6 @@ internal fn take_over(
     moves = untangle.find_moves(draft, relation, price, losers)
       else fail Blocked { relation, loser: path.last_where(move => move.output is none)?.relation }
 
-    prove is_exchange(old draft, moves, relation, cost)
     make_moves(edit draft, moves) catch _ { panic("untangled moves form no cycle") }
     proof winning(old draft, draft, moves, relation, cost)
     return

@@ -17,13 +17,6 @@ spec fn Lineup.is_easiest(self, easiest: Variable?, current: Variable?) -> Bool 
     }
 }
 
-proof fn has_a_place(lineup: Lineup, output: Variable) {
-  require lineup.is_contender(output, none)
-
-  spec all = lineup.places.entries()
-  claim any i in 0..all.size { all[i].key.2 == output }
-}
-
 proof fn is_in_order(lineup: Lineup, i: Int, j: Int) {
   spec all = lineup.places.entries()
 
@@ -47,7 +40,5 @@ proof fn coming_first(lineup: Lineup, at: Int, current: Variable?) {
     if lineup.is_contender(other, current) {
       at < all.size and lineup.beats(all[at].key.2, other, current)
     }
-  } by {
-    if lineup.is_contender(other, current) { has_a_place(lineup, other) }
   }
 }
