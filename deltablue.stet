@@ -314,7 +314,10 @@ pub fn System.add_relation<Value: Owned + Copy, Label: Owned + Copy, E>(
 
   proof soundness.sound_for(draft, added)
   prove plan.leads(@graph.draft(), draft, @values, @labels, labels)
-  @run_and_commit(Change { graph: draft.finish(), plan, labels: :put(added, labels) }, evaluate)
+  change = Change { graph: draft.finish(), plan, labels: :put(added, labels) }
+  results = change.plan.compute(@values, [], evaluate)
+  proof will_hold(self, change, results, evaluate)
+  @commit(change, results)
   added
 }
 
@@ -356,13 +359,15 @@ pub fn System.remove_relation<Value: Owned + Copy, Label: Owned + Copy, E>(
   claim if (old self).has_removed_relation(relation) { fails }
 
   @check_relation(relation)
-  var draft = @graph.draft(), plan = Plan<Label>.new()
+  var draft = @graph.draft()
   revived = planner.remove(edit draft, [relation]) catch obstacle {
     fail refusal.explain(obstacle, @graph, draft)
   }
 
-  @plan_revival(edit plan, draft, revived)
-  @run_and_commit(Change { graph: draft.finish(), plan, labels: :remove(relation) }, evaluate)
+  change = Change { ..@reviving(draft, revived), labels: :remove(relation) }
+  results = change.plan.compute(@values, [], evaluate)
+  proof will_hold(self, change, results, evaluate)
+  @commit(change, results)
 }
 
 // Gives a relation or a stay another strength, and makes the preference that then wins hold. It's
@@ -393,13 +398,15 @@ pub fn System.set_strength<Value: Owned + Copy, Label: Owned + Copy, E>(
   claim if (old self).has_removed_relation(relation) { fails }
 
   if @strength(relation) == strength { return }
-  var draft = @graph.draft(), plan = Plan<Label>.new()
+  var draft = @graph.draft()
   revived = planner.change_strength(edit draft, relation, strength) catch obstacle {
     fail refusal.explain(obstacle, @graph, draft)
   }
 
-  @plan_revival(edit plan, draft, revived)
-  @run_and_commit(Change { graph: draft.finish(), plan }, evaluate)
+  change = @reviving(draft, revived)
+  results = change.plan.compute(@values, [], evaluate)
+  proof will_hold(self, change, results, evaluate)
+  @commit(change, results)
 }
 
 // Edits some variables once, at the given strength, and recomputes what's downstream of them.
@@ -528,13 +535,15 @@ pub fn System.end_edit<Value: Owned + Copy, Label: Owned + Copy, E>(
   claim if (old self).has_ended(handle) { fails }
 
   open = @edits.get(handle) else fail Refusal.unknown_edit
-  var draft = @graph.draft(), plan = Plan<Label>.new()
+  var draft = @graph.draft()
   revived = planner.remove(edit draft, open.grips, favoured: open.displaced) catch obstacle {
     fail refusal.explain(obstacle, @graph, draft)
   }
 
-  @plan_revival(edit plan, draft, revived)
-  @run_and_commit(Change { graph: draft.finish(), plan, edits: :remove(handle) }, evaluate)
+  change = Change { ..@reviving(draft, revived), edits: :remove(handle) }
+  results = change.plan.compute(@values, [], evaluate)
+  proof will_hold(self, change, results, evaluate)
+  @commit(change, results)
 }
 
 // Returns the edits that are open, oldest first. A cancel, an undo or a redo can reopen one that
@@ -718,24 +727,25 @@ data Change<Label: Owned + Copy> {
   edits: Write<Edit, OpenEdit> = :nothing,
 }
 
-// Runs a change's methods, and makes the change only if they all succeed.
-fn System.run_and_commit<Value: Owned + Copy, Label: Owned + Copy, E>(
-  edit self,
-  take change: Change<Label>,
-  evaluate: fn(Label, [Value]) -> Value fails E,
-) fails E {
-  spec given = old change
-  proved require change.fits(self), change.is_planned_for(self)
-  claim if fails { identical(self, old self) } else { @has_made(given, old self) }
-  claim if (old self).holds_by(evaluate) { @holds_by(evaluate) }
+// The change for a draft that has no new relation, and enforces these waiting ones.
+fn System.reviving(self, take draft: Draft, revived: [Relation]) -> Change<Label> {
+  spec planned = old draft
+  proved require draft.is_over(@graph), is_settled(draft), has_nothing_new(@graph.draft(), draft)
+  proved require enforces_no_others(@graph.draft(), draft, revived)
+  claim result.labels is :nothing and result.edits is :nothing and result.is_planned_for(self)
+  claim result.graph.fit(@graph) and is_settled(@graph.under(result.graph))
+  claim result.graph.fit(@graph) and @graph.under(result.graph).has_constraints_of(planned)
 
-  results = change.plan.compute(@values, [], evaluate)
-  spec computed = results
-  @commit(change, results)
-  proof still_holds_after(old self, given, computed, self, evaluate)
+  var plan = Plan<Label>.new()
+  @plan_revival(edit plan, draft, revived)
+  prove plan.leads(@graph.draft(), draft, @values, @labels, [])
+  Change { graph: draft.finish(), plan }
 }
 
-// Makes a change, given the results of its plan, and records it as a step.
+// Makes a change, and records it as a step. Its methods have been run, so nothing can fail now.
+//
+// Each call runs them for itself. A helper that did so would need a claim about `evaluate`, and
+// that adds some 20 s for each call to the proofs of a user whose methods have effects.
 fn System.commit(edit self, take change: Change<Label>, take results: List<Value> = []) {
   spec given = old change
   spec computed = old results

@@ -97,6 +97,16 @@ spec fn Change.fits<Label: Owned + Copy, Value: Owned + Copy>(
     }
 }
 
+// Whether each of a draft's relations was there before, though maybe with another strength.
+spec fn has_nothing_new(before: Draft, after: Draft) -> Bool {
+  every relation: Relation {
+    if after.has(relation) {
+      after.kind_of(relation) == before.kind_of(relation)
+        and after.variables_of(relation) == before.variables_of(relation)
+    }
+  }
+}
+
 spec fn Change.new_labels(self) -> [Label] {
   if @labels is :put(_, labels) { labels } else { [] }
 }
@@ -152,6 +162,28 @@ proof fn still_holds_after<Value: Owned + Copy, Label: Owned + Copy, E>(
     system.labels,
     evaluate,
   )
+}
+
+// The relations that hold now will hold once a change is made with these results.
+proof fn will_hold<Value: Owned + Copy, Label: Owned + Copy, E>(
+  system: System<Value, Label>,
+  change: Change<Label>,
+  results: [Value],
+  evaluate: fn(Label, [Value]) -> Value fails E,
+) {
+  require change.is_planned_for(system), change.plan.are_computed(system.values, results, evaluate)
+  claim every later: System<Value, Label> {
+    if system.holds_by(evaluate)
+        and later.has_made(change, system)
+        and change.plan.has_stored(system.values, results, later.values) {
+      later.holds_by(evaluate)
+    }
+  } by {
+    if later.has_made(change, system)
+        and change.plan.has_stored(system.values, results, later.values) {
+      still_holds_after(system, change, results, later, evaluate)
+    }
+  }
 }
 
 // A call's patch is right if it's right for each part of the system.
