@@ -140,7 +140,7 @@ These are tested by examples, and most of them also by random calls, which are j
 - After a cancel or an undo, later calls answer as they would have before the step. The variables to redraw and the steps' names are right, and a step that did nothing isn't remembered.
 
 ## Working on the package
-deltablue.stet has the calls, and most of the claims. promises.stet, timeline.stet and proved.stet state the rest, and the lemmas are in proofs/. `stet prove` takes about ten minutes from nothing, on four cores.
+deltablue.stet has the calls, and most of the claims. promises.stet, timeline.stet and proved.stet state the rest, and the lemmas are in proofs/. `stet prove` takes about six minutes from nothing, on four cores.
 
 | Tests | What they are | What runs them |
 |-|-|-|

@@ -307,7 +307,7 @@ pub fn System.add_relation<Value: Owned + Copy, Label: Owned + Copy, E>(
 
   labels = methods.map(method => method.1)
 
-  // A relation that has only turned around still holds, unless one of its grips changes.
+  // A relation that has only turned around still holds, unless one of its inputs changes.
   if draft.output(added) is some(output) {
     plan.add_downstream(draft, @values, @labels, [output], labels)
   }
